@@ -1,0 +1,82 @@
+// Compares the parts of patterns that stand between two slashes.
+import ./row { Row, settled_size }
+
+pub type Cell = exactly(u8) | digit | any_byte
+pub type Segment = Row<Cell>
+
+pub fn literal(word: [u8]) -> Segment { Row { head: exact_cells(word), gap: none, tail: [] } }
+
+// One or more of `cell`, between two literal texts.
+pub fn blank(cell: Cell, before: [u8] = "", after: [u8] = "") -> Segment {
+  Row { head: exact_cells(before) + [cell], gap: cell, tail: exact_cells(after) }
+}
+
+// Matches every word, even an empty one.
+pub fn anything() -> Segment { Row { head: [], gap: Cell.any_byte, tail: [] } }
+
+fn exact_cells(word: [u8]) -> List<Cell> { word.map(byte => Cell.exactly(byte)) }
+
+fn Cell.accepts(self, byte: u8) -> Bool {
+  match self {
+    :exactly(wanted) => byte == wanted
+    :digit => '0' <= byte <= '9'
+    :any_byte => true
+  }
+}
+
+pub fn matches(segment: Segment, word: [u8]) -> Bool {
+  segment.allows_size(word.size)
+    and every i in 0..word.size { segment.at(word.size, i).accepts(word[i]) }
+}
+
+// If any byte suits both cells, this one does.
+table likeliest_byte(a: Cell, b: Cell) -> u8 {
+  :exactly(byte) | _              => byte
+  _              | :exactly(byte) => byte
+  :any_byte      | :any_byte      => 'x'
+  _              | _              => '1'
+}
+
+fn cells_meet(a: Cell, b: Cell) -> Bool {
+  byte = likeliest_byte(a, b)
+  a.accepts(byte) and b.accepts(byte)
+}
+
+fn meet_at_size(a: Segment, b: Segment, size: Int) -> Bool {
+  a.allows_size(size)
+    and b.allows_size(size)
+    and every i in 0..size { cells_meet(a.at(size, i), b.at(size, i)) }
+}
+
+// The shortest word that matches both segments.
+pub fn example(a: Segment, b: Segment) -> List<u8>? {
+  claim if result is some(word) { matches(a, word) and matches(b, word) }
+  claim if result is none {
+    every size in 0..=settled_size(a, b) { not meet_at_size(a, b, size) }
+  }
+
+  for size in max(a.min_size(), b.min_size())..settled_size(a, b) + 1 {
+    if meet_at_size(a, b, size) {
+      return List.filled_by(size, i => likeliest_byte(a.at(size, i), b.at(size, i)))
+    }
+  }
+
+  none
+}
+
+pub proof fn example_is_found(a: Segment, b: Segment, word: List<u8>) {
+  require matches(a, word), matches(b, word)
+  claim example(a, b) is not none
+
+  prove meet_at_size(a, b, word.size)
+
+  settled = settled_size(a, b)
+  if word.size > settled {
+    prove every i in 0..settled { cells_meet(a.at(settled, i), b.at(settled, i)) } by {
+      j = if i <= max(a.head.size, b.head.size) { i } else { i + word.size - settled }
+      prove a.at(settled, i) == a.at(word.size, j) and b.at(settled, i) == b.at(word.size, j)
+    }
+
+    prove meet_at_size(a, b, settled)
+  }
+}
