@@ -51,9 +51,7 @@ fn meet_at_size(a: Segment, b: Segment, size: Int) -> Bool {
 // The shortest word that matches both segments.
 pub fn example(a: Segment, b: Segment) -> List<u8>? {
   claim if result is some(word) { matches(a, word) and matches(b, word) }
-  claim if result is none {
-    every size in 0..=settled_size(a, b) { not meet_at_size(a, b, size) }
-  }
+  claim if result is none { not overlap(a, b) }
 
   for size in max(a.min_size(), b.min_size())..settled_size(a, b) + 1 {
     if meet_at_size(a, b, size) {
@@ -61,22 +59,27 @@ pub fn example(a: Segment, b: Segment) -> List<u8>? {
     }
   }
 
+  prove every word: List<u8> { not (matches(a, word) and matches(b, word)) } by {
+    small_sizes_suffice(a, b, word)
+  }
+
   none
 }
 
-pub proof fn example_is_found(a: Segment, b: Segment, word: List<u8>) {
-  require matches(a, word), matches(b, word)
-  claim example(a, b) is not none
+pub spec fn overlap(a: Segment, b: Segment) -> Bool {
+  any word: List<u8> { matches(a, word) and matches(b, word) }
+}
 
-  prove meet_at_size(a, b, word.size)
+proof fn small_sizes_suffice(a: Segment, b: Segment, word: List<u8>) {
+  claim if matches(a, word) and matches(b, word) {
+    meet_at_size(a, b, min(word.size, settled_size(a, b)))
+  }
 
   settled = settled_size(a, b)
-  if word.size > settled {
+  if matches(a, word) and matches(b, word) and word.size > settled {
     prove every i in 0..settled { cells_meet(a.at(settled, i), b.at(settled, i)) } by {
       j = if i <= max(a.head.size, b.head.size) { i } else { i + word.size - settled }
-      prove a.at(settled, i) == a.at(word.size, j) and b.at(settled, i) == b.at(word.size, j)
+      prove a.at(settled, i).accepts(word[j]) and b.at(settled, i).accepts(word[j])
     }
-
-    prove meet_at_size(a, b, settled)
   }
 }
