@@ -73,3 +73,26 @@ proof fn small_sizes_suffice(a: Pattern, b: Pattern, address: Address) {
     }
   }
 }
+
+fn covers_at_size(wide: Pattern, narrow: Pattern, size: Int) -> Bool {
+  if not narrow.allows_size(size) { return true }
+  wide.allows_size(size)
+    and every i in 0..size { segment.covers(wide.at(size, i), narrow.at(size, i)) }
+}
+
+// Whether `wide` matches every address that `narrow` does.
+pub fn covers(wide: Pattern, narrow: Pattern) -> Bool {
+  every size in 0..settled_size(wide, narrow) + 1 { covers_at_size(wide, narrow, size) }
+}
+
+pub proof fn covered_addresses_match(wide: Pattern, narrow: Pattern, address: Address) {
+  require covers(wide, narrow), matches(narrow, address)
+  claim matches(wide, address)
+
+  size = min(address.size, settled_size(wide, narrow))
+  prove covers_at_size(wide, narrow, size)
+  prove every i in 0..address.size { segment.matches(wide.at(address.size, i), address[i]) } by {
+    j = row.settled_index(wide, narrow, address.size, i)
+    segment.covered_words_match(wide.at(size, j), narrow.at(size, j), address[i])
+  }
+}

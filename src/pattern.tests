@@ -29,3 +29,23 @@ test "catch-alls with segments after them" {
   expect shared_address(editor, catch_all([literal("help")])) == "/help/edit"
   expect shared_address(editor, catch_all([literal("help")], [literal("print")])) is none
 }
+
+test "a general pattern covers a specific one, and not the reverse" {
+  ladder = [
+    catch_all([]),
+    catch_all([literal("bills")]),
+    fixed([literal("bills"), blank(:any_byte)]),
+    fixed([literal("bills"), blank(:digit)]),
+    fixed([literal("bills"), blank(:digit, "20")]),
+    fixed([literal("bills"), literal("2026")]),
+  ]
+  for i, wide in ladder {
+    for j, narrow in ladder { expect covers(wide, narrow) == (i <= j) }
+  }
+}
+
+test "patterns that cross don't cover each other" {
+  editor = catch_all([], [literal("edit")])
+  help = catch_all([literal("help")])
+  expect not covers(editor, help) and not covers(help, editor)
+}

@@ -24,3 +24,10 @@ pub fn Row.at(self, size: Int, index: Int) -> read T {
 pub fn settled_size<T>(a: Row<T>, b: Row<T>) -> Int {
   max(a.head.size, b.head.size) + 1 + max(a.tail.size, b.tail.size)
 }
+
+// Where the pair of items at `index` goes, when rows of `size` items shrink to their settled size.
+pub spec fn settled_index<T>(a: Row<T>, b: Row<T>, size: Int, index: Int) -> Int {
+  middle = max(a.head.size, b.head.size)
+  excess = max(size - settled_size(a, b), 0)
+  if index <= middle { index } else { max(index - excess, middle) }
+}

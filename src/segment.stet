@@ -83,3 +83,33 @@ proof fn small_sizes_suffice(a: Segment, b: Segment, word: List<u8>) {
     }
   }
 }
+
+table cell_covers(wide: Cell, narrow: Cell) -> Bool {
+  _         | :exactly(byte) => wide.accepts(byte)
+  :any_byte | _              => true
+  :digit    | :digit         => true
+  _         | _              => false
+}
+
+fn covers_at_size(wide: Segment, narrow: Segment, size: Int) -> Bool {
+  if not narrow.allows_size(size) { return true }
+  wide.allows_size(size)
+    and every i in 0..size { cell_covers(wide.at(size, i), narrow.at(size, i)) }
+}
+
+// Whether `wide` matches every word that `narrow` does.
+pub fn covers(wide: Segment, narrow: Segment) -> Bool {
+  every size in 0..settled_size(wide, narrow) + 1 { covers_at_size(wide, narrow, size) }
+}
+
+pub proof fn covered_words_match(wide: Segment, narrow: Segment, word: List<u8>) {
+  require covers(wide, narrow), matches(narrow, word)
+  claim matches(wide, word)
+
+  size = min(word.size, settled_size(wide, narrow))
+  prove covers_at_size(wide, narrow, size)
+  prove every i in 0..word.size { wide.at(word.size, i).accepts(word[i]) } by {
+    j = row.settled_index(wide, narrow, word.size, i)
+    prove cell_covers(wide.at(size, j), narrow.at(size, j))
+  }
+}
