@@ -1,0 +1,116 @@
+// Finds the pairs of pages that one request could go to.
+import ./order
+import ./page { Page }
+import ./pattern { Address }
+
+// Each case but the last says that a collision's first page wins.
+pub type Verdict =
+  | hidden         // The winner matches all of the other's addresses.
+  | partly_hidden  // Each page also has addresses of its own.
+  | special_case   // The winner is a narrower form of the other.
+  | order_unknown
+
+// `first` and `second` are positions in the table.
+pub data Collision {
+  first: Size,
+  second: Size,
+  methods: List<Text>,
+  example: Address,
+  verdict: Verdict,
+}
+
+pub fn find(pages: [Page], are_mounts_live: Bool) -> List<Collision> {
+  claim every collision in result { is_true(collision, pages, are_mounts_live) }
+  claim every b in 0..pages.size {
+    every a in 0..b { is_told(result, pages, a, b) }
+  }
+
+  var found = List<Collision>()
+  for b in 0..pages.size {
+    invariant every collision in found { is_true(collision, pages, are_mounts_live) }
+    invariant every j in 0..b {
+      every i in 0..j { is_told(found, pages, i, j) }
+    }
+
+    for a in 0..b {
+      invariant every collision in found { is_true(collision, pages, are_mounts_live) }
+      invariant every j in 0..b {
+        every i in 0..j { is_told(found, pages, i, j) }
+      }
+
+      invariant every i in 0..a { is_told(found, pages, i, b) }
+
+      if compare(pages, a, b, are_mounts_live) is some(collision) { found.push(collision) }
+    }
+  }
+
+  found
+}
+
+fn compare(pages: [Page], a: Size, b: Size, are_mounts_live: Bool) -> Collision? {
+  require a < b < pages.size
+  claim if result is some(collision) {
+    is_true(collision, pages, are_mounts_live) and is_between(collision, a, b)
+  }
+
+  claim if result is none { not share_a_request(pages[a], pages[b]) }
+
+  example = try pattern.example(pages[a].pattern, pages[b].pattern)
+  methods = pages[a].methods.filter(method => pages[b].methods.has(method))
+  if methods.is_empty() { return none }
+
+  (first, second) = if order.is_ahead(pages[b].chain, pages[a].chain, are_mounts_live) {
+    (b, a)
+  } else {
+    (a, b)
+  }
+
+  Collision {
+    first,
+    second,
+    methods,
+    example,
+    verdict: judge(pages[first], pages[second], are_mounts_live),
+  }
+}
+
+fn judge(first: Page, second: Page, are_mounts_live: Bool) -> Verdict {
+  if not order.is_ahead(first.chain, second.chain, are_mounts_live) { return :order_unknown }
+  if pattern.covers(first.pattern, second.pattern) { return :hidden }
+  if pattern.covers(second.pattern, first.pattern) { :special_case } else { :partly_hidden }
+}
+
+// All that the report says of a collision.
+spec fn is_true(collision: Collision, pages: [Page], are_mounts_live: Bool) -> Bool {
+  first = pages.get(collision.first) else return false
+  second = pages.get(collision.second) else return false
+  is_example_shared = pattern.matches(first.pattern, collision.example)
+    and pattern.matches(second.pattern, collision.example)
+  are_methods_shared = collision.methods.size > 0 and every method in collision.methods {
+    first.methods.has(method) and second.methods.has(method)
+  }
+
+  has_winner = order.is_ahead(first.chain, second.chain, are_mounts_live)
+  is_covered = pattern.covers(first.pattern, second.pattern)
+
+  collision.first != collision.second
+    and is_example_shared
+    and are_methods_shared
+    and (collision.verdict != :order_unknown) == has_winner
+    and (collision.verdict == :hidden) == (has_winner and is_covered)
+}
+
+spec fn is_told(found: [Collision], pages: [Page], a: Int, b: Int) -> Bool {
+  if share_a_request(pages[a], pages[b]) {
+    any collision in found { is_between(collision, a, b) }
+  }
+}
+
+spec fn share_a_request(a: Page, b: Page) -> Bool {
+  pattern.overlap(a.pattern, b.pattern) and any method in a.methods { b.methods.has(method) }
+}
+
+spec fn is_between(collision: Collision, a: Int, b: Int) -> Bool {
+  (collision.first == a and collision.second == b)
+    or (collision.first == b and collision.second == a)
+}

@@ -1,0 +1,20 @@
+import ./notation { Kind, Notation }
+import ./order { Event }
+import ./page { Page, Place }
+
+// A page that's registered straight on the app at `tick`, or else at an unknown time.
+pub fn page_at(tick: Int?, path: Str, methods: List<Text> = ["GET"]) -> Page {
+  kinds: Map<Text, Kind> = Map.of_pairs([
+    ("int", Kind.number),
+    ("path", Kind.catch_all),
+    ("rest", Kind.catch_all_or_empty),
+  ])
+  Page {
+    path,
+    pattern: Notation { form: :angle_kind_name, kinds }.parse(path),
+    methods,
+    handler: none,
+    place: Place { file: "app.py", line: 1 },
+    chain: [Event { scope: 0, position: 0, block_end: 0, earliest: tick else 0, latest: tick }],
+  }
+}
