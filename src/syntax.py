@@ -1,0 +1,314 @@
+"""The Python side of syntax.stet, which describes what's returned."""
+import ast
+import warnings
+from contextlib import contextmanager, nullcontext
+
+from stet import Action, Call, Expr, Outline, Scope, ScopeKind, Step, Unparsable
+
+# The parser warns of such things as odd escapes, which aren't this tool's business.
+warnings.simplefilter("ignore")
+
+# These tests are false whenever a server imports the module.
+NEVER_TRUE = {"TYPE_CHECKING", "typing.TYPE_CHECKING", "t.TYPE_CHECKING", "__name__ == '__main__'"}
+LIST_EDITS = {"append", "extend", "insert", "remove"}
+
+
+def outline(source: bytes, package: str, first_id: int) -> Outline:
+    file = File(package, first_id)
+    try:
+        Reader(file, ScopeKind.top_level, "", None).visit_all(ast.parse(source).body)
+    except SyntaxError as error:
+        raise Unparsable(error.lineno or 1, error.msg)
+    except ValueError as error:
+        raise Unparsable(1, str(error))
+    except (RecursionError, MemoryError):
+        raise Unparsable(1, "it's nested too deeply")
+    return Outline([reader.scope for reader in file.readers], sorted(file.mentions))
+
+
+class File:
+    """What the readers of one file's scopes share."""
+
+    def __init__(self, package, first_id):
+        self.package, self.first_id = package, first_id
+        self.readers, self.mentions = [], set()
+
+    def absolute_name(self, node: ast.ImportFrom):
+        """An import that climbs out of the source keeps its dots, and so names no module."""
+        parts = self.package.split(".") if self.package else []
+        if not 0 < node.level <= len(parts):
+            return "." * node.level + (node.module or "")
+        return ".".join(parts[: len(parts) + 1 - node.level] + ([node.module] if node.module else []))
+
+
+class Reader(ast.NodeVisitor):
+    """Lists the steps of one scope. Visiting an expression also returns its Expr."""
+
+    def __init__(self, file, kind, name, parent):
+        while parent and parent.scope.kind == ScopeKind.class_body:
+            parent = parent.parent  # A class's names are hidden from the scopes inside it.
+        self.file, self.parent = file, parent
+        self.id = file.first_id + len(file.readers)
+        self.steps, self.depth, self.may_have_returned = [], 0, False
+        self.scope = Scope(kind, name, parent and parent.id, self.steps, [])
+        self.owners = {}  # The scopes that each global or nonlocal name may belong to.
+        file.readers.append(self)
+
+    def add(self, node, action):
+        is_conditional = self.depth > 0 or self.may_have_returned
+        self.steps.append(Step(node.lineno, action, is_conditional, None, 0))
+        return len(self.steps) - 1
+
+    def bind(self, node, name, value=Expr.unknown):
+        for owner in self.owners.get(name, []):
+            owner.scope.unsettled.append(name)
+        self.add(node, Action.bind(name, value))
+
+    @contextmanager
+    def block(self, is_loop=False):
+        """Marks the steps added meanwhile as ones that may be skipped."""
+        start = len(self.steps)
+        self.depth += 1
+        yield
+        self.depth -= 1
+        end = len(self.steps)
+        self.steps[start:] = [
+            step._replace(block_end=step.block_end or end, loop_end=end if is_loop else step.loop_end)
+            for step in self.steps[start:]
+        ]
+
+    def visit_all(self, nodes):
+        return [self.visit(node) for node in nodes]
+
+    def visit_branches(self, *branches):
+        for nodes in branches:
+            with self.block():
+                self.visit_all(nodes)
+
+    def visit(self, node):
+        value = super().visit(node)
+        return Expr.unknown if value is None else value
+
+    # Expressions
+
+    def visit_Constant(self, node):
+        value = node.value
+        if value is None:
+            return Expr.nothing
+        if type(value) is int and value < 2**63:
+            return Expr.number(value)
+        if type(value) is str and value.encode(errors="ignore").decode() == value:
+            return Expr.text(value)
+
+    def visit_List(self, node):
+        return Expr.items(self.visit_all(node.elts))
+
+    visit_Tuple = visit_Set = visit_List
+
+    def visit_BinOp(self, node):
+        if not isinstance(node.op, ast.Add):
+            return self.generic_visit(node)
+        terms = []  # A long sum would be too deep to read by recursion.
+        while isinstance(node, ast.BinOp) and isinstance(node.op, ast.Add):
+            terms.append(node.right)
+            node = node.left
+        return Expr.joined(self.visit_all([node, *reversed(terms)]))
+
+    def visit_JoinedStr(self, node):
+        return Expr.joined([Expr.text(""), *self.visit_all(node.values)])
+
+    def visit_FormattedValue(self, node):
+        if node.conversion == -1 and node.format_spec is None:
+            return self.visit(node.value)
+        self.generic_visit(node)
+
+    def visit_Name(self, node):
+        if not isinstance(node.ctx, ast.Load):
+            return self.bind(node, node.id)
+        self.file.mentions.add(node.id)
+        return self.read_callee(node)
+
+    def visit_Attribute(self, node):
+        self.file.mentions.add(node.attr)
+        return self.read_callee(node)
+
+    def read_callee(self, node):
+        """Visits an expression without counting its last name as a mention."""
+        if isinstance(node, ast.Name):
+            return Expr.variable(node.id)
+        if isinstance(node, ast.Attribute):
+            return Expr.member(self.visit(node.value), node.attr)
+        return self.visit(node)
+
+    def read_call(self, node):
+        callee = self.read_callee(node.func)
+        arguments = self.visit_all(node.args)
+        keywords = {keyword.arg: self.visit(keyword.value) for keyword in node.keywords}
+        stars = [at for at, each in enumerate(node.args) if isinstance(each, ast.Starred)]
+        has_more = keywords.pop(None, None) is not None or bool(stars)
+        return Call(callee, arguments[: min(stars, default=None)], keywords, has_more, None)
+
+    def visit_Call(self, node):
+        at = self.add(node, Action.call(self.read_call(node)))
+        match node.func:
+            case ast.Attribute(ast.Name(name), method) if method in LIST_EDITS:
+                self.bind(node, name)
+        return Expr.result(at)
+
+    # Assignments and imports
+
+    def assign(self, targets, node):
+        value = self.visit(node)
+        for target in targets:
+            if isinstance(target, ast.Name):
+                self.bind(target, target.id, value)
+            else:
+                self.visit(target)
+
+    def visit_Assign(self, node):
+        self.assign(node.targets, node.value)
+
+    def visit_AnnAssign(self, node):
+        if node.value:
+            self.assign([node.target], node.value)
+
+    visit_NamedExpr = visit_AnnAssign
+
+    def visit_Global(self, node):
+        self.owners.update({name: self.file.readers[:1] for name in node.names})
+
+    def visit_Nonlocal(self, node):
+        outer, functions = self.parent, []
+        while outer and outer.parent:
+            functions.append(outer)
+            outer = outer.parent
+        self.owners.update({name: functions for name in node.names})
+
+    def visit_Import(self, node):
+        for alias in node.names:
+            self.add(node, Action.load(alias.name))
+            bound = alias.name if alias.asname else alias.name.partition(".")[0]
+            self.bind(node, alias.asname or bound, Expr.module(bound))
+
+    def visit_ImportFrom(self, node):
+        module = self.file.absolute_name(node)
+        for alias in node.names:
+            self.add(node, Action.load_from(module, alias.name))
+            if alias.name != "*":
+                self.bind(node, alias.asname or alias.name, Expr.member(Expr.module(module), alias.name))
+
+    def visit_ExceptHandler(self, node):
+        if node.name:
+            self.bind(node, node.name)
+        self.generic_visit(node)
+
+    visit_MatchAs = visit_MatchStar = visit_ExceptHandler
+
+    # Control flow
+
+    def visit_If(self, node):
+        if ast.unparse(node.test) in NEVER_TRUE:
+            self.visit_all(node.orelse)
+            return
+        self.visit(node.test)
+        self.visit_branches(node.body)
+        while len(node.orelse) == 1 and isinstance(node.orelse[0], ast.If):
+            node = node.orelse[0]
+            self.visit_branches([node.test, *node.body])
+        self.visit_branches(node.orelse)
+
+    def visit_IfExp(self, node):
+        self.visit(node.test)
+        self.visit_branches([node.body], [node.orelse])
+
+    def visit_BoolOp(self, node):
+        self.visit(node.values[0])
+        self.visit_branches(node.values[1:])
+
+    def visit_Assert(self, node):
+        self.visit_branches(ast.iter_child_nodes(node))
+
+    def visit_Match(self, node):
+        self.visit(node.subject)
+        self.visit_branches(*([case] for case in node.cases))
+
+    def visit_Try(self, node):
+        self.visit_branches(node.body + node.orelse, *([handler] for handler in node.handlers))
+        self.visit_all(node.finalbody)
+
+    def visit_For(self, node):
+        self.visit(node.iter)
+        self.read_loop(node.target, node)
+
+    def visit_While(self, node):
+        self.read_loop(node.test, node)
+
+    def read_loop(self, header, node):
+        with self.block(is_loop=True):
+            self.visit_all([header, *node.body])
+        self.visit_branches(node.orelse)
+
+    def visit_With(self, node):
+        self.visit_all(node.items)
+        suppresses = any("suppress(" in ast.unparse(item) for item in node.items)
+        with self.block() if suppresses else nullcontext():
+            self.visit_all(node.body)
+
+    visit_TryStar, visit_AsyncFor, visit_AsyncWith = visit_Try, visit_For, visit_With
+
+    # Definitions
+
+    def visit_Return(self, node):
+        self.bind(node, "return", self.visit(node.value) if node.value else Expr.nothing)
+        self.may_have_returned = True
+
+    def visit_Yield(self, node):
+        if self.scope.kind == ScopeKind.function:
+            self.scope = self.scope._replace(kind=ScopeKind.callback)
+        self.generic_visit(node)
+
+    def visit_FunctionDef(self, node):
+        is_plain = isinstance(node, ast.FunctionDef) and not node.decorator_list
+        kind = ScopeKind.function if is_plain else ScopeKind.callback
+        defaults = filter(None, node.args.defaults + node.args.kw_defaults)
+        self.define(node, kind, defaults, [node.args, *node.body])
+
+    def visit_ClassDef(self, node):
+        self.define(node, ScopeKind.class_body, node.bases + node.keywords, node.body)
+
+    def define(self, node, kind, header, body):
+        decorators = [
+            (each, self.read_call(each) if isinstance(each, ast.Call) else self.visit(each))
+            for each in node.decorator_list
+        ]
+        self.visit_all(header)
+        inner = self.read_scope(node, kind, node.name, body)
+        for decorator, call in reversed(decorators):  # The lowest one is applied first.
+            if isinstance(call, Call):
+                self.add(decorator, Action.call(call._replace(decorates=inner)))
+        self.bind(node, node.name, Expr.definition(inner))
+
+    def read_scope(self, node, kind, name, body):
+        inner = Reader(self.file, kind, name, self)
+        inner.visit_all(body)
+        self.add(node, Action.define(inner.id))
+        return inner.id
+
+    def visit_arguments(self, node):
+        positional = node.posonlyargs + node.args
+        defaults = [None] * (len(positional) - len(node.defaults)) + node.defaults + node.kw_defaults
+        for at, (each, default) in enumerate(zip(positional + node.kwonlyargs, defaults)):
+            fallback = self.visit(default) if isinstance(default, ast.Constant) else Expr.unknown
+            self.bind(each, each.arg, Expr.parameter(at if at < len(positional) else None, each.arg, fallback))
+        for each in filter(None, [node.vararg, node.kwarg]):
+            self.bind(each, each.arg)
+
+    def visit_Lambda(self, node):
+        self.read_scope(node, ScopeKind.callback, "", [node.args, node.body])
+
+    def visit_ListComp(self, node):
+        results = [node.key, node.value] if isinstance(node, ast.DictComp) else [node.elt]
+        self.read_scope(node, ScopeKind.callback, "", node.generators + results)
+
+    visit_AsyncFunctionDef, visit_YieldFrom = visit_FunctionDef, visit_Yield
+    visit_SetComp = visit_DictComp = visit_GeneratorExp = visit_ListComp

@@ -1,0 +1,66 @@
+// Has Python's ast module boil a source file down to the steps that it takes. syntax.py answers the
+// port. It never runs the source, and knows nothing of routes.
+
+// A position in the list of all of the portal's scopes.
+pub type ScopeId = Size
+
+pub type Expr =
+  | text(Text)
+  | number(Int)
+  | nothing             // Python's None.
+  | items(List<Expr>)   // A list, a tuple or a set.
+  | joined(List<Expr>)  // A sum or an f-string.
+  | variable(Text)
+  | member(owner: Expr, name: Text)
+  | module(Text)  // By its absolute name.
+  | result(Size)  // What the call at this position of the same scope returned.
+  | definition(ScopeId)
+  | parameter(position: Size?, keyword: Text, fallback: Expr)
+  | unknown
+
+pub data Call {
+  callee: Expr,
+  arguments: List<Expr>,  // Those before any *args.
+  keywords: Map<Text, Expr>,
+  has_more: Bool,  // It passes *args or **kwargs.
+  decorates: ScopeId?,
+}
+
+pub type Action =
+  | bind(name: Text, value: Expr)  // A return statement binds the name "return".
+  | call(Call)
+  | define(ScopeId)
+  | load(Text)                           // import module
+  | load_from(module: Text, name: Text)  // from module import name, which may be *
+
+pub data Step {
+  line: Int,
+  action: Action,
+  is_conditional: Bool,  // Its scope can finish without it.
+  block_end: Size?,      // The position after its innermost branch or loop.
+  loop_end: Size,        // The position after its outermost loop, or 0.
+}
+
+// A callback is a body that can run without a plain call of its name: a method, a lambda, a
+// comprehension, or a function that's decorated, async or a generator.
+pub type ScopeKind = top_level | class_body | function | callback
+
+pub data Scope {
+  kind: ScopeKind,
+  name: Text,
+  parent: ScopeId?,       // Where it looks for the names that it doesn't bind.
+  steps: List<Step>,      // In the order that they run.
+  unsettled: List<Text>,  // Its names that other scopes assign, by `global` or `nonlocal`.
+}
+
+pub data Outline {
+  scopes: List<Scope>,   // The top level comes first.
+  mentions: List<Text>,  // The names that are used other than to call them.
+}
+
+pub data Unparsable { line: Int, reason: Text }
+
+pub port Syntax {
+  // Relative imports start from `package`, and the scopes are numbered from `first_id`.
+  outline(source: [u8], package: Str, first_id: ScopeId) readonly -> Outline fails Unparsable
+}
