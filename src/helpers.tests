@@ -1,6 +1,7 @@
 import ./notation { Kind, Notation }
 import ./order { Event }
 import ./page { Page, Place }
+import ./source { Source }
 
 // A page that's registered straight on the app at `tick`, or else at an unknown time.
 pub fn page_at(tick: Int?, path: Str, methods: List<Text> = ["GET"]) -> Page {
@@ -17,4 +18,10 @@ pub fn page_at(tick: Int?, path: Str, methods: List<Text> = ["GET"]) -> Page {
     place: Place { file: "app.py", line: 1 },
     chain: [Event { scope: 0, position: 0, block_end: 0, earliest: tick else 0, latest: tick }],
   }
+}
+
+pub fn source_of(files: [(Str, Str)]) -> Source {
+  var portal = Source {}
+  for (name, contents) in files { portal.add(name, contents) }
+  portal
 }
