@@ -1,0 +1,163 @@
+// Works out what the source's names stand for. A name only has a value here if every assignment
+// that could reach it agrees.
+import ./source { Site, Source }
+import ./syntax { Expr, ScopeId }
+
+pub type Value =
+  | text(Text)
+  | number(Int)
+  | nothing
+  | items(List<Value>)
+  | module(Text)
+  | definition(ScopeId)
+  | object(Site)                      // What the call there made.
+  | member(owner: Value, name: Text)  // Of an object, or of something outside the source.
+  | unknown
+
+pub type Names {
+  pub readonly source: read Source,
+  bindings: List<Map<Text, List<Size>>>,      // Where each scope binds each name, or imports "*".
+  importable: Set<Text>,                      // Modules, and folders that only hold modules.
+  values: Map<(Site, Text), Value?> = Map(),  // The bindings that have been worked out.
+}
+
+pub fn Names.new(source: Source) -> Names {
+  var bindings = List.filled(source.scopes.size, Map<Text, List<Size>>())
+  for id, scope in source.scopes {
+    for position, step in scope.steps {
+      if step.action is :bind(name, _) { bindings[id].get_or_insert(name, []).push(position) }
+      if step.action is :load_from(_, "*") { bindings[id].get_or_insert("*", []).push(position) }
+    }
+  }
+
+  Names {
+    source,
+    bindings,
+    importable: Set.of(source.modules.keys().flat_map(name => lineage(name))),
+  }
+}
+
+// For a.b.c, that's a, a.b and a.b.c.
+pub fn lineage(module: Str) -> List<Text> {
+  parts = module.split('.').list()
+  List.filled_by(parts.size, last => parts[..last + 1].join("."))
+}
+
+pub fn Names.value(edit self, expr: Expr, site: Site) -> Value {
+  match expr {
+    :text(text) => :text(text)
+    :number(number) => :number(number)
+    :nothing => :nothing
+    :items(items) => :items(items.map(item => @value(item, site)))
+    :joined(parts) => @joined(parts, site)
+    :variable(name) => @variable(name, site.scope, site.position) else :unknown
+    :member(owner, name) => @member(@value(owner, site), name)
+    :module(name) => :module(name)
+    :result(position) => :object(Site { ..site, position })
+    :definition(scope) => :definition(scope)
+    :parameter(_, _, _) | :unknown => :unknown
+  }
+}
+
+// What a call calls, seen through aliases. `owner` is what's before the last dot.
+pub data Callee { owner: Value?, name: Text }
+
+pub fn Names.callee(edit self, site: Site) -> Callee? {
+  written = @source.call(site).callee
+  match (@value(written, site), written) {
+    (:member(owner, name), _) => Callee { owner, name }
+    (:definition(scope), _) => Callee { owner: none, name: @source.scopes[scope].name }
+    (_, :member(_, name)) => Callee { owner: Value.unknown, name }
+    (_, :variable(name)) => Callee { owner: none, name }
+    else => none
+  }
+}
+
+pub fn Names.binds(self, scope: ScopeId, name: Str) -> Bool {
+  not @positions(scope, name).is_empty()
+}
+
+fn Names.joined(edit self, parts: [Expr], site: Site) -> Value {
+  var whole = ""
+  for each_part in parts {
+    :text(text) = @value(each_part, site) else return :unknown
+    whole.add(text)
+  }
+
+  :text(whole)
+}
+
+fn Names.member(edit self, owner: Value, name: Str) -> Value {
+  match owner {
+    :module(module) => {
+      if @source.modules.get(module) is some(scope) and @local(name, scope, none) is some(value) {
+        return value
+      }
+
+      if @importable.has("{module}.{name}") {
+        :module("{module}.{name}")
+      } else {
+        :member(owner, name)
+      }
+    }
+    :definition(scope) if @source.scopes[scope].kind == :class_body =>
+      @local(name, scope, none) else :unknown
+    :object(_) | :member(_, _) => :member(owner, name)
+    else => :unknown
+  }
+}
+
+// With no position, the name may be read at any time, as it is from another scope.
+fn Names.variable(edit self, name: Str, scope: ScopeId, position: Size?) -> Value? {
+  @local(name, scope, position) else @variable(name, try @source.scopes[scope].parent, none)
+}
+
+fn Names.local(edit self, name: Str, scope: ScopeId, position: Size?) -> Value? {
+  if @source.scopes[scope].unsettled.has(name) { return Value.unknown }
+
+  steps = @source.scopes[scope].steps
+  var candidates = List<Value>()
+  for bound in reverse (@positions(scope, name) + @positions(scope, "*")).sorted() {
+    if position is some(used) and bound >= max(used, steps[used].loop_end) { continue }
+    candidates.push(@bound_value(name, Site { scope, position: bound }) else continue)
+
+    // Earlier bindings don't matter if this one can't be skipped. `__all__` may limit a star.
+    is_sure = position is some(used) and bound < used < (steps[bound].block_end else steps.size)
+    if is_sure and steps[bound].action is :bind(_, _) { break }
+  }
+
+  agreed(candidates)
+}
+
+fn agreed(candidates: [Value]) -> Value? {
+  first = try candidates.first()
+  if candidates.all(candidate => candidate == first) { first } else { Value.unknown }
+}
+
+// This leaves out a package's own `from . import name`, which adds nothing to the package.
+fn Names.positions(self, scope: ScopeId, name: Str) -> List<Size> {
+  positions = @bindings[scope].get(name) else return []
+  positions.filter(position => {
+    :bind(_, :member(:module(module), imported)) =
+      @source.step(Site { scope, position }).action else return true
+    imported != name or @source.modules.get(module) != scope
+  })
+}
+
+// This is none for a star import that doesn't bring the name.
+fn Names.bound_value(edit self, name: Str, site: Site) -> Value? {
+  key: (Site, Text) = (site, name)
+  if @values.get(key) is some(known) { return known }
+
+  // The first entry stands in while the value is worked out, in case it depends on itself.
+  action = @source.step(site).action
+  @values[key] = if action is :bind(_, _) { Value.unknown } else { none }
+  value: Value? = match action {
+    :bind(_, expr) => @value(expr, site)
+    :load_from(module, _) => @local(name, try @source.modules.get(module), none)
+    else => panic("no other step binds a name")
+  }
+
+  @values[key] = value
+  value
+}

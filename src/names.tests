@@ -1,0 +1,69 @@
+import ./helpers { source_of }
+
+// The value that main.py passes to `probe`.
+fn probed(main: Str, others: [(Str, Str)] = []) -> Value {
+  portal = source_of([("main.py", main)] + others)
+  site = portal.call_sites().first_where(site => portal.call(site).callee == :variable("probe"))
+    else panic("the test calls probe")
+  var names = Names(portal)
+  names.value(portal.call(site).arguments[0], site)
+}
+
+test "constants are joined" {
+  expect probed("A = '/a'\nB = A + '/b'\nprobe(f'\{B}/c')") == :text("/a/b/c")
+  expect probed("class Urls: HOME = '/'\nprobe(Urls.HOME)") == :text("/")
+  expect probed("A = '/a'\nprobe({each("A + b", `f'{A!r}'`, "A % b")})") == :unknown
+}
+
+test "the latest sure assignment counts" {
+  expect probed("a = 1\na = 2\nprobe(a)\na = 3") == :number(2)
+  expect probed("a = 1\nif c:\n a = 2\n probe(a)") == :number(2)
+  expect probed("a = 1\ndef f(): probe(a)") == :number(1)
+}
+
+test "a name that may have several values is unknown" {
+  expect probed(
+    each(
+      "a = 1\nif c: a = 2\nprobe(a)",
+      "a = 1\nwhile c:\n probe(a)\n a = 2",
+      "a = 1\ndef f(): probe(a)\na = 2",
+      "a = 1\ndef f(a): probe(a)",
+      "a = 1\ndef f():\n global a\n a = 2\nprobe(a)",
+      "a = 1\n[probe(a) for a in b]",
+      "a = 1\na += 1\nprobe(a)",
+      "a = ['GET']\na.append('POST')\nprobe(a)",
+    )
+  ) == :unknown
+}
+
+test "names are followed through imports" {
+  package = [
+    ("p/__init__.py", "from . import urls\nfrom .urls import A as B"),
+    ("p/urls.py", "A = 1"),
+    ("q/r/s.py", "from p import *"),
+  ]
+  expect probed(
+    each(
+      "from p.urls import A\nprobe(A)",
+      "from p import urls as u\nprobe(u.A)",
+      "import p.urls\nprobe(p.B)",
+      "import q.r.s\nprobe(q.r.s.B)",
+      "A = 1\nfrom p import *\nprobe(A)",
+    ),
+    package,
+  ) == :number(1)
+}
+
+test "circular imports end" {
+  imported = each("a", "*")
+  expect probed("from b import {imported}\nprobe(a)", [("b.py", "from main import {imported}")])
+    == :unknown
+}
+
+test "a callee is seen through aliases" {
+  portal = source_of([("main.py", "from web import Section as S\nroute = S().route\nroute()")])
+  [made, routed] = portal.call_sites() else panic("there are two calls")
+  var names = Names(portal)
+  expect names.callee(made) == Callee { owner: Value.module("web"), name: "Section" }
+  expect names.callee(routed) == Callee { owner: Value.object(made), name: "route" }
+}
