@@ -16,12 +16,14 @@ pub type Value =
 
 pub type Names {
   pub readonly source: read Source,
-  bindings: List<Map<Text, List<Size>>>,      // Where each scope binds each name, or imports "*".
-  importable: Set<Text>,                      // Modules, and folders that only hold modules.
+  bindings: List<Map<Text, List<Size>>>,  // Where each scope binds each name, or imports "*".
+  importable: Set<Text>,  // Modules, and folders that only hold modules.
   values: Map<(Site, Text), Value?> = Map(),  // The bindings that have been worked out.
+  constructors: Set<Text>,  // Calls of these make an object, even if the source defines them.
+  callers: Map<ScopeId, List<Site>> = Map(),  // Only for functions whose every use is a plain call.
 }
 
-pub fn Names.new(source: Source) -> Names {
+pub fn Names.new(source: Source, constructors: [Text] = []) -> Names {
   var bindings = List.filled(source.scopes.size, Map<Text, List<Size>>())
   for id, scope in source.scopes {
     for position, step in scope.steps {
@@ -30,11 +32,11 @@ pub fn Names.new(source: Source) -> Names {
     }
   }
 
-  Names {
-    source,
-    bindings,
-    importable: Set.of(source.modules.keys().flat_map(name => lineage(name))),
-  }
+  importable = Set.of(source.modules.keys().flat_map(name => lineage(name)))
+  var names = Names { source, bindings, importable, constructors: Set.of(constructors) }
+  names.callers = names.find_callers()
+  names.values.clear()  // These were worked out before any parameter was known.
+  names
 }
 
 // For a.b.c, that's a, a.b and a.b.c.
@@ -53,9 +55,10 @@ pub fn Names.value(edit self, expr: Expr, site: Site) -> Value {
     :variable(name) => @variable(name, site.scope, site.position) else :unknown
     :member(owner, name) => @member(@value(owner, site), name)
     :module(name) => :module(name)
-    :result(position) => :object(Site { ..site, position })
+    :result(position) => @returned(Site { ..site, position })
     :definition(scope) => :definition(scope)
-    :parameter(_, _, _) | :unknown => :unknown
+    :parameter(position, keyword, fallback) => @parameter(site.scope, position, keyword, fallback)
+    :unknown => :unknown
   }
 }
 
@@ -160,4 +163,76 @@ fn Names.bound_value(edit self, name: Str, site: Site) -> Value? {
 
   @values[key] = value
   value
+}
+
+// Whether the function only runs from calls that are seen to name it.
+pub fn Names.has_known_callers(self, function: ScopeId) -> Bool { @callers.has(function) }
+
+// This is none if the call leaves the argument out.
+pub fn Names.argument(edit self, site: Site, position: Size?, keyword: Str?) -> Value? {
+  call = @source.call(site)
+  if keyword is some(word) and call.keywords.get(word) is some(expr) { return @value(expr, site) }
+  if position is some(at) and call.arguments.get(at) is some(expr) { return @value(expr, site) }
+  if call.has_more { Value.unknown } else { none }
+}
+
+fn Names.parameter(
+  edit self,
+  function: ScopeId,
+  position: Size?,
+  keyword: Str,
+  fallback: Expr,
+) -> Value {
+  sites = @callers.get(function) else return :unknown
+  agreed(sites.map(site => @argument(site, position, keyword) else @value(fallback, site)))
+    else :unknown
+}
+
+// A result is only followed for a function's sole call, since two calls may make two objects.
+fn Names.returned(edit self, site: Site) -> Value {
+  :definition(function) = @value(@source.call(site).callee, site) else return :object(site)
+  is_sole_call = @callers.get(function) is some([_])
+  if not is_sole_call or @constructors.has(@source.scopes[function].name) { return :object(site) }
+  @local("return", function, none) else :nothing
+}
+
+fn Names.find_callers(edit self) -> Map<ScopeId, List<Site>> {
+  var calls = Map<ScopeId, List<Site>>(), untraced = copy @source.mentions
+  for site in @source.call_sites() {
+    called = @value(@source.call(site).callee, site)
+    if called is :definition(function) {
+      calls.get_or_insert(function, []).push(site)
+    } else if not is_from_outside(called) and @callee(site) is some(callee) {
+      untraced.add(callee.name)
+    }
+  }
+
+  add_original_names(@source, edit untraced)
+
+  var callers = Map<ScopeId, List<Site>>()
+  for id, scope in @source.scopes {
+    if scope.kind == :function and not untraced.has(scope.name) {
+      callers[id] = calls.get(id) else []
+    }
+  }
+
+  callers
+}
+
+fn is_from_outside(value: Value) -> Bool {
+  value is :member(owner, _) and (owner is :module(_) or is_from_outside(owner))
+}
+
+// After `from m import f as g`, a use of g is a use of f.
+fn add_original_names(source: Source, edit used: Set<Text>) {
+  count_before = used.size
+  for scope in source.scopes {
+    for step in scope.steps {
+      if step.action is :bind(alias, :member(_, original)) and used.has(alias) {
+        used.add(original)
+      }
+    }
+  }
+
+  if used.size > count_before { add_original_names(source, edit used) }
 }

@@ -67,3 +67,22 @@ test "a callee is seen through aliases" {
   expect names.callee(made) == Callee { owner: Value.module("web"), name: "Section" }
   expect names.callee(routed) == Callee { owner: Value.object(made), name: "route" }
 }
+
+test "a parameter is known if every call passes the same" {
+  expect probed("def f(a=1): probe(a)\nf()\nf(1)\nf(a=1)") == :number(1)
+  expect probed("def f(a): probe(a)\nf(1)\nimport web\nweb.site.f(2)") == :number(1)
+}
+
+test "a parameter is unknown if there may be other calls" {
+  other = each("f(2)", "f(*more)", "later(f)", "plugin.f(2)", "getattr(plugin, 'f')(2)")
+  expect probed("def f(a=1): probe(a)\nf(1)\n{other}") == :unknown
+  expect probed("def f(a): probe(a)\nf(1)", [("b.py", "from main import f as g\nlater(g)")])
+    == :unknown
+}
+
+test "a result is followed for a function that's called once" {
+  expect probed("def f(a): return a + '/b'\nprobe(f('/a'))") == :text("/a/b")
+  :items([first, second]) =
+    probed("def f(): return Section()\nprobe([f(), f()])") else panic("it's a pair")
+  expect first != second
+}

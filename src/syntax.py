@@ -153,6 +153,8 @@ class Reader(ast.NodeVisitor):
         match node.func:
             case ast.Attribute(ast.Name(name), method) if method in LIST_EDITS:
                 self.bind(node, name)
+            case ast.Name("getattr"):
+                self.file.mentions.update(ast.unparse(name).strip("'") for name in node.args[1:2])
         return Expr.result(at)
 
     # Assignments and imports
