@@ -1,3 +1,4 @@
+import ./conventions { Conventions }
 import ./notation { Kind, Notation }
 import ./order { Event }
 import ./page { Page, Place }
@@ -25,3 +26,7 @@ pub fn source_of(files: [(Str, Str)]) -> Source {
   for (name, contents) in files { portal.add(name, contents) }
   portal
 }
+
+pub const example_json: [u8] = embed "../example/conventions.json"
+
+pub fn example_conventions() -> Conventions { conventions.parse(example_json) }

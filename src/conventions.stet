@@ -1,0 +1,50 @@
+// The team's description of how it declares pages. README.md explains each field to its users.
+import json { Json }
+import ./notation { Notation }
+
+// Where a call takes one of its arguments.
+pub data Argument { position: Size? = none, keyword: Text? = none }
+  where position is not none or keyword is not none, "needs a position or a keyword"
+
+const first_argument = Argument { position: 0 }
+
+pub type Methods = List<Text> where not it.is_empty(), "needs at least one method"
+
+pub data SectionRule { prefix: Argument? }
+
+pub data MountRule {
+  section: Argument = first_argument,
+  prefix: Argument?,
+  replaces_prefix: Bool = false,
+}
+
+pub data RouteRule {
+  path: Argument = first_argument,
+  methods: Argument?,
+  default_methods: Methods = ["GET"],
+  is_global: Bool = false,
+}
+
+pub data RedirectRule {
+  target: Argument = first_argument,
+  status: Argument?,
+  default_status: Int = 302,
+}
+
+// Each rule is found by the last name of what's called, such as "route" for `app.route(…)`.
+pub data Conventions is Json {
+  entry: Text,
+  blanks: Notation,
+  apps: List<Text> = [],
+  sections: Map<Text, SectionRule> = Map(),
+  mounts: Map<Text, MountRule> = Map(),
+  routes: Map<Text, RouteRule>,
+  redirects: Map<Text, RedirectRule> = Map(),
+  mounts_are_live: Bool = false,
+  loaders: List<Text> = [],
+  exclude: List<Text> = [],
+}
+
+pub fn parse(text: [u8]) -> Conventions { json.decode_strict<Conventions>(text) }
+
+pub fn Conventions.constructors(self) -> List<Text> { @apps + @sections.keys() }
