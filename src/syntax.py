@@ -270,7 +270,8 @@ class Reader(ast.NodeVisitor):
         self.generic_visit(node)
 
     def visit_FunctionDef(self, node):
-        is_plain = isinstance(node, ast.FunctionDef) and not node.decorator_list
+        is_method = self.scope.kind == ScopeKind.class_body
+        is_plain = isinstance(node, ast.FunctionDef) and not node.decorator_list and not is_method
         kind = ScopeKind.function if is_plain else ScopeKind.callback
         defaults = filter(None, node.args.defaults + node.args.kw_defaults)
         self.define(node, kind, defaults, [node.args, *node.body])

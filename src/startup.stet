@@ -1,0 +1,181 @@
+// Walks through the portal's startup, from its entry, to learn when each call is first made.
+//
+// The clock follows the imports and calls that always happen. Whatever might be started in another
+// way, such as by an import inside an `if`, may run at any time from then on.
+import ./conventions { Conventions }
+import ./names { Names, lineage }
+import ./order { Event }
+import ./source { Site, Source }
+import ./syntax { ScopeId }
+
+const standard_loaders: List<Text> = [
+  "import_module", "__import__", "exec", "eval", "exec_module", "load_module", "import_string",
+]
+
+pub data NoSuchEntry {}
+
+pub type Timeline {
+  ticks: Map<Site, Int> = Map(),             // When the clock passed each call.
+  possible_from: Map<ScopeId, Int> = Map(),  // When each scope could first run off the clock.
+}
+
+pub fn Timeline.reaches(self, site: Site) -> Bool {
+  @ticks.has(site) or @possible_from.has(site.scope)
+}
+
+pub fn Timeline.event(self, source: Source, site: Site) -> Event {
+  step = source.step(site)
+  tick = @ticks.get(site)
+  chances: List<Int?> = [tick, @possible_from.get(site.scope)]
+  Event {
+    scope: site.scope,
+    position: site.position,
+    block_end: step.block_end else source.scopes[site.scope].steps.size,
+    // If nothing is seen to run a step, nothing says how early it might be.
+    earliest: chances.filter_map(chance => chance).min() else 0,
+    latest: if step.is_conditional { none } else { tick },
+  }
+}
+
+pub fn follow(edit names: Names, conventions: Conventions) -> Timeline {
+  (module, factory) = conventions.entry.cut(':')
+  top_level = names.source.modules.get(module) else fail NoSuchEntry {}
+
+  var walk = Walk {
+    loaders: standard_loaders + conventions.loaders,
+    handlers: find_handlers(edit names, conventions),
+  }
+
+  for start in imports(names.source, module) { walk.start(edit names, start) }
+  if factory is some(name) {
+    :definition(function) = names.value(:member(:module(module), name), Site {
+      scope: top_level,
+      position: 0,
+    }) else fail NoSuchEntry {}
+
+    walk.run(edit names, function)
+  }
+
+  take walk.timeline
+}
+
+fn find_handlers(edit names: Names, conventions: Conventions) -> Set<ScopeId> {
+  Set.of(names.source.call_sites().filter_map(site => {
+    handler = try names.source.call(site).decorates
+    if conventions.routes.has((try names.callee(site)).name) { handler } else { none }
+  }))
+}
+
+// What a step sets running.
+type Start = surely(ScopeId) | perhaps(ScopeId) | any_module
+
+fn Start.weakened(self) -> Start {
+  if self is :surely(scope) { :perhaps(scope) } else { self }
+}
+
+type Walk {
+  loaders: List<Text>,
+  handlers: Set<ScopeId>,  // These wait for a request, unless the source calls them by name.
+  clock: Int = 0,
+  started: Set<ScopeId> = Set(),
+  has_loaded_anything: Bool = false,
+  timeline: Timeline = Timeline {},
+}
+
+fn Walk.start(edit self, edit names: Names, start: Start) {
+  if start is :surely(scope) { @run(edit names, scope) } else { @allow(edit names, start) }
+}
+
+fn Walk.run(edit self, edit names: Names, scope: ScopeId) {
+  // A function may be called again before its first call ends, and so get ahead of the clock.
+  if @started.has(scope) { return @allow(edit names, :perhaps(scope)) }
+  @started.add(scope)
+
+  for position in 0..names.source.scopes[scope].steps.size {
+    site = Site { scope, position }
+    if names.source.step(site).action is :call(_) { @timeline.ticks[site] = @clock }
+    @clock += 1
+
+    is_conditional = names.source.step(site).is_conditional
+    for start in @starts(edit names, site) {
+      @start(edit names, if is_conditional { start.weakened() } else { start })
+    }
+  }
+}
+
+// Notes that something may run from now on, along with all that it could start.
+fn Walk.allow(edit self, edit names: Names, first: Start) {
+  var pending: List<Start> = [first]
+  while pending.pop() is some(start) {
+    match start {
+      :any_module => if not replace(edit @has_loaded_anything, true) {
+        pending.extend(names.source.modules.map((_, scope) => Start.perhaps(scope)))
+      }
+      :surely(scope) | :perhaps(scope) => {
+        is_imported = names.source.scopes[scope].kind == :top_level and @started.has(scope)
+        if is_imported or @timeline.possible_from.has(scope) { continue }
+
+        @timeline.possible_from[scope] = @clock
+        for position in 0..names.source.scopes[scope].steps.size {
+          pending.extend(@starts(edit names, Site { scope, position }))
+        }
+      }
+    }
+  }
+}
+
+fn Walk.starts(self, edit names: Names, site: Site) -> List<Start> {
+  match names.source.step(site).action {
+    :bind(_, _) => []
+    :load(module) => imports(names.source, module)
+    :load_from(module, name) => imports(names.source, module) + submodules(names, module, name)
+    :define(scope) if names.source.scopes[scope].kind == :class_body => [:surely(scope)]
+    :define(scope) if names.has_known_callers(scope) or @handlers.has(scope) => []
+    :define(scope) => [:perhaps(scope)]
+    :call(_) => {
+      is_loader = names.callee(site) is some(callee) and @loaders.has(callee.name)
+      if is_loader {
+        [Start.any_module] + called(edit names, site)
+      } else {
+        called(edit names, site)
+      }
+    }
+  }
+}
+
+fn called(edit names: Names, site: Site) -> List<Start> {
+  :definition(scope) = names.value(names.source.call(site).callee, site) else return []
+  match names.source.scopes[scope].kind {
+    :function => [:surely(scope)]
+    :callback => [:perhaps(scope)]
+    :class_body | :top_level => []
+  }
+}
+
+// Importing a module first imports the packages around it.
+fn imports(source: Source, module: Str) -> List<Start> {
+  lineage(module).filter_map(name => import_of(source, name))
+}
+
+// A file that can't be read might import anything.
+fn import_of(source: Source, module: Str) -> Start? {
+  if source.unread_modules.has(module) { return Start.any_module }
+  Start.surely(try source.modules.get(module))
+}
+
+// `from package import name` imports a submodule only if the package has no such name yet.
+fn submodules(names: Names, package: Str, name: Str) -> List<Start> {
+  top_level = names.source.modules.get(package)
+  if name == "*" {
+    if not (top_level is some(scope) and names.binds(scope, "__all__")) { return [] }
+    return names.source.modules.filter_map((module, scope) => if module.starts_with("{package}.") {
+      Start.perhaps(scope)
+    } else {
+      none
+    })
+  }
+
+  start = import_of(names.source, "{package}.{name}") else return []
+  may_have_name = top_level is some(scope) and (names.binds(scope, name) or names.binds(scope, "*"))
+  [if may_have_name { start.weakened() } else { start }]
+}

@@ -1,0 +1,80 @@
+import ./helpers { example_conventions, source_of }
+
+// Which of the calls `A()` and `B()` is known to come first, or "?". They are in a.py and b.py,
+// unless `main` has its own.
+fn first_call(main: Str, others: [(Str, Str)] = [], entry: Str = "main") -> Str {
+  portal = source_of([("main.py", main)] + others + [("a.py", "A()"), ("b.py", "B()")])
+  var names = Names(portal)
+  timeline = follow(edit names, Conventions { ..example_conventions(), entry, loaders: ["scan"] })
+  [a, b] = ["A", "B"].map(name => {
+    site = portal.call_sites().first_where(site => portal.call(site).callee == :variable(name))
+      else panic("both are called")
+    timeline.event(portal, site)
+  }) else panic("there are two names")
+
+  expect not (order.precedes(a, b) and order.precedes(b, a))
+  if order.precedes(a, b) { "a" } else if order.precedes(b, a) { "b" } else { "?" }
+}
+
+test "modules run once, in the order that they're first imported" {
+  expect first_call("import a, b") == "a"
+  expect first_call("import c, a, b", [("c.py", "import main, b")]) == "b"
+  expect first_call("from p import q", [("p/__init__.py", "import b"), ("p/q.py", "import a")])
+    == "b"
+}
+
+test "an import that may be skipped only unsettles what it could overtake" {
+  expect first_call("import a\nif x: import b") == "a"
+  expect first_call("if x: import b\nimport a, b") == "?"
+  expect first_call("if x: import c\nimport a, b", [("c.py", "import b")]) == "?"
+  expect first_call("try: import a\nexcept ImportError: pass\nimport b") == "?"
+}
+
+test "a module that's never imported has no place in the order" {
+  expect first_call(each("import a", "import b", "")) == "?"
+}
+
+test "a computed import or a broken file may load anything" {
+  loader = each("importlib.import_module(x)", "scan()", "import broken")
+  expect first_call("{loader}\nimport a, b", [("broken.py", ")")]) == "?"
+  expect first_call("import a\n{loader}\nimport b", [("broken.py", ")")]) == "a"
+}
+
+test "a package's own names may stand in for its submodules" {
+  expect first_call("from p import q\nimport b", [
+    ("p/__init__.py", "q = 1"),
+    ("p/q.py", "import a"),
+  ]) == "?"
+  expect first_call("from p import *\nimport b, a", [
+    ("p/__init__.py", "__all__ = ['q']"),
+    ("p/q.py", "import a"),
+  ]) == "?"
+}
+
+test "a function runs when it's called" {
+  expect first_call("def f(): import a\nimport b\nf()") == "b"
+  expect first_call("def f(): import a, b", entry: "main:f") == "a"
+  expect first_call("@app.page('/')\ndef f(): import b\nimport a, b") == "a"
+}
+
+test "a function that others hold may run at any time" {
+  held = each(
+    "def f(): import b\nlater(f)",
+    "@hook\ndef f(): import b",
+    "class C:\n def f(self): import b",
+  )
+  expect first_call("{held}\nimport a, b") == "?"
+}
+
+test "a function that's entered again may overtake itself" {
+  expect first_call("def f(): import c, b\nf()", [("c.py", "from main import f\nf()\nimport a")])
+    == "?"
+}
+
+test "a loader of the team's own still runs its body" {
+  expect first_call("def scan(): B()\nscan()\nA()\nscan()") == "b"
+}
+
+test "the entry has to exist" {
+  expect first_call("f = 1", entry: each("nowhere", "main:f", "main:g")) fails NoSuchEntry {}
+}
