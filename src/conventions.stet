@@ -23,6 +23,7 @@ pub data RouteRule {
   methods: Argument?,
   default_methods: Methods = ["GET"],
   is_global: Bool = false,
+  is_plain_call: Bool = false,
 }
 
 pub data RedirectRule {

@@ -1,0 +1,145 @@
+// Finds the apps and sections in the source, and the routes and mounts that are added to each.
+import ./conventions { Argument, Conventions, MountRule, RouteRule }
+import ./names { Callee, Names, Value }
+import ./source { Site, Warning }
+
+// The global app is the one that's used by decorators with no object of their own.
+pub type RouterId = made_at(Site) | global
+
+pub data Route { path: Text, methods: List<Text>, handler: Text? }
+pub data Mount { section: RouterId, prefix: Text }
+pub type Entry = route(Route) | mount(Mount)
+
+pub data Routers {
+  apps: List<RouterId> = [],
+  entries: Map<RouterId, List<(Site, Entry)>> = Map(),
+  warnings: List<Warning> = [],
+}
+
+table Unreadable | message: Str {
+  owner          | "can't tell which app or section this is added to"
+  path           | "this page's address isn't a constant"
+  methods        | "this page's methods aren't a constant list"
+  section        | "can't tell which section is mounted here"
+  prefix         | "the prefix of what's mounted here isn't a constant"
+  decorator      | "this looks like a route, but the conventions don't describe it"
+}
+
+pub fn find(edit names: Names, conventions: Conventions) -> Routers {
+  var found = Routers {}
+  for site in names.source.call_sites() {
+    callee = names.callee(site) else continue
+    if conventions.apps.has(callee.name) { found.apps.push(:made_at(site)) }
+
+    added = read_entry(edit names, conventions, site, callee) catch problem {
+      found.warnings.push(Warning { place: names.source.place(site), message: problem.message })
+      continue
+    }
+
+    if added is some((owner, entry)) { found.entries.get_or_insert(owner, []).push((site, entry)) }
+  }
+
+  if found.entries.has(:global) { found.apps.push(:global) }
+  found
+}
+
+// Joins a prefix and what's below it with one slash.
+pub fn join(prefix: Str, path: Str) -> Text {
+  if path.is_empty() { prefix } else { "{prefix.trim_suffix("/")}/{path.trim_prefix("/")}" }
+}
+
+fn read_entry(
+  edit names: Names,
+  conventions: Conventions,
+  site: Site,
+  callee: Callee,
+) -> (RouterId, Entry)? {
+  owner = router_of(edit names, conventions, callee.owner)
+  if conventions.mounts.get(callee.name) is some(rule) {
+    if owner is some(parent) {
+      return (
+        RouterId.made_at(parent),
+        Entry.mount(read_mount(edit names, conventions, site, rule)),
+      )
+    }
+
+    mounted = argument(edit names, site, rule.section)
+    if router_of(edit names, conventions, mounted) is not none { fail Unreadable.owner }
+  }
+
+  rule = conventions.routes.get(callee.name) else {
+    if owner is not none and looks_like_route(edit names, site) { fail Unreadable.decorator }
+    return none
+  }
+
+  if owner is none and not (rule.is_global and callee.owner is none | some(:module(_))) {
+    // Other things have such names too, like `settings.get(key)` and `@mock.patch("a.b")`.
+    is_other = argument(edit names, site, rule.path) is some(:text(path))
+      and path != ""
+      and not path.has('/')
+    is_route_form = rule.is_plain_call or names.source.call(site).decorates is not none
+    if is_other or not is_route_form { return none }
+    fail Unreadable.owner
+  }
+
+  (
+    owner.map(made => RouterId.made_at(made)) else RouterId.global,
+    Entry.route(read_route(edit names, site, rule)),
+  )
+}
+
+fn looks_like_route(edit names: Names, site: Site) -> Bool {
+  names.source.call(site).decorates is not none
+    and names.argument(site, 0, none) is some(:text(path))
+    and path.starts_with("/")
+}
+
+// The call that made a value, if it's an app or a section.
+fn router_of(edit names: Names, conventions: Conventions, value: Value?) -> Site? {
+  some(:object(site)) = value else return none
+  name = (try names.callee(site)).name
+  if conventions.apps.has(name) or conventions.sections.has(name) { site } else { none }
+}
+
+fn read_route(edit names: Names, site: Site, rule: RouteRule) -> Route {
+  some(:text(path)) = argument(edit names, site, rule.path) else fail Unreadable.path
+  methods: List<Text> = match argument(edit names, site, rule.methods) {
+    none => rule.default_methods
+    some(:text(method)) => [method]
+    some(:items(items)) if not items.is_empty() => items.map(item => {
+      :text(method) = item else fail Unreadable.methods
+      copy method
+    })
+    else => fail Unreadable.methods
+  }
+
+  Route {
+    path,
+    methods: Set.of(methods.map(method => method.upper_ascii())).keys().sorted(),
+    handler: names.source.call(site).decorates.map(scope => copy names.source.scopes[scope].name),
+  }
+}
+
+fn read_mount(edit names: Names, conventions: Conventions, site: Site, rule: MountRule) -> Mount {
+  mounted = argument(edit names, site, rule.section)
+  made = router_of(edit names, conventions, mounted) else fail Unreadable.section
+  section = RouterId.made_at(made)
+  outer = read_prefix(edit names, site, rule.prefix)
+  if rule.replaces_prefix and outer is some(prefix) { return Mount { section, prefix } }
+
+  constructor = names.callee(made) else panic("router_of found its name")
+  own = read_prefix(edit names, made, conventions.sections.get(constructor.name)?.prefix)
+  Mount { section, prefix: join(outer else "", own else "") }
+}
+
+fn read_prefix(edit names: Names, site: Site, where_given: Argument?) -> Text? {
+  :text(prefix) = try argument(edit names, site, where_given) else fail Unreadable.prefix
+  prefix
+}
+
+// Passing None is the same as leaving an argument out.
+pub fn argument(edit names: Names, site: Site, where_given: Argument?) -> Value? {
+  given = try where_given
+  value = try names.argument(site, given.position, given.keyword)
+  if value is :nothing { none } else { value }
+}

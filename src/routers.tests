@@ -1,0 +1,69 @@
+import ./helpers { example_conventions, source_of }
+
+fn routers_in(code: Str, conventions: Conventions) -> Routers {
+  portal = source_of([("main.py", "app = Portal()\n{code}")])
+  var names = Names(portal, conventions.constructors())
+  find(edit names, conventions)
+}
+
+// Each route, mount and warning in the code.
+fn described(code: Str, conventions: Conventions? = none) -> List<Text> {
+  found = routers_in(code, conventions else example_conventions())
+  entries = found.entries.values().flat_map(added => added.map(((_, entry)) => match entry {
+    :route(route) => "{route.methods.join(",")} {route.path} {route.handler else "-"}"
+    :mount(mount) => "mount {mount.prefix}"
+  }))
+
+  entries + found.warnings.map(warning => copy warning.message)
+}
+
+fn decorated(decorator: Str) -> Text { "@{decorator}\ndef view(): pass" }
+
+test "routes and their methods" {
+  expect described(decorated("app.page('/a', methods=None)")) == ["GET /a view"]
+  expect described(decorated("app.form('/a')")) == ["POST /a view"]
+  expect described(decorated("app.page('/a', methods=('put', 'GET', 'get'))"))
+    == ["GET,PUT /a view"]
+  expect described("app.page('/a')(view)") == ["GET /a -"]
+}
+
+test "a mount's prefix goes before the section's, or replaces it" {
+  code = "app.mount(Section('/a'), under='/v1/')\napp.mount(Section(prefix='b'))"
+  expect described(code) == ["mount /v1/a", "mount /b"]
+
+  var replacing = example_conventions()
+  replacing.mounts["mount"] = MountRule {
+    prefix: Argument { keyword: "under" },
+    replaces_prefix: true,
+  }
+
+  expect described(code, replacing) == ["mount /v1/", "mount /b"]
+}
+
+test "what can't be read is reported" {
+  expect described(decorated("mystery.page('/a')")) == [Unreadable.owner.message]
+  expect described(decorated("app.page(path)")) == [Unreadable.path.message]
+  expect described(decorated("app.page('/a', {each("methods=[m]", "**more")})"))
+    == [Unreadable.methods.message]
+  expect described(decorated("app.socket('/a')")) == [Unreadable.decorator.message]
+  expect described("mystery.mount(Section())") == [Unreadable.owner.message]
+  expect described("for s in sections: app.mount(s)") == [Unreadable.section.message]
+  expect described("app.mount({each("Section(p)", "Section(), p")})") == [Unreadable.prefix.message]
+}
+
+test "other calls with the same names are passed over" {
+  expect described("disk.mount('/a')\nbook.page('/b')\n{decorated("mock.page('a.b')")}").is_empty()
+}
+
+test "a global decorator needs no app" {
+  var conventions = example_conventions()
+  conventions.routes["route"] = RouteRule { methods: none, is_global: true }
+  found = routers_in("import web\n{decorated(each("route('/a')", "web.route('/a')"))}", conventions)
+  expect found.apps.has(:global) and found.entries.keys() == [:global]
+}
+
+test "a plain call on an unknown app is reported if the conventions expect one" {
+  var conventions = example_conventions()
+  conventions.routes["add"] = RouteRule { methods: none, is_plain_call: true }
+  expect described("mystery.add('/a', view)", conventions) == [Unreadable.owner.message]
+}
