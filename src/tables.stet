@@ -1,0 +1,125 @@
+// Unfolds each app's nested sections into one table of pages.
+import ./conventions { Conventions }
+import ./names { Names }
+import ./order { Chain }
+import ./page { Page, Place }
+import ./routers { Route, RouterId, Routers }
+import ./source { Site, Source, Warning }
+import ./startup { Timeline }
+
+// The pages are in registration order, as far as that's known. The global app has no place.
+pub data Table { app: Place?, pages: List<Page> }
+
+pub data Rebuilt { tables: List<Table>, warnings: List<Warning> }
+
+pub fn rebuild(edit names: Names, conventions: Conventions) -> Rebuilt {
+  timeline = startup.follow(edit names, conventions)
+  found = routers.find(edit names, conventions)
+  var builder = Builder {
+    source: names.source,
+    conventions,
+    timeline,
+    routers: found,
+    warnings: found.warnings,
+  }
+
+  // An app that's mounted in another is reached from there, and gets no table of its own.
+  var tables = List<Table>()
+  for app in found.apps.sorted_by(app => is_mounted(found, app)) {
+    if not builder.reached.has(app) { tables.push(builder.table_of(app)) }
+  }
+
+  for router, entries in found.entries {
+    if not builder.reached.has(router)
+        and router is :made_at(site)
+        and entries.any(((_, entry)) => entry is :route(_)) {
+      builder.warn(site, "this section isn't seen to be mounted, so its pages aren't in the table")
+    }
+  }
+
+  Rebuilt { tables, warnings: builder.warnings }
+}
+
+fn is_mounted(found: Routers, router: RouterId) -> Bool {
+  found.entries.any(
+    (_, entries) => entries.any(((_, entry)) => entry is :mount(mount) and mount.section == router)
+  )
+}
+
+// The way down from an app to one of its sections.
+type Trail { prefix: Text = "", mounts: Chain = [], routers: List<RouterId> }
+
+type Builder {
+  source: read Source,
+  conventions: read Conventions,
+  timeline: read Timeline,
+  routers: read Routers,
+  reached: Set<RouterId> = Set(),
+  warnings: List<Warning>,
+}
+
+fn Builder.table_of(edit self, app: RouterId) -> Table {
+  Table {
+    app: if app is :made_at(site) { @source.place(site) } else { none },
+    pages: @unfold(app, Trail { routers: [app] }),
+  }
+}
+
+fn Builder.unfold(edit self, router: RouterId, trail: Trail) -> List<Page> {
+  @reached.add(router)
+  entries = @routers.entries.get(router) else return []
+
+  var pages = List<Page>()
+  for (site, entry) in entries.sorted_by(((site, _)) => @timeline.event(@source, site).earliest) {
+    event = @timeline.event(@source, site)
+    is_late = trail.mounts.last() is some(mount) and order.precedes(mount, event)
+    if is_late and not @conventions.mounts_are_live {
+      @warn(site, "this is added after its section was mounted, so that mount leaves it out")
+      continue
+    }
+
+    if not @timeline.reaches(site) {
+      @warn(site, "the entry isn't seen to reach this, so it may never be registered")
+    }
+
+    chain = trail.mounts + [event]
+    match entry {
+      :route(route) => if @page_of(route, site, trail.prefix, chain) is some(found) {
+        pages.push(found)
+      }
+      :mount(mount) if trail.routers.has(mount.section) =>
+        @warn(site, "this mounts a section inside itself")
+      :mount(mount) => {
+        prefix = routers.join(trail.prefix, mount.prefix)
+        pages.append(@unfold(mount.section, Trail {
+          prefix,
+          mounts: chain,
+          routers: trail.routers + [mount.section],
+        }))
+      }
+    }
+  }
+
+  pages
+}
+
+fn Builder.page_of(edit self, route: Route, site: Site, prefix: Str, chain: Chain) -> Page? {
+  path = routers.join(routers.join("/", prefix), route.path)
+  parsed = @conventions.blanks.parse(path) catch problem {
+    @warn(site, "{path} {problem.message}, so it isn't in the table")
+    return none
+  }
+
+  Page {
+    path,
+    pattern: parsed,
+    methods: route.methods,
+    handler: route.handler,
+    place: @source.place(site),
+    chain,
+  }
+}
+
+fn Builder.warn(edit self, site: Site, message: Str) {
+  @warnings.push(Warning { place: @source.place(site), message })
+}

@@ -1,0 +1,51 @@
+import ./helpers { example_conventions, source_of }
+
+// Each table's paths on a line, and then the warnings.
+fn described(code: Str, mounts_are_live: Bool = false) -> List<Text> {
+  portal = source_of([("main.py", "app = Portal(); a = Section('/a'); b = Section('/b')\n{code}")])
+  var names = Names(portal)
+  rebuilt =
+    rebuild(edit names, Conventions { ..example_conventions(), entry: "main", mounts_are_live })
+  paths = rebuilt.tables.map(one => one.pages.map(found => copy found.path).join(" "))
+  paths + rebuilt.warnings.map(warning => "{warning.place.line}: {warning.message}")
+}
+
+test "prefixes nest, and mounts set the order" {
+  code = """
+    b.page('/<int:id>'); b.page(''); b.page('/')
+    a.page('/x'); a.mount(b); a.page('/y')
+    app.page(''); app.mount(a, '/v1')
+    """
+  expect described(code) == ["/ /v1/a/x /v1/a/b/<int:id> /v1/a/b /v1/a/b/ /v1/a/y"]
+}
+
+test "a section may be mounted twice, and each app has its own table" {
+  expect described("a.page('/x'); app.mount(a); app.mount(a, '/2'); Portal().mount(a)")
+    == ["/a/x /2/a/x", "/a/x"]
+}
+
+test "an app that's mounted in another is one of its sections" {
+  expect described("shop = Portal(); shop.page('/x'); app.mount(shop, '/shop')") == ["/shop/x"]
+}
+
+test "only a live mount serves pages that come after it" {
+  code = "app.mount(a)\na.page('/x')"
+  expect described(code, mounts_are_live: true) == ["/a/x"]
+  expect described(code)
+    == ["", "3: this is added after its section was mounted, so that mount leaves it out"]
+}
+
+test "pages that are missing or doubtful are reported" {
+  expect described("a.page('/x')")
+    == ["", "1: this section isn't seen to be mounted, so its pages aren't in the table"]
+  expect described("app.page('/<x')")
+    == ["", "2: /<x has an unmatched bracket, so it isn't in the table"]
+  expect described("def unused(): app.page('/x')")
+    == ["/x", "2: the entry isn't seen to reach this, so it may never be registered"]
+}
+
+test "circular mounts end" {
+  code = "a.page('/x'); a.mount(b); app.mount(a)\nb.mount({each("a", "app")})"
+  expect described(code, mounts_are_live: true)
+    == ["/a/x", "3: this mounts a section inside itself"]
+}
