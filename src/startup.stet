@@ -39,6 +39,7 @@ pub fn Timeline.event(self, source: Source, site: Site) -> Event {
 
 pub fn follow(edit names: Names, conventions: Conventions) -> Timeline {
   (module, factory) = conventions.entry.cut(':')
+  if names.source.unread_modules.has(module) { return Timeline {} }  // It has its own warning.
   top_level = names.source.modules.get(module) else fail NoSuchEntry {}
 
   var walk = Walk {

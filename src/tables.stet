@@ -94,7 +94,7 @@ fn Builder.unfold(edit self, router: RouterId, trail: Trail) -> List<Page> {
         pages.append(@unfold(mount.section, Trail {
           prefix,
           mounts: chain,
-          routers: trail.routers + [mount.section],
+          routers: (copy trail.routers) + [mount.section],
         }))
       }
     }

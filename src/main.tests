@@ -1,0 +1,87 @@
+import server/scenarios { CommandResult, run_command, write_file }
+import ./helpers { example_json }
+
+// Starts a machine whose portal is one file, src/site.py.
+fn with_portal(code: Str, scene: fn()) {
+  scenarios.run(main, autostart: false, () => {
+    write_file("team.json", example_json.replace("portal.app:create_app", "site"))
+    write_file("src/site.py", "app = Portal()\n{code}")
+    scene()
+  })
+}
+
+const general = "@app.page('/<name>')\ndef plan(name): pass\n"
+const specific = "@app.page('/new')\ndef new(): pass\n"
+
+test "a hidden page fails the check" with scenarios {
+  stdout = """
+    Pages of the app at site.py:1
+      GET  /<name>  plan  site.py:2
+      GET  /new     new   site.py:4
+
+    Collisions
+      hidden: GET /new
+        wins   /<name>  plan  site.py:2
+        loses  /new     new   site.py:4
+
+    2 pages, 1 collision (0 harmless), 0 warnings
+
+    """
+  with_portal(general + specific, () => {
+    expect run_command("team.json src") == CommandResult { exit_code: 1, stdout }
+  })
+}
+
+test "a special case passes" with scenarios {
+  with_portal(specific + general, () => {
+    write_file("src/tests/broken.py", ")")
+    ran = run_command("team.json src")
+    expect ran.exit_code == 0 and ran.stdout.contains("harmless special case: GET /new\n")
+  })
+}
+
+test "no winner is named among plugins" with scenarios {
+  with_portal("for name in plugins: import_module(name)", () => {
+    write_file("src/a.py", "from site import app\n{general}")
+    write_file("src/b.py", "from site import app\n{specific}")
+    ran = run_command("team.json src")
+    expect ran.exit_code == 1 and ran.stdout.contains("order unknown: GET /new\n")
+    expect ran.stdout.count("(may not be registered)") == 2 and not ran.stdout.contains("wins")
+  })
+}
+
+test "an incomplete check doesn't pass" with scenarios {
+  with_portal(specific, () => {
+    file = each("site.py", "other.py")
+    write_file("src/{file}", ")")
+    ran = run_command("team.json src")
+    expect ran.exit_code == 3 and ran.stdout.contains("  {file}:1: can't be read: unmatched ')'\n")
+  })
+}
+
+test "nor does a check that found no pages" with scenarios {
+  with_portal("", () => { expect run_command("team.json src").exit_code == 3 })
+}
+
+test "the source folder may be the entry's package" with scenarios {
+  with_portal("", () => {
+    write_file("package/__init__.py", "app = Portal()\nimport site.pages")
+    write_file("package/pages.py", "from . import app\n{specific}")
+    expect run_command("team.json package").exit_code == 0
+  })
+}
+
+test "wrong input exits with 2" with scenarios {
+  (arguments, message) = each(
+    ("team.json nowhere", `"nowhere": no such file or folder`),
+    ("team.json other", "the conventions' entry isn't in the source"),
+    ("other/empty.json src", "in the conventions: "),
+  )
+  with_portal("", () => {
+    write_file("other/empty.json", `{}`)
+    ran = run_command(arguments)
+    expect ran.exit_code == 2
+      and ran.stdout == ""
+      and ran.stderr.starts_with("portal-routes: {message}")
+  })
+}
