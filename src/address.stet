@@ -7,4 +7,29 @@ pub fn text(address: Address) -> Text {
   address.map(word => "/{word.percent_encode(unescaped)}").join("")
 }
 
-expect text(["a b", "é?", ""].map(word => copy word.bytes)) == "/a%20b/%C3%A9%3F/"
+pub type Link = on_site(Address) | relative | same_page | external
+
+// Reads a link as a browser and then a server would.
+pub fn read_link(link: Str) -> Link {
+  path = link.cut('#').0.cut('?').0
+  if path.is_empty() { return :same_page }
+  if path.starts_with("//") or path.cut('/').0.has(':') { return :external }
+  words = (path.strip_prefix("/") else return :relative).split('/').list()
+  :on_site(without_dots(words).flat_map(word => decoded(word)))
+}
+
+fn without_dots(words: [Str]) -> List<Text> {
+  var kept = List<Text>()
+  for word in words {
+    if word == ".." { _ = kept.pop() } else if word != "." { kept.push(word) }
+  }
+
+  if words.last() is some("." | "..") { kept.push("") }
+  kept
+}
+
+// A Python server decodes an address before it's routed, so %2F separates segments too.
+fn decoded(word: Str) -> Address {
+  bytes: List<u8> = word.bytes.percent_decode() else copy word.bytes
+  bytes.split('/').map(piece => copy piece)
+}

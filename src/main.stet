@@ -8,7 +8,7 @@ import ./report { Report }
 import ./startup { NoSuchEntry }
 
 // Rebuilds a portal's address table from its Python source, and finds the pages that earlier
-// patterns hide.
+// patterns hide and the redirects that lead nowhere.
 data Options {
   conventions: cli.File,  // a JSON file that says how the team declares pages
   source: cli.File,       // the folder that holds the portal's source

@@ -24,7 +24,7 @@ test "a hidden page fails the check" with scenarios {
         wins   /<name>  plan  site.py:2
         loses  /new     new   site.py:4
 
-    2 pages, 1 collision (0 harmless), 0 warnings
+    2 pages, 1 collision (0 harmless), 0 redirects (0 dead, 0 computed), 0 warnings
 
     """
   with_portal(general + specific, () => {
@@ -47,6 +47,14 @@ test "no winner is named among plugins" with scenarios {
     ran = run_command("team.json src")
     expect ran.exit_code == 1 and ran.stdout.contains("order unknown: GET /new\n")
     expect ran.stdout.count("(may not be registered)") == 2 and not ran.stdout.contains("wins")
+  })
+}
+
+test "a redirect that leads nowhere fails the check" with scenarios {
+  with_portal("{specific}redirect('/new')\nredirect('/old')", () => {
+    ran = run_command("team.json src")
+    expect ran.exit_code == 1
+    expect ran.stdout.contains("Redirects that lead nowhere\n  site.py:5: no page matches /old\n\n")
   })
 }
 

@@ -6,21 +6,43 @@ import ./collisions { Collision, Verdict }
 import ./conventions { Conventions }
 import ./names { Names }
 import ./page { Page, Place }
+import ./redirects { Redirect, Redirects }
 import ./source { Source, Warning }
 import ./tables { Table }
 
-pub type Report { tables: List<(Table, List<Collision>)>, warnings: List<Warning> }
+pub type Report {
+  tables: List<(Table, List<Collision>)>,
+  redirects: Redirects,
+  dead_links: List<DeadLink>,
+  warnings: List<Warning>,
+}
+
+type DeadLink { place: Place, message: Text }
 
 pub fn Report.new(source: Source, conventions: Conventions) -> Report {
   var names = Names(source, conventions.constructors())
   rebuilt = tables.rebuild(edit names, conventions)
-  warnings = Set.of(source.warnings + rebuilt.warnings).keys()
+  links = redirects.find(edit names, conventions)
+  all_pages = rebuilt.tables.flat_map(one => copy one.pages)
+  warnings = Set.of(source.warnings + rebuilt.warnings + links.warnings).keys()
   Report {
     tables: rebuilt.tables.map(
       one => (copy one, collisions.find(one.pages, conventions.mounts_are_live))
     ),
+    dead_links: links.literal.filter_map(link => as_dead_link(link, all_pages)),
+    redirects: links,
     warnings: warnings.sorted_by(warning => (warning.place.file[..], warning.place.line)),
   }
+}
+
+fn as_dead_link(redirect: Redirect, pages: [Page]) -> DeadLink? {
+  message = match redirect.fate(pages) {
+    :arrives => return none
+    :no_page => "no page matches {redirect.link}"
+    :wrong_method => "no page at {redirect.link} accepts GET"
+  }
+
+  DeadLink { place: redirect.place, message }
 }
 
 pub table Outcome | exit_code: u8 {
@@ -31,30 +53,33 @@ pub table Outcome | exit_code: u8 {
 
 pub fn Report.outcome(self) -> Outcome {
   if @count_collisions(verdict => verdict != :special_case) > 0 { return :faulty }
+  if not @dead_links.is_empty() { return :faulty }
   if @warnings.is_empty() and @count_pages() > 0 { :clean } else { :incomplete }
 }
 
 pub fn Report.text(self) -> Text {
-  var sections = List<Text>()
-  for (one, found) in @tables {
-    title = if one.app is some(place) { "Pages of the app at {place_text(place)}" } else { "Pages" }
-    sections.push(section(title, unicode.format_table(one.pages.map(page_row), [])))
-    sections.push(
-      section("Collisions", found.map(collision => collision_text(collision, one.pages)).join(""))
-    )
-  }
+  dead_links = @dead_links.map(link => remark(link.place, link.message)).join("")
+  warnings = @warnings.map(warning => remark(warning.place, warning.message)).join("")
+  @tables.map(((one, found)) => table_text(one, found)).join("")
+    + section("Redirects that lead nowhere", dead_links)
+    + section("Warnings", warnings)
+    + @summary()
+}
 
-  sections.push(
-    section("Warnings", @warnings.map(warning => remark(warning.place, warning.message)).join(""))
-  )
-  sections.join("") + @summary()
+fn table_text(one: Table, found: [Collision]) -> Text {
+  title = if one.app is some(place) { "Pages of the app at {place_text(place)}" } else { "Pages" }
+  section(title, unicode.format_table(one.pages.map(page_row), []))
+    + section("Collisions", found.map(collision => collision_text(collision, one.pages)).join(""))
 }
 
 fn Report.summary(self) -> Text {
   harmless = @count_collisions(verdict => verdict == :special_case)
+  redirect_count = @redirects.literal.size + @redirects.computed
+  redirect_details = "{@dead_links.size} dead, {@redirects.computed} computed"
   counts = [
     @count_pages().with_noun("page", "pages"),
     "{@count_collisions(_ => true).with_noun("collision", "collisions")} ({harmless} harmless)",
+    "{redirect_count.with_noun("redirect", "redirects")} ({redirect_details})",
     @warnings.size.with_noun("warning", "warnings"),
   ]
   "{counts.join(", ")}\n"

@@ -1,0 +1,20 @@
+fn words(texts: [Str]) -> Address { texts.map(word => copy word.bytes) }
+
+expect text(words(["a b", "é?", ""])) == "/a%20b/%C3%A9%3F/"
+
+test "links are sorted by where they lead" {
+  expect read_link(each("https://pay.example/a", "//cdn.example", "tel:100")) == :external
+  expect read_link(each("", "?page=2", "#top")) == :same_page
+  expect read_link(each("bills", "../a:b")) == :relative
+}
+
+test "only a link's path is routed" {
+  expect read_link(each("/a/?next=/b", "/a/#c?d", "/../a/b/..", "/./%61%2F"))
+    == :on_site(words(["a", ""]))
+  expect read_link("/100%") == :on_site(words(["100%"]))
+}
+
+test "a printed address reads back" (word: Text) {
+  address = words("x{word.replace("/", "/x")}".split('/').list())
+  expect read_link(text(address)) == :on_site(address)
+}

@@ -1,0 +1,70 @@
+// Finds the source's literal redirects, and checks them against the table.
+import ./address
+import ./conventions { Conventions, RedirectRule }
+import ./names { Names, Value }
+import ./page { Page, Place }
+import ./pattern { Address }
+import ./routers { argument }
+import ./source { Site, Warning }
+
+pub data Redirect {
+  place: Place,
+  link: Text,
+  target: Address,
+  keeps_method: Bool,  // It may be followed with any method, and not only GET.
+}
+
+pub data Redirects { literal: List<Redirect> = [], computed: Int = 0, warnings: List<Warning> = [] }
+
+pub fn find(edit names: Names, conventions: Conventions) -> Redirects {
+  var found = Redirects {}
+  for site in names.source.call_sites() {
+    callee = names.callee(site) else continue
+    rule = conventions.redirects.get(callee.name) else continue
+    some(:text(link)) = argument(edit names, site, rule.target) else {
+      found.computed += 1
+      continue
+    }
+
+    place = names.source.place(site)
+    match address.read_link(link) {
+      :on_site(target) => found.literal.push(Redirect {
+        place,
+        link,
+        target,
+        keeps_method: may_keep_method(edit names, site, rule),
+      })
+      :relative => found.warnings.push(Warning {
+        place,
+        message: "the redirect to {link} is relative, so it isn't checked",
+      })
+      :same_page | :external => {}
+    }
+  }
+
+  found
+}
+
+fn may_keep_method(edit names: Names, site: Site, rule: RedirectRule) -> Bool {
+  given = argument(edit names, site, rule.status) else Value.number(rule.default_status)
+  :number(status) = given else return true
+  status is 307 | 308
+}
+
+pub type Fate = arrives | wrong_method | no_page
+
+pub fn Redirect.fate(self, pages: [Page]) -> Fate {
+  claim (result == :no_page) == every row in pages { not pattern.matches(row.pattern, @target) }
+  claim (result == :arrives) == any row in pages {
+    pattern.matches(row.pattern, @target) and (@keeps_method or row.methods.has("GET"))
+  }
+
+  var fate = Fate.no_page
+  for row in pages {
+    if not pattern.matches(row.pattern, @target) { continue }
+    if @keeps_method or row.methods.has("GET") { return :arrives }
+    fate = :wrong_method
+  }
+
+  fate
+}
