@@ -18,6 +18,7 @@ pub fn page_at(tick: Int?, path: Str, methods: List<Text> = ["GET"]) -> Page {
     handler: none,
     place: Place { file: "app.py", line: 1 },
     chain: [Event { scope: 0, position: 0, block_end: 0, earliest: tick else 0, latest: tick }],
+    is_certain: tick is not none,
   }
 }
 

@@ -25,8 +25,18 @@ pub type Chain = List<Event>
 // that are added to its section later.
 pub fn is_ahead(a: Chain, b: Chain, are_mounts_live: Bool) -> Bool {
   fork = find_fork(a, b) else return false
-  precedes(a[fork], b[fork]) and every i in fork + 1..a.size {
-    precedes(a[i], a[i - 1]) or (are_mounts_live and a[i].latest is not none)
+  precedes(a[fork], b[fork]) and is_carried(a, fork, are_mounts_live)
+}
+
+// Whether a page is in the table after every startup.
+pub fn is_certain(chain: Chain, are_mounts_live: Bool) -> Bool {
+  chain.first()?.latest is not none and is_carried(chain, 0, are_mounts_live)
+}
+
+// Whether the event at `from` is sure to bring the rest of the chain with it.
+fn is_carried(chain: Chain, from: Size, are_mounts_live: Bool) -> Bool {
+  every i in from + 1..chain.size {
+    precedes(chain[i], chain[i - 1]) or (are_mounts_live and chain[i].latest is not none)
   }
 }
 

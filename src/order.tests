@@ -30,4 +30,5 @@ test "pages of one section don't depend on its mount" {
 test "a page that's added after its mount only wins if mounts are live" {
   is_live = each(false, true)
   expect is_ahead([sure(1), sure(3)], [sure(2)], is_live) == is_live
+  expect is_certain([sure(1), Event { ..sure(3), earliest: 0 }], is_live) == is_live
 }

@@ -11,4 +11,5 @@ pub data Page {
   handler: Text?,
   place: Place,
   chain: Chain,
+  is_certain: Bool,  // Every startup registers it.
 }

@@ -97,11 +97,7 @@ fn section(title: Str, body: Str) -> Text {
 
 fn page_row(row: Page) -> List<Text> {
   cells = ["  {row.methods.join(",")}"] + page_cells(row)
-  if row.chain.any(event => event.latest is none) {
-    cells + ["(may not be registered)"]
-  } else {
-    cells
-  }
+  if not row.is_certain { cells + ["(may not be registered)"] } else { cells }
 }
 
 fn page_cells(row: Page) -> List<Text> { [row.path, row.handler else "-", place_text(row.place)] }

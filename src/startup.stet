@@ -23,6 +23,12 @@ pub fn Timeline.reaches(self, site: Site) -> Bool {
   @ticks.has(site) or @possible_from.has(site.scope)
 }
 
+pub fn Timeline.may_repeat(self, source: Source, event: Event) -> Bool {
+  scope = source.scopes[event.scope]
+  is_in_loop = scope.steps[event.position].loop_end > 0
+  is_in_loop or (scope.kind != :top_level and @possible_from.has(event.scope))
+}
+
 pub fn Timeline.event(self, source: Source, site: Site) -> Event {
   step = source.step(site)
   tick = @ticks.get(site)

@@ -72,7 +72,9 @@ fn Builder.unfold(edit self, router: RouterId, trail: Trail) -> List<Page> {
   var pages = List<Page>()
   for (site, entry) in entries.sorted_by(((site, _)) => @timeline.event(@source, site).earliest) {
     event = @timeline.event(@source, site)
-    is_late = trail.mounts.last() is some(mount) and order.precedes(mount, event)
+    is_late = trail.mounts.last() is some(mount)
+      and order.precedes(mount, event)
+      and not @timeline.may_repeat(@source, mount)
     if is_late and not @conventions.mounts_are_live {
       @warn(site, "this is added after its section was mounted, so that mount leaves it out")
       continue
@@ -116,6 +118,7 @@ fn Builder.page_of(edit self, route: Route, site: Site, prefix: Str, chain: Chai
     methods: route.methods,
     handler: route.handler,
     place: @source.place(site),
+    is_certain: order.is_certain(chain, @conventions.mounts_are_live),
     chain,
   }
 }

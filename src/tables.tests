@@ -35,6 +35,14 @@ test "only a live mount serves pages that come after it" {
     == ["", "3: this is added after its section was mounted, so that mount leaves it out"]
 }
 
+test "a mount that runs again picks up later pages" {
+  code = each(
+    "def add(): app.mount(a)\nadd(); a.page('/x'); add()",
+    "for _ in x: app.mount(a); a.page('/x')",
+  )
+  expect described(code) == ["/a/x"]
+}
+
 test "pages that are missing or doubtful are reported" {
   expect described("a.page('/x')")
     == ["", "1: this section isn't seen to be mounted, so its pages aren't in the table"]
