@@ -75,10 +75,11 @@ fn table_text(one: Table, found: [Collision]) -> Text {
 fn Report.summary(self) -> Text {
   harmless = @count_collisions(verdict => verdict == :special_case)
   redirect_count = @redirects.literal.size + @redirects.computed
-  redirect_details = "{@dead_links.size} dead, {@redirects.computed} computed"
+  redirect_details =
+    "{@dead_links.size.with_commas()} dead, {@redirects.computed.with_commas()} computed"
   counts = [
     @count_pages().with_noun("page", "pages"),
-    "{@count_collisions(_ => true).with_noun("collision", "collisions")} ({harmless} harmless)",
+    "{@count_collisions(_ => true).with_noun("collision", "collisions")} ({harmless.with_commas()} harmless)",
     "{redirect_count.with_noun("redirect", "redirects")} ({redirect_details})",
     @warnings.size.with_noun("warning", "warnings"),
   ]

@@ -1,0 +1,6 @@
+from webkit import Section
+
+from .invoices import invoices
+
+section = Section("/billing")
+section.mount(invoices)

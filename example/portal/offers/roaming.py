@@ -1,0 +1,5 @@
+from . import section
+
+
+@section.page("/roaming/<country>")
+def roaming(country): ...

@@ -1,0 +1,5 @@
+from . import section
+
+
+@section.page("/<season>/<int:year>")
+def seasonal(season, year): ...
