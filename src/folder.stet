@@ -8,7 +8,7 @@ pub fn read_source(folder: Path, conventions: Conventions) -> Source {
   entries = io.walk(folder, below => not is_left_out(below, conventions.exclude))
   is_package = entries.any(entry => entry.name == "__init__.py")
   var portal = Source {
-    root: if is_package { conventions.entry.cut(':').0.cut('.').0 } else { none },
+    root: if is_package { conventions.entry_module().cut('.').0 } else { none },
   }
 
   for entry in entries {

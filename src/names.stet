@@ -20,10 +20,11 @@ pub type Names {
   importable: Set<Text>,  // Modules, and folders that only hold modules.
   values: Map<(Site, Text), Value?> = Map(),  // The bindings that have been worked out.
   constructors: Set<Text>,  // Calls of these make an object, even if the source defines them.
+  factory: Text?,  // The server also calls this function, with arguments of its own.
   callers: Map<ScopeId, List<Site>> = Map(),  // Only for functions whose every use is a plain call.
 }
 
-pub fn Names.new(source: Source, constructors: [Text] = []) -> Names {
+pub fn Names.new(source: Source, constructors: [Text] = [], factory: Str? = none) -> Names {
   var bindings = List.filled(source.scopes.size, Map<Text, List<Size>>())
   for id, scope in source.scopes {
     for position, step in scope.steps {
@@ -33,7 +34,7 @@ pub fn Names.new(source: Source, constructors: [Text] = []) -> Names {
   }
 
   importable = Set.of(source.modules.keys().flat_map(name => lineage(name)))
-  var names = Names { source, bindings, importable, constructors: Set.of(constructors) }
+  var names = Names { source, bindings, importable, constructors: Set.of(constructors), factory }
   names.callers = names.find_callers()
   names.values.clear()  // These were worked out before any parameter was known.
   names
@@ -183,6 +184,7 @@ fn Names.parameter(
   keyword: Str,
   fallback: Expr,
 ) -> Value {
+  if @factory == @source.scopes[function].name { return :unknown }
   sites = @callers.get(function) else return :unknown
   agreed(sites.map(site => @argument(site, position, keyword) else @value(fallback, site)))
     else :unknown

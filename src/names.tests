@@ -5,7 +5,7 @@ fn probed(main: Str, others: [(Str, Str)] = []) -> Value {
   portal = source_of([("main.py", main)] + others)
   site = portal.call_sites().first_where(site => portal.call(site).callee == :variable("probe"))
     else panic("the test calls probe")
-  var names = Names(portal)
+  var names = Names(portal, factory: "create_app")
   names.value(portal.call(site).arguments[0], site)
 }
 
@@ -74,6 +74,7 @@ test "a parameter is known if every call passes the same" {
 }
 
 test "a parameter is unknown if there may be other calls" {
+  expect probed("def create_app(a): probe(a)\ncreate_app(1)") == :unknown
   other = each("f(2)", "f(*more)", "later(f)", "plugin.f(2)", "getattr(plugin, 'f')(2)")
   expect probed("def f(a=1): probe(a)\nf(1)\n{other}") == :unknown
   expect probed("def f(a): probe(a)\nf(1)", [("b.py", "from main import f as g\nlater(g)")])

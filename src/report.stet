@@ -20,7 +20,7 @@ pub type Report {
 type DeadLink { place: Place, message: Text }
 
 pub fn Report.new(source: Source, conventions: Conventions) -> Report {
-  var names = Names(source, conventions.constructors())
+  var names = Names(source, conventions.constructors(), conventions.factory())
   rebuilt = tables.rebuild(edit names, conventions)
   links = redirects.find(edit names, conventions)
   all_pages = rebuilt.tables.flat_map(one => copy one.pages)

@@ -1,7 +1,7 @@
 // Finds the apps and sections in the source, and the routes and mounts that are added to each.
 import ./conventions { Argument, Conventions, MountRule, RouteRule }
 import ./names { Callee, Names, Value }
-import ./source { Site, Warning }
+import ./source { Site, Source, Warning }
 
 // The global app is the one that's used by decorators with no object of their own.
 pub type RouterId = made_at(Site) | global
@@ -23,6 +23,7 @@ table Unreadable | message: Str {
   section        | "can't tell which section is mounted here"
   prefix         | "the prefix of what's mounted here isn't a constant"
   decorator      | "this looks like a route, but the conventions don't describe it"
+  unapplied      | "can't tell when this decorator is applied"
 }
 
 pub fn find(edit names: Names, conventions: Conventions) -> Routers {
@@ -82,10 +83,22 @@ fn read_entry(
     fail Unreadable.owner
   }
 
+  if not (rule.is_plain_call or is_applied_at_once(names.source, site)) {
+    fail Unreadable.unapplied
+  }
+
   (
     owner.map(made => RouterId.made_at(made)) else RouterId.global,
     Entry.route(read_route(edit names, site, rule)),
   )
+}
+
+// A decorator registers nothing until it's applied, by `@` or as in `app.page("/")(view)`.
+fn is_applied_at_once(source: Source, site: Site) -> Bool {
+  source.call(site).decorates is not none
+    or source.scopes[site.scope].steps[site.position..].any(
+      step => step.action is :call(call) and call.callee == :result(site.position)
+    )
 }
 
 fn looks_like_route(edit names: Names, site: Site) -> Bool {

@@ -46,6 +46,7 @@ test "what can't be read is reported" {
   expect described(decorated("app.page('/a', {each("methods=[m]", "**more")})"))
     == [Unreadable.methods.message]
   expect described(decorated("app.socket('/a')")) == [Unreadable.decorator.message]
+  expect described("later = app.page('/a')") == [Unreadable.unapplied.message]
   expect described("mystery.mount(Section())") == [Unreadable.owner.message]
   expect described("for s in sections: app.mount(s)") == [Unreadable.section.message]
   expect described("app.mount({each("Section(p)", "Section(), p")})") == [Unreadable.prefix.message]

@@ -44,7 +44,7 @@ pub fn Timeline.event(self, source: Source, site: Site) -> Event {
 }
 
 pub fn follow(edit names: Names, conventions: Conventions) -> Timeline {
-  (module, factory) = conventions.entry.cut(':')
+  module = conventions.entry_module()
   if names.source.unread_modules.has(module) { return Timeline {} }  // It has its own warning.
   top_level = names.source.modules.get(module) else fail NoSuchEntry {}
 
@@ -54,7 +54,7 @@ pub fn follow(edit names: Names, conventions: Conventions) -> Timeline {
   }
 
   for start in imports(names.source, module) { walk.start(edit names, start) }
-  if factory is some(name) {
+  if conventions.factory() is some(name) {
     :definition(function) = names.value(:member(:module(module), name), Site {
       scope: top_level,
       position: 0,

@@ -60,6 +60,7 @@ test "a function runs when it's called" {
 test "a function that others hold may run at any time" {
   held = each(
     "def f(): import b\nlater(f)",
+    "def __getattr__(name): import b",
     "@hook\ndef f(): import b",
     "class C:\n def f(self): import b",
   )

@@ -270,7 +270,8 @@ class Reader(ast.NodeVisitor):
         self.generic_visit(node)
 
     def visit_FunctionDef(self, node):
-        is_method = self.scope.kind == ScopeKind.class_body
+        # Python calls a module's __getattr__ by itself, as it does a method.
+        is_method = self.scope.kind == ScopeKind.class_body or node.name == "__getattr__"
         is_plain = isinstance(node, ast.FunctionDef) and not node.decorator_list and not is_method
         kind = ScopeKind.function if is_plain else ScopeKind.callback
         defaults = filter(None, node.args.defaults + node.args.kw_defaults)
