@@ -80,7 +80,7 @@ fn judge(first: Page, second: Page, are_mounts_live: Bool) -> Verdict {
   if pattern.covers(second.pattern, first.pattern) { :special_case } else { :partly_hidden }
 }
 
-// All that the report says of a collision.
+// The rules that every collision keeps.
 spec fn is_true(collision: Collision, pages: [Page], are_mounts_live: Bool) -> Bool {
   first = pages.get(collision.first) else return false
   second = pages.get(collision.second) else return false

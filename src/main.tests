@@ -93,3 +93,30 @@ test "wrong input exits with 2" with scenarios {
       and ran.stderr.starts_with("portal-routes: {message}")
   })
 }
+
+test "another team's conventions" with scenarios {
+  with_portal("", () => {
+    write_file(
+      "team.json",
+      [
+        `{"entry": "site", "blanks": {"form": "{name:kind}", "kinds": {"path": "catch_all_or_empty"}},`,
+        `"apps": ["FastAPI"], "sections": {"APIRouter": {"prefix": {"keyword": "prefix"}}},`,
+        `"mounts": {"include_router": {}}, "routes": {"get": {}}}`,
+      ].join(""),
+    )
+    write_file(
+      "src/site.py",
+      [
+        `app = fastapi.FastAPI()`,
+        `files = fastapi.APIRouter(prefix="/files")`,
+        `@files.get("/{name:path}")`,
+        `async def download(name): return cache.get("/files")`,
+        `@files.get("/")`,
+        `async def listing(): pass`,
+        `app.include_router(files)`,
+      ].join("\n"),
+    )
+    ran = run_command("team.json src")
+    expect ran.stdout.contains("  hidden: GET /files/\n") and ran.stdout.ends_with(" 0 warnings\n")
+  })
+}
