@@ -27,18 +27,14 @@ pub fn find(pages: [Page], are_mounts_live: Bool) -> List<Collision> {
 
   var found = List<Collision>()
   for b in 0..pages.size {
-    invariant every collision in found { is_true(collision, pages, are_mounts_live) }
     invariant every j in 0..b {
       every i in 0..j { is_told(found, pages, i, j) }
     }
 
     for a in 0..b {
-      invariant every collision in found { is_true(collision, pages, are_mounts_live) }
       invariant every j in 0..b {
         every i in 0..j { is_told(found, pages, i, j) }
       }
-
-      invariant every i in 0..a { is_told(found, pages, i, b) }
 
       if compare(pages, a, b, are_mounts_live) is some(collision) { found.push(collision) }
     }

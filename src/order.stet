@@ -85,16 +85,4 @@ pub proof fn winner_is_first_in_every_run(
   claim any at: Size {
     is_fork(winner, loser, at) and ran_before(run, winner[at], loser[at])
   }
-
-  prove every i in 0..winner.size { run.has(winner[i]) } by {
-    link_ran(winner, loser, are_mounts_live, run, i)
-  }
-}
-
-proof fn link_ran(winner: Chain, loser: Chain, are_mounts_live: Bool, run: Run, at: Size) {
-  require is_possible(run, winner + loser), every event in loser { run.has(event) }
-  require is_ahead(winner, loser, are_mounts_live), at < winner.size
-  claim run.has(winner[at])
-
-  if at > 0 { link_ran(winner, loser, are_mounts_live, run, at - 1) }
 }

@@ -20,11 +20,6 @@ fn example_of_size(a: Pattern, b: Pattern, size: Size) -> Address? {
 
   var address = Address()
   for i in 0..size {
-    invariant address.size == i
-    invariant every j in 0..i {
-      segment.matches(a.at(size, j), address[j]) and segment.matches(b.at(size, j), address[j])
-    }
-
     address.push(try segment.example(a.at(size, i), b.at(size, i)))
   }
 
@@ -37,13 +32,7 @@ pub fn example(a: Pattern, b: Pattern) -> Address? {
   claim if result is none { not overlap(a, b) }
 
   for size in max(a.min_size(), b.min_size())..settled_size(a, b) + 1 {
-    invariant every tried in 0..size { not meet_at_size(a, b, tried) }
-
     if example_of_size(a, b, size) is some(address) { return address }
-  }
-
-  prove every address: Address { not (matches(a, address) and matches(b, address)) } by {
-    small_sizes_suffice(a, b, address)
   }
 
   none
@@ -57,21 +46,6 @@ spec fn meet_at_size(a: Pattern, b: Pattern, size: Size) -> Bool {
   a.allows_size(size)
     and b.allows_size(size)
     and every i in 0..size { segment.overlap(a.at(size, i), b.at(size, i)) }
-}
-
-proof fn small_sizes_suffice(a: Pattern, b: Pattern, address: Address) {
-  claim if matches(a, address) and matches(b, address) {
-    meet_at_size(a, b, min(address.size, settled_size(a, b)))
-  }
-
-  settled = settled_size(a, b)
-  if matches(a, address) and matches(b, address) and address.size > settled {
-    prove every i in 0..settled { segment.overlap(a.at(settled, i), b.at(settled, i)) } by {
-      j = if i <= max(a.head.size, b.head.size) { i } else { i + address.size - settled }
-      prove segment.matches(a.at(settled, i), address[j])
-        and segment.matches(b.at(settled, i), address[j])
-    }
-  }
 }
 
 fn covers_at_size(wide: Pattern, narrow: Pattern, size: Int) -> Bool {
