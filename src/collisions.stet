@@ -82,8 +82,8 @@ spec fn is_true(collision: Collision, pages: [Page], are_mounts_live: Bool) -> B
   second = pages.get(collision.second) else return false
   is_example_shared = pattern.matches(first.pattern, collision.example)
     and pattern.matches(second.pattern, collision.example)
-  are_methods_shared = collision.methods.size > 0 and every method in collision.methods {
-    first.methods.has(method) and second.methods.has(method)
+  names_the_shared_methods = collision.methods.size > 0 and every method: Text {
+    collision.methods.has(method) == (first.methods.has(method) and second.methods.has(method))
   }
 
   has_winner = order.is_ahead(first.chain, second.chain, are_mounts_live)
@@ -91,7 +91,7 @@ spec fn is_true(collision: Collision, pages: [Page], are_mounts_live: Bool) -> B
 
   collision.first != collision.second
     and is_example_shared
-    and are_methods_shared
+    and names_the_shared_methods
     and (collision.verdict != :order_unknown) == has_winner
     and (collision.verdict == :hidden) == (has_winner and is_covered)
 }

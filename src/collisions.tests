@@ -18,6 +18,11 @@ test "only shared methods collide" {
   expect find([form, page_at(2, "/pay", ["POST", "PUT"])], false)[0].methods == ["POST"]
 }
 
+test "a collision names every shared method" {
+  pages = [page_at(1, "/pay", ["PUT", "GET", "POST"]), page_at(2, "/pay", ["POST", "HEAD", "PUT"])]
+  expect find(pages, false)[0].methods == ["PUT", "POST"]
+}
+
 test "the winner comes from the registrations, and not from the list" {
   collision = find([page_at(2, "/a"), page_at(1, "/<x>")], false)[0]
   expect collision.first == 1 and collision.verdict == :hidden
