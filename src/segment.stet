@@ -1,7 +1,10 @@
 // Compares the parts of patterns that stand between two slashes.
 import ./row { Row, settled_size }
 
-pub type Cell = exactly(u8) | digit | any_byte
+// A slash would end the segment, so no cell accepts one.
+type WordByte = u8 where it != '/'
+
+pub type Cell = exactly(WordByte) | digit | any_byte
 pub type Segment = Row<Cell>
 
 pub fn literal(word: [u8]) -> Segment { Row { head: exact_cells(word), gap: none, tail: [] } }
@@ -14,17 +17,23 @@ pub fn blank(cell: Cell, before: [u8] = "", after: [u8] = "") -> Segment {
 // Matches every word, even an empty one.
 pub fn anything() -> Segment { Row { head: [], gap: Cell.any_byte, tail: [] } }
 
-fn exact_cells(word: [u8]) -> List<Cell> { word.map(byte => Cell.exactly(byte)) }
+fn exact_cells(word: [u8]) -> List<Cell> {
+  require not word.has('/')
+
+  word.map(byte => Cell.exactly(byte))
+}
 
 fn Cell.accepts(self, byte: u8) -> Bool {
   match self {
     :exactly(wanted) => byte == wanted
     :digit => '0' <= byte <= '9'
-    :any_byte => true
+    :any_byte => byte != '/'
   }
 }
 
 pub fn matches(segment: Segment, word: [u8]) -> Bool {
+  claim if result { not word.has('/') }
+
   segment.allows_size(word.size)
     and every i in 0..word.size { segment.at(word.size, i).accepts(word[i]) }
 }

@@ -22,3 +22,7 @@ test "blanks with text around them" {
   expect shared_word(blank(:digit, after: ".pdf"), blank(:any_byte)) == "1.pdf"
   expect shared_word(blank(:digit, after: ".pdf"), blank(:digit, after: ".csv")) is none
 }
+
+test "no blank takes a slash" {
+  expect not matches(each(anything(), blank(:any_byte)), each("/", "a/b"))
+}
