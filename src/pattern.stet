@@ -55,12 +55,53 @@ fn covers_at_size(wide: Pattern, narrow: Pattern, size: Int) -> Bool {
 }
 
 // Whether `wide` matches every address that `narrow` does.
-pub fn covers(wide: Pattern, narrow: Pattern) -> Bool {
-  every size in 0..settled_size(wide, narrow) + 1 { covers_at_size(wide, narrow, size) }
+pub spec fn includes(wide: Pattern, narrow: Pattern) -> Bool {
+  every address: Address {
+    if matches(narrow, address) { matches(wide, address) }
+  }
 }
 
-pub proof fn covered_addresses_match(wide: Pattern, narrow: Pattern, address: Address) {
-  require covers(wide, narrow), matches(narrow, address)
+pub fn covers(wide: Pattern, narrow: Pattern) -> Bool {
+  claim result == includes(wide, narrow)
+
+  uncovered_address(wide, narrow) is none
+}
+
+// An address that `narrow` matches and `wide` doesn't.
+fn uncovered_address(wide: Pattern, narrow: Pattern) -> Address? {
+  claim if result is some(address) { matches(narrow, address) and not matches(wide, address) }
+  claim if result is none { includes(wide, narrow) }
+
+  for size in 0..settled_size(wide, narrow) + 1 {
+    if not covers_at_size(wide, narrow, size) { return unlikeliest_of_size(wide, narrow, size) }
+  }
+
+  prove every address: Address {
+    if matches(narrow, address) { matches(wide, address) }
+  } by {
+    covered_addresses_match(wide, narrow, address)
+  }
+
+  none
+}
+
+fn unlikeliest_of_size(wide: Pattern, narrow: Pattern, size: Size) -> Address {
+  require narrow.allows_size(size)
+  claim matches(narrow, result)
+  claim if matches(wide, result) { covers_at_size(wide, narrow, size) }
+
+  rival = if wide.allows_size(size) { wide } else { narrow }
+  var address = Address()
+  for i in 0..size {
+    address.push(segment.unlikeliest_word(rival.at(size, i), narrow.at(size, i)))
+  }
+
+  address
+}
+
+proof fn covered_addresses_match(wide: Pattern, narrow: Pattern, address: Address) {
+  require every size in 0..settled_size(wide, narrow) + 1 { covers_at_size(wide, narrow, size) }
+  require matches(narrow, address)
   claim matches(wide, address)
 
   size = min(address.size, settled_size(wide, narrow))

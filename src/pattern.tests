@@ -1,4 +1,4 @@
-import ./segment { anything, blank, literal }
+import ./segment { Cell, anything, blank, literal }
 
 fn fixed(segments: List<Segment>) -> Pattern { Row { head: segments, gap: none, tail: [] } }
 
@@ -48,4 +48,9 @@ test "patterns that cross don't cover each other" {
   editor = catch_all([], [literal("edit")])
   help = catch_all([literal("help")])
   expect not covers(editor, help) and not covers(help, editor)
+}
+
+test "a literal doesn't cover a blank whose usual example it is" {
+  (word, cell) = each(("1", Cell.digit), ("x", Cell.any_byte))
+  expect not covers(fixed([literal(word)]), fixed([blank(cell)]))
 }

@@ -104,6 +104,36 @@ pub fn covers(wide: Segment, narrow: Segment) -> Bool {
   every size in 0..settled_size(wide, narrow) + 1 { covers_at_size(wide, narrow, size) }
 }
 
+// `narrow` accepts this byte. If it accepts any that `wide` doesn't, this is one.
+table unlikeliest_byte(wide: Cell, narrow: Cell) -> u8 {
+  _             | :exactly(byte) => byte
+  :exactly('1') | :digit         => '2'
+  _             | :digit         => '1'
+  :exactly('x') | :any_byte      => 'y'
+  _             | :any_byte      => 'x'
+}
+
+// A word of `narrow`, which `wide` only matches if it covers them all.
+pub fn unlikeliest_word(wide: Segment, narrow: Segment) -> List<u8> {
+  claim matches(narrow, result)
+  claim if matches(wide, result) { covers(wide, narrow) }
+
+  for size in 0..settled_size(wide, narrow) + 1 {
+    if not covers_at_size(wide, narrow, size) { return unlikeliest_of_size(wide, narrow, size) }
+  }
+
+  unlikeliest_of_size(wide, narrow, narrow.min_size())
+}
+
+fn unlikeliest_of_size(wide: Segment, narrow: Segment, size: Size) -> List<u8> {
+  require narrow.allows_size(size)
+  claim matches(narrow, result)
+  claim if matches(wide, result) { covers_at_size(wide, narrow, size) }
+
+  rival = if wide.allows_size(size) { wide } else { narrow }
+  List.filled_by(size, i => unlikeliest_byte(rival.at(size, i), narrow.at(size, i)))
+}
+
 pub proof fn covered_words_match(wide: Segment, narrow: Segment, word: List<u8>) {
   require covers(wide, narrow), matches(narrow, word)
   claim matches(wide, word)
