@@ -86,14 +86,23 @@ spec fn is_true(collision: Collision, pages: [Page], are_mounts_live: Bool) -> B
     collision.methods.has(method) == (first.methods.has(method) and second.methods.has(method))
   }
 
-  has_winner = order.is_ahead(first.chain, second.chain, are_mounts_live)
-  is_covered = pattern.covers(first.pattern, second.pattern)
-
   collision.first != collision.second
     and is_example_shared
     and names_the_shared_methods
-    and (collision.verdict != :order_unknown) == has_winner
-    and (collision.verdict == :hidden) == (has_winner and is_covered)
+    and is_deserved(collision.verdict, first, second, are_mounts_live)
+}
+
+spec fn is_deserved(verdict: Verdict, first: Page, second: Page, are_mounts_live: Bool) -> Bool {
+  first_wins = order.is_ahead(first.chain, second.chain, are_mounts_live)
+  second_wins = order.is_ahead(second.chain, first.chain, are_mounts_live)
+  first_has_its_own = not pattern.includes(second.pattern, first.pattern)
+  second_has_its_own = not pattern.includes(first.pattern, second.pattern)
+  match verdict {
+    :hidden => first_wins and not second_has_its_own
+    :partly_hidden => first_wins and second_has_its_own and first_has_its_own
+    :special_case => first_wins and second_has_its_own and not first_has_its_own
+    :order_unknown => not first_wins and not second_wins
+  }
 }
 
 spec fn is_told(found: [Collision], pages: [Page], a: Int, b: Int) -> Bool {
