@@ -17,6 +17,10 @@ data Options {
 Options is cli.Cli { conventions as "CONVENTIONS", source as "SOURCE" }
 
 fn run(options: Options) -> u8 {
+  claim if succeeds {
+    any Report.new(_, _) returned made { io.printed() == made.text() and made.calls_for(result) }
+  }
+
   rules = conventions.parse(io.read(options.conventions.path()))
   findings = Report(folder.read_source(options.source.path(), rules), rules)
   io.write_stdout(findings.text())
@@ -24,6 +28,10 @@ fn run(options: Options) -> u8 {
 }
 
 fn main() -> u8 {
+  claim after cli.read<Options>(_, _, _, _, _) returned _ { run called }
+  claim every run(_) returned exit_code { result == exit_code }
+  claim if run failed _ { result == 2 }
+
   options = cli.read<Options>("portal-routes") catch e { return cli.report(e) }
   run(options) catch failure {
     match failure {

@@ -40,6 +40,26 @@ test "a special case passes" with scenarios {
   })
 }
 
+test "a partly hidden page fails the check" with scenarios {
+  with_portal("app.page('/a/<x>')(view)\napp.page('/<x>/b')(view)", () => {
+    ran = run_command("team.json src")
+    finding = """
+        partly hidden: GET /a/b
+          wins   /a/<x>  -  site.py:2
+          loses  /<x>/b  -  site.py:3
+      """
+    expect ran.exit_code == 1 and ran.stdout.contains(finding)
+  })
+}
+
+test "a fault in a second app outweighs a harmless case and a warning" with scenarios {
+  with_portal("{specific}{general}redirect('next')\napp = Portal()\n{general}{specific}", () => {
+    ran = run_command("team.json src")
+    summary = "4 pages, 2 collisions (1 harmless), 0 redirects (0 dead, 0 computed), 1 warning\n"
+    expect ran.exit_code == 1 and ran.stdout.ends_with(summary)
+  })
+}
+
 test "no winner is named among plugins" with scenarios {
   with_portal("for name in plugins: import_module(name)", () => {
     write_file("src/a.py", "from site import app\n{general}")
@@ -92,6 +112,10 @@ test "wrong input exits with 2" with scenarios {
       and ran.stdout == ""
       and ran.stderr.starts_with("portal-routes: {message}")
   })
+}
+
+test "so does a wrong command line" with scenarios {
+  with_portal(specific, () => { expect run_command("team.json").exit_code == 2 })
 }
 
 test "another team's conventions" with scenarios {

@@ -52,9 +52,29 @@ pub table Outcome | exit_code: u8 {
 }
 
 pub fn Report.outcome(self) -> Outcome {
+  claim @calls_for(result.exit_code)
+
   if @count_collisions(verdict => verdict != :special_case) > 0 { return :faulty }
   if not @dead_links.is_empty() { return :faulty }
   if @warnings.is_empty() and @count_pages() > 0 { :clean } else { :incomplete }
+}
+
+// The exit codes that README.md promises.
+pub spec fn Report.calls_for(self, exit_code: u8) -> Bool {
+  has_harmful_collision = any (_, found) in @tables {
+    any collision in found {
+      collision.verdict is :hidden | :partly_hidden | :order_unknown
+    }
+  }
+
+  has_fault = has_harmful_collision or @dead_links.size > 0
+  is_complete = @warnings.size == 0 and any (one, _) in @tables { one.pages.size > 0 }
+  match exit_code {
+    0 => not has_fault and is_complete
+    1 => has_fault
+    3 => not has_fault and not is_complete
+    else => false
+  }
 }
 
 pub fn Report.text(self) -> Text {
