@@ -20,10 +20,7 @@ pub data Collision {
 }
 
 pub fn find(pages: [Page], are_mounts_live: Bool) -> List<Collision> {
-  claim every collision in result { is_true(collision, pages, are_mounts_live) }
-  claim every b in 0..pages.size {
-    every a in 0..b { is_told(result, pages, a, b) }
-  }
+  claim are_exact(result, pages, are_mounts_live)
 
   var found = List<Collision>()
   for b in 0..pages.size {
@@ -76,6 +73,14 @@ fn judge(first: Page, second: Page, are_mounts_live: Bool) -> Verdict {
   if pattern.covers(second.pattern, first.pattern) { :special_case } else { :partly_hidden }
 }
 
+// Each collision is true, and none is left out.
+pub spec fn are_exact(found: [Collision], pages: [Page], are_mounts_live: Bool) -> Bool {
+  are_true = every collision in found { is_true(collision, pages, are_mounts_live) }
+  are_true and every b in 0..pages.size {
+    every a in 0..b { is_told(found, pages, a, b) }
+  }
+}
+
 // The rules that every collision keeps.
 spec fn is_true(collision: Collision, pages: [Page], are_mounts_live: Bool) -> Bool {
   first = pages.get(collision.first) else return false
@@ -118,4 +123,21 @@ spec fn share_a_request(a: Page, b: Page) -> Bool {
 spec fn is_between(collision: Collision, a: Int, b: Int) -> Bool {
   (collision.first == a and collision.second == b)
     or (collision.first == b and collision.second == a)
+}
+
+// No page loses a request, except to a narrower page that's sure to come first.
+pub spec fn are_safe(pages: [Page], are_mounts_live: Bool) -> Bool {
+  every b in 0..pages.size {
+    every a in 0..b {
+      not share_a_request(pages[a], pages[b])
+        or is_exception_to(pages[a], pages[b], are_mounts_live)
+        or is_exception_to(pages[b], pages[a], are_mounts_live)
+    }
+  }
+}
+
+spec fn is_exception_to(narrow: Page, wide: Page, are_mounts_live: Bool) -> Bool {
+  order.is_ahead(narrow.chain, wide.chain, are_mounts_live)
+    and pattern.includes(wide.pattern, narrow.pattern)
+    and not pattern.includes(narrow.pattern, wide.pattern)
 }

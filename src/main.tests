@@ -78,6 +78,15 @@ test "a redirect that leads nowhere fails the check" with scenarios {
   })
 }
 
+test "a redirect may lead to a page of any app, if that accepts GET" with scenarios {
+  code = "Portal().page('/a')(view)\napp.form('/b')(view)\nredirect('/a')\nredirect('/b')"
+  with_portal(code, () => {
+    ran = run_command("team.json src")
+    expect ran.exit_code == 1
+    expect ran.stdout.contains("nowhere\n  site.py:5: no page at /b accepts GET\n\n")
+  })
+}
+
 test "an incomplete check doesn't pass" with scenarios {
   with_portal(specific, () => {
     file = each("site.py", "other.py")

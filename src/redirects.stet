@@ -55,9 +55,7 @@ pub type Fate = arrives | wrong_method | no_page
 
 pub fn Redirect.fate(self, pages: [Page]) -> Fate {
   claim (result == :no_page) == every row in pages { not pattern.matches(row.pattern, @target) }
-  claim (result == :arrives) == any row in pages {
-    pattern.matches(row.pattern, @target) and (@keeps_method or row.methods.has("GET"))
-  }
+  claim (result == :arrives) == any row in pages { @is_taken_by(row) }
 
   var fate = Fate.no_page
   for row in pages {
@@ -67,4 +65,8 @@ pub fn Redirect.fate(self, pages: [Page]) -> Fate {
   }
 
   fate
+}
+
+pub spec fn Redirect.is_taken_by(self, row: Page) -> Bool {
+  pattern.matches(row.pattern, @target) and (@keeps_method or row.methods.has("GET"))
 }

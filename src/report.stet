@@ -17,9 +17,25 @@ pub type Report {
   warnings: List<Warning>,
 }
 
-type DeadLink { place: Place, message: Text }
+type DeadLink { redirect: Redirect, message: Text }
 
 pub fn Report.new(source: Source, conventions: Conventions) -> Report {
+  claim if succeeds { result.is_true(conventions) }
+
+  // Nothing that was read from the source is lost on its way into the report.
+  claim if succeeds { result.has_warnings(source.warnings) }
+  claim if succeeds {
+    any tables.rebuild(_, _) returned seen {
+      result.has_tables(seen.tables) and result.has_warnings(seen.warnings)
+    }
+  }
+
+  claim if succeeds {
+    any redirects.find(_, _) returned seen {
+      result.redirects == seen and result.has_warnings(seen.warnings)
+    }
+  }
+
   var names = Names(source, conventions.constructors(), conventions.factory())
   rebuilt = tables.rebuild(edit names, conventions)
   links = redirects.find(edit names, conventions)
@@ -42,7 +58,38 @@ fn as_dead_link(redirect: Redirect, pages: [Page]) -> DeadLink? {
     :wrong_method => "no page at {redirect.link} accepts GET"
   }
 
-  DeadLink { place: redirect.place, message }
+  DeadLink { redirect, message }
+}
+
+// The findings are just those that its tables and redirects call for.
+pub spec fn Report.is_true(self, conventions: Conventions) -> Bool {
+  has_its_collisions = every (one, found) in @tables {
+    collisions.are_exact(found, one.pages, conventions.mounts_are_live)
+  }
+
+  has_only_dead_links = every dead in @dead_links {
+    @redirects.literal.has(dead.redirect) and not @has_page_for(dead.redirect)
+  }
+
+  has_every_dead_link = every link in @redirects.literal {
+    @has_page_for(link) or any dead in @dead_links { dead.redirect == link }
+  }
+
+  has_its_collisions and has_only_dead_links and has_every_dead_link
+}
+
+spec fn Report.has_page_for(self, link: Redirect) -> Bool {
+  any (one, _) in @tables {
+    any row in one.pages { link.is_taken_by(row) }
+  }
+}
+
+spec fn Report.has_tables(self, wanted: [Table]) -> Bool {
+  @tables.size == wanted.size and every i in 0..wanted.size { @tables[i].0 == wanted[i] }
+}
+
+spec fn Report.has_warnings(self, wanted: [Warning]) -> Bool {
+  every warning in wanted { @warnings.has(warning) }
 }
 
 pub table Outcome | exit_code: u8 {
@@ -77,8 +124,18 @@ pub spec fn Report.calls_for(self, exit_code: u8) -> Bool {
   }
 }
 
+// The harm to rule out: the check doesn't fail, and yet a page or a redirect loses its visitors.
+pub proof fn harm_fails_the_check(findings: Report, conventions: Conventions, exit_code: u8) {
+  require findings.is_true(conventions), findings.calls_for(exit_code), exit_code != 1
+  claim every (one, _) in findings.tables {
+    collisions.are_safe(one.pages, conventions.mounts_are_live)
+  }
+
+  claim every link in findings.redirects.literal { findings.has_page_for(link) }
+}
+
 pub fn Report.text(self) -> Text {
-  dead_links = @dead_links.map(link => remark(link.place, link.message)).join("")
+  dead_links = @dead_links.map(link => remark(link.redirect.place, link.message)).join("")
   warnings = @warnings.map(warning => remark(warning.place, warning.message)).join("")
   @tables.map(((one, found)) => table_text(one, found)).join("")
     + section("Redirects that lead nowhere", dead_links)
