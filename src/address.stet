@@ -14,22 +14,23 @@ pub fn read_link(link: Str) -> Link {
   path = link.cut('#').0.cut('?').0
   if path.is_empty() { return :same_page }
   if path.starts_with("//") or path.cut('/').0.has(':') { return :external }
-  words = (path.strip_prefix("/") else return :relative).split('/').list()
-  :on_site(without_dots(words).flat_map(word => decoded(word)))
+  words = decoded_words(path.strip_prefix("/") else return :relative)
+
+  // A Python server decodes an address before it's routed, so %2F separates segments too.
+  :on_site(without_dots(words).flat_map(word => word.split('/').map(piece => copy piece)))
 }
 
-fn without_dots(words: [Str]) -> List<Text> {
-  var kept = List<Text>()
+fn decoded_words(path: [u8]) -> Address {
+  path.split('/').map(word => word.percent_decode_lenient())
+}
+
+// A browser also takes %2E for a dot.
+fn without_dots(words: Address) -> Address {
+  var kept = Address()
   for word in words {
     if word == ".." { _ = kept.pop() } else if word != "." { kept.push(word) }
   }
 
-  if words.last() is some("." | "..") { kept.push("") }
+  if words.last() is some(word) and (word == "." or word == "..") { kept.push([]) }
   kept
-}
-
-// A Python server decodes an address before it's routed, so %2F separates segments too.
-fn decoded(word: Str) -> Address {
-  bytes: List<u8> = word.bytes.percent_decode() else copy word.bytes
-  bytes.split('/').map(piece => copy piece)
 }

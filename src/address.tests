@@ -14,6 +14,15 @@ test "only a link's path is routed" {
   expect read_link("/100%") == :on_site(words(["100%"]))
 }
 
+test "an escaped dot is still a dot" {
+  expect read_link(each("/a/%2e%2E/b", "/a/.%2e/b", "/%2e/b")) == :on_site(words(["b"]))
+  expect read_link("/..%2Fb") == :on_site(words(["..", "b"]))
+}
+
+test "a stray percent sign doesn't stop the escapes beside it" {
+  expect read_link("/50%%20off") == :on_site(words(["50% off"]))
+}
+
 test "a printed address reads back" (word: Text) {
   address = words("x{word.replace("/", "/x")}".split('/').list())
   expect read_link(text(address)) == :on_site(address)
