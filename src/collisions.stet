@@ -87,12 +87,15 @@ spec fn is_true(collision: Collision, pages: [Page], are_mounts_live: Bool) -> B
   second = pages.get(collision.second) else return false
   is_example_shared = pattern.matches(first.pattern, collision.example)
     and pattern.matches(second.pattern, collision.example)
+  is_link_if_possible = pattern.is_linkable(collision.example)
+    or not pattern.share_a_link(first.pattern, second.pattern, collision.example.size)
   names_the_shared_methods = collision.methods.size > 0 and every method: Text {
     collision.methods.has(method) == (first.methods.has(method) and second.methods.has(method))
   }
 
   collision.first != collision.second
     and is_example_shared
+    and is_link_if_possible
     and names_the_shared_methods
     and is_deserved(collision.verdict, first, second, are_mounts_live)
 }

@@ -1,3 +1,4 @@
+import ./address as links
 import ./helpers { page_at }
 
 fn verdict(earlier: Str, later: Str) -> Verdict? {
@@ -27,6 +28,21 @@ test "the winner comes from the registrations, and not from the list" {
   collision = find([page_at(2, "/a"), page_at(1, "/<x>")], false)[0]
   expect collision.first == 1 and collision.verdict == :hidden
   expect find([page_at(1, "/<x>"), page_at(none, "/a")], false)[0].verdict == :order_unknown
+}
+
+fn printed_example(earlier: Str, later: Str) -> Text {
+  links.text(find([page_at(1, earlier), page_at(2, later)], false)[0].example)
+}
+
+test "an example isn't an address that a browser would change" {
+  expect printed_example("/a/.<x>", "/a/<x>.") == "/a/.x."
+  expect printed_example("/<rest:r>/edit", "/<rest:r>/<x>") == "/x/edit"
+  expect printed_example("/<rest:r>", "/<rest:r>") == "/"
+}
+
+test "unless a pattern spells that address out" {
+  path = each("/a/.", "/a/../b", "//a")
+  expect printed_example("/<rest:r>", path) == path
 }
 
 table Piece | text: Str {

@@ -15,12 +15,13 @@ pub fn matches(pattern: Pattern, address: Address) -> Bool {
 fn example_of_size(a: Pattern, b: Pattern, size: Size) -> Address? {
   claim if result is some(address) { matches(a, address) and matches(b, address) }
   claim if result is none { not meet_at_size(a, b, size) }
+  claim if result is some(address) and share_a_link(a, b, address.size) { is_linkable(address) }
 
   if not (a.allows_size(size) and b.allows_size(size)) { return none }
 
   var address = Address()
   for i in 0..size {
-    address.push(try segment.example(a.at(size, i), b.at(size, i)))
+    address.push(try segment.example(a.at(size, i), b.at(size, i), is_leading: i == 0 and size > 1))
   }
 
   address
@@ -30,6 +31,7 @@ fn example_of_size(a: Pattern, b: Pattern, size: Size) -> Address? {
 pub fn example(a: Pattern, b: Pattern) -> Address? {
   claim if result is some(address) { matches(a, address) and matches(b, address) }
   claim if result is none { not overlap(a, b) }
+  claim if result is some(address) and share_a_link(a, b, address.size) { is_linkable(address) }
 
   for size in max(a.min_size(), b.min_size())..settled_size(a, b) + 1 {
     if example_of_size(a, b, size) is some(address) { return address }
@@ -40,6 +42,17 @@ pub fn example(a: Pattern, b: Pattern) -> Address? {
 
 pub spec fn overlap(a: Pattern, b: Pattern) -> Bool {
   any address: Address { matches(a, address) and matches(b, address) }
+}
+
+// Whether a browser would ask for just this address, if it were given a link to it.
+pub spec fn is_linkable(address: Address) -> Bool {
+  every i in 0..address.size { segment.is_linkable(address[i], i == 0 and address.size > 1) }
+}
+
+pub spec fn share_a_link(a: Pattern, b: Pattern, size: Int) -> Bool {
+  any link: Address {
+    link.size == size and is_linkable(link) and matches(a, link) and matches(b, link)
+  }
 }
 
 spec fn meet_at_size(a: Pattern, b: Pattern, size: Size) -> Bool {

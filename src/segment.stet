@@ -57,22 +57,47 @@ fn meet_at_size(a: Segment, b: Segment, size: Int) -> Bool {
     and every i in 0..size { cells_meet(a.at(size, i), b.at(size, i)) }
 }
 
-// The shortest word that matches both segments.
-pub fn example(a: Segment, b: Segment) -> List<u8>? {
+// Whether a browser leaves the word alone. It resolves dots, and takes what follows a leading "//"
+// for a host. A word is leading if it's the first of several.
+pub fn is_linkable(word: [u8], is_leading: Bool) -> Bool {
+  word != "." and word != ".." and not (is_leading and word.is_empty())
+}
+
+// Every word of this size or more is linkable.
+const linkable_size = 3
+
+// The shortest linkable word that matches both segments, or else any word that does.
+pub fn example(a: Segment, b: Segment, is_leading: Bool = false) -> List<u8>? {
   claim if result is some(word) { matches(a, word) and matches(b, word) }
   claim if result is none { not overlap(a, b) }
-
-  for size in max(a.min_size(), b.min_size())..settled_size(a, b) + 1 {
-    if meet_at_size(a, b, size) {
-      return List.filled_by(size, i => likeliest_byte(a.at(size, i), b.at(size, i)))
+  claim if result is some(word) and not is_linkable(word, is_leading) {
+    every other: List<u8> {
+      if matches(a, other) and matches(b, other) { not is_linkable(other, is_leading) }
     }
   }
 
-  prove every word: List<u8> { not (matches(a, word) and matches(b, word)) } by {
-    small_sizes_suffice(a, b, word)
+  largest = max(settled_size(a, b), linkable_size)
+  prove every word: List<u8> {
+    if matches(a, word) and matches(b, word) { meet_at_size(a, b, min(word.size, largest)) }
+  } by {
+    small_sizes_suffice(a, b, word, largest)
   }
 
-  none
+  var fallback: List<u8>? = none
+  for size in max(a.min_size(), b.min_size())..largest + 1 {
+    invariant every passed: List<u8> {
+      if matches(a, passed) and matches(b, passed) and min(passed.size, largest) < size {
+        fallback is not none and not is_linkable(passed, is_leading)
+      }
+    }
+
+    if not meet_at_size(a, b, size) { continue }
+    word = List.filled_by(size, i => likeliest_byte(a.at(size, i), b.at(size, i)))
+    if is_linkable(word, is_leading) { return word }
+    fallback = word
+  }
+
+  fallback
 }
 
 pub spec fn overlap(a: Segment, b: Segment) -> Bool {
@@ -80,10 +105,9 @@ pub spec fn overlap(a: Segment, b: Segment) -> Bool {
 }
 
 // A longer word that both segments match still matches with its middle cut out.
-proof fn small_sizes_suffice(a: Segment, b: Segment, word: List<u8>) {
-  claim if matches(a, word) and matches(b, word) {
-    meet_at_size(a, b, min(word.size, settled_size(a, b)))
-  }
+proof fn small_sizes_suffice(a: Segment, b: Segment, word: List<u8>, largest: Int) {
+  require largest >= settled_size(a, b)
+  claim if matches(a, word) and matches(b, word) { meet_at_size(a, b, min(word.size, largest)) }
 }
 
 table cell_covers(wide: Cell, narrow: Cell) -> Bool {
