@@ -27,3 +27,17 @@ test "a printed address reads back" (word: Text) {
   address = words("x{word.replace("/", "/x")}".split('/').list())
   expect read_link(text(address)) == :on_site(address)
 }
+
+test "so does any byte, at either end of a word" {
+  for byte in 0..256 {
+    if byte == Int('/') { continue }
+    address: Address = [[u8(byte), 'a'], ['a', u8(byte)], []]
+    expect read_link(text(address)) == :on_site(address)
+  }
+}
+
+test "and so do words that look like other parts of a link" {
+  odd = ["...", ".a", "%2e", "%2F", "%", "?", "#", "http:", `\`, " ", "+", "é"]
+  address = words([each(odd), "", each(odd)])
+  expect read_link(text(address)) == :on_site(address)
+}

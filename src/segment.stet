@@ -7,15 +7,31 @@ type WordByte = u8 where it != '/'
 pub type Cell = exactly(WordByte) | digit | any_byte
 pub type Segment = Row<Cell>
 
-pub fn literal(word: [u8]) -> Segment { Row { head: exact_cells(word), gap: none, tail: [] } }
+pub fn literal(word: [u8]) -> Segment {
+  claim every other: List<u8> { matches(result, other) == (other == word) }
+
+  Row { head: exact_cells(word), gap: none, tail: [] }
+}
 
 // One or more of `cell`, between two literal texts.
 pub fn blank(cell: Cell, before: [u8] = "", after: [u8] = "") -> Segment {
+  claim every word: List<u8> {
+    matches(result, word)
+      == (word.size > before.size + after.size
+        and word.starts_with(before)
+        and word.ends_with(after)
+        and every i in before.size..word.size - after.size { cell.accepts(word[i]) })
+  }
+
   Row { head: exact_cells(before) + [cell], gap: cell, tail: exact_cells(after) }
 }
 
 // Matches every word, even an empty one.
-pub fn anything() -> Segment { Row { head: [], gap: Cell.any_byte, tail: [] } }
+pub fn anything() -> Segment {
+  claim every word: List<u8> { word.has('/') or matches(result, word) }
+
+  Row { head: [], gap: Cell.any_byte, tail: [] }
+}
 
 fn exact_cells(word: [u8]) -> List<Cell> {
   require not word.has('/')
