@@ -1,4 +1,5 @@
 // One row of the address table.
+import ./notation { Notation }
 import ./order { Chain }
 import ./pattern { Pattern }
 
@@ -12,4 +13,10 @@ pub data Page {
   place: Place,
   chain: Chain,
   is_certain: Bool,  // Every startup registers it.
+}
+
+// The pattern that's compared means the same as the path that's shown.
+pub spec fn Page.is_as_written(self, blanks: Notation) -> Bool {
+  opaque
+  blanks.means(@path, @pattern)
 }

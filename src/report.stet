@@ -9,6 +9,7 @@ import ./page { Page, Place }
 import ./redirects { Redirect, Redirects }
 import ./source { Source, Warning }
 import ./tables { Table }
+import ./written
 
 pub type Report {
   tables: List<(Table, List<Collision>)>,
@@ -63,8 +64,9 @@ fn as_dead_link(redirect: Redirect, pages: [Page]) -> DeadLink? {
 
 // The findings are just those that its tables and redirects call for.
 pub spec fn Report.is_true(self, conventions: Conventions) -> Bool {
-  has_its_collisions = every (one, found) in @tables {
-    collisions.are_exact(found, one.pages, conventions.mounts_are_live)
+  has_true_tables = every (one, found) in @tables {
+    one.is_as_written(conventions)
+      and collisions.are_exact(found, one.pages, conventions.mounts_are_live)
   }
 
   has_only_dead_links = every dead in @dead_links {
@@ -75,7 +77,7 @@ pub spec fn Report.is_true(self, conventions: Conventions) -> Bool {
     @has_page_for(link) or any dead in @dead_links { dead.redirect == link }
   }
 
-  has_its_collisions and has_only_dead_links and has_every_dead_link
+  has_true_tables and has_only_dead_links and has_every_dead_link
 }
 
 spec fn Report.has_page_for(self, link: Redirect) -> Bool {
@@ -132,6 +134,18 @@ pub proof fn harm_fails_the_check(findings: Report, conventions: Conventions, ex
   }
 
   claim every link in findings.redirects.literal { findings.has_page_for(link) }
+}
+
+// What a reader sees: each example, as it's printed, matches both patterns as they're written.
+pub proof fn printed_examples_match(findings: Report, conventions: Conventions) {
+  require findings.is_true(conventions)
+  claim every (one, found) in findings.tables {
+    every collision in found {
+      address.spells(address.text(collision.example), collision.example)
+        and written.matches(conventions.blanks, one.pages[collision.first].path, collision.example)
+        and written.matches(conventions.blanks, one.pages[collision.second].path, collision.example)
+    }
+  }
 }
 
 pub fn Report.text(self) -> Text {

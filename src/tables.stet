@@ -10,9 +10,17 @@ import ./startup { Timeline }
 // The pages are in registration order, as far as that's known. The global app has no place.
 pub data Table { app: Place?, pages: List<Page> }
 
+pub spec fn Table.is_as_written(self, conventions: Conventions) -> Bool {
+  every row in @pages { row.is_as_written(conventions.blanks) }
+}
+
 pub data Rebuilt { tables: List<Table>, warnings: List<Warning> }
 
 pub fn rebuild(edit names: Names, conventions: Conventions) -> Rebuilt {
+  claim if succeeds {
+    every one in result.tables { one.is_as_written(conventions) }
+  }
+
   timeline = startup.follow(edit names, conventions)
   found = routers.find(edit names, conventions)
   var builder = Builder {
@@ -59,6 +67,8 @@ type Builder {
 }
 
 fn Builder.table_of(edit self, app: RouterId) -> Table {
+  claim result.is_as_written(@conventions)
+
   Table {
     app: if app is :made_at(site) { @source.place(site) } else { none },
     pages: @unfold(app, Trail { routers: [app] }),
@@ -66,6 +76,8 @@ fn Builder.table_of(edit self, app: RouterId) -> Table {
 }
 
 fn Builder.unfold(edit self, router: RouterId, trail: Trail) -> List<Page> {
+  claim every row in result { row.is_as_written(@conventions.blanks) }
+
   @reached.add(router)
   entries = @routers.entries.get(router) else return []
 
@@ -106,6 +118,8 @@ fn Builder.unfold(edit self, router: RouterId, trail: Trail) -> List<Page> {
 }
 
 fn Builder.page_of(edit self, route: Route, site: Site, prefix: Str, chain: Chain) -> Page? {
+  claim if result is some(row) { row.is_as_written(@conventions.blanks) }
+
   path = routers.join(routers.join("/", prefix), route.path)
   parsed = @conventions.blanks.parse(path) catch problem {
     @warn(site, "{path} {problem.message}, so it isn't in the table")

@@ -46,8 +46,14 @@ spec fn blank_in(notation: Notation, piece: [u8]) -> Blank? {
   (left, right) = inside.cut(':')
   kind = match right {
     none => Kind.text
-    some(word) => try notation.kinds.get(if notation.form.is_kind_first { left } else { word })
+    some(word) => try kind_named(notation, if notation.form.is_kind_first { left } else { word })
   }
 
   Blank { before, kind, after: try after }
+}
+
+// A proof's text has no limit on its size, so it can't be passed to `kinds.get`.
+spec fn kind_named(notation: Notation, word: [u8]) -> Kind? {
+  name = try notation.kinds.keys().first_where(known => known == word)
+  notation.kinds.get(name)
 }
