@@ -221,7 +221,7 @@ fn Names.find_callers(edit self) -> Map<ScopeId, List<Site>> {
   callers
 }
 
-fn is_from_outside(value: Value) -> Bool {
+pub fn is_from_outside(value: Value) -> Bool {
   value is :member(owner, _) and (owner is :module(_) or is_from_outside(owner))
 }
 

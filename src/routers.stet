@@ -1,6 +1,6 @@
 // Finds the apps and sections in the source, and the routes and mounts that are added to each.
 import ./conventions { Argument, Conventions, MountRule, RouteRule }
-import ./names { Callee, Names, Value }
+import ./names { Callee, Names, Value, is_from_outside }
 import ./source { Site, Source, Warning }
 
 // The global app is the one that's used by decorators with no object of their own.
@@ -66,6 +66,9 @@ fn read_entry(
 
     mounted = argument(edit names, site, rule.section)
     if router_of(edit names, conventions, mounted) is not none { fail Unreadable.owner }
+    if mounted == :unknown and may_be_router(edit names, callee.owner else :nothing) {
+      fail Unreadable.owner
+    }
   }
 
   rule = conventions.routes.get(callee.name) else {
@@ -74,13 +77,8 @@ fn read_entry(
   }
 
   if owner is none and not (rule.is_global and callee.owner is none | some(:module(_))) {
-    // Other things have such names too, like `settings.get(key)` and `@mock.patch("a.b")`.
-    is_other = argument(edit names, site, rule.path) is some(:text(path))
-      and path != ""
-      and not path.has('/')
-    is_route_form = rule.is_plain_call or names.source.call(site).decorates is not none
-    if is_other or not is_route_form { return none }
-    fail Unreadable.owner
+    if may_be_route(edit names, site, rule, callee.owner) { fail Unreadable.owner }
+    return none
   }
 
   if not (rule.is_plain_call or is_applied_at_once(names.source, site)) {
@@ -91,6 +89,27 @@ fn read_entry(
     owner.map(made => RouterId.made_at(made)) else RouterId.global,
     Entry.route(read_route(edit names, site, rule)),
   )
+}
+
+// Other things have a route's name too, like `settings.get("key")` and `@mock.patch("a.b")`.
+fn may_be_route(edit names: Names, site: Site, rule: RouteRule, owner: Value?) -> Bool {
+  takes_a_word =
+    argument(edit names, site, rule.path) is some(:text(path)) and path != "" and not path.has('/')
+  if is_applied_at_once(names.source, site) {
+    not takes_a_word or may_be_router(edit names, owner else :nothing)
+  } else {
+    rule.is_plain_call and not takes_a_word
+  }
+}
+
+// Whether a value could be an app or a section that wasn't followed this far.
+fn may_be_router(edit names: Names, value: Value) -> Bool {
+  match value {
+    :unknown => true
+    :member(owner, _) => may_be_router(edit names, owner)
+    :object(site) => not is_from_outside(names.value(names.source.call(site).callee, site))
+    else => false
+  }
 }
 
 // A decorator registers nothing until it's applied, by `@` or as in `app.page("/")(view)`.

@@ -52,8 +52,23 @@ test "what can't be read is reported" {
   expect described("app.mount({each("Section(p)", "Section(), p")})") == [Unreadable.prefix.message]
 }
 
+test "a route or a mount on an unknown router is reported, however it's written" {
+  code = each(
+    decorated("mystery.page('<int:id>')"),
+    decorated("find_team().section.page('bills')"),
+    "mystery.page('/a')(view)",
+    "for parent, child in pairs: parent.mount(child)",
+  )
+  expect described(code) == [Unreadable.owner.message]
+}
+
 test "other calls with the same names are passed over" {
-  expect described("disk.mount('/a')\nbook.page('/b')\n{decorated("mock.page('a.b')")}").is_empty()
+  code = each(
+    "disk.mount('/a')\nbook.page('/b')",
+    "from unittest import mock\n{decorated("mock.page('a.b')")}",
+    "import requests\nrequests.Session().mount(scheme, adapter)",
+  )
+  expect described(code).is_empty()
 }
 
 test "a global decorator needs no app" {
@@ -67,4 +82,5 @@ test "a plain call on an unknown app is reported if the conventions expect one" 
   var conventions = example_conventions()
   conventions.routes["add"] = RouteRule { methods: none, is_plain_call: true }
   expect described("mystery.add('/a', view)", conventions) == [Unreadable.owner.message]
+  expect described("tags.add('new')", conventions).is_empty()
 }

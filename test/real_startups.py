@@ -16,7 +16,7 @@ MODULES = ["p.a", "p.b", "p.q", "p.q.c", "p.q.d"]
 ROUTERS = ["app", "outer", "inner"]
 PATHS = ["/a", "/7", "/<x>", "/<int:x>", "/<path:x>", "/a/<x>", "/<path:x>/a", "/a<x>", "/<int:x>a"]
 BLANKS = {"": "[^/]+", "int:": "[0-9]+", "path:": "[^/].*"}
-DOUBTS = ["call", "load", "if", "for", "helper", "hook"]
+DOUBTS = ["call", "load", "if", "for", "helper", "hook", "lookup"]
 FLAG_COUNT = 3
 
 
@@ -35,6 +35,11 @@ class Author:
     def body(self, depth, most=3):
         return ["    " + line for line in self.block(depth + 1, most)]
 
+    def router(self, name):
+        """Names a router, at times in a way that the reading can't follow."""
+        is_looked_up = "lookup" not in self.unused and self.random.random() < 0.25
+        return f"[{name}][0]" if is_looked_up else name
+
     def statement(self, depth):
         pick, id = self.random.choice, next(self.ids)
         flag, module = f"web.flags[{self.random.randrange(FLAG_COUNT)}]", pick(MODULES)
@@ -45,12 +50,12 @@ class Author:
         match self.random.choices(list(kinds), kinds.values())[0]:
             case "page":
                 methods = pick([["GET"], ["GET"], ["POST"], ["GET", "POST"]])
-                router = pick(["app", *ROUTERS])
-                return [f"@{router}.page({pick(PATHS)!r}, methods={methods})", f"def v{id}(): pass"]
+                route = f"{self.router(pick(['app', *ROUTERS]))}.page({pick(PATHS)!r}, methods={methods})"
+                return pick([[f"@{route}", f"def v{id}(): pass"], [f"{route}(None)"]])
             case "import":
                 return [pick([f"import {module}", "from {} import {}".format(*module.rsplit(".", 1))])]
             case "mount":
-                parent, child = pick(list(itertools.combinations(ROUTERS, 2)))
+                parent, child = map(self.router, pick(list(itertools.combinations(ROUTERS, 2))))
                 return [f"{parent}.mount({child}, '/<m{id}>')"]
             case "call":
                 return [f"from {module} import setup as s{id}", f"s{id}()"]
@@ -78,28 +83,51 @@ class Author:
             (folder / f"{file}.py").write_text("\n".join(header + self.body(0) + self.block(0, 6)))
 
 
+class Hooks(list):
+    """Stops a portal whose hook keeps adding itself, as Python stops one that recurses."""
+
+    run_count = 0
+
+    def pop(self):
+        self.run_count += 1
+        if self.run_count > 1000:
+            raise RecursionError
+        return super().pop()
+
+
 def real_table(folder, flags, is_live):
-    """Returns the (path, handler) of each page, in order, or None if the portal can't start."""
+    """Maps the (path, handler, place) of each page, in order, to the places of its route and mounts.
+
+    Returns None if the portal can't start.
+    """
+
+    def calling_place():
+        frame = sys._getframe(2)
+        return f"{frame.f_code.co_filename.removeprefix(f'{folder}/')}:{frame.f_lineno}"
 
     class Router:
         def __init__(self):
             self.entries = []
 
         def page(self, path, methods):
-            return lambda view: self.entries.append(lambda: [(path, view.__name__)])
+            place = calling_place()
+            return lambda view: self.entries.append(lambda: {(path, view.__name__ if view else "-", place): {place}})
 
         def mount(self, section, prefix):
-            copied = section.pages()
+            place, copied = calling_place(), section.pages()
             self.entries.append(
-                lambda: [(prefix + path, view) for path, view in (section.pages() if is_live else copied)]
+                lambda: {
+                    (prefix + path, *rest): places | {place}
+                    for (path, *rest), places in (section.pages() if is_live else copied).items()
+                }
             )
 
         def pages(self):
-            return list(dict.fromkeys(page for entry in self.entries for page in entry()))
+            return {page: places for entry in self.entries for page, places in entry().items()}
 
     already_loaded = set(sys.modules)
     web = sys.modules["web"] = types.ModuleType("web")
-    vars(web).update(Portal=Router, Section=Router, flags=flags, hooks=[], import_module=importlib.import_module)
+    vars(web).update(Portal=Router, Section=Router, flags=flags, hooks=Hooks(), import_module=importlib.import_module)
     sys.path.insert(0, str(folder))
     try:
         importlib.import_module("start").setup()
@@ -136,14 +164,15 @@ def check(seed, seen):
     folder, is_live = Path(f"portal{seed}").resolve(), seed % 2 == 0
     Author(seed).write(folder)
     report = report_on(folder, is_live)
-    rows = re.findall(r"^  ([A-Z,]+) +(\S+) +(v\d+) +\S+(.*)", report, re.M)
-    methods = {(path, view): set(names.split(",")) for names, path, view, _ in rows}
-    certain = {(path, view) for _, path, view, doubt in rows if not doubt}
+    rows = re.findall(r"^  ([A-Z,]+) +(\S+) +(\S+) +(\S+)(.*)", report, re.M)
+    methods = {tuple(page): set(names.split(",")) for names, *page, _ in rows}
+    certain = {tuple(page) for _, *page, doubt in rows if not doubt}
+    unread = set(re.findall(r"^  (\S+): can't tell", report, re.M))
     wins = []
     for shared, example, label, *pages in re.findall(
-        r"^  [a-z ]+: (\S+) (\S+)\n +(\w+) +(\S+) +(\w+).*\n +\w+ +(\S+) +(\w+)", report, re.M
+        r"^  [a-z ]+: (\S+) (\S+)\n +(\w+) (.*)\n +\w+ (.*)", report, re.M
     ):
-        first, second = tuple(pages[:2]), tuple(pages[2:])
+        first, second = (tuple(page.split()) for page in pages)
         assert matches(first[0], example) and matches(second[0], example), (seed, example)
         assert set(shared.split(",")) == methods[first] & methods[second], (seed, first, second)
         seen[label] += 1
@@ -156,10 +185,12 @@ def check(seed, seen):
             continue
         seen["startups"] += 1
         assert certain <= set(real), (seed, flags, "not registered", certain - set(real))
-        if "can't tell" not in report:
-            assert set(real) <= set(methods), (seed, flags, "not listed", set(real) - set(methods))
+        for page in real.keys() - methods.keys():
+            assert real[page] & unread, (seed, flags, "not listed, and no warning is at its lines", page)
+            seen["warned of"] += 1
+        order = list(real)
         for winner, loser in wins:
-            assert loser not in real or winner in real[: real.index(loser)], (seed, flags, winner, loser)
+            assert loser not in order or winner in order[: order.index(loser)], (seed, flags, winner, loser)
 
 
 def main(portal_count=150):
@@ -169,7 +200,7 @@ def main(portal_count=150):
     for seed in range(int(portal_count)):
         check(seed, seen)
     print(dict(seen))
-    assert min(seen["wins"], seen["either"], seen["startups"]) > 500, "too little was compared"
+    assert min(seen["wins"], seen["either"], seen["startups"], seen["warned of"]) > 500, "too little was compared"
 
 
 main(*sys.argv[1:])
