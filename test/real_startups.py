@@ -11,22 +11,27 @@ import sys
 import types
 from collections import Counter
 from pathlib import Path
+from typing import NamedTuple
+from urllib.parse import unquote, urljoin, urlsplit
 
 MODULES = ["p.a", "p.b", "p.q", "p.q.c", "p.q.d"]
 ROUTERS = ["app", "outer", "inner"]
 PATHS = ["/a", "/7", "/<x>", "/<int:x>", "/<path:x>", "/a/<x>", "/<path:x>/a", "/a<x>", "/<int:x>a"]
+PATHS += ["", "/", "a/", "<x>", "/.<x>", "/<x>.", "/é%41?"]
+OWN_PREFIXES = ["", "None", "'/a'", "'7/'", "prefix='/<int:s>'", "prefix='/'", "BASE + '/7'"]
 BLANKS = {"": "[^/]+", "int:": "[0-9]+", "path:": "[^/].*"}
 DOUBTS = ["call", "load", "if", "for", "helper", "hook", "lookup"]
 FLAG_COUNT = 3
 
 
 class Author:
-    """Writes source in which each page and each mount has a name of its own."""
+    """Writes source in which each way to reach a page gives it a different path."""
 
     def __init__(self, seed):
         self.random, self.ids = random.Random(seed), itertools.count()
         # With every kind of doubt in every portal, few orders between modules would be settled.
         self.unused = self.random.sample(DOUBTS, self.random.randint(0, len(DOUBTS)))
+        self.mounted_bare = set()
 
     def block(self, depth, most):
         count = self.random.randint(1, most)
@@ -39,6 +44,14 @@ class Author:
         """Names a router, at times in a way that the reading can't follow."""
         is_looked_up = "lookup" not in self.unused and self.random.random() < 0.25
         return f"[{name}][0]" if is_looked_up else name
+
+    def mount_arguments(self, child, id):
+        """Only one of a section's mounts may go without a name in its prefix."""
+        section = self.router(child)
+        if child not in self.mounted_bare and self.random.random() < 0.4:
+            self.mounted_bare.add(child)
+            return section + self.random.choice(["", ", None", ", ''", ", '/'"])
+        return section + self.random.choice([f", '/<m{id}>'", f", '<m{id}>/'", f", under='/<m{id}>'"])
 
     def statement(self, depth):
         pick, id = self.random.choice, next(self.ids)
@@ -55,8 +68,8 @@ class Author:
             case "import":
                 return [pick([f"import {module}", "from {} import {}".format(*module.rsplit(".", 1))])]
             case "mount":
-                parent, child = map(self.router, pick(list(itertools.combinations(ROUTERS, 2))))
-                return [f"{parent}.mount({child}, '/<m{id}>')"]
+                parent, child = pick(list(itertools.combinations(ROUTERS, 2)))
+                return [f"{self.router(parent)}.mount({self.mount_arguments(child, id)})"]
             case "call":
                 return [f"from {module} import setup as s{id}", f"s{id}()"]
             case "load":
@@ -77,7 +90,8 @@ class Author:
 
     def write(self, folder):
         (folder / "p/q").mkdir(parents=True)
-        (folder / "core.py").write_text("from web import *\napp = Portal()\nouter = Section()\ninner = Section()")
+        sections = [f"{name} = Section({self.random.choice(OWN_PREFIXES)})" for name in ROUTERS[1:]]
+        (folder / "core.py").write_text("\n".join(["from web import *", "BASE = '/a'", "app = Portal()", *sections]))
         for file in ["start", "p/__init__", "p/a", "p/b", "p/q/__init__", "p/q/c", "p/q/d"]:
             header = ["import web", "from core import app, outer, inner", "def setup():"]
             (folder / f"{file}.py").write_text("\n".join(header + self.body(0) + self.block(0, 6)))
@@ -95,35 +109,53 @@ class Hooks(list):
         return super().pop()
 
 
-def real_table(folder, flags, is_live):
-    """Maps the (path, handler, place) of each page, in order, to the places of its route and mounts.
+def below(prefix, path):
+    return f"{prefix.rstrip('/')}/{path.lstrip('/')}" if prefix and path else prefix or path
 
-    Returns None if the portal can't start.
-    """
+
+class Page(NamedTuple):
+    path: str
+    view: object
+    methods: set
+    place: str
+    lines: set  # The places of its route and of its mounts.
+    notes: set  # What became of its sections' own prefixes.
+
+    def row(self):
+        """The path, handler and place that the report should show."""
+        return below("/", self.path), self.view.__name__ if self.view else "-", self.place
+
+
+def real_table(folder, flags, is_live, replaces):
+    """Returns the pages by their rows, in order, or None if the portal can't start."""
 
     def calling_place():
         frame = sys._getframe(2)
         return f"{frame.f_code.co_filename.removeprefix(f'{folder}/')}:{frame.f_lineno}"
 
     class Router:
-        def __init__(self):
-            self.entries = []
+        def __init__(self, prefix=None):
+            self.prefix, self.entries = prefix, []
 
         def page(self, path, methods):
             place = calling_place()
-            return lambda view: self.entries.append(lambda: {(path, view.__name__ if view else "-", place): {place}})
+            return lambda view: self.entries.append(lambda: [Page(path, view, set(methods), place, {place}, set())])
 
-        def mount(self, section, prefix):
+        def mount(self, section, under=None):
             place, copied = calling_place(), section.pages()
+            own = None if replaces and under is not None else section.prefix
+            notes = {"own prefix" if own else "replaced prefix"} if section.prefix else set()
             self.entries.append(
-                lambda: {
-                    (prefix + path, *rest): places | {place}
-                    for (path, *rest), places in (section.pages() if is_live else copied).items()
-                }
+                lambda: [
+                    page._replace(
+                        path=below(under, below(own, page.path)), lines=page.lines | {place}, notes=page.notes | notes
+                    )
+                    for page in (section.pages() if is_live else copied)
+                ]
             )
 
         def pages(self):
-            return {page: places for entry in self.entries for page, places in entry().items()}
+            return list({page.row(): page for entry in self.entries for page in entry()}.values())
 
     already_loaded = set(sys.modules)
     web = sys.modules["web"] = types.ModuleType("web")
@@ -131,7 +163,7 @@ def real_table(folder, flags, is_live):
     sys.path.insert(0, str(folder))
     try:
         importlib.import_module("start").setup()
-        return sys.modules["core"].app.pages()
+        return {page.row(): page for page in sys.modules["core"].app.pages()}
     except RecursionError:
         return None
     finally:
@@ -140,13 +172,13 @@ def real_table(folder, flags, is_live):
             del sys.modules[name]
 
 
-def report_on(folder, is_live):
+def report_on(folder, is_live, replaces):
     conventions = {
         "entry": "start:setup",
         "blanks": {"form": "<kind:name>", "kinds": {"int": "number", "path": "catch_all"}},
         "apps": ["Portal"],
-        "sections": {"Section": {}},
-        "mounts": {"mount": {"prefix": {"position": 1}}},
+        "sections": {"Section": {"prefix": {"position": 0, "keyword": "prefix"}}},
+        "mounts": {"mount": {"prefix": {"position": 1, "keyword": "under"}, "replaces_prefix": replaces}},
         "routes": {"page": {"methods": {"keyword": "methods"}}},
         "mounts_are_live": is_live,
     }
@@ -156,14 +188,17 @@ def report_on(folder, is_live):
     return ran.stdout
 
 
-def matches(path, address):
-    return re.fullmatch(re.sub(r"<(\w+:|)\w+>", lambda blank: BLANKS[blank[1]], path), address)
+def matches(path, link):
+    """Whether a pattern takes the request that a browser makes for a link."""
+    url = urlsplit(urljoin("http://portal.example/", link))
+    regex = re.sub(r"<(\w+:|)\w+>", lambda blank: BLANKS[blank[1]], re.escape(path))
+    return url.netloc == "portal.example" and re.fullmatch(regex, unquote(url.path))
 
 
 def check(seed, seen):
-    folder, is_live = Path(f"portal{seed}").resolve(), seed % 2 == 0
+    folder, is_live, replaces = Path(f"portal{seed}").resolve(), seed % 2 == 0, seed % 4 < 2
     Author(seed).write(folder)
-    report = report_on(folder, is_live)
+    report = report_on(folder, is_live, replaces)
     rows = re.findall(r"^  ([A-Z,]+) +(\S+) +(\S+) +(\S+)(.*)", report, re.M)
     methods = {tuple(page): set(names.split(",")) for names, *page, _ in rows}
     certain = {tuple(page) for _, *page, doubt in rows if not doubt}
@@ -180,14 +215,18 @@ def check(seed, seen):
             wins.append((first, second))
 
     for flags in itertools.product([False, True], repeat=FLAG_COUNT):
-        real = real_table(folder, flags, is_live)
+        real = real_table(folder, flags, is_live, replaces)
         if real is None:
             continue
         seen["startups"] += 1
         assert certain <= set(real), (seed, flags, "not registered", certain - set(real))
-        for page in real.keys() - methods.keys():
-            assert real[page] & unread, (seed, flags, "not listed, and no warning is at its lines", page)
-            seen["warned of"] += 1
+        for row, page in real.items():
+            if row in methods:
+                assert methods[row] == page.methods, (seed, row)
+                seen.update(page.notes)
+            else:
+                assert page.lines & unread, (seed, flags, "not listed, and no warning is at its lines", row)
+                seen["warned of"] += 1
         order = list(real)
         for winner, loser in wins:
             assert loser not in order or winner in order[: order.index(loser)], (seed, flags, winner, loser)
@@ -200,7 +239,8 @@ def main(portal_count=150):
     for seed in range(int(portal_count)):
         check(seed, seen)
     print(dict(seen))
-    assert min(seen["wins"], seen["either"], seen["startups"], seen["warned of"]) > 500, "too little was compared"
+    for kind in ["wins", "either", "startups", "warned of", "own prefix", "replaced prefix"]:
+        assert seen[kind] > 500, ("too little was compared", kind)
 
 
 main(*sys.argv[1:])
