@@ -19,6 +19,9 @@ ROUTERS = ["app", "outer", "inner"]
 PATHS = ["/a", "/7", "/<x>", "/<int:x>", "/<path:x>", "/a/<x>", "/<path:x>/a", "/a<x>", "/<int:x>a"]
 PATHS += ["", "/", "a/", "<x>", "/.<x>", "/<x>.", "/é%41?"]
 OWN_PREFIXES = ["", "None", "'/a'", "'7/'", "prefix='/<int:s>'", "prefix='/'", "BASE + '/7'"]
+LINKS = ["/", "/a", "/a/", "/7?next=/a/b", "/a#/7", "/%37", "/a/7/", "/b/7a", "/b/c/../../a", "/b/%2e%2e", "/a%2Fb"]
+UNJUDGED_LINKS = ["https://pay.example/b", "//cdn.example/b", "b/c", "?page=2", "/computed"]
+STATUSES = ["", "", ", 301", ", 307", ", code=303", ", code=308", ", code=int('307')"]
 BLANKS = {"": "[^/]+", "int:": "[0-9]+", "path:": "[^/].*"}
 DOUBTS = ["call", "load", "if", "for", "helper", "hook", "lookup"]
 FLAG_COUNT = 3
@@ -53,6 +56,13 @@ class Author:
             return section + self.random.choice(["", ", None", ", ''", ", '/'"])
         return section + self.random.choice([f", '/<m{id}>'", f", '<m{id}>/'", f", under='/<m{id}>'"])
 
+    def redirect(self):
+        link = self.random.choice(LINKS * 3 + UNJUDGED_LINKS)
+        target = f"str({link!r})" if link == "/computed" else repr(link)
+        if link.startswith("/a"):
+            target = self.random.choice([target, f"BASE + {link[2:]!r}", f"f'{{BASE}}{link[2:]}'"])
+        return f"web.redirect({target}{self.random.choice(STATUSES)})"
+
     def statement(self, depth):
         pick, id = self.random.choice, next(self.ids)
         flag, module = f"web.flags[{self.random.randrange(FLAG_COUNT)}]", pick(MODULES)
@@ -64,7 +74,7 @@ class Author:
             case "page":
                 methods = pick([["GET"], ["GET"], ["POST"], ["GET", "POST"]])
                 route = f"{self.router(pick(['app', *ROUTERS]))}.page({pick(PATHS)!r}, methods={methods})"
-                return pick([[f"@{route}", f"def v{id}(): pass"], [f"{route}(None)"]])
+                return pick([[f"@{route}", f"def v{id}(): return {self.redirect()}"], [f"{route}(None)"]])
             case "import":
                 return [pick([f"import {module}", "from {} import {}".format(*module.rsplit(".", 1))])]
             case "mount":
@@ -93,7 +103,7 @@ class Author:
         sections = [f"{name} = Section({self.random.choice(OWN_PREFIXES)})" for name in ROUTERS[1:]]
         (folder / "core.py").write_text("\n".join(["from web import *", "BASE = '/a'", "app = Portal()", *sections]))
         for file in ["start", "p/__init__", "p/a", "p/b", "p/q/__init__", "p/q/c", "p/q/d"]:
-            header = ["import web", "from core import app, outer, inner", "def setup():"]
+            header = ["import web", "from core import BASE, app, outer, inner", "def setup():"]
             (folder / f"{file}.py").write_text("\n".join(header + self.body(0) + self.block(0, 6)))
 
 
@@ -160,6 +170,7 @@ def real_table(folder, flags, is_live, replaces):
     already_loaded = set(sys.modules)
     web = sys.modules["web"] = types.ModuleType("web")
     vars(web).update(Portal=Router, Section=Router, flags=flags, hooks=Hooks(), import_module=importlib.import_module)
+    web.redirect = lambda link, code=302: (calling_place(), link, code)
     sys.path.insert(0, str(folder))
     try:
         importlib.import_module("start").setup()
@@ -180,25 +191,53 @@ def report_on(folder, is_live, replaces):
         "sections": {"Section": {"prefix": {"position": 0, "keyword": "prefix"}}},
         "mounts": {"mount": {"prefix": {"position": 1, "keyword": "under"}, "replaces_prefix": replaces}},
         "routes": {"page": {"methods": {"keyword": "methods"}}},
+        "redirects": {"redirect": {"status": {"position": 1, "keyword": "code"}}},
         "mounts_are_live": is_live,
     }
     (folder / "team.json").write_text(json.dumps(conventions))
     ran = subprocess.run([os.environ["PROGRAM"], folder / "team.json", folder], capture_output=True, text=True)
     assert ran.stderr == "" and ran.stdout, ran
-    return ran.stdout
+    return ran.stdout, ran.returncode
 
 
 def matches(path, link):
     """Whether a pattern takes the request that a browser makes for a link."""
-    url = urlsplit(urljoin("http://portal.example/", link))
+    # A browser takes %2e for a dot, though urljoin doesn't.
+    url = urlsplit(urljoin("http://portal.example/", link.replace("%2e", ".")))
     regex = re.sub(r"<(\w+:|)\w+>", lambda blank: BLANKS[blank[1]], re.escape(path))
     return url.netloc == "portal.example" and re.fullmatch(regex, unquote(url.path))
+
+
+def exit_code_for(report):
+    if re.search(r"^(  hidden:|  partly hidden:|  order unknown:|Redirects that lead nowhere)", report, re.M):
+        return 1
+    return 0 if report.startswith("Pages") and "\nWarnings\n" not in report else 3
+
+
+def complaint_about(link, status, methods):
+    """What's wrong with following a redirect to these pages, if anything is."""
+    if link in UNJUDGED_LINKS:
+        return None
+    accepted = {method for (path, *_), names in methods.items() if matches(path, link) for method in names}
+    if not accepted:
+        return f"no page matches {link}"
+    return None if "GET" in accepted or status in (307, 308) else f"no page at {link} accepts GET"
+
+
+def check_redirects(seed, redirects, report, methods, seen):
+    """They're followed to the listed pages, which have been compared with the real ones."""
+    complaints = dict(re.findall(r"^  (\S+): (no page .*)", report, re.M))
+    for place, link, status in redirects:
+        expected = complaint_about(link, status, methods)
+        assert complaints.get(place) == expected, (seed, place, expected)
+        seen["redirects" if expected is None else "wrong method" if "GET" in expected else "no page"] += 1
 
 
 def check(seed, seen):
     folder, is_live, replaces = Path(f"portal{seed}").resolve(), seed % 2 == 0, seed % 4 < 2
     Author(seed).write(folder)
-    report = report_on(folder, is_live, replaces)
+    report, exit_code = report_on(folder, is_live, replaces)
+    assert exit_code == exit_code_for(report), (seed, exit_code)
     rows = re.findall(r"^  ([A-Z,]+) +(\S+) +(\S+) +(\S+)(.*)", report, re.M)
     methods = {tuple(page): set(names.split(",")) for names, *page, _ in rows}
     certain = {tuple(page) for _, *page, doubt in rows if not doubt}
@@ -214,6 +253,7 @@ def check(seed, seen):
         if label == "wins":
             wins.append((first, second))
 
+    redirects = set()
     for flags in itertools.product([False, True], repeat=FLAG_COUNT):
         real = real_table(folder, flags, is_live, replaces)
         if real is None:
@@ -230,6 +270,9 @@ def check(seed, seen):
         order = list(real)
         for winner, loser in wins:
             assert loser not in order or winner in order[: order.index(loser)], (seed, flags, winner, loser)
+        redirects |= {page.view() for page in real.values() if page.view}
+
+    check_redirects(seed, redirects, report, methods, seen)
 
 
 def main(portal_count=150):
@@ -241,6 +284,8 @@ def main(portal_count=150):
     print(dict(seen))
     for kind in ["wins", "either", "startups", "warned of", "own prefix", "replaced prefix"]:
         assert seen[kind] > 500, ("too little was compared", kind)
+    for kind in ["redirects", "no page", "wrong method"]:
+        assert seen[kind] > 10, ("too little was compared", kind)
 
 
 main(*sys.argv[1:])
