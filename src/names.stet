@@ -118,7 +118,11 @@ fn Names.variable(edit self, name: Str, scope: ScopeId, position: Size?) -> Valu
 
 fn Names.local(edit self, name: Str, scope: ScopeId, position: Size?) -> Value? {
   if @source.scopes[scope].unsettled.has(name) { return Value.unknown }
+  value = try agreed(@candidates(name, scope, position))
+  if value is :items(_) and @source.scopes[scope].edited.has(name) { Value.unknown } else { value }
+}
 
+fn Names.candidates(edit self, name: Str, scope: ScopeId, position: Size?) -> List<Value> {
   steps = @source.scopes[scope].steps
   var candidates = List<Value>()
   for bound in reverse (@positions(scope, name) + @positions(scope, "*")).sorted() {
@@ -127,10 +131,18 @@ fn Names.local(edit self, name: Str, scope: ScopeId, position: Size?) -> Value? 
 
     // Earlier bindings don't matter if this one can't be skipped. `__all__` may limit a star.
     is_sure = position is some(used) and bound < used < (steps[bound].block_end else steps.size)
-    if is_sure and steps[bound].action is :bind(_, _) { break }
+    if is_sure and steps[bound].action is :bind(_, _) { return candidates }
   }
 
-  agreed(candidates)
+  // A class that skips its own bindings reads the name from outside.
+  if position is not none
+      and @source.scopes[scope].kind == :class_body
+      and @source.scopes[scope].parent is some(parent)
+      and @variable(name, parent, none) is some(outer) {
+    candidates.push(outer)
+  }
+
+  candidates
 }
 
 fn agreed(candidates: [Value]) -> Value? {

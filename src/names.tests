@@ -36,6 +36,20 @@ test "a name that may have several values is unknown" {
   ) == :unknown
 }
 
+test "a list that's changed in place is unknown" {
+  change = each("a.pop()", "a.add(2)", "a[0] = 2", "del a[0]", "def f(): a.append(2)\nf()")
+  expect probed("a = [1]\n{change}\nprobe(a)") == :unknown
+  expect probed("a = Section()\n{change}\nprobe(a)") is :object(_)
+  expect probed("a = [1]\nb = a[0]\nprobe(a)") == :items([:number(1)])
+}
+
+test "a class's name may still be the module's" {
+  expect probed("a = 1\nclass C:\n if c: a = 2\n probe(a)") == :unknown
+  expect probed("a = 1\nclass C:\n a = 2\n probe(a)") == :number(2)
+  expect probed("a = 1\nclass C: a = 2\nprobe(C.a)") == :number(2)
+  expect probed("a = 1\nclass C(Base): pass\nprobe(C.a)") == :unknown
+}
+
 test "names are followed through imports" {
   package = [
     ("p/__init__.py", "from . import urls\nfrom .urls import A as B"),
@@ -86,4 +100,18 @@ test "a result is followed for a function that's called once" {
   :items([first, second]) =
     probed("def f(): return Section()\nprobe([f(), f()])") else panic("it's a pair")
   expect first != second
+}
+
+test "a function that may reach its end may return None" {
+  (body, expected) = each(
+    ("pass", Value.nothing),
+    ("if c: return 1", Value.unknown),
+    ("for x in c: return 1", Value.unknown),
+    ("with suppress(E): g(); return 1", Value.unknown),
+    ("try: g(); return 1\n except E: pass", Value.unknown),
+    ("if c: return 1\n else: raise E", Value.number(1)),
+    ("with lock: return 1", Value.number(1)),
+    ("try: g(); return 1\n except E: raise", Value.number(1)),
+  )
+  expect probed("def f():\n {body}\nprobe(f())") == expected
 }

@@ -10,7 +10,8 @@ warnings.simplefilter("ignore")
 
 # These tests are false whenever a server imports the module.
 NEVER_TRUE = {"TYPE_CHECKING", "typing.TYPE_CHECKING", "t.TYPE_CHECKING", "__name__ == '__main__'"}
-LIST_EDITS = {"append", "extend", "insert", "remove"}
+LIST_EDITS = {"append", "extend", "insert", "remove", "pop", "clear", "add", "discard", "update"}
+LIST_EDITS |= {"difference_update", "intersection_update", "symmetric_difference_update"}
 
 
 def outline(source: bytes, package: str, first_id: int) -> Outline:
@@ -24,6 +25,24 @@ def outline(source: bytes, package: str, first_id: int) -> Outline:
     except (RecursionError, MemoryError):
         raise Unparsable(1, "it's nested too deeply")
     return Outline([reader.scope for reader in file.readers], sorted(file.mentions))
+
+
+def may_reach_end(body):
+    """Whether the statements can finish without a `return` or a `raise`."""
+    match body[-1] if body else None:
+        case ast.Return() | ast.Raise():
+            return False
+        case ast.If(body=first, orelse=second):
+            return may_reach_end(first) or may_reach_end(second)
+        case ast.With(body=inner) as statement:
+            return suppresses(statement) or may_reach_end(inner)
+        case ast.Try(body=tried, orelse=rest, handlers=handlers):
+            return may_reach_end(tried + rest) or any(may_reach_end(handler.body) for handler in handlers)
+    return True
+
+
+def suppresses(node: ast.With):
+    return any("suppress(" in ast.unparse(item) for item in node.items)
 
 
 class File:
@@ -50,7 +69,7 @@ class Reader(ast.NodeVisitor):
         self.file, self.parent = file, parent
         self.id = file.first_id + len(file.readers)
         self.steps, self.depth, self.may_have_returned = [], 0, False
-        self.scope = Scope(kind, name, parent and parent.id, self.steps, [])
+        self.scope = Scope(kind, name, parent and parent.id, self.steps, [], [])
         self.owners = {}  # The scopes that each global or nonlocal name may belong to.
         file.readers.append(self)
 
@@ -152,10 +171,21 @@ class Reader(ast.NodeVisitor):
         at = self.add(node, Action.call(self.read_call(node)))
         match node.func:
             case ast.Attribute(ast.Name(name), method) if method in LIST_EDITS:
-                self.bind(node, name)
+                self.note_edit(name)
             case ast.Name("getattr"):
                 self.file.mentions.update(ast.unparse(name).strip("'") for name in node.args[1:2])
         return Expr.result(at)
+
+    def visit_Subscript(self, node):
+        if isinstance(node.value, ast.Name) and not isinstance(node.ctx, ast.Load):
+            self.note_edit(node.value.id)
+        self.generic_visit(node)
+
+    def note_edit(self, name):
+        """The name may belong to any of the scopes around this one."""
+        self.scope.edited.append(name)
+        if self.parent:
+            self.parent.note_edit(name)
 
     # Assignments and imports
 
@@ -252,8 +282,7 @@ class Reader(ast.NodeVisitor):
 
     def visit_With(self, node):
         self.visit_all(node.items)
-        suppresses = any("suppress(" in ast.unparse(item) for item in node.items)
-        with self.block() if suppresses else nullcontext():
+        with self.block() if suppresses(node) else nullcontext():
             self.visit_all(node.body)
 
     visit_TryStar, visit_AsyncFor, visit_AsyncWith = visit_Try, visit_For, visit_With
@@ -275,7 +304,8 @@ class Reader(ast.NodeVisitor):
         is_plain = isinstance(node, ast.FunctionDef) and not node.decorator_list and not is_method
         kind = ScopeKind.function if is_plain else ScopeKind.callback
         defaults = filter(None, node.args.defaults + node.args.kw_defaults)
-        self.define(node, kind, defaults, [node.args, *node.body])
+        ending = [ast.copy_location(ast.Return(None), node)] if may_reach_end(node.body) else []
+        self.define(node, kind, defaults, [node.args, *node.body, *ending])
 
     def visit_ClassDef(self, node):
         self.define(node, ScopeKind.class_body, node.bases + node.keywords, node.body)

@@ -51,6 +51,7 @@ pub data Scope {
   parent: ScopeId?,       // Where it looks for the names that it doesn't bind.
   steps: List<Step>,      // In the order that they run.
   unsettled: List<Text>,  // Its names that other scopes assign, by `global` or `nonlocal`.
+  edited: List<Text>,     // Names that may be lists or sets, and be changed in place.
 }
 
 pub data Outline {
