@@ -60,6 +60,18 @@ test "a fault in a second app outweighs a harmless case and a warning" with scen
   })
 }
 
+test "a page is registered when its decorator is applied" with scenarios {
+  code = each(
+    "@app.page('/<name>')\n{specific}",
+    "app.page('/<name>')(app.page('/new')(view))",
+    "def with_new(): app.page('/new')(view); return keep\n@with_new()\n{general}",
+  )
+  with_portal(code, () => {
+    ran = run_command("team.json src")
+    expect ran.exit_code == 0 and ran.stdout.contains("harmless special case: GET /new\n")
+  })
+}
+
 test "no winner is named among plugins" with scenarios {
   with_portal("for name in plugins: import_module(name)", () => {
     write_file("src/a.py", "from site import app\n{general}")

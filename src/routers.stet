@@ -37,7 +37,9 @@ pub fn find(edit names: Names, conventions: Conventions) -> Routers {
       continue
     }
 
-    if added is some((owner, entry)) { found.entries.get_or_insert(owner, []).push((site, entry)) }
+    (owner, entry) = added else continue
+    added_at = if entry is :route(_) { applied_at(names.source, site) else site } else { site }
+    found.entries.get_or_insert(owner, []).push((added_at, entry))
   }
 
   if found.entries.has(:global) { found.apps.push(:global) }
@@ -81,9 +83,7 @@ fn read_entry(
     return none
   }
 
-  if not (rule.is_plain_call or is_applied_at_once(names.source, site)) {
-    fail Unreadable.unapplied
-  }
+  if not rule.is_plain_call and applied_at(names.source, site) is none { fail Unreadable.unapplied }
 
   (
     owner.map(made => RouterId.made_at(made)) else RouterId.global,
@@ -95,7 +95,7 @@ fn read_entry(
 fn may_be_route(edit names: Names, site: Site, rule: RouteRule, owner: Value?) -> Bool {
   takes_a_word =
     argument(edit names, site, rule.path) is some(:text(path)) and path != "" and not path.has('/')
-  if is_applied_at_once(names.source, site) {
+  if applied_at(names.source, site) is not none {
     not takes_a_word or may_be_router(edit names, owner else :nothing)
   } else {
     rule.is_plain_call and not takes_a_word
@@ -113,11 +113,11 @@ fn may_be_router(edit names: Names, value: Value) -> Bool {
 }
 
 // A decorator registers nothing until it's applied, by `@` or as in `app.page("/")(view)`.
-fn is_applied_at_once(source: Source, site: Site) -> Bool {
-  source.call(site).decorates is not none
-    or source.scopes[site.scope].steps[site.position..].any(
-      step => step.action is :call(call) and call.callee == :result(site.position)
-    )
+fn applied_at(source: Source, site: Site) -> Site? {
+  distance = try source.scopes[site.scope].steps[site.position..].find_where(
+    step => step.action is :call(call) and call.callee == :result(site.position)
+  )
+  Site { ..site, position: site.position + distance }
 }
 
 fn looks_like_route(edit names: Names, site: Site) -> Bool {

@@ -311,15 +311,18 @@ class Reader(ast.NodeVisitor):
         self.define(node, ScopeKind.class_body, node.bases + node.keywords, node.body)
 
     def define(self, node, kind, header, body):
-        decorators = [
-            (each, self.read_call(each) if isinstance(each, ast.Call) else self.visit(each))
-            for each in node.decorator_list
-        ]
+        calls = []
+        for decorator in node.decorator_list:
+            if isinstance(decorator, ast.Call):
+                call = self.read_call(decorator)
+                calls.append((decorator, call, self.add(decorator, Action.call(call))))
+            else:
+                self.visit(decorator)
         self.visit_all(header)
         inner = self.read_scope(node, kind, node.name, body)
-        for decorator, call in reversed(decorators):  # The lowest one is applied first.
-            if isinstance(call, Call):
-                self.add(decorator, Action.call(call._replace(decorates=inner)))
+        for decorator, call, at in reversed(calls):  # The lowest one is made last, and applied first.
+            self.steps[at] = self.steps[at]._replace(action=Action.call(call._replace(decorates=inner)))
+            self.add(decorator, Action.call(Call(Expr.result(at), [Expr.unknown], {}, False, None)))
         self.bind(node, node.name, Expr.definition(inner))
 
     def read_scope(self, node, kind, name, body):

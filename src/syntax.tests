@@ -16,7 +16,15 @@ fn calls_of(source: Str, scope: Size = 0) -> Text {
 
 test "calls come in the order that they take effect" {
   expect calls_of("a(b(), k=c())\nd()") == "b c a d"
-  expect calls_of("@a(1)\n@b(2)\ndef page(): c()") == "b a"
+}
+
+test "decorators are made from the top, and applied from the bottom" {
+  callees = steps_of("@a(1)\n@b(2)\ndef page(): c()").filter_map(step => {
+    :call(call) = step.action else return none
+    some(copy call.callee)
+  })
+
+  expect callees == [:variable("a"), :variable("b"), :result(1), :result(0)]
 }
 
 test "steps that may be skipped are marked" {

@@ -48,6 +48,11 @@ class Author:
         is_looked_up = "lookup" not in self.unused and self.random.random() < 0.25
         return f"[{name}][0]" if is_looked_up else name
 
+    def route(self):
+        pick = self.random.choice
+        methods = pick([["GET"], ["GET"], ["POST"], ["GET", "POST"]])
+        return f"{self.router(pick(['app', *ROUTERS]))}.page({pick(PATHS)!r}, methods={methods})"
+
     def mount_arguments(self, child, id):
         """Only one of a section's mounts may go without a name in its prefix."""
         section = self.router(child)
@@ -72,9 +77,9 @@ class Author:
         kinds |= dict.fromkeys(self.unused, 0)
         match self.random.choices(list(kinds), kinds.values())[0]:
             case "page":
-                methods = pick([["GET"], ["GET"], ["POST"], ["GET", "POST"]])
-                route = f"{self.router(pick(['app', *ROUTERS]))}.page({pick(PATHS)!r}, methods={methods})"
-                return pick([[f"@{route}", f"def v{id}(): return {self.redirect()}"], [f"{route}(None)"]])
+                routes = [self.route() for _ in range(pick([1, 1, 1, 2]))]
+                decorated = [f"@{route}" for route in routes] + [f"def v{id}(): return {self.redirect()}"]
+                return pick([decorated, [f"{route}(" for route in routes] + ["None" + ")" * len(routes)]])
             case "import":
                 return [pick([f"import {module}", "from {} import {}".format(*module.rsplit(".", 1))])]
             case "mount":
@@ -149,7 +154,12 @@ def real_table(folder, flags, is_live, replaces):
 
         def page(self, path, methods):
             place = calling_place()
-            return lambda view: self.entries.append(lambda: [Page(path, view, set(methods), place, {place}, set())])
+
+            def register(view):
+                self.entries.append(lambda: [Page(path, view, set(methods), place, {place}, set())])
+                return view
+
+            return register
 
         def mount(self, section, under=None):
             place, copied = calling_place(), section.pages()
