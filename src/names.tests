@@ -30,6 +30,7 @@ test "a name that may have several values is unknown" {
       "a = 1\ndef f(a): probe(a)",
       "a = 1\ndef f():\n global a\n a = 2\nprobe(a)",
       "a = 1\n[probe(a) for a in b]",
+      "a = 1\n[a := 2 for _ in b]\nprobe(a)",
       "a = 1\na += 1\nprobe(a)",
       "a = ['GET']\na.append('POST')\nprobe(a)",
     )

@@ -204,7 +204,12 @@ class Reader(ast.NodeVisitor):
         if node.value:
             self.assign([node.target], node.value)
 
-    visit_NamedExpr = visit_AnnAssign
+    def visit_NamedExpr(self, node):
+        self.assign([node.target], node.value)
+        owner = self  # A comprehension has no name, and its := assigns in the scope around it.
+        while owner.parent and not owner.scope.name:
+            owner = owner.parent
+            owner.scope.unsettled.append(node.target.id)
 
     def visit_Global(self, node):
         self.owners.update({name: self.file.readers[:1] for name in node.names})
@@ -256,6 +261,10 @@ class Reader(ast.NodeVisitor):
     def visit_BoolOp(self, node):
         self.visit(node.values[0])
         self.visit_branches(node.values[1:])
+
+    def visit_Compare(self, node):
+        self.visit_all([node.left, node.comparators[0]])
+        self.visit_branches(node.comparators[1:])
 
     def visit_Assert(self, node):
         self.visit_branches(ast.iter_child_nodes(node))

@@ -29,6 +29,7 @@ test "decorators are made from the top, and applied from the bottom" {
 
 test "steps that may be skipped are marked" {
   expect calls_of("if a(): b()\nelse: c()\nd() or e()") == "a b? c? d e?"
+  expect calls_of("a() < b() < c()") == "a b c?"
   expect calls_of("try: a()\nexcept E: b()\nfinally: c()") == "a? b? c"
   expect calls_of("for x in a(): b()\nwith c(): d()\nwith suppress(E): e()")
     == "a b? c d suppress e?"
