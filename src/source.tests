@@ -19,3 +19,9 @@ test "a broken file is reported, and the others are still read" {
   expect source.warnings
     == [Warning { place: Place { file: "a.py", line: 2 }, message: "can't be read: unmatched ')'" }]
 }
+
+test "a package is imported in preference to a file of its name" {
+  (first, second) = each(("a.py", "a/__init__.py"), ("a/__init__.py", "a.py"))
+  source = source_of([(first, ""), (second, "")])
+  expect source.modules.get("a") is some(scope) and source.files[scope] == "a/__init__.py"
+}

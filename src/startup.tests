@@ -30,12 +30,41 @@ test "an import that may be skipped only unsettles what it could overtake" {
   expect first_call("try: import a\nexcept ImportError: pass\nimport b") == "?"
 }
 
+test "a call that may be skipped isn't known to come first" {
+  expect first_call(
+    each(
+      "A() if x else 0\nB()",
+      "A() if x else B()",
+      "x or A()\nB()",
+      "assert x, A()\nB()",
+      "if x: pass\nelif A(): pass\nB()",
+      "if x: pass\nelif y: A()\nelse: B()",
+      "match x:\n case 1: A()\n case _: B()",
+      "try: f(); A()\nexcept E: B()",
+      "try: f()\nexcept E: A()\nexcept F: B()",
+      "try: f(); A()\nfinally: B()",
+      "for x in y: break\nelse: A()\nB()",
+      "while x: A()\nB()",
+      "[A() for x in y]\nB()",
+    )
+  ) == "?"
+}
+
+test "nor is the body of a function that a call may not run" {
+  function = each("async def f(): A()", "def f(): A(); yield", "@hook\ndef f(): A()")
+  expect first_call("{function}\nf()\nB()") == "?"
+}
+
+test "a page's function may run if the source calls it" {
+  expect first_call("@app.page('/')\ndef f(): import b\nf()\nimport a, b") == "?"
+}
+
 test "a module that's never imported has no place in the order" {
   expect first_call(each("import a", "import b", "")) == "?"
 }
 
 test "a computed import or a broken file may load anything" {
-  loader = each("importlib.import_module(x)", "scan()", "import broken")
+  loader = each("importlib.import_module(x)", "__import__(x)", "exec(x)", "scan()", "import broken")
   expect first_call("{loader}\nimport a, b", [("broken.py", ")")]) == "?"
   expect first_call("import a\n{loader}\nimport b", [("broken.py", ")")]) == "a"
 }
@@ -43,6 +72,10 @@ test "a computed import or a broken file may load anything" {
 test "a package's own names may stand in for its submodules" {
   expect first_call("from p import q\nimport b", [
     ("p/__init__.py", "q = 1"),
+    ("p/q.py", "import a"),
+  ]) == "?"
+  expect first_call("from p import q\nimport b", [
+    ("p/__init__.py", "from other import *"),
     ("p/q.py", "import a"),
   ]) == "?"
   expect first_call("from p import *\nimport b, a", [
