@@ -12,6 +12,12 @@ test "the verdict says how much the earlier page takes" {
   expect verdict("/plans/<int:id>", "/plans/new") is none
 }
 
+// NOTES.md asks whether this should fail the check.
+test "special cases are harmless even if together they take every address" {
+  pages = [page_at(1, "/<x>"), page_at(2, "/<x>/<rest:r>"), page_at(3, "/<path:p>")]
+  expect find(pages, false).map(collision => collision.verdict) == [:special_case, :special_case]
+}
+
 test "only shared methods collide" {
   form = page_at(1, "/pay", ["GET", "POST"])
   expect find([form, page_at(2, "/pay", ["PUT"])], false).is_empty()

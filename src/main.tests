@@ -108,6 +108,15 @@ test "an incomplete check doesn't pass" with scenarios {
   })
 }
 
+test "a folder that can't be listed in full stops the check" with scenarios {
+  with_portal(specific, () => {
+    write_file("src/other.py", "")
+    scenarios.main_host().edit_disk(disk => { disk.denied = ["src/other.py"] })
+    stderr = "portal-routes: \"src\": access is denied\n"
+    expect run_command("team.json src") == CommandResult { exit_code: 2, stderr }
+  })
+}
+
 test "nor does a check that found no pages" with scenarios {
   with_portal("", () => { expect run_command("team.json src").exit_code == 3 })
 }
@@ -163,5 +172,26 @@ test "another team's conventions" with scenarios {
     )
     ran = run_command("team.json src")
     expect ran.stdout.contains("  hidden: GET /files/\n") and ran.stdout.ends_with(" 0 warnings\n")
+  })
+}
+
+test "a team with global decorators, whose redirects keep the method" with scenarios {
+  stdout = """
+    Pages
+      POST  /pay  pay  site.py:2
+
+    1 page, 0 collisions (0 harmless), 1 redirect (0 dead, 0 computed), 0 warnings
+
+    """
+  with_portal("@post('/pay')\ndef pay(): return Redirect('/pay')", () => {
+    write_file(
+      "team.json",
+      [
+        `{"entry": "site", "blanks": {"form": "<name:kind>", "kinds": {}},`,
+        `"routes": {"post": {"is_global": true, "default_methods": ["POST"]}},`,
+        `"redirects": {"Redirect": {"default_status": 307}}}`,
+      ].join(""),
+    )
+    expect run_command("team.json src") == CommandResult { exit_code: 0, stdout }
   })
 }

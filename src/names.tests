@@ -37,6 +37,28 @@ test "a name that may have several values is unknown" {
   ) == :unknown
 }
 
+test "each way to bind a name is seen" {
+  expect probed(
+    each(
+      "def f():\n a = 1\n def g():\n  nonlocal a\n  a = 2\n g()\n probe(a)",
+      "a = 1\ntry: f()\nexcept E as a: probe(a)",
+      "a = 1\nmatch x:\n case [a]: probe(a)",
+      "a = 1\nwith f() as a: probe(a)",
+      "a = 1\na, b = c\nprobe(a)",
+      "a = 1\ndef f(*a): probe(a)",
+      "a = 1\ndef f(**a): probe(a)",
+    )
+  ) == :unknown
+}
+
+test "a method doesn't see its class's names" {
+  expect probed("a = 1\nclass C:\n a = 2\n def f(self): probe(a)") == :number(1)
+}
+
+test "a star import may leave a name alone" {
+  expect probed("a = 1\nfrom b import *\nprobe(a)", [("b.py", "__all__ = []\na = 2")]) == :unknown
+}
+
 test "a list that's changed in place is unknown" {
   change = each("a.pop()", "a.add(2)", "a[0] = 2", "del a[0]", "def f(): a.append(2)\nf()")
   expect probed("a = [1]\n{change}\nprobe(a)") == :unknown
@@ -94,6 +116,11 @@ test "a parameter is unknown if there may be other calls" {
   expect probed("def f(a=1): probe(a)\nf(1)\n{other}") == :unknown
   expect probed("def f(a): probe(a)\nf(1)", [("b.py", "from main import f as g\nlater(g)")])
     == :unknown
+}
+
+test "a star shifts the arguments and the parameters after it" {
+  expect probed("def f(b, a=2): probe(a)\nf(*more, 1)") == :unknown
+  expect probed("def f(*more, a=2): probe(a)\nf(1)") == :number(2)
 }
 
 test "a result is followed for a function that's called once" {

@@ -21,6 +21,7 @@ fn decorated(decorator: Str) -> Text { "@{decorator}\ndef view(): pass" }
 
 test "routes and their methods" {
   expect described(decorated("app.page('/a', methods=None)")) == ["GET /a view"]
+  expect described(decorated("app.page('/a', methods='put')")) == ["PUT /a view"]
   expect described(decorated("app.form('/a')")) == ["POST /a view"]
   expect described(decorated("app.page('/a', methods=('put', 'GET', 'get'))"))
     == ["GET,PUT /a view"]
@@ -43,7 +44,7 @@ test "a mount's prefix goes before the section's, or replaces it" {
 test "what can't be read is reported" {
   expect described(decorated("mystery.page('/a')")) == [Unreadable.owner.message]
   expect described(decorated("app.page(path)")) == [Unreadable.path.message]
-  expect described(decorated("app.page('/a', {each("methods=[m]", "**more")})"))
+  expect described(decorated("app.page('/a', {each("methods=[m]", "methods=[]", "**more")})"))
     == [Unreadable.methods.message]
   expect described(decorated("app.socket('/a')")) == [Unreadable.decorator.message]
   expect described("later = app.page('/a')") == [Unreadable.unapplied.message]
