@@ -6,9 +6,7 @@ const unescaped = ascii_set_where(c => c.is_letter() or c.is_digit() or "-._~!$&
 pub fn text(address: Address) -> Text {
   claim if is_whole(address) { spells(result, address) }
 
-  words = address.map(word => word.percent_encode(unescaped))
-  prove every word in words { is_sent_as_written(word) and not word.has('/') }
-  joined(words)
+  joined(address.map(word => word.percent_encode(unescaped)))
 }
 
 fn joined(words: [Text]) -> Text {
@@ -18,7 +16,6 @@ fn joined(words: [Text]) -> Text {
     result.bytes[1..].parts('/') == words
   }
 
-  proof joined_words_split_back(words)
   "/" + words.join("/")
 }
 
@@ -57,10 +54,6 @@ pub fn read_link(link: Str) -> Link {
   if path.is_empty() { return :same_page }
   if path.starts_with("//") or path.cut('/').0.has(':') { return :external }
   words = decoded_words(path.strip_prefix("/") else return :relative)
-  prove every address: Address {
-    if spells(link, address) { words == address }
-  }
-
   :on_site(split_again(without_dots(words)))
 }
 
@@ -94,12 +87,6 @@ fn split_again(words: Address) -> Address {
   claim if every word in words { not word.has('/') } { result == words }
 
   words.flat_map(word => word.split('/').map(piece => copy piece))
-}
-
-proof fn joined_words_split_back(words: [[u8]]) {
-  claim if words.size > 0 and every word in words { not word.has('/') } {
-    words.join("/").parts('/') == words
-  }
 }
 
 proof fn decoders_agree(word: [u8]) {

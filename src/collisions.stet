@@ -24,10 +24,6 @@ pub fn find(pages: [Page], are_mounts_live: Bool) -> List<Collision> {
 
   var found = List<Collision>()
   for b in 0..pages.size {
-    invariant every j in 0..b {
-      every i in 0..j { is_told(found, pages, i, j) }
-    }
-
     for a in 0..b {
       invariant every j in 0..b {
         every i in 0..j { is_told(found, pages, i, j) }

@@ -54,6 +54,7 @@ fn Notation.parse_pieces(self, pieces: [Str]) -> Pattern {
 
   var parsed: Pattern = Row { head: [], gap: none, tail: [] }
   for at, text in pieces {
+    // The pieces so far make a whole pattern of their own.
     invariant @lines_up(pieces[..at], parsed)
 
     match @parse_piece(text) {

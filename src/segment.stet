@@ -93,6 +93,8 @@ pub fn example(a: Segment, b: Segment, is_leading: Bool = false) -> List<u8>? {
   }
 
   largest = max(settled_size(a, b), linkable_size)
+
+  // No larger size needs to be tried.
   prove every word: List<u8> {
     if matches(a, word) and matches(b, word) { meet_at_size(a, b, min(word.size, largest)) }
   } by {
