@@ -1,6 +1,9 @@
 # Notes
 
 ## Open questions
+- **Should the check fail when several special cases together take all of a page's addresses?**
+  `/<x>` and `/<x>/<rest>`, where the rest may be empty, leave nothing for a later `/<path>`. Each
+  verdict is about two pages, so both are harmless and the check passes.
 - **Does "different request methods" mean that two pages share none?** It's read that way. A page
   for GET and POST does collide with a page for GET, and the collision names only GET.
 - **Is a specific page that comes before a general one a collision?** It's listed as one, with an
@@ -9,13 +12,18 @@
   is taken to say so. For a framework that ranks patterns itself, the winners don't apply.
 
 ## Rules that must always hold
-1. Every example address matches both of the patterns that it's said to confuse.
-2. Pages that have no request method in common never collide.
+1. Every example address, as it's printed, matches both of the patterns, as they're written, that
+   it's said to confuse.
+2. Pages that have no request method in common never collide, and a collision names every method
+   that its pages share.
 3. When the source doesn't settle which page is registered first, no winner is claimed.
 4. If one request could go to two pages of the table, I'm told.
 5. A page is only called hidden if the winner matches every one of its addresses.
 6. A redirect is only said to lead nowhere if no page of the table would take it.
 7. A route or a file that can't be read is reported, and never guessed at.
+8. A collision is only called harmless if the winner is strictly narrower than the loser.
+9. The exit code is 1 exactly when there's a dead redirect or a collision that isn't harmless, and
+   it's never 0 with a warning or with no pages.
 
 ## Other rules
 - Addresses are compared exactly: case counts, and `/bills` isn't `/bills/`, even for a redirect.
@@ -23,6 +31,7 @@
 - A catch-all takes one or more segments, and only `catch_all_or_empty` lets the first be empty.
 - A segment may have one blank with text around it, and a pattern one catch-all, as a whole segment
   anywhere. Any other pattern is left out, with a warning.
+- An example avoids a `.` or `..` segment and a leading `//`, unless a pattern spells one out.
 - A prefix and what's below it are joined by one slash. An empty path is the prefix itself.
 - Methods are compared in capitals, and GET doesn't imply HEAD.
 - A verdict is about its two pages alone. A third, earlier page may take the example from both.
@@ -31,8 +40,11 @@
 - Code under `if __name__ == "__main__"` or `if TYPE_CHECKING` is ignored.
 - Each app has its own table and collisions. A redirect may lead to a page of any app.
 - A constant, or a sum or f-string of text constants, counts as a literal.
+- A list of methods that's changed in place isn't a constant, even before the change.
+- In a redirect, `%2E` counts as a dot, `%2F` as a slash, and a stray `%` as itself.
 - Computed redirects are only counted, relative ones get a warning, and those to another host or to
   the same page are ignored.
 - A redirect needs a page for GET, unless its status is 307, 308 or computed.
 - Files and folders whose names begin with a dot are skipped. A link to a folder, or one that leaves
   the source folder, gets a warning and isn't followed.
+- A folder that can't be listed stops the check, with 2.

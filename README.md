@@ -46,24 +46,48 @@ Calls go by their last name, such as `page` for `@section.page(…)`. An *argume
 | `exclude` | Files and folders to skip, by name or by path |
 
 ## How sure it is
-These are proved, for every table of parsed patterns:
-- Every example address matches both of its patterns.
-- A collision names only methods that both pages accept, so pages that share none never collide.
-- Every two pages that one request could go to are listed.
-- A page is only called hidden if the winner matches all of its addresses.
-- A winner is registered, and ahead of the loser, in every startup that registers the loser and
-  fits the timings that were worked out for their lines.
-- A redirect's address is called dead exactly when no page matches it with a suitable method.
+These are proved, for whatever pages, timings and redirects were read from the source:
+- **Patterns.** A pattern in the table is compared as it's written. src/written.stet says what that
+  means for each kind of blank.
+- **Examples.** The text of every example address decodes to an address that both written patterns
+  match. A link to it leads to that same address, unless every shared address with as many segments
+  has a `.` or `..` segment or begins with `//`, which a browser would change.
+- **Collisions.** Every two pages of an app that one request could go to are listed. A collision
+  names all of the methods that both accept and no others, so pages that share none never collide.
+- **Verdicts.** Hidden, partly hidden and harmless each mean just what the table above says, over
+  all addresses. Each is about two pages, so several harmless ones can together hide a third.
+- **Winners.** A winner is registered, and ahead of the loser, in every startup that registers the
+  loser and fits the timings that were worked out for their lines.
+- **Redirects.** A redirect's address is called dead exactly when no page of any app matches it with
+  a suitable method.
+- **The exit code.** It's the one given above for the findings of the report that's printed, and 2
+  if the run fails. No page, redirect or warning that was read is lost on the way to those findings.
+  So after 0 or 3, every checked redirect has a page, and wherever two pages of an app share a
+  request, one is narrower and sure to come first.
 
-Building that table is only tested: reading the source, patterns and links, following names, nesting
-prefixes and working out the timings. So are what each blank matches, the difference between partly
-hidden and harmless, the warnings and the printing. One test makes up 150 portals, starts each in
-Python under eight settings, and compares the real tables with the report.
+These are only tested:
+- Reading the source: finding routes and redirects, following names, nesting prefixes, working out
+  the timings, and warning of what can't be read.
+- That a supported pattern is accepted, and that a winner is named when the source does settle it.
+- Reading the conventions and the command line, and a redirect's status, query and dot segments.
+- The report's layout and wording, including which text goes on which line.
+
+One test makes up 150 portals, with redirects and with prefixes that nest or replace each other. It
+starts each in Python under eight settings, and compares the real pages, methods and order with the
+report, and follows the examples and the redirects. A real page may only be missing if there's a
+warning at its own line or at one of its mounts. The program hasn't been tried on a real portal.
+
+Indexes and `require` lines that the compiler can't prove are checked as the program runs, and stop
+it with 101 if they fail. It isn't proved that this never happens.
 
 The reading assumes that:
 - A page's function doesn't run during startup unless the source calls it by name.
 - Outside code only imports your modules through the `loaders`, and no function is fetched by a
   computed name.
 - Objects aren't patched after they're made, as by `section.prefix = …` or `urls.BILLING = …`.
+  A list of methods isn't changed through another name or from another file.
+- A call on something that isn't known to be an app or a section is only a route if it looks like
+  one. That's a decorator of the conventions that's applied on the spot, or a plain call whose path
+  isn't a bare word, as in `settings.get("key")`. Those get a warning, and others are passed over.
 
 A portal of 5,000 pages takes about a second. The time grows with the square of that count.
