@@ -63,6 +63,17 @@ test "a route or a mount on an unknown router is reported, however it's written"
   expect described(code) == [Unreadable.owner.message]
 }
 
+test "a route isn't lost when its decorator is passed around" {
+  code = each(
+    "post = partial(app.page, methods=['POST'])\n{decorated("post('/a')")}",
+    "def on(router): return router.page('/a')\non(Section())\n{decorated("on(app)")}",
+    "add = app.page if c else app.form\n{decorated("add('/a')")}",
+    decorated("getattr(app, kind)('/a')"),
+    decorated("app.page"),
+  )
+  expect routers_in(code, example_conventions()).warnings.size == 1
+}
+
 test "other calls with the same names are passed over" {
   code = each(
     "disk.mount('/a')\nbook.page('/b')",
