@@ -1,0 +1,154 @@
+#!/usr/bin/env python3
+"""Writes a small portal for each combination of Python's idioms, really starts it, and compares that with the report.
+
+real_startups.py varies the shape of a portal. This varies how each of its lines is written.
+"""
+import functools
+import importlib
+import itertools
+import json
+import os
+import re
+import subprocess
+import sys
+import types
+from collections import defaultdict
+from pathlib import Path
+from typing import NamedTuple
+
+# Each of these gives the name NEW to the object that's called OLD.
+CARRIERS = [
+    "NEW = OLD",
+    "NEW = OLD if web.yes else None",
+    "NEW = None or OLD",
+    "NEW = None\nif web.yes: NEW = OLD",
+    "NEW, _ = OLD, 0",
+    "NEW = (NEW_too := OLD)",
+    "for NEW in [OLD]: pass",
+    "for _, NEW in {'key': OLD}.items(): pass",
+    "match [OLD]:\n case [NEW]: pass",
+    "NEW = [each for each in [OLD]][0]",
+    "NEW_box = {}\nNEW_box['key'] = OLD\nNEW = NEW_box.get('key')",
+    "NEW_box = []\nNEW_box.append(OLD)\nNEW = NEW_box.pop()",
+    "NEW_box = []\nNEW_box += [OLD]\nNEW = NEW_box[0]",
+    "def NEW_of(it): return it\nNEW_of(0)\nNEW = NEW_of(OLD)",
+    "def NEW_of(*, it): return it\nNEW_of(it=0)\nNEW = NEW_of(it=OLD)",
+    "def NEW_of(it=OLD): return it\nNEW = NEW_of()",
+    "def NEW_all(): yield OLD\n[NEW] = NEW_all()",
+    "def NEW_set():\n global NEW\n NEW = OLD\nNEW_set()",
+    "class NEW_box: NEW_it = OLD\nNEW = NEW_box().NEW_it",
+    "class NEW_box:\n def __init__(self, it): self.NEW_it = it\n def NEW_get(self): return self.NEW_it\n"
+    "NEW = NEW_box(OLD).NEW_get()",
+    "from .OLD_named import OLD as NEW",
+    "from . import OLD_starred\nNEW = OLD_starred.OLD",
+]
+
+HEADER = "import functools, web\napp = web.Portal()\ndef view(): pass\n"
+
+
+class Case(NamedTuple):
+    code: str
+    files: dict = {}
+    may_warn: bool = True  # Otherwise the portal has to be read in full.
+
+
+def carried(start, end, may_warn=True):
+    """Cases where what `start` calls `first` comes to `end` as `last`, by any two carriers."""
+    for one, two in itertools.product(CARRIERS, repeat=2):
+        middle = [one.replace("OLD", "first").replace("NEW", "next"), two.replace("OLD", "next").replace("NEW", "last")]
+        code = "\n".join([start, *middle, end])
+        files = {f"{name}_named": f"from . import {name}" for name in ["first", "next"]}
+        files |= {f"{name}_starred": "from . import *" for name in ["first", "next"]}
+        yield Case(code, {name: text for name, text in files.items() if name in code}, may_warn)
+
+
+def route_cases():
+    """A route is listed or warned of, whichever part of it is passed around."""
+    yield from carried("first = app", "decorate = last.page('a')\n@decorate\ndef shown(): pass")
+    yield from carried("first = app", "last.add('a', view)")
+    yield from carried("first = app", "functools.partial(last.page, '/a')()(view)")
+    yield from carried("first = app.page", "last('/a')(view)")
+    yield from carried("first = getattr(app, 'PAGE'.lower())", "last('/a')(view)")
+    yield from carried("first = [app][0].page('/a')", "last(view)")
+    yield from carried("first = web.Book()", "app.page('/a')(view)\nshown = last.page(1), str(last.page)", False)
+
+
+class Router:
+    def __init__(self):
+        self.pages = []
+
+    def add(self, path, view, methods=("GET",)):
+        self.pages.append((",".join(sorted(methods)), "/" + path.lstrip("/")))
+        return view
+
+    def page(self, path, methods=("GET",)):
+        return functools.partial(self.add, path, methods=methods)
+
+
+class Book:
+    """Not a router, though its method has a route's name."""
+
+    def page(self, number):
+        return number
+
+
+CONVENTIONS = {
+    "entry": "start",
+    "blanks": {"form": "<kind:name>", "kinds": {}},
+    "apps": ["Portal"],
+    "routes": {"page": {"methods": {"keyword": "methods"}}, "add": {"is_plain_call": True}},
+}
+
+
+def write(package, case):
+    """The cases share one run of the program, so each gets a package and names of its own."""
+
+    def own(text):
+        return re.sub(r"\b(first|next|last)", rf"\1_{package}", text)
+
+    Path(package).mkdir()
+    for name, text in {"__init__": HEADER + case.code, **case.files}.items():
+        Path(package, f"{own(name)}.py").write_text(own(text))
+
+
+def reports_by_package():
+    Path("team.json").write_text(json.dumps(CONVENTIONS))
+    ran = subprocess.run([os.environ["PROGRAM"], "team.json", "."], capture_output=True, text=True)
+    assert ran.stderr == "" and "can't be read" not in ran.stdout, ran
+    reports = defaultdict(str)
+    for line in ran.stdout.splitlines(keepends=True):
+        if package := re.search(r"(case\d+)/", line):
+            reports[package[1]] += line
+    return reports
+
+
+def fault(case, real, report):
+    listed = re.findall(r"^  ([A-Z,]+) +(\S+)", report, re.M)
+    has_warning = re.search(r"^  case\S+: ", report, re.M)
+    if has_warning and not case.may_warn:
+        return "a needless warning"
+    if set(listed) - set(real):
+        return "a page that isn't real"
+    if set(real) - set(listed) and not has_warning:
+        return "a page is missing, with no warning"
+
+
+def main():
+    cases = {f"case{number}": case for number, case in enumerate(route_cases())}
+    for package, case in cases.items():
+        write(package, case)
+    Path("start.py").write_text("".join(f"import {package}\n" for package in cases))
+    reports = reports_by_package()
+
+    sys.dont_write_bytecode = True
+    sys.path.insert(0, ".")
+    sys.modules["web"] = types.SimpleNamespace(Portal=Router, Book=Book, yes=True)
+    faults = [
+        f"{found}:\n{case.code}\n{reports[package]}"
+        for package, case in cases.items()
+        if (found := fault(case, importlib.import_module(package).app.pages, reports[package]))
+    ]
+    assert not faults, "\n".join([*faults[:5], f"{len(faults)} of {len(cases)} portals are misread"])
+
+
+main()
