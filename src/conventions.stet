@@ -49,6 +49,7 @@ pub data Conventions is Json {
 pub fn parse(text: [u8]) -> Conventions { json.decode_strict<Conventions>(text) }
 
 pub fn Conventions.constructors(self) -> List<Text> { @apps + @sections.keys() }
+pub fn Conventions.methods(self) -> List<Text> { @routes.keys() + @mounts.keys() }
 
 // An entry is written as `module` or `module:factory`.
 pub fn Conventions.entry_module(self) -> Str { @entry.cut(':').0 }

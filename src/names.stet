@@ -1,5 +1,7 @@
 // Works out what the source's names stand for. A name only has a value here if every assignment
 // that could reach it agrees.
+import ./conventions { Conventions }
+import ./flow { Flow }
 import ./source { Site, Source }
 import ./syntax { Expr, ScopeId }
 
@@ -22,9 +24,10 @@ pub type Names {
   constructors: Set<Text>,  // Calls of these make an object, even if the source defines them.
   factory: Text?,  // The server also calls this function, with arguments of its own.
   callers: Map<ScopeId, List<Site>> = Map(),  // Only for functions whose every use is a plain call.
+  pub readonly flow: Flow,
 }
 
-pub fn Names.new(source: Source, constructors: [Text] = [], factory: Str? = none) -> Names {
+pub fn Names.new(source: Source, conventions: Conventions) -> Names {
   var bindings = List.filled(source.scopes.size, Map<Text, List<Size>>())
   for id, scope in source.scopes {
     for position, step in scope.steps {
@@ -34,9 +37,18 @@ pub fn Names.new(source: Source, constructors: [Text] = [], factory: Str? = none
   }
 
   importable = Set.of(source.modules.keys().flat_map(name => lineage(name)))
-  var names = Names { source, bindings, importable, constructors: Set.of(constructors), factory }
+  var names = Names {
+    source,
+    bindings,
+    importable,
+    constructors: Set.of(conventions.constructors()),
+    factory: conventions.factory(),
+    flow: Flow.empty(),
+  }
+
   names.callers = names.find_callers()
   names.values.clear()  // These were worked out before any parameter was known.
+  names.flow = flow.trace_all(edit names, conventions.methods())
   names
 }
 
@@ -59,7 +71,7 @@ pub fn Names.value(edit self, expr: Expr, site: Site) -> Value {
     :result(position) => @returned(Site { ..site, position })
     :definition(scope) => :definition(scope)
     :parameter(position, keyword, fallback) => @parameter(site.scope, position, keyword, fallback)
-    :unknown => :unknown
+    :among(_) | :unknown => :unknown
   }
 }
 
@@ -80,6 +92,12 @@ pub fn Names.callee(edit self, site: Site) -> Callee? {
 pub fn Names.binds(self, scope: ScopeId, name: Str) -> Bool {
   not @positions(scope, name).is_empty()
 }
+
+pub fn Names.bound_in(self, scope: ScopeId) -> List<Text> {
+  @bindings[scope].keys() + @source.scopes[scope].unsettled
+}
+
+pub fn Names.is_importable(self, module: Str) -> Bool { @importable.has(module) }
 
 fn Names.joined(edit self, parts: [Expr], site: Site) -> Value {
   var whole = ""

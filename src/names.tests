@@ -1,11 +1,11 @@
-import ./helpers { source_of }
+import ./helpers { example_conventions, source_of }
 
 // The value that main.py passes to `probe`.
 fn probed(main: Str, others: [(Str, Str)] = []) -> Value {
   portal = source_of([("main.py", main)] + others)
   site = portal.call_sites().first_where(site => portal.call(site).callee == :variable("probe"))
     else panic("the test calls probe")
-  var names = Names(portal, factory: "create_app")
+  var names = Names(portal, example_conventions())
   names.value(portal.call(site).arguments[0], site)
 }
 
@@ -100,7 +100,7 @@ test "circular imports end" {
 test "a callee is seen through aliases" {
   portal = source_of([("main.py", "from web import Section as S\nroute = S().route\nroute()")])
   [made, routed] = portal.call_sites() else panic("there are two calls")
-  var names = Names(portal)
+  var names = Names(portal, example_conventions())
   expect names.callee(made) == Callee { owner: Value.module("web"), name: "Section" }
   expect names.callee(routed) == Callee { owner: Value.object(made), name: "route" }
 }

@@ -2,7 +2,7 @@ import ./helpers { example_conventions, page_at, source_of }
 
 fn redirects_in(code: Str) -> Redirects {
   portal = source_of([("main.py", "PAY = '/pay'\ndef view(id): {code}")])
-  var names = Names(portal)
+  var names = Names(portal, example_conventions())
   find(edit names, example_conventions())
 }
 

@@ -37,7 +37,7 @@ pub fn Report.new(source: Source, conventions: Conventions) -> Report {
     }
   }
 
-  var names = Names(source, conventions.constructors(), conventions.factory())
+  var names = Names(source, conventions)
   rebuilt = tables.rebuild(edit names, conventions)
   links = redirects.find(edit names, conventions)
   all_pages = rebuilt.tables.flat_map(one => copy one.pages)

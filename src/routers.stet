@@ -1,5 +1,6 @@
 // Finds the apps and sections in the source, and the routes and mounts that are added to each.
 import ./conventions { Argument, Conventions, MountRule, RouteRule }
+import ./flow { Slot }
 import ./names { Callee, Names, Value, is_from_outside }
 import ./source { Site, Source, Warning }
 
@@ -24,26 +25,45 @@ table Unreadable | message: Str {
   prefix         | "the prefix of what's mounted here isn't a constant"
   decorator      | "this looks like a route, but the conventions don't describe it"
   unapplied      | "can't tell when this decorator is applied"
+  passed_on      | "can't tell what's added with this method, which isn't called here"
 }
 
 pub fn find(edit names: Names, conventions: Conventions) -> Routers {
+  made = names.source.call_sites()
+    .filter(site => router_of(edit names, conventions, Value.object(site)) is not none)
+  holders = names.flow.destinations(made.map(site => Slot.result(site)))
+
   var found = Routers {}
+  for slot in holders {
+    if slot is :fetched_from(site) and names.flow.has_escaped(:method(site)) {
+      found.warn(names.source, site, :passed_on)
+    }
+  }
+
   for site in names.source.call_sites() {
     callee = names.callee(site) else continue
     if conventions.apps.has(callee.name) { found.apps.push(:made_at(site)) }
 
     added = read_entry(edit names, conventions, site, callee) catch problem {
-      found.warnings.push(Warning { place: names.source.place(site), message: problem.message })
+      found.warn(names.source, site, problem)
       continue
     }
 
-    (owner, entry) = added else continue
+    (owner, entry) = added else {
+      if holders.has(:called_on(site)) { found.warn(names.source, site, :owner) }
+      continue
+    }
+
     added_at = if entry is :route(_) { applied_at(names.source, site) else site } else { site }
     found.entries.get_or_insert(owner, []).push((added_at, entry))
   }
 
   if found.entries.has(:global) { found.apps.push(:global) }
   found
+}
+
+fn Routers.warn(edit self, source: Source, site: Site, problem: Unreadable) {
+  @warnings.push(Warning { place: source.place(site), message: problem.message })
 }
 
 // Joins a prefix and what's below it with one slash.

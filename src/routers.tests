@@ -2,7 +2,7 @@ import ./helpers { example_conventions, source_of }
 
 fn routers_in(code: Str, conventions: Conventions) -> Routers {
   portal = source_of([("main.py", "app = Portal()\n{code}")])
-  var names = Names(portal, conventions.constructors())
+  var names = Names(portal, conventions)
   find(edit names, conventions)
 }
 

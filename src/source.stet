@@ -58,13 +58,19 @@ pub fn Source.place(self, site: Site) -> Place {
   Place { file: @files[site.scope], line: @step(site).line }
 }
 
-pub fn Source.call_sites(self) -> List<Site> {
+pub fn Source.top_level(self, scope: ScopeId) -> ScopeId {
+  @top_level(@scopes[scope].parent else return scope)
+}
+
+pub fn Source.sites(self) -> List<Site> {
   var sites = List<Site>()
   for id, scope in @scopes {
-    for position, step in scope.steps {
-      if step.action is :call(_) { sites.push(Site { scope: id, position }) }
-    }
+    for position in 0..scope.steps.size { sites.push(Site { scope: id, position }) }
   }
 
   sites
+}
+
+pub fn Source.call_sites(self) -> List<Site> {
+  @sites().filter(site => @step(site).action is :call(_))
 }

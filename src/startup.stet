@@ -133,7 +133,7 @@ fn Walk.allow(edit self, edit names: Names, first: Start) {
 
 fn Walk.starts(self, edit names: Names, site: Site) -> List<Start> {
   match names.source.step(site).action {
-    :bind(_, _) => []
+    :bind(_, _) | :store(_, _) => []
     :load(module) => imports(names.source, module)
     :load_from(module, name) => imports(names.source, module) + submodules(names, module, name)
     :define(scope) if names.source.scopes[scope].kind == :class_body => [:surely(scope)]

@@ -4,8 +4,9 @@ import ./helpers { example_conventions, source_of }
 // unless `main` has its own.
 fn first_call(main: Str, others: [(Str, Str)] = [], entry: Str = "main") -> Str {
   portal = source_of([("main.py", main)] + others + [("a.py", "A()"), ("b.py", "B()")])
-  var names = Names(portal)
-  timeline = follow(edit names, Conventions { ..example_conventions(), entry, loaders: ["scan"] })
+  conventions = Conventions { ..example_conventions(), entry, loaders: ["scan"] }
+  var names = Names(portal, conventions)
+  timeline = follow(edit names, conventions)
   [a, b] = ["A", "B"].map(name => {
     site = portal.call_sites().first_where(site => portal.call(site).callee == :variable(name))
       else panic("both are called")

@@ -45,6 +45,10 @@ def suppresses(node: ast.With):
     return any("suppress(" in ast.unparse(item) for item in node.items)
 
 
+def among(*exprs):
+    return Expr.among(list(exprs))
+
+
 class File:
     """What the readers of one file's scopes share."""
 
@@ -69,7 +73,7 @@ class Reader(ast.NodeVisitor):
         self.file, self.parent = file, parent
         self.id = file.first_id + len(file.readers)
         self.steps, self.depth, self.may_have_returned = [], 0, False
-        self.scope = Scope(kind, name, parent and parent.id, self.steps, [], [])
+        self.scope = Scope(kind, name, parent and parent.id, self.steps, [], [], [])
         self.owners = {}  # The scopes that each global or nonlocal name may belong to.
         file.readers.append(self)
 
@@ -100,9 +104,11 @@ class Reader(ast.NodeVisitor):
         return [self.visit(node) for node in nodes]
 
     def visit_branches(self, *branches):
+        values = []
         for nodes in branches:
             with self.block():
-                self.visit_all(nodes)
+                values += self.visit_all(nodes)
+        return values
 
     def visit(self, node):
         value = super().visit(node)
@@ -123,6 +129,12 @@ class Reader(ast.NodeVisitor):
         return Expr.items(self.visit_all(node.elts))
 
     visit_Tuple = visit_Set = visit_List
+
+    def visit_Dict(self, node):
+        return among(*self.visit_all(filter(None, node.keys + node.values)))
+
+    def visit_Await(self, node):
+        return among(self.visit(node.value))
 
     def visit_BinOp(self, node):
         if not isinstance(node.op, ast.Add):
@@ -179,7 +191,9 @@ class Reader(ast.NodeVisitor):
     def visit_Subscript(self, node):
         if isinstance(node.value, ast.Name) and not isinstance(node.ctx, ast.Load):
             self.note_edit(node.value.id)
-        self.generic_visit(node)
+        container, _ = self.visit_all([node.value, node.slice])
+        is_copy = isinstance(node.slice, ast.Slice) and isinstance(node.ctx, ast.Load)
+        return None if is_copy else among(container)
 
     def note_edit(self, name):
         """The name may belong to any of the scopes around this one."""
@@ -192,10 +206,18 @@ class Reader(ast.NodeVisitor):
     def assign(self, targets, node):
         value = self.visit(node)
         for target in targets:
-            if isinstance(target, ast.Name):
-                self.bind(target, target.id, value)
-            else:
-                self.visit(target)
+            self.put(target, value)
+        return value
+
+    def put(self, target, value):
+        match target:
+            case ast.Name(name):
+                self.bind(target, name, value)
+            case ast.Tuple(parts) | ast.List(parts):
+                for part in parts:
+                    self.put(part.value if isinstance(part, ast.Starred) else part, among(value))
+            case _:
+                self.add(target, Action.store(self.visit(target), value))
 
     def visit_Assign(self, node):
         self.assign(node.targets, node.value)
@@ -204,17 +226,29 @@ class Reader(ast.NodeVisitor):
         if node.value:
             self.assign([node.target], node.value)
 
+    def visit_AugAssign(self, node):
+        is_name = isinstance(node.target, ast.Name)
+        old = Expr.variable(node.target.id) if is_name else self.visit(node.target)
+        self.add(node, Action.store(among(old), self.visit(node.value)))
+        if is_name:
+            self.bind(node, node.target.id)
+        else:
+            self.add(node, Action.store(old, Expr.unknown))
+
     def visit_NamedExpr(self, node):
-        self.assign([node.target], node.value)
+        value = self.assign([node.target], node.value)
         owner = self  # A comprehension has no name, and its := assigns in the scope around it.
         while owner.parent and not owner.scope.name:
             owner = owner.parent
             owner.scope.unsettled.append(node.target.id)
+        return among(value)
 
     def visit_Global(self, node):
+        self.scope.borrowed.extend(node.names)
         self.owners.update({name: self.file.readers[:1] for name in node.names})
 
     def visit_Nonlocal(self, node):
+        self.scope.borrowed.extend(node.names)
         outer, functions = self.parent, []
         while outer and outer.parent:
             functions.append(outer)
@@ -239,7 +273,14 @@ class Reader(ast.NodeVisitor):
             self.bind(node, node.name)
         self.generic_visit(node)
 
-    visit_MatchAs = visit_MatchStar = visit_ExceptHandler
+    def visit_withitem(self, node):
+        manager = self.visit(node.context_expr)
+        if node.optional_vars:
+            self.put(node.optional_vars, among(manager))
+
+    def visit_comprehension(self, node):
+        self.put(node.target, among(self.visit(node.iter)))
+        self.visit_all(node.ifs)
 
     # Control flow
 
@@ -256,11 +297,10 @@ class Reader(ast.NodeVisitor):
 
     def visit_IfExp(self, node):
         self.visit(node.test)
-        self.visit_branches([node.body], [node.orelse])
+        return among(*self.visit_branches([node.body], [node.orelse]))
 
     def visit_BoolOp(self, node):
-        self.visit(node.values[0])
-        self.visit_branches(node.values[1:])
+        return among(self.visit(node.values[0]), *self.visit_branches(node.values[1:]))
 
     def visit_Compare(self, node):
         self.visit_all([node.left, node.comparators[0]])
@@ -270,23 +310,28 @@ class Reader(ast.NodeVisitor):
         self.visit_branches(ast.iter_child_nodes(node))
 
     def visit_Match(self, node):
-        self.visit(node.subject)
-        self.visit_branches(*([case] for case in node.cases))
+        subject = self.visit(node.subject)
+        for case in node.cases:
+            with self.block():
+                for part in ast.walk(case.pattern):
+                    if name := getattr(part, "name", None) or getattr(part, "rest", None):
+                        self.bind(part, name, among(subject))
+                self.visit(case)
 
     def visit_Try(self, node):
         self.visit_branches(node.body + node.orelse, *([handler] for handler in node.handlers))
         self.visit_all(node.finalbody)
 
     def visit_For(self, node):
-        self.visit(node.iter)
-        self.read_loop(node.target, node)
+        items = self.visit(node.iter)
+        with self.block(is_loop=True):
+            self.put(node.target, among(items))
+            self.visit_all(node.body)
+        self.visit_branches(node.orelse)
 
     def visit_While(self, node):
-        self.read_loop(node.test, node)
-
-    def read_loop(self, header, node):
         with self.block(is_loop=True):
-            self.visit_all([header, *node.body])
+            self.visit_all([node.test, *node.body])
         self.visit_branches(node.orelse)
 
     def visit_With(self, node):
@@ -305,56 +350,67 @@ class Reader(ast.NodeVisitor):
     def visit_Yield(self, node):
         if self.scope.kind == ScopeKind.function:
             self.scope = self.scope._replace(kind=ScopeKind.callback)
-        self.generic_visit(node)
+        if node.value:
+            self.bind(node, "return", among(self.visit(node.value)))
 
     def visit_FunctionDef(self, node):
         # Python calls a module's __getattr__ by itself, as it does a method.
         is_method = self.scope.kind == ScopeKind.class_body or node.name == "__getattr__"
         is_plain = isinstance(node, ast.FunctionDef) and not node.decorator_list and not is_method
         kind = ScopeKind.function if is_plain else ScopeKind.callback
-        defaults = filter(None, node.args.defaults + node.args.kw_defaults)
         ending = [ast.copy_location(ast.Return(None), node)] if may_reach_end(node.body) else []
-        self.define(node, kind, defaults, [node.args, *node.body, *ending])
+        self.define(node, kind, [], node.body + ending)
 
     def visit_ClassDef(self, node):
         self.define(node, ScopeKind.class_body, node.bases + node.keywords, node.body)
 
     def define(self, node, kind, header, body):
-        calls = []
-        for decorator in node.decorator_list:
-            if isinstance(decorator, ast.Call):
-                call = self.read_call(decorator)
-                calls.append((decorator, call, self.add(decorator, Action.call(call))))
-            else:
-                self.visit(decorator)
+        decorators = [(each, self.visit(each)) for each in node.decorator_list]
         self.visit_all(header)
         inner = self.read_scope(node, kind, node.name, body)
-        for decorator, call, at in reversed(calls):  # The lowest one is made last, and applied first.
-            self.steps[at] = self.steps[at]._replace(action=Action.call(call._replace(decorates=inner)))
-            self.add(decorator, Action.call(Call(Expr.result(at), [Expr.unknown], {}, False, None)))
+        for each, decorator in reversed(decorators):  # The lowest one is made last, and applied first.
+            match decorator:
+                case Expr.result(at):
+                    self.note_decoration(at, inner)
+            self.add(each, Action.call(Call(decorator, [Expr.unknown], {}, False, None)))
         self.bind(node, node.name, Expr.definition(inner))
 
+    def note_decoration(self, at, inner):
+        match self.steps[at].action:
+            case Action.call(call):
+                self.steps[at] = self.steps[at]._replace(action=Action.call(call._replace(decorates=inner)))
+
     def read_scope(self, node, kind, name, body):
+        parameters = list(self.read_parameters(node.args)) if hasattr(node, "args") else []
         inner = Reader(self.file, kind, name, self)
+        for each, value in parameters:
+            inner.bind(each, each.arg, value)
         inner.visit_all(body)
         self.add(node, Action.define(inner.id))
         return inner.id
 
-    def visit_arguments(self, node):
+    def read_parameters(self, node):
         positional = node.posonlyargs + node.args
         defaults = [None] * (len(positional) - len(node.defaults)) + node.defaults + node.kw_defaults
         for at, (each, default) in enumerate(zip(positional + node.kwonlyargs, defaults)):
-            fallback = self.visit(default) if isinstance(default, ast.Constant) else Expr.unknown
-            self.bind(each, each.arg, Expr.parameter(at if at < len(positional) else None, each.arg, fallback))
+            value = self.visit(default) if default else Expr.unknown
+            fallback = value if isinstance(default, ast.Constant) else among(value)
+            yield each, Expr.parameter(at if at < len(positional) else None, each.arg, fallback)
         for each in filter(None, [node.vararg, node.kwarg]):
-            self.bind(each, each.arg)
+            yield each, Expr.parameter(None, "*", Expr.unknown)
+
+    def read_unnamed(self, node, header, result):
+        ending = ast.copy_location(ast.Return(result), node)
+        return among(Expr.definition(self.read_scope(node, ScopeKind.callback, "", [*header, ending])))
 
     def visit_Lambda(self, node):
-        self.read_scope(node, ScopeKind.callback, "", [node.args, node.body])
+        return self.read_unnamed(node, [], node.body)
 
     def visit_ListComp(self, node):
-        results = [node.key, node.value] if isinstance(node, ast.DictComp) else [node.elt]
-        self.read_scope(node, ScopeKind.callback, "", node.generators + results)
+        return self.read_unnamed(node, node.generators, node.elt)
+
+    def visit_DictComp(self, node):
+        return self.read_unnamed(node, [*node.generators, node.key], node.value)
 
     visit_AsyncFunctionDef, visit_YieldFrom = visit_FunctionDef, visit_Yield
-    visit_SetComp = visit_DictComp = visit_GeneratorExp = visit_ListComp
+    visit_SetComp = visit_GeneratorExp = visit_ListComp

@@ -10,11 +10,13 @@ pub type Expr =
   | nothing             // Python's None.
   | items(List<Expr>)   // A list, a tuple or a set.
   | joined(List<Expr>)  // A sum or an f-string.
+  | among(List<Expr>)   // Something unknown that may be, hold or be held by one of these.
   | variable(Text)
   | member(owner: Expr, name: Text)
   | module(Text)  // By its absolute name.
   | result(Size)  // What the call at this position of the same scope returned.
   | definition(ScopeId)
+  // The keyword of *args or **kwargs is "*". The fallback belongs to the scope around the function.
   | parameter(position: Size?, keyword: Text, fallback: Expr)
   | unknown
 
@@ -27,7 +29,8 @@ pub data Call {
 }
 
 pub type Action =
-  | bind(name: Text, value: Expr)  // A return statement binds the name "return".
+  | bind(name: Text, value: Expr)     // A return or a yield binds the name "return".
+  | store(target: Expr, value: Expr)  // In an attribute, or as an item of a container.
   | call(Call)
   | define(ScopeId)
   | load(Text)                           // import module
@@ -51,6 +54,7 @@ pub data Scope {
   parent: ScopeId?,       // Where it looks for the names that it doesn't bind.
   steps: List<Step>,      // In the order that they run.
   unsettled: List<Text>,  // Its names that other scopes assign, by `global` or `nonlocal`.
+  borrowed: List<Text>,   // The names that it declares `global` or `nonlocal`.
   edited: List<Text>,     // Names that may be lists or sets, and be changed in place.
 }
 

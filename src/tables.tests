@@ -4,9 +4,9 @@ import ./helpers { example_conventions, source_of }
 // Each table's paths on a line, and then the warnings.
 fn described(code: Str, mounts_are_live: Bool = false) -> List<Text> {
   portal = source_of([("main.py", "app = Portal(); a = Section('/a'); b = Section('/b')\n{code}")])
-  var names = Names(portal)
   var conventions = Conventions { ..example_conventions(), entry: "main", mounts_are_live }
   conventions.routes["page"] = RouteRule { methods: none, is_plain_call: true }
+  var names = Names(portal, conventions)
   rebuilt = rebuild(edit names, conventions)
   paths = rebuilt.tables.map(one => one.pages.map(found => copy found.path).join(" "))
   paths + rebuilt.warnings.map(warning => "{warning.place.line}: {warning.message}")

@@ -1,0 +1,266 @@
+// Works out where the source's objects may end up. Where names.stet only answers if it's sure, this
+// errs the other way: it ignores the order of steps, and doesn't tell a container from its items.
+// So it can raise a doubt, but never settle one.
+import graph
+import ./names { Names, Value, is_from_outside }
+import ./source { Site }
+import ./syntax { Call, Expr, ScopeId }
+
+// Functions and attributes are matched by name, within one file. Across files, names such as `run`
+// and `value` would soon join everything to everything else.
+pub data Label { file: ScopeId, name: Text }
+
+pub type Slot =
+  // Objects start in these.
+  | result(Site)
+  | definition(ScopeId)  // A module, a class or a function.
+  | method(Site)         // One of the conventions' methods, which is fetched there but not called.
+
+  // They pass through these.
+  | variable(ScopeId, Text)
+  | starred(Text)  // A name that a star import may bring.
+  | attribute(Label)
+  | positional(Label, Int)
+  | keyword(Label, Text)
+  | returned(Label)
+
+  // And they end in these, as the owners of the conventions' methods.
+  | called_on(Site)
+  | fetched_from(Site)
+
+pub type Flow {
+  sources: Map<Slot, List<Slot>> = Map(),
+  targets: Map<Slot, List<Slot>> = Map(),
+  escaped: Set<Slot> = Set(),
+}
+
+pub fn Flow.empty() -> Flow { Flow {} }
+
+// `methods` are the names of the conventions' routes and mounts.
+pub fn trace_all(edit names: Names, methods: [Text]) -> Flow {
+  var tracer = Tracer { methods: Set.of(methods) }
+  for site in names.source.sites() { tracer.add_step(edit names, site) }
+  tracer.look_inside_vague_owners(names)
+  tracer.flow.escaped = tracer.flow.origins(tracer.escapes)
+  take tracer.flow
+}
+
+// Every slot that may hold what these do.
+pub fn Flow.destinations(self, slots: [Slot]) -> Set<Slot> {
+  graph.reachable(slots, slot => @targets.get(slot) else [])
+}
+
+fn Flow.origins(self, slots: [Slot]) -> Set<Slot> {
+  graph.reachable(slots, slot => @sources.get(slot) else [])
+}
+
+// Whether it may be called by outside code, or by a call that isn't known to call it.
+pub fn Flow.has_escaped(self, slot: Slot) -> Bool { @escaped.has(slot) }
+
+const container_reads: List<Text> = ["get", "pop", "setdefault", "values", "items"]
+
+const container_edits: List<Text> = [
+  "append", "extend", "insert", "remove", "pop", "clear", "add", "discard", "update", "setdefault",
+  "difference_update", "intersection_update", "symmetric_difference_update",
+]
+
+type Tracer {
+  methods: Set<Text>,
+  flow: Flow = Flow {},
+  escapes: List<Slot> = [],
+  vague_owners: List<Slot> = [],         // It isn't known which module or class these are, if any.
+  vague_attributes: Set<Label> = Set(),  // What's read from them.
+}
+
+// What's before a dot.
+data Owner { value: Value, slots: List<Slot>, file: ScopeId }
+
+fn Tracer.link(edit self, from: [Slot], to: [Slot]) {
+  for source in from {
+    for target in to {
+      @flow.targets.get_or_insert(source, []).push(target)
+      @flow.sources.get_or_insert(target, []).push(source)
+    }
+  }
+}
+
+fn Tracer.add_step(edit self, edit names: Names, site: Site) {
+  match names.source.step(site).action {
+    :bind(name, value) =>
+      @link(@slots(edit names, value, site), [:variable(home(names, name, site.scope), name)])
+    :store(target, value) =>
+      @link(@slots(edit names, value, site), @slots(edit names, target, site))
+    :call(call) => @add_call(edit names, call, site)
+    :define(scope) => @add_definition(edit names, scope, site)
+    :load_from(module, "*") if names.source.modules.get(module) is some(scope) => {
+      for name in names.bound_in(scope) { @link([:variable(scope, name)], [:starred(name)]) }
+      @link([:definition(scope)], [:definition(site.scope)])  // One now holds the other's names.
+    }
+    :load(_) | :load_from(_, _) => {}
+  }
+}
+
+fn Tracer.add_call(edit self, edit names: Names, call: Call, site: Site) {
+  name: Text = names.callee(site)?.name else ""
+  called = names.value(call.callee, site)
+  is_followed = called is :definition(_) or (called is :member(_, _) and @methods.has(name))
+  var owners = List<Slot>(), file = names.source.top_level(site.scope)
+  if call.callee is :member(expr, written) {
+    owner = @owner(edit names, expr, site)
+    if not is_followed { @escapes.append(@attributes(names, owner, written)) }
+    owners = owner.slots
+    file = owner.file
+  } else if not is_followed {
+    @escapes.append(@slots(edit names, call.callee, site))
+  }
+
+  if container_reads.has(name) { @link(owners, [:result(site)]) }
+  if name == "getattr" {
+    return @link(@fetched(edit names, call, site), [:result(site)])
+  }
+
+  // The conventions say what these do, even if their code is in the source.
+  if @methods.has(name) { return @link(owners, [:called_on(site)]) }
+
+  if called is :definition(scope) { file = names.source.top_level(scope) }
+  label = Label { file, name }
+  may_be_in_source = name != "" and not is_from_outside(called)
+  if may_be_in_source { @link([:returned(label)], [:result(site)]) }
+
+  var passed = call.keywords.map((keyword, expr) => (Slot.keyword(label, keyword), copy expr))
+  for at, expr in call.arguments { passed.push((Slot.positional(label, at), copy expr)) }
+  for (parameter, expr) in passed {
+    given = @slots(edit names, expr, site)
+    if container_edits.has(name) { @link(given, owners) }
+    if may_be_in_source { @link(given, [parameter, :keyword(label, "*")]) }
+    if called is not :definition(_) { @escapes.extend(given) }
+  }
+}
+
+// What a call of getattr may return. A computed name may be that of any method.
+fn Tracer.fetched(edit self, edit names: Names, call: Call, site: Site) -> List<Slot> {
+  [owner, attribute, ..] = call.arguments else return []
+  match names.value(attribute, site) {
+    :text(name) => @slots(edit names, :member(owner, name), site)
+    else => [@fetch_method(@slots(edit names, owner, site), site)]
+  }
+}
+
+fn Tracer.add_definition(edit self, edit names: Names, id: ScopeId, site: Site) {
+  scope = names.source.scopes[id]
+  file = names.source.top_level(id)
+  if scope.kind == :class_body {
+    for name in names.bound_in(id) {
+      @link([:variable(id, name)], [:attribute(Label { file, name })])
+    }
+
+    return
+  }
+
+  // A lambda or a comprehension has no name, and stands for what it gives.
+  name = if scope.name == "__init__" { names.source.scopes[site.scope].name } else { scope.name }
+  label = Label { file, name }
+  @link([:variable(id, "return")], [if name == "" { :definition(id) } else { :returned(label) }])
+
+  var skipped = 0  // A method's caller doesn't pass its first parameter.
+  for step in scope.steps {
+    :bind(variable, :parameter(position, keyword, fallback)) = step.action else continue
+    var given = @slots(edit names, fallback, site) + [Slot.keyword(label, keyword)]
+    if position == 0 and keyword is "self" | "cls" {
+      skipped = 1
+      if keyword == "cls" { given.push(:definition(site.scope)) }
+    }
+
+    if position is some(at) { given.push(:positional(label, at - skipped)) }
+    @link(given, [:variable(id, variable)])
+  }
+}
+
+// Where an expression's value may come from.
+fn Tracer.slots(edit self, edit names: Names, expr: Expr, site: Site) -> List<Slot> {
+  match expr {
+    :items(parts) | :among(parts) => parts.flat_map(one => @slots(edit names, one, site))
+    :variable(name) => variables(names, name, site.scope)
+    :member(before, name) => {
+      owner = @owner(edit names, before, site)
+      found = @attributes(names, owner, name)
+      if @methods.has(name) { found + [@fetch_method(owner.slots, site)] } else { found }
+    }
+    :module(name) => module_slots(names, name)
+    :result(position) => [:result(Site { ..site, position })]
+    :definition(scope) => [:definition(scope)]
+    :text(_) | :number(_) | :nothing | :joined(_) | :parameter(_, _, _) | :unknown => []
+  }
+}
+
+fn Tracer.fetch_method(edit self, owners: [Slot], site: Site) -> Slot {
+  @link(owners, [:fetched_from(site)])
+  :method(site)
+}
+
+// An object's attributes are looked for in the file of its class, or else in this one.
+fn Tracer.owner(edit self, edit names: Names, expr: Expr, site: Site) -> Owner {
+  value = names.value(expr, site)
+  var scope = site.scope
+  if value is :object(made)
+      and names.value(names.source.call(made).callee, made) is :definition(maker) {
+    scope = maker
+  }
+
+  Owner { value, slots: @slots(edit names, expr, site), file: names.source.top_level(scope) }
+}
+
+fn Tracer.attributes(edit self, names: Names, owner: Owner, name: Str) -> List<Slot> {
+  match owner.value {
+    :module(module) if names.is_importable(module) => {
+      submodule = module_slots(names, "{module}.{name}")
+      scope = names.source.modules.get(module) else return submodule
+      submodule + variables(names, name, scope)
+    }
+    :definition(scope) if names.binds(scope, name) => [:variable(scope, name)]
+    else => {
+      label = Label { file: owner.file, name }
+      @vague_owners.extend(owner.slots)
+      @vague_attributes.add(label)
+      [:attribute(label)]
+    }
+  }
+}
+
+// If a vague owner may be a module, a vague attribute may be any of that module's variables.
+fn Tracer.look_inside_vague_owners(edit self, names: Names) {
+  var exposed = Map<Text, List<Slot>>()
+  for slot in @flow.origins(@vague_owners) {
+    if slot is :definition(id) and names.source.scopes[id].kind == :top_level {
+      for name in names.bound_in(id) { exposed.get_or_insert(name, []).push(:variable(id, name)) }
+    }
+  }
+
+  for label in @vague_attributes.keys() {
+    @link(exposed.get(label.name) else continue, [:attribute(label)])
+  }
+}
+
+fn module_slots(names: Names, module: Str) -> List<Slot> {
+  [:definition(names.source.modules.get(module) else return [])]
+}
+
+// The variables that a name may be read from. A class may read the outer one before it has its own.
+fn variables(names: Names, name: Str, from: ScopeId) -> List<Slot> {
+  id = home(names, name, from)
+  scope = names.source.scopes[id]
+  var found: List<Slot> = [:variable(id, name)]
+  if names.binds(id, "*") { found.push(:starred(name)) }
+  if scope.kind == :class_body and scope.parent is some(parent) {
+    found.append(variables(names, name, parent))
+  }
+
+  found
+}
+
+// The scope that a name in this one belongs to.
+fn home(names: Names, name: Str, id: ScopeId) -> ScopeId {
+  scope = names.source.scopes[id]
+  is_own = names.binds(id, name) and not scope.borrowed.has(name)
+  if not is_own and scope.parent is some(parent) { home(names, name, parent) } else { id }
+}
