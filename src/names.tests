@@ -66,6 +66,26 @@ test "a list that's changed in place is unknown" {
   expect probed("a = [1]\nb = a[0]\nprobe(a)") == :items([:number(1)])
 }
 
+test "a value that's changed from elsewhere is unknown" {
+  others = [("b.py", "a = 1\nlisted = [1]\nclass C: a = 1")]
+  expect probed(
+    each(
+      "a = [1]\nb = a\nb.append(2)\nprobe(a)",
+      "import b\nb.listed.append(2)\nprobe(b.listed)",
+      "import b\nb.a = 2\nprobe(b.a)",
+      "from b import C\nC.a = 2\nprobe(C.a)",
+      "a = 1\ndef f():\n global a\n if c: a = 2\n probe(a)",
+      "a = 1\nfrom local_settings import *\nprobe(a)",
+    ),
+    others,
+  ) == :unknown
+}
+
+test "the server calls the factory under any name" {
+  entry = [("b.py", "from main import f as create_app")]
+  expect probed("def f(a=1): probe(a)\nf(2)", entry) == :unknown
+}
+
 test "a class's name may still be the module's" {
   expect probed("a = 1\nclass C:\n if c: a = 2\n probe(a)") == :unknown
   expect probed("a = 1\nclass C:\n a = 2\n probe(a)") == :number(2)

@@ -53,6 +53,11 @@ test "what can't be read is reported" {
   expect described("app.mount({each("Section(p)", "Section(), p")})") == [Unreadable.prefix.message]
 }
 
+test "a prefix that's patched isn't a constant" {
+  expect described("s = Section('/a')\ns.prefix = '/b'\napp.mount(s)")
+    == [Unreadable.prefix.message]
+}
+
 test "a route or a mount on an unknown router is reported, however it's written" {
   code = each(
     decorated("mystery.page('<int:id>')"),
