@@ -73,6 +73,30 @@ def route_cases():
     yield from carried("first = web.Book()", "app.page('/a')(view)\nshown = last.page(1), str(last.page)", False)
 
 
+def value_cases():
+    """A page is only listed with its real address and methods, however they were changed."""
+    for change in ["last.append('POST')", "last += ['POST']", "last[:] = ['PUT']", "del last[0]"]:
+        yield from carried("first = ['GET', 'PUT']", f"{change}\napp.page('/a', methods=first)(view)")
+    for case in carried("first = ['GET']", "len(last)\napp.page('/a', methods=first)(view)"):
+        yield case._replace(may_warn="_box =" in case.code)  # A change to a container counts for its items.
+    yield from carried("first = ('GET',)", "last += ('POST',)\napp.page('/a', methods=first)(view)", False)
+    for patch in ["last.last_path = '/b'", "last.last_path += '/b'", "setattr(last, 'last_path', '/b')"]:
+        end = f"{patch}\napp.page(first.last_path)(view)"
+        yield from carried("class first: last_path = '/a'", end)
+        for case in carried("from . import urls as first", end):
+            yield case._replace(files=case.files | {"urls": "last_path = '/a'"})
+
+    assignments = ["if not web.yes: path = '/b'", "path = '/b'; move()", "move()"]
+    for (outer, declaration), assignment in itertools.product([("if 1", "global"), ("def f()", "nonlocal")], assignments):
+        move = f"def move():\n  {declaration} path\n  path = '/c'"
+        add = f"def add():\n  {declaration} path\n  {assignment}\n  app.page(path)(view)"
+        yield Case(f"def f(): pass\n{outer}:\n path = '/a'\n {move}\n {add}\n add()\nf()")
+    yield Case("class C:\n path = '/a'\n @classmethod\n def move(cls): cls.path = '/b'\nC.move()\napp.page(C.path)(view)")
+    for use in ["app.page(path)(view)", "def add(): app.page(path)(view)\nadd()"]:
+        yield Case(f"path = '/a'\nfrom web import *\n{use}")
+        yield Case(f"from web import *\npath = '/a'\n{use}", may_warn=False)
+
+
 class Router:
     def __init__(self):
         self.pages = []
@@ -134,7 +158,7 @@ def fault(case, real, report):
 
 
 def main():
-    cases = {f"case{number}": case for number, case in enumerate(route_cases())}
+    cases = {f"case{number}": case for number, case in enumerate([*route_cases(), *value_cases()])}
     for package, case in cases.items():
         write(package, case)
     Path("start.py").write_text("".join(f"import {package}\n" for package in cases))
@@ -142,7 +166,7 @@ def main():
 
     sys.dont_write_bytecode = True
     sys.path.insert(0, ".")
-    sys.modules["web"] = types.SimpleNamespace(Portal=Router, Book=Book, yes=True)
+    sys.modules["web"] = types.SimpleNamespace(Portal=Router, Book=Book, yes=True, path="/web")
     faults = [
         f"{found}:\n{case.code}\n{reports[package]}"
         for package, case in cases.items()
