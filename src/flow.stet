@@ -13,6 +13,7 @@ pub data Label { file: ScopeId, name: Text }
 pub type Slot =
   // Objects start in these.
   | result(Site)
+  | list(Site)           // Any list or set that's written in that step.
   | definition(ScopeId)  // A module, a class or a function.
   | method(Site)         // One of the conventions' methods, which is fetched there but not called.
 
@@ -32,6 +33,8 @@ pub type Flow {
   sources: Map<Slot, List<Slot>> = Map(),
   targets: Map<Slot, List<Slot>> = Map(),
   escaped: Set<Slot> = Set(),
+  changed: Set<Slot> = Set(),
+  patched: Map<Slot, Set<Text>> = Map(),
 }
 
 pub fn Flow.empty() -> Flow { Flow {} }
@@ -42,6 +45,15 @@ pub fn trace_all(edit names: Names, methods: [Text]) -> Flow {
   for site in names.source.sites() { tracer.add_step(edit names, site) }
   tracer.look_inside_vague_owners(names)
   tracer.flow.escaped = tracer.flow.origins(tracer.escapes)
+  tracer.flow.changed = tracer.flow.origins(tracer.changes)
+  for attribute, owners in tracer.patches {
+    for slot in tracer.flow.origins(owners) {
+      if slot is :result(_) | :definition(_) {
+        tracer.flow.patched.get_or_insert(slot, Set()).add(attribute)
+      }
+    }
+  }
+
   take tracer.flow
 }
 
@@ -57,6 +69,15 @@ fn Flow.origins(self, slots: [Slot]) -> Set<Slot> {
 // Whether it may be called by outside code, or by a call that isn't known to call it.
 pub fn Flow.has_escaped(self, slot: Slot) -> Bool { @escaped.has(slot) }
 
+// Whether the lists that are written in this step may be changed in place.
+pub fn Flow.changes_lists_at(self, site: Site) -> Bool { @changed.has(:list(site)) }
+
+// Whether an attribute may be assigned from outside, as in `urls.BILLING = …`.
+pub fn Flow.patches(self, owner: Slot, attribute: Str) -> Bool {
+  @patched.get(owner) is some(assigned) and (assigned.has(attribute) or assigned.has(any_attribute))
+}
+
+const any_attribute = "*"
 const container_reads: List<Text> = ["get", "pop", "setdefault", "values", "items"]
 
 const container_edits: List<Text> = [
@@ -68,7 +89,9 @@ type Tracer {
   methods: Set<Text>,
   flow: Flow = Flow {},
   escapes: List<Slot> = [],
-  vague_owners: List<Slot> = [],         // It isn't known which module or class these are, if any.
+  changes: List<Slot> = [],
+  patches: Map<Text, List<Slot>> = Map(),  // The owners of each attribute that's assigned.
+  vague_owners: List<Slot> = [],  // It isn't known which module or class these are, if any.
   vague_attributes: Set<Label> = Set(),  // What's read from them.
 }
 
@@ -87,9 +110,8 @@ fn Tracer.link(edit self, from: [Slot], to: [Slot]) {
 fn Tracer.add_step(edit self, edit names: Names, site: Site) {
   match names.source.step(site).action {
     :bind(name, value) =>
-      @link(@slots(edit names, value, site), [:variable(home(names, name, site.scope), name)])
-    :store(target, value) =>
-      @link(@slots(edit names, value, site), @slots(edit names, target, site))
+      @link(@slots(edit names, value, site), [:variable(names.home(name, site.scope), name)])
+    :store(target, value) => @add_store(edit names, target, value, site)
     :call(call) => @add_call(edit names, call, site)
     :define(scope) => @add_definition(edit names, scope, site)
     :load_from(module, "*") if names.source.modules.get(module) is some(scope) => {
@@ -98,6 +120,14 @@ fn Tracer.add_step(edit self, edit names: Names, site: Site) {
     }
     :load(_) | :load_from(_, _) => {}
   }
+}
+
+fn Tracer.add_store(edit self, edit names: Names, target: Expr, value: Expr, site: Site) {
+  targets = @slots(edit names, target, site)
+  @link(@slots(edit names, value, site), targets)
+  :member(owner, name) = target else return @changes.extend(targets)
+  owners = @slots(edit names, owner, site)
+  @patches.get_or_insert(name, []).append(owners)
 }
 
 fn Tracer.add_call(edit self, edit names: Names, call: Call, site: Site) {
@@ -115,6 +145,12 @@ fn Tracer.add_call(edit self, edit names: Names, call: Call, site: Site) {
   }
 
   if container_reads.has(name) { @link(owners, [:result(site)]) }
+  if container_edits.has(name) { @changes.extend(owners) }
+  if name == "setattr" and call.arguments is [owner, attribute, value] {
+    assigned: Text = if names.value(attribute, site) is :text(text) { text } else { any_attribute }
+    return @add_store(edit names, :member(owner, assigned), value, site)
+  }
+
   if name == "getattr" {
     return @link(@fetched(edit names, call, site), [:result(site)])
   }
@@ -179,7 +215,8 @@ fn Tracer.add_definition(edit self, edit names: Names, id: ScopeId, site: Site) 
 // Where an expression's value may come from.
 fn Tracer.slots(edit self, edit names: Names, expr: Expr, site: Site) -> List<Slot> {
   match expr {
-    :items(parts) | :among(parts) => parts.flat_map(one => @slots(edit names, one, site))
+    :items(parts) => parts.flat_map(one => @slots(edit names, one, site)) + [Slot.list(site)]
+    :frozen_items(parts) | :among(parts) => parts.flat_map(one => @slots(edit names, one, site))
     :variable(name) => variables(names, name, site.scope)
     :member(before, name) => {
       owner = @owner(edit names, before, site)
@@ -247,7 +284,7 @@ fn module_slots(names: Names, module: Str) -> List<Slot> {
 
 // The variables that a name may be read from. A class may read the outer one before it has its own.
 fn variables(names: Names, name: Str, from: ScopeId) -> List<Slot> {
-  id = home(names, name, from)
+  id = names.home(name, from)
   scope = names.source.scopes[id]
   var found: List<Slot> = [:variable(id, name)]
   if names.binds(id, "*") { found.push(:starred(name)) }
@@ -256,11 +293,4 @@ fn variables(names: Names, name: Str, from: ScopeId) -> List<Slot> {
   }
 
   found
-}
-
-// The scope that a name in this one belongs to.
-fn home(names: Names, name: Str, id: ScopeId) -> ScopeId {
-  scope = names.source.scopes[id]
-  is_own = names.binds(id, name) and not scope.borrowed.has(name)
-  if not is_own and scope.parent is some(parent) { home(names, name, parent) } else { id }
 }

@@ -22,7 +22,7 @@ pub type Names {
   importable: Set<Text>,  // Modules, and folders that only hold modules.
   values: Map<(Site, Text), Value?> = Map(),  // The bindings that have been worked out.
   constructors: Set<Text>,  // Calls of these make an object, even if the source defines them.
-  factory: Text?,  // The server also calls this function, with arguments of its own.
+  factories: Set<Text>,  // The factory's names. The server calls it with arguments of its own.
   callers: Map<ScopeId, List<Site>> = Map(),  // Only for functions whose every use is a plain call.
   pub readonly flow: Flow,
 }
@@ -36,19 +36,24 @@ pub fn Names.new(source: Source, conventions: Conventions) -> Names {
     }
   }
 
+  var factories = Set<Text>()
+  if conventions.factory() is some(name) { factories.add(name) }
+  add_original_names(source, edit factories)
+
   importable = Set.of(source.modules.keys().flat_map(name => lineage(name)))
   var names = Names {
     source,
     bindings,
     importable,
     constructors: Set.of(conventions.constructors()),
-    factory: conventions.factory(),
+    factories,
     flow: Flow.empty(),
   }
 
-  names.callers = names.find_callers()
-  names.values.clear()  // These were worked out before any parameter was known.
+  // The flow is traced with the values that seem sure without it, and then unsettles some of them.
+  names.find_callers()
   names.flow = flow.trace_all(edit names, conventions.methods())
+  names.find_callers()
   names
 }
 
@@ -63,7 +68,8 @@ pub fn Names.value(edit self, expr: Expr, site: Site) -> Value {
     :text(text) => :text(text)
     :number(number) => :number(number)
     :nothing => :nothing
-    :items(items) => :items(items.map(item => @value(item, site)))
+    :items(_) if @flow.changes_lists_at(site) => :unknown
+    :items(items) | :frozen_items(items) => :items(items.map(item => @value(item, site)))
     :joined(parts) => @joined(parts, site)
     :variable(name) => @variable(name, site.scope, site.position) else :unknown
     :member(owner, name) => @member(@value(owner, site), name)
@@ -98,6 +104,13 @@ pub fn Names.bound_in(self, scope: ScopeId) -> List<Text> {
 }
 
 pub fn Names.is_importable(self, module: Str) -> Bool { @importable.has(module) }
+
+// The scope that a name in this one belongs to.
+pub fn Names.home(self, name: Str, id: ScopeId) -> ScopeId {
+  scope = @source.scopes[id]
+  is_own = @binds(id, name) and not scope.borrowed.has(name)
+  if not is_own and scope.parent is some(parent) { @home(name, parent) } else { id }
+}
 
 fn Names.joined(edit self, parts: [Expr], site: Site) -> Value {
   var whole = ""
@@ -135,9 +148,17 @@ fn Names.variable(edit self, name: Str, scope: ScopeId, position: Size?) -> Valu
 }
 
 fn Names.local(edit self, name: Str, scope: ScopeId, position: Size?) -> Value? {
-  if @source.scopes[scope].unsettled.has(name) { return Value.unknown }
-  value = try agreed(@candidates(name, scope, position))
-  if value is :items(_) and @source.scopes[scope].edited.has(name) { Value.unknown } else { value }
+  if @is_assigned_elsewhere(name, scope) { return Value.unknown }
+  agreed(@candidates(name, scope, position))
+}
+
+fn Names.is_assigned_elsewhere(self, name: Str, scope: ScopeId) -> Bool {
+  is_borrowed = @source.scopes[scope].borrowed.has(name)
+  id = if is_borrowed { @home(name, scope) } else { scope }
+  home = @source.scopes[id]
+  own_count = if is_borrowed { @positions(scope, name).size } else { 0 }
+  home.unsettled.count(other => other == name) > own_count
+    or (home.kind is :top_level | :class_body and @flow.patches(:definition(id), name))
 }
 
 fn Names.candidates(edit self, name: Str, scope: ScopeId, position: Size?) -> List<Value> {
@@ -152,9 +173,9 @@ fn Names.candidates(edit self, name: Str, scope: ScopeId, position: Size?) -> Li
     if is_sure and steps[bound].action is :bind(_, _) { return candidates }
   }
 
-  // A class that skips its own bindings reads the name from outside.
-  if position is not none
-      and @source.scopes[scope].kind == :class_body
+  // If those bindings are skipped, a class reads the name from outside, and so does a `global`.
+  is_in_class = position is not none and @source.scopes[scope].kind == :class_body
+  if (is_in_class or @source.scopes[scope].borrowed.has(name))
       and @source.scopes[scope].parent is some(parent)
       and @variable(name, parent, none) is some(outer) {
     candidates.push(outer)
@@ -188,12 +209,23 @@ fn Names.bound_value(edit self, name: Str, site: Site) -> Value? {
   @values[key] = if action is :bind(_, _) { Value.unknown } else { none }
   value: Value? = match action {
     :bind(_, expr) => @value(expr, site)
-    :load_from(module, _) => @local(name, try @source.modules.get(module), none)
+    :load_from(module, _) => @starred_value(name, module, site)
     else => panic("no other step binds a name")
   }
 
   @values[key] = value
   value
+}
+
+// An outside star that comes after a constant may be there to replace it, as local settings are.
+fn Names.starred_value(edit self, name: Str, module: Str, site: Site) -> Value? {
+  if @source.modules.get(module) is some(scope) { return @local(name, scope, none) }
+  follows_a_constant = @positions(site.scope, name).any(
+    position => position < site.position
+      and @source.step(Site { ..site, position }).action is :bind(_, expr)
+      and expr is :text(_) | :joined(_) | :number(_) | :nothing | :items(_) | :frozen_items(_)
+  )
+  if follows_a_constant { Value.unknown } else { none }
 }
 
 // Whether the function only runs from calls that are seen to name it.
@@ -214,7 +246,7 @@ fn Names.parameter(
   keyword: Str,
   fallback: Expr,
 ) -> Value {
-  if @factory == @source.scopes[function].name { return :unknown }
+  if @factories.has(@source.scopes[function].name) { return :unknown }
   sites = @callers.get(function) else return :unknown
   agreed(sites.map(site => @argument(site, position, keyword) else @value(fallback, site)))
     else :unknown
@@ -228,7 +260,10 @@ fn Names.returned(edit self, site: Site) -> Value {
   @local("return", function, none) else :nothing
 }
 
-fn Names.find_callers(edit self) -> Map<ScopeId, List<Site>> {
+fn Names.find_callers(edit self) {
+  @callers.clear()
+  @values.clear()
+
   var calls = Map<ScopeId, List<Site>>(), untraced = copy @source.mentions
   for site in @source.call_sites() {
     called = @value(@source.call(site).callee, site)
@@ -241,14 +276,13 @@ fn Names.find_callers(edit self) -> Map<ScopeId, List<Site>> {
 
   add_original_names(@source, edit untraced)
 
-  var callers = Map<ScopeId, List<Site>>()
   for id, scope in @source.scopes {
     if scope.kind == :function and not untraced.has(scope.name) {
-      callers[id] = calls.get(id) else []
+      @callers[id] = calls.get(id) else []
     }
   }
 
-  callers
+  @values.clear()  // These were worked out before any parameter was known.
 }
 
 pub fn is_from_outside(value: Value) -> Bool {

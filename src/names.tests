@@ -81,6 +81,10 @@ test "a value that's changed from elsewhere is unknown" {
   ) == :unknown
 }
 
+test "a global is known in the only function that assigns it" {
+  expect probed("a = None\ndef f():\n global a\n a = 2\n probe(a)") == :number(2)
+}
+
 test "the server calls the factory under any name" {
   entry = [("b.py", "from main import f as create_app")]
   expect probed("def f(a=1): probe(a)\nf(2)", entry) == :unknown

@@ -179,9 +179,14 @@ fn read_mount(edit names: Names, conventions: Conventions, site: Site, rule: Mou
   outer = read_prefix(edit names, site, rule.prefix)
   if rule.replaces_prefix and outer is some(prefix) { return Mount { section, prefix } }
 
+  Mount { section, prefix: join(outer else "", own_prefix(edit names, conventions, made)) }
+}
+
+fn own_prefix(edit names: Names, conventions: Conventions, made: Site) -> Text {
   constructor = names.callee(made) else panic("router_of found its name")
-  own = read_prefix(edit names, made, conventions.sections.get(constructor.name)?.prefix)
-  Mount { section, prefix: join(outer else "", own else "") }
+  where_given = conventions.sections.get(constructor.name)?.prefix else return ""
+  if names.flow.patches(:result(made), where_given.keyword else "prefix") { fail Unreadable.prefix }
+  read_prefix(edit names, made, where_given) else ""
 }
 
 fn read_prefix(edit names: Names, site: Site, where_given: Argument?) -> Text? {

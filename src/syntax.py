@@ -10,8 +10,6 @@ warnings.simplefilter("ignore")
 
 # These tests are false whenever a server imports the module.
 NEVER_TRUE = {"TYPE_CHECKING", "typing.TYPE_CHECKING", "t.TYPE_CHECKING", "__name__ == '__main__'"}
-LIST_EDITS = {"append", "extend", "insert", "remove", "pop", "clear", "add", "discard", "update"}
-LIST_EDITS |= {"difference_update", "intersection_update", "symmetric_difference_update"}
 
 
 def outline(source: bytes, package: str, first_id: int) -> Outline:
@@ -73,7 +71,7 @@ class Reader(ast.NodeVisitor):
         self.file, self.parent = file, parent
         self.id = file.first_id + len(file.readers)
         self.steps, self.depth, self.may_have_returned = [], 0, False
-        self.scope = Scope(kind, name, parent and parent.id, self.steps, [], [], [])
+        self.scope = Scope(kind, name, parent and parent.id, self.steps, [], [])
         self.owners = {}  # The scopes that each global or nonlocal name may belong to.
         file.readers.append(self)
 
@@ -128,7 +126,10 @@ class Reader(ast.NodeVisitor):
     def visit_List(self, node):
         return Expr.items(self.visit_all(node.elts))
 
-    visit_Tuple = visit_Set = visit_List
+    visit_Set = visit_List
+
+    def visit_Tuple(self, node):
+        return Expr.frozen_items(self.visit_all(node.elts))
 
     def visit_Dict(self, node):
         return among(*self.visit_all(filter(None, node.keys + node.values)))
@@ -181,25 +182,14 @@ class Reader(ast.NodeVisitor):
 
     def visit_Call(self, node):
         at = self.add(node, Action.call(self.read_call(node)))
-        match node.func:
-            case ast.Attribute(ast.Name(name), method) if method in LIST_EDITS:
-                self.note_edit(name)
-            case ast.Name("getattr"):
-                self.file.mentions.update(ast.unparse(name).strip("'") for name in node.args[1:2])
+        if isinstance(node.func, ast.Name) and node.func.id == "getattr":
+            self.file.mentions.update(ast.unparse(name).strip("'") for name in node.args[1:2])
         return Expr.result(at)
 
     def visit_Subscript(self, node):
-        if isinstance(node.value, ast.Name) and not isinstance(node.ctx, ast.Load):
-            self.note_edit(node.value.id)
         container, _ = self.visit_all([node.value, node.slice])
         is_copy = isinstance(node.slice, ast.Slice) and isinstance(node.ctx, ast.Load)
         return None if is_copy else among(container)
-
-    def note_edit(self, name):
-        """The name may belong to any of the scopes around this one."""
-        self.scope.edited.append(name)
-        if self.parent:
-            self.parent.note_edit(name)
 
     # Assignments and imports
 
@@ -234,6 +224,10 @@ class Reader(ast.NodeVisitor):
             self.bind(node, node.target.id)
         else:
             self.add(node, Action.store(old, Expr.unknown))
+
+    def visit_Delete(self, node):
+        for target in node.targets:
+            self.put(target, Expr.unknown)
 
     def visit_NamedExpr(self, node):
         value = self.assign([node.target], node.value)

@@ -7,10 +7,11 @@ pub type ScopeId = Size
 pub type Expr =
   | text(Text)
   | number(Int)
-  | nothing             // Python's None.
-  | items(List<Expr>)   // A list, a tuple or a set.
-  | joined(List<Expr>)  // A sum or an f-string.
-  | among(List<Expr>)   // Something unknown that may be, hold or be held by one of these.
+  | nothing                   // Python's None.
+  | items(List<Expr>)         // A list or a set.
+  | frozen_items(List<Expr>)  // A tuple.
+  | joined(List<Expr>)        // A sum or an f-string.
+  | among(List<Expr>)         // Something unknown that may be, hold or be held by one of these.
   | variable(Text)
   | member(owner: Expr, name: Text)
   | module(Text)  // By its absolute name.
@@ -53,9 +54,8 @@ pub data Scope {
   name: Text,
   parent: ScopeId?,       // Where it looks for the names that it doesn't bind.
   steps: List<Step>,      // In the order that they run.
-  unsettled: List<Text>,  // Its names that other scopes assign, by `global` or `nonlocal`.
+  unsettled: List<Text>,  // Its names that other scopes assign, once for each assignment.
   borrowed: List<Text>,   // The names that it declares `global` or `nonlocal`.
-  edited: List<Text>,     // Names that may be lists or sets, and be changed in place.
 }
 
 pub data Outline {

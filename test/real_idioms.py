@@ -89,10 +89,10 @@ def value_cases():
     assignments = ["if not web.yes: path = '/b'", "path = '/b'; move()", "move()"]
     for (outer, declaration), assignment in itertools.product([("if 1", "global"), ("def f()", "nonlocal")], assignments):
         move = f"def move():\n  {declaration} path\n  path = '/c'"
-        add = f"def add():\n  {declaration} path\n  {assignment}\n  app.page(path)(view)"
-        yield Case(f"def f(): pass\n{outer}:\n path = '/a'\n {move}\n {add}\n add()\nf()")
+        declare = f"def declare():\n  {declaration} path\n  {assignment}\n  app.page(path)(view)"
+        yield Case(f"def f(): pass\n{outer}:\n path = '/a'\n {move}\n {declare}\n declare()\nf()")
     yield Case("class C:\n path = '/a'\n @classmethod\n def move(cls): cls.path = '/b'\nC.move()\napp.page(C.path)(view)")
-    for use in ["app.page(path)(view)", "def add(): app.page(path)(view)\nadd()"]:
+    for use in ["app.page(path)(view)", "def declare(): app.page(path)(view)\ndeclare()"]:
         yield Case(f"path = '/a'\nfrom web import *\n{use}")
         yield Case(f"from web import *\npath = '/a'\n{use}", may_warn=False)
 
