@@ -60,6 +60,22 @@ test "a page's function may run if the source calls it" {
   expect first_call("@app.page('/')\ndef f(): import b\nf()\nimport a, b") == "?"
 }
 
+test "or if the source hands it on" {
+  use = each("for g in [f, h]: g()", "at_startup(f)")
+  expect first_call("@app.page('/')\ndef f(): import b\n{use}\nimport a, b") == "?"
+}
+
+test "a with statement may swallow an error, and skip the rest of its body" {
+  expect first_call("with optional():\n import missing, a\nimport b, a") == "?"
+}
+
+test "a dict's entries run one after another" { expect first_call(`{1: B(), A(): 2}`) == "b" }
+
+test "an annotation may run" {
+  annotated = each("def g(x: f()): pass", "def g() -> f(): pass", "x: f() = 1")
+  expect first_call("def f(): import b\n{annotated}\nimport a, b") == "?"
+}
+
 test "a module that's never imported has no place in the order" {
   expect first_call(each("import a", "import b", "")) == "?"
 }
