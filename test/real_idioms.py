@@ -3,6 +3,7 @@
 
 real_startups.py varies the shape of a portal. This varies how each of its lines is written.
 """
+import contextlib
 import functools
 import importlib
 import itertools
@@ -97,6 +98,31 @@ def value_cases():
         yield Case(f"from web import *\npath = '/a'\n{use}", may_warn=False)
 
 
+# Every place where Python takes an expression or a body. A and B each register a page.
+POSITIONS = """
+    A, B ; [A, *[B]] ; {A, B} ; {A: B} ; {1: A, B: 2} ; {**{1: A}, B: 2} ; f"{A}{B}" ; f"{1:{A}}{B}" ; A + B ; A * -B
+    A if B else 0 ; 0 if A else B ; A or B ; A and B ; 2 < A < B ; [0, 0][A:B] ; [A, 0][B] ; (x := A), B
+    max(A, B) ; dict(x=A, y=B) ; print(end=''*A, *[]*B) ; dict(**{'x': A}, y=B) ; [0, 0][A] = B ; [0, 0][A] += B
+    del [0, 0][A], [0, 0][B] ; assert A, B ; [A for _ in [B]] ; [A for _ in [0] if B] ; {A: B for _ in [0]}
+    (A for _ in [B]) ; lambda x=A: B ; x: A = B ; x: A ; def f(x=A, *, y=B): pass ; def f(x: A = B): pass
+    def f(*x: A) -> B: pass ; def f(): x: A = 0|f() ; @[str, str][A]|def f(x=B): pass ; class C([0, int][A]): B
+    for [0, 0][A] in [B]: pass ; for _ in []: A|else: B ; while not A: B ; if not A: B ; match 0:| case 1 if A: B
+    try: 1/0, A|except Exception: B ; try: A|except [B]: pass ; try: raise OSError(A) from OSError(B)|except: pass
+    with web.quietly(): 1/0, A ; with web.quietly(), [1/0, A]: pass ; with web.quietly() as [0, 0][A]: B
+"""
+
+
+def order_cases():
+    """A winner really comes first, wherever the call that registers it is."""
+    files = {name: f"from . import app, view\napp.page('/<{name}>')(view)" for name in "ab"}
+    loaders = "".join(f"def first_{name}():\n from . import {name}\n return 1\n" for name in "ab")
+    for position, imports in itertools.product(re.split(r" ; |\n +", POSITIONS.strip()), ["a, b", "b, a"]):
+        code = re.sub(r"\b[AB]\b", lambda letter: f"first_{letter[0].lower()}()", position.replace("|", "\n"))
+        yield Case(f"{loaders}{code}\nfrom . import {imports}", files, may_warn=False)
+    for case in carried("@app.page('/')\ndef first(*_): from . import b", "last()\nfrom . import a, b", False):
+        yield case._replace(files=case.files | files)
+
+
 class Router:
     def __init__(self):
         self.pages = []
@@ -155,10 +181,14 @@ def fault(case, real, report):
         return "a page that isn't real"
     if set(real) - set(listed) and not has_warning:
         return "a page is missing, with no warning"
+    order = [path for _, path in real]
+    for winner, loser in re.findall(r"wins +(\S+).*\n +loses +(\S+)", report):
+        if order.index(loser) < order.index(winner):
+            return "the wrong winner"
 
 
 def main():
-    cases = {f"case{number}": case for number, case in enumerate([*route_cases(), *value_cases()])}
+    cases = {f"case{number}": case for number, case in enumerate([*route_cases(), *value_cases(), *order_cases()])}
     for package, case in cases.items():
         write(package, case)
     Path("start.py").write_text("".join(f"import {package}\n" for package in cases))
@@ -166,13 +196,15 @@ def main():
 
     sys.dont_write_bytecode = True
     sys.path.insert(0, ".")
-    sys.modules["web"] = types.SimpleNamespace(Portal=Router, Book=Book, yes=True, path="/web")
+    quietly = functools.partial(contextlib.suppress, ZeroDivisionError)
+    sys.modules["web"] = types.SimpleNamespace(Portal=Router, Book=Book, quietly=quietly, yes=True, path="/web")
     faults = [
         f"{found}:\n{case.code}\n{reports[package]}"
         for package, case in cases.items()
         if (found := fault(case, importlib.import_module(package).app.pages, reports[package]))
     ]
     assert not faults, "\n".join([*faults[:5], f"{len(faults)} of {len(cases)} portals are misread"])
+    assert sum(" wins " in report for report in reports.values()) > 40, "too few winners were named"
 
 
 main()
