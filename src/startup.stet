@@ -69,6 +69,7 @@ pub fn follow(edit names: Names, conventions: Conventions) -> Timeline {
 fn find_handlers(edit names: Names, conventions: Conventions) -> Set<ScopeId> {
   Set.of(names.source.call_sites().filter_map(site => {
     handler = try names.source.call(site).decorates
+    if names.flow.has_escaped(:definition(handler)) { return none }
     if conventions.routes.has((try names.callee(site)).name) { handler } else { none }
   }))
 }

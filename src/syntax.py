@@ -1,5 +1,6 @@
 """The Python side of syntax.stet, which describes what's returned."""
 import ast
+import re
 import warnings
 from contextlib import contextmanager, nullcontext
 
@@ -10,6 +11,9 @@ warnings.simplefilter("ignore")
 
 # These tests are false whenever a server imports the module.
 NEVER_TRUE = {"TYPE_CHECKING", "typing.TYPE_CHECKING", "t.TYPE_CHECKING", "__name__ == '__main__'"}
+
+# Any other context manager may swallow an error, as `suppress` does, and so skip part of its body.
+LETS_ERRORS_THROUGH = re.compile(r"(^|[._])(open|lock|app_context|request_context)$", re.IGNORECASE)
 
 
 def outline(source: bytes, package: str, first_id: int) -> Outline:
@@ -33,14 +37,16 @@ def may_reach_end(body):
         case ast.If(body=first, orelse=second):
             return may_reach_end(first) or may_reach_end(second)
         case ast.With(body=inner) as statement:
-            return suppresses(statement) or may_reach_end(inner)
+            return may_swallow_errors(statement) or may_reach_end(inner)
         case ast.Try(body=tried, orelse=rest, handlers=handlers):
             return may_reach_end(tried + rest) or any(may_reach_end(handler.body) for handler in handlers)
     return True
 
 
-def suppresses(node: ast.With):
-    return any("suppress(" in ast.unparse(item) for item in node.items)
+def may_swallow_errors(node: ast.With):
+    managers = [item.context_expr for item in node.items]
+    names = [ast.unparse(each.func if isinstance(each, ast.Call) else each) for each in managers]
+    return not all(LETS_ERRORS_THROUGH.search(name) for name in names)
 
 
 def among(*exprs):
@@ -132,7 +138,7 @@ class Reader(ast.NodeVisitor):
         return Expr.frozen_items(self.visit_all(node.elts))
 
     def visit_Dict(self, node):
-        return among(*self.visit_all(filter(None, node.keys + node.values)))
+        return among(*self.visit_all(part for entry in zip(node.keys, node.values) for part in entry if part))
 
     def visit_Await(self, node):
         return among(self.visit(node.value))
@@ -215,6 +221,11 @@ class Reader(ast.NodeVisitor):
     def visit_AnnAssign(self, node):
         if node.value:
             self.assign([node.target], node.value)
+        self.visit_annotations(node.annotation)
+
+    def visit_annotations(self, *annotations):
+        """Whether they run depends on the version of Python, and on `from __future__`."""
+        self.visit_branches(*([each] for each in annotations if each))
 
     def visit_AugAssign(self, node):
         is_name = isinstance(node.target, ast.Name)
@@ -329,9 +340,9 @@ class Reader(ast.NodeVisitor):
         self.visit_branches(node.orelse)
 
     def visit_With(self, node):
-        self.visit_all(node.items)
-        with self.block() if suppresses(node) else nullcontext():
-            self.visit_all(node.body)
+        self.visit(node.items[0])
+        with self.block() if may_swallow_errors(node) else nullcontext():
+            self.visit_all(node.items[1:] + node.body)
 
     visit_TryStar, visit_AsyncFor, visit_AsyncWith = visit_Try, visit_For, visit_With
 
@@ -376,6 +387,7 @@ class Reader(ast.NodeVisitor):
 
     def read_scope(self, node, kind, name, body):
         parameters = list(self.read_parameters(node.args)) if hasattr(node, "args") else []
+        self.visit_annotations(*(each.annotation for each, _ in parameters), getattr(node, "returns", None))
         inner = Reader(self.file, kind, name, self)
         for each, value in parameters:
             inner.bind(each, each.arg, value)

@@ -31,8 +31,9 @@ test "steps that may be skipped are marked" {
   expect calls_of("if a(): b()\nelse: c()\nd() or e()") == "a b? c? d e?"
   expect calls_of("a() < b() < c()") == "a b c?"
   expect calls_of("try: a()\nexcept E: b()\nfinally: c()") == "a? b? c"
-  expect calls_of("for x in a(): b()\nwith c(): d()\nwith suppress(E): e()")
-    == "a b? c d suppress e?"
+  expect calls_of("for x in a(): b()\nwith open(): d()\nwith suppress(E): e()")
+    == "a b? open d suppress e?"
+  expect calls_of("with app.app_context(), self._lock: a()\nwith b(), c(): d()") == "a b c? d?"
   expect calls_of("def f():\n a()\n if x: return\n b()", scope: 1) == "a b?"
   expect calls_of("if __name__ == \"__main__\": a()\nif TYPE_CHECKING: b()\nelse: c()") == "c"
 }
