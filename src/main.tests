@@ -1,4 +1,4 @@
-import server/scenarios { CommandResult, run_command, write_file }
+import server/scenarios { CommandResult, read_file, run_command, write_file }
 import ./helpers { example_json }
 
 // Starts a machine whose portal is one file, src/site.py.
@@ -37,6 +37,18 @@ test "a special case passes" with scenarios {
     write_file("src/tests/broken.py", ")")
     ran = run_command("team.json src")
     expect ran.exit_code == 0 and ran.stdout.contains("harmless special case: GET /new\n")
+  })
+}
+
+test "special cases that together hide a page fail the check" with scenarios {
+  code = ["/<x>", "/<x>/<rest:r>", "/<path:p>"].map(path => "app.page('{path}')(view)\n").join("")
+  with_portal(code, () => {
+    team = read_file("team.json") else panic("with_portal wrote it")
+    write_file("team.json", team.replace(`"string": "text"`, `"rest": "catch_all_or_empty"`))
+    ran = run_command("team.json src")
+    finding =
+      "Pages that their special cases hide\n  site.py:4: no GET request is left for /<path:p>\n\n"
+    expect ran.exit_code == 1 and ran.stdout.contains(finding)
   })
 }
 
