@@ -140,3 +140,20 @@ spec fn is_exception_to(narrow: Page, wide: Page, are_mounts_live: Bool) -> Bool
     and pattern.includes(wide.pattern, narrow.pattern)
     and not pattern.includes(narrow.pattern, wide.pattern)
 }
+
+// Each page is left a request for each of its methods, after all of its special cases.
+pub spec fn are_reachable(pages: [Page], are_mounts_live: Bool) -> Bool {
+  every row in pages {
+    every method in row.methods { keeps_a_request(row, method, pages, are_mounts_live) }
+  }
+}
+
+spec fn keeps_a_request(row: Page, method: Text, pages: [Page], are_mounts_live: Bool) -> Bool {
+  any address: Address {
+    pattern.matches(row.pattern, address) and every other in pages {
+      if other.methods.has(method) and is_exception_to(other, row, are_mounts_live) {
+        not pattern.matches(other.pattern, address)
+      }
+    }
+  }
+}

@@ -131,6 +131,7 @@ pub proof fn harm_fails_the_check(findings: Report, conventions: Conventions, ex
   require findings.is_true(conventions), findings.calls_for(exit_code), exit_code != 1
   claim every (one, _) in findings.tables {
     collisions.are_safe(one.pages, conventions.mounts_are_live)
+      and collisions.are_reachable(one.pages, conventions.mounts_are_live)
   }
 
   claim every link in findings.redirects.literal { findings.has_page_for(link) }
