@@ -69,6 +69,41 @@ fn judge(first: Page, second: Page, are_mounts_live: Bool) -> Verdict {
   if pattern.covers(second.pattern, first.pattern) { :special_case } else { :partly_hidden }
 }
 
+// A page whose special cases, though each is harmless, together take all of one method's requests.
+pub data CrowdedOut { page: Page, method: Text }
+
+pub fn find_crowded_out(pages: [Page], are_mounts_live: Bool) -> List<CrowdedOut> {
+  claim if result.is_empty() { are_reachable(pages, are_mounts_live) }
+
+  var found = List<CrowdedOut>()
+  for row in pages {
+    for method in row.methods {
+      if is_crowded_out(row, method, pages, are_mounts_live) {
+        found.push(CrowdedOut { page: row, method })
+      }
+    }
+  }
+
+  found
+}
+
+fn is_crowded_out(row: Page, method: Text, pages: [Page], are_mounts_live: Bool) -> Bool {
+  claim result or keeps_a_request(row, method, pages, are_mounts_live)
+
+  special_cases = pages.filter(
+    other => other.methods.has(method) and is_special_case(other, row, are_mounts_live)
+  )
+  pattern.leftover(row.pattern, special_cases.map(other => copy other.pattern)) is none
+}
+
+fn is_special_case(narrow: Page, wide: Page, are_mounts_live: Bool) -> Bool {
+  claim result == is_exception_to(narrow, wide, are_mounts_live)
+
+  // Few pages overlap at all, and that's much quicker to see.
+  pattern.example(narrow.pattern, wide.pattern) is not none
+    and judge(narrow, wide, are_mounts_live) == :special_case
+}
+
 // Each collision is true, and none is left out.
 pub spec fn are_exact(found: [Collision], pages: [Page], are_mounts_live: Bool) -> Bool {
   are_true = every collision in found { is_true(collision, pages, are_mounts_live) }
@@ -137,6 +172,7 @@ pub spec fn are_safe(pages: [Page], are_mounts_live: Bool) -> Bool {
 
 spec fn is_exception_to(narrow: Page, wide: Page, are_mounts_live: Bool) -> Bool {
   order.is_ahead(narrow.chain, wide.chain, are_mounts_live)
+    and pattern.overlap(narrow.pattern, wide.pattern)
     and pattern.includes(wide.pattern, narrow.pattern)
     and not pattern.includes(narrow.pattern, wide.pattern)
 }

@@ -12,10 +12,32 @@ test "the verdict says how much the earlier page takes" {
   expect verdict("/plans/<int:id>", "/plans/new") is none
 }
 
-// NOTES.md asks whether this should fail the check.
-test "special cases are harmless even if together they take every address" {
+test "special cases that are each harmless may together take every address" {
   pages = [page_at(1, "/<x>"), page_at(2, "/<x>/<rest:r>"), page_at(3, "/<path:p>")]
   expect find(pages, false).map(collision => collision.verdict) == [:special_case, :special_case]
+  expect find_crowded_out(pages, false) == [CrowdedOut { page: pages[2], method: "GET" }]
+}
+
+test "they only do so for a method that they all accept" {
+  both: List<Text> = ["GET", "POST"]
+  pages = [
+    page_at(1, "/<x>", both),
+    page_at(2, "/<x>/<rest:r>", ["POST"]),
+    page_at(3, "/<path:p>", both),
+  ]
+  expect find_crowded_out(pages, false).map(lost => copy lost.method) == ["POST"]
+}
+
+test "a number is crowded out by a case for every first digit" {
+  var pages: List<Page> = [page_at(2, "/<int:n>")]
+  for digit in 0..10 {
+    pages.append([page_at(1, "/{digit}"), page_at(1, "/{digit}<int:n>")])
+  }
+
+  expect find_crowded_out(pages, false).size == 1
+
+  _ = pages.remove(each(1..21))
+  expect find_crowded_out(pages, false).is_empty()
 }
 
 test "only shared methods collide" {
@@ -110,4 +132,22 @@ test "verdicts agree with trying every short address" (a: Sketch, b: Sketch) {
   }
 
   expect verdict(a.path(), b.path()) == expected
+}
+
+test "an address is left over whenever a short one is" {
+  paths = [
+    "/", "/<x>", "/<path:p>", "/<rest:r>", "/<x>/<rest:r>", "//<rest:r>", "/<rest:r>/<x>",
+    "/<path:p>/", "/<int:n>/<rest:r>",
+  ]
+  patterns = paths.map(path => copy page_at(1, path).pattern)
+  matchers =
+    Set.of(short_addresses().map(address => patterns.map(one => pattern.matches(one, address))))
+  for chosen in 0..(1 << paths.size) {
+    rivals = List.filled_by(paths.size, at => at).filter(at => ((chosen >> at) & 1) == 1)
+    for wide in 0..paths.size {
+      is_left = matchers.any(matched => matched[wide] and not rivals.any(at => matched[at]))
+      expect (pattern.leftover(patterns[wide], rivals.map(at => copy patterns[at])) is not none)
+        == is_left
+    }
+  }
 }

@@ -80,6 +80,26 @@ pub fn covers(wide: Pattern, narrow: Pattern) -> Bool {
   uncovered_address(wide, narrow) is none
 }
 
+// An address of `wide` that none of its rivals match.
+pub fn leftover(wide: Pattern, rivals: [Pattern]) -> Address? {
+  claim if result is some(address) {
+    matches(wide, address) and every rival in rivals { not matches(rival, address) }
+  }
+
+  for address in row.samples(
+    wide,
+    rivals,
+    segment.samples,
+    (piece, word) => segment.matches(piece, word),
+  ) {
+    if matches(wide, address) and not rivals.any(rival => matches(rival, address)) {
+      return address
+    }
+  }
+
+  none
+}
+
 // An address that `narrow` matches and `wide` doesn't.
 fn uncovered_address(wide: Pattern, narrow: Pattern) -> Address? {
   claim if result is some(address) { matches(narrow, address) and not matches(wide, address) }

@@ -2,7 +2,7 @@
 import printf { replace_control_chars }
 import unicode
 import ./address
-import ./collisions { Collision, Verdict }
+import ./collisions { Collision, CrowdedOut, Verdict }
 import ./conventions { Conventions }
 import ./names { Names }
 import ./page { Page, Place }
@@ -13,6 +13,7 @@ import ./written
 
 pub type Report {
   tables: List<(Table, List<Collision>)>,
+  crowded_out: List<CrowdedOut>,
   redirects: Redirects,
   dead_links: List<DeadLink>,
   warnings: List<Warning>,
@@ -46,6 +47,9 @@ pub fn Report.new(source: Source, conventions: Conventions) -> Report {
     tables: rebuilt.tables.map(
       one => (copy one, collisions.find(one.pages, conventions.mounts_are_live))
     ),
+    crowded_out: rebuilt.tables.flat_map(
+      one => collisions.find_crowded_out(one.pages, conventions.mounts_are_live)
+    ),
     dead_links: links.literal.filter_map(link => as_dead_link(link, all_pages)),
     redirects: links,
     warnings: warnings.sorted_by(warning => (warning.place.file[..], warning.place.line)),
@@ -67,6 +71,8 @@ pub spec fn Report.is_true(self, conventions: Conventions) -> Bool {
   has_true_tables = every (one, found) in @tables {
     one.is_as_written(conventions)
       and collisions.are_exact(found, one.pages, conventions.mounts_are_live)
+      and (@crowded_out.size > 0
+        or collisions.are_reachable(one.pages, conventions.mounts_are_live))
   }
 
   has_only_dead_links = every dead in @dead_links {
@@ -104,7 +110,7 @@ pub fn Report.outcome(self) -> Outcome {
   claim @calls_for(result.exit_code)
 
   if @count_collisions(verdict => verdict != :special_case) > 0 { return :faulty }
-  if not @dead_links.is_empty() { return :faulty }
+  if not (@crowded_out.is_empty() and @dead_links.is_empty()) { return :faulty }
   if @warnings.is_empty() and @count_pages() > 0 { :clean } else { :incomplete }
 }
 
@@ -116,7 +122,7 @@ pub spec fn Report.calls_for(self, exit_code: u8) -> Bool {
     }
   }
 
-  has_fault = has_harmful_collision or @dead_links.size > 0
+  has_fault = has_harmful_collision or @crowded_out.size > 0 or @dead_links.size > 0
   is_complete = @warnings.size == 0 and any (one, _) in @tables { one.pages.size > 0 }
   match exit_code {
     0 => not has_fault and is_complete
@@ -150,9 +156,13 @@ pub proof fn printed_examples_match(findings: Report, conventions: Conventions) 
 }
 
 pub fn Report.text(self) -> Text {
+  crowded_out = @crowded_out
+    .map(lost => remark(lost.page.place, "no {lost.method} request is left for {lost.page.path}"))
+    .join("")
   dead_links = @dead_links.map(link => remark(link.redirect.place, link.message)).join("")
   warnings = @warnings.map(warning => remark(warning.place, warning.message)).join("")
   @tables.map(((one, found)) => table_text(one, found)).join("")
+    + section("Pages that their special cases hide", crowded_out)
     + section("Redirects that lead nowhere", dead_links)
     + section("Warnings", warnings)
     + @summary()

@@ -31,3 +31,37 @@ pub spec fn settled_index<T>(a: Row<T>, b: Row<T>, size: Int, index: Int) -> Int
   excess = max(size - settled_size(a, b), 0)
   if index <= middle { index } else { max(index - excess, middle) }
 }
+
+// Ways to fill in a row, one for each set of its rivals that would match too. `choices` gives
+// what's worth trying for one item, given the rivals' items in the same place.
+pub fn samples<T: Copy, W: Copy + Owned>(
+  row: Row<T>,
+  rivals: [Row<T>],
+  choices: fn(T, [T]) -> List<W>,
+  accepts: fn(T, W) -> Bool,
+) -> List<List<W>> {
+  longest_head =
+    (rivals.map(rival => rival.head.size) + [row.head.size]).max() else panic("it has one")
+  longest_tail =
+    (rivals.map(rival => rival.tail.size) + [row.tail.size]).max() else panic("it has one")
+
+  // These are keyed by the positions of the rivals that still match.
+  var found = Map<List<Int>, List<W>>()
+  for size in row.min_size()..=longest_head + 1 + longest_tail {
+    if not row.allows_size(size) { break }
+    fitting = List.filled_by(rivals.size, at => at).filter(at => rivals[at].allows_size(size))
+    var starts = Map<List<Int>, List<W>>()
+    starts[fitting] = []
+    for i in 0..size {
+      for matching, start in replace(edit starts, Map()) {
+        for choice in choices(row.at(size, i), matching.map(at => copy rivals[at].at(size, i))) {
+          starts[matching.filter(at => accepts(rivals[at].at(size, i), choice))] = start + [choice]
+        }
+      }
+    }
+
+    for matching, sample in starts { found[matching] = sample }
+  }
+
+  found.values()
+}

@@ -187,3 +187,21 @@ pub proof fn covered_words_match(wide: Segment, narrow: Segment, word: List<u8>)
     prove cell_covers(wide.at(size, j), narrow.at(size, j))
   }
 }
+
+// Words of the segment. For any other word, one of these matches none but the same rivals.
+pub fn samples(segment: Segment, rivals: [Segment]) -> List<List<u8>> {
+  row.samples(
+    segment,
+    rivals,
+    (cell, _) => cell.telling_bytes(),
+    (cell, byte) => cell.accepts(byte),
+  )
+}
+
+fn Cell.telling_bytes(self) -> List<u8> {
+  match self {
+    :exactly(byte) => [byte]
+    :digit => copy "0123456789".bytes
+    :any_byte => [0xff]  // No text has this byte, so it stands for one that no pattern spells out.
+  }
+}

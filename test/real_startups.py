@@ -219,7 +219,7 @@ def matches(path, link):
 
 
 def exit_code_for(report):
-    if re.search(r"^(  hidden:|  partly hidden:|  order unknown:|Redirects that lead nowhere)", report, re.M):
+    if re.search(r"^(  hidden:|  partly hidden:|  order unknown:|Pages that their|Redirects that)", report, re.M):
         return 1
     return 0 if report.startswith("Pages") and "\nWarnings\n" not in report else 3
 
