@@ -115,6 +115,11 @@ test "names are followed through imports" {
   ) == :number(1)
 }
 
+test "a package sees the submodule that it imports" {
+  package = [("p/__init__.py", "from . import urls\nprobe(urls.A)"), ("p/urls.py", "A = 1")]
+  expect probed("", package) == :number(1)
+}
+
 test "circular imports end" {
   imported = each("a", "*")
   expect probed("from b import {imported}\nprobe(a)", [("b.py", "from main import {imported}")])
