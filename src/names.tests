@@ -120,6 +120,24 @@ test "a package sees the submodule that it imports" {
   expect probed("", package) == :number(1)
 }
 
+test "every form of import is followed, from every kind of file and scope" {
+  (statement, name) = each(
+    ("import p.urls", "p.urls.A"),
+    ("import p.urls as u", "u.A"),
+    ("from p import urls", "urls.A"),
+    ("from p import urls as u", "u.A"),
+    ("from p.urls import A", "A"),
+  )
+  code = each(
+    "{statement}\nprobe({name})",
+    "{statement}\ndef f(): probe({name})",
+    "{statement}\nclass C: probe({name})",
+    "def f(): {statement}; probe({name})",
+  )
+  file = each("other.py", "p/__init__.py", "p/views.py", "p/q/__init__.py")
+  expect probed("", [(file, code), ("p/urls.py", "A = 1")]) == :number(1)
+}
+
 test "circular imports end" {
   imported = each("a", "*")
   expect probed("from b import {imported}\nprobe(a)", [("b.py", "from main import {imported}")])
