@@ -144,7 +144,14 @@ fn Names.member(edit self, owner: Value, name: Str) -> Value {
 
 // With no position, the name may be read at any time, as it is from another scope.
 fn Names.variable(edit self, name: Str, scope: ScopeId, position: Size?) -> Value? {
-  @local(name, scope, position) else @variable(name, try @source.scopes[scope].parent, none)
+  if @local(name, scope, position) is some(value) { return value }
+  parent = @source.scopes[scope].parent else return @own_submodule(name, scope)
+  @variable(name, parent, none)
+}
+
+// What a package gets from its own `from . import name`, if nothing else there binds the name.
+fn Names.own_submodule(edit self, name: Str, scope: ScopeId) -> Value? {
+  @bound_value(name, Site { scope, position: try (try @bindings[scope].get(name)).first() })
 }
 
 fn Names.local(edit self, name: Str, scope: ScopeId, position: Size?) -> Value? {
