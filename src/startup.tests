@@ -86,6 +86,10 @@ test "a computed import or a broken file may load anything" {
   expect first_call("import a\n{loader}\nimport b", [("broken.py", ")")]) == "a"
 }
 
+test "a database's exec imports nothing" {
+  expect first_call("class Bills:\n def all(self): self.session.exec(query)\nimport a, b") == "a"
+}
+
 test "a package's own names may stand in for its submodules" {
   expect first_call("from p import q\nimport b", [
     ("p/__init__.py", "q = 1"),
