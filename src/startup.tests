@@ -90,6 +90,19 @@ test "a database's exec imports nothing" {
   expect first_call("class Bills:\n def all(self): self.session.exec(query)\nimport a, b") == "a"
 }
 
+test "a built-in loader is only that built-in, however it's reached" {
+  name = each("exec", "eval")
+  (call, expected) = each(
+    ("{name}(x)", "?"),
+    ("import builtins\nbuiltins.{name}(x)", "?"),
+    ("from builtins import {name} as run\nrun(x)", "?"),
+    ("mystery.{name}(x)", "a"),
+    ("Client().{name}(x)", "a"),
+    ("import pandas\npandas.{name}(x)", "a"),
+  )
+  expect first_call("{call}\nimport a, b") == expected
+}
+
 test "a package's own names may stand in for its submodules" {
   expect first_call("from p import q\nimport b", [
     ("p/__init__.py", "q = 1"),
