@@ -3,14 +3,17 @@
 // The clock follows the imports and calls that always happen. Whatever might be started in another
 // way, such as by an import inside an `if`, may run at any time from then on.
 import ./conventions { Conventions }
-import ./names { Names, lineage }
+import ./names { Callee, Names, lineage }
 import ./order { Event }
 import ./source { Site, Source }
 import ./syntax { ScopeId }
 
 const standard_loaders: List<Text> = [
-  "import_module", "__import__", "exec", "eval", "exec_module", "load_module", "import_string",
+  "import_module", "__import__", "exec_module", "load_module", "import_string",
 ]
+
+// Other things have methods of these names, such as a database's session.
+const built_in_loaders: List<Text> = ["exec", "eval"]
 
 pub data NoSuchEntry {}
 
@@ -141,14 +144,18 @@ fn Walk.starts(self, edit names: Names, site: Site) -> List<Start> {
     :define(scope) if names.has_known_callers(scope) or @handlers.has(scope) => []
     :define(scope) => [:perhaps(scope)]
     :call(_) => {
-      is_loader = names.callee(site) is some(callee) and @loaders.has(callee.name)
-      if is_loader {
+      if names.callee(site) is some(callee) and @is_loader(callee) {
         [Start.any_module] + called(edit names, site)
       } else {
         called(edit names, site)
       }
     }
   }
+}
+
+fn Walk.is_loader(self, callee: Callee) -> Bool {
+  is_built_in = callee.owner is none | some(:module("builtins"))
+  @loaders.has(callee.name) or (is_built_in and built_in_loaders.has(callee.name))
 }
 
 fn called(edit names: Names, site: Site) -> List<Start> {
