@@ -141,6 +141,15 @@ test "the source folder may be the entry's package" with scenarios {
   })
 }
 
+test "the folder that imports start from may have an __init__.py" with scenarios {
+  with_portal("", () => {
+    write_file("team.json", example_json.replace("portal.app:create_app", "shop.app"))
+    write_file("top/__init__.py", "")
+    write_file("top/shop/app.py", "app = Portal()\n{specific}")
+    expect run_command("team.json top").exit_code == 0
+  })
+}
+
 test "wrong input exits with 2" with scenarios {
   (arguments, message) = each(
     ("team.json nowhere", `"nowhere": no such file or folder`),
