@@ -150,6 +150,21 @@ test "the folder that imports start from may have an __init__.py" with scenarios
   })
 }
 
+test "a file that Python wouldn't import changes nothing" with scenarios {
+  with_portal("", () => {
+    write_file("team.json", example_json.replace("portal.app:create_app", "shop.app"))
+    write_file("top/shop/{each("app", "app/__init__")}.py", "app = Portal()\n{specific}")
+    write_file("top/shop/__init__.py", "")
+    command = "team.json {each("top", "top/shop")}"
+    expected = run_command(command)
+    expect expected.exit_code == 0
+
+    stray = each("__init__", "app", "shop.app", "shop.app/__init__", "shop/shop", "shop/app.old")
+    write_file("top/{stray}.py", "")
+    expect run_command(command) == expected
+  })
+}
+
 test "wrong input exits with 2" with scenarios {
   (arguments, message) = each(
     ("team.json nowhere", `"nowhere": no such file or folder`),
