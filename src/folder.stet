@@ -6,11 +6,7 @@ import ./source { Source }
 
 pub fn read_source(folder: Path, conventions: Conventions) -> Source {
   entries = io.walk(folder, below => not is_left_out(below, conventions.exclude))
-  is_package = entries.any(entry => entry.name == "__init__.py")
-  var portal = Source {
-    root: if is_package { conventions.entry_module().cut('.').0 } else { none },
-  }
-
+  var portal = Source { root: root_package(entries, conventions.entry_module()) }
   for entry in entries {
     if is_left_out(entry.name, conventions.exclude) or entry.stat.kind == :folder { continue }
     add_entry(edit portal, entry) catch e {
@@ -19,6 +15,16 @@ pub fn read_source(folder: Path, conventions: Conventions) -> Source {
   }
 
   portal
+}
+
+// The folder is the entry's top package if it's a package, and the entry is where that would put
+// it.
+fn root_package(entries: [io.WalkEntry], entry_module: Str) -> Text? {
+  files = Set.of(entries.map(entry => copy entry.name))
+  if not files.has("__init__.py") { return none }
+  (top, some(rest)) = entry_module.cut('.') else return entry_module
+  path = rest.replace(".", "/")
+  if files.has("{path}.py") or files.has("{path}/__init__.py") { top } else { none }
 }
 
 fn add_entry(edit portal: Source, entry: io.WalkEntry) {

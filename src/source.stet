@@ -42,7 +42,9 @@ pub fn Source.add_unread(edit self, place: Place, reason: Str) {
 // The dotted names of a file's package and of the file itself.
 fn Source.module_of(self, file: Str) -> (Text, Text) {
   path: Text = if @root is some(name) { "{name}/{file}" } else { file }
-  parts = path.trim_suffix(".py").split('/').list()
+
+  // No import can name a file or a folder with a dot in it, so shop.app.py isn't shop/app.py.
+  parts = path.trim_suffix(".py").split('/').map(name => name.replace(".", "/"))
   package = parts[..parts.size - 1].join(".")
   (package, if parts.last() == "__init__" { package } else { parts.join(".") })
 }
