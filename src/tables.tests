@@ -30,6 +30,13 @@ test "an app that's mounted in another is one of its sections" {
   expect described("shop = Portal(); shop.page('/x'); app.mount(shop, '/shop')") == ["/shop/x"]
 }
 
+test "an app has its own prefix, if the conventions give it one" {
+  portal = source_of([("main.py", "Section('/my').page('/x')(view)")])
+  conventions = Conventions { ..example_conventions(), entry: "main", apps: ["Section"] }
+  var names = Names(portal, conventions)
+  expect rebuild(edit names, conventions).tables[0].pages[0].path == "/my/x"
+}
+
 test "only a live mount serves pages that come after it" {
   code = "app.mount(a)\na.page('/x')"
   expect described(code, mounts_are_live: true) == ["/a/x"]
