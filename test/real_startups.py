@@ -106,7 +106,8 @@ class Author:
     def write(self, folder):
         (folder / "p/q").mkdir(parents=True)
         sections = [f"{name} = Section({self.random.choice(OWN_PREFIXES)})" for name in ROUTERS[1:]]
-        (folder / "core.py").write_text("\n".join(["from web import *", "BASE = '/a'", "app = Portal()", *sections]))
+        app = f"app = Portal({self.random.choice(['', self.random.choice(OWN_PREFIXES)])})"
+        (folder / "core.py").write_text("\n".join(["from web import *", "BASE = '/a'", app, *sections]))
         for file in ["start", "p/__init__", "p/a", "p/b", "p/q/__init__", "p/q/c", "p/q/d"]:
             header = ["import web", "from core import BASE, app, outer, inner", "def setup():"]
             (folder / f"{file}.py").write_text("\n".join(header + self.body(0) + self.block(0, 6)))
@@ -184,7 +185,9 @@ def real_table(folder, flags, is_live, replaces):
     sys.path.insert(0, str(folder))
     try:
         importlib.import_module("start").setup()
-        return {page.row(): page for page in sys.modules["core"].app.pages()}
+        app = sys.modules["core"].app
+        pages = [page._replace(path=below(app.prefix, page.path)) for page in app.pages()]
+        return {page.row(): page for page in pages}
     except RecursionError:
         return None
     finally:
@@ -198,7 +201,7 @@ def report_on(folder, is_live, replaces):
         "entry": "start:setup",
         "blanks": {"form": "<kind:name>", "kinds": {"int": "number", "path": "catch_all"}},
         "apps": ["Portal"],
-        "sections": {"Section": {"prefix": {"position": 0, "keyword": "prefix"}}},
+        "sections": dict.fromkeys(["Portal", "Section"], {"prefix": {"position": 0, "keyword": "prefix"}}),
         "mounts": {"mount": {"prefix": {"position": 1, "keyword": "under"}, "replaces_prefix": replaces}},
         "routes": {"page": {"methods": {"keyword": "methods"}}},
         "redirects": {"redirect": {"status": {"position": 1, "keyword": "code"}}},
