@@ -12,7 +12,7 @@ pub data Mount { section: RouterId, prefix: Text }
 pub type Entry = route(Route) | mount(Mount)
 
 pub data Routers {
-  apps: List<RouterId> = [],
+  apps: Map<RouterId, Text> = Map(),  // With each one's own prefix.
   entries: Map<RouterId, List<(Site, Entry)>> = Map(),
   warnings: List<Warning> = [],
 }
@@ -23,6 +23,7 @@ table Unreadable | message: Str {
   methods        | "this page's methods aren't a constant list"
   section        | "can't tell which section is mounted here"
   prefix         | "the prefix of what's mounted here isn't a constant"
+  app_prefix     | "this app's prefix isn't a constant"
   decorator      | "this looks like a route, but the conventions don't describe it"
   unapplied      | "can't tell when this decorator is applied"
   passed_on      | "can't tell what's added with this method, which isn't called here"
@@ -42,7 +43,12 @@ pub fn find(edit names: Names, conventions: Conventions) -> Routers {
 
   for site in names.source.call_sites() {
     callee = names.callee(site) else continue
-    if conventions.apps.has(callee.name) { found.apps.push(:made_at(site)) }
+    if conventions.apps.has(callee.name) {
+      found.apps[:made_at(site)] = own_prefix(edit names, conventions, site) catch _ {
+        found.warn(names.source, site, :app_prefix)
+        continue
+      }
+    }
 
     added = read_entry(edit names, conventions, site, callee) catch problem {
       found.warn(names.source, site, problem)
@@ -58,7 +64,7 @@ pub fn find(edit names: Names, conventions: Conventions) -> Routers {
     found.entries.get_or_insert(owner, []).push((added_at, entry))
   }
 
-  if found.entries.has(:global) { found.apps.push(:global) }
+  if found.entries.has(:global) { found.apps[:global] = "" }
   found
 }
 

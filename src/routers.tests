@@ -58,6 +58,11 @@ test "a prefix that's patched isn't a constant" {
     == [Unreadable.prefix.message]
 }
 
+test "an app's own prefix has to be a constant too" {
+  conventions = Conventions { ..example_conventions(), apps: ["Section"] }
+  expect described("Section(p)", conventions) == [Unreadable.app_prefix.message]
+}
+
 test "a route or a mount on an unknown router is reported, however it's written" {
   code = each(
     decorated("mystery.page('<int:id>')"),

@@ -33,7 +33,7 @@ pub fn rebuild(edit names: Names, conventions: Conventions) -> Rebuilt {
 
   // An app that's mounted in another is reached from there, and gets no table of its own.
   var tables = List<Table>()
-  for app in found.apps.sorted_by(app => is_mounted(found, app)) {
+  for app in found.apps.keys().sorted_by(app => is_mounted(found, app)) {
     if not builder.reached.has(app) { tables.push(builder.table_of(app)) }
   }
 
@@ -69,9 +69,10 @@ type Builder {
 fn Builder.table_of(edit self, app: RouterId) -> Table {
   claim result.is_as_written(@conventions)
 
+  prefix = @routers.apps.get(app) else panic("it's one of the apps")
   Table {
     app: if app is :made_at(site) { @source.place(site) } else { none },
-    pages: @unfold(app, Trail { routers: [app] }),
+    pages: @unfold(app, Trail { prefix, routers: [app] }),
   }
 }
 
