@@ -28,6 +28,11 @@ test "routes and their methods" {
   expect described("app.page('/a')(view)") == ["GET /a -"]
 }
 
+test "a text that isn't one method's name isn't taken for one" {
+  expect described(decorated("app.page('/a', methods={each("'GET,POST'", "['*']")})"))
+    == [Unreadable.methods.message]
+}
+
 test "a mount's prefix goes before the section's, or replaces it" {
   code = "app.mount(Section('/a'), under='/v1/')\napp.mount(Section(prefix='b'))"
   expect described(code) == ["mount /v1/a", "mount /b"]
