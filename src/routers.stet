@@ -2,12 +2,13 @@
 import ./conventions { Argument, Conventions, MountRule, RouteRule }
 import ./flow { Slot }
 import ./names { Callee, Names, Value, is_from_outside }
+import ./page { Method }
 import ./source { Site, Source, Warning }
 
 // The global app is the one that's used by decorators with no object of their own.
 pub type RouterId = made_at(Site) | global
 
-pub data Route { path: Text, methods: List<Text>, handler: Text? }
+pub data Route { path: Text, methods: List<Method>, handler: Text? }
 pub data Mount { section: RouterId, prefix: Text }
 pub type Entry = route(Route) | mount(Mount)
 
@@ -173,7 +174,7 @@ fn read_route(edit names: Names, site: Site, rule: RouteRule) -> Route {
 
   Route {
     path,
-    methods: Set.of(methods.map(method => method.upper_ascii())).keys().sorted(),
+    methods: Set.of(methods.map(method => Method(method.upper_ascii()))).keys().sorted(),
     handler: names.source.call(site).decorates.map(scope => copy names.source.scopes[scope].name),
   }
 }
