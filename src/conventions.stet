@@ -1,6 +1,7 @@
 // The team's description of how it declares pages. README.md explains each field to its users.
 import json { Json }
 import ./notation { Notation }
+import ./page { Method }
 
 // Where a call takes one of its arguments.
 pub data Argument { position: Size? = none, keyword: Text? = none }
@@ -8,7 +9,7 @@ pub data Argument { position: Size? = none, keyword: Text? = none }
 
 const first_argument = Argument { position: 0 }
 
-pub type Methods = List<Text> where not it.is_empty(), "needs at least one method"
+pub type Methods = List<Method> where not it.is_empty(), "needs at least one method"
 
 pub data SectionRule { prefix: Argument? }
 

@@ -16,5 +16,6 @@ test "a mistake is refused, with its place" {
     == `"routes.*.methods, line 15": needs a position or a keyword`
   expect complaint(`["POST"]`, "[]")
     == `"routes.*.default_methods, line 16": needs at least one method`
+  expect complaint(`"POST"`, `"*"`).ends_with("isn't the name of one method")
   expect complaint("<kind:name>", ":name").starts_with(`"blanks.form": must be "<kind:name>"`)
 }

@@ -21,7 +21,7 @@ pub data Routers {
 table Unreadable | message: Str {
   owner          | "can't tell which app or section this is added to"
   path           | "this page's address isn't a constant"
-  methods        | "this page's methods aren't a constant list"
+  methods        | "this page's methods aren't a constant list of names"
   section        | "can't tell which section is mounted here"
   prefix         | "the prefix of what's mounted here isn't a constant"
   app_prefix     | "this app's prefix isn't a constant"
@@ -162,21 +162,22 @@ fn router_of(edit names: Names, conventions: Conventions, value: Value?) -> Site
 
 fn read_route(edit names: Names, site: Site, rule: RouteRule) -> Route {
   some(:text(path)) = argument(edit names, site, rule.path) else fail Unreadable.path
-  methods: List<Text> = match argument(edit names, site, rule.methods) {
-    none => rule.default_methods
-    some(:text(method)) => [method]
-    some(:items(items)) if not items.is_empty() => items.map(item => {
-      :text(method) = item else fail Unreadable.methods
-      copy method
-    })
-    else => fail Unreadable.methods
+  methods: List<Method> = match argument(edit names, site, rule.methods) {
+    none => rule.default_methods.map(name => read_method(:text(name)))
+    some(:items(items)) if not items.is_empty() => items.map(item => read_method(item))
+    some(single) => [read_method(single)]
   }
 
   Route {
     path,
-    methods: Set.of(methods.map(method => Method(method.upper_ascii()))).keys().sorted(),
+    methods: Set.of(methods).keys().sorted(),
     handler: names.source.call(site).decorates.map(scope => copy names.source.scopes[scope].name),
   }
+}
+
+fn read_method(value: Value) -> Method {
+  :text(name) = value else fail Unreadable.methods
+  Method.of(name.upper_ascii()) else fail Unreadable.methods
 }
 
 fn read_mount(edit names: Names, conventions: Conventions, site: Site, rule: MountRule) -> Mount {
