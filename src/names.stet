@@ -151,6 +151,7 @@ fn Names.variable(edit self, name: Str, scope: ScopeId, position: Size?) -> Valu
 
 // What a package gets from its own `from . import name`, if nothing else there binds the name.
 fn Names.own_submodule(edit self, name: Str, scope: ScopeId) -> Value? {
+  if @binds(scope, name) { return none }
   @bound_value(name, Site { scope, position: try (try @bindings[scope].get(name)).first() })
 }
 

@@ -24,6 +24,7 @@ test "the latest sure assignment counts" {
 test "a name that may have several values is unknown" {
   expect probed(
     each(
+      "from web import *\nprobe(a)\na = 1",
       "a = 1\nif c: a = 2\nprobe(a)",
       "a = 1\nwhile c:\n probe(a)\n a = 2",
       "a = 1\ndef f(): probe(a)\na = 2",
