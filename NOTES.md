@@ -1,9 +1,14 @@
 # Notes
 
 ## Open questions
-- **Should the check fail when several special cases together take all of a page's addresses?**
-  `/<x>` and `/<x>/<rest>`, where the rest may be empty, leave nothing for a later `/<path>`. Each
-  verdict is about two pages, so both are harmless and the check passes.
+- **Should a redirect pass if its only page "may not be registered"?** It does, even where the page
+  is added after a conditional mount and so never is. The alternative is a warning, and exit code 3.
+- **Should a collision fail if a third, earlier page takes all that the two share?** It does, and
+  names a winner that never gets that request. The alternative is to call it harmless.
+- **Does the framework have a word for every method, such as `ANY`?** It would be compared as one
+  method's name, and so never collide with GET. The conventions could gain a field for it.
+- **Should importing an excluded module get a warning?** It's taken for outside code, so its pages,
+  and its imports of other modules, go unseen.
 - **Does "different request methods" mean that two pages share none?** It's read that way. A page
   for GET and POST does collide with a page for GET, and the collision names only GET.
 - **Is a specific page that comes before a general one a collision?** It's listed as one, with an
@@ -22,8 +27,8 @@
 6. A redirect is only said to lead nowhere if no page of the table would take it.
 7. A route or a file that can't be read is reported, and never guessed at.
 8. A collision is only called harmless if the winner is strictly narrower than the loser.
-9. The exit code is 1 exactly when there's a dead redirect or a collision that isn't harmless, and
-   it's never 0 with a warning or with no pages.
+9. The exit code is 1 exactly when there's a dead redirect, a collision that isn't harmless, or a
+   page that its special cases hide. It's never 0 with a warning or with no pages.
 
 ## Other rules
 - Addresses are compared exactly: case counts, and `/bills` isn't `/bills/`, even for a redirect.
@@ -34,17 +39,26 @@
 - An example avoids a `.` or `..` segment and a leading `//`, unless a pattern spells one out.
 - A prefix and what's below it are joined by one slash. An empty path is the prefix itself.
 - Methods are compared in capitals, and GET doesn't imply HEAD.
+- A method is one word of letters, digits, `-` and `_`. A page with any other gets a warning.
 - A verdict is about its two pages alone. A third, earlier page may take the example from both.
 - A page that may not be registered only wins over pages that can't be registered without it.
 - Pages in opposite branches of an `if` are still compared, and their order is unknown.
 - Code under `if __name__ == "__main__"` or `if TYPE_CHECKING` is ignored.
 - Each app has its own table and collisions. A redirect may lead to a page of any app.
 - A constant, or a sum or f-string of text constants, counts as a literal.
-- A list of methods that's changed in place isn't a constant, even before the change.
+- A list of methods isn't a constant if it, or a container that it's put in, may be changed in
+  place, even afterward. A tuple always is.
+- Nor is a name that's patched, as in `urls.PAY = …`, or followed by a star import of outside code.
+- A section's prefix is patched by assigning the attribute that has its keyword's name, or `prefix`
+  if it has no keyword.
+- A `with` may skip part of its body, unless its manager's name ends in the word `open`, `lock`,
+  `app_context` or `request_context`.
 - In a redirect, `%2E` counts as a dot, `%2F` as a slash, and a stray `%` as itself.
 - Computed redirects are only counted, relative ones get a warning, and those to another host or to
   the same page are ignored.
 - A redirect needs a page for GET, unless its status is 307, 308 or computed.
+- The source folder is the entry's top package if it has an `__init__.py` and the rest of the entry's
+  name is in it. So with an entry of one word, that file alone decides.
 - Files and folders whose names begin with a dot are skipped. A link to a folder, or one that leaves
   the source folder, gets a warning and isn't followed.
 - A folder that can't be listed stops the check, with 2.

@@ -23,9 +23,10 @@ then findings like these:
 | harmless special case | the earlier page is a narrower form of the later one |
 | order unknown | the source isn't seen to settle which is registered first, so no winner is named |
 
-It exits with 1 for a dead redirect or a collision that isn't harmless, and with 2 if it can't run.
-Otherwise it exits with 3 if there are warnings or no pages, and with 0 if all is well. A warning
-means that the table may be incomplete, so read those before you trust a dead redirect.
+It exits with 1 for a dead redirect, a collision that isn't harmless, or a page whose special cases
+together take all of its requests for some method. It exits with 2 if it can't run. Otherwise it
+exits with 3 if there are warnings or no pages, and with 0 if all is well. A warning means that the
+table may be incomplete, so read those before you trust a dead redirect.
 
 ## Conventions
 A JSON file says how your team declares pages. Start from [the example](example/conventions.json).
@@ -38,7 +39,7 @@ Calls go by their last name, such as `page` for `@section.page(…)`. An *argume
 | `blanks` | `form` is `<kind:name>`, `<name:kind>`, `{kind:name}` or `{name:kind}`. `kinds` maps each of your words to `text`, `number`, `catch_all` or `catch_all_or_empty` |
 | `routes` | For each decorator: the arguments `path` (the first, by default) and `methods`; `default_methods` (GET); `is_global` if it needs no app, as in `@route(…)`; and `is_plain_call` if it isn't a decorator, like `app.add_url_rule(…)` |
 | `apps` | The calls that make an app |
-| `sections` | For each call that makes a group of pages: its `prefix` argument |
+| `sections` | For each call that makes a group of pages: its `prefix` argument. List an app's call here too if it takes a prefix |
 | `mounts` | For each method that nests a section: the arguments `section` (the first) and `prefix`; and `replaces_prefix` if that prefix replaces the section's own instead of going before it |
 | `mounts_are_live` | True if a mount also serves pages that are added to its section afterward |
 | `redirects` | For each call: the arguments `target` (the first) and `status`; and `default_status` (302) |
@@ -55,7 +56,7 @@ These are proved, for whatever pages, timings and redirects were read from the s
 - **Collisions.** Every two pages of an app that one request could go to are listed. A collision
   names all of the methods that both accept and no others, so pages that share none never collide.
 - **Verdicts.** Hidden, partly hidden and harmless each mean just what the table above says, over
-  all addresses. Each is about two pages, so several harmless ones can together hide a third.
+  all addresses. Each is about two pages alone.
 - **Winners.** A winner is registered, and ahead of the loser, in every startup that registers the
   loser and fits the timings that were worked out for their lines.
 - **Redirects.** A redirect's address is called dead exactly when no page of any app matches it with
@@ -63,31 +64,41 @@ These are proved, for whatever pages, timings and redirects were read from the s
 - **The exit code.** It's the one given above for the findings of the report that's printed, and 2
   if the run fails. No page, redirect or warning that was read is lost on the way to those findings.
   So after 0 or 3, every checked redirect has a page, and wherever two pages of an app share a
-  request, one is narrower and sure to come first.
+  request, one is narrower and sure to come first. Every page then has, for each of its methods, an
+  address that none of its special cases take.
 
 These are only tested:
 - Reading the source: finding routes and redirects, following names, nesting prefixes, working out
   the timings, and warning of what can't be read.
 - That a supported pattern is accepted, and that a winner is named when the source does settle it.
+- That special cases are only said to hide a page if they really leave it no address.
+- Which pages are marked "may not be registered".
 - Reading the conventions and the command line, and a redirect's status, query and dot segments.
 - The report's layout and wording, including which text goes on which line.
 
 One test makes up 150 portals, with redirects and with prefixes that nest or replace each other. It
 starts each in Python under eight settings, and compares the real pages, methods and order with the
 report, and follows the examples and the redirects. A real page may only be missing if there's a
-warning at its own line or at one of its mounts. The program hasn't been tried on a real portal.
+warning at its own line or at one of its mounts. Another starts nearly 10,000 tiny portals, which
+pass an app, a decorator, a list of methods or a page's function around in different ways, or
+register pages from each place in Python's syntax. The program hasn't been tried on a real portal.
 
 Indexes and `require` lines that the compiler can't prove are checked as the program runs, and stop
 it with 101 if they fail. It isn't proved that this never happens.
 
 The reading assumes that:
-- A page's function doesn't run during startup unless the source calls it by name.
-- Outside code only imports your modules through the `loaders`, and no function is fetched by a
-  computed name.
-- Objects aren't patched after they're made, as by `section.prefix = …` or `urls.BILLING = …`.
-  A list of methods isn't changed through another name or from another file.
-- A call on something that isn't known to be an app or a section is only a route if it looks like
-  one. That's a decorator of the conventions that's applied on the spot, or a plain call whose path
-  isn't a bare word, as in `settings.get("key")`. Those get a warning, and others are passed over.
+- A page's function doesn't run during startup unless the source calls it or passes it on. Its other
+  decorators don't call it.
+- Outside code, which includes what you `exclude`, adds no pages, changes none of your values, and
+  only imports your modules through the `loaders`. No function of yours is fetched by a computed name.
+- An object isn't used in a way that matters after its trail is lost. It's followed through names,
+  containers and the calls that name a function. It's lost in a copy, such as `list(sections)`, in a
+  call's `*args`, and in an attribute or a method that's used from another file on an object of
+  unknown class. While it's followed, a route, a mount or a change that can't be read gets a warning.
+- A call on anything else is only a route if it looks like one. That's a decorator of the
+  conventions that's applied on the spot, or a plain call whose path isn't a bare word, as in
+  `settings.get("key")`. Those get a warning, and others are passed over.
+- A redirect is made by calling its function by name or by a plain alias. One that's made through
+  `partial(redirect, …)` isn't checked or counted.
 
-A portal of 5,000 pages takes about a second. The time grows with the square of that count.
+A portal of 5,000 pages takes under two seconds. The time grows with the square of that count.
