@@ -47,7 +47,7 @@
 - Each app has its own table and collisions. A redirect may lead to a page of any app.
 - A constant, or a sum or f-string of text constants, counts as a literal.
 - A list of methods isn't a constant if it, or a container that it's put in, may be changed in
-  place, even afterward. A tuple always is.
+  place, even afterward. A tuple avoids that.
 - Nor is a name that's patched, as in `urls.PAY = …`, or followed by a star import of outside code.
 - A section's prefix is patched by assigning the attribute that has its keyword's name, or `prefix`
   if it has no keyword.
