@@ -1,21 +1,5 @@
 # Notes
 
-## Open questions
-- **Should a redirect pass if its only page "may not be registered"?** It does, even where the page
-  is added after a conditional mount and so never is. The alternative is a warning, and exit code 3.
-- **Should a collision fail if a third, earlier page takes all that the two share?** It does, and
-  names a winner that never gets that request. The alternative is to call it harmless.
-- **Does the framework have a word for every method, such as `ANY`?** It would be compared as one
-  method's name, and so never collide with GET. The conventions could gain a field for it.
-- **Should importing an excluded module get a warning?** It's taken for outside code, so its pages,
-  and its imports of other modules, go unseen.
-- **Does "different request methods" mean that two pages share none?** It's read that way. A page
-  for GET and POST does collide with a page for GET, and the collision names only GET.
-- **Is a specific page that comes before a general one a collision?** It's listed as one, with an
-  example, but as a harmless special case that doesn't fail the check.
-- **Does the portal's framework serve the first pattern that matches?** "Hidden by earlier patterns"
-  is taken to say so. For a framework that ranks patterns itself, the winners don't apply.
-
 ## Rules that must always hold
 1. Every example address, as it's printed, matches both of the patterns, as they're written, that
    it's said to confuse.
@@ -31,6 +15,14 @@
    page that its special cases hide. It's never 0 with a warning or with no pages.
 
 ## Other rules
+- The framework serves the first pattern that matches.
+- Two pages' methods are "different" when they share none. A page for GET and POST collides with a
+  page for GET, and the collision names only GET.
+- No word stands for every method. `ANY` is one method's name, and doesn't collide with GET.
+- A specific page before a general one is listed, as harmless. Special cases that together leave a
+  page no request fail the check.
+- A redirect passes if its only page may or may not be registered.
+- Importing an excluded module gets no warning.
 - Addresses are compared exactly: case counts, and `/bills` isn't `/bills/`, even for a redirect.
 - A number is one or more ASCII digits. A text blank, or one with no kind, is never empty.
 - A catch-all takes one or more segments, and only `catch_all_or_empty` lets the first be empty.

@@ -3,6 +3,9 @@
 Rebuilds a web portal's address table from its Python source, and finds pages that earlier patterns
 hide and redirects that lead nowhere. The source is parsed by Python's `ast` module and never run.
 
+It takes your framework to serve the first pattern that matches, in the order of registration. For
+one that ranks patterns itself, the winners that it names don't apply.
+
     stet build      # needs cc, and a Python (3.11 or later) that knows your portal's syntax
     tmp/main example/conventions.json example
 
