@@ -231,3 +231,71 @@ test "a team with global decorators, whose redirects keep the method" with scena
     expect run_command("team.json src") == CommandResult { exit_code: 0, stdout }
   })
 }
+
+// Checks a portal whose entry is src/app.py.
+fn expect_report(files: [(Str, Str)], exit_code: u8, expected: Str) {
+  with_portal("", () => {
+    write_file("team.json", example_json.replace("portal.app:create_app", "app"))
+    write_file("src/site.py", "")
+    for (name, code) in files { write_file("src/{name}", code) }
+    expect run_command("team.json src") == CommandResult { exit_code, stdout: "{expected}\n" }
+  })
+}
+
+test "a call of a partial is a redirect, with the partial's status unless it gives its own"
+    with scenarios {
+  app = """
+    from functools import partial
+    from web import Portal, redirect
+    moved = partial(redirect, code=301)
+    resend = partial(redirect, code=307)
+    app = Portal()
+    @app.page("/pay", methods=["POST"])
+    def pay(): return moved("/nowhere")
+    @app.page("/old", methods=["POST"])
+    def old(again):
+        if again: return resend("/pay")
+        return resend("/pay", code=302)
+    """
+  expected = """
+    Pages of the app at app.py:5
+      POST  /pay  pay  app.py:6
+      POST  /old  old  app.py:8
+
+    Redirects that lead nowhere
+      app.py:7: no page matches /nowhere
+      app.py:11: no page at /pay accepts GET
+
+    2 pages, 0 collisions (0 harmless), 3 redirects (2 dead, 0 computed), 0 warnings
+    """
+  expect_report([("app.py", app)], 1, expected)
+}
+
+test "a partial that's given its target is one redirect, at its own line" with scenarios {
+  app = """
+    from web import Portal
+    from go import moved, to_login
+    app = Portal()
+    @app.page("/")
+    def home(): return to_login()
+    @app.page("/old")
+    def old(): return moved("/")
+    """
+  go = """
+    import functools
+    from web import redirect
+    moved = functools.partial(redirect, code=301)
+    to_login = functools.partial(redirect, "/login")
+    """
+  expected = """
+    Pages of the app at app.py:3
+      GET  /     home  app.py:4
+      GET  /old  old   app.py:6
+
+    Redirects that lead nowhere
+      go.py:4: no page matches /login
+
+    2 pages, 0 collisions (0 harmless), 2 redirects (1 dead, 0 computed), 0 warnings
+    """
+  expect_report([("app.py", app), ("go.py", go)], 1, expected)
+}
