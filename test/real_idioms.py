@@ -123,6 +123,55 @@ def order_cases():
         yield case._replace(files=case.files | files)
 
 
+# Each of these keeps the redirect function MADE under a name, and ends with that name.
+KEEPERS = [
+    "last = MADE|last",
+    "last = MADE|from . import other|other.last",
+    "next = MADE|last = next|last",
+    "class next: last = MADE|next.last",
+    "last = print|last = MADE|last",
+    "last = None|if web.yes: last = MADE|last",
+    "if web.yes: next = MADE|else: next = MADE|from .other import next as last|last",
+    "try: last = MADE|except ImportError: last = MADE|last = functools.partial(last)|last",
+    "last = MADE|for _ in 'ab': last = functools.partial(last)|last",
+    "from web import redirect, send|redirect = send = MADE|redirect",
+    "from web import redirect, send|redirect = send = MADE|send",
+]
+
+
+def redirect_cases():
+    """A redirect is dead just when it really is, however partials share out its arguments."""
+    pages = "app.page('/')(view)\napp.page('/last', methods=['POST'])(view)\n"
+    for end in ["last('/last')", "functools.partial(last, '/last')()"]:
+        yield from carried(f"{pages}first = functools.partial(web.send, 0, code=301)", f"def visit(): return {end}")
+
+    # The arguments of an inner partial, of an outer one and of the call.
+    shares = ["", "0", "'/last'", "to='/last'", "to='/nowhere'", "303", "308", "code=303", "code=308", "'/last', code=303"]
+    for function, (inner, outer, own) in itertools.product([redirect, send], itertools.product(shares, repeat=3)):
+        # A partial's target is checked even if it's given again, so the one that's replaced has a page.
+        outer = "to='/'" if "to=" in outer and "to=" in own else outer
+        inner = "to='/'" if "to=" in inner and "to=" in outer + own else inner
+        made = f"functools.partial(functools.partial(web.{function.__name__}, {inner}), {outer})"
+        try:
+            eval(f"{made}({own})")
+        except TypeError:
+            continue
+        for keeper in KEEPERS:
+            *lines, name = keeper.replace("MADE", made).split("|")
+            code = pages + "\n".join([*lines, f"def visit(): return {name}({own})"])
+            yield Case(code, {"other": "from . import *"} if "other" in code else {}, may_warn=False)
+
+
+def redirect(to, code=302):
+    if type(to) is not str or code not in range(300, 400):
+        raise TypeError
+    return to, code
+
+
+def send(request, to, code=307):
+    return redirect(to, code)
+
+
 class Router:
     def __init__(self):
         self.pages = []
@@ -142,11 +191,22 @@ class Book:
         return number
 
 
+web = types.SimpleNamespace(Portal=Router, Book=Book, redirect=redirect, send=send, yes=True, path="/web")
+web.quietly = functools.partial(contextlib.suppress, ZeroDivisionError)
+
 CONVENTIONS = {
     "entry": "start",
     "blanks": {"form": "<kind:name>", "kinds": {}},
     "apps": ["Portal"],
     "routes": {"page": {"methods": {"keyword": "methods"}}, "add": {"is_plain_call": True}},
+    "redirects": {
+        name: {
+            "target": {"position": at, "keyword": "to"},
+            "status": {"position": at + 1, "keyword": "code"},
+            "default_status": status,
+        }
+        for name, at, status in [("redirect", 0, 302), ("send", 1, 307)]
+    },
 }
 
 
@@ -172,15 +232,29 @@ def reports_by_package():
     return reports
 
 
-def fault(case, real, report):
+def complaints_about(link, status, pages):
+    accepted = [methods for methods, path in pages if path == link]
+    if not accepted:
+        return [f"no page matches {link}"]
+    return [] if "GET" in accepted or status in (307, 308) else [f"no page at {link} accepts GET"]
+
+
+def fault(case, portal, report):
+    real = portal.app.pages
     listed = re.findall(r"^  ([A-Z,]+) +(\S+)", report, re.M)
-    has_warning = re.search(r"^  case\S+: ", report, re.M)
+    has_warning = re.search(r"^  case\S+: (?!no page )", report, re.M)
     if has_warning and not case.may_warn:
         return "a needless warning"
     if set(listed) - set(real):
         return "a page that isn't real"
     if set(real) - set(listed) and not has_warning:
         return "a page is missing, with no warning"
+    dead = complaints_about(*portal.visit(), real) if hasattr(portal, "visit") else []
+    complaints = re.findall(r"^  case\S+: (no page .*)", report, re.M)
+    if complaints and complaints != dead:
+        return "a redirect is wrongly called dead"
+    if dead and not complaints and not has_warning:
+        return "a dead redirect is missed, with no warning"
     order = [path for _, path in real]
     for winner, loser in re.findall(r"wins +(\S+).*\n +loses +(\S+)", report):
         if order.index(loser) < order.index(winner):
@@ -188,7 +262,8 @@ def fault(case, real, report):
 
 
 def main():
-    cases = {f"case{number}": case for number, case in enumerate([*route_cases(), *value_cases(), *order_cases()])}
+    all_cases = [*route_cases(), *value_cases(), *order_cases(), *redirect_cases()]
+    cases = {f"case{number}": case for number, case in enumerate(all_cases)}
     for package, case in cases.items():
         write(package, case)
     Path("start.py").write_text("".join(f"import {package}\n" for package in cases))
@@ -196,12 +271,11 @@ def main():
 
     sys.dont_write_bytecode = True
     sys.path.insert(0, ".")
-    quietly = functools.partial(contextlib.suppress, ZeroDivisionError)
-    sys.modules["web"] = types.SimpleNamespace(Portal=Router, Book=Book, quietly=quietly, yes=True, path="/web")
+    sys.modules["web"] = web
     faults = [
         f"{found}:\n{case.code}\n{reports[package]}"
         for package, case in cases.items()
-        if (found := fault(case, importlib.import_module(package).app.pages, reports[package]))
+        if (found := fault(case, importlib.import_module(package), reports[package]))
     ]
     assert not faults, "\n".join([*faults[:5], f"{len(faults)} of {len(cases)} portals are misread"])
     assert sum(" wins " in report for report in reports.values()) > 40, "too few winners were named"
