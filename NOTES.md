@@ -1,5 +1,11 @@
 # Notes
 
+## Open questions
+- **What if a call changes a partial that already has its target?** Such calls are to add no
+  redirect, yet get the verdict of the call written out. So a call's status counts toward the
+  partial's one redirect, which is dead if any call's would be. A call that replaces the target by
+  keyword is a redirect of its own.
+
 ## Rules that must always hold
 1. Every example address, as it's printed, matches both of the patterns, as they're written, that
    it's said to confuse.
@@ -13,6 +19,7 @@
 8. A collision is only called harmless if the winner is strictly narrower than the loser.
 9. The exit code is 1 exactly when there's a dead redirect, a collision that isn't harmless, or a
    page that its special cases hide. It's never 0 with a warning or with no pages.
+10. A redirect made through a named `partial` gets the same verdict as the same call written out.
 
 ## Other rules
 - The framework serves the first pattern that matches.
@@ -48,6 +55,11 @@
 - In a redirect, `%2E` counts as a dot, `%2F` as a slash, and a stray `%` as itself.
 - Computed redirects are only counted, relative ones get a warning, and those to another host or to
   the same page are ignored.
+- A call of a `functools.partial` of a redirect function is a redirect at the call's line. The
+  partial's keywords count unless the call gives them again, as its `**kwargs` may.
+- A partial that's given the target is one redirect, at its own line, even if it's never called. One
+  with no target isn't counted.
+- A call of a name that may have been assigned several partials is dead if it would be with any.
 - A redirect needs a page for GET, unless its status is 307, 308 or computed.
 - The source folder is the entry's top package if it has an `__init__.py` and the rest of the entry's
   name is in it. So with an entry of one word, that file alone decides.

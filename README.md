@@ -82,9 +82,10 @@ These are only tested:
 One test makes up 150 portals, with redirects and with prefixes that nest or replace each other. It
 starts each in Python under eight settings, and compares the real pages, methods and order with the
 report, and follows the examples and the redirects. A real page may only be missing if there's a
-warning at its own line or at one of its mounts. Another starts nearly 10,000 tiny portals, which
-pass an app, a decorator, a list of methods or a page's function around in different ways, or
-register pages from each place in Python's syntax. The program hasn't been tried on a real portal.
+warning at its own line or at one of its mounts. Another starts over 16,000 tiny portals. They pass
+an app, a decorator, a list of methods, a page's function or a partial around in different ways,
+register pages from each place in Python's syntax, or share a redirect's arguments out among
+partials. The program hasn't been tried on a real portal.
 
 Indexes and `require` lines that the compiler can't prove are checked as the program runs, and stop
 it with 101 if they fail. It isn't proved that this never happens.
@@ -101,7 +102,8 @@ The reading assumes that:
 - A call on anything else is only a route if it looks like one. That's a decorator of the
   conventions that's applied on the spot, or a plain call whose path isn't a bare word, as in
   `settings.get("key")`. Those get a warning, and others are passed over.
-- A redirect is made by calling its function by name or by a plain alias. One that's made through
-  `partial(redirect, …)` isn't checked or counted.
+- A redirect is made by calling its function by name, by a plain alias, or through a
+  `functools.partial` of one of those. Where such a partial is only seen to be one thing that a call
+  might use, as when it's kept in a container or on an object, the call gets a warning.
 
 A portal of 5,000 pages takes under two seconds. The time grows with the square of that count.

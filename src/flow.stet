@@ -29,6 +29,9 @@ pub type Slot =
   | called_on(Site)
   | fetched_from(Site)
 
+  // Or in this, as what's called there, or wrapped in a partial.
+  | called_at(Site)
+
 pub type Flow {
   sources: Map<Slot, List<Slot>> = Map(),
   targets: Map<Slot, List<Slot>> = Map(),
@@ -137,11 +140,15 @@ fn Tracer.add_call(edit self, edit names: Names, call: Call, site: Site) {
   var owners = List<Slot>(), file = names.source.top_level(site.scope)
   if call.callee is :member(expr, written) {
     owner = @owner(edit names, expr, site)
-    if not is_followed { @escapes.append(@attributes(names, owner, written)) }
+    if not is_followed { @add_callees(@attributes(names, owner, written), site) }
     owners = owner.slots
     file = owner.file
   } else if not is_followed {
-    @escapes.append(@slots(edit names, call.callee, site))
+    @add_callees(@slots(edit names, call.callee, site), site)
+  }
+
+  if names.deferred_call(site) is some(deferred) {
+    @add_callees(@slots(edit names, deferred.callee, site), site)
   }
 
   if container_reads.has(name) { @link(owners, [:result(site)]) }
@@ -171,6 +178,11 @@ fn Tracer.add_call(edit self, edit names: Names, call: Call, site: Site) {
     if may_be_in_source { @link(given, [parameter, :keyword(label, "*")]) }
     if called is not :definition(_) { @escapes.extend(given) }
   }
+}
+
+fn Tracer.add_callees(edit self, callees: [Slot], site: Site) {
+  @escapes.extend(callees)
+  @link(callees, [:called_at(site)])
 }
 
 // What a call of getattr may return. A computed name may be that of any method.

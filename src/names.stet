@@ -1,9 +1,10 @@
 // Works out what the source's names stand for. A name only has a value here if every assignment
 // that could reach it agrees.
+import graph
 import ./conventions { Conventions }
 import ./flow { Flow }
 import ./source { Site, Source }
-import ./syntax { Expr, ScopeId }
+import ./syntax { Call, Expr, ScopeId }
 
 pub type Value =
   | text(Text)
@@ -84,13 +85,92 @@ pub fn Names.value(edit self, expr: Expr, site: Site) -> Value {
 // What a call calls, seen through aliases. `owner` is what's before the last dot.
 pub data Callee { owner: Value?, name: Text }
 
-pub fn Names.callee(edit self, site: Site) -> Callee? {
-  written = @source.call(site).callee
+pub fn Names.callee(edit self, site: Site) -> Callee? { @function(@source.call(site).callee, site) }
+
+pub fn Names.function(edit self, written: Expr, site: Site) -> Callee? {
   match (@value(written, site), written) {
     (:member(owner, name), _) => Callee { owner, name }
     (:definition(scope), _) => Callee { owner: none, name: @source.scopes[scope].name }
     (_, :member(_, name)) => Callee { owner: Value.unknown, name }
     (_, :variable(name)) => Callee { owner: none, name }
+    else => none
+  }
+}
+
+// For `functools.partial(f, x)`, that's `f(x)`. It's none for any other call.
+pub fn Names.deferred_call(edit self, site: Site) -> Call? {
+  call = @source.call(site)
+  wrapped = try call.arguments.first()
+  is_partial = match @value(call.callee, site) {
+    :member(:module("functools"), "partial") => true
+    :unknown => @callee(site)?.name == "partial"  // A star import may have brought it.
+    else => false
+  }
+
+  if is_partial {
+    Call { ..call, callee: wrapped, arguments: call.arguments[1..] }
+  } else {
+    none
+  }
+}
+
+// What may have been assigned to a name that has no one value, through aliases and imports. Any
+// other expression is its own origin.
+pub fn Names.origins(edit self, expr: Expr, site: Site) -> List<(Expr, Site)> {
+  var found = List<(Expr, Site)>()
+  _ = graph.reachable([(expr, site)], ((used, at)) => {
+    assigned = @assignments(used, at)
+    if assigned.is_empty() { found.push((used, at)) }
+    assigned
+  })
+
+  found
+}
+
+// This is for code that serves requests, by when other scopes have run to their ends.
+fn Names.assignments(edit self, expr: Expr, site: Site) -> List<(Expr, Site)> {
+  if @value(expr, site) != :unknown { return [] }
+  (scope, name) = @named_variable(expr, site) else return []
+  if @is_assigned_elsewhere(name, scope) { return [] }
+
+  steps = @source.scopes[scope].steps
+  var found = List<(Expr, Site)>()
+  for bound in reverse (@positions(scope, name) + @positions(scope, "*")).sorted() {
+    if scope == site.scope and bound >= max(site.position, steps[site.position].loop_end) {
+      continue
+    }
+
+    at = Site { scope, position: bound }
+    match steps[bound].action {
+      :load_from(module, _) => if @bound_value(name, at) is not none {
+        found.push((:member(:module(module), name), at))
+      }
+      :bind(_, assigned) => {
+        found.push((assigned, at))
+        is_sure = if scope == site.scope {
+          bound < site.position < (steps[bound].block_end else steps.size)
+        } else {
+          not steps[bound].is_conditional
+        }
+
+        if is_sure { break }
+      }
+      else => panic("no other step binds a name")
+    }
+  }
+
+  found
+}
+
+// The scope and the name of the variable that `name`, `module.name` or `Class.name` reads.
+fn Names.named_variable(edit self, expr: Expr, site: Site) -> (ScopeId, Text)? {
+  match expr {
+    :variable(name) => (@home(name, site.scope), name)
+    :member(owner, name) => match @value(owner, site) {
+      :module(module) => (try @source.modules.get(module), name)
+      :definition(scope) if @source.scopes[scope].kind == :class_body => (scope, name)
+      else => none
+    }
     else => none
   }
 }
@@ -244,7 +324,7 @@ pub fn Names.argument(edit self, site: Site, position: Size?, keyword: Str?) -> 
   call = @source.call(site)
   if keyword is some(word) and call.keywords.get(word) is some(expr) { return @value(expr, site) }
   if position is some(at) and call.arguments.get(at) is some(expr) { return @value(expr, site) }
-  if call.has_more { Value.unknown } else { none }
+  if call.has_more() { Value.unknown } else { none }
 }
 
 fn Names.parameter(

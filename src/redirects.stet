@@ -1,11 +1,11 @@
 // Finds the source's literal redirects, and checks them against the table.
 import ./address
-import ./conventions { Conventions, RedirectRule }
-import ./names { Names, Value }
+import ./conventions { Conventions }
+import ./names { Names }
 import ./page { Page, Place }
 import ./pattern { Address }
-import ./routers { argument }
-import ./source { Site, Warning }
+import ./senders
+import ./source { Warning }
 
 pub data Redirect {
   place: Place,
@@ -17,23 +17,25 @@ pub data Redirect {
 pub data Redirects { literal: List<Redirect> = [], computed: Int = 0, warnings: List<Warning> = [] }
 
 pub fn find(edit names: Names, conventions: Conventions) -> Redirects {
+  calls = senders.find(edit names, conventions)
   var found = Redirects {}
-  for site in names.source.call_sites() {
-    callee = names.callee(site) else continue
-    rule = conventions.redirects.get(callee.name) else continue
-    some(:text(link)) = argument(edit names, site, rule.target) else {
+  for site in calls.unreadable {
+    found.warnings.push(Warning {
+      place: names.source.place(site),
+      message: "this may be a redirect made through a partial, but it isn't checked",
+    })
+  }
+
+  for sent in calls.sent {
+    :text(link) = sent.target else {
       found.computed += 1
       continue
     }
 
-    place = names.source.place(site)
+    place = names.source.place(sent.site)
     match address.read_link(link) {
-      :on_site(target) => found.literal.push(Redirect {
-        place,
-        link,
-        target,
-        keeps_method: may_keep_method(edit names, site, rule),
-      })
+      :on_site(target) =>
+        found.literal.push(Redirect { place, link, target, keeps_method: sent.keeps_method })
       :relative => found.warnings.push(Warning {
         place,
         message: "the redirect to {link} is relative, so it isn't checked",
@@ -43,12 +45,6 @@ pub fn find(edit names: Names, conventions: Conventions) -> Redirects {
   }
 
   found
-}
-
-fn may_keep_method(edit names: Names, site: Site, rule: RedirectRule) -> Bool {
-  given = argument(edit names, site, rule.status) else Value.number(rule.default_status)
-  :number(status) = given else return true
-  status is 307 | 308
 }
 
 pub type Fate = arrives | wrong_method | no_page

@@ -29,3 +29,67 @@ test "other redirects aren't judged" {
   found = redirects_in(`redirect(f"/bills/{id}"); redirect("https://a.example/"); redirect("done")`)
   expect found.literal.is_empty() and found.computed == 1 and found.warnings.size == 1
 }
+
+// Each redirect as its line, its link and the method that follows it, and then each warning's line.
+fn described(code: Str) -> List<Text> {
+  portal =
+    source_of([("main.py", "from functools import partial; from web import redirect\n{code}")])
+  var names = Names(portal, example_conventions())
+  found = find(edit names, example_conventions())
+  found.literal.map(
+    one => "{one.place.line} {one.link} {if one.keeps_method { "any" } else { "GET" }}"
+  )
+    + List<Text>.filled(found.computed, "computed")
+    + found.warnings.map(warning => "{warning.place.line} warning")
+}
+
+test "partial is known however it's imported" {
+  (statement, name) = each(
+    ("import functools as tools", "tools.partial"),
+    ("from functools import partial as bind", "bind"),
+    ("del partial; from functools import *", "partial"),
+  )
+  expect described("{statement}\ngo = {name}(redirect, code=307)\ngo('/a')") == ["4 /a any"]
+}
+
+test "other partials make no redirect" {
+  code = each(
+    "go = partial(redirect, {each("code=301", "*more", "**more")})",
+    "go = partial(render, redirect)\ngo('/a')",
+    "from templates import partial\ngo = partial(redirect)\ngo('/a')",
+    "def partial(f): return print\ngo = partial(redirect)\ngo('/a')",
+    "go = partial(redirect)\ngo = {each("print", "partial(render)")}\ndef view(): go('/a')",
+    "go = partial(redirect)\ndef view(go): go('/a')",
+    "go = partial()\ngo('/a')",
+  )
+  expect described(code).is_empty()
+}
+
+test "a partial's target is one redirect, which needs GET if any of its calls does" {
+  made = "go = partial(redirect, '/a', code=307)"
+  expect described(made + each("", "\ngo(); go()", "\npartial(go)()")) == ["2 /a any"]
+  expect described("{made}\ngo(); go(code=302); go()") == ["2 /a GET"]
+  expect described("go = partial(redirect, '/a')\ngo(code=307)") == ["2 /a any"]
+  expect described("go = partial(redirect, home())\ngo(); go()") == ["computed"]
+}
+
+test "a star only unsettles what it could give" {
+  expect described("go = partial(redirect, **more)\ngo('/a')\ngo('/b', code=301)")
+    == ["3 /a any", "4 /b GET"]
+  expect described("go = partial(redirect, code=301)\ngo('/a', **more)\ngo('/b', *more)")
+    == ["3 /a any", "4 /b GET"]
+  expect described("go = partial(redirect, '/a', 301)\ngo(*more, **more)") == ["2 /a GET"]
+  expect described("go = partial(redirect, *more)\ngo('/a')") == ["computed"]
+}
+
+test "a call of a name that may hold either of two partials is one redirect" {
+  code = "if x: go = partial(redirect, code=307)\nelse: go = partial(redirect, code=301)\ngo('/a')"
+  expect described(code) == ["4 /a GET"]
+}
+
+test "a call that may or may not add to a partial gets a warning" {
+  held = "go = [partial(redirect, code=301), render][x]"
+  expect described("{held}\n{each("go('/a')", "partial(go, '/a')", "partial(go)('/a')")}")
+    == ["3 warning"]
+  expect described("go = [partial(redirect, '/a'), render][x]\ngo()") == ["2 /a GET"]
+}

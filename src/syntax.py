@@ -183,8 +183,8 @@ class Reader(ast.NodeVisitor):
         arguments = self.visit_all(node.args)
         keywords = {keyword.arg: self.visit(keyword.value) for keyword in node.keywords}
         stars = [at for at, each in enumerate(node.args) if isinstance(each, ast.Starred)]
-        has_more = keywords.pop(None, None) is not None or bool(stars)
-        return Call(callee, arguments[: min(stars, default=None)], keywords, has_more, None)
+        has_more_keywords = keywords.pop(None, None) is not None
+        return Call(callee, arguments[: min(stars, default=None)], keywords, bool(stars), has_more_keywords, None)
 
     def visit_Call(self, node):
         at = self.add(node, Action.call(self.read_call(node)))
@@ -377,7 +377,7 @@ class Reader(ast.NodeVisitor):
             match decorator:
                 case Expr.result(at):
                     self.note_decoration(at, inner)
-            self.add(each, Action.call(Call(decorator, [Expr.unknown], {}, False, None)))
+            self.add(each, Action.call(Call(decorator, [Expr.unknown], {}, False, False, None)))
         self.bind(node, node.name, Expr.definition(inner))
 
     def note_decoration(self, at, inner):

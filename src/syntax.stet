@@ -25,9 +25,13 @@ pub data Call {
   callee: Expr,
   arguments: List<Expr>,  // Those before any *args.
   keywords: Map<Text, Expr>,
-  has_more: Bool,  // It passes *args or **kwargs.
+  has_more_arguments: Bool,  // It passes *args.
+  has_more_keywords: Bool,   // It passes **kwargs.
   decorates: ScopeId?,
 }
+
+pub fn Call.has_more(self) -> Bool { @has_more_arguments or @has_more_keywords }
+pub fn Call.has_arguments(self) -> Bool { @arguments.size > 0 or @keywords.size > 0 or @has_more() }
 
 pub type Action =
   | bind(name: Text, value: Expr)     // A return or a yield binds the name "return".

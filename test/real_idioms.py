@@ -51,6 +51,7 @@ class Case(NamedTuple):
     code: str
     files: dict = {}
     may_warn: bool = True  # Otherwise the portal has to be read in full.
+    target_count: int = 1  # How many places give the redirect of `visit` its target.
 
 
 def carried(start, end, may_warn=True):
@@ -141,25 +142,28 @@ KEEPERS = [
 
 def redirect_cases():
     """A redirect is dead just when it really is, however partials share out its arguments."""
-    pages = "app.page('/')(view)\napp.page('/last', methods=['POST'])(view)\n"
-    for end in ["last('/last')", "functools.partial(last, '/last')()"]:
+    # Any app's page may take a redirect, and other cases have pages for every address of one segment.
+    pages = "app.page('/')(view)\napp.page('/last/a', methods=['POST'])(view)\n"
+    for end in ["last('/last/a')", "functools.partial(last, '/last/a')()"]:
         yield from carried(f"{pages}first = functools.partial(web.send, 0, code=301)", f"def visit(): return {end}")
 
     # The arguments of an inner partial, of an outer one and of the call.
-    shares = ["", "0", "'/last'", "to='/last'", "to='/nowhere'", "303", "308", "code=303", "code=308", "'/last', code=303"]
+    shares = ["", "0", "'/last/a'", "to='/last/a'", "to='/last/b'"]
+    shares += ["303", "308", "code=303", "code=308", "'/last/a', code=303"]
     for function, (inner, outer, own) in itertools.product([redirect, send], itertools.product(shares, repeat=3)):
         # A partial's target is checked even if it's given again, so the one that's replaced has a page.
         outer = "to='/'" if "to=" in outer and "to=" in own else outer
         inner = "to='/'" if "to=" in inner and "to=" in outer + own else inner
         made = f"functools.partial(functools.partial(web.{function.__name__}, {inner}), {outer})"
         try:
-            eval(f"{made}({own})")
+            target, _ = eval(f"{made.replace('/last', '/partial')}({own})")
         except TypeError:
             continue
         for keeper in KEEPERS:
             *lines, name = keeper.replace("MADE", made).split("|")
             code = pages + "\n".join([*lines, f"def visit(): return {name}({own})"])
-            yield Case(code, {"other": "from . import *"} if "other" in code else {}, may_warn=False)
+            files = {"other": "from . import *"} if "other" in code else {}
+            yield Case(code, files, may_warn=False, target_count=keeper.count("MADE") if "partial" in target else 1)
 
 
 def redirect(to, code=302):
@@ -249,7 +253,7 @@ def fault(case, portal, report):
         return "a page that isn't real"
     if set(real) - set(listed) and not has_warning:
         return "a page is missing, with no warning"
-    dead = complaints_about(*portal.visit(), real) if hasattr(portal, "visit") else []
+    dead = complaints_about(*portal.visit(), real) * case.target_count if hasattr(portal, "visit") else []
     complaints = re.findall(r"^  case\S+: (no page .*)", report, re.M)
     if complaints and complaints != dead:
         return "a redirect is wrongly called dead"
