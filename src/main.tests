@@ -299,3 +299,54 @@ test "a partial that's given its target is one redirect, at its own line" with s
     """
   expect_report([("app.py", app), ("go.py", go)], 1, expected)
 }
+
+test "a mount that may be skipped still leaves out a page that comes after it" with scenarios {
+  app = """
+    import os
+    from web import Portal, Section, redirect
+    app = Portal()
+    esim = Section("/esim")
+    if os.environ.get("ESIM"):
+        app.mount(esim)
+    @esim.page("/order")
+    def order(): ...
+    @app.page("/")
+    def home(): return redirect("/esim/order")
+    """
+  expected = """
+    Pages of the app at app.py:3
+      GET  /  home  app.py:9
+
+    Redirects that lead nowhere
+      app.py:10: no page matches /esim/order
+
+    Warnings
+      app.py:7: this is added after its section was mounted, so that mount leaves it out
+
+    1 page, 0 collisions (0 harmless), 1 redirect (1 dead, 0 computed), 1 warning
+    """
+  expect_report([("app.py", app)], 1, expected)
+}
+
+test "a redirect passes if its only page may or may not be registered" with scenarios {
+  app = """
+    import os
+    from web import Portal, Section, redirect
+    app = Portal()
+    esim = Section("/esim")
+    @esim.page("/order")
+    def order(): ...
+    if os.environ.get("ESIM"):
+        app.mount(esim)
+    @app.page("/")
+    def home(): return redirect("/esim/order")
+    """
+  expected = """
+    Pages of the app at app.py:3
+      GET  /esim/order  order  app.py:5  (may not be registered)
+      GET  /            home   app.py:9
+
+    2 pages, 0 collisions (0 harmless), 1 redirect (0 dead, 0 computed), 0 warnings
+    """
+  expect_report([("app.py", app)], 0, expected)
+}
