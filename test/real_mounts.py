@@ -1,0 +1,142 @@
+#!/usr/bin/env python3
+"""Starts portals that mount a section and add a page to it, in either order, where mounts aren't live.
+
+A page has to be listed, and a redirect to it has to pass, just if some startup serves it.
+"""
+import importlib
+import itertools
+import json
+import os
+import re
+import subprocess
+import sys
+import textwrap
+import types
+from pathlib import Path
+
+# Each of these runs BODY at that point, or not at all. An import runs it as a module.
+WRAPPERS = [
+    "BODY",
+    "if FLAG:\n BODY",
+    "if not FLAG: pass\nelse:\n BODY",
+    "try:\n 1 / FLAG\n BODY\nexcept ZeroDivisionError: pass",
+    "for _ in range(2 * FLAG):\n BODY",
+    "class NAME:\n BODY",
+    "def NAME():\n BODY\nNAME()",
+    "def NAME():\n BODY\nNAME(); NAME()",
+    "def NAME():\n if not FLAG: return\n BODY\nNAME()",
+    "from . import NAME",
+]
+
+# These run it again at the end of startup. After them, a page that's never served may be listed.
+DEFERRERS = [
+    "def NAME():\n BODY\nweb.hooks.append(NAME)",
+    "def NAME():\n BODY\nif FLAG: NAME()\nweb.hooks.append(lambda: NAME())",
+    "def NAME():\n BODY\n yield\nweb.hooks.append(NAME().__next__)",
+    "if FLAG: from . import NAME\ndef NAME_load(): from . import NAME\nweb.hooks.append(NAME_load)",
+]
+
+
+class Portal:
+    def __init__(self, package):
+        self.package, self.ids, self.files, self.is_settled = package, itertools.count(), {}, True
+        self.mount, self.page = "app.mount(section)", f"section.add('/{package}')"
+
+    def wrap(self, code, flag, *wrappers):
+        for wrapper in wrappers:
+            name = f"{self.package}_{next(self.ids)}"
+            makes_a_method = wrapper.startswith("class") and "def " in code  # Anyone may call that later.
+            self.is_settled &= wrapper not in DEFERRERS and not makes_a_method
+            if "BODY" not in wrapper:
+                self.files[name] = code
+            around = wrapper.replace("NAME", name).replace("FLAG", f"web.flags[{flag}]")
+            code = re.sub("( *)BODY", lambda found: textwrap.indent(code, found[1]), around)
+        return code
+
+    def write(self, *statements):
+        Path(self.package).mkdir()
+        for name, code in self.files.items():
+            Path(self.package, f"{name}.py").write_text(f"import web\nfrom . import app, outer, section\n{code}")
+        header = "import web\napp = web.Portal(); outer = web.Section(); section = web.Section()"
+        redirect = f"def visit(): web.redirect('/{self.package}')"
+        self.code = "\n".join([header, redirect, *statements])
+        Path(self.package, "__init__.py").write_text(self.code)
+        return self
+
+    def is_served(self, flags):
+        vars(web).update(flags=flags, hooks=[])
+        app = importlib.import_module(self.package).app
+        while web.hooks:
+            web.hooks.pop()()
+        for name in [self.package, *(f"{self.package}.{name}" for name in self.files)]:
+            sys.modules.pop(name, None)
+        return bool(app)
+
+
+class Router(set):
+    mount = set.update
+
+
+web = sys.modules["web"] = types.SimpleNamespace(Portal=Router, Section=Router)
+
+
+def write_portals():
+    fresh = (Portal(f"case{number}") for number in itertools.count())
+    every = WRAPPERS + DEFERRERS
+    for (one, two, other, order), portal in zip(itertools.product(WRAPPERS, every, every, [1, -1]), fresh):
+        yield portal.write(*[portal.wrap(portal.mount, 0, one, two), portal.wrap(portal.page, 1, other)][::order])
+
+    for (one, both), portal in zip(itertools.product(WRAPPERS, every), fresh):
+        together = f"{portal.wrap(portal.mount, 0, one)}\n{portal.page}"
+        # As README.md says, an import in code that repeats is taken to run on any pass.
+        portal.is_settled &= not ("import" in one and ("range" in both or "; NAME()" in both))
+        yield portal.write(portal.wrap(together, 1, both, "if FLAG:\n BODY"))
+
+    for (one, again), portal in zip(itertools.product(every, repeat=2), fresh):
+        yield portal.write(portal.wrap(portal.mount, 0, one), portal.page, portal.wrap(portal.mount, 1, again))
+
+    for (one, two, order), portal in zip(itertools.product(every, every, itertools.permutations(range(3))), fresh):
+        steps = [portal.wrap("app.mount(outer)", 0, one), portal.wrap("outer.mount(section)", 1, two), portal.page]
+        portal.is_settled |= one in WRAPPERS and order.index(0) < order.index(2)
+        yield portal.write(*(steps[at] for at in order))
+
+
+def main():
+    portals = list(write_portals())
+    conventions = {
+        "entry": "start",
+        "blanks": {"form": "<kind:name>", "kinds": {}},
+        "apps": ["Portal"],
+        "sections": {"Section": {}},
+        "mounts": {"mount": {}},
+        "routes": {"add": {"is_plain_call": True}},
+        "redirects": {"redirect": {}},
+    }
+    Path("team.json").write_text(json.dumps(conventions))
+    Path("start.py").write_text("".join(f"import {portal.package}\n" for portal in portals))
+    ran = subprocess.run([os.environ["PROGRAM"], "team.json", "."], capture_output=True, text=True)
+    assert ran.stderr == "" and "can't" not in ran.stdout, ran
+    listed = set(re.findall(r"^  GET +/(\w+)", ran.stdout, re.M))
+    dead = set(re.findall(r"no page matches /(\w+)", ran.stdout))
+    warned_of = set(re.findall(r"(\w+)/\S+: this is added after its section was mounted", ran.stdout))
+
+    def fault(portal):
+        is_served = any(portal.is_served(flags) for flags in itertools.product([True, False], repeat=2))
+        is_listed = portal.package in listed
+        if is_served and not is_listed:
+            return "a real page is left out"
+        if is_listed and not is_served and portal.is_settled:
+            return "a page is listed though no startup serves it"
+        if is_listed == (portal.package in dead):
+            return "the redirect's verdict doesn't fit the table"
+        if not is_listed and portal.package not in warned_of:
+            return "a page is left out with no warning"
+
+    sys.dont_write_bytecode = True
+    sys.path.insert(0, ".")
+    faults = [f"{found}:\n{portal.code}\n{portal.files}" for portal in portals if (found := fault(portal))]
+    assert not faults, "\n".join([*faults[:5], f"{len(faults)} of {len(portals)} portals are misread"])
+    assert min(len(listed), len(dead)) > 1000, "too little was compared"
+
+
+main()
