@@ -41,6 +41,8 @@
 - A method is one word of letters, digits, `-` and `_`. A page with any other gets a warning.
 - A verdict is about its two pages alone. A third, earlier page may take the example from both.
 - A page that may not be registered only wins over pages that can't be registered without it.
+- Where mounts aren't live, a mount leaves out a page, with a warning, if it's seen that it can't run
+  after the page is added. That holds even if it may be skipped. A later mount still serves the page.
 - Pages in opposite branches of an `if` are still compared, and their order is unknown.
 - Code under `if __name__ == "__main__"` or `if TYPE_CHECKING` is ignored.
 - Each app has its own table and collisions. A redirect may lead to a page of any app.

@@ -75,7 +75,7 @@ These are only tested:
   the timings, and warning of what can't be read.
 - That a supported pattern is accepted, and that a winner is named when the source does settle it.
 - That special cases are only said to hide a page if they really leave it no address.
-- Which pages are marked "may not be registered".
+- Which pages are marked "may not be registered", and which a mount leaves out.
 - Reading the conventions and the command line, and a redirect's status, query and dot segments.
 - The report's layout and wording, including which text goes on which line.
 
@@ -85,7 +85,8 @@ report, and follows the examples and the redirects. A real page may only be miss
 warning at its own line or at one of its mounts. Another starts over 16,000 tiny portals. They pass
 an app, a decorator, a list of methods, a page's function or a partial around in different ways,
 register pages from each place in Python's syntax, or share a redirect's arguments out among
-partials. The program hasn't been tried on a real portal.
+partials. A third starts over 5,000 that mount a section before or after it gets a page, under
+conditions, loops, calls and imports. The program hasn't been tried on a real portal.
 
 Indexes and `require` lines that the compiler can't prove are checked as the program runs, and stop
 it with 101 if they fail. It isn't proved that this never happens.
@@ -99,6 +100,9 @@ The reading assumes that:
   containers and the calls that name a function. It's lost in a copy, such as `list(sections)`, in a
   call's `*args`, and in an attribute or a method that's used from another file on an object of
   unknown class. While it's followed, a route, a mount or a change that can't be read gets a warning.
+- A mount may still run after a later line if it's in a hook, a method, a module that a loader may
+  import, or one that's imported by code that repeats around that line. That line's page then "may
+  not be registered".
 - A call on anything else is only a route if it looks like one. That's a decorator of the
   conventions that's applied on the spot, or a plain call whose path isn't a bare word, as in
   `settings.get("key")`. Those get a warning, and others are passed over.

@@ -18,18 +18,58 @@ const built_in_loaders: List<Text> = ["exec", "eval"]
 pub data NoSuchEntry {}
 
 pub type Timeline {
-  ticks: Map<Site, Int> = Map(),             // When the clock passed each call.
+  ticks: Map<Site, Int> = Map(),             // When the clock passed each step.
   possible_from: Map<ScopeId, Int> = Map(),  // When each scope could first run off the clock.
+
+  // The steps during which each scope may run off the clock. A none stands for any later time.
+  starters: Map<ScopeId, List<Site?>> = Map(),
 }
 
 pub fn Timeline.reaches(self, site: Site) -> Bool {
   @ticks.has(site) or @possible_from.has(site.scope)
 }
 
-pub fn Timeline.may_repeat(self, source: Source, event: Event) -> Bool {
-  scope = source.scopes[event.scope]
-  is_in_loop = scope.steps[event.position].loop_end > 0
-  is_in_loop or (scope.kind != :top_level and @possible_from.has(event.scope))
+// Whether `first` can't run once `second` has. Unlike with order.precedes, it needn't run at all.
+pub fn Timeline.is_over_before(self, source: Source, first: Site, second: Site) -> Bool {
+  var pending: List<Site> = [first], seen = Set<ScopeId>()
+  while pending.pop() is some(site) {
+    loop_end = source.step(site).loop_end
+    if site.scope == second.scope and not @may_repeat(source, site.scope) {
+      if max(site.position + 1, loop_end) <= second.position { continue }
+      return false
+    }
+
+    if not @reaches(site) { return false }
+    if @ticks.get(site) is some(tick) {
+      // Each step of a loop takes one tick, and what a step starts off the clock gets the next.
+      end = tick + max(loop_end - site.position, if site == first { 0 } else { 1 })
+      if not @waits_until(second, end) { return false }
+      if source.scopes[site.scope].kind == :top_level { continue }
+    }
+
+    // Off the clock, it's over when all that may start its scope is.
+    if seen.add(site.scope) and @starters.get(site.scope) is some(starters) {
+      for starter in starters { pending.push(starter else return false) }
+    }
+  }
+
+  true
+}
+
+// What's started off the clock at this very tick may be part of the same step.
+fn Timeline.waits_until(self, site: Site, tick: Int) -> Bool {
+  is_sooner = (@ticks.get(site) is some(on_clock) and on_clock < tick)
+    or (@possible_from.get(site.scope) is some(off_clock) and off_clock <= tick)
+  @reaches(site) and not is_sooner
+}
+
+fn Timeline.may_repeat(self, source: Source, scope: ScopeId) -> Bool {
+  if source.scopes[scope].kind == :top_level { return false }
+  starters = @starters.get(scope) else return false
+  [some(only)] = starters else return true
+  @ticks.has(Site { scope, position: 0 })
+    or source.step(only).loop_end > 0
+    or @may_repeat(source, only.scope)
 }
 
 pub fn Timeline.event(self, source: Source, site: Site) -> Event {
@@ -56,14 +96,14 @@ pub fn follow(edit names: Names, conventions: Conventions) -> Timeline {
     handlers: find_handlers(edit names, conventions),
   }
 
-  for start in imports(names.source, module) { walk.start(edit names, start) }
+  for start in imports(names.source, module) { walk.start(edit names, start, none) }
   if conventions.factory() is some(name) {
     :definition(function) = names.value(:member(:module(module), name), Site {
       scope: top_level,
       position: 0,
     }) else fail NoSuchEntry {}
 
-    walk.run(edit names, function)
+    walk.run(edit names, function, none)
   }
 
   take walk.timeline
@@ -93,42 +133,51 @@ type Walk {
   timeline: Timeline = Timeline {},
 }
 
-fn Walk.start(edit self, edit names: Names, start: Start) {
-  if start is :surely(scope) { @run(edit names, scope) } else { @allow(edit names, start) }
+// `from` is the step that starts it, or none for the server.
+fn Walk.start(edit self, edit names: Names, start: Start, from: Site?) {
+  if start is :surely(scope) {
+    @run(edit names, scope, from)
+  } else {
+    @allow(edit names, start, from)
+  }
 }
 
-fn Walk.run(edit self, edit names: Names, scope: ScopeId) {
+fn Walk.run(edit self, edit names: Names, scope: ScopeId, from: Site?) {
   // A function may be called again before its first call ends, and so get ahead of the clock.
-  if @started.has(scope) { return @allow(edit names, :perhaps(scope)) }
+  if @started.has(scope) { return @allow(edit names, :surely(scope), from) }
   @started.add(scope)
 
   for position in 0..names.source.scopes[scope].steps.size {
     site = Site { scope, position }
-    if names.source.step(site).action is :call(_) { @timeline.ticks[site] = @clock }
+    @timeline.ticks[site] = @clock
     @clock += 1
 
     is_conditional = names.source.step(site).is_conditional
     for start in @starts(edit names, site) {
-      @start(edit names, if is_conditional { start.weakened() } else { start })
+      if is_conditional { @allow(edit names, start, site) } else { @start(edit names, start, site) }
     }
   }
 }
 
 // Notes that something may run from now on, along with all that it could start.
-fn Walk.allow(edit self, edit names: Names, first: Start) {
-  var pending: List<Start> = [first]
-  while pending.pop() is some(start) {
+fn Walk.allow(edit self, edit names: Names, first: Start, from: Site?) {
+  var pending: List<(Start, Site?)> = [(first, from)]
+  while pending.pop() is some((start, starter)) {
     match start {
       :any_module => if not replace(edit @has_loaded_anything, true) {
-        pending.extend(names.source.modules.map((_, scope) => Start.perhaps(scope)))
+        for _, scope in names.source.modules { pending.push((:perhaps(scope), starter)) }
       }
       :surely(scope) | :perhaps(scope) => {
         is_imported = names.source.scopes[scope].kind == :top_level and @started.has(scope)
-        if is_imported or @timeline.possible_from.has(scope) { continue }
+        if is_imported { continue }
+        @timeline.starters.get_or_insert(scope, [])
+          .push(if start is :surely(_) { starter } else { none })
+        if @timeline.possible_from.has(scope) { continue }
 
         @timeline.possible_from[scope] = @clock
         for position in 0..names.source.scopes[scope].steps.size {
-          pending.extend(@starts(edit names, Site { scope, position }))
+          site = Site { scope, position }
+          for next in @starts(edit names, site) { pending.push((next, site)) }
         }
       }
     }

@@ -84,11 +84,7 @@ fn Builder.unfold(edit self, router: RouterId, trail: Trail) -> List<Page> {
 
   var pages = List<Page>()
   for (site, entry) in entries.sorted_by(((site, _)) => @timeline.event(@source, site).earliest) {
-    event = @timeline.event(@source, site)
-    is_late = trail.mounts.last() is some(mount)
-      and order.precedes(mount, event)
-      and not @timeline.may_repeat(@source, mount)
-    if is_late and not @conventions.mounts_are_live {
+    if @is_left_out(site, trail) {
       @warn(site, "this is added after its section was mounted, so that mount leaves it out")
       continue
     }
@@ -97,7 +93,7 @@ fn Builder.unfold(edit self, router: RouterId, trail: Trail) -> List<Page> {
       @warn(site, "the entry isn't seen to reach this, so it may never be registered")
     }
 
-    chain = trail.mounts + [event]
+    chain = trail.mounts + [@timeline.event(@source, site)]
     match entry {
       :route(route) => if @page_of(route, site, trail.prefix, chain) is some(found) {
         pages.push(found)
@@ -116,6 +112,18 @@ fn Builder.unfold(edit self, router: RouterId, trail: Trail) -> List<Page> {
   }
 
   pages
+}
+
+// A mount that isn't live only carries what's below it by the last time that it runs.
+fn Builder.is_left_out(self, site: Site, trail: Trail) -> Bool {
+  not @conventions.mounts_are_live
+    and trail.mounts.any(
+      mount => @timeline.is_over_before(
+        @source,
+        Site { scope: mount.scope, position: mount.position },
+        site,
+      )
+    )
 }
 
 fn Builder.page_of(edit self, route: Route, site: Site, prefix: Str, chain: Chain) -> Page? {

@@ -52,6 +52,24 @@ test "a mount that runs again picks up later pages" {
   expect described(code) == ["/a/x"]
 }
 
+test "a later mount serves the page that a conditional one leaves out" {
+  code = "if x: app.mount(a)\na.page('/x')\napp.mount(a, '/2')"
+  expect described(code, mounts_are_live: true) == ["/a/x /2/a/x"]
+  expect described(code)
+    == ["/2/a/x", "3: this is added after its section was mounted, so that mount leaves it out"]
+}
+
+test "a page stays if it may come before its mount" {
+  code = each(
+    "def add(): a.page('/x')\nlater(add)\nif x: app.mount(a)\nadd()",
+    "def add(): a.page('/x')\nfor _ in x: app.mount(a); add()",
+    "def add(): app.mount(a)\nfor _ in x: add(); a.page('/x')",
+    "def f():\n if x: app.mount(a)\n a.page('/x')\n if y: f()\nf()",
+    "def f(): a.page('/x')\ndef g(): app.mount(a)\ndef h(): f(); g()\nif x: h()",
+  )
+  expect described(code) == ["/a/x"]
+}
+
 test "pages that are missing or doubtful are reported" {
   expect described("a.page('/x')")
     == ["", "1: this section isn't seen to be mounted, so its pages aren't in the table"]
