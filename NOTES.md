@@ -16,10 +16,13 @@
 5. A page is only called hidden if the winner matches every one of its addresses.
 6. A redirect is only said to lead nowhere if no page of the table would take it.
 7. A route or a file that can't be read is reported, and never guessed at.
-8. A collision is only called harmless if the winner is strictly narrower than the loser.
+8. A collision is only called harmless if the winner is strictly narrower than each loser.
 9. The exit code is 1 exactly when there's a dead redirect, a collision that isn't harmless, or a
    page that its special cases hide. It's never 0 with a warning or with no pages.
 10. A redirect made through a named `partial` gets the same verdict as the same call written out.
+11. In a harmless overlap, neither loser gets any request that the two share, in any startup.
+12. After a pass, every page has, for each of its methods, an address that none of its special cases
+    take.
 
 ## Other rules
 - The framework serves the first pattern that matches.
@@ -39,7 +42,10 @@
 - A prefix and what's below it are joined by one slash. An empty path is the prefix itself.
 - Methods are compared in capitals, and GET doesn't imply HEAD.
 - A method is one word of letters, digits, `-` and `_`. A page with any other gets a warning.
-- A verdict is about its two pages alone. A third, earlier page may take the example from both.
+- A collision is a harmless overlap if one third page of the app wins a harmless special case against
+  each of the two, and takes every method and address that they share, even if their own order is
+  unknown. The first such page in the table wins, and the two lose in the table's order.
+- Any other verdict is about its two pages alone. Other pages may take the example from both.
 - A page that may not be registered only wins over pages that can't be registered without it.
 - Where mounts aren't live, a mount leaves out a page, with a warning, if it's seen that it can't run
   after the page is added. That holds even if it may be skipped. A later mount still serves the page.
