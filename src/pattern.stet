@@ -1,5 +1,5 @@
 // Compares address patterns, segment by segment. A catch-all blank is a pattern's gap.
-import ./row { Row, settled_size }
+import ./row { Row, settled_size, settled_size_of_three }
 import ./segment { Segment }
 
 pub type Pattern = Row<Segment>
@@ -14,6 +14,7 @@ pub fn matches(pattern: Pattern, address: Address) -> Bool {
 
 fn example_of_size(a: Pattern, b: Pattern, size: Size) -> Address? {
   claim if result is some(address) { matches(a, address) and matches(b, address) }
+  claim if result is some(address) { address.size == size }
   claim if result is none { not meet_at_size(a, b, size) }
   claim if result is some(address) and share_a_link(a, b, address.size) { is_linkable(address) }
 
@@ -61,10 +62,11 @@ spec fn meet_at_size(a: Pattern, b: Pattern, size: Size) -> Bool {
     and every i in 0..size { segment.overlap(a.at(size, i), b.at(size, i)) }
 }
 
-fn covers_at_size(wide: Pattern, narrow: Pattern, size: Int) -> Bool {
-  if not narrow.allows_size(size) { return true }
-  wide.allows_size(size)
-    and every i in 0..size { segment.covers(wide.at(size, i), narrow.at(size, i)) }
+spec fn covers_at_size(wide: Pattern, a: Pattern, b: Pattern, size: Size) -> Bool {
+  if not meet_at_size(a, b, size) { return true }
+  wide.allows_size(size) and every i in 0..size {
+    segment.covers(wide.at(size, i), a.at(size, i), b.at(size, i))
+  }
 }
 
 // Whether `wide` matches every address that `narrow` does.
@@ -77,7 +79,20 @@ pub spec fn includes(wide: Pattern, narrow: Pattern) -> Bool {
 pub fn covers(wide: Pattern, narrow: Pattern) -> Bool {
   claim result == includes(wide, narrow)
 
-  uncovered_address(wide, narrow) is none
+  covers_shared(wide, narrow, narrow)
+}
+
+// Whether `wide` matches every address that `a` and `b` share.
+pub spec fn includes_shared(wide: Pattern, a: Pattern, b: Pattern) -> Bool {
+  every address: Address {
+    if matches(a, address) and matches(b, address) { matches(wide, address) }
+  }
+}
+
+pub fn covers_shared(wide: Pattern, a: Pattern, b: Pattern) -> Bool {
+  claim result == includes_shared(wide, a, b)
+
+  uncovered_address(wide, a, b) is none
 }
 
 // An address of `wide` that none of its rivals match.
@@ -100,47 +115,61 @@ pub fn leftover(wide: Pattern, rivals: [Pattern]) -> Address? {
   none
 }
 
-// An address that `narrow` matches and `wide` doesn't.
-fn uncovered_address(wide: Pattern, narrow: Pattern) -> Address? {
-  claim if result is some(address) { matches(narrow, address) and not matches(wide, address) }
-  claim if result is none { includes(wide, narrow) }
+// An address that `a` and `b` share and `wide` doesn't match.
+fn uncovered_address(wide: Pattern, a: Pattern, b: Pattern) -> Address? {
+  claim if result is some(address) {
+    matches(a, address) and matches(b, address) and not matches(wide, address)
+  }
 
-  for size in 0..settled_size(wide, narrow) + 1 {
-    if not covers_at_size(wide, narrow, size) { return unlikeliest_of_size(wide, narrow, size) }
+  claim if result is none { includes_shared(wide, a, b) }
+
+  for size in 0..settled_size_of_three(wide, a, b) + 1 {
+    invariant every passed in 0..size { covers_at_size(wide, a, b, passed) }
+
+    if uncovered_of_size(wide, a, b, size) is some(address) { return address }
   }
 
   prove every address: Address {
-    if matches(narrow, address) { matches(wide, address) }
+    if matches(a, address) and matches(b, address) { matches(wide, address) }
   } by {
-    covered_addresses_match(wide, narrow, address)
+    covered_addresses_match(wide, a, b, address)
   }
 
   none
 }
 
-fn unlikeliest_of_size(wide: Pattern, narrow: Pattern, size: Size) -> Address {
-  require narrow.allows_size(size)
-  claim matches(narrow, result)
-  claim if matches(wide, result) { covers_at_size(wide, narrow, size) }
-
-  rival = if wide.allows_size(size) { wide } else { narrow }
-  var address = Address()
-  for i in 0..size {
-    address.push(segment.unlikeliest_word(rival.at(size, i), narrow.at(size, i)))
+fn uncovered_of_size(wide: Pattern, a: Pattern, b: Pattern, size: Size) -> Address? {
+  claim if result is some(address) {
+    matches(a, address) and matches(b, address) and not matches(wide, address)
   }
 
-  address
+  claim if result is none { covers_at_size(wide, a, b, size) }
+
+  var address = try example_of_size(a, b, size)
+  if not wide.allows_size(size) { return address }
+  for i in 0..size {
+    if segment.uncovered_word(wide.at(size, i), a.at(size, i), b.at(size, i)) is some(word) {
+      address[i] = word
+      return address
+    }
+  }
+
+  none
 }
 
-proof fn covered_addresses_match(wide: Pattern, narrow: Pattern, address: Address) {
-  require every size in 0..settled_size(wide, narrow) + 1 { covers_at_size(wide, narrow, size) }
-  require matches(narrow, address)
+proof fn covered_addresses_match(wide: Pattern, a: Pattern, b: Pattern, address: Address) {
+  require every size in 0..settled_size_of_three(wide, a, b) + 1 {
+    covers_at_size(wide, a, b, size)
+  }
+
+  require matches(a, address), matches(b, address)
   claim matches(wide, address)
 
-  size = min(address.size, settled_size(wide, narrow))
-  prove covers_at_size(wide, narrow, size)
+  size = min(address.size, settled_size_of_three(wide, a, b))
+  prove meet_at_size(a, b, size)
+  prove covers_at_size(wide, a, b, size)
   prove every i in 0..address.size { segment.matches(wide.at(address.size, i), address[i]) } by {
-    j = row.settled_index(wide, narrow, address.size, i)
-    segment.covered_words_match(wide.at(size, j), narrow.at(size, j), address[i])
+    j = row.settled_index(wide, a, b, address.size, i)
+    prove segment.covers(wide.at(size, j), a.at(size, j), b.at(size, j))
   }
 }

@@ -54,3 +54,21 @@ test "a literal doesn't cover a blank whose usual example it is" {
   (word, cell) = each(("1", Cell.digit), ("x", Cell.any_byte))
   expect not covers(fixed([literal(word)]), fixed([blank(cell)]))
 }
+
+test "a pattern may cover what two others share, and neither of them" {
+  plan = fixed([literal("plans"), blank(:any_byte)])
+  hint = fixed([blank(:any_byte), literal("help")])
+  expect covers_shared(fixed([literal("plans"), literal("help")]), plan, hint)
+  expect not covers_shared(fixed([literal("plans"), literal("new")]), plan, hint)
+}
+
+test "what two patterns share includes where the start of one runs into the end of the other" {
+  help = [literal("help")]
+  editor = [literal("edit")]
+  expect not covers_shared(catch_all(help, editor), catch_all(help), catch_all([], editor))
+  expect not covers_shared(
+    fixed([blank(:any_byte, "bill-", ".pdf")]),
+    fixed([blank(:any_byte, "bill-")]),
+    fixed([blank(:any_byte, after: ".pdf")]),
+  )
+}

@@ -25,10 +25,16 @@ pub fn settled_size<T>(a: Row<T>, b: Row<T>) -> Int {
   max(a.head.size, b.head.size) + 1 + max(a.tail.size, b.tail.size)
 }
 
-// Where the pair of items at `index` goes, when rows of `size` items shrink to their settled size.
-pub spec fn settled_index<T>(a: Row<T>, b: Row<T>, size: Int, index: Int) -> Int {
-  middle = max(a.head.size, b.head.size)
-  excess = max(size - settled_size(a, b), 0)
+pub fn settled_size_of_three<T>(a: Row<T>, b: Row<T>, c: Row<T>) -> Int {
+  max(a.head.size, max(b.head.size, c.head.size))
+    + 1
+    + max(a.tail.size, max(b.tail.size, c.tail.size))
+}
+
+// Where the items at `index` go, when three rows of `size` items shrink to their settled size.
+pub spec fn settled_index<T>(a: Row<T>, b: Row<T>, c: Row<T>, size: Int, index: Int) -> Int {
+  middle = max(a.head.size, max(b.head.size, c.head.size))
+  excess = max(size - settled_size_of_three(a, b, c), 0)
   if index <= middle { index } else { max(index - excess, middle) }
 }
 

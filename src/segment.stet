@@ -1,5 +1,5 @@
 // Compares the parts of patterns that stand between two slashes.
-import ./row { Row, settled_size }
+import ./row { Row, settled_size, settled_size_of_three }
 
 // A slash would end the segment, so no cell accepts one.
 type WordByte = u8 where it != '/'
@@ -135,15 +135,23 @@ table cell_covers(wide: Cell, narrow: Cell) -> Bool {
   _         | _              => false
 }
 
-fn covers_at_size(wide: Segment, narrow: Segment, size: Int) -> Bool {
-  if not narrow.allows_size(size) { return true }
-  wide.allows_size(size)
-    and every i in 0..size { cell_covers(wide.at(size, i), narrow.at(size, i)) }
+// Of two cells that meet, one accepts just the bytes that both do.
+fn narrower(a: Cell, b: Cell) -> Cell {
+  if cell_covers(a, b) { b } else { a }
 }
 
-// Whether `wide` matches every word that `narrow` does.
-pub fn covers(wide: Segment, narrow: Segment) -> Bool {
-  every size in 0..settled_size(wide, narrow) + 1 { covers_at_size(wide, narrow, size) }
+fn covers_at_size(wide: Segment, a: Segment, b: Segment, size: Int) -> Bool {
+  if not meet_at_size(a, b, size) { return true }
+  wide.allows_size(size) and every i in 0..size {
+    cell_covers(wide.at(size, i), narrower(a.at(size, i), b.at(size, i)))
+  }
+}
+
+// Whether `wide` matches every word that `a` and `b` share.
+pub spec fn covers(wide: Segment, a: Segment, b: Segment) -> Bool {
+  every word: List<u8> {
+    if matches(a, word) and matches(b, word) { matches(wide, word) }
+  }
 }
 
 // `narrow` accepts this byte. If it accepts any that `wide` doesn't, this is one.
@@ -155,36 +163,53 @@ table unlikeliest_byte(wide: Cell, narrow: Cell) -> u8 {
   _             | :any_byte      => 'x'
 }
 
-// A word of `narrow`, which `wide` only matches if it covers them all.
-pub fn unlikeliest_word(wide: Segment, narrow: Segment) -> List<u8> {
-  claim matches(narrow, result)
-  claim if matches(wide, result) { covers(wide, narrow) }
-
-  for size in 0..settled_size(wide, narrow) + 1 {
-    if not covers_at_size(wide, narrow, size) { return unlikeliest_of_size(wide, narrow, size) }
+// A word that `a` and `b` share and `wide` doesn't match.
+pub fn uncovered_word(wide: Segment, a: Segment, b: Segment) -> List<u8>? {
+  claim if result is some(word) {
+    matches(a, word) and matches(b, word) and not matches(wide, word)
   }
 
-  unlikeliest_of_size(wide, narrow, narrow.min_size())
+  claim if result is none { covers(wide, a, b) }
+
+  for size in 0..settled_size_of_three(wide, a, b) + 1 {
+    if not covers_at_size(wide, a, b, size) { return unlikeliest_of_size(wide, a, b, size) }
+  }
+
+  prove every word: List<u8> {
+    if matches(a, word) and matches(b, word) { matches(wide, word) }
+  } by {
+    covered_words_match(wide, a, b, word)
+  }
+
+  none
 }
 
-fn unlikeliest_of_size(wide: Segment, narrow: Segment, size: Size) -> List<u8> {
-  require narrow.allows_size(size)
-  claim matches(narrow, result)
-  claim if matches(wide, result) { covers_at_size(wide, narrow, size) }
+fn unlikeliest_of_size(wide: Segment, a: Segment, b: Segment, size: Size) -> List<u8> {
+  require meet_at_size(a, b, size)
+  claim matches(a, result) and matches(b, result)
+  claim if matches(wide, result) { covers_at_size(wide, a, b, size) }
 
-  rival = if wide.allows_size(size) { wide } else { narrow }
-  List.filled_by(size, i => unlikeliest_byte(rival.at(size, i), narrow.at(size, i)))
+  rival = if wide.allows_size(size) { wide } else { a }
+  List.filled_by(
+    size,
+    i => unlikeliest_byte(rival.at(size, i), narrower(a.at(size, i), b.at(size, i))),
+  )
 }
 
-pub proof fn covered_words_match(wide: Segment, narrow: Segment, word: List<u8>) {
-  require covers(wide, narrow), matches(narrow, word)
+proof fn covered_words_match(wide: Segment, a: Segment, b: Segment, word: List<u8>) {
+  require every size in 0..settled_size_of_three(wide, a, b) + 1 {
+    covers_at_size(wide, a, b, size)
+  }
+
+  require matches(a, word), matches(b, word)
   claim matches(wide, word)
 
-  size = min(word.size, settled_size(wide, narrow))
-  prove covers_at_size(wide, narrow, size)
+  size = min(word.size, settled_size_of_three(wide, a, b))
+  small_sizes_suffice(a, b, word, settled_size_of_three(wide, a, b))
+  prove covers_at_size(wide, a, b, size)
   prove every i in 0..word.size { wide.at(word.size, i).accepts(word[i]) } by {
-    j = row.settled_index(wide, narrow, word.size, i)
-    prove cell_covers(wide.at(size, j), narrow.at(size, j))
+    j = row.settled_index(wide, a, b, word.size, i)
+    prove cell_covers(wide.at(size, j), narrower(a.at(size, j), b.at(size, j)))
   }
 }
 
