@@ -24,6 +24,7 @@ then findings like these:
 | hidden | the earlier page matches all of the later one's addresses |
 | partly hidden | each page also has addresses of its own |
 | harmless special case | the earlier page is a narrower form of the later one |
+| harmless overlap | one third page is a harmless special case of both, and wins every request that they share |
 | order unknown | the source isn't seen to settle which is registered first, so no winner is named |
 
 It exits with 1 for a dead redirect, a collision that isn't harmless, or a page whose special cases
@@ -59,7 +60,10 @@ These are proved, for whatever pages, timings and redirects were read from the s
 - **Collisions.** Every two pages of an app that one request could go to are listed. A collision
   names all of the methods that both accept and no others, so pages that share none never collide.
 - **Verdicts.** Hidden, partly hidden and harmless each mean just what the table above says, over
-  all addresses. Each is about two pages alone.
+  all addresses. Each but a harmless overlap is about two pages alone.
+- **Overlaps.** A collision is a harmless overlap exactly when a third page qualifies, and the first
+  such page in the table wins. Neither loser gets any request that the two share, in any startup that
+  fits the timings.
 - **Winners.** A winner is registered, and ahead of the loser, in every startup that registers the
   loser and fits the timings that were worked out for their lines.
 - **Redirects.** A redirect's address is called dead exactly when no page of any app matches it with
@@ -67,8 +71,8 @@ These are proved, for whatever pages, timings and redirects were read from the s
 - **The exit code.** It's the one given above for the findings of the report that's printed, and 2
   if the run fails. No page, redirect or warning that was read is lost on the way to those findings.
   So after 0 or 3, every checked redirect has a page, and wherever two pages of an app share a
-  request, one is narrower and sure to come first. Every page then has, for each of its methods, an
-  address that none of its special cases take.
+  request, one is narrower and sure to come first, or a third that's so for both takes all that they
+  share. Every page then has, for each of its methods, an address that none of its special cases take.
 
 These are only tested:
 - Reading the source: finding routes and redirects, following names, nesting prefixes, working out

@@ -1,16 +1,21 @@
 // Finds the pairs of pages that one request could go to.
-import ./order
+part overlaps
+
+import ./order { Run }
 import ./page { Page }
 import ./pattern { Address }
 
-// Each case but the last says that a collision's first page wins.
+// The first three cases say that a collision's first page wins.
 pub type Verdict =
-  | hidden         // The winner matches all of the other's addresses.
-  | partly_hidden  // Each page also has addresses of its own.
-  | special_case   // The winner is a narrower form of the other.
+  | hidden                 // The winner matches all of the other's addresses.
+  | partly_hidden          // Each page also has addresses of its own.
+  | special_case           // The winner is a narrower form of the other.
+  | overlap(winner: Size)  // A special case of both pages takes all that they share.
   | order_unknown
 
-// `first` and `second` are positions in the table.
+pub fn Verdict.is_harmless(self) -> Bool { self is :special_case | :overlap(_) }
+
+// `first` and `second` are positions in the table, as an overlap's winner is.
 pub data Collision {
   first: Size,
   second: Size,
@@ -21,6 +26,20 @@ pub data Collision {
 
 pub fn find(pages: [Page], are_mounts_live: Bool) -> List<Collision> {
   claim are_exact(result, pages, are_mounts_live)
+  claim has_exact_overlaps(result, pages)
+
+  pairs = find_pairs(pages, are_mounts_live)
+  special_cases = special_cases_by_page(pairs, pages.size)
+  found = pairs.map(collision => settle(collision, pages, special_cases))
+  prove every i in 0..pairs.size { is_settled_form(found[i], pairs[i], pairs, pages) }
+  proof settling_is_exact(found, pairs, pages, are_mounts_live)
+  found
+}
+
+// Each verdict here is about its two pages alone.
+fn find_pairs(pages: [Page], are_mounts_live: Bool) -> List<Collision> {
+  claim are_exact(result, pages, are_mounts_live)
+  claim every collision in result { collision.verdict is not :overlap(_) }
 
   var found = List<Collision>()
   for b in 0..pages.size {
@@ -128,10 +147,16 @@ spec fn is_true(collision: Collision, pages: [Page], are_mounts_live: Bool) -> B
     and is_example_shared
     and is_link_if_possible
     and names_the_shared_methods
-    and is_deserved(collision.verdict, first, second, are_mounts_live)
+    and is_deserved(collision.verdict, first, second, pages, are_mounts_live)
 }
 
-spec fn is_deserved(verdict: Verdict, first: Page, second: Page, are_mounts_live: Bool) -> Bool {
+spec fn is_deserved(
+  verdict: Verdict,
+  first: Page,
+  second: Page,
+  pages: [Page],
+  are_mounts_live: Bool,
+) -> Bool {
   first_wins = order.is_ahead(first.chain, second.chain, are_mounts_live)
   second_wins = order.is_ahead(second.chain, first.chain, are_mounts_live)
   first_has_its_own = not pattern.includes(second.pattern, first.pattern)
@@ -140,6 +165,8 @@ spec fn is_deserved(verdict: Verdict, first: Page, second: Page, are_mounts_live
     :hidden => first_wins and not second_has_its_own
     :partly_hidden => first_wins and second_has_its_own and first_has_its_own
     :special_case => first_wins and second_has_its_own and not first_has_its_own
+    :overlap(winner) =>
+      pages.get(winner) is some(third) and settles(third, first, second, are_mounts_live)
     :order_unknown => not first_wins and not second_wins
   }
 }
@@ -166,6 +193,7 @@ pub spec fn are_safe(pages: [Page], are_mounts_live: Bool) -> Bool {
       not share_a_request(pages[a], pages[b])
         or is_exception_to(pages[a], pages[b], are_mounts_live)
         or is_exception_to(pages[b], pages[a], are_mounts_live)
+        or any third in pages { settles(third, pages[a], pages[b], are_mounts_live) }
     }
   }
 }

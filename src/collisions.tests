@@ -58,6 +58,45 @@ test "the winner comes from the registrations, and not from the list" {
   expect find([page_at(1, "/<x>"), page_at(none, "/a")], false)[0].verdict == :order_unknown
 }
 
+// The verdict between the last two pages.
+fn last_verdict(pages: [Page]) -> Verdict? { find(pages, false).last()?.verdict }
+
+fn crossing(methods: List<Text> = ["GET"]) -> List<Page> {
+  [page_at(5, "/plans/<name>", methods + ["PUT"]), page_at(7, "/<topic>/help", methods + ["HEAD"])]
+}
+
+test "an overlap's page only needs the methods that the two share" {
+  expect last_verdict([page_at(1, "/plans/help")] + crossing()) == :overlap(0)
+}
+
+test "it has to be a special case of both" {
+  third = each(
+    page_at(6, "/plans/help"),
+    page_at(none, "/plans/help"),
+    page_at(1, "/plans/help", ["PUT", "HEAD"]),
+    page_at(1, "/plans/h<rest>"),
+    page_at(1, "/<x>/<y>"),
+  )
+  expect last_verdict([third] + crossing()) == :partly_hidden
+}
+
+test "pages that only cover an overlap together don't settle it" {
+  halves = [page_at(1, "/plans/help"), page_at(2, "/plans/help", ["POST"])]
+  expect last_verdict(halves + crossing(["GET", "POST"])) == :partly_hidden
+}
+
+test "an overlap's winner and losers go by the table's order" {
+  thirds = [page_at(2, "/plans/help"), page_at(1, "/plans/help")]
+  collision = find(thirds + crossing().reversed(), false).last() else panic("they collide")
+  expect collision.verdict == :overlap(0) and collision.first == 2 and collision.second == 3
+}
+
+test "an overlap's page may have blanks" {
+  rest = each("<int:n>", "<path:p>", "<rest:r>/edit")
+  pages = [page_at(1, "/a/b/{rest}"), page_at(2, "/a/<x>/{rest}"), page_at(3, "/<x>/b/<rest:r>")]
+  expect last_verdict(pages) == :overlap(0)
+}
+
 fn printed_example(earlier: Str, later: Str) -> Text {
   links.text(find([page_at(1, earlier), page_at(2, later)], false)[0].example)
 }
@@ -132,6 +171,30 @@ test "verdicts agree with trying every short address" (a: Sketch, b: Sketch) {
   }
 
   expect verdict(a.path(), b.path()) == expected
+}
+
+test "an overlap is harmless just if the third page has exactly the shared short addresses" {
+  pieces = ["a", "<x>", "<int:x>", "a<x>", "<path:p>", "<rest:r>"]
+  var paths: List<Text> = ["/<path:p>", "/<rest:r>", "/a/<rest:r>/a"]
+  for i, one in pieces {
+    for j, two in pieces {
+      if i < 4 or j < 4 { paths.push("/{one}/{two}") }  // A pattern has one catch-all at most.
+    }
+  }
+
+  patterns = paths.map(path => copy page_at(1, path).pattern)
+  matchers =
+    Set.of(short_addresses().map(address => patterns.map(one => pattern.matches(one, address))))
+  for third in 0..paths.size {
+    for b in 0..paths.size {
+      for a in 0..b {
+        is_harmless = matchers.all(matched => matched[third] == (matched[a] and matched[b]))
+          and [a, b].all(loser => matchers.any(matched => matched[loser] and not matched[third]))
+        pages = [page_at(1, paths[third]), page_at(2, paths[a]), page_at(3, paths[b])]
+        expect (last_verdict(pages) == :overlap(0)) == is_harmless
+      }
+    }
+  }
 }
 
 test "an address is left over whenever a short one is" {

@@ -350,3 +350,139 @@ test "a redirect passes if its only page may or may not be registered" with scen
     """
   expect_report([("app.py", app)], 0, expected)
 }
+
+test "an overlap that has its own page is harmless" with scenarios {
+  app = """
+    from web import Portal
+    app = Portal()
+    @app.page("/plans/help")
+    def both(): ...
+    @app.page("/plans/<name>")
+    def plan(name): ...
+    @app.page("/<topic>/help")
+    def hint(topic): ...
+    """
+  expected = """
+    Pages of the app at app.py:2
+      GET  /plans/help    both  app.py:3
+      GET  /plans/<name>  plan  app.py:5
+      GET  /<topic>/help  hint  app.py:7
+
+    Collisions
+      harmless special case: GET /plans/help
+        wins   /plans/help    both  app.py:3
+        loses  /plans/<name>  plan  app.py:5
+      harmless special case: GET /plans/help
+        wins   /plans/help    both  app.py:3
+        loses  /<topic>/help  hint  app.py:7
+      harmless overlap: GET /plans/help
+        wins   /plans/help    both  app.py:3
+        loses  /plans/<name>  plan  app.py:5
+        loses  /<topic>/help  hint  app.py:7
+
+    3 pages, 3 collisions (3 harmless), 0 redirects (0 dead, 0 computed), 0 warnings
+    """
+  expect_report([("app.py", app)], 0, expected)
+}
+
+test "it's harmless even if the order of the two is unknown" with scenarios {
+  app = """
+    from web import Portal, is_on
+    app = Portal()
+    @app.page("/plans/help")
+    def both(): ...
+    if is_on("plans"):
+        @app.page("/plans/<name>")
+        def plan(name): ...
+    if is_on("help"):
+        @app.page("/<topic>/help")
+        def hint(topic): ...
+    """
+  expected = """
+    Pages of the app at app.py:2
+      GET  /plans/help    both  app.py:3
+      GET  /plans/<name>  plan  app.py:6  (may not be registered)
+      GET  /<topic>/help  hint  app.py:9  (may not be registered)
+
+    Collisions
+      harmless special case: GET /plans/help
+        wins   /plans/help    both  app.py:3
+        loses  /plans/<name>  plan  app.py:6
+      harmless special case: GET /plans/help
+        wins   /plans/help    both  app.py:3
+        loses  /<topic>/help  hint  app.py:9
+      harmless overlap: GET /plans/help
+        wins   /plans/help    both  app.py:3
+        loses  /plans/<name>  plan  app.py:6
+        loses  /<topic>/help  hint  app.py:9
+
+    3 pages, 3 collisions (3 harmless), 0 redirects (0 dead, 0 computed), 0 warnings
+    """
+  expect_report([("app.py", app)], 0, expected)
+}
+
+test "it isn't if that page lacks a method that the two share" with scenarios {
+  app = """
+    from web import Portal
+    app = Portal()
+    @app.page("/plans/help")
+    def both(): ...
+    @app.page("/plans/<name>", methods=["GET", "POST"])
+    def plan(name): ...
+    @app.page("/<topic>/help", methods=["GET", "POST"])
+    def hint(topic): ...
+    """
+  expected = """
+    Pages of the app at app.py:2
+      GET       /plans/help    both  app.py:3
+      GET,POST  /plans/<name>  plan  app.py:5
+      GET,POST  /<topic>/help  hint  app.py:7
+
+    Collisions
+      harmless special case: GET /plans/help
+        wins   /plans/help    both  app.py:3
+        loses  /plans/<name>  plan  app.py:5
+      harmless special case: GET /plans/help
+        wins   /plans/help    both  app.py:3
+        loses  /<topic>/help  hint  app.py:7
+      partly hidden: GET,POST /plans/help
+        wins   /plans/<name>  plan  app.py:5
+        loses  /<topic>/help  hint  app.py:7
+
+    3 pages, 3 collisions (2 harmless), 0 redirects (0 dead, 0 computed), 0 warnings
+    """
+  expect_report([("app.py", app)], 1, expected)
+}
+
+test "nor if it lacks an address that they share" with scenarios {
+  app = """
+    from web import Portal
+    app = Portal()
+    @app.page("/plans/help/<int:n>")
+    def both(n): ...
+    @app.page("/plans/<name>/<tab>")
+    def plan(name, tab): ...
+    @app.page("/<topic>/help/<tab>")
+    def hint(topic, tab): ...
+    """
+  expected = """
+    Pages of the app at app.py:2
+      GET  /plans/help/<int:n>  both  app.py:3
+      GET  /plans/<name>/<tab>  plan  app.py:5
+      GET  /<topic>/help/<tab>  hint  app.py:7
+
+    Collisions
+      harmless special case: GET /plans/help/1
+        wins   /plans/help/<int:n>  both  app.py:3
+        loses  /plans/<name>/<tab>  plan  app.py:5
+      harmless special case: GET /plans/help/1
+        wins   /plans/help/<int:n>  both  app.py:3
+        loses  /<topic>/help/<tab>  hint  app.py:7
+      partly hidden: GET /plans/help/x
+        wins   /plans/<name>/<tab>  plan  app.py:5
+        loses  /<topic>/help/<tab>  hint  app.py:7
+
+    3 pages, 3 collisions (2 harmless), 0 redirects (0 dead, 0 computed), 0 warnings
+    """
+  expect_report([("app.py", app)], 1, expected)
+}

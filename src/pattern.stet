@@ -145,10 +145,11 @@ fn uncovered_of_size(wide: Pattern, a: Pattern, b: Pattern, size: Size) -> Addre
 
   claim if result is none { covers_at_size(wide, a, b, size) }
 
-  var address = try example_of_size(a, b, size)
-  if not wide.allows_size(size) { return address }
+  if not (a.allows_size(size) and b.allows_size(size)) { return none }
+  if not wide.allows_size(size) { return example_of_size(a, b, size) }
   for i in 0..size {
     if segment.uncovered_word(wide.at(size, i), a.at(size, i), b.at(size, i)) is some(word) {
+      var address = try example_of_size(a, b, size)
       address[i] = word
       return address
     }

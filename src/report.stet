@@ -71,6 +71,7 @@ pub spec fn Report.is_true(self, conventions: Conventions) -> Bool {
   has_true_tables = every (one, found) in @tables {
     one.is_as_written(conventions)
       and collisions.are_exact(found, one.pages, conventions.mounts_are_live)
+      and collisions.has_exact_overlaps(found, one.pages)
       and (@crowded_out.size > 0
         or collisions.are_reachable(one.pages, conventions.mounts_are_live))
   }
@@ -109,7 +110,7 @@ pub table Outcome | exit_code: u8 {
 pub fn Report.outcome(self) -> Outcome {
   claim @calls_for(result.exit_code)
 
-  if @count_collisions(verdict => verdict != :special_case) > 0 { return :faulty }
+  if @count_collisions(verdict => not verdict.is_harmless()) > 0 { return :faulty }
   if not (@crowded_out.is_empty() and @dead_links.is_empty()) { return :faulty }
   if @warnings.is_empty() and @count_pages() > 0 { :clean } else { :incomplete }
 }
@@ -143,7 +144,8 @@ pub proof fn harm_fails_the_check(findings: Report, conventions: Conventions, ex
   claim every link in findings.redirects.literal { findings.has_page_for(link) }
 }
 
-// What a reader sees: each example, as it's printed, matches both patterns as they're written.
+// What a reader sees: each example, as it's printed, matches all of its patterns as they're
+// written.
 pub proof fn printed_examples_match(findings: Report, conventions: Conventions) {
   require findings.is_true(conventions)
   claim every (one, found) in findings.tables {
@@ -151,6 +153,9 @@ pub proof fn printed_examples_match(findings: Report, conventions: Conventions) 
       address.spells(address.text(collision.example), collision.example)
         and written.matches(conventions.blanks, one.pages[collision.first].path, collision.example)
         and written.matches(conventions.blanks, one.pages[collision.second].path, collision.example)
+        and if collision.verdict is :overlap(winner) {
+          written.matches(conventions.blanks, one.pages[winner].path, collision.example)
+        }
     }
   }
 }
@@ -175,7 +180,7 @@ fn table_text(one: Table, found: [Collision]) -> Text {
 }
 
 fn Report.summary(self) -> Text {
-  harmless = @count_collisions(verdict => verdict == :special_case)
+  harmless = @count_collisions(verdict => verdict.is_harmless())
   redirect_count = @redirects.literal.size + @redirects.computed
   redirect_details =
     "{@dead_links.size.with_commas()} dead, {@redirects.computed.with_commas()} computed"
@@ -210,16 +215,21 @@ table wording(verdict: Verdict) -> (Str, Str, Str) {
   :hidden        => ("hidden", "wins", "loses")
   :partly_hidden => ("partly hidden", "wins", "loses")
   :special_case  => ("harmless special case", "wins", "loses")
+  :overlap(_)    => ("harmless overlap", "loses", "loses")
   :order_unknown => ("order unknown", "either", "or")
 }
 
 fn collision_text(collision: Collision, pages: [Page]) -> Text {
   (heading, first, second) = wording(collision.verdict)
   request = "{collision.methods.join(",")} {address.text(collision.example)}"
-  rows = [
+  var rows: List<List<Text>> = [
     ["    {first}"] + page_cells(pages[collision.first]),
     ["    {second}"] + page_cells(pages[collision.second]),
   ]
+  if collision.verdict is :overlap(winner) {
+    rows.insert(0, ["    wins"] + page_cells(pages[winner]))
+  }
+
   "  {heading}: {replace_control_chars(request)}\n{unicode.format_table(rows, [])}"
 }
 

@@ -256,8 +256,8 @@ def check(seed, seen):
     certain = {tuple(page) for _, *page, doubt in rows if not doubt}
     unread = set(re.findall(r"^  (\S+): can't tell", report, re.M))
     wins = []
-    for shared, example, label, *pages in re.findall(
-        r"^  [a-z ]+: (\S+) (\S+)\n +(\w+) (.*)\n +\w+ (.*)", report, re.M
+    for shared, example, third, label, *pages in re.findall(
+        r"^  [a-z ]+: (\S+) (\S+)(?:\n    wins (.*))?\n    (\w+) (.*)\n    \w+ (.*)", report, re.M
     ):
         first, second = (tuple(page.split()) for page in pages)
         assert matches(first[0], example) and matches(second[0], example), (seed, example)
@@ -265,6 +265,9 @@ def check(seed, seen):
         seen[label] += 1
         if label == "wins":
             wins.append((first, second))
+        if winner := tuple(third.split()):
+            assert matches(winner[0], example) and set(shared.split(",")) <= methods[winner], (seed, winner)
+            wins += [(winner, first), (winner, second)]
 
     redirects = set()
     for flags in itertools.product([False, True], repeat=FLAG_COUNT):
@@ -297,7 +300,7 @@ def main(portal_count=150):
     print(dict(seen))
     for kind in ["wins", "either", "startups", "warned of", "own prefix", "replaced prefix"]:
         assert seen[kind] > 500, ("too little was compared", kind)
-    for kind in ["redirects", "no page", "wrong method"]:
+    for kind in ["redirects", "no page", "wrong method", "loses"]:
         assert seen[kind] > 10, ("too little was compared", kind)
 
 
