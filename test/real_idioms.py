@@ -124,7 +124,7 @@ def order_cases():
         yield case._replace(files=case.files | files)
 
 
-# Each of these keeps the redirect function MADE under a name, and ends with that name.
+# Each of these keeps MADE, a partial of WRAPPED, under a name, and ends with that name. REMADE wraps `next` instead.
 KEEPERS = [
     "last = MADE|last",
     "last = MADE|from . import other|other.last",
@@ -135,6 +135,8 @@ KEEPERS = [
     "if web.yes: next = MADE|else: next = MADE|from .other import next as last|last",
     "try: last = MADE|except ImportError: last = MADE|last = functools.partial(last)|last",
     "last = MADE|for _ in 'ab': last = functools.partial(last)|last",
+    "last = None|def next(): global last; last = MADE|next()|last",
+    "try: next = WRAPPED|except ImportError: next = None|last = REMADE|last",
     "from web import redirect, send|redirect = send = MADE|redirect",
     "from web import redirect, send|redirect = send = MADE|send",
 ]
@@ -154,13 +156,15 @@ def redirect_cases():
         # A partial's target is checked even if it's given again, so the one that's replaced has a page.
         outer = "to='/'" if "to=" in outer and "to=" in own else outer
         inner = "to='/'" if "to=" in inner and "to=" in outer + own else inner
-        made = f"functools.partial(functools.partial(web.{function.__name__}, {inner}), {outer})"
+        wrapped = f"web.{function.__name__}"
+        made = f"functools.partial(functools.partial({wrapped}, {inner}), {outer})"
         try:
             target, _ = eval(f"{made.replace('/last', '/partial')}({own})")
         except TypeError:
             continue
         for keeper in KEEPERS:
-            *lines, name = keeper.replace("MADE", made).split("|")
+            kept = keeper.replace("WRAPPED", wrapped).replace("REMADE", made.replace(wrapped, "next"))
+            *lines, name = kept.replace("MADE", made).split("|")
             code = pages + "\n".join([*lines, f"def visit(): return {name}({own})"])
             files = {"other": "from . import *"} if "other" in code else {}
             yield Case(code, files, may_warn=False, target_count=keeper.count("MADE") if "partial" in target else 1)
