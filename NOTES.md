@@ -67,7 +67,8 @@
   partial's keywords count unless the call gives them again, as its `**kwargs` may.
 - A partial that's given the target is one redirect, at its own line, even if it's never called. One
   with no target isn't counted.
-- A call of a name that may have been assigned several partials is dead if it would be with any.
+- A call of a name with several assignments is a redirect if any of them is a redirect function or a
+  partial of one, and is dead if it would be with any.
 - A redirect needs a page for GET, unless its status is 307, 308 or computed.
 - The source folder is the entry's top package if it has an `__init__.py` and the rest of the entry's
   name is in it. So with an entry of one word, that file alone decides.

@@ -86,7 +86,7 @@ These are only tested:
 One test makes up 150 portals, with redirects and with prefixes that nest or replace each other. It
 starts each in Python under eight settings, and compares the real pages, methods and order with the
 report, and follows the examples and the redirects. A real page may only be missing if there's a
-warning at its own line or at one of its mounts. Another starts over 16,000 tiny portals. They pass
+warning at its own line or at one of its mounts. Another starts over 17,000 tiny portals. They pass
 an app, a decorator, a list of methods, a page's function or a partial around in different ways,
 register pages from each place in Python's syntax, or share a redirect's arguments out among
 partials. A third starts over 5,000 that mount a section before or after it gets a page, under

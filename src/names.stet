@@ -131,10 +131,10 @@ pub fn Names.origins(edit self, expr: Expr, site: Site) -> List<(Expr, Site)> {
 fn Names.assignments(edit self, expr: Expr, site: Site) -> List<(Expr, Site)> {
   if @value(expr, site) != :unknown { return [] }
   (scope, name) = @named_variable(expr, site) else return []
-  if @is_assigned_elsewhere(name, scope) { return [] }
+  if @flow.patches(:definition(scope), name) { return [] }
 
   steps = @source.scopes[scope].steps
-  var found = List<(Expr, Site)>()
+  var found = @assignments_from_inside(name, scope)
   for bound in reverse (@positions(scope, name) + @positions(scope, "*")).sorted() {
     if scope == site.scope and bound >= max(site.position, steps[site.position].loop_end) {
       continue
@@ -156,6 +156,23 @@ fn Names.assignments(edit self, expr: Expr, site: Site) -> List<(Expr, Site)> {
         if is_sure { break }
       }
       else => panic("no other step binds a name")
+    }
+  }
+
+  found
+}
+
+// Those that are made after `global` or `nonlocal`.
+fn Names.assignments_from_inside(self, name: Str, home: ScopeId) -> List<(Expr, Site)> {
+  if not @source.scopes[home].unsettled.has(name) { return [] }
+
+  var found = List<(Expr, Site)>()
+  for id, scope in @source.scopes {
+    if not scope.borrowed.has(name) or @home(name, id) != home { continue }
+    for position in @positions(id, name) {
+      if scope.steps[position].action is :bind(_, assigned) {
+        found.push((assigned, Site { scope: id, position }))
+      }
     }
   }
 

@@ -106,16 +106,16 @@ fn Finder.find_partials(edit self, edit names: Names) {
 
 // The senders that an expression may stand for.
 fn Finder.senders(self, edit names: Names, expr: Expr, site: Site) -> List<Sender> {
-  var made = List<Sender>(), plain = List<Sender>()
+  var found = List<Sender>()
   for (origin, at) in names.origins(expr, site) {
-    if names.value(origin, at) is :object(maker) and @partials.get(maker) is some(senders) {
-      made.append(senders.keys())
+    if names.value(origin, at) is :object(maker) and @partials.get(maker) is some(made) {
+      found.append(made.keys())
     } else {
-      plain.append(@by_name(edit names, origin, at))
+      found.append(@by_name(edit names, origin, at))
     }
   }
 
-  if made.is_empty() { @by_name(edit names, expr, site) } else { made + plain }
+  if found.is_empty() { @by_name(edit names, expr, site) } else { found }
 }
 
 fn Finder.by_name(self, edit names: Names, expr: Expr, site: Site) -> List<Sender> {
