@@ -137,12 +137,6 @@ proof fn settling_is_exact(
     settling_keeps_truth(found[i], pairs[i], pairs, pages, are_mounts_live)
   }
 
-  prove every winner: Int {
-    every loser: Int {
-      wins_special_case(found, winner, loser) == wins_special_case(pairs, winner, loser)
-    }
-  }
-
   prove every i in 0..pairs.size {
     every third: Int {
       qualifies(third, found[i], found, pages) == qualifies(third, pairs[i], pairs, pages)
@@ -163,11 +157,6 @@ proof fn settling_keeps_truth(
 
   // A special case shares all of its winner's addresses, so no narrower page has them all.
   claim if pair.verdict == :special_case { settled == pair }
-
-  if settled.verdict is :overlap(winner) {
-    prove is_exception_to(pages[winner], pages[pair.first], are_mounts_live)
-    prove is_exception_to(pages[winner], pages[pair.second], are_mounts_live)
-  }
 }
 
 // The harm to rule out: in some startup, a loser of a harmless overlap gets a shared request.

@@ -124,8 +124,6 @@ fn uncovered_address(wide: Pattern, a: Pattern, b: Pattern) -> Address? {
   claim if result is none { includes_shared(wide, a, b) }
 
   for size in 0..settled_size_of_three(wide, a, b) + 1 {
-    invariant every passed in 0..size { covers_at_size(wide, a, b, passed) }
-
     if uncovered_of_size(wide, a, b, size) is some(address) { return address }
   }
 
@@ -168,7 +166,6 @@ proof fn covered_addresses_match(wide: Pattern, a: Pattern, b: Pattern, address:
 
   size = min(address.size, settled_size_of_three(wide, a, b))
   prove meet_at_size(a, b, size)
-  prove covers_at_size(wide, a, b, size)
   prove every i in 0..address.size { segment.matches(wide.at(address.size, i), address[i]) } by {
     j = row.settled_index(wide, a, b, address.size, i)
     prove segment.covers(wide.at(size, j), a.at(size, j), b.at(size, j))
