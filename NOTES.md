@@ -5,6 +5,8 @@
   redirect, yet get the verdict of the call written out. So a call's status counts toward the
   partial's one redirect, which is dead if any call's would be. A call that replaces the target by
   keyword is a redirect of its own.
+- **Is a partial on an object, as in `self.moved(…)`, or in a container "kept under a name"?** It
+  isn't taken to be, since the call might be of something else. The call gets a warning, so exit 3.
 
 ## Rules that must always hold
 1. Every example address, as it's printed, matches both of the patterns, as they're written, that

@@ -75,8 +75,8 @@ These are proved, for whatever pages, timings and redirects were read from the s
   share. Every page then has, for each of its methods, an address that none of its special cases take.
 
 These are only tested:
-- Reading the source: finding routes and redirects, following names, nesting prefixes, working out
-  the timings, and warning of what can't be read.
+- Reading the source: finding routes and redirects, following names and partials, nesting prefixes,
+  working out the timings, and warning of what can't be read.
 - That a supported pattern is accepted, and that a winner is named when the source does settle it.
 - That special cases are only said to hide a page if they really leave it no address.
 - Which pages are marked "may not be registered", and which a mount leaves out.
