@@ -1,12 +1,13 @@
 # Notes
 
 ## Open questions
-- **What if a call changes a partial that already has its target?** Such calls are to add no
-  redirect, yet get the verdict of the call written out. So a call's status counts toward the
-  partial's one redirect, which is dead if any call's would be. A call that replaces the target by
-  keyword is a redirect of its own.
-- **Is a partial on an object, as in `self.moved(…)`, or in a container "kept under a name"?** It
-  isn't taken to be, since the call might be of something else. The call gets a warning, so exit 3.
+- **What does a form need if a condition picks among several `method` attributes?** An `action` goes
+  with the `method` in its own branch. If it has none there, and the others disagree, it may use any.
+- **Is a tag inside `textarea` or `title` a link?** The ticket only names `script` and `style`, but a
+  browser takes these for text too, so it isn't.
+- **Does `{% if a %}href=/x{% else %}href=/y{% endif %}` have two links, with no quotes to end them?**
+  Markup's insides have no meaning, yet every branch counts. So just the first word of `{% … %}` is
+  read, to see where a branch ends, and both links are checked.
 
 ## Rules that must always hold
 1. Every example address, as it's printed, matches both of the patterns, as they're written, that
@@ -19,12 +20,17 @@
 6. A redirect is only said to lead nowhere if no page of the table would take it.
 7. A route or a file that can't be read is reported, and never guessed at.
 8. A collision is only called harmless if the winner is strictly narrower than each loser.
-9. The exit code is 1 exactly when there's a dead redirect, a collision that isn't harmless, or a
-   page that its special cases hide. It's never 0 with a warning or with no pages.
+9. The exit code is 1 exactly when there's a dead redirect or link, a collision that isn't harmless,
+   or a page that its special cases hide. It's never 0 with a warning or with no pages.
 10. A redirect made through a named `partial` gets the same verdict as the same call written out.
 11. In a harmless overlap, neither loser gets any request that the two share, in any startup.
 12. After a pass, every page has, for each of its methods, an address that none of its special cases
     take.
+13. A checked link is called dead exactly when no filling of its holes is served with its method.
+14. A link that needs GET and has no markup gets the same verdict as an ordinary redirect to that
+    address.
+15. Templates never change the table or the collisions. Without `templates` and `served_elsewhere`,
+    they change nothing in the report.
 
 ## Other rules
 - The framework serves the first pattern that matches.
@@ -69,9 +75,22 @@
   partial's keywords count unless the call gives them again, as its `**kwargs` may.
 - A partial that's given the target is one redirect, at its own line, even if it's never called. One
   with no target isn't counted.
+- If a partial has its target, a call's status counts toward that one redirect, which is dead if any
+  call's would be. A call that replaces the target by keyword is a redirect of its own.
+- A call of a partial on an object, as in `self.moved(…)`, or in a container isn't judged, and gets a
+  warning.
 - A call of a name with several assignments is a redirect if any of them is a redirect function or a
   partial of one, and is dead if it would be with any.
 - A redirect needs a page for GET, unless its status is 307, 308 or computed.
+- An entry of `served_elsewhere` has its escapes and dot segments read as a redirect's are.
+- An empty list of `templates` is the same as none. A template that can't be read counts as found.
+- Markup is found before HTML is, even in a script. A `{{`, `{%` or `{#` that's never closed is text.
+- A `{# … #}` inside an address or a method stands for nothing.
+- A repeated attribute is ignored, as in a browser, unless there's a `{% … %}` between the two.
+- A link that begins with text, and is relative or leads to another host, isn't counted as computed,
+  whatever markup follows.
+- A filling never completes a `%` escape or a character reference, nor makes the path begin with `//`,
+  which would name a host. A link that has a hole and begins with `/%2F` is computed.
 - The source folder is the entry's top package if it has an `__init__.py` and the rest of the entry's
   name is in it. So with an entry of one word, that file alone decides.
 - Files and folders whose names begin with a dot are skipped. A link to a folder, or one that leaves
