@@ -1,24 +1,14 @@
-// Finds the source's literal redirects, and checks them against the table.
+// Finds the source's literal redirects.
 import ./address
 import ./conventions { Conventions }
 import ./names { Names }
-import ./page { Page, Place }
-import ./pattern { Address }
+import ./requests { Request, Requests }
 import ./senders
 import ./source { Warning }
 
-pub data Redirect {
-  place: Place,
-  link: Text,
-  target: Address,
-  keeps_method: Bool,  // It may be followed with any method, and not only GET.
-}
-
-pub data Redirects { literal: List<Redirect> = [], computed: Int = 0, warnings: List<Warning> = [] }
-
-pub fn find(edit names: Names, conventions: Conventions) -> Redirects {
+pub fn find(edit names: Names, conventions: Conventions) -> Requests {
   calls = senders.find(edit names, conventions)
-  var found = Redirects {}
+  var found = Requests {}
   for site in calls.unreadable {
     found.warnings.push(Warning {
       place: names.source.place(site),
@@ -33,9 +23,9 @@ pub fn find(edit names: Names, conventions: Conventions) -> Redirects {
     }
 
     place = names.source.place(sent.site)
+    method: Text? = if sent.keeps_method { none } else { "GET" }
     match address.read_link(link) {
-      :on_site(target) =>
-        found.literal.push(Redirect { place, link, target, keeps_method: sent.keeps_method })
+      :on_site(target) => found.checked.push(Request { place, link, target, method })
       :relative => found.warnings.push(Warning {
         place,
         message: "the redirect to {link} is relative, so it isn't checked",
@@ -45,24 +35,4 @@ pub fn find(edit names: Names, conventions: Conventions) -> Redirects {
   }
 
   found
-}
-
-pub type Fate = arrives | wrong_method | no_page
-
-pub fn Redirect.fate(self, pages: [Page]) -> Fate {
-  claim (result == :no_page) == every row in pages { not pattern.matches(row.pattern, @target) }
-  claim (result == :arrives) == any row in pages { @is_taken_by(row) }
-
-  var fate = Fate.no_page
-  for row in pages {
-    if not pattern.matches(row.pattern, @target) { continue }
-    if @keeps_method or row.methods.has("GET") { return :arrives }
-    fate = :wrong_method
-  }
-
-  fate
-}
-
-pub spec fn Redirect.is_taken_by(self, row: Page) -> Bool {
-  pattern.matches(row.pattern, @target) and (@keeps_method or row.methods.has("GET"))
 }

@@ -1,6 +1,7 @@
 import ./helpers { example_conventions, page_at, source_of }
+import ./requests { Fate }
 
-fn redirects_in(code: Str) -> Redirects {
+fn redirects_in(code: Str) -> Requests {
   portal = source_of([("main.py", "PAY = '/pay'\ndef view(id): {code}")])
   var names = Names(portal, example_conventions())
   find(edit names, example_conventions())
@@ -12,7 +13,7 @@ fn fate_of(arguments: Str) -> Fate {
     page_at(2, "/bills/7", ["PUT"]),
     page_at(3, "/bills/<int:id>"),
   ]
-  redirects_in("return web.redirect({arguments})").literal[0].fate(pages)
+  redirects_in("return web.redirect({arguments})").checked[0].fate(pages)
 }
 
 test "a redirect needs a page that matches" {
@@ -27,7 +28,7 @@ test "it's followed by GET, unless its status may keep the method" {
 
 test "other redirects aren't judged" {
   found = redirects_in(`redirect(f"/bills/{id}"); redirect("https://a.example/"); redirect("done")`)
-  expect found.literal.is_empty() and found.computed == 1 and found.warnings.size == 1
+  expect found.checked.is_empty() and found.computed == 1 and found.warnings.size == 1
 }
 
 // Each redirect as its line, its link and the method that follows it, and then each warning's line.
@@ -36,9 +37,7 @@ fn described(code: Str) -> List<Text> {
     source_of([("main.py", "from functools import partial; from web import redirect\n{code}")])
   var names = Names(portal, example_conventions())
   found = find(edit names, example_conventions())
-  found.literal.map(
-    one => "{one.place.line} {one.link} {if one.keeps_method { "any" } else { "GET" }}"
-  )
+  found.checked.map(one => "{one.place.line} {one.link} {one.method else "any"}")
     + List<Text>.filled(found.computed, "computed")
     + found.warnings.map(warning => "{warning.place.line} warning")
 }

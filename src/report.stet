@@ -6,7 +6,8 @@ import ./collisions { Collision, CrowdedOut, Verdict }
 import ./conventions { Conventions }
 import ./names { Names }
 import ./page { Page, Place }
-import ./redirects { Redirect, Redirects }
+import ./redirects
+import ./requests { Request, Requests }
 import ./source { Source, Warning }
 import ./tables { Table }
 import ./written
@@ -14,12 +15,12 @@ import ./written
 pub type Report {
   tables: List<(Table, List<Collision>)>,
   crowded_out: List<CrowdedOut>,
-  redirects: Redirects,
-  dead_links: List<DeadLink>,
+  redirects: Requests,
+  dead_redirects: List<DeadEnd>,
   warnings: List<Warning>,
 }
 
-type DeadLink { redirect: Redirect, message: Text }
+type DeadEnd { request: Request, message: Text }
 
 pub fn Report.new(source: Source, conventions: Conventions) -> Report {
   claim if succeeds { result.is_true(conventions) }
@@ -50,20 +51,21 @@ pub fn Report.new(source: Source, conventions: Conventions) -> Report {
     crowded_out: rebuilt.tables.flat_map(
       one => collisions.find_crowded_out(one.pages, conventions.mounts_are_live)
     ),
-    dead_links: links.literal.filter_map(link => as_dead_link(link, all_pages)),
+    dead_redirects: links.checked.filter_map(link => as_dead_end(link, all_pages)),
     redirects: links,
     warnings: warnings.sorted_by(warning => (warning.place.file[..], warning.place.line)),
   }
 }
 
-fn as_dead_link(redirect: Redirect, pages: [Page]) -> DeadLink? {
-  message = match redirect.fate(pages) {
+fn as_dead_end(request: Request, pages: [Page]) -> DeadEnd? {
+  message = match request.fate(pages) {
     :arrives => return none
-    :no_page => "no page matches {redirect.link}"
-    :wrong_method => "no page at {redirect.link} accepts GET"
+    :no_page => "no page matches {request.link}"
+    :wrong_method =>
+      "no page at {request.link} accepts {request.method else panic("any method would have done")}"
   }
 
-  DeadLink { redirect, message }
+  DeadEnd { request, message }
 }
 
 // The findings are just those that its tables and redirects call for.
@@ -76,18 +78,18 @@ pub spec fn Report.is_true(self, conventions: Conventions) -> Bool {
         or collisions.are_reachable(one.pages, conventions.mounts_are_live))
   }
 
-  has_only_dead_links = every dead in @dead_links {
-    @redirects.literal.has(dead.redirect) and not @has_page_for(dead.redirect)
+  has_only_dead_redirects = every dead in @dead_redirects {
+    @redirects.checked.has(dead.request) and not @has_page_for(dead.request)
   }
 
-  has_every_dead_link = every link in @redirects.literal {
-    @has_page_for(link) or any dead in @dead_links { dead.redirect == link }
+  has_every_dead_redirect = every link in @redirects.checked {
+    @has_page_for(link) or any dead in @dead_redirects { dead.request == link }
   }
 
-  has_true_tables and has_only_dead_links and has_every_dead_link
+  has_true_tables and has_only_dead_redirects and has_every_dead_redirect
 }
 
-spec fn Report.has_page_for(self, link: Redirect) -> Bool {
+spec fn Report.has_page_for(self, link: Request) -> Bool {
   any (one, _) in @tables {
     any row in one.pages { link.is_taken_by(row) }
   }
@@ -111,7 +113,7 @@ pub fn Report.outcome(self) -> Outcome {
   claim @calls_for(result.exit_code)
 
   if @count_collisions(verdict => not verdict.is_harmless()) > 0 { return :faulty }
-  if not (@crowded_out.is_empty() and @dead_links.is_empty()) { return :faulty }
+  if not (@crowded_out.is_empty() and @dead_redirects.is_empty()) { return :faulty }
   if @warnings.is_empty() and @count_pages() > 0 { :clean } else { :incomplete }
 }
 
@@ -123,7 +125,7 @@ pub spec fn Report.calls_for(self, exit_code: u8) -> Bool {
     }
   }
 
-  has_fault = has_harmful_collision or @crowded_out.size > 0 or @dead_links.size > 0
+  has_fault = has_harmful_collision or @crowded_out.size > 0 or @dead_redirects.size > 0
   is_complete = @warnings.size == 0 and any (one, _) in @tables { one.pages.size > 0 }
   match exit_code {
     0 => not has_fault and is_complete
@@ -141,7 +143,7 @@ pub proof fn harm_fails_the_check(findings: Report, conventions: Conventions, ex
       and collisions.are_reachable(one.pages, conventions.mounts_are_live)
   }
 
-  claim every link in findings.redirects.literal { findings.has_page_for(link) }
+  claim every link in findings.redirects.checked { findings.has_page_for(link) }
 }
 
 // What a reader sees: each example, as it's printed, matches all of its patterns as they're
@@ -164,11 +166,11 @@ pub fn Report.text(self) -> Text {
   crowded_out = @crowded_out
     .map(lost => remark(lost.page.place, "no {lost.method} request is left for {lost.page.path}"))
     .join("")
-  dead_links = @dead_links.map(link => remark(link.redirect.place, link.message)).join("")
+  dead_redirects = @dead_redirects.map(link => remark(link.request.place, link.message)).join("")
   warnings = @warnings.map(warning => remark(warning.place, warning.message)).join("")
   @tables.map(((one, found)) => table_text(one, found)).join("")
     + section("Pages that their special cases hide", crowded_out)
-    + section("Redirects that lead nowhere", dead_links)
+    + section("Redirects that lead nowhere", dead_redirects)
     + section("Warnings", warnings)
     + @summary()
 }
@@ -181,9 +183,9 @@ fn table_text(one: Table, found: [Collision]) -> Text {
 
 fn Report.summary(self) -> Text {
   harmless = @count_collisions(verdict => verdict.is_harmless())
-  redirect_count = @redirects.literal.size + @redirects.computed
+  redirect_count = @redirects.checked.size + @redirects.computed
   redirect_details =
-    "{@dead_links.size.with_commas()} dead, {@redirects.computed.with_commas()} computed"
+    "{@dead_redirects.size.with_commas()} dead, {@redirects.computed.with_commas()} computed"
   counts = [
     @count_pages().with_noun("page", "pages"),
     "{@count_collisions(_ => true).with_noun("collision", "collisions")} ({harmless.with_commas()} harmless)",
