@@ -53,9 +53,18 @@ pub fn read_link(link: Str) -> Link {
   path = link.cut('#').0.cut('?').0
   if path.is_empty() { return :same_page }
   if path.starts_with("//") or path.cut('/').0.has(':') { return :external }
-  words = decoded_words(path.strip_prefix("/") else return :relative)
-  :on_site(split_again(without_dots(words)))
+  :on_site(routed_words(path.strip_prefix("/") else return :relative))
 }
+
+// The words that begin every address at or below a path. A final slash makes no difference.
+pub fn read_prefix(path: Str) -> Address {
+  var words = routed_words(path.trim_prefix("/"))
+  if words.last() is some([]) { _ = words.pop() }
+  words
+}
+
+// `path` is what follows the first slash.
+fn routed_words(path: [u8]) -> Address { split_again(without_dots(decoded_words(path))) }
 
 fn decoded_words(path: [u8]) -> Address {
   spec parts = path.parts('/')

@@ -1,7 +1,9 @@
 // The team's description of how it declares pages. README.md explains each field to its users.
 import json { Json }
+import ./address
 import ./notation { Notation }
 import ./page { Method }
+import ./pattern { Pattern }
 
 // Where a call takes one of its arguments.
 pub data Argument { position: Size? = none, keyword: Text? = none }
@@ -33,6 +35,8 @@ pub data RedirectRule {
   default_status: Int = 302,
 }
 
+pub type OwnAddress = Text where it.starts_with("/"), "must begin with /"
+
 // Each rule is found by the last name of what's called, such as "route" for `app.route(…)`.
 pub data Conventions is Json {
   entry: Text,
@@ -45,12 +49,18 @@ pub data Conventions is Json {
   mounts_are_live: Bool = false,
   loaders: List<Text> = [],
   exclude: List<Text> = [],
+  served_elsewhere: List<OwnAddress> = [],
 }
 
 pub fn parse(text: [u8]) -> Conventions { json.decode_strict<Conventions>(text) }
 
 pub fn Conventions.constructors(self) -> List<Text> { @apps + @sections.keys() }
 pub fn Conventions.methods(self) -> List<Text> { @routes.keys() + @mounts.keys() }
+
+// What other servers answer.
+pub fn Conventions.elsewhere(self) -> List<Pattern> {
+  @served_elsewhere.map(path => pattern.at_or_below(address.read_prefix(path)))
+}
 
 // An entry is written as `module` or `module:factory`.
 pub fn Conventions.entry_module(self) -> Str { @entry.cut(':').0 }

@@ -19,3 +19,9 @@ test "a mistake is refused, with its place" {
   expect complaint(`"POST"`, `"*"`).ends_with("isn't the name of one method")
   expect complaint("<kind:name>", ":name").starts_with(`"blanks.form": must be "<kind:name>"`)
 }
+
+test "an address that's served elsewhere begins with a slash" {
+  entry = each("static", "", "https://cdn.example/")
+  expect complaint(`"exclude"`, "\"served_elsewhere\": [\"{entry}\"], \"exclude\"")
+    .ends_with("must begin with /")
+}

@@ -486,3 +486,23 @@ test "nor if it lacks an address that they share" with scenarios {
     """
   expect_report([("app.py", app)], 1, expected)
 }
+
+test "a redirect may lead to an address that's served elsewhere, or below one" with scenarios {
+  (entry, link, exit_code) = each(
+    (each("/static", "/static/"), each("/static", "/static/", "/static/a/b.pdf"), 0),
+    (each("/static", "/static/"), each("/statics", "/", "/a/static", "/static/../a"), 1),
+    ("/", each("/", "/a/b"), 0),
+    (each("/my files", "/my%20files"), each("/my files/a", "/my%20files"), 0),
+    ("/<name>", "/a", 1),
+    ("/new", "/new", 0),
+  )
+  with_portal("{specific}redirect('{link}')", () => {
+    team = read_file("team.json") else panic("with_portal wrote it")
+    write_file(
+      "team.json",
+      team.replace(`"exclude"`, "\"served_elsewhere\": [\"{entry}\"], \"exclude\""),
+    )
+    ran = run_command("team.json src")
+    expect ran.exit_code == exit_code and ran.stdout.contains("\n1 page, 0 collisions")
+  })
+}

@@ -12,6 +12,15 @@ pub fn matches(pattern: Pattern, address: Address) -> Bool {
     and every i in 0..address.size { segment.matches(pattern.at(address.size, i), address[i]) }
 }
 
+pub fn at_or_below(prefix: Address) -> Pattern {
+  claim every address: Address {
+    matches(result, address)
+      == (prefix.is_prefix_of(address) and every word in address { not word.has('/') })
+  }
+
+  Row { head: prefix.map(word => segment.literal(word)), gap: segment.anything(), tail: [] }
+}
+
 fn example_of_size(a: Pattern, b: Pattern, size: Size) -> Address? {
   claim if result is some(address) { matches(a, address) and matches(b, address) }
   claim if result is some(address) { address.size == size }

@@ -13,7 +13,7 @@ fn fate_of(arguments: Str) -> Fate {
     page_at(2, "/bills/7", ["PUT"]),
     page_at(3, "/bills/<int:id>"),
   ]
-  redirects_in("return web.redirect({arguments})").checked[0].fate(pages)
+  redirects_in("return web.redirect({arguments})").checked[0].fate(requests.destinations(pages, []))
 }
 
 test "a redirect needs a page that matches" {

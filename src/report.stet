@@ -6,8 +6,9 @@ import ./collisions { Collision, CrowdedOut, Verdict }
 import ./conventions { Conventions }
 import ./names { Names }
 import ./page { Page, Place }
+import ./pattern { Pattern }
 import ./redirects
-import ./requests { Request, Requests }
+import ./requests { Destination, Request, Requests }
 import ./source { Source, Warning }
 import ./tables { Table }
 import ./written
@@ -15,6 +16,7 @@ import ./written
 pub type Report {
   tables: List<(Table, List<Collision>)>,
   crowded_out: List<CrowdedOut>,
+  elsewhere: List<Pattern>,
   redirects: Requests,
   dead_redirects: List<DeadEnd>,
   warnings: List<Warning>,
@@ -27,6 +29,7 @@ pub fn Report.new(source: Source, conventions: Conventions) -> Report {
 
   // Nothing that was read from the source is lost on its way into the report.
   claim if succeeds { result.has_warnings(source.warnings) }
+  claim if succeeds { result.elsewhere == conventions.elsewhere() }
   claim if succeeds {
     any tables.rebuild(_, _) returned seen {
       result.has_tables(seen.tables) and result.has_warnings(seen.warnings)
@@ -43,6 +46,8 @@ pub fn Report.new(source: Source, conventions: Conventions) -> Report {
   rebuilt = tables.rebuild(edit names, conventions)
   links = redirects.find(edit names, conventions)
   all_pages = rebuilt.tables.flat_map(one => copy one.pages)
+  elsewhere = conventions.elsewhere()
+  known = requests.destinations(all_pages, elsewhere)
   warnings = Set.of(source.warnings + rebuilt.warnings + links.warnings).keys()
   Report {
     tables: rebuilt.tables.map(
@@ -51,14 +56,15 @@ pub fn Report.new(source: Source, conventions: Conventions) -> Report {
     crowded_out: rebuilt.tables.flat_map(
       one => collisions.find_crowded_out(one.pages, conventions.mounts_are_live)
     ),
-    dead_redirects: links.checked.filter_map(link => as_dead_end(link, all_pages)),
+    dead_redirects: links.checked.filter_map(link => as_dead_end(link, known)),
+    elsewhere,
     redirects: links,
     warnings: warnings.sorted_by(warning => (warning.place.file[..], warning.place.line)),
   }
 }
 
-fn as_dead_end(request: Request, pages: [Page]) -> DeadEnd? {
-  message = match request.fate(pages) {
+fn as_dead_end(request: Request, known: [Destination]) -> DeadEnd? {
+  message = match request.fate(known) {
     :arrives => return none
     :no_page => "no page matches {request.link}"
     :wrong_method =>
@@ -79,20 +85,22 @@ pub spec fn Report.is_true(self, conventions: Conventions) -> Bool {
   }
 
   has_only_dead_redirects = every dead in @dead_redirects {
-    @redirects.checked.has(dead.request) and not @has_page_for(dead.request)
+    @redirects.checked.has(dead.request) and not @is_served(dead.request)
   }
 
   has_every_dead_redirect = every link in @redirects.checked {
-    @has_page_for(link) or any dead in @dead_redirects { dead.request == link }
+    @is_served(link) or any dead in @dead_redirects { dead.request == link }
   }
 
   has_true_tables and has_only_dead_redirects and has_every_dead_redirect
 }
 
-spec fn Report.has_page_for(self, link: Request) -> Bool {
-  any (one, _) in @tables {
-    any row in one.pages { link.is_taken_by(row) }
+spec fn Report.is_served(self, link: Request) -> Bool {
+  has_page = any (one, _) in @tables {
+    any row in one.pages { link.is_taken_by(row.pattern, row.methods) }
   }
+
+  has_page or any other in @elsewhere { link.leads_to(other) }
 }
 
 spec fn Report.has_tables(self, wanted: [Table]) -> Bool {
@@ -143,7 +151,7 @@ pub proof fn harm_fails_the_check(findings: Report, conventions: Conventions, ex
       and collisions.are_reachable(one.pages, conventions.mounts_are_live)
   }
 
-  claim every link in findings.redirects.checked { findings.has_page_for(link) }
+  claim every link in findings.redirects.checked { findings.is_served(link) }
 }
 
 // What a reader sees: each example, as it's printed, matches all of its patterns as they're

@@ -1,6 +1,6 @@
 // The requests that the portal sends its own visitors on to make, and whether they're served.
 import ./page { Page, Place }
-import ./pattern { Address }
+import ./pattern { Address, Pattern }
 import ./source { Warning }
 
 pub data Request {
@@ -12,22 +12,34 @@ pub data Request {
 
 pub data Requests { checked: List<Request> = [], computed: Int = 0, warnings: List<Warning> = [] }
 
+// A page, or the addresses that another server answers for any method.
+pub data Destination { pattern: Pattern, methods: List<Text>? }
+
+pub fn destinations(pages: [Page], elsewhere: [Pattern]) -> List<Destination> {
+  pages.map(row => Destination { pattern: row.pattern, methods: row.methods })
+    + elsewhere.map(other => Destination { pattern: other, methods: none })
+}
+
 pub type Fate = arrives | wrong_method | no_page
 
-pub fn Request.fate(self, pages: [Page]) -> Fate {
-  claim (result == :no_page) == every row in pages { not pattern.matches(row.pattern, @target) }
-  claim (result == :arrives) == any row in pages { @is_taken_by(row) }
+pub fn Request.fate(self, known: [Destination]) -> Fate {
+  claim (result == :no_page) == every one in known { not @leads_to(one.pattern) }
+  claim (result == :arrives) == any one in known { @is_taken_by(one.pattern, one.methods) }
 
   var fate = Fate.no_page
-  for row in pages {
-    if not pattern.matches(row.pattern, @target) { continue }
-    if row.methods.has(@method else return :arrives) { return :arrives }
+  for one in known {
+    if not pattern.matches(one.pattern, @target) { continue }
+    methods = one.methods else return :arrives
+    if methods.has(@method else return :arrives) { return :arrives }
     fate = :wrong_method
   }
 
   fate
 }
 
-pub spec fn Request.is_taken_by(self, row: Page) -> Bool {
-  pattern.matches(row.pattern, @target) and if @method is some(needed) { row.methods.has(needed) }
+pub spec fn Request.leads_to(self, served: Pattern) -> Bool { pattern.matches(served, @target) }
+
+pub spec fn Request.is_taken_by(self, served: Pattern, methods: List<Text>?) -> Bool {
+  @leads_to(served)
+    and if @method is some(needed) and methods is some(accepted) { accepted.has(needed) }
 }
