@@ -45,16 +45,18 @@ pub proof fn printed_link_reads_back(address: Address) {
 pub type Link = on_site(Address) | relative | same_page | external
 
 // Reads a link as a browser and then a server would.
-pub fn read_link(link: Str) -> Link {
+pub fn read_link(link: [u8]) -> Link {
   claim every address: Address {
     if spells(link, address) and pattern.is_linkable(address) { result == :on_site(address) }
   }
 
-  path = link.cut('#').0.cut('?').0
+  path = path_of(link)
   if path.is_empty() { return :same_page }
   if path.starts_with("//") or path.cut('/').0.has(':') { return :external }
   :on_site(routed_words(path.strip_prefix("/") else return :relative))
 }
+
+pub fn path_of(link: [u8]) -> [u8] { link.cut('#').0.cut('?').0 }
 
 // The words that begin every address at or below a path. A final slash makes no difference.
 pub fn read_prefix(path: Str) -> Address {
