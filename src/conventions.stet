@@ -49,6 +49,7 @@ pub data Conventions is Json {
   mounts_are_live: Bool = false,
   loaders: List<Text> = [],
   exclude: List<Text> = [],
+  templates: List<Text> = [],
   served_elsewhere: List<OwnAddress> = [],
 }
 
@@ -56,6 +57,10 @@ pub fn parse(text: [u8]) -> Conventions { json.decode_strict<Conventions>(text) 
 
 pub fn Conventions.constructors(self) -> List<Text> { @apps + @sections.keys() }
 pub fn Conventions.methods(self) -> List<Text> { @routes.keys() + @mounts.keys() }
+
+pub fn Conventions.is_template(self, file: Str) -> Bool {
+  @templates.any(ending => file.ends_with(ending))
+}
 
 // What other servers answer.
 pub fn Conventions.elsewhere(self) -> List<Pattern> {

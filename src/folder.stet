@@ -1,20 +1,56 @@
-// Reads the Python files below a folder.
+// Reads the Python files and the templates below a folder.
 import io
 import ./conventions { Conventions }
 import ./page { Place }
 import ./source { Source }
+import ./template { Template }
 
-pub fn read_source(folder: Path, conventions: Conventions) -> Source {
+// The templates are sorted by file.
+pub data Contents { source: Source, templates: List<Template> }
+
+pub data NoTemplates {}
+
+pub fn read_all(folder: Path, conventions: Conventions) -> Contents {
   entries = io.walk(folder, below => not is_left_out(below, conventions.exclude))
+  files = entries.filter(
+    entry => not is_left_out(entry.name, conventions.exclude) and entry.stat.kind != :folder
+  )
+
   var portal = Source { root: root_package(entries, conventions.entry_module()) }
-  for entry in entries {
-    if is_left_out(entry.name, conventions.exclude) or entry.stat.kind == :folder { continue }
+  for entry in files {
     add_entry(edit portal, entry) catch e {
       portal.add_unread(Place { file: entry.name, line: 1 }, "{e.reason}")
     }
   }
 
-  portal
+  templates = read_templates(edit portal, files, conventions)
+  Contents { source: portal, templates }
+}
+
+fn read_templates(
+  edit portal: Source,
+  files: [io.WalkEntry],
+  conventions: Conventions,
+) -> List<Template> {
+  found = files.filter(entry => conventions.is_template(entry.name))
+  if found.is_empty() and not conventions.templates.is_empty() { fail NoTemplates {} }
+
+  var templates = List<Template>()
+  for entry in found.sorted_by(entry => entry.name[..]) {
+    text = read_template(entry.path) catch e {
+      portal.warn_unread(Place { file: entry.name, line: 1 }, "{e.reason}")
+      continue
+    }
+
+    templates.push(Template(entry.name, text))
+  }
+
+  templates
+}
+
+fn read_template(path: Path) -> Text {
+  if io.stat(path)?.kind == :pipe { fail io.error(path, :not_file) }  // Reading it might never end.
+  io.read_text(path)
 }
 
 // The folder is the entry's top package if it's a package, and the entry is where that would put

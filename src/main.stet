@@ -3,12 +3,12 @@ import cli
 import io
 import json
 import ./conventions
-import ./folder
+import ./folder { NoTemplates }
 import ./report { Report }
 import ./startup { NoSuchEntry }
 
 // Rebuilds a portal's address table from its Python source, and finds the pages that earlier
-// patterns hide and the redirects that lead nowhere.
+// patterns hide and the redirects and links that lead nowhere.
 data Options {
   conventions: cli.File,  // a JSON file that says how the team declares pages
   source: cli.File,       // the folder that holds the portal's source
@@ -22,7 +22,8 @@ fn run(options: Options) -> u8 {
   }
 
   rules = conventions.parse(io.read(options.conventions.path()))
-  findings = Report(folder.read_source(options.source.path(), rules), rules)
+  contents = folder.read_all(options.source.path(), rules)
+  findings = Report(contents.source, contents.templates, rules)
   io.write_stdout(findings.text())
   findings.outcome().exit_code
 }
@@ -38,6 +39,7 @@ fn main() -> u8 {
       io.Error(e) => io.report(2, "portal-routes: {e}")
       json.Error(e) => io.report(2, "portal-routes: in the conventions: {e}")
       NoSuchEntry(_) => io.report(2, "portal-routes: the conventions' entry isn't in the source")
+      NoTemplates(_) => io.report(2, "portal-routes: no file in the source has a template's ending")
     }
   }
 }

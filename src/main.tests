@@ -506,3 +506,112 @@ test "a redirect may lead to an address that's served elsewhere, or below one" w
     expect ran.exit_code == exit_code and ran.stdout.contains("\n1 page, 0 collisions")
   })
 }
+
+const billing = """
+  from web import Portal, Section
+  app = Portal()
+  bills = Section("/bills")
+  @app.page("/")
+  def home(): ...
+  @app.page("/top-up", methods=["POST"])
+  def top_up(): ...
+  @bills.page("/<int:n>")
+  def bill(n): ...
+  @bills.page("/<int:n>/pay", methods=["POST"])
+  def pay(n): ...
+  app.mount(bills)
+  """
+
+// Starts a machine whose conventions have `fields` in place of their exclusions.
+fn with_billing(fields: Str, scene: fn()) {
+  scenarios.run(main, autostart: false, () => {
+    team = example_json.replace("portal.app:create_app", "app")
+    write_file("team.json", team.replace(`"exclude": ["tests"]`, fields))
+    write_file("src/app.py", billing)
+    scene()
+  })
+}
+
+fn expect_billing(fields: Str, files: [(Str, Str)], expected: CommandResult) {
+  with_billing(fields, () => {
+    for (name, text) in files { write_file("src/{name}", text) }
+    expect run_command("team.json src") == expected
+  })
+}
+
+test "a link or a form that leads nowhere fails the check" with scenarios {
+  menu = """
+    <a href="/">Home</a> <a href="/bills/7?print=1#total">Bill</a>
+    <a href="/top-up">Top up</a> <a href="/bills/latest">Latest</a>
+    <img src="/logo.png">
+    """
+  bill = """
+    <form action="/bills/7/pay" method="post"></form>
+    <form action="/bills/7" method="post"></form>
+    <form action="/top-up"></form>
+    <form action="/" method="put"></form>
+    """
+  stdout = """
+    Pages of the app at app.py:2
+      GET   /                   home    app.py:4
+      POST  /top-up             top_up  app.py:6
+      GET   /bills/<int:n>      bill    app.py:8
+      POST  /bills/<int:n>/pay  pay     app.py:10
+
+    Links that lead nowhere
+      templates/bill.html:2: no page at /bills/7 accepts POST
+      templates/bill.html:3: no page at /top-up accepts GET
+      templates/menu.html:2: no page at /top-up accepts GET
+      templates/menu.html:2: no page matches /bills/latest
+
+    4 pages, 0 collisions (0 harmless), 0 redirects (0 dead, 0 computed), 8 links (4 dead, 0 computed), 0 warnings
+
+    """
+  files = [
+    ("templates/menu.html", menu),
+    ("templates/bill.html", bill),
+    ("old/menu.html", `<a href="/gone">Gone</a>`),
+    ("notes.txt", `<a href="/gone">Gone</a>`),
+  ]
+  expect_billing(`"templates": [".html"], "exclude": ["old"]`, files, CommandResult {
+    exit_code: 1,
+    stdout,
+  })
+}
+
+test "templates aren't read unless their endings are listed" with scenarios {
+  stdout = """
+    Pages of the app at app.py:2
+      GET   /                   home    app.py:4
+      POST  /top-up             top_up  app.py:6
+      GET   /bills/<int:n>      bill    app.py:8
+      POST  /bills/<int:n>/pay  pay     app.py:10
+
+    4 pages, 0 collisions (0 harmless), 0 redirects (0 dead, 0 computed), 0 warnings
+
+    """
+  fields = each(`"exclude": []`, `"templates": []`)
+  expect_billing(fields, [("t.html", `<a href="/gone">Gone</a>`)], CommandResult {
+    exit_code: 0,
+    stdout,
+  })
+}
+
+test "the check stops if no file has one of them" with scenarios {
+  name = each("t.html", "old/t.htm", ".t.htm", "t.htm/t.txt")
+  stderr = "portal-routes: no file in the source has a template's ending\n"
+  fields = `"templates": [".htm"], "exclude": ["old"]`
+  expect_billing(fields, [(name, `<a href="/gone">Gone</a>`)], CommandResult {
+    exit_code: 2,
+    stderr,
+  })
+}
+
+test "a template that isn't UTF-8 gets a warning" with scenarios {
+  with_billing(`"templates": [".html"]`, () => {
+    write_file("src/t.html", concat([`<a href="/gone">`, [0xe9]]))
+    ran = run_command("team.json src")
+    expect ran.exit_code == 3 and ran.stdout.contains("Warnings\n  t.html:1: can't be read: ")
+    expect ran.stdout.ends_with(", 0 links (0 dead, 0 computed), 1 warning\n")
+  })
+}

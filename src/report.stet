@@ -4,6 +4,7 @@ import unicode
 import ./address
 import ./collisions { Collision, CrowdedOut, Verdict }
 import ./conventions { Conventions }
+import ./links
 import ./names { Names }
 import ./page { Page, Place }
 import ./pattern { Pattern }
@@ -11,20 +12,23 @@ import ./redirects
 import ./requests { Destination, Request, Requests }
 import ./source { Source, Warning }
 import ./tables { Table }
+import ./template { Template }
 import ./written
 
 pub type Report {
   tables: List<(Table, List<Collision>)>,
   crowded_out: List<CrowdedOut>,
   elsewhere: List<Pattern>,
-  redirects: Requests,
-  dead_redirects: List<DeadEnd>,
+  redirects: Judged,
+  links: Judged,
+  counts_links: Bool,
   warnings: List<Warning>,
 }
 
+type Judged { found: Requests, dead: List<DeadEnd> }
 type DeadEnd { request: Request, message: Text }
 
-pub fn Report.new(source: Source, conventions: Conventions) -> Report {
+pub fn Report.new(source: Source, templates: [Template], conventions: Conventions) -> Report {
   claim if succeeds { result.is_true(conventions) }
 
   // Nothing that was read from the source is lost on its way into the report.
@@ -38,17 +42,24 @@ pub fn Report.new(source: Source, conventions: Conventions) -> Report {
 
   claim if succeeds {
     any redirects.find(_, _) returned seen {
-      result.redirects == seen and result.has_warnings(seen.warnings)
+      result.redirects.found == seen and result.has_warnings(seen.warnings)
+    }
+  }
+
+  claim if succeeds {
+    any links.find(_) returned seen {
+      result.links.found == seen and result.has_warnings(seen.warnings)
     }
   }
 
   var names = Names(source, conventions)
   rebuilt = tables.rebuild(edit names, conventions)
-  links = redirects.find(edit names, conventions)
+  sent = redirects.find(edit names, conventions)
+  linked = links.find(templates)
   all_pages = rebuilt.tables.flat_map(one => copy one.pages)
   elsewhere = conventions.elsewhere()
   known = requests.destinations(all_pages, elsewhere)
-  warnings = Set.of(source.warnings + rebuilt.warnings + links.warnings).keys()
+  warnings = Set.of(source.warnings + rebuilt.warnings + sent.warnings + linked.warnings).keys()
   Report {
     tables: rebuilt.tables.map(
       one => (copy one, collisions.find(one.pages, conventions.mounts_are_live))
@@ -56,11 +67,16 @@ pub fn Report.new(source: Source, conventions: Conventions) -> Report {
     crowded_out: rebuilt.tables.flat_map(
       one => collisions.find_crowded_out(one.pages, conventions.mounts_are_live)
     ),
-    dead_redirects: links.checked.filter_map(link => as_dead_end(link, known)),
     elsewhere,
-    redirects: links,
+    redirects: Judged(sent, known),
+    links: Judged(linked, known),
+    counts_links: not conventions.templates.is_empty(),
     warnings: warnings.sorted_by(warning => (warning.place.file[..], warning.place.line)),
   }
+}
+
+fn Judged.new(found: Requests, known: [Destination]) -> Judged {
+  Judged { found, dead: found.checked.filter_map(request => as_dead_end(request, known)) }
 }
 
 fn as_dead_end(request: Request, known: [Destination]) -> DeadEnd? {
@@ -84,15 +100,19 @@ pub spec fn Report.is_true(self, conventions: Conventions) -> Bool {
         or collisions.are_reachable(one.pages, conventions.mounts_are_live))
   }
 
-  has_only_dead_redirects = every dead in @dead_redirects {
-    @redirects.checked.has(dead.request) and not @is_served(dead.request)
+  has_true_tables and @is_judged_truly(@redirects) and @is_judged_truly(@links)
+}
+
+spec fn Report.is_judged_truly(self, judged: Judged) -> Bool {
+  has_only_dead_ends = every dead in judged.dead {
+    judged.found.checked.has(dead.request) and not @is_served(dead.request)
   }
 
-  has_every_dead_redirect = every link in @redirects.checked {
-    @is_served(link) or any dead in @dead_redirects { dead.request == link }
+  has_every_dead_end = every link in judged.found.checked {
+    @is_served(link) or any dead in judged.dead { dead.request == link }
   }
 
-  has_true_tables and has_only_dead_redirects and has_every_dead_redirect
+  has_only_dead_ends and has_every_dead_end
 }
 
 spec fn Report.is_served(self, link: Request) -> Bool {
@@ -121,7 +141,10 @@ pub fn Report.outcome(self) -> Outcome {
   claim @calls_for(result.exit_code)
 
   if @count_collisions(verdict => not verdict.is_harmless()) > 0 { return :faulty }
-  if not (@crowded_out.is_empty() and @dead_redirects.is_empty()) { return :faulty }
+  if not (@crowded_out.is_empty() and @redirects.dead.is_empty() and @links.dead.is_empty()) {
+    return :faulty
+  }
+
   if @warnings.is_empty() and @count_pages() > 0 { :clean } else { :incomplete }
 }
 
@@ -133,7 +156,10 @@ pub spec fn Report.calls_for(self, exit_code: u8) -> Bool {
     }
   }
 
-  has_fault = has_harmful_collision or @crowded_out.size > 0 or @dead_redirects.size > 0
+  has_fault = has_harmful_collision
+    or @crowded_out.size > 0
+    or @redirects.dead.size > 0
+    or @links.dead.size > 0
   is_complete = @warnings.size == 0 and any (one, _) in @tables { one.pages.size > 0 }
   match exit_code {
     0 => not has_fault and is_complete
@@ -143,7 +169,8 @@ pub spec fn Report.calls_for(self, exit_code: u8) -> Bool {
   }
 }
 
-// The harm to rule out: the check doesn't fail, and yet a page or a redirect loses its visitors.
+// The harm to rule out: the check doesn't fail, and yet a page, a redirect or a link loses its
+// visitors.
 pub proof fn harm_fails_the_check(findings: Report, conventions: Conventions, exit_code: u8) {
   require findings.is_true(conventions), findings.calls_for(exit_code), exit_code != 1
   claim every (one, _) in findings.tables {
@@ -151,7 +178,8 @@ pub proof fn harm_fails_the_check(findings: Report, conventions: Conventions, ex
       and collisions.are_reachable(one.pages, conventions.mounts_are_live)
   }
 
-  claim every link in findings.redirects.checked { findings.is_served(link) }
+  claim every link in findings.redirects.found.checked { findings.is_served(link) }
+  claim every link in findings.links.found.checked { findings.is_served(link) }
 }
 
 // What a reader sees: each example, as it's printed, matches all of its patterns as they're
@@ -174,11 +202,11 @@ pub fn Report.text(self) -> Text {
   crowded_out = @crowded_out
     .map(lost => remark(lost.page.place, "no {lost.method} request is left for {lost.page.path}"))
     .join("")
-  dead_redirects = @dead_redirects.map(link => remark(link.request.place, link.message)).join("")
   warnings = @warnings.map(warning => remark(warning.place, warning.message)).join("")
   @tables.map(((one, found)) => table_text(one, found)).join("")
     + section("Pages that their special cases hide", crowded_out)
-    + section("Redirects that lead nowhere", dead_redirects)
+    + section("Redirects that lead nowhere", @redirects.remarks())
+    + section("Links that lead nowhere", @links.remarks())
     + section("Warnings", warnings)
     + @summary()
 }
@@ -191,16 +219,23 @@ fn table_text(one: Table, found: [Collision]) -> Text {
 
 fn Report.summary(self) -> Text {
   harmless = @count_collisions(verdict => verdict.is_harmless())
-  redirect_count = @redirects.checked.size + @redirects.computed
-  redirect_details =
-    "{@dead_redirects.size.with_commas()} dead, {@redirects.computed.with_commas()} computed"
-  counts = [
+  var counts: List<Text> = [
     @count_pages().with_noun("page", "pages"),
     "{@count_collisions(_ => true).with_noun("collision", "collisions")} ({harmless.with_commas()} harmless)",
-    "{redirect_count.with_noun("redirect", "redirects")} ({redirect_details})",
-    @warnings.size.with_noun("warning", "warnings"),
+    @redirects.summary("redirect", "redirects"),
   ]
+  if @counts_links { counts.push(@links.summary("link", "links")) }
+  counts.push(@warnings.size.with_noun("warning", "warnings"))
   "{counts.join(", ")}\n"
+}
+
+fn Judged.remarks(self) -> Text {
+  @dead.map(one => remark(one.request.place, one.message)).join("")
+}
+
+fn Judged.summary(self, singular: Str, plural: Str) -> Text {
+  total = (@found.checked.size + @found.computed).with_noun(singular, plural)
+  "{total} ({@dead.size.with_commas()} dead, {@found.computed.with_commas()} computed)"
 }
 
 fn Report.count_pages(self) -> Int { @tables.sum(((one, _)) => one.pages.size) }

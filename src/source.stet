@@ -36,6 +36,10 @@ pub fn Source.add(edit self, file: Str, contents: [u8]) {
 
 pub fn Source.add_unread(edit self, place: Place, reason: Str) {
   @unread_modules.add(@module_of(place.file).1)
+  @warn_unread(place, reason)
+}
+
+pub fn Source.warn_unread(edit self, place: Place, reason: Str) {
   @warnings.push(Warning { place, message: "can't be read: {reason}" })
 }
 
