@@ -39,7 +39,7 @@ fn exact_cells(word: [u8]) -> List<Cell> {
   word.map(byte => Cell.exactly(byte))
 }
 
-fn Cell.accepts(self, byte: u8) -> Bool {
+pub fn Cell.accepts(self, byte: u8) -> Bool {
   match self {
     :exactly(wanted) => byte == wanted
     :digit => '0' <= byte <= '9'

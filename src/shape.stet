@@ -1,0 +1,90 @@
+// A pattern laid out byte by byte, slashes and all, for comparing it with text that may begin or
+// end anywhere in a segment.
+import ./pattern { Pattern }
+import ./segment { Cell, Segment }
+
+// A run takes any number of bytes that suit its cell, and `anything` takes any text at all.
+pub type Step = slash | one(Cell) | run(Cell) | anything
+pub type Shape = List<Step>
+
+fn Step.repeats(self) -> Bool { self is :run(_) | :anything }
+
+fn Step.takes(self, byte: u8) -> Bool {
+  match self {
+    :slash => byte == '/'
+    :one(cell) | :run(cell) => cell.accepts(byte)
+    :anything => true
+  }
+}
+
+// One shape has nothing in the pattern's gap, and another has some segments there. Either is left
+// out if it spells something that a browser would change.
+pub fn linkable_shapes(served: Pattern) -> List<Shape> {
+  require is_regular(served)
+
+  (head, tail) = (served.head.flat_map(steps_of), served.tail.flat_map(steps_of))
+  var shapes = List<Shape>()
+  if is_linkable_at_size(served, served.min_size()) { shapes.push(head + tail) }
+  if served.gap is not none and is_linkable_at_size(served, served.min_size() + 1) {
+    shapes.push(head + [:slash, :anything] + tail)
+  }
+
+  shapes
+}
+
+fn steps_of(piece: Segment) -> Shape {
+  gap: Shape = if piece.gap is some(cell) { [:run(cell)] } else { [] }
+  [Step.slash]
+    + piece.head.map(cell => Step.one(cell))
+    + gap
+    + piece.tail.map(cell => Step.one(cell))
+}
+
+fn is_linkable_at_size(served: Pattern, size: Int) -> Bool {
+  require served.allows_size(size)
+
+  every i in 0..size {
+    not spells_unlinkable(served.at(size, i), is_leading: i == 0 and size > 1)
+  }
+}
+
+fn spells_unlinkable(piece: Segment, is_leading: Bool) -> Bool {
+  piece == segment.literal(".")
+    or piece == segment.literal("..")
+    or (is_leading and piece == segment.literal(""))
+}
+
+// This holds for every pattern that can be written. Its gap takes anything, and no blank is limited
+// to words that a browser would change.
+fn is_regular(served: Pattern) -> Bool {
+  if served.gap is some(gap) and gap != segment.anything() { return false }
+  (served.head + served.tail).all(
+    piece => can_avoid(piece, "") and can_avoid(piece, ".") and can_avoid(piece, "..")
+  )
+}
+
+fn can_avoid(piece: Segment, word: [u8]) -> Bool {
+  not segment.matches(piece, word)
+    or piece == segment.literal(word)
+    or segment.matches(piece, "...".bytes + word)
+}
+
+// Whether the first steps can take all of `text`, and leave between `fewest` and `most` for what
+// comes after it. A step that repeats may take some of the text and still be left.
+pub fn can_take(steps: [Step], text: [u8], fewest: Size, most: Size) -> Bool {
+  require fewest <= most
+
+  var at: Size = 0
+  for i, byte in text {
+    step = steps.get(at) else return false
+    if step.repeats() {
+      if can_take(steps[at + 1..], text[i..], fewest, most) { return true }
+    } else {
+      at += 1
+    }
+
+    if not step.takes(byte) { return false }
+  }
+
+  steps.size - at >= fewest and every i in at..steps.size - most { steps[i].repeats() }
+}

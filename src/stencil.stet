@@ -1,0 +1,47 @@
+// A path with holes, each of which may be filled with any text.
+import ./shape { Step, can_take }
+
+// The decoded text around the holes. There's a hole between each piece and the next.
+pub data Stencil { pieces: List<List<u8>> } where pieces.size >= 2 and is_left_alone(pieces)
+
+// Returns none if a browser would change the path, whatever fills its holes.
+pub fn of(pieces: [List<u8>]) -> Stencil? {
+  require pieces.size >= 2
+
+  if is_left_alone(pieces) { Stencil { pieces } } else { none }
+}
+
+fn is_left_alone(pieces: [List<u8>]) -> Bool {
+  require pieces.size > 0
+
+  end = pieces[pieces.size - 1]
+  has_dots = end.ends_with("/.")
+    or end.ends_with("/..")
+    or pieces.any(piece => piece.contains("/./") or piece.contains("/../"))
+  not has_dots and not pieces[0].starts_with("//")
+}
+
+// A hole can stand for any steps. So, from the end, each piece is put as late as it can go.
+pub fn Stencil.fits(self, steps: [Step]) -> Bool {
+  // This rules out most pages quickly.
+  if not can_take(steps, @pieces[0], 0, steps.size) { return false }
+
+  var needed: Size = 0
+  for i in reverse 1..@pieces.size {
+    most = if i == @pieces.size - 1 { 0 } else { steps.size }
+    needed = steps_needed(steps, @pieces[i], needed, most) else return false
+  }
+
+  can_take(steps, @pieces[0], needed, steps.size)
+}
+
+// The smallest number of final steps that can take the piece.
+fn steps_needed(steps: [Step], piece: [u8], fewest: Size, most: Size) -> Size? {
+  require fewest <= most
+
+  for count in fewest..steps.size + 1 {
+    if can_take(steps[steps.size - count..], piece, fewest, most) { return count }
+  }
+
+  none
+}
