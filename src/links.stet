@@ -1,7 +1,9 @@
 // Finds the links and forms in templates.
 import ./address
-import ./requests { Request, Requests }
+import ./pattern { Address }
+import ./requests { Request, Requests, Target }
 import ./source { Warning }
+import ./stencil
 import ./tags { Attribute, Tag }
 import ./template { Template, is_markup }
 
@@ -69,12 +71,24 @@ fn add(edit found: Requests, page: Template, attribute: Attribute, method: Text?
   }
 
   match address.read_link(path) {
-    :on_site(_) if path.any(is_markup) => found.computed += 1
-    :on_site(target) => found.checked.push(Request { place, link, target, method })
+    :on_site(words) => if target_of(path, words) is some(target) {
+      found.checked.push(Request { place, link, target, method })
+    } else {
+      found.computed += 1
+    }
     :relative => found.warnings.push(Warning {
       place,
       message: "the link to {link} is relative, so it isn't checked",
     })
     :same_page | :external => {}
   }
+}
+
+// Returns none if the path is computed.
+fn target_of(path: [u8], words: Address) -> Target? {
+  if path.has(template.statement) { return none }
+  if not path.has(template.hole) { return :exact(words) }
+  :with_holes(
+    try stencil.of(path.split(template.hole).map(piece => piece.percent_decode_lenient()))
+  )
 }

@@ -64,3 +64,11 @@ test "markup in a query or a fragment doesn't matter" {
   link = each(`/a?{% b %}`, `/a/..#{{ b }}`, `/a&quest;{% b %}`)
   expect described("<a href='{link}'>") == ["1 {link} GET"]
 }
+
+test "a link with both a hole and a dot segment is computed" {
+  (dots, end) = (each(".", "..", "%2e%2E"), each("", "/b", "%2Fb", "?b"))
+  expect described("<a href='/\{\{ a }}/{dots}{end}'>") == ["computed"]
+
+  link = each(`/{{ a }}.`, `/..{{ a }}/b`, `/{{ "/../" }}`, `/{{ a }}?/../`, `/.../{{ a }}`)
+  expect described("<a href='{link}'>") == ["1 {link} GET"]
+}

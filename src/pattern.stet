@@ -7,9 +7,20 @@ pub type Pattern = Row<Segment>
 // The words that follow each slash: "/bills/" is ["bills", ""].
 pub type Address = List<List<u8>>
 
+pub spec fn path_of(address: Address) -> [u8] { address.flat_map(word => "/".bytes + word) }
+
 pub fn matches(pattern: Pattern, address: Address) -> Bool {
   pattern.allows_size(address.size)
     and every i in 0..address.size { segment.matches(pattern.at(address.size, i), address[i]) }
+}
+
+// The same as `matches`, for an address of any length.
+pub spec fn takes(pattern: Pattern, address: Address) -> Bool {
+  row.holds(pattern, address, (piece, word) => segment.takes(piece, word))
+}
+
+pub proof fn takes_what_it_matches(pattern: Pattern, address: Address) {
+  claim takes(pattern, address) == matches(pattern, address)
 }
 
 pub fn at_or_below(prefix: Address) -> Pattern {

@@ -25,7 +25,8 @@ pub fn find(edit names: Names, conventions: Conventions) -> Requests {
     place = names.source.place(sent.site)
     method: Text? = if sent.keeps_method { none } else { "GET" }
     match address.read_link(link) {
-      :on_site(target) => found.checked.push(Request { place, link, target, method })
+      :on_site(target) =>
+        found.checked.push(Request { place, link, target: :exact(target), method })
       :relative => found.warnings.push(Warning {
         place,
         message: "the redirect to {link} is relative, so it isn't checked",

@@ -1,23 +1,42 @@
 // The requests that the portal sends its own visitors on to make, and whether they're served.
 import ./page { Page, Place }
 import ./pattern { Address, Pattern }
+import ./shape { Shape }
 import ./source { Warning }
+import ./stencil { Stencil }
+
+pub type Target = exact(Address) | with_holes(Stencil)
 
 pub data Request {
   place: Place,
   link: Text,  // The address as it's written.
-  target: Address,
+  target: Target,
   method: Text?,  // If it's none, any method will do.
 }
 
 pub data Requests { checked: List<Request> = [], computed: Int = 0, warnings: List<Warning> = [] }
 
 // A page, or the addresses that another server answers for any method.
-pub data Destination { pattern: Pattern, methods: List<Text>? }
+pub type Destination {
+  pub readonly pattern: Pattern,
+  pub readonly methods: List<Text>?,
+  shapes: List<Shape>,
+}
+
+fn Destination.new(served: Pattern, methods: List<Text>?) -> Destination {
+  Destination { pattern: served, methods, shapes: shape.linkable_shapes(served) }
+}
 
 pub fn destinations(pages: [Page], elsewhere: [Pattern]) -> List<Destination> {
-  pages.map(row => Destination { pattern: row.pattern, methods: row.methods })
-    + elsewhere.map(other => Destination { pattern: other, methods: none })
+  pages.map(row => Destination(row.pattern, row.methods))
+    + elsewhere.map(other => Destination(other, none))
+}
+
+fn Destination.matches(self, target: Target) -> Bool {
+  match target {
+    :exact(address) => pattern.matches(@pattern, address)
+    :with_holes(holes) => @shapes.any(steps => holes.fits(steps))
+  }
 }
 
 pub type Fate = arrives | wrong_method | no_page
@@ -28,7 +47,7 @@ pub fn Request.fate(self, known: [Destination]) -> Fate {
 
   var fate = Fate.no_page
   for one in known {
-    if not pattern.matches(one.pattern, @target) { continue }
+    if not one.matches(@target) { continue }
     methods = one.methods else return :arrives
     if methods.has(@method else return :arrives) { return :arrives }
     fate = :wrong_method
@@ -37,7 +56,12 @@ pub fn Request.fate(self, known: [Destination]) -> Fate {
   fate
 }
 
-pub spec fn Request.leads_to(self, served: Pattern) -> Bool { pattern.matches(served, @target) }
+pub spec fn Request.leads_to(self, served: Pattern) -> Bool {
+  match @target {
+    :exact(address) => pattern.matches(served, address)
+    :with_holes(holes) => holes.can_reach(served)
+  }
+}
 
 pub spec fn Request.is_taken_by(self, served: Pattern, methods: List<Text>?) -> Bool {
   @leads_to(served)

@@ -19,6 +19,15 @@ pub fn Row.at(self, size: Int, index: Int) -> read T {
   @gap else panic("only a row with a gap is stretched")
 }
 
+// Whether the values line up with the row, and each suits the item in its place.
+pub spec fn holds<T, W: Exact>(row: Row<T>, values: [W], suits: fn(T, W) -> Bool) -> Bool {
+  tail_start = values.size - row.tail.size
+  row.head.size <= tail_start
+    and every i in 0..row.head.size { suits(row.head[i], values[i]) }
+    and every i in row.head.size..tail_start { row.gap is some(item) and suits(item, values[i]) }
+    and every i in tail_start..values.size { suits(row.tail[i - tail_start], values[i]) }
+}
+
 // At this size, both heads are clear of both tails. Stretching the two rows further only repeats
 // the pair of items in the middle, so a comparison needn't try larger sizes.
 pub fn settled_size<T>(a: Row<T>, b: Row<T>) -> Int {

@@ -54,6 +54,11 @@ pub fn matches(segment: Segment, word: [u8]) -> Bool {
     and every i in 0..word.size { segment.at(word.size, i).accepts(word[i]) }
 }
 
+// The same as `matches`, for a word of any length.
+pub spec fn takes(segment: Segment, word: [u8]) -> Bool {
+  row.holds(segment, word, (cell, byte) => cell.accepts(byte))
+}
+
 // If any byte suits both cells, this one does.
 table likeliest_byte(a: Cell, b: Cell) -> u8 {
   :exactly(byte) | _              => byte

@@ -1,4 +1,5 @@
 // A path with holes, each of which may be filled with any text.
+import ./pattern { Address, Pattern }
 import ./shape { Step, can_take }
 
 // The decoded text around the holes. There's a hole between each piece and the next.
@@ -19,6 +20,28 @@ fn is_left_alone(pieces: [List<u8>]) -> Bool {
     or end.ends_with("/..")
     or pieces.any(piece => piece.contains("/./") or piece.contains("/../"))
   not has_dots and not pieces[0].starts_with("//")
+}
+
+// An address of any length, which code might have no room for.
+pub spec data Filled { address: Address }
+
+// Whether some filling of the holes matches the pattern.
+pub spec fn Stencil.can_reach(self, served: Pattern) -> Bool {
+  any filled: Filled {
+    can_spell(@pieces, pattern.path_of(filled.address))
+      and pattern.is_linkable(filled.address)
+      and pattern.takes(served, filled.address)
+  }
+}
+
+// Whether `text` is the pieces in order, with anything between them.
+pub spec fn can_spell(pieces: [List<u8>], text: [u8]) -> Bool {
+  decreases pieces.size
+
+  first = pieces.first() else return false
+  if pieces.size == 1 { return text == first }
+  text.starts_with(first)
+    and any at in first.size..text.size + 1 { can_spell(pieces[1..], text[at..]) }
 }
 
 // A hole can stand for any steps. So, from the end, each piece is put as late as it can go.
