@@ -18,5 +18,7 @@
   "redirects": {
     "redirect": { "status": { "position": 1, "keyword": "code" } }
   },
-  "exclude": ["tests"]
+  "exclude": ["tests"],
+  "templates": [".html"],
+  "served_elsewhere": ["/static"]
 }

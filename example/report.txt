@@ -26,4 +26,7 @@ Collisions
 Redirects that lead nowhere
   portal/billing/invoices.py:12: no page matches /account/billing/invoices/latest
 
-9 pages, 4 collisions (0 harmless), 2 redirects (1 dead, 0 computed), 0 warnings
+Links that lead nowhere
+  portal/templates/invoice.html:13: no page matches /account/billing/invoices/{{ invoice.number }}/receipt
+
+9 pages, 4 collisions (0 harmless), 2 redirects (1 dead, 0 computed), 6 links (1 dead, 1 computed), 0 warnings

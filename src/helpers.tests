@@ -28,6 +28,9 @@ pub fn source_of(files: [(Str, Str)]) -> Source {
   portal
 }
 
-pub const example_json: [u8] = embed "../example/conventions.json"
+const example_file: [u8] = embed "../example/conventions.json"
+
+// Most tests have no templates, so this leaves out the fields from there on.
+pub const example_json: List<u8> = concat([example_file.cut_bytes(",\n  \"templates\"").0, "\n}\n"])
 
 pub fn example_conventions() -> Conventions { conventions.parse(example_json) }

@@ -17,3 +17,11 @@ ln -s nowhere.py example/portal/dangling.py
 "$PROGRAM" example/conventions.json example > report || test $? = 1
 grep -q "portal/outside.py:1: can't be read" report
 grep -q "portal/dangling.py:1: can't be read" report
+
+mkfifo example/pipe.html
+ln -s nowhere.html example/dangling.html
+ln -s ../outside.py example/outside.html
+"$PROGRAM" example/conventions.json example > report || test $? = 1
+for name in pipe dangling outside; do
+  grep -q "$name.html:1: can't be read" report
+done

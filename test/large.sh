@@ -1,5 +1,6 @@
 #!/bin/sh
-# A portal of 5,000 pages in 250 modules, where each team hides one page and has one dead link.
+# A portal of 5,000 pages in 250 modules, where each team hides one page and has one dead redirect.
+# Each also has a template with 80 links. Half of them have holes, and about half are dead.
 set -e
 mkdir portal
 echo 'def create_app():
@@ -15,10 +16,14 @@ for team in $(seq 250); do
     echo "@section.page('/page1/2026')"
     echo "def this_year(): pass"
   } > "portal/team$team.py"
+  for page in $(seq 20); do
+    echo "<a href='/my/team$team/page$page/1'> <a href='/my/team$team/gone$page/1'>"
+    echo "<a href='/my/team$team/page$page/{{ id }}'> <a href='/my{{ a }}/gone$team-$page/{{ b }}'>"
+  done > "portal/team$team.html"
 done
 
 status=0
 "$PROGRAM" "$(dirname "$0")/../example/conventions.json" . > report || status=$?
 test "$status" = 1
 test "$(tail -n 1 report)" = \
-  '5,000 pages, 250 collisions (0 harmless), 4,750 redirects (250 dead, 0 computed), 0 warnings'
+  '5,000 pages, 250 collisions (0 harmless), 4,750 redirects (250 dead, 0 computed), 20,000 links (10,500 dead, 0 computed), 0 warnings'
