@@ -1,4 +1,5 @@
 // Checks a portal, and puts what it finds into words.
+import parallel
 import printf { replace_control_chars }
 import unicode
 import ./address
@@ -76,7 +77,8 @@ pub fn Report.new(source: Source, templates: [Template], conventions: Convention
 }
 
 fn Judged.new(found: Requests, known: [Destination]) -> Judged {
-  Judged { found, dead: found.checked.filter_map(request => as_dead_end(request, known)) }
+  verdicts = parallel.map(found.checked, request => as_dead_end(request, known))
+  Judged { found, dead: verdicts.filter_map(verdict => verdict) }
 }
 
 fn as_dead_end(request: Request, known: [Destination]) -> DeadEnd? {

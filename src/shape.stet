@@ -71,7 +71,21 @@ fn can_avoid(piece: Segment, word: [u8]) -> Bool {
 
 // Whether the first steps can take all of `text`, and leave between `fewest` and `most` for what
 // comes after it. A step that repeats may take some of the text and still be left.
-pub fn can_take(steps: [Step], text: [u8], fewest: Size, most: Size) -> Bool {
+pub inline fn can_take(steps: [Step], text: [u8], fewest: Size, most: Size) -> Bool {
+  require fewest <= most
+
+  // Nearly every try fails at its first byte, and this saves it a call.
+  if steps.first() is some(step)
+      and text.first() is some(byte)
+      and not step.repeats()
+      and not step.takes(byte) {
+    return false
+  }
+
+  search(steps, text, fewest, most)
+}
+
+fn search(steps: [Step], text: [u8], fewest: Size, most: Size) -> Bool {
   require fewest <= most
 
   var at: Size = 0
