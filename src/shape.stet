@@ -1,5 +1,7 @@
 // A pattern laid out byte by byte, slashes and all, for comparing it with text that may begin or
 // end anywhere in a segment.
+part proofs/steps
+
 import ./pattern { Pattern }
 import ./segment { Cell, Segment }
 
@@ -69,10 +71,33 @@ fn can_avoid(piece: Segment, word: [u8]) -> Bool {
     or segment.matches(piece, "...".bytes + word)
 }
 
-// Whether the first steps can take all of `text`, and leave between `fewest` and `most` for what
-// comes after it. A step that repeats may take some of the text and still be left.
+// Whether the first steps can take all of `text`, and leave the last `left` for what comes after
+// it. A step that repeats may take some of the text and still be left.
+pub spec fn leaves(steps: [Step], text: [u8], left: Int) -> Bool {
+  decreases steps.size + text.size
+  claim if result { 0 <= left <= steps.size }
+
+  if text.size == 0 and steps.size == left { return true }
+  step = steps.first() else return false
+  if step.repeats() and leaves(steps[1..], text, left) { return true }
+  text.size > 0 and step.takes(text[0]) and leaves(after_a_byte(steps), text[1..], left)
+}
+
+spec fn after_a_byte(steps: [Step]) -> [Step] {
+  require steps.size > 0
+
+  if steps[0].repeats() { steps } else { steps[1..] }
+}
+
+pub spec fn accepts(steps: [Step], text: [u8]) -> Bool { leaves(steps, text, 0) }
+
+pub spec fn leaves_between(steps: [Step], text: [u8], fewest: Int, most: Int) -> Bool {
+  any left in fewest..most + 1 { leaves(steps, text, left) }
+}
+
 pub inline fn can_take(steps: [Step], text: [u8], fewest: Size, most: Size) -> Bool {
   require fewest <= most
+  claim result == leaves_between(steps, text, fewest, most)
 
   // Nearly every try fails at its first byte, and this saves it a call.
   if steps.first() is some(step)
@@ -87,10 +112,17 @@ pub inline fn can_take(steps: [Step], text: [u8], fewest: Size, most: Size) -> B
 
 fn search(steps: [Step], text: [u8], fewest: Size, most: Size) -> Bool {
   require fewest <= most
+  claim result == leaves_between(steps, text, fewest, most)
 
   var at: Size = 0
   for i, byte in text {
+    invariant at <= steps.size
+    invariant every left in fewest..most + 1 {
+      leaves(steps, text, left) == leaves(steps[at..], text[i..], left)
+    }
+
     step = steps.get(at) else return false
+    prove steps[at..][1..] == steps[at + 1..] and text[i..][1..] == text[i + 1..]
     if step.repeats() {
       if can_take(steps[at + 1..], text[i..], fewest, most) { return true }
     } else {
@@ -100,5 +132,15 @@ fn search(steps: [Step], text: [u8], fewest: Size, most: Size) -> Bool {
     if not step.takes(byte) { return false }
   }
 
+  prove every left in fewest..most + 1 {
+    leaves(steps, text, left)
+      == (left <= steps.size - at and every i in at..steps.size - left { steps[i].repeats() })
+  } by {
+    only_repeats_take_nothing(steps[at..], left)
+  }
+
+  spec likeliest = min(steps.size - at, most)
+  prove leaves_between(steps, text, fewest, most)
+    == (likeliest >= fewest and leaves(steps, text, likeliest))
   steps.size - at >= fewest and every i in at..steps.size - most { steps[i].repeats() }
 }

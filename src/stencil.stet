@@ -1,4 +1,6 @@
 // A path with holes, each of which may be filled with any text.
+part proofs/fits
+
 import ./pattern { Address, Pattern }
 import ./shape { Step, can_take }
 
@@ -44,27 +46,76 @@ pub spec fn can_spell(pieces: [List<u8>], text: [u8]) -> Bool {
     and any at in first.size..text.size + 1 { can_spell(pieces[1..], text[at..]) }
 }
 
+pub spec data Spelled { text: List<u8> }
+
+// Whether the steps take some filling of the holes.
+pub spec fn meet(steps: [Step], pieces: [List<u8>]) -> Bool {
+  any spelled: Spelled { is_shared(steps, pieces, spelled) }
+}
+
+spec fn is_shared(steps: [Step], pieces: [List<u8>], spelled: Spelled) -> Bool {
+  opaque
+  can_spell(pieces, spelled.text) and shape.accepts(steps, spelled.text)
+}
+
 // A hole can stand for any steps. So, from the end, each piece is put as late as it can go.
 pub fn Stencil.fits(self, steps: [Step]) -> Bool {
+  claim result == meet(steps, @pieces)
+
+  proof first_piece_is_taken(steps, @pieces)
+
   // This rules out most pages quickly.
   if not can_take(steps, @pieces[0], 0, steps.size) { return false }
 
   var needed: Size = 0
   for i in reverse 1..@pieces.size {
+    invariant if i == @pieces.size { needed == 0 } else { is_fewest(steps, @pieces[i..], needed) }
+
     most = if i == @pieces.size - 1 { 0 } else { steps.size }
+    prove @pieces[i..][1..] == @pieces[i + 1..]
+    prove every count in 0..steps.size + 1 {
+      meet(ending(steps, count), @pieces[i..])
+        == shape.leaves_between(ending(steps, count), @pieces[i], needed, most)
+    } by {
+      if i == @pieces.size - 1 {
+        last_piece(ending(steps, count), @pieces[i..])
+      } else {
+        earlier_piece(steps, @pieces[i..], needed, count)
+      }
+    }
+
+    proof later_pieces_are_taken(steps, @pieces, i)
     needed = steps_needed(steps, @pieces[i], needed, most) else return false
   }
 
+  prove ending(steps, steps.size) == steps
+  proof earlier_piece(steps, @pieces, needed, steps.size)
   can_take(steps, @pieces[0], needed, steps.size)
 }
 
 // The smallest number of final steps that can take the piece.
 fn steps_needed(steps: [Step], piece: [u8], fewest: Size, most: Size) -> Size? {
   require fewest <= most
+  claim if result is some(count) {
+    count <= steps.size and shape.leaves_between(ending(steps, count), piece, fewest, most)
+  }
+
+  claim every count in 0..(result else (steps.size + 1)) {
+    not shape.leaves_between(ending(steps, count), piece, fewest, most)
+  }
 
   for count in fewest..steps.size + 1 {
+    prove ending(steps, count) == steps[steps.size - count..]
     if can_take(steps[steps.size - count..], piece, fewest, most) { return count }
   }
 
   none
+}
+
+spec fn ending(steps: [Step], count: Int) -> [Step] {
+  opaque
+
+  require 0 <= count <= steps.size
+
+  steps[steps.size - count..]
 }
