@@ -22,6 +22,7 @@ pub type Destination {
   pub readonly methods: List<Text>?,
   shapes: List<Shape>,
 }
+  claim shape.are_shapes_of(@shapes, @pattern)
 
 fn Destination.new(served: Pattern, methods: List<Text>?) -> Destination {
   Destination { pattern: served, methods, shapes: shape.linkable_shapes(served) }
@@ -35,7 +36,7 @@ pub fn destinations(pages: [Page], elsewhere: [Pattern]) -> List<Destination> {
 fn Destination.matches(self, target: Target) -> Bool {
   match target {
     :exact(address) => pattern.matches(@pattern, address)
-    :with_holes(holes) => @shapes.any(steps => holes.fits(steps))
+    :with_holes(holes) => holes.fits_any(@shapes)
   }
 }
 

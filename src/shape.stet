@@ -1,8 +1,8 @@
 // A pattern laid out byte by byte, slashes and all, for comparing it with text that may begin or
 // end anywhere in a segment.
-part proofs/steps
+part proofs/steps, proofs/layout, proofs/linkable
 
-import ./pattern { Pattern }
+import ./pattern { Address, Pattern, path_of }
 import ./segment { Cell, Segment }
 
 // A run takes any number of bytes that suit its cell, and `anything` takes any text at all.
@@ -23,18 +23,89 @@ fn Step.takes(self, byte: u8) -> Bool {
 // out if it spells something that a browser would change.
 pub fn linkable_shapes(served: Pattern) -> List<Shape> {
   require is_regular(served)
+  claim are_shapes_of(result, served)
 
   (head, tail) = (served.head.flat_map(steps_of), served.tail.flat_map(steps_of))
+  prove head == row_steps(served.head) and tail == row_steps(served.tail)
+  prove pattern_steps(served, false) == head + tail
+  prove pattern_steps(served, true) == head + [:slash, :anything] + tail
   var shapes = List<Shape>()
   if is_linkable_at_size(served, served.min_size()) { shapes.push(head + tail) }
   if served.gap is not none and is_linkable_at_size(served, served.min_size() + 1) {
     shapes.push(head + [:slash, :anything] + tail)
   }
 
+  proof shapes_are_exact(shapes, served)
   shapes
 }
 
+// An address and a text of any length, which code might have no room for.
+pub spec data Filled { address: Address }
+pub spec data Spelled { text: List<u8> }
+
+// Whether the pattern matches the address, and a browser would ask for just that address.
+pub spec fn is_served(served: Pattern, filled: Filled) -> Bool {
+  opaque
+  pattern.takes(served, filled.address) and are_kept(filled.address)
+}
+
+spec fn are_kept(address: Address) -> Bool {
+  every i in 0..address.size { is_kept(address[i], i == 0 and address.size > 1) }
+}
+
+// The same as `segment.is_linkable`, for a word of any length.
+pub spec fn is_kept(word: [u8], is_leading: Bool) -> Bool {
+  word != "." and word != ".." and not (is_leading and word.size == 0)
+}
+
+pub spec fn are_shapes_of(shapes: [Shape], served: Pattern) -> Bool {
+  opaque
+  miss_nothing = every filled: Filled {
+    if is_served(served, filled) {
+      any steps in shapes { accepts(steps, path_of(filled.address)) }
+    }
+  }
+
+  miss_nothing and every steps in shapes { takes_only_paths_of(steps, served) }
+}
+
+pub spec fn takes_only_paths_of(steps: [Step], served: Pattern) -> Bool {
+  opaque
+  every spelled: Spelled {
+    if accepts(steps, spelled.text) {
+      any filled: Filled { is_nearly_served(served, spelled.text, filled) }
+    }
+  }
+}
+
+// The path is served, once any words that a browser would change are made longer.
+pub spec fn is_nearly_served(served: Pattern, path: [u8], filled: Filled) -> Bool {
+  opaque
+  path_of(filled.address) == path and pattern.takes(served, padded(filled.address))
+}
+
+pub spec fn padded(address: Address) -> Address {
+  opaque
+
+  claim result.size == address.size
+  claim every i in 0..address.size {
+    result[i] == padded_word(address[i], i == 0 and address.size > 1)
+  }
+
+  claim are_kept(result)
+
+  range_list(0, address.size).map(i => padded_word(address[i], i == 0 and address.size > 1))
+}
+
+pub spec fn padded_word(word: [u8], is_leading: Bool) -> [u8] {
+  claim is_kept(result, is_leading)
+
+  if is_kept(word, is_leading) { word } else { "...".bytes + word }
+}
+
 fn steps_of(piece: Segment) -> Shape {
+  claim result == segment_steps(piece)
+
   gap: Shape = if piece.gap is some(cell) { [:run(cell)] } else { [] }
   [Step.slash]
     + piece.head.map(cell => Step.one(cell))
@@ -51,24 +122,31 @@ fn is_linkable_at_size(served: Pattern, size: Int) -> Bool {
 }
 
 fn spells_unlinkable(piece: Segment, is_leading: Bool) -> Bool {
-  piece == segment.literal(".")
-    or piece == segment.literal("..")
-    or (is_leading and piece == segment.literal(""))
+  spells(piece, ".") or spells(piece, "..") or (is_leading and spells(piece, ""))
+}
+
+fn spells(piece: Segment, word: [u8]) -> Bool {
+  piece.gap is none
+    and piece.tail.is_empty()
+    and piece.head.size == word.size
+    and every i in 0..word.size { piece.head[i] is :exactly(byte) and byte == word[i] }
 }
 
 // This holds for every pattern that can be written. Its gap takes anything, and no blank is limited
 // to words that a browser would change.
 fn is_regular(served: Pattern) -> Bool {
-  if served.gap is some(gap) and gap != segment.anything() { return false }
-  (served.head + served.tail).all(
-    piece => can_avoid(piece, "") and can_avoid(piece, ".") and can_avoid(piece, "..")
-  )
+  if served.gap is some(gap) and not is_anything(gap) { return false }
+  served.head.all(can_be_padded) and served.tail.all(can_be_padded)
 }
 
-fn can_avoid(piece: Segment, word: [u8]) -> Bool {
-  not segment.matches(piece, word)
-    or piece == segment.literal(word)
-    or segment.matches(piece, "...".bytes + word)
+fn is_anything(piece: Segment) -> Bool { piece.min_size() == 0 and piece.gap is some(:any_byte) }
+
+fn can_be_padded(piece: Segment) -> Bool {
+  can_swap(piece, "", "...") and can_swap(piece, ".", "....") and can_swap(piece, "..", ".....")
+}
+
+fn can_swap(piece: Segment, word: [u8], longer: [u8]) -> Bool {
+  not segment.matches(piece, word) or spells(piece, word) or segment.matches(piece, longer)
 }
 
 // Whether the first steps can take all of `text`, and leave the last `left` for what comes after

@@ -1,15 +1,16 @@
 // A path with holes, each of which may be filled with any text.
-part proofs/fits
+part proofs/fits, proofs/padding
 
-import ./pattern { Address, Pattern }
-import ./shape { Step, can_take }
+import ./pattern { Address, Pattern, path_of }
+import ./shape { Filled, Shape, Spelled, Step, can_take }
 
 // The decoded text around the holes. There's a hole between each piece and the next.
-pub data Stencil { pieces: List<List<u8>> } where pieces.size >= 2 and is_left_alone(pieces)
+pub data Stencil { pieces: List<List<u8>> }
+  where pieces.size >= 2 and pieces[0].starts_with("/") and is_left_alone(pieces)
 
 // Returns none if a browser would change the path, whatever fills its holes.
 pub fn of(pieces: [List<u8>]) -> Stencil? {
-  require pieces.size >= 2
+  require pieces.size >= 2, pieces[0].starts_with("/")
 
   if is_left_alone(pieces) { Stencil { pieces } } else { none }
 }
@@ -24,15 +25,11 @@ fn is_left_alone(pieces: [List<u8>]) -> Bool {
   not has_dots and not pieces[0].starts_with("//")
 }
 
-// An address of any length, which code might have no room for.
-pub spec data Filled { address: Address }
-
 // Whether some filling of the holes matches the pattern.
 pub spec fn Stencil.can_reach(self, served: Pattern) -> Bool {
+  opaque
   any filled: Filled {
-    can_spell(@pieces, pattern.path_of(filled.address))
-      and pattern.is_linkable(filled.address)
-      and pattern.takes(served, filled.address)
+    can_spell(@pieces, path_of(filled.address)) and shape.is_served(served, filled)
   }
 }
 
@@ -46,10 +43,18 @@ pub spec fn can_spell(pieces: [List<u8>], text: [u8]) -> Bool {
     and any at in first.size..text.size + 1 { can_spell(pieces[1..], text[at..]) }
 }
 
-pub spec data Spelled { text: List<u8> }
+pub fn Stencil.fits_any(self, shapes: [Shape]) -> Bool {
+  claim every served: Pattern {
+    if shape.are_shapes_of(shapes, served) { result == @can_reach(served) }
+  } by {
+    shapes_decide(self, shapes, served)
+  }
+
+  shapes.any(steps => @fits(steps))
+}
 
 // Whether the steps take some filling of the holes.
-pub spec fn meet(steps: [Step], pieces: [List<u8>]) -> Bool {
+spec fn meet(steps: [Step], pieces: [List<u8>]) -> Bool {
   any spelled: Spelled { is_shared(steps, pieces, spelled) }
 }
 
@@ -59,7 +64,7 @@ spec fn is_shared(steps: [Step], pieces: [List<u8>], spelled: Spelled) -> Bool {
 }
 
 // A hole can stand for any steps. So, from the end, each piece is put as late as it can go.
-pub fn Stencil.fits(self, steps: [Step]) -> Bool {
+fn Stencil.fits(self, steps: [Step]) -> Bool {
   claim result == meet(steps, @pieces)
 
   proof first_piece_is_taken(steps, @pieces)

@@ -35,6 +35,35 @@ pub spec fn left_after(steps: [Step], text: [u8], size: Int) -> Int {
   left_after(after_a_byte(steps), text[1..], size - 1)
 }
 
+// How many bytes the steps of `a` take.
+spec fn taken_by_first(a: [Step], b: [Step], text: [u8]) -> Int {
+  decreases a.size + text.size
+  require accepts(a + b, text)
+  claim 0 <= result <= text.size and accepts(a, text[..result]) and accepts(b, text[result..])
+
+  if a.size == 0 { return 0 }
+  prove (a + b)[1..] == a[1..] + b
+  if a[0].repeats() and accepts(a[1..] + b, text) { return taken_by_first(a[1..], b, text) }
+  rest = taken_by_first(after_a_byte(a), b, text[1..])
+  prove text[..rest + 1][1..] == text[1..][..rest]
+  rest + 1
+}
+
+proof fn steps_join(a: [Step], first: [u8], b: [Step], second: [u8]) {
+  decreases a.size + first.size
+  require accepts(a, first), accepts(b, second)
+  claim accepts(a + b, first + second)
+
+  if a.size == 0 { return }
+  prove (a + b)[1..] == a[1..] + b
+  if a[0].repeats() and accepts(a[1..], first) {
+    steps_join(a[1..], first, b, second)
+  } else {
+    steps_join(after_a_byte(a), first[1..], b, second)
+    prove (first + second)[1..] == first[1..] + second
+  }
+}
+
 // Some text for a hole that has to stand for all but the last `left` steps.
 pub spec fn filler(steps: [Step], left: Int) -> [u8] {
   decreases steps.size
