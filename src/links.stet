@@ -1,6 +1,5 @@
 // Finds the links and forms in templates.
 import ./address
-import ./pattern { Address }
 import ./requests { Request, Requests, Target }
 import ./source { Warning }
 import ./stencil
@@ -64,31 +63,39 @@ fn add(edit found: Requests, page: Template, attribute: Attribute, method: Text?
   place = page.place(attribute.start)
   link = page.text[attribute.value_start..attribute.value_end].trim_chars(padding)
   value = page.decoded(attribute.value_start, attribute.value_end)
-  path = address.path_of(value.trim_chars(padding))
-  if path.first() is some(byte) and is_markup(byte) {
-    found.computed += 1
-    return
-  }
-
-  match address.read_link(path) {
-    :on_site(words) => if target_of(path, words) is some(target) {
-      found.checked.push(Request { place, link, target, method })
-    } else {
-      found.computed += 1
-    }
+  match read_value(value.trim_chars(padding)) {
+    :checked(target) => found.checked.push(Request { place, link, target, method })
+    :computed => found.computed += 1
     :relative => found.warnings.push(Warning {
       place,
       message: "the link to {link} is relative, so it isn't checked",
     })
-    :same_page | :external => {}
+    :ignored => {}
   }
 }
 
-// Returns none if the path is computed.
-fn target_of(path: [u8], words: Address) -> Target? {
-  if path.has(template.statement) { return none }
-  if not path.has(template.hole) { return :exact(words) }
-  :with_holes(
-    try stencil.of(path.split(template.hole).map(piece => piece.percent_decode_lenient()))
-  )
+type Reading = checked(Target) | computed | relative | ignored
+
+fn read_value(value: [u8]) -> Reading {
+  // With no markup, it's read just as a redirect is.
+  claim if not value.any(is_markup) {
+    match address.read_link(value) {
+      :on_site(words) => result == :checked(:exact(words))
+      :relative => result == :relative
+      :same_page | :external => result == :ignored
+    }
+  }
+
+  path = address.path_of(value)
+  if path.first() is some(byte) and is_markup(byte) { return :computed }
+  match address.read_link(value) {
+    :on_site(_) if path.has(template.statement) => :computed
+    :on_site(_) if path.has(template.hole) => {
+      pieces = path.split(template.hole).map(piece => piece.percent_decode_lenient())
+      :checked(:with_holes(stencil.of(pieces) else return :computed))
+    }
+    :on_site(words) => :checked(:exact(words))
+    :relative => :relative
+    :same_page | :external => :ignored
+  }
 }

@@ -61,7 +61,7 @@ pub fn Report.new(source: Source, templates: [Template], conventions: Convention
   elsewhere = conventions.elsewhere()
   known = requests.destinations(all_pages, elsewhere)
   warnings = Set.of(source.warnings + rebuilt.warnings + sent.warnings + linked.warnings).keys()
-  Report {
+  made = Report {
     tables: rebuilt.tables.map(
       one => (copy one, collisions.find(one.pages, conventions.mounts_are_live))
     ),
@@ -74,9 +74,17 @@ pub fn Report.new(source: Source, templates: [Template], conventions: Convention
     counts_links: not conventions.templates.is_empty(),
     warnings: warnings.sorted_by(warning => (warning.place.file[..], warning.place.line)),
   }
+
+  prove every request: Request {
+    made.is_served(request) == request.is_served_by(all_pages, made.elsewhere)
+  }
+
+  made
 }
 
 fn Judged.new(found: Requests, known: [Destination]) -> Judged {
+  claim result.found == found and result.is_exact(request => request.arrives_at(known))
+
   verdicts = parallel.map(found.checked, request => as_dead_end(request, known))
   Judged { found, dead: verdicts.filter_map(verdict => verdict) }
 }
@@ -106,18 +114,23 @@ pub spec fn Report.is_true(self, conventions: Conventions) -> Bool {
 }
 
 spec fn Report.is_judged_truly(self, judged: Judged) -> Bool {
-  has_only_dead_ends = every dead in judged.dead {
-    judged.found.checked.has(dead.request) and not @is_served(dead.request)
+  judged.is_exact(link => @is_served(link))
+}
+
+spec fn Judged.is_exact(self, is_served: fn(Request) -> Bool) -> Bool {
+  has_only_dead_ends = every dead in @dead {
+    @found.checked.has(dead.request) and not is_served(dead.request)
   }
 
-  has_every_dead_end = every link in judged.found.checked {
-    @is_served(link) or any dead in judged.dead { dead.request == link }
+  has_every_dead_end = every link in @found.checked {
+    is_served(link) or any dead in @dead { dead.request == link }
   }
 
   has_only_dead_ends and has_every_dead_end
 }
 
 spec fn Report.is_served(self, link: Request) -> Bool {
+  opaque
   has_page = any (one, _) in @tables {
     any row in one.pages { link.is_taken_by(row.pattern, row.methods) }
   }

@@ -29,6 +29,10 @@ fn Destination.new(served: Pattern, methods: List<Text>?) -> Destination {
 }
 
 pub fn destinations(pages: [Page], elsewhere: [Pattern]) -> List<Destination> {
+  claim every request: Request {
+    request.arrives_at(result) == request.is_served_by(pages, elsewhere)
+  }
+
   pages.map(row => Destination(row.pattern, row.methods))
     + elsewhere.map(other => Destination(other, none))
 }
@@ -44,7 +48,7 @@ pub type Fate = arrives | wrong_method | no_page
 
 pub fn Request.fate(self, known: [Destination]) -> Fate {
   claim (result == :no_page) == every one in known { not @leads_to(one.pattern) }
-  claim (result == :arrives) == any one in known { @is_taken_by(one.pattern, one.methods) }
+  claim (result == :arrives) == @arrives_at(known)
 
   var fate = Fate.no_page
   for one in known {
@@ -57,7 +61,19 @@ pub fn Request.fate(self, known: [Destination]) -> Fate {
   fate
 }
 
+pub spec fn Request.arrives_at(self, known: [Destination]) -> Bool {
+  opaque
+  any one in known { @is_taken_by(one.pattern, one.methods) }
+}
+
+pub spec fn Request.is_served_by(self, pages: [Page], elsewhere: [Pattern]) -> Bool {
+  opaque
+  has_page = any row in pages { @is_taken_by(row.pattern, row.methods) }
+  has_page or any other in elsewhere { @leads_to(other) }
+}
+
 pub spec fn Request.leads_to(self, served: Pattern) -> Bool {
+  opaque
   match @target {
     :exact(address) => pattern.matches(served, address)
     :with_holes(holes) => holes.can_reach(served)
