@@ -26,7 +26,6 @@ pub fn linkable_shapes(served: Pattern) -> List<Shape> {
   claim are_shapes_of(result, served)
 
   (head, tail) = (served.head.flat_map(steps_of), served.tail.flat_map(steps_of))
-  prove head == row_steps(served.head) and tail == row_steps(served.tail)
   prove pattern_steps(served, false) == head + tail
   prove pattern_steps(served, true) == head + [:slash, :anything] + tail
   var shapes = List<Shape>()
@@ -194,13 +193,11 @@ fn search(steps: [Step], text: [u8], fewest: Size, most: Size) -> Bool {
 
   var at: Size = 0
   for i, byte in text {
-    invariant at <= steps.size
     invariant every left in fewest..most + 1 {
       leaves(steps, text, left) == leaves(steps[at..], text[i..], left)
     }
 
     step = steps.get(at) else return false
-    prove steps[at..][1..] == steps[at + 1..] and text[i..][1..] == text[i + 1..]
     if step.repeats() {
       if can_take(steps[at + 1..], text[i..], fewest, most) { return true }
     } else {
@@ -217,8 +214,5 @@ fn search(steps: [Step], text: [u8], fewest: Size, most: Size) -> Bool {
     only_repeats_take_nothing(steps[at..], left)
   }
 
-  spec likeliest = min(steps.size - at, most)
-  prove leaves_between(steps, text, fewest, most)
-    == (likeliest >= fewest and leaves(steps, text, likeliest))
   steps.size - at >= fewest and every i in at..steps.size - most { steps[i].repeats() }
 }

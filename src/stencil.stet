@@ -77,23 +77,17 @@ fn Stencil.fits(self, steps: [Step]) -> Bool {
     invariant if i == @pieces.size { needed == 0 } else { is_fewest(steps, @pieces[i..], needed) }
 
     most = if i == @pieces.size - 1 { 0 } else { steps.size }
-    prove @pieces[i..][1..] == @pieces[i + 1..]
     prove every count in 0..steps.size + 1 {
       meet(ending(steps, count), @pieces[i..])
         == shape.leaves_between(ending(steps, count), @pieces[i], needed, most)
     } by {
-      if i == @pieces.size - 1 {
-        last_piece(ending(steps, count), @pieces[i..])
-      } else {
-        earlier_piece(steps, @pieces[i..], needed, count)
-      }
+      if i < @pieces.size - 1 { earlier_piece(steps, @pieces[i..], needed, count) }
     }
 
     proof later_pieces_are_taken(steps, @pieces, i)
     needed = steps_needed(steps, @pieces[i], needed, most) else return false
   }
 
-  prove ending(steps, steps.size) == steps
   proof earlier_piece(steps, @pieces, needed, steps.size)
   can_take(steps, @pieces[0], needed, steps.size)
 }
@@ -110,7 +104,6 @@ fn steps_needed(steps: [Step], piece: [u8], fewest: Size, most: Size) -> Size? {
   }
 
   for count in fewest..steps.size + 1 {
-    prove ending(steps, count) == steps[steps.size - count..]
     if can_take(steps[steps.size - count..], piece, fewest, most) { return count }
   }
 

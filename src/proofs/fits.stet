@@ -10,15 +10,6 @@ spec fn is_fewest(steps: [Step], pieces: [List<u8>], count: Int) -> Bool {
 proof fn meet_at(steps: [Step], pieces: [List<u8>], text: [u8]) {
   require can_spell(pieces, text), shape.accepts(steps, text)
   claim meet(steps, pieces)
-
-  prove is_shared(steps, pieces, Spelled { text })
-}
-
-proof fn last_piece(steps: [Step], pieces: [List<u8>]) {
-  require pieces.size == 1
-  claim meet(steps, pieces) == shape.leaves_between(steps, pieces[0], 0, 0)
-
-  if shape.accepts(steps, pieces[0]) { meet_at(steps, pieces, pieces[0]) }
 }
 
 proof fn earlier_piece(steps: [Step], pieces: [List<u8>], needed: Int, count: Int) {
@@ -34,13 +25,11 @@ proof fn earlier_piece(steps: [Step], pieces: [List<u8>], needed: Int, count: In
   } by {
     (left, later) = around_hole(used, pieces, spelled.text)
     prove ending(used, later) == ending(steps, later)
-    prove needed <= left
   }
 
   prove every left in needed..steps.size + 1 {
     if shape.leaves(used, pieces[0], left) { meet(used, pieces) }
   } by {
-    prove ending(used, needed) == ending(steps, needed)
     fill_hole(used, pieces, left, needed)
   }
 }
@@ -77,7 +66,6 @@ proof fn fill_hole(steps: [Step], pieces: [List<u8>], left: Int, later: Int) {
 
   rest = ending(steps, left)
   filling = shape.filler(rest, later)
-  prove ending(rest, later) == ending(steps, later)
   prove every spelled: Spelled {
     if is_shared(ending(steps, later), pieces[1..], spelled) { meet(steps, pieces) }
   } by {
@@ -85,7 +73,6 @@ proof fn fill_hole(steps: [Step], pieces: [List<u8>], left: Int, later: Int) {
     shape.texts_join(steps, pieces[0], left, filling + spelled.text)
     text = pieces[0] + (filling + spelled.text)
     prove text[pieces[0].size + filling.size..] == spelled.text
-    meet_at(steps, pieces, text)
   }
 }
 

@@ -44,10 +44,7 @@ proof fn ones_take_a_byte_each(cells: [Cell], text: [u8]) {
   claim accepts(ones(cells), text)
     == (text.size == cells.size and every i in 0..cells.size { cells[i].accepts(text[i]) })
 
-  if cells.size > 0 and text.size > 0 {
-    ones_take_a_byte_each(cells[1..], text[1..])
-    prove ones(cells)[1..] == ones(cells[1..])
-  }
+  if cells.size > 0 and text.size > 0 { ones_take_a_byte_each(cells[1..], text[1..]) }
 }
 
 proof fn repeat_takes_many(step: Step, text: [u8]) {
@@ -58,21 +55,9 @@ proof fn repeat_takes_many(step: Step, text: [u8]) {
   if text.size > 0 { repeat_takes_many(step, text[1..]) }
 }
 
-proof fn slash_comes_first(steps: [Step], text: [u8]) {
-  claim accepts([Step.slash] + steps, text) == (text.starts_with("/") and accepts(steps, text[1..]))
-
-  prove ([Step.slash] + steps)[1..] == steps
-}
-
 proof fn run_takes_the_gap(gap: Cell?, text: [u8]) {
   claim accepts(run_of(gap), text)
     == every byte in text { gap is some(cell) and cell.accepts(byte) }
-
-  if gap is some(cell) {
-    repeat_takes_many(:run(cell), text)
-  } else if text.size > 0 {
-    prove text.has(text[0])
-  }
 }
 
 proof fn segment_is_laid_out(piece: Segment, text: [u8]) {
@@ -80,8 +65,6 @@ proof fn segment_is_laid_out(piece: Segment, text: [u8]) {
     == (text.starts_with("/") and segment.takes(piece, text[1..]))
 
   inner = ones(piece.head) + run_of(piece.gap) + ones(piece.tail)
-  prove segment_steps(piece) == [Step.slash] + inner
-  slash_comes_first(inner, text)
   if text.size > 0 {
     if segment.takes(piece, text[1..]) { word_is_accepted(piece, text[1..]) }
     if accepts(inner, text[1..]) { word_is_taken(piece, text[1..]) }
@@ -95,15 +78,12 @@ proof fn word_is_accepted(piece: Segment, word: [u8]) {
   (start, end) = (piece.head.size, word.size - piece.tail.size)
   ones_take_a_byte_each(piece.head, word[..start])
   run_takes_the_gap(piece.gap, word[start..end])
-  ones_take_a_byte_each(piece.tail, word[end..])
-  steps_join(ones(piece.head), word[..start], run_of(piece.gap), word[start..end])
   steps_join(
     ones(piece.head) + run_of(piece.gap),
     word[..start] + word[start..end],
     ones(piece.tail),
     word[end..],
   )
-  prove word[..start] + word[start..end] + word[end..] == word
 }
 
 proof fn word_is_taken(piece: Segment, word: [u8]) {
@@ -127,11 +107,8 @@ proof fn row_is_accepted(pieces: [Segment], words: Address) {
   last = pieces.size - 1
   row_is_accepted(pieces[..last], words[..last])
   text = "/".bytes + words[last]
-  prove text[1..] == words[last]
   segment_is_laid_out(pieces[last], text)
   steps_join(row_steps(pieces[..last]), path_of(words[..last]), segment_steps(pieces[last]), text)
-  prove row_steps(pieces) == row_steps(pieces[..last]) + segment_steps(pieces[last])
-  prove path_of(words) == path_of(words[..last]) + text
 }
 
 spec fn row_words(pieces: [Segment], text: [u8]) -> Address {
@@ -155,19 +132,11 @@ proof fn gap_is_laid_out(is_filled: Bool, text: [u8]) {
   claim accepts(gap_steps(is_filled), text)
     == if is_filled { text.starts_with("/") } else { text.size == 0 }
 
-  prove gap_steps(true) == [Step.slash] + [Step.anything]
-
-  slash_comes_first([Step.anything], text)
   if text.size > 0 { repeat_takes_many(:anything, text[1..]) }
 }
 
 pub proof fn path_begins_with_a_slash(words: Address) {
   claim if words.size > 0 { path_of(words).starts_with("/") } else { path_of(words).size == 0 }
-
-  if words.size > 0 {
-    prove words == [words[0]] + words[1..]
-    paths_join([words[0]], words[1..])
-  }
 }
 
 spec fn gap_words(text: [u8]) -> Address {
@@ -191,19 +160,14 @@ proof fn address_is_accepted(served: Pattern, address: Address) {
   (start, end) = (served.head.size, address.size - served.tail.size)
   (head, middle, tail) = (address[..start], address[start..end], address[end..])
   row_is_accepted(served.head, head)
-  row_is_accepted(served.tail, tail)
   path_begins_with_a_slash(middle)
   gap_is_laid_out(start < end, path_of(middle))
-  steps_join(row_steps(served.head), path_of(head), gap_steps(start < end), path_of(middle))
-  paths_join(head, middle)
   steps_join(
     row_steps(served.head) + gap_steps(start < end),
     path_of(head + middle),
     row_steps(served.tail),
     path_of(tail),
   )
-  paths_join(head + middle, tail)
-  prove head + middle + tail == address
 }
 
 spec fn address_in(served: Pattern, is_filled: Bool, text: [u8]) -> Address {

@@ -7,11 +7,6 @@ spec fn has_shape(served: Pattern, is_filled: Bool) -> Bool {
     and is_linkable_at_size(served, served.min_size() + if is_filled { 1 } else { 0 })
 }
 
-proof fn spelled_word_is_changed(piece: Segment, word: [u8], is_leading: Bool) {
-  require segment.takes(piece, word), is_kept(word, is_leading)
-  claim not spells_unlinkable(piece, is_leading)
-}
-
 proof fn padded_word_is_taken(piece: Segment, word: [u8], is_leading: Bool) {
   require segment.takes(piece, word),
     is_anything(piece) or (can_be_padded(piece) and not spells_unlinkable(piece, is_leading))
@@ -21,21 +16,6 @@ proof fn padded_word_is_taken(piece: Segment, word: [u8], is_leading: Bool) {
 proof fn kept_address_has_a_shape(served: Pattern, address: Address) {
   require is_regular(served), pattern.takes(served, address), are_kept(address)
   claim has_shape(served, address.size > served.min_size())
-
-  size = min(address.size, served.min_size() + 1)
-  prove every i in 0..size {
-    not spells_unlinkable(served.at(size, i), i == 0 and size > 1)
-  } by {
-    if i < served.head.size {
-      spelled_word_is_changed(served.head[i], address[i], i == 0 and size > 1)
-    } else if size - i <= served.tail.size {
-      spelled_word_is_changed(
-        served.tail[served.tail.size - (size - i)],
-        address[address.size - (size - i)],
-        i == 0 and size > 1,
-      )
-    }
-  }
 }
 
 proof fn padded_address_is_taken(served: Pattern, address: Address) {
@@ -44,29 +24,12 @@ proof fn padded_address_is_taken(served: Pattern, address: Address) {
     has_shape(served, address.size > served.min_size())
   claim pattern.takes(served, padded(address))
 
-  size = min(address.size, served.min_size() + 1)
   (start, end) = (served.head.size, address.size - served.tail.size)
   prove every i in 0..start { segment.takes(served.head[i], padded(address)[i]) } by {
-    prove not spells_unlinkable(served.at(size, i), i == 0 and size > 1)
     padded_word_is_taken(served.head[i], address[i], i == 0 and address.size > 1)
   }
 
-  prove every i in start..end {
-    served.gap is some(gap) and segment.takes(gap, padded(address)[i])
-  } by {
-    prove served.gap is some(known) and segment.takes(known, address[i])
-    if served.gap is some(gap) {
-      padded_word_is_taken(gap, address[i], i == 0 and address.size > 1)
-    }
-  }
-
-  prove every i in end..address.size {
-    segment.takes(served.tail[i - end], padded(address)[i])
-  } by {
-    at = size - (address.size - i)
-    prove not spells_unlinkable(served.at(size, at), at == 0 and size > 1)
-    padded_word_is_taken(served.tail[i - end], address[i], i == 0 and address.size > 1)
-  }
+  prove every i in end..address.size { segment.takes(served.tail[i - end], padded(address)[i]) }
 }
 
 proof fn shapes_are_exact(shapes: [Shape], served: Pattern) {
@@ -92,6 +55,7 @@ proof fn shapes_are_exact(shapes: [Shape], served: Pattern) {
     address_is_accepted(served, filled.address)
   }
 
+  // Each shape is one of two.
   prove every steps in shapes { takes_only_paths_of(steps, served) } by {
     if has_shape(served, true) { shape_takes_only_paths(served, true) }
     if has_shape(served, false) { shape_takes_only_paths(served, false) }
@@ -109,6 +73,5 @@ proof fn shape_takes_only_paths(served: Pattern, is_filled: Bool) {
   } by {
     address = address_in(served, is_filled, spelled.text)
     padded_address_is_taken(served, address)
-    prove is_nearly_served(served, spelled.text, Filled { address })
   }
 }

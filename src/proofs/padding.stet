@@ -29,13 +29,11 @@ proof fn word_can_be_padded(pieces: [List<u8>], text: [u8], start: Int, end: Int
   claim can_spell(pieces, text[..start] + "...".bytes + text[start..])
 
   first = pieces[0]
-  prove text.starts_with(first)
   prove first.size <= end by {
     prove if first.size > end and end == start + 1 { appears_at(first, "/./", start - 1) }
     prove if first.size > end and end == start + 2 { appears_at(first, "/../", start - 1) }
   }
 
-  prove pieces.size > 1
   longer = text[..start] + "...".bytes + text[start..]
   at = hole_end(pieces, text, first.size)
   if at < start {
@@ -45,8 +43,6 @@ proof fn word_can_be_padded(pieces: [List<u8>], text: [u8], start: Int, end: Int
   } else {
     prove longer[at + 3..] == text[at..]
   }
-
-  prove longer.starts_with(first)
 }
 
 proof fn middle_word_can_be_padded(holes: Stencil, before: Address, word: [u8], after: Address) {
@@ -60,18 +56,12 @@ proof fn middle_word_can_be_padded(holes: Stencil, before: Address, word: [u8], 
   text = path_of(before + [word] + after)
   start = path_of(before).size + 1
   path_around(before, word, after)
-  path_around(before, "...".bytes + word, after)
   shape.path_begins_with_a_slash(after)
   word_can_be_padded(holes.pieces, text, start, start + word.size)
-  prove path_of(before + ["...".bytes + word] + after)
-    == text[..start] + "...".bytes + text[start..]
 }
 
 proof fn path_around(before: Address, word: [u8], after: Address) {
   claim path_of(before + [word] + after) == path_of(before) + "/".bytes + word + path_of(after)
-
-  shape.paths_join(before, [word])
-  shape.paths_join(before + [word], after)
 }
 
 proof fn words_can_be_padded(holes: Stencil, address: Address, count: Int) {
@@ -80,31 +70,16 @@ proof fn words_can_be_padded(holes: Stencil, address: Address, count: Int) {
   claim can_spell(holes.pieces, path_of(shape.padded(address)[..count] + address[count..]))
 
   padded = shape.padded(address)
-  if count == 0 {
-    prove padded[..count] + address[count..] == address
-    return
-  }
+  if count == 0 { return }
 
   last = count - 1
   words_can_be_padded(holes, address, last)
-  prove padded[..last] + address[last..] == padded[..last] + [address[last]] + address[count..]
   middle_word_can_be_padded(holes, padded[..last], address[last], address[count..])
-  prove padded[..count] + address[count..] == padded[..last] + [padded[last]] + address[count..]
 }
 
 proof fn shapes_decide(holes: Stencil, shapes: [Shape], served: Pattern) {
   require shape.are_shapes_of(shapes, served)
   claim holes.can_reach(served) == any steps in shapes { meet(steps, holes.pieces) }
-
-  prove every filled: Filled {
-    if can_spell(holes.pieces, path_of(filled.address)) and shape.is_served(served, filled) {
-      any steps in shapes { meet(steps, holes.pieces) }
-    }
-  } by {
-    if shapes.first_where(one => shape.accepts(one, path_of(filled.address))) is some(steps) {
-      meet_at(steps, holes.pieces, path_of(filled.address))
-    }
-  }
 
   prove every steps in shapes {
     if meet(steps, holes.pieces) { holes.can_reach(served) }
@@ -123,10 +98,7 @@ proof fn meeting_reaches(holes: Stencil, steps: [Step], served: Pattern) {
     prove every filled: Filled {
       if shape.is_nearly_served(served, spelled.text, filled) { holes.can_reach(served) }
     } by {
-      (address, size) = (shape.padded(filled.address), filled.address.size)
-      words_can_be_padded(holes, filled.address, size)
-      prove address[..size] + filled.address[size..] == address
-      prove shape.is_served(served, Filled { address })
+      words_can_be_padded(holes, filled.address, filled.address.size)
     }
   }
 }

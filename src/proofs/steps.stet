@@ -19,7 +19,6 @@ pub proof fn texts_join(steps: [Step], a: [u8], middle: Int, b: [u8]) {
     texts_join(steps[1..], a, middle, b)
   } else {
     texts_join(after_a_byte(steps), a[1..], middle, b)
-    prove (a + b)[1..] == a[1..] + b
   }
 }
 
@@ -55,12 +54,10 @@ proof fn steps_join(a: [Step], first: [u8], b: [Step], second: [u8]) {
   claim accepts(a + b, first + second)
 
   if a.size == 0 { return }
-  prove (a + b)[1..] == a[1..] + b
   if a[0].repeats() and accepts(a[1..], first) {
     steps_join(a[1..], first, b, second)
   } else {
     steps_join(after_a_byte(a), first[1..], b, second)
-    prove (first + second)[1..] == first[1..] + second
   }
 }
 
