@@ -1,7 +1,8 @@
 # portal-routes
 
 Rebuilds a web portal's address table from its Python source, and finds pages that earlier patterns
-hide and redirects that lead nowhere. The source is parsed by Python's `ast` module and never run.
+hide, and redirects, links and forms that lead nowhere. The source is parsed by Python's `ast` module
+and never run.
 
 It takes your framework to serve the first pattern that matches, in the order of registration. For
 one that ranks patterns itself, the winners that it names don't apply.
@@ -27,10 +28,10 @@ then findings like these:
 | harmless overlap | one third page is a harmless special case of both, and wins every request that they share |
 | order unknown | the source isn't seen to settle which is registered first, so no winner is named |
 
-It exits with 1 for a dead redirect, a collision that isn't harmless, or a page whose special cases
-together take all of its requests for some method. It exits with 2 if it can't run. Otherwise it
-exits with 3 if there are warnings or no pages, and with 0 if all is well. A warning means that the
-table may be incomplete, so read those before you trust a dead redirect.
+It exits with 1 for a dead redirect or link, a collision that isn't harmless, or a page whose
+special cases together take all of its requests for some method. It exits with 2 if it can't run.
+Otherwise it exits with 3 if there are warnings or no pages, and with 0 if all is well. A warning
+means that the table may be incomplete, so read those before you trust a dead redirect or link.
 
 ## Conventions
 A JSON file says how your team declares pages. Start from [the example](example/conventions.json).
@@ -49,9 +50,34 @@ Calls go by their last name, such as `page` for `@section.page(…)`. An *argume
 | `redirects` | For each call: the arguments `target` (the first) and `status`; and `default_status` (302) |
 | `loaders` | Outside functions that import your modules, such as a framework's `autodiscover`. `import_module` and its like are already known |
 | `exclude` | Files and folders to skip, by name or by path |
+| `templates` | File endings, such as `[".html"]`, whose links and forms are checked. If you list some and no such file is found, it exits with 2 |
+| `served_elsewhere` | Addresses that another server answers, such as `["/static"]`. Each begins with `/`. It and all that's below it count as served, for any method, in redirects and links |
+
+## Links in templates
+A link is the `href` of an `a` or an `area`, or the `action` of a `form`. It needs a page of any app
+for GET, or for POST if it's a form whose `method` is `post`. If that has markup, any method will do.
+
+`{{ … }}` is a hole, which may be filled with nothing, part of a segment or several, but never so as
+to make a `.` or `..` segment or a leading `//`. A link passes if *some* filling is served, which
+needn't be the one that your page makes. So once `/static` is served elsewhere,
+`/{{ area }}/anything` passes.
+
+These aren't checked:
+
+| Link | What's done |
+|-|-|
+| Its path begins with a hole, has `{% … %}`, or has both a hole and a `.` or `..` segment | It's counted as computed |
+| It's relative, like `bills/7` | It gets a warning |
+| Its template is unreadable or isn't UTF-8 | The file gets a warning |
+| It leads to another host or scheme, or to the same page, as a form with no `action` does | It's ignored |
+| It's inside `<!-- -->`, `{# #}`, markup, `script`, `style`, `textarea` or `title` | It's ignored |
+| It's in another attribute or tag, such as `src`, `formaction` or `link`, or one that a hole writes | It's ignored |
+
+Queries and fragments aren't checked either, and `<base>` isn't read. Templates are never run, so
+`{% raw %}` and `{% comment %}` hide nothing.
 
 ## How sure it is
-These are proved, for whatever pages, timings and redirects were read from the source:
+These are proved, for whatever pages, timings, redirects and links were read from the source:
 - **Patterns.** A pattern in the table is compared as it's written. src/written.stet says what that
   means for each kind of blank.
 - **Examples.** The text of every example address decodes to an address that both written patterns
@@ -67,16 +93,22 @@ These are proved, for whatever pages, timings and redirects were read from the s
 - **Winners.** A winner is registered, and ahead of the loser, in every startup that registers the
   loser and fits the timings that were worked out for their lines.
 - **Redirects.** A redirect's address is called dead exactly when no page of any app matches it with
-  a suitable method.
+  a suitable method, and it isn't served elsewhere.
+- **Links.** A checked link is called dead exactly when no filling of its holes is served in that
+  way. An address with no markup, once it's taken from its tag, is read and judged just as a
+  redirect's is.
 - **The exit code.** It's the one given above for the findings of the report that's printed, and 2
-  if the run fails. No page, redirect or warning that was read is lost on the way to those findings.
-  So after 0 or 3, every checked redirect has a page, and wherever two pages of an app share a
+  if the run fails. No page, redirect, link or warning that was read is lost on the way to them. So
+  after 0 or 3, every checked redirect and link is served, and wherever two pages of an app share a
   request, one is narrower and sure to come first, or a third that's so for both takes all that they
-  share. Every page then has, for each of its methods, an address that none of its special cases take.
+  share. Every page then has, for each of its methods, an address that none of its special cases
+  take.
 
 These are only tested:
 - Reading the source: finding routes and redirects, following names and partials, nesting prefixes,
   working out the timings, and warning of what can't be read.
+- Reading templates: finding the files, tags, methods and holes, and which links are computed.
+- That templates leave the table and the collisions alone. The code for those is never given them.
 - That a supported pattern is accepted, and that a winner is named when the source does settle it.
 - That special cases are only said to hide a page if they really leave it no address.
 - Which pages are marked "may not be registered", and which a mount leaves out.
@@ -90,7 +122,9 @@ warning at its own line or at one of its mounts. Another starts over 17,000 tiny
 an app, a decorator, a list of methods, a page's function or a partial around in different ways,
 register pages from each place in Python's syntax, or share a redirect's arguments out among
 partials. A third starts over 5,000 that mount a section before or after it gets a page, under
-conditions, loops, calls and imports. The program hasn't been tried on a real portal.
+conditions, loops, calls and imports. A fourth makes up 18,000 links, and compares each verdict with
+a search through its fillings and, if it's a plain link, with a redirect's. The program hasn't been
+tried on a real portal.
 
 Indexes and `require` lines that the compiler can't prove are checked as the program runs, and stop
 it with 101 if they fail. It isn't proved that this never happens.
@@ -99,7 +133,8 @@ The reading assumes that:
 - A page's function doesn't run during startup unless the source calls it or passes it on. Its other
   decorators don't call it.
 - Outside code, which includes what you `exclude`, adds no pages, changes none of your values, and
-  only imports your modules through the `loaders`. No function of yours is fetched by a computed name.
+  only imports your modules through the `loaders`. No function of yours is fetched by a computed
+  name.
 - An object isn't used in a way that matters after its trail is lost. It's followed through names,
   containers and the calls that name a function. It's lost in a copy, such as `list(sections)`, in a
   call's `*args`, and in an attribute or a method that's used from another file on an object of
@@ -114,4 +149,6 @@ The reading assumes that:
   `functools.partial` of one of those. Where such a partial is only seen to be one thing that a call
   might use, as when it's kept in a container or on an object, the call gets a warning.
 
-A portal of 5,000 pages takes under two seconds. The time grows with the square of that count.
+A portal of 5,000 pages takes under two seconds. The time grows with the square of that count. With
+20,000 links, half of them with holes, it takes two to six seconds on four cores, the most when all
+are dead. That part grows with pages times links.
