@@ -1,13 +1,9 @@
 # Notes
 
 ## Open questions
-- **What does a form need if a condition picks among several `method` attributes?** An `action` goes
-  with the `method` in its own branch. If it has none there, and the others disagree, it may use any.
-- **Is a tag inside `textarea` or `title` a link?** The ticket only names `script` and `style`, but a
-  browser takes these for text too, so it isn't.
-- **Does `{% if a %}href=/x{% else %}href=/y{% endif %}` have two links, with no quotes to end them?**
-  Markup's insides have no meaning, yet every branch counts. So just the first word of `{% … %}` is
-  read, to see where a branch ends, and both links are checked.
+- **Which page "wins" a `--request` if the source doesn't settle the order?** None, by rule 3. The
+  pages that may get it are listed as `either` and `or`, as in a collision. Any page that's sure to
+  be behind another follows them, and `loses`. The request is served, so this doesn't exit with 1.
 
 ## Rules that must always hold
 1. Every example address, as it's printed, matches both of the patterns, as they're written, that
@@ -20,8 +16,8 @@
 6. A redirect is only said to lead nowhere if no page of the table would take it.
 7. A route or a file that can't be read is reported, and never guessed at.
 8. A collision is only called harmless if the winner is strictly narrower than each loser.
-9. The exit code is 1 exactly when there's a dead redirect or link, a collision that isn't harmless,
-   or a page that its special cases hide. It's never 0 with a warning or with no pages.
+9. A report's exit code is 1 exactly when there's a dead redirect or link, a collision that isn't
+   harmless, or a page that its special cases hide. It's never 0 with a warning or with no pages.
 10. A redirect made through a named `partial` gets the same verdict as the same call written out.
 11. In a harmless overlap, neither loser gets any request that the two share, in any startup.
 12. After a pass, every page has, for each of its methods, an address that none of its special cases
@@ -31,6 +27,10 @@
     address.
 15. Templates never change the table or the collisions. Without `templates` and `served_elsewhere`,
     they change nothing in the report.
+16. Unless its address is served elsewhere, the pages listed for a `--request` are exactly those that
+    match the address and accept the method.
+17. A GET `--request` exits with 1 exactly when an ordinary redirect to its address would be dead.
+18. `--request` changes no report or exit code of a run that doesn't give it.
 
 ## Other rules
 - The framework serves the first pattern that matches.
@@ -87,6 +87,11 @@
 - Markup is found before HTML is, even in a script. A `{{`, `{%` or `{#` that's never closed is text.
 - A `{# … #}` inside an address or a method stands for nothing.
 - A repeated attribute is ignored, as in a browser, unless there's a `{% … %}` between the two.
+- If a condition picks among a form's `method` attributes, an `action` goes with the one in its own
+  branch. If it has none there, and the others disagree, it may use any method.
+- A tag inside `textarea` or `title` is text, as in a browser, and so isn't a link.
+- Just the first word of `{% … %}` is read, to see where a branch ends. So
+  `{% if a %}href=/x{% else %}href=/y{% endif %}` has two links.
 - A link that begins with text, and is relative or leads to another host, isn't counted as computed,
   whatever markup follows.
 - A filling never completes a `%` escape or a character reference, nor makes the path begin with `//`,
@@ -96,3 +101,6 @@
 - Files and folders whose names begin with a dot are skipped. A link to a folder, or one that leaves
   the source folder, gets a warning and isn't followed.
 - A folder that can't be listed stops the check, with 2.
+- A `--request` that begins with `/` is all address, even if it has a space.
+- With `--request`, templates aren't looked for, so it doesn't matter if none is found.
+- A `--request` that's served elsewhere exits with 0 or 3, even if the portal has no pages.
