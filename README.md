@@ -33,6 +33,25 @@ special cases together take all of its requests for some method. It exits with 2
 Otherwise it exits with 3 if there are warnings or no pages, and with 0 if all is well. A warning
 means that the table may be incomplete, so read those before you trust a dead redirect or link.
 
+## Which page gets a request
+`--request` prints just that, in place of the report. It takes an address, or a method, one space and
+an address, as in `"POST /bills/7/pay"`. The method may be in any case, and is GET if it's left out.
+The address has to begin with `/` and stay on the site, and is read as a redirect's is.
+
+    tmp/main example/conventions.json example --request /plans/compare
+
+    GET /plans/compare in the app at portal/app.py:7
+      wins   /plans/<name>   plan     portal/plans.py:6
+      loses  /plans/compare  compare  portal/plans.py:10
+
+Each app lists all of its pages that match the address and accept the method. If the source isn't
+seen to settle which of them gets the request, none wins, and those that may are listed as `either`
+and `or`. If there's no such page, it prints what it would for a dead link. If the address is served
+elsewhere, it just says so.
+
+Redirects and templates play no part, but any other warnings follow the answer. It exits with 1 if
+nothing serves the request, with 2 if it can't run, and otherwise with 3 if there are warnings, or 0.
+
 ## Conventions
 A JSON file says how your team declares pages. Start from [the example](example/conventions.json).
 Calls go by their last name, such as `page` for `@section.page(…)`. An *argument* is written

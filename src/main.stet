@@ -2,9 +2,10 @@
 import cli
 import io
 import json
-import ./conventions
+import ./conventions { Conventions }
 import ./folder { NoTemplates }
-import ./report { Report }
+import ./question { Question }
+import ./report { Answer, Report }
 import ./startup { NoSuchEntry }
 
 // Rebuilds a portal's address table from its Python source, and finds the pages that earlier
@@ -12,11 +13,18 @@ import ./startup { NoSuchEntry }
 data Options {
   conventions: cli.File,  // a JSON file that says how the team declares pages
   source: cli.File,       // the folder that holds the portal's source
+  request: Question?,     // just say which page gets a request, such as "POST /bills/7/pay"
 }
 
-Options is cli.Cli { conventions as "CONVENTIONS", source as "SOURCE" }
+Options is cli.Cli {
+  conventions as "CONVENTIONS", source as "SOURCE", request as "--request REQUEST"
+}
 
 fn run(options: Options) -> u8 {
+  if options.request is some(asked) { print_answer(asked, options) } else { print_report(options) }
+}
+
+fn print_report(options: Options) -> u8 {
   claim if succeeds {
     any Report.new(_, _) returned made { io.printed() == made.text() and made.calls_for(result) }
   }
@@ -26,6 +34,16 @@ fn run(options: Options) -> u8 {
   findings = Report(contents.source, contents.templates, rules)
   io.write_stdout(findings.text())
   findings.outcome().exit_code
+}
+
+fn print_answer(asked: Question, options: Options) -> u8 {
+  rules = conventions.parse(io.read(options.conventions.path()))
+
+  // Templates play no part, so none is read, warned of or missed.
+  contents = folder.read_all(options.source.path(), Conventions { ..rules, templates: [] })
+  answer = Answer(asked, contents.source, rules)
+  io.write_stdout(answer.text())
+  answer.outcome().exit_code
 }
 
 fn main() -> u8 {

@@ -1,4 +1,6 @@
 // Checks a portal, and puts what it finds into words.
+part answer
+
 import parallel
 import printf { replace_control_chars }
 import unicode
@@ -9,6 +11,8 @@ import ./links
 import ./names { Names }
 import ./page { Page, Place }
 import ./pattern { Pattern }
+import ./question { Question }
+import ./ranking { Standing }
 import ./redirects
 import ./requests { Destination, Request, Requests }
 import ./source { Source, Warning }
@@ -60,7 +64,6 @@ pub fn Report.new(source: Source, templates: [Template], conventions: Convention
   all_pages = rebuilt.tables.flat_map(one => copy one.pages)
   elsewhere = conventions.elsewhere()
   known = requests.destinations(all_pages, elsewhere)
-  warnings = Set.of(source.warnings + rebuilt.warnings + sent.warnings + linked.warnings).keys()
   made = Report {
     tables: rebuilt.tables.map(
       one => (copy one, collisions.find(one.pages, conventions.mounts_are_live))
@@ -72,7 +75,9 @@ pub fn Report.new(source: Source, templates: [Template], conventions: Convention
     redirects: Judged(sent, known),
     links: Judged(linked, known),
     counts_links: not conventions.templates.is_empty(),
-    warnings: warnings.sorted_by(warning => (warning.place.file[..], warning.place.line)),
+    warnings: in_reading_order(
+      source.warnings + rebuilt.warnings + sent.warnings + linked.warnings
+    ),
   }
 
   prove every request: Request {
@@ -80,6 +85,11 @@ pub fn Report.new(source: Source, templates: [Template], conventions: Convention
   }
 
   made
+}
+
+// Each warning once, by its file and line.
+fn in_reading_order(warnings: [Warning]) -> List<Warning> {
+  Set.of(warnings).keys().sorted_by(warning => (warning.place.file[..], warning.place.line))
 }
 
 fn Judged.new(found: Requests, known: [Destination]) -> Judged {
@@ -92,13 +102,16 @@ fn Judged.new(found: Requests, known: [Destination]) -> Judged {
 fn as_dead_end(request: Request, known: [Destination]) -> DeadEnd? {
   message = match request.fate(known) {
     :arrives => return none
-    :no_page => "no page matches {request.link}"
+    :no_page => no_page_message(request.link)
     :wrong_method =>
-      "no page at {request.link} accepts {request.method else panic("any method would have done")}"
+      wrong_method_message(request.link, request.method else panic("any method would have done"))
   }
 
   DeadEnd { request, message }
 }
+
+fn no_page_message(link: Str) -> Text { "no page matches {link}" }
+fn wrong_method_message(link: Str, method: Str) -> Text { "no page at {link} accepts {method}" }
 
 // The findings are just those that its tables and redirects call for.
 pub spec fn Report.is_true(self, conventions: Conventions) -> Bool {
@@ -217,12 +230,11 @@ pub fn Report.text(self) -> Text {
   crowded_out = @crowded_out
     .map(lost => remark(lost.page.place, "no {lost.method} request is left for {lost.page.path}"))
     .join("")
-  warnings = @warnings.map(warning => remark(warning.place, warning.message)).join("")
   @tables.map(((one, found)) => table_text(one, found)).join("")
     + section("Pages that their special cases hide", crowded_out)
     + section("Redirects that lead nowhere", @redirects.remarks())
     + section("Links that lead nowhere", @links.remarks())
-    + section("Warnings", warnings)
+    + warnings_section(@warnings)
     + @summary()
 }
 
@@ -263,8 +275,14 @@ fn section(title: Str, body: Str) -> Text {
   if body.is_empty() { "" } else { "{replace_control_chars(title)}\n{body}\n" }
 }
 
-fn page_row(row: Page) -> List<Text> {
-  cells = ["  {row.methods.join(",")}"] + page_cells(row)
+fn warnings_section(warnings: [Warning]) -> Text {
+  section("Warnings", warnings.map(warning => remark(warning.place, warning.message)).join(""))
+}
+
+fn page_row(row: Page) -> List<Text> { ["  {row.methods.join(",")}"] + marked_page_cells(row) }
+
+fn marked_page_cells(row: Page) -> List<Text> {
+  cells = page_cells(row)
   if not row.is_certain { cells + ["(may not be registered)"] } else { cells }
 }
 
