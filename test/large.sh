@@ -27,3 +27,10 @@ status=0
 test "$status" = 1
 test "$(tail -n 1 report)" = \
   '5,000 pages, 250 collisions (0 harmless), 4,750 redirects (250 dead, 0 computed), 20,000 links (10,500 dead, 0 computed), 0 warnings'
+
+"$PROGRAM" "$(dirname "$0")/../example/conventions.json" . --request /my/team250/page1/2026 > answer
+diff - answer <<'END'
+GET /my/team250/page1/2026 in the app at portal/app.py:2
+  wins   /my/team250/page1/<int:id>  page1      portal/team250.py:2
+  loses  /my/team250/page1/2026      this_year  portal/team250.py:40
+END

@@ -1,5 +1,5 @@
 #!/usr/bin/env python3
-"""Makes up portals, really starts each under every setting, and compares that with the report."""
+"""Makes up portals, really starts each under every setting, and compares that with what the program says."""
 import importlib
 import itertools
 import json
@@ -208,7 +208,12 @@ def report_on(folder, is_live, replaces):
         "mounts_are_live": is_live,
     }
     (folder / "team.json").write_text(json.dumps(conventions))
-    ran = subprocess.run([os.environ["PROGRAM"], folder / "team.json", folder], capture_output=True, text=True)
+    return run_on(folder)
+
+
+def run_on(folder, *options):
+    command = [os.environ["PROGRAM"], *options, folder / "team.json", folder]
+    ran = subprocess.run(command, capture_output=True, text=True)
     assert ran.stderr == "" and ran.stdout, ran
     return ran.stdout, ran.returncode
 
@@ -246,6 +251,22 @@ def check_redirects(seed, redirects, report, methods, seen):
         seen["redirects" if expected is None else "wrong method" if "GET" in expected else "no page"] += 1
 
 
+def check_request(folder, method, link, methods, startups, seen):
+    answer, exit_code = run_on(folder, "--request", f"{method} {link}")
+    lines = re.findall(r"^  (wins|loses|either|or) +(\S+) +(\S+) +(\S+)", answer, re.M)
+    takers = {row for row in methods if method in methods[row] and matches(row[0], link)}
+    assert {line[1:] for line in lines} == takers, (folder, answer)
+    assert exit_code == (1 if not takers else 3 if "\nWarnings\n" in answer else 0), (folder, answer)
+
+    labels = "".join(f"{line[0]} " for line in lines)
+    assert re.fullmatch("((wins |either (or )+)(loses )*)?", labels), (folder, answer)
+    seen.update(f"request: {label}" for label in set(labels.split()) or ["dead"])
+    leaders = {line[1:] for line in lines if line[0] != "loses"}
+    for real in startups:
+        first = next((row for row in real if row in takers), None)
+        assert first is None or first in leaders, (folder, answer, first)
+
+
 def check(seed, seen):
     folder, is_live, replaces = Path(f"portal{seed}").resolve(), seed % 2 == 0, seed % 4 < 2
     Author(seed).write(folder)
@@ -269,12 +290,13 @@ def check(seed, seen):
             assert matches(winner[0], example) and set(shared.split(",")) <= methods[winner], (seed, winner)
             wins += [(winner, first), (winner, second)]
 
-    redirects = set()
+    redirects, startups = set(), []
     for flags in itertools.product([False, True], repeat=FLAG_COUNT):
         real = real_table(folder, flags, is_live, replaces)
         if real is None:
             continue
         seen["startups"] += 1
+        startups.append(real)
         assert certain <= set(real), (seed, flags, "not registered", certain - set(real))
         for row, page in real.items():
             if row in methods:
@@ -289,6 +311,8 @@ def check(seed, seen):
         redirects |= {page.view() for page in real.values() if page.view}
 
     check_redirects(seed, redirects, report, methods, seen)
+    pick = random.Random(seed).choice
+    check_request(folder, pick(["GET", "POST"]), pick(LINKS), methods, startups, seen)
 
 
 def main(portal_count=150):
@@ -300,7 +324,8 @@ def main(portal_count=150):
     print(dict(seen))
     for kind in ["wins", "either", "startups", "warned of", "own prefix", "replaced prefix"]:
         assert seen[kind] > 500, ("too little was compared", kind)
-    for kind in ["redirects", "no page", "wrong method", "loses"]:
+    requests = [f"request: {label}" for label in ["wins", "either", "loses", "dead"]]
+    for kind in ["redirects", "no page", "wrong method", "loses", *requests]:
         assert seen[kind] > 10, ("too little was compared", kind)
 
 
