@@ -122,21 +122,27 @@ These are proved, for whatever pages, timings, redirects and links were read fro
   request, one is narrower and sure to come first, or a third that's so for both takes all that they
   share. Every page then has, for each of its methods, an address that none of its special cases
   take.
+- **Requests.** Unless its address is served elsewhere, a `--request` lists exactly the pages that
+  match it and accept its method, app by app. In every startup that fits the timings, a page that
+  gets it is listed and doesn't lose, and no other page of its app wins. The exit code is the one
+  given above, and is 1 exactly when a redirect with that address and method would be called dead.
 
 These are only tested:
 - Reading the source: finding routes and redirects, following names and partials, nesting prefixes,
   working out the timings, and warning of what can't be read.
 - Reading templates: finding the files, tags, methods and holes, and which links are computed.
 - That templates leave the table and the collisions alone. The code for those is never given them.
+- That `--request` reads the same tables as the report does, and no template, and the order of its
+  lines within an app.
 - That a supported pattern is accepted, and that a winner is named when the source does settle it.
 - That special cases are only said to hide a page if they really leave it no address.
 - Which pages are marked "may not be registered", and which a mount leaves out.
 - Reading the conventions and the command line, and a redirect's status, query and dot segments.
-- The report's layout and wording, including which text goes on which line.
+- The layout and wording of reports and answers, including which text goes on which line.
 
 One test makes up 150 portals, with redirects and with prefixes that nest or replace each other. It
 starts each in Python under eight settings, and compares the real pages, methods and order with the
-report, and follows the examples and the redirects. A real page may only be missing if there's a
+report, and follows the examples, the redirects and a request. A real page may only be missing with a
 warning at its own line or at one of its mounts. Another starts over 17,000 tiny portals. They pass
 an app, a decorator, a list of methods, a page's function or a partial around in different ways,
 register pages from each place in Python's syntax, or share a redirect's arguments out among

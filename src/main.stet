@@ -21,6 +21,15 @@ Options is cli.Cli {
 }
 
 fn run(options: Options) -> u8 {
+  claim if succeeds {
+    match options.request {
+      none => any print_report(_) returned exit_code { result == exit_code }
+      some(asked) => any print_answer(given, _) returned exit_code {
+        given == asked and result == exit_code
+      }
+    }
+  }
+
   if options.request is some(asked) { print_answer(asked, options) } else { print_report(options) }
 }
 
@@ -37,6 +46,12 @@ fn print_report(options: Options) -> u8 {
 }
 
 fn print_answer(asked: Question, options: Options) -> u8 {
+  claim if succeeds {
+    any Answer.new(_, _, _) returned made {
+      made.question == asked and io.printed() == made.text() and made.calls_for(result)
+    }
+  }
+
   rules = conventions.parse(io.read(options.conventions.path()))
 
   // Templates play no part, so none is read, warned of or missed.

@@ -219,16 +219,16 @@ proof fn exception_takes_request(
 
 pub data Request { method: Text, address: Address }
 
-spec fn accepts(row: Page, request: Request) -> Bool {
+pub spec fn accepts(row: Page, request: Request) -> Bool {
   row.methods.has(request.method) and pattern.matches(row.pattern, request.address)
 }
 
-spec fn is_registered(row: Page, run: Run) -> Bool {
+pub spec fn is_registered(row: Page, run: Run) -> Bool {
   every event in row.chain { run.has(event) }
 }
 
 // The framework serves the first match.
-spec fn gets(row: Page, request: Request, pages: [Page], run: Run) -> Bool {
+pub spec fn gets(row: Page, request: Request, pages: [Page], run: Run) -> Bool {
   is_registered(row, run) and accepts(row, request) and not any other in pages {
     is_registered(other, run) and accepts(other, request) and any at: Size {
       order.is_fork(other.chain, row.chain, at)

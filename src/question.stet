@@ -7,6 +7,7 @@ pub type Question {
   pub readonly link: Text,  // The address as it's given.
   pub readonly request: Request,
 }
+  claim address.read_link(@link) == :on_site(@request.address)
 
 pub Question is Shown {
   fn text(self) -> Text { "{@request.method} {@link}" }
