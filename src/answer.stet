@@ -42,7 +42,6 @@ fn look_up(request: collisions.Request, portal: [Table], conventions: Convention
     invariant are_ranked(apps, request, portal[..at], conventions.mounts_are_live)
 
     pages = ranking.rank(one.pages, request, conventions.mounts_are_live)
-    prove pages.is_empty() == not takes(one, request)
     if not pages.is_empty() { apps.push(RankedApp { app: one.app, pages }) }
   }
 

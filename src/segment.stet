@@ -103,7 +103,7 @@ pub fn example(a: Segment, b: Segment, is_leading: Bool = false) -> List<u8>? {
   prove every word: List<u8> {
     if matches(a, word) and matches(b, word) { meet_at_size(a, b, min(word.size, largest)) }
   } by {
-    small_sizes_suffice(a, b, word, largest)
+    small_sizes_suffice(a, b, word, largest)  // A longer word can be cut down to this size.
   }
 
   var fallback: List<u8>? = none

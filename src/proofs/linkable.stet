@@ -58,7 +58,7 @@ proof fn shapes_are_exact(shapes: [Shape], served: Pattern) {
   // Each shape is one of two.
   prove every steps in shapes { takes_only_paths_of(steps, served) } by {
     if has_shape(served, true) { shape_takes_only_paths(served, true) }
-    if has_shape(served, false) { shape_takes_only_paths(served, false) }
+    if has_shape(served, false) { shape_takes_only_paths(served, false) }  // The other of the two.
   }
 }
 
