@@ -116,7 +116,7 @@ These are proved, for whatever pages, timings, redirects and links were read fro
 - **Links.** A checked link is called dead exactly when no filling of its holes is served in that
   way. An address with no markup, once it's taken from its tag, is read and judged just as a
   redirect's is.
-- **The exit code.** It's the one given above for the findings of the report that's printed, and 2
+- **A report's exit code.** It's the one given above for the findings that are printed, and 2
   if the run fails. No page, redirect, link or warning that was read is lost on the way to them. So
   after 0 or 3, every checked redirect and link is served, and wherever two pages of an app share a
   request, one is narrower and sure to come first, or a third that's so for both takes all that they
@@ -176,4 +176,4 @@ The reading assumes that:
 
 A portal of 5,000 pages takes under two seconds. The time grows with the square of that count. With
 20,000 links, half of them with holes, it takes two to six seconds on four cores, the most when all
-are dead. That part grows with pages times links.
+are dead. That part grows with pages times links. A `--request` takes under a second.
