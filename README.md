@@ -96,49 +96,57 @@ Queries and fragments aren't checked either, and `<base>` isn't read. Templates 
 `{% raw %}` and `{% comment %}` hide nothing.
 
 ## How sure it is
-These are proved, for whatever pages, timings, redirects and links were read from the source:
+The proofs start from what was read: each app's pages, the redirects, the links, and the *timings*,
+which say how early and how late each line can run during startup. They end at the findings and the
+exit code. Reading and printing are only tested, so a page or a link that's misread can still give a
+wrong answer. [REVIEWS.md](REVIEWS.md) has some known cases.
+
+Below, an address is *served* if a page of any app matches it and accepts its method, or if it's
+served elsewhere. That page may be one that's marked "may not be registered". A *startup* is any that
+fits the timings.
+
+These are proved:
 - **Patterns.** A pattern in the table is compared as it's written. src/written.stet says what that
   means for each kind of blank.
-- **Examples.** The text of every example address decodes to an address that both written patterns
-  match. A link to it leads to that same address, unless every shared address with as many segments
-  has a `.` or `..` segment or begins with `//`, which a browser would change.
-- **Collisions.** Every two pages of an app that one request could go to are listed. A collision
+- **Examples.** Every example address, once its `%` escapes are decoded, matches both patterns as
+  they're written. A browser would ask for just that address, unless the patterns force a `.` or `..`
+  segment or a leading `//` on every address of that many segments.
+- **Collisions.** Every two pages of an app that one request could go to are found. A collision
   names all of the methods that both accept and no others, so pages that share none never collide.
-- **Verdicts.** Hidden, partly hidden and harmless each mean just what the table above says, over
-  all addresses. Each but a harmless overlap is about two pages alone.
+- **Verdicts.** Hidden, partly hidden and harmless each mean just what the table of collisions above
+  says, over all addresses. Except for a harmless overlap, each is about its two pages alone.
 - **Overlaps.** A collision is a harmless overlap exactly when a third page qualifies, and the first
-  such page in the table wins. Neither loser gets any request that the two share, in any startup that
-  fits the timings.
-- **Winners.** A winner is registered, and ahead of the loser, in every startup that registers the
-  loser and fits the timings that were worked out for their lines.
-- **Redirects.** A redirect's address is called dead exactly when no page of any app matches it with
-  a suitable method, and it isn't served elsewhere.
-- **Links.** A checked link is called dead exactly when no filling of its holes is served in that
-  way. An address with no markup, once it's taken from its tag, is read and judged just as a
-  redirect's is.
-- **A report's exit code.** It's the one given above for the findings that are printed, and 2
-  if the run fails. No page, redirect, link or warning that was read is lost on the way to them. So
-  after 0 or 3, every checked redirect and link is served, and wherever two pages of an app share a
-  request, one is narrower and sure to come first, or a third that's so for both takes all that they
-  share. Every page then has, for each of its methods, an address that none of its special cases
-  take.
-- **Requests.** Unless its address is served elsewhere, a `--request` lists exactly the pages that
-  match it and accept its method, app by app. In every startup that fits the timings, a page that
-  gets it is listed and doesn't lose, and no other page of its app wins. The exit code is the one
-  given above, and is 1 exactly when a redirect with that address and method would be called dead.
+  such page in the table wins. In no startup does either loser get a request that the two share.
+- **Winners.** Every startup that registers a loser also registers its winner, and does so first.
+- **Redirects.** A checked redirect is called dead exactly when its address isn't served.
+- **Links.** A checked link is called dead exactly when no filling of its holes is served. One with
+  no markup is judged by the same rule as a redirect.
+- **A report's exit code.** It's the one given above for the findings, and 2 if the run fails. No
+  page, redirect, link or warning that was read is left out of the findings. So after 0 or 3:
+  - Every checked redirect is served, and so is some filling of every checked link.
+  - Wherever two pages of an app share a request, one is narrower and sure to come first, or they're
+    a harmless overlap.
+  - Every page has, for each of its methods, an address that none of its special cases take.
+- **Requests.** Unless its address is served elsewhere, a `--request` finds exactly the pages that
+  match it and accept its method, app by app. A page that gets it in some startup is never said to
+  lose, and no other page of its app is said to win. The exit code is the one given above. For GET,
+  it's 1 exactly when an ordinary redirect to that address would be called dead.
 
 These are only tested:
 - Reading the source: finding routes and redirects, following names and partials, nesting prefixes,
-  working out the timings, and warning of what can't be read.
-- Reading templates: finding the files, tags, methods and holes, and which links are computed.
+  deciding which apps get a table of their own, working out the timings, and warning of what can't be
+  read.
+- Reading templates: finding the files, tags and holes, which method a form needs, and which links
+  are computed.
 - That templates leave the table and the collisions alone. The code for those is never given them.
 - That `--request` reads the same tables as the report does, and no template, and the order of its
   lines within an app.
 - That a supported pattern is accepted, and that a winner is named when the source does settle it.
 - That special cases are only said to hide a page if they really leave it no address.
 - Which pages are marked "may not be registered", and which a mount leaves out.
-- Reading the conventions and the command line, and a redirect's status, query and dot segments.
-- The layout and wording of reports and answers, including which text goes on which line.
+- Reading the conventions and the command line, a redirect's status, and any address's query and dot
+  segments.
+- Printing: that every finding appears in the report or the answer, with the right words and labels.
 
 One test makes up 150 portals, with redirects and with prefixes that nest or replace each other. It
 starts each in Python under eight settings, and compares the real pages, methods and order with the
