@@ -92,3 +92,129 @@ These are documented or could be meant, but each could hurt a user. I saw each o
 - **A list of methods that's changed through `*args` is read as it was.** `add(*[M])` appended POST,
   and the table showed only GET, with no warning. You accepted this limit earlier.
 - **`<base>` isn't read,** so `/faq` is called dead under `<base href="https://help.example/">`.
+
+## 2027-01-08, again, at 69504f3
+The code is as it was above, so those findings stand. I looked mostly at how Python is read: global
+decorators, loaders, settings modules, star and circular imports, aliases and factories. I wrote about
+40 small portals, and started most of them in Python to compare. I also tried 16 odd conventions,
+control characters in patterns, 90,000 collisions and a chain of 3,000 imports. Nothing panicked. In
+1,000 made-up tables, the pages said to be hidden by their special cases were just those that a
+search of short addresses found.
+
+The inputs use example/conventions.json with `"entry": "app"` and no `templates`, unless they say
+more. `web` and `site_settings` are installed outside the source folder.
+
+### Bugs, worst first
+**5. A page is silently lost if its `is_global` decorator is passed around.** The conventions have
+`"routes": {"route": {"is_global": true, "methods": {"keyword": "methods"}}}`.
+
+    from functools import partial
+    from web import route
+    post = partial(route, methods=["POST"])
+    @post("/bills/<name>")
+    def bill(name): ...
+    @route("/bills/pay", methods=["POST"])
+    def pay(): ...
+
+- Right: `bill` hides `pay`, so exit 1, or else a warning that `bill` can't be read (rule 7).
+- Seen: only `/bills/pay` is listed, with no collision, no warning and exit 0.
+- A `@page(…)` is lost too after `page = route if X else other`, inside `def add(page=route)`, or
+  after a `try` and its `except` each import `route as page`, from different modules.
+
+**6. The wrong winner is named if `import_module` isn't called directly.** general.py adds
+`/plans/<name>` and special.py adds `/plans/compare`, both to the app of core.py. This is app.py:
+
+    from importlib import import_module
+    list(map(import_module, ["general"]))
+    import special, general
+
+- Right: `/plans/<name>` always comes first, so it's hidden or order unknown, with exit 1 (rule 3). A
+  plain `import_module("general")` does give order unknown.
+- Seen: `harmless special case`, `wins /plans/compare`, no warning and exit 0.
+- It's the same with `load("general")` after `load = partial(import_module, package=__package__)`,
+  and where `pkgutil.resolve_name` or `pkgutil.walk_packages` does the importing. README.md says that
+  "`import_module` and its like are already known".
+
+**7. A dead redirect passes if the factory is called from two places.** The entry is `app:create_app`.
+
+    from web import Portal, Section, redirect
+    def create_app():
+        app = Portal()
+        s = Section("/bills")
+        app.mount(s)
+        @s.page("/latest")
+        def latest(): ...
+        @app.page("/")
+        def home(): return redirect("/bills/latest")
+        return app
+    app = create_app()
+
+- Right: each call mounts a new, empty section, so no startup serves `/bills/latest`. The page is left
+  out with a warning, and the redirect is dead, with exit 1. That's what it prints without the last
+  line. The ticket in 148b4b0 calls such a pass a fault.
+- Seen: the page "may not be registered", with `0 dead`, no warning and exit 0.
+  `--request /bills/latest` says that it wins.
+- It's the same with the entry `app` and one call in each branch of an `if`, or with a section that's
+  made, mounted and then filled inside a loop.
+
+**8. A setting that an outside star import gives is guessed at.** `site_settings` has
+`PREFIX = "/plans"`. app.py has `from settings import PREFIX`, and adds `PREFIX + "/<name>"` and then
+`/plans/compare`. defaults.py has `PREFIX = "/old"`. Each line here is a settings.py of its own:
+
+    from defaults import * ⏎ from site_settings import *
+    from defaults import PREFIX ⏎ from site_settings import *
+    PREFIX = "/old" ⏎ from local import *        # local.py is `from site_settings import *`
+    import os ⏎ from site_settings import * ⏎ if os.environ.get("BETA"): PREFIX = "/beta"
+
+- Right: a warning that the address isn't a constant, and exit 3 (rule 7, and NOTES.md on a name
+  that's "followed by a star import of outside code"). In Python, `/plans/compare` is hidden.
+- Seen: `/old/<name>`, or `/beta/<name>` for the last, is listed as sure, with no warning and exit 0.
+- It's also `/old/<name>` if `PREFIX = "/old"` is then replaced by `globals().update(…)`, `exec(…)` or
+  `setattr(sys.modules[__name__], "PREFIX", "/plans")`.
+
+**9. A call of `redirect` isn't checked if that name is an alias.**
+
+    from web import Portal, RedirectResponse as redirect
+    app = Portal()
+    @app.page("/")
+    def h(): return redirect("/gone")
+
+- Right: it's dead, with exit 1. The conventions list `redirect`, and README.md says that "calls go by
+  their last name".
+- Seen: `0 redirects`, no warning and exit 0. It's the same if `redirect` comes from a module of the
+  portal that has `def see_other(to): …` and `redirect = see_other`.
+
+**10. Other modules' functions are taken for `is_global` routes.** The conventions have the global
+routes `get` and `patch`, the latter for PATCH. The portal imports `get` from `web`.
+- Input: `import requests`, and `requests.get("https://meter.example/usage")` in a page's function.
+  Or `import mock`, and a function under `@mock.patch("os.getcwd")`.
+- Right: neither is a route, so each is passed over, as README.md says of a call on anything else.
+- Seen: the first gets `can't tell when this decorator is applied`, so a sound portal exits with 3. The
+  second puts `PATCH /os.getcwd` in the table.
+
+**11. Star imports in both directions take minutes.** app.py is `import views`. views/\_\_init\_\_.py
+makes `app`, and then has `from .m0 import *` and so on, for 500 modules. Each of those begins with
+`from . import *`, and has ten pages that each call a helper of their own.
+- Right: "a portal of 5,000 pages takes under two seconds". It does take 1.7 s if the modules get
+  `app` from a core.py instead.
+- Seen: the right counts after 236 s. With 200 modules it took 14 s, and with 100, 2.6 s.
+
+### For the owner to decide
+I saw each of these too.
+- **A common layout gives no pages at all.** The package has `app = Portal()` and then
+  `from .views import *`, and views.py has `from . import app`. Every route gets a warning, and working
+  redirects are called dead. So it is after `app, s = Portal(), Section("/bills")`.
+- **A slip in the conventions can turn a check off.** `"redirects": {"web.redirect": {}}` is accepted,
+  and gives `0 redirects` and exit 0. `"exclude": ["./app.py"]` excludes nothing.
+- **A decorator that the conventions leave out can go unnoticed.** `@app.get(path="/<a>")` gets no
+  warning, and the page that it hides passes.
+- **A page below `served_elsewhere` passes,** though another server takes all of its requests. I tried
+  `/static/terms`.
+- **A page passes if it's only left addresses with a doubled slash,** as `/f/<path:p>` is behind
+  `/f/<a>`, `/f/<a>/` and `/f/<a>/<path:b>`.
+- **`with fail_open():` is trusted to run its whole body,** since its name ends in `open`. It swallowed
+  an error before a page, and `--request` said that the page wins, with no mark.
+- **The table's order can contradict a collision.** In a module that's imported under an `if`, stacked
+  decorators are listed top first, while the collision rightly says that the lower one wins.
+- **`formmethod` isn't read.** `<form action="/pay"><button formmethod="post">` is called dead if
+  `/pay` only takes POST.
