@@ -932,3 +932,55 @@ test "a wrong request exits with 2, and names the option" with scenarios {
     expect ran.exit_code == 2 and ran.stdout == "" and ran.stderr.contains("--request")
   })
 }
+
+const two_plans: List<(Text, Text)> = [
+  ("src/core.py", "from web import Portal, Section, redirect\napp = Portal()"),
+  ("src/general.py", "from core import app\n@app.page('/plans/<name>')\ndef plan(name): ..."),
+  ("src/special.py", "from core import app\n@app.page('/plans/compare')\ndef compare(): ..."),
+]
+
+// Starts a machine whose portal runs `loading`, and then imports the special plan and the general.
+fn with_two_plans(loading: Str, scene: fn()) {
+  with_billing(`"loaders": ["autodiscover"]`, () => {
+    for (name, code) in two_plans { write_file(name, code) }
+    write_file("src/app.py", "{loading}\nimport special, general")
+    scene()
+  })
+}
+
+test "no winner is named after a loader is passed on" with scenarios {
+  loading = each(
+    "from importlib import import_module\nlist(map(import_module, ['general']))",
+    "import functools, importlib\nload = functools.partial(importlib.import_module)\nload('general')",
+    "from web import autodiscover\nlist(map(autodiscover, ['general']))",
+  )
+  stdout = """
+    Pages of the app at core.py:2
+      GET  /plans/<name>   plan     general.py:2
+      GET  /plans/compare  compare  special.py:2
+
+    Collisions
+      order unknown: GET /plans/compare
+        either  /plans/<name>   plan     general.py:2
+        or      /plans/compare  compare  special.py:2
+
+    2 pages, 1 collision (0 harmless), 0 redirects (0 dead, 0 computed), 0 warnings
+
+    """
+  with_two_plans(loading, () => {
+    expect run_command("team.json src") == CommandResult { exit_code: 1, stdout }
+  })
+}
+
+test "nor after pkgutil may have imported a module" with scenarios {
+  stdout = """
+    GET /plans/compare in the app at core.py:2
+      either  /plans/<name>   plan     general.py:2
+      or      /plans/compare  compare  special.py:2
+
+    """
+  call = each("resolve_name('general')", "walk_packages(['.'])")
+  with_two_plans("import pkgutil\npkgutil.{call}", () => {
+    expect ask("/plans/compare") == CommandResult { exit_code: 0, stdout }
+  })
+}
