@@ -44,6 +44,29 @@ CARRIERS = [
     "from . import OLD_starred\nNEW = OLD_starred.OLD",
 ]
 
+# An object's trail may be lost in these, but that of a function of the conventions may not.
+FUNCTION_CARRIERS = CARRIERS + [
+    "NEW = functools.partial(OLD)",
+    "NEW = OLD.__call__",
+    "[NEW] = list([OLD])",
+    "[NEW] = [OLD][:]",
+    "[NEW] = [OLD] * 1",
+    "[NEW] = [] + [OLD]",
+    "[NEW] = [*[OLD]]",
+    "[NEW] = {OLD: 0}",
+    "NEW = (lambda: OLD)()",
+    "NEW = (lambda it=OLD: it)()",
+    "def NEW_of(it): return it\nNEW = NEW_of(OLD)",
+    "def NEW_of(*more): return more[0]\nNEW = NEW_of(OLD)",
+    "def NEW_of(it): return it\nNEW = NEW_of(*[], OLD)",
+    "def NEW_of(it): return it\nNEW = NEW_of(**{'it': OLD})",
+    "def NEW_of(): return OLD\nNEW_of()\nNEW = NEW_of()",
+    "try: NEW = OLD\nexcept ImportError: NEW = print",
+    "class NEW_base: NEW_it = OLD\nclass NEW_box(NEW_base): pass\nNEW = NEW_box.NEW_it",
+    "class NEW_base:\n def __init_subclass__(cls, it): cls.it = it\nclass NEW_box(NEW_base, it=OLD): pass\n"
+    "NEW = NEW_box.it",
+]
+
 HEADER = "import functools, web\napp = web.Portal()\ndef view(): pass\n"
 
 
@@ -54,9 +77,9 @@ class Case(NamedTuple):
     target_count: int = 1  # How many places give the redirect of `visit` its target.
 
 
-def carried(start, end, may_warn=True):
+def carried(start, end, may_warn=True, carriers=(CARRIERS, CARRIERS)):
     """Cases where what `start` calls `first` comes to `end` as `last`, by any two carriers."""
-    for one, two in itertools.product(CARRIERS, repeat=2):
+    for one, two in itertools.product(*carriers):
         middle = [one.replace("OLD", "first").replace("NEW", "next"), two.replace("OLD", "next").replace("NEW", "last")]
         code = "\n".join([start, *middle, end])
         files = {f"{name}_named": f"from . import {name}" for name in ["first", "next"]}
@@ -113,15 +136,45 @@ POSITIONS = """
 """
 
 
+RIVALS = {name: f"from . import app, view\napp.page('/<{name}>')(view)" for name in "ab"}
+
+
 def order_cases():
     """A winner really comes first, wherever the call that registers it is."""
-    files = {name: f"from . import app, view\napp.page('/<{name}>')(view)" for name in "ab"}
     loaders = "".join(f"def first_{name}():\n from . import {name}\n return 1\n" for name in "ab")
     for position, imports in itertools.product(re.split(r" ; |\n +", POSITIONS.strip()), ["a, b", "b, a"]):
         code = re.sub(r"\b[AB]\b", lambda letter: f"first_{letter[0].lower()}()", position.replace("|", "\n"))
-        yield Case(f"{loaders}{code}\nfrom . import {imports}", files, may_warn=False)
+        yield Case(f"{loaders}{code}\nfrom . import {imports}", RIVALS, may_warn=False)
     for case in carried("@app.page('/')\ndef first(*_): from . import b", "last()\nfrom . import a, b", False):
-        yield case._replace(files=case.files | files)
+        yield case._replace(files=case.files | RIVALS)
+
+
+def ways_to_name(module, name):
+    """Each of these gives the name `first` to a function from outside."""
+    return [
+        f"import {module}\nfirst = {module}.{name}",
+        f"from {module} import {name} as first",
+        f"from {module} import *\nfirst = {name}",
+        f"import {module}\nfirst = getattr({module}, '{name}')",
+        f"try: from {module} import {name} as first\nexcept ImportError: from old import {name} as first",
+        f"try: from {module} import {name}\nexcept ImportError: {name} = None\nfirst = {name}",
+        f"try: import {module} as lib\nexcept ImportError: import old as lib\nfirst = lib.{name}",
+    ]
+
+
+def loader_cases():
+    """A winner really comes first, however a loader gets to where it's called."""
+    end = "last(__name__ + '.b')\nfrom . import a, b"
+    starts = [
+        *ways_to_name("web", "autodiscover"),
+        *ways_to_name("importlib", "import_module"),
+        *(way for way in ways_to_name("pkgutil", "resolve_name") if "*" not in way),  # It's not in __all__.
+        "first = __import__",
+    ]
+    for start in starts:
+        ways = FUNCTION_CARRIERS if start == starts[0] else ["NEW = OLD", "NEW = functools.partial(OLD)"]
+        for case in carried(start, end, False, (["NEW = OLD"], ways)):
+            yield case._replace(files=case.files | RIVALS)
 
 
 # Each of these keeps MADE, a partial of WRAPPED, under a name, and ends with that name. REMADE wraps `next` instead.
@@ -201,11 +254,13 @@ class Book:
 
 web = types.SimpleNamespace(Portal=Router, Book=Book, redirect=redirect, send=send, yes=True, path="/web")
 web.quietly = functools.partial(contextlib.suppress, ZeroDivisionError)
+web.autodiscover = importlib.import_module.__call__  # Unlike a function, this isn't bound by a class.
 
 CONVENTIONS = {
     "entry": "start",
     "blanks": {"form": "<kind:name>", "kinds": {}},
     "apps": ["Portal"],
+    "loaders": ["autodiscover"],
     "routes": {"page": {"methods": {"keyword": "methods"}}, "add": {"is_plain_call": True}},
     "redirects": {
         name: {
@@ -219,23 +274,26 @@ CONVENTIONS = {
 
 
 def write(package, case):
-    """The cases share one run of the program, so each gets a package and names of its own."""
+    """Cases may share one run of the program, so each gets a package and names of its own."""
 
     def own(text):
-        return re.sub(r"\b(first|next|last)", rf"\1_{package}", text)
+        return re.sub(r"\b(first|next|last)", rf"\1_{package.name}", text)
 
-    Path(package).mkdir()
+    package.mkdir()
     for name, text in {"__init__": HEADER + case.code, **case.files}.items():
         Path(package, f"{own(name)}.py").write_text(own(text))
 
 
-def reports_by_package():
-    Path("team.json").write_text(json.dumps(CONVENTIONS))
-    ran = subprocess.run([os.environ["PROGRAM"], "team.json", "."], capture_output=True, text=True)
+def reports_by_package(folder, cases):
+    folder.mkdir()
+    for package, case in cases.items():
+        write(folder / package, case)
+    (folder / "start.py").write_text("".join(f"import {package}\n" for package in cases))
+    ran = subprocess.run([os.environ["PROGRAM"], "team.json", folder], capture_output=True, text=True)
     assert ran.stderr == "" and "can't be read" not in ran.stdout, ran
     reports = defaultdict(str)
     for line in ran.stdout.splitlines(keepends=True):
-        if package := re.search(r"(case\d+)/", line):
+        if package := re.search(r"(case\w+)/", line):
             reports[package[1]] += line
     return reports
 
@@ -269,24 +327,31 @@ def fault(case, portal, report):
             return "the wrong winner"
 
 
-def main():
-    all_cases = [*route_cases(), *value_cases(), *order_cases(), *redirect_cases()]
-    cases = {f"case{number}": case for number, case in enumerate(all_cases)}
-    for package, case in cases.items():
-        write(package, case)
-    Path("start.py").write_text("".join(f"import {package}\n" for package in cases))
-    reports = reports_by_package()
-
-    sys.dont_write_bytecode = True
-    sys.path.insert(0, ".")
-    sys.modules["web"] = web
+def check_together(cases, number):
+    """Returns the faults, and how many of the cases have a winner."""
+    folder = Path(f"run{number}")
+    cases = {f"case{number}_{at}": case for at, case in enumerate(cases)}
+    reports = reports_by_package(folder, cases)
+    sys.path.insert(0, str(folder))
     faults = [
         f"{found}:\n{case.code}\n{reports[package]}"
         for package, case in cases.items()
         if (found := fault(case, importlib.import_module(package), reports[package]))
     ]
-    assert not faults, "\n".join([*faults[:5], f"{len(faults)} of {len(cases)} portals are misread"])
-    assert sum(" wins " in report for report in reports.values()) > 40, "too few winners were named"
+    return faults, sum(" wins " in report for report in reports.values())
+
+
+def main():
+    Path("team.json").write_text(json.dumps(CONVENTIONS))
+    sys.dont_write_bytecode = True
+    sys.modules["web"] = web
+
+    # A loader would unsettle the order of every case after its own, so each has a run to itself.
+    runs = [[*route_cases(), *value_cases(), *order_cases(), *redirect_cases()], *([one] for one in loader_cases())]
+    found, winner_counts = zip(*map(check_together, runs, itertools.count()))
+    faults = sum(found, [])
+    assert not faults, "\n".join([*faults[:5], f"{len(faults)} of {sum(map(len, runs))} portals are misread"])
+    assert sum(winner_counts) > 40, "too few winners were named"
 
 
 main()
