@@ -67,10 +67,15 @@ Calls go by their last name, such as `page` for `@section.page(…)`. An *argume
 | `mounts` | For each method that nests a section: the arguments `section` (the first) and `prefix`; and `replaces_prefix` if that prefix replaces the section's own instead of going before it |
 | `mounts_are_live` | True if a mount also serves pages that are added to its section afterward |
 | `redirects` | For each call: the arguments `target` (the first) and `status`; and `default_status` (302) |
-| `loaders` | Outside functions that import your modules, such as a framework's `autodiscover`. `import_module` and its like are already known |
+| `loaders` | Outside functions that import your modules, such as a framework's `autodiscover`. Those below are already known |
 | `exclude` | Files and folders to skip, by name or by path |
 | `templates` | File endings, such as `[".html"]`, whose links and forms are checked. If you list some and no such file is found, it exits with 2 |
 | `served_elsewhere` | Addresses that another server answers, such as `["/static"]`. Each begins with `/`. It and all that's below it count as served, for any method, in redirects and links |
+
+The known loaders are anything named `import_module`, `__import__`, `exec_module`, `load_module` or
+`import_string`, Python's own `exec` and `eval`, and `pkgutil.resolve_name` and
+`pkgutil.walk_packages`. A loader may import any module from the line where it's called or passed on,
+as to `map` or `partial`.
 
 ## Links in templates
 A link is the `href` of an `a` or an `area`, or the `action` of a `form`. It needs a page of any app

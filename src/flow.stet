@@ -121,7 +121,7 @@ fn Tracer.add_step(edit self, edit names: Names, site: Site) {
       for name in names.bound_in(scope) { @link([:variable(scope, name)], [:starred(name)]) }
       @link([:definition(scope)], [:definition(site.scope)])  // One now holds the other's names.
     }
-    :load(_) | :load_from(_, _) => {}
+    :pass_on(_) | :load(_) | :load_from(_, _) => {}
   }
 }
 

@@ -162,6 +162,29 @@ fn Names.assignments(edit self, expr: Expr, site: Site) -> List<(Expr, Site)> {
   found
 }
 
+// The steps that may have bound a variable, or brought it by a star import, whenever it's read.
+pub fn Names.bindings_behind(edit self, expr: Expr, site: Site) -> List<Site> {
+  (scope, name) = @named_variable(expr, site) else return []
+  home = @source.scopes[scope]
+  is_read_here = scope == site.scope and expr is :variable(_)
+  var found = @assignments_from_inside(name, scope).map(((_, at)) => at)
+  for bound in @bindings_before(name, scope, if is_read_here { site.position } else { none }) {
+    found.push(Site { scope, position: bound })
+  }
+
+  if is_read_here and home.kind == :class_body and home.parent is some(parent) {
+    outer = @home(name, parent)
+    found.append(@bindings_before(name, outer, none).map(at => Site { scope: outer, position: at }))
+  }
+
+  found
+}
+
+// Whether a name is built in, or comes from a star import of outside code.
+pub fn Names.is_unbound(edit self, name: Str, site: Site) -> Bool {
+  @variable(name, site.scope, site.position) is none
+}
+
 // Those that are made after `global` or `nonlocal`.
 fn Names.assignments_from_inside(self, name: Str, home: ScopeId) -> List<(Expr, Site)> {
   if not @source.scopes[home].unsettled.has(name) { return [] }
@@ -267,16 +290,9 @@ fn Names.is_assigned_elsewhere(self, name: Str, scope: ScopeId) -> Bool {
 }
 
 fn Names.candidates(edit self, name: Str, scope: ScopeId, position: Size?) -> List<Value> {
-  steps = @source.scopes[scope].steps
-  var candidates = List<Value>()
-  for bound in reverse (@positions(scope, name) + @positions(scope, "*")).sorted() {
-    if position is some(used) and bound >= max(used, steps[used].loop_end) { continue }
-    candidates.push(@bound_value(name, Site { scope, position: bound }) else continue)
-
-    // Earlier bindings don't matter if this one can't be skipped. `__all__` may limit a star.
-    is_sure = position is some(used) and bound < used < (steps[bound].block_end else steps.size)
-    if is_sure and steps[bound].action is :bind(_, _) { return candidates }
-  }
+  bindings = @bindings_before(name, scope, position)
+  var candidates = bindings.filter_map(bound => @bound_value(name, Site { scope, position: bound }))
+  if bindings.last() is some(bound) and @surely_binds(scope, bound, position) { return candidates }
 
   // If those bindings are skipped, a class reads the name from outside, and so does a `global`.
   is_in_class = position is not none and @source.scopes[scope].kind == :class_body
@@ -287,6 +303,27 @@ fn Names.candidates(edit self, name: Str, scope: ScopeId, position: Size?) -> Li
   }
 
   candidates
+}
+
+// The bindings and star imports that a read at that position may see, from the last to the first.
+fn Names.bindings_before(self, name: Str, scope: ScopeId, position: Size?) -> List<Size> {
+  steps = @source.scopes[scope].steps
+  var found = List<Size>()
+  for bound in reverse (@positions(scope, name) + @positions(scope, "*")).sorted() {
+    if position is some(used) and bound >= max(used, steps[used].loop_end) { continue }
+    found.push(bound)
+    if @surely_binds(scope, bound, position) { break }
+  }
+
+  found
+}
+
+// Earlier bindings don't matter if this one can't be skipped. `__all__` may limit a star.
+fn Names.surely_binds(self, scope: ScopeId, bound: Size, position: Size?) -> Bool {
+  steps = @source.scopes[scope].steps
+  position is some(used)
+    and bound < used < (steps[bound].block_end else steps.size)
+    and steps[bound].action is :bind(_, _)
 }
 
 fn agreed(candidates: [Value]) -> Value? {
@@ -335,6 +372,9 @@ fn Names.starred_value(edit self, name: Str, module: Str, site: Site) -> Value? 
 
 // Whether the function only runs from calls that are seen to name it.
 pub fn Names.has_known_callers(self, function: ScopeId) -> Bool { @callers.has(function) }
+
+// This is none unless they're known.
+pub fn Names.calls_of(self, function: ScopeId) -> read List<Site>? { @callers.get(function) }
 
 // This is none if the call leaves the argument out.
 pub fn Names.argument(edit self, site: Site, position: Size?, keyword: Str?) -> Value? {

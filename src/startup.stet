@@ -3,7 +3,8 @@
 // The clock follows the imports and calls that always happen. Whatever might be started in another
 // way, such as by an import inside an `if`, may run at any time from then on.
 import ./conventions { Conventions }
-import ./names { Callee, Names, lineage }
+import ./handovers { Owner, Sought }
+import ./names { Names, lineage }
 import ./order { Event }
 import ./source { Site, Source }
 import ./syntax { ScopeId }
@@ -12,8 +13,13 @@ const standard_loaders: List<Text> = [
   "import_module", "__import__", "exec_module", "load_module", "import_string",
 ]
 
-// Other things have methods of these names, such as a database's session.
-const built_in_loaders: List<Text> = ["exec", "eval"]
+// Other things have these names too, such as a database's session, so each comes with its module.
+const module_loaders: List<(Text, Text)> = [
+  ("builtins", "exec"),
+  ("builtins", "eval"),
+  ("pkgutil", "resolve_name"),
+  ("pkgutil", "walk_packages"),
+]
 
 pub data NoSuchEntry {}
 
@@ -91,8 +97,11 @@ pub fn follow(edit names: Names, conventions: Conventions) -> Timeline {
   if names.source.unread_modules.has(module) { return Timeline {} }  // It has its own warning.
   top_level = names.source.modules.get(module) else fail NoSuchEntry {}
 
+  var loaders: Sought = Map.of(module_loaders, ((owner, name)) => (copy name, Owner.module(owner)))
+  for name in standard_loaders + conventions.loaders { loaders[name] = :anything }
   var walk = Walk {
-    loaders: standard_loaders + conventions.loaders,
+    loaders,
+    handovers: handovers.find(edit names, loaders),
     handlers: find_handlers(edit names, conventions),
   }
 
@@ -125,7 +134,8 @@ fn Start.weakened(self) -> Start {
 }
 
 type Walk {
-  loaders: List<Text>,
+  loaders: Sought,
+  handovers: Set<Site>,  // A loader is passed on in these, and may be called at any time afterward.
   handlers: Set<ScopeId>,  // These wait for a request, unless the source calls them by name.
   clock: Int = 0,
   started: Set<ScopeId> = Set(),
@@ -185,26 +195,23 @@ fn Walk.allow(edit self, edit names: Names, first: Start, from: Site?) {
 }
 
 fn Walk.starts(self, edit names: Names, site: Site) -> List<Start> {
+  may_load = @handovers.has(site)
+    or (names.source.step(site).action is :call(call)
+      and handovers.is_read_as(edit names, @loaders, call.callee, site))
+  named = @named_starts(edit names, site)
+  if may_load { [Start.any_module] + named } else { named }
+}
+
+fn Walk.named_starts(self, edit names: Names, site: Site) -> List<Start> {
   match names.source.step(site).action {
-    :bind(_, _) | :store(_, _) => []
+    :bind(_, _) | :store(_, _) | :pass_on(_) => []
     :load(module) => imports(names.source, module)
     :load_from(module, name) => imports(names.source, module) + submodules(names, module, name)
     :define(scope) if names.source.scopes[scope].kind == :class_body => [:surely(scope)]
     :define(scope) if names.has_known_callers(scope) or @handlers.has(scope) => []
     :define(scope) => [:perhaps(scope)]
-    :call(_) => {
-      if names.callee(site) is some(callee) and @is_loader(callee) {
-        [Start.any_module] + called(edit names, site)
-      } else {
-        called(edit names, site)
-      }
-    }
+    :call(_) => called(edit names, site)
   }
-}
-
-fn Walk.is_loader(self, callee: Callee) -> Bool {
-  is_built_in = callee.owner is none | some(:module("builtins"))
-  @loaders.has(callee.name) or (is_built_in and built_in_loaders.has(callee.name))
 }
 
 fn called(edit names: Names, site: Site) -> List<Start> {

@@ -103,6 +103,39 @@ test "a built-in loader is only that built-in, however it's reached" {
   expect first_call("{call}\nimport a, b") == expected
 }
 
+test "pkgutil's loaders are only pkgutil's" {
+  name = each("resolve_name", "walk_packages")
+  (call, expected) = each(
+    ("from pkgutil import {each(name, "*")}\n{name}(x)", "?"),
+    ("try: from pkgutil import {name}\nexcept E: {name} = None\n{name}(x)", "?"),
+    ("try: import pkgutil\nexcept E: pkgutil = None\npkgutil.{name}(x)", "?"),
+    ("import importlib.util\nimportlib.util.{name}(x)", "a"),
+    ("def {name}(x): pass\n{name}(x)\nmap({name}, x)", "a"),
+    ("{name} = Lookup()\n{name}(x)", "a"),
+    ("mystery.{name}(x)\nmap(mystery.{name}, x)", "a"),
+  )
+  expect first_call("{call}\nimport a, b") == expected
+}
+
+test "a loader that's passed on may import anything from there on" {
+  loader = each("importlib.import_module", "__import__", "exec", "scan", "spec.loader.exec_module")
+  passing = each("later({loader})", "table = \{1: {loader}}", "def f(load={loader}): load(x)")
+  expect first_call("{passing}\nimport a, b") == "?"
+  expect first_call("import a\n{passing}\nimport b") == "a"
+}
+
+test "a loader isn't passed on by importing it, or by an alias that's followed" {
+  code = each(
+    "from importlib import import_module",
+    "from importlib import import_module as load\ndef f(shelf): shelf.load()\nlater(f)",
+    "load = __import__\nprint(load.__name__)",
+    "try: from importlib import import_module\nexcept E: import_module = __import__",
+    "for scan in scans: print(scan)",
+    "@app.page('/')\ndef f(): map(import_module, x)",
+  )
+  expect first_call("{code}\nimport a, b") == "a"
+}
+
 test "a package's own names may stand in for its submodules" {
   expect first_call("from p import q\nimport b", [
     ("p/__init__.py", "q = 1"),

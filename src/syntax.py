@@ -91,6 +91,10 @@ class Reader(ast.NodeVisitor):
             owner.scope.unsettled.append(name)
         self.add(node, Action.bind(name, value))
 
+    def pass_on(self, node, values):
+        if values:
+            self.add(node, Action.pass_on(values))
+
     @contextmanager
     def block(self, is_loop=False):
         """Marks the steps added meanwhile as ones that may be skipped."""
@@ -140,12 +144,15 @@ class Reader(ast.NodeVisitor):
     def visit_Dict(self, node):
         return among(*self.visit_all(part for entry in zip(node.keys, node.values) for part in entry if part))
 
+    def visit_Starred(self, node):
+        self.pass_on(node, [self.visit(node.value)])
+
     def visit_Await(self, node):
         return among(self.visit(node.value))
 
     def visit_BinOp(self, node):
         if not isinstance(node.op, ast.Add):
-            return self.generic_visit(node)
+            return self.pass_on(node, [self.visit(node.left), self.visit(node.right)])
         terms = []  # A long sum would be too deep to read by recursion.
         while isinstance(node, ast.BinOp) and isinstance(node.op, ast.Add):
             terms.append(node.right)
@@ -181,10 +188,12 @@ class Reader(ast.NodeVisitor):
     def read_call(self, node):
         callee = self.read_callee(node.func)
         arguments = self.visit_all(node.args)
-        keywords = {keyword.arg: self.visit(keyword.value) for keyword in node.keywords}
-        stars = [at for at, each in enumerate(node.args) if isinstance(each, ast.Starred)]
-        has_more_keywords = keywords.pop(None, None) is not None
-        return Call(callee, arguments[: min(stars, default=None)], keywords, bool(stars), has_more_keywords, None)
+        named = [(keyword.arg, self.visit(keyword.value)) for keyword in node.keywords]
+        star = next((at for at, each in enumerate(node.args) if isinstance(each, ast.Starred)), len(arguments))
+        keywords = {name: value for name, value in named if name}
+        more_keywords = [value for name, value in named if not name]
+        self.pass_on(node, arguments[star:] + more_keywords)
+        return Call(callee, arguments[:star], keywords, star < len(arguments), bool(more_keywords), None)
 
     def visit_Call(self, node):
         at = self.add(node, Action.call(self.read_call(node)))
@@ -195,7 +204,7 @@ class Reader(ast.NodeVisitor):
     def visit_Subscript(self, node):
         container, _ = self.visit_all([node.value, node.slice])
         is_copy = isinstance(node.slice, ast.Slice) and isinstance(node.ctx, ast.Load)
-        return None if is_copy else among(container)
+        return self.pass_on(node, [container]) if is_copy else among(container)
 
     # Assignments and imports
 
@@ -246,6 +255,7 @@ class Reader(ast.NodeVisitor):
         while owner.parent and not owner.scope.name:
             owner = owner.parent
             owner.scope.unsettled.append(node.target.id)
+            self.pass_on(node, [value])
         return among(value)
 
     def visit_Global(self, node):
@@ -367,11 +377,11 @@ class Reader(ast.NodeVisitor):
         self.define(node, kind, [], node.body + ending)
 
     def visit_ClassDef(self, node):
-        self.define(node, ScopeKind.class_body, node.bases + node.keywords, node.body)
+        self.define(node, ScopeKind.class_body, node.bases + [each.value for each in node.keywords], node.body)
 
     def define(self, node, kind, header, body):
         decorators = [(each, self.visit(each)) for each in node.decorator_list]
-        self.visit_all(header)
+        self.pass_on(node, self.visit_all(header))
         inner = self.read_scope(node, kind, node.name, body)
         for each, decorator in reversed(decorators):  # The lowest one is made last, and applied first.
             match decorator:

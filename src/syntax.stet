@@ -21,6 +21,13 @@ pub type Expr =
   | parameter(position: Size?, keyword: Text, fallback: Expr)
   | unknown
 
+pub fn Expr.last_name(self) -> Str? {
+  match self {
+    :variable(name) | :member(_, name) => name
+    else => none
+  }
+}
+
 pub data Call {
   callee: Expr,
   arguments: List<Expr>,  // Those before any *args.
@@ -36,6 +43,7 @@ pub fn Call.has_arguments(self) -> Bool { @arguments.size > 0 or @keywords.size 
 pub type Action =
   | bind(name: Text, value: Expr)     // A return or a yield binds the name "return".
   | store(target: Expr, value: Expr)  // In an attribute, or as an item of a container.
+  | pass_on(List<Expr>)               // Where no other step shows, as in a copy or a call's *args.
   | call(Call)
   | define(ScopeId)
   | load(Text)                           // import module
