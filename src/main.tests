@@ -984,3 +984,62 @@ test "nor after pkgutil may have imported a module" with scenarios {
     expect ask("/plans/compare") == CommandResult { exit_code: 0, stdout }
   })
 }
+
+// Starts a machine whose portal has the global decorator `route`.
+fn with_global_routes(app: Str, scene: fn()) {
+  with_billing(`"exclude": []`, () => {
+    team = read_file("team.json") else panic("with_billing wrote it")
+    write_file("team.json", team.replace(`"page": {`, `"route": { "is_global": true,`))
+    write_file("src/app.py", app)
+    scene()
+  })
+}
+
+test "a global decorator that's passed on gets a warning there" with scenarios {
+  passing = each(
+    `post = partial(route, methods=["POST"])`,
+    "post = route if BETA else other",
+    "def add(post=route): post('/bills/<name>')(view)",
+  )
+  app = """
+    from functools import partial
+    from web import route
+    {passing}
+    @post("/bills/<name>")
+    def bill(name): ...
+    @route("/bills/pay", methods=["POST"])
+    def pay(): ...
+    """
+  stdout = """
+    Pages
+      POST  /bills/pay  pay  app.py:6
+
+    Warnings
+      app.py:3: can't tell what's added with this function, which isn't called here
+
+    1 page, 0 collisions (0 harmless), 0 redirects (0 dead, 0 computed), 1 warning
+
+    """
+  with_global_routes(app, () => {
+    expect run_command("team.json src") == CommandResult { exit_code: 3, stdout }
+  })
+}
+
+test "so does each import that may give it another name" with scenarios {
+  app = """
+    try: from web import route as page
+    except ImportError: from old_web import route as page
+    @page("/bills")
+    def bills(): ...
+    """
+  warnings = """
+    Warnings
+      app.py:1: can't tell what's added with this function, which isn't called here
+      app.py:2: can't tell what's added with this function, which isn't called here
+
+    """
+  with_global_routes(app, () => {
+    ran = run_command("team.json src")
+    expect ran.exit_code == 3 and ran.stdout.contains(warnings)
+  })
+}
