@@ -162,6 +162,21 @@ def ways_to_name(module, name):
     ]
 
 
+def global_cases():
+    """A page of a global decorator is listed or warned of, however the decorator gets to it."""
+    end = "@last('/last/g')\ndef shown(): pass"
+    yield from carried("first = web.route", end, carriers=[FUNCTION_CARRIERS] * 2)
+    made_here = "def route(path): return web.register(path)\nfirst = route"
+    for start in [*ways_to_name("web", "route"), made_here]:
+        yield from carried(start, end, carriers=(["NEW = OLD"], ["NEW = OLD", *FUNCTION_CARRIERS[len(CARRIERS):]]))
+
+    followed = ["NEW = OLD", "from .OLD_named import OLD as NEW", "def NEW_of(it): return it\nNEW = NEW_of(OLD)"]
+    for start in ways_to_name("web", "route")[:2]:
+        yield from carried(start, end, False, [followed] * 2)
+    others = "from web import route\nroute('/last/g')(view)\ndef show(route): str(route)\nfor route in [0]: show(route)"
+    yield from carried(f"{others}\nroute = 0\nfirst = route", "str(last)", False, (["NEW = OLD"], CARRIERS))
+
+
 def loader_cases():
     """A winner really comes first, however a loader gets to where it's called."""
     end = "last(__name__ + '.b')\nfrom . import a, b"
@@ -254,6 +269,8 @@ class Book:
 
 web = types.SimpleNamespace(Portal=Router, Book=Book, redirect=redirect, send=send, yes=True, path="/web")
 web.quietly = functools.partial(contextlib.suppress, ZeroDivisionError)
+global_app = Router()
+web.route = web.register = global_app.page
 web.autodiscover = importlib.import_module.__call__  # Unlike a function, this isn't bound by a class.
 
 CONVENTIONS = {
@@ -261,7 +278,11 @@ CONVENTIONS = {
     "blanks": {"form": "<kind:name>", "kinds": {}},
     "apps": ["Portal"],
     "loaders": ["autodiscover"],
-    "routes": {"page": {"methods": {"keyword": "methods"}}, "add": {"is_plain_call": True}},
+    "routes": {
+        "page": {"methods": {"keyword": "methods"}},
+        "add": {"is_plain_call": True},
+        "route": {"is_global": True},
+    },
     "redirects": {
         name: {
             "target": {"position": at, "keyword": "to"},
@@ -305,8 +326,10 @@ def complaints_about(link, status, pages):
     return [] if "GET" in accepted or status in (307, 308) else [f"no page at {link} accepts GET"]
 
 
-def fault(case, portal, report):
-    real = portal.app.pages
+def fault(case, package, report):
+    global_app.pages.clear()
+    portal = importlib.import_module(package)
+    real = portal.app.pages + global_app.pages
     listed = re.findall(r"^  ([A-Z,]+) +(\S+)", report, re.M)
     has_warning = re.search(r"^  case\S+: (?!no page )", report, re.M)
     if has_warning and not case.may_warn:
@@ -336,7 +359,7 @@ def check_together(cases, number):
     faults = [
         f"{found}:\n{case.code}\n{reports[package]}"
         for package, case in cases.items()
-        if (found := fault(case, importlib.import_module(package), reports[package]))
+        if (found := fault(case, package, reports[package]))
     ]
     return faults, sum(" wins " in report for report in reports.values())
 
@@ -347,7 +370,8 @@ def main():
     sys.modules["web"] = web
 
     # A loader would unsettle the order of every case after its own, so each has a run to itself.
-    runs = [[*route_cases(), *value_cases(), *order_cases(), *redirect_cases()], *([one] for one in loader_cases())]
+    together = [*route_cases(), *global_cases(), *value_cases(), *order_cases(), *redirect_cases()]
+    runs = [together, *([one] for one in loader_cases())]
     found, winner_counts = zip(*map(check_together, runs, itertools.count()))
     faults = sum(found, [])
     assert not faults, "\n".join([*faults[:5], f"{len(faults)} of {sum(map(len, runs))} portals are misread"])
