@@ -32,6 +32,7 @@
 17. A GET `--request` exits with 1 exactly when an ordinary redirect to its address would be dead.
 18. `--request` changes no report or exit code of a run that doesn't give it.
 19. No winner is named that a loader's import could overturn.
+20. A page of a global decorator is either in the table or accounted for by a warning.
 
 ## Other rules
 - The framework serves the first pattern that matches.
@@ -58,8 +59,11 @@
 - A page that may not be registered only wins over pages that can't be registered without it.
 - Where mounts aren't live, a mount leaves out a page, with a warning, if it's seen that it can't run
   after the page is added. That holds even if it may be skipped. A later mount still serves the page.
-- A loader isn't passed on by an import, or by an alias or a parameter whose calls are all seen to be
-  the loader's. One that's put in a container, an attribute or a choice of values is.
+- A loader or a global decorator isn't passed on by an import, or by an alias or a parameter whose
+  calls are all seen to be its own. One that's put in a container, an attribute or a choice of values
+  is, even if nothing is seen to call it.
+- The warning for a global decorator that's passed on is at the last line where it could be told,
+  unless that line has another. A function of its name from any module counts as it.
 - Pages in opposite branches of an `if` are still compared, and their order is unknown.
 - Code under `if __name__ == "__main__"` or `if TYPE_CHECKING` is ignored.
 - Each app has its own table and collisions. A redirect may lead to a page of any app.

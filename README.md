@@ -75,7 +75,7 @@ Calls go by their last name, such as `page` for `@section.page(…)`. An *argume
 The known loaders are anything named `import_module`, `__import__`, `exec_module`, `load_module` or
 `import_string`, Python's own `exec` and `eval`, and `pkgutil.resolve_name` and
 `pkgutil.walk_packages`. A loader may import any module from the line where it's called or passed on,
-as to `map` or `partial`.
+as to `map` or `partial`. An `is_global` decorator gets a warning where it's passed on like that.
 
 ## Links in templates
 A link is the `href` of an `a` or an `area`, or the `action` of a `form`. It needs a page of any app

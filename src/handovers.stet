@@ -1,13 +1,13 @@
-// Finds where a function that's known by its name, such as a loader, is passed on in a way that may
-// hide a call of it. It's followed from name to name. Unlike in flow.stet, its trail can't just
-// end: if it goes anywhere else, that's a handover.
+// Finds where a function that's known by its name, such as a loader or a global decorator, is
+// passed on in a way that may hide a call of it. It's followed from name to name. Unlike in
+// flow.stet, its trail can't just end: if it goes anywhere else, that's a handover.
 import graph
 import ./names { Names }
 import ./source { Site }
 import ./syntax { Call, Expr, ScopeId }
 
 // What a function has to belong to, for its name to count.
-pub type Owner = anything | module(Text)
+pub type Owner = anything | any_module | module(Text)
 
 pub type Sought = Map<Text, Owner>
 

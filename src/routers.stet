@@ -1,6 +1,7 @@
 // Finds the apps and sections in the source, and the routes and mounts that are added to each.
 import ./conventions { Argument, Conventions, MountRule, RouteRule }
 import ./flow { Slot }
+import ./handovers { Owner }
 import ./names { Callee, Names, Value, is_from_outside }
 import ./page { Method }
 import ./source { Site, Source, Warning }
@@ -28,6 +29,7 @@ table Unreadable | message: Str {
   decorator      | "this looks like a route, but the conventions don't describe it"
   unapplied      | "can't tell when this decorator is applied"
   passed_on      | "can't tell what's added with this method, which isn't called here"
+  handed_over    | "can't tell what's added with this function, which isn't called here"
 }
 
 pub fn find(edit names: Names, conventions: Conventions) -> Routers {
@@ -65,12 +67,22 @@ pub fn find(edit names: Names, conventions: Conventions) -> Routers {
     found.entries.get_or_insert(owner, []).push((added_at, entry))
   }
 
+  found.warn_of_handovers(edit names, conventions)
   if found.entries.has(:global) { found.apps[:global] = "" }
   found
 }
 
 fn Routers.warn(edit self, source: Source, site: Site, problem: Unreadable) {
   @warnings.push(Warning { place: source.place(site), message: problem.message })
+}
+
+// A line that has a warning already needs no other.
+fn Routers.warn_of_handovers(edit self, edit names: Names, conventions: Conventions) {
+  globals = conventions.routes.keys().filter(name => conventions.routes[name].is_global)
+  warned = Set.of(@warnings.map(warning => copy warning.place))
+  for site in handovers.find(edit names, Map.of(globals, name => (copy name, Owner.any_module))) {
+    if not warned.has(names.source.place(site)) { @warn(names.source, site, :handed_over) }
+  }
 }
 
 // Joins a prefix and what's below it with one slash.

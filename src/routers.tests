@@ -105,6 +105,39 @@ test "a global decorator needs no app" {
   expect found.apps.has(:global) and found.entries.keys() == [:global]
 }
 
+// The line of each warning, where `route` is global and is imported on line 2.
+fn lines_warned_of(code: Str) -> List<Int> {
+  var conventions = example_conventions()
+  conventions.routes["route"] = RouteRule { methods: none, is_global: true }
+  found = routers_in("from web import route\n{code}", conventions)
+  Set.of(found.warnings.map(warning => warning.place.line)).keys().sorted()
+}
+
+test "a global decorator is warned of at the last line where it can be told" {
+  expect lines_warned_of("a = route\nb = a\nlater(b)") == [5]
+  expect lines_warned_of("def add(a): a('/a')(view)\nadd(route)\nadd(other)") == [4]
+  expect lines_warned_of("if x: a = route\nelse: a = other\nb = a\nb('/a')(view)") == [3]
+  expect lines_warned_of("if x: from old import route\nlater(route)") == [4]
+  expect lines_warned_of("route = make()\nroute('/a')(view)\nlater(route)") == [5]
+}
+
+test "one that's followed gets no warning, and nor does something else of its name" {
+  code = each(
+    "def add(a): a('/a')(view)\nadd(route)",
+    "def add(route=route): route('/a')(view)\nadd()",
+    "route = route if x else other\nroute('/a')(view)",
+    "def get(): return route\nget()('/a')(view)",
+    "def f():\n global a\n a = route\n a('/a')(view)",
+    "class Web: a = route\nWeb.a('/a')(view)",
+    "if route is not None: print(route.__name__)",
+    "a = route\ndef f(request): print(request.a, request.route)",
+    "for route in app.routes: print(route)",
+    "def f(request):\n route = request.path\n print(route)",
+    "class View:\n def route(self): pass\n def f(self): later(self.route)",
+  )
+  expect lines_warned_of(code).is_empty()
+}
+
 test "a plain call on an unknown app is reported if the conventions expect one" {
   var conventions = example_conventions()
   conventions.routes["add"] = RouteRule { methods: none, is_plain_call: true }
