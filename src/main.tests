@@ -1043,3 +1043,58 @@ test "so does each import that may give it another name" with scenarios {
     expect ran.exit_code == 3 and ran.stdout.contains(warnings)
   })
 }
+
+const late_page = """
+  from web import Portal, Section, redirect
+  def create_app():
+      app = Portal()
+      s = Section("/bills")
+      app.mount(s)
+      @s.page("/latest")
+      def latest(): ...
+      @app.page("/")
+      def home(): return redirect("/bills/latest")
+      return app
+  """
+
+// Checks a portal whose entry is app:create_app.
+fn expect_from_factory(app: Str, exit_code: u8, stdout: Str) {
+  with_portal("", () => {
+    write_file("team.json", example_json.replace("portal.app", "app"))
+    write_file("src/site.py", "")
+    write_file("src/app.py", app)
+    expect run_command("team.json src") == CommandResult { exit_code, stdout }
+  })
+}
+
+test "each call of a factory makes a new section, which its mount leaves empty" with scenarios {
+  stdout = """
+    Pages of the app at app.py:3
+      GET  /  home  app.py:8
+
+    Redirects that lead nowhere
+      app.py:9: no page matches /bills/latest
+
+    Warnings
+      app.py:6: this is added after its section was mounted, so that mount leaves it out
+
+    1 page, 0 collisions (0 harmless), 1 redirect (1 dead, 0 computed), 1 warning
+
+    """
+  calls = each("", "app = create_app()", "if DEBUG: app = create_app()\nelse: app = create_app()")
+  expect_from_factory("{late_page}\n{calls}", 1, stdout)
+}
+
+test "a section that's made outside the factory may be mounted again" with scenarios {
+  made = `s = Section("/bills")`
+  app = late_page.replace("    {made}\n", "").replace("def create_app", "{made}\ndef create_app")
+  stdout = """
+    Pages of the app at app.py:4
+      GET  /bills/latest  latest  app.py:6  (may not be registered)
+      GET  /              home    app.py:8
+
+    2 pages, 0 collisions (0 harmless), 1 redirect (0 dead, 0 computed), 0 warnings
+
+    """
+  expect_from_factory("{app}\napp = create_app()", 0, stdout)
+}

@@ -52,6 +52,11 @@ test "a mount that runs again picks up later pages" {
   expect described(code) == ["/a/x"]
 }
 
+test "unless each pass of its loop makes a new section" {
+  expect described("for _ in x:\n s = Section(); app.mount(s)\n s.page('/x')")
+    == ["", "4: this is added after its section was mounted, so that mount leaves it out"]
+}
+
 test "a later mount serves the page that a conditional one leaves out" {
   code = "if x: app.mount(a)\na.page('/x')\napp.mount(a, '/2')"
   expect described(code, mounts_are_live: true) == ["/a/x /2/a/x"]
