@@ -36,6 +36,36 @@ DEFERRERS = [
     "if FLAG: from . import NAME\ndef NAME_load(): from . import NAME\nweb.hooks.append(NAME_load)",
 ]
 
+# Each of these runs BODY more than once, or from more than one place.
+REPEATERS = [
+    "for again in range(3):\n BODY",
+    "def NAME(again):\n BODY\nNAME(0); NAME(1)",
+    "def NAME(again):\n BODY\nif FLAG: NAME(0)\nelse: NAME(0)",
+    "def NAME(again):\n BODY\nfor each in range(2): NAME(each)",
+    "def NAME(again):\n BODY\nweb.hooks += [lambda: NAME(1), lambda: NAME(0)]",
+    "def NAME():\n for again in range(2):\n  BODY\nNAME(); NAME()",
+]
+
+# In each of these, every pass has a section of its own.
+RENEWALS = [
+    "section = web.Section()\nFIRST\nSECOND",
+    "made = web.Section()\nsection = made\nFIRST\nSECOND",
+    "def NAME(): return web.Section()\nsection = NAME()\nFIRST\nSECOND",
+    "def NAME():\n section = web.Section()\n FIRST\n return section\nsection = NAME()\nSECOND",
+    "def NAME(section):\n FIRST\n SECOND\nNAME(web.Section())",
+    "def NAME(section):\n FIRST\n SECOND\nmade = web.Section()\nNAME(made); NAME(section=made)",
+    "section = web.Section()\nfor _ in range(2):\n FIRST\n SECOND",
+]
+
+# In these, a loop's pass may use the section of an earlier one. So a page that's never served may be listed.
+LEFTOVERS = [
+    "if not again: section = web.Section()\nFIRST\nSECOND",
+    "if again:\n FIRST\nsection = web.Section()\nSECOND",
+    "made = web.Section()\nif again:\n FIRST\nsection = made\nSECOND",
+    "made = web.Section()\nif not again: section = made\nFIRST\nSECOND",
+    "made = web.Section()\nif not again: kept = made\nsection = kept\nFIRST\nSECOND",
+]
+
 
 class Portal:
     def __init__(self, package):
@@ -50,18 +80,22 @@ class Portal:
             if "BODY" not in wrapper:
                 self.files[name] = code
             around = wrapper.replace("NAME", name).replace("FLAG", f"web.flags[{flag}]")
-            code = re.sub("( *)BODY", lambda found: textwrap.indent(code, found[1]), around)
+            code = put(around, "BODY", code)
         return code
 
-    def write(self, *statements):
+    def write(self, *statements, sections="outer = web.Section(); section = web.Section()"):
         Path(self.package).mkdir()
         for name, code in self.files.items():
             Path(self.package, f"{name}.py").write_text(f"import web\nfrom . import app, outer, section\n{code}")
-        header = "import web\napp = web.Portal(); outer = web.Section(); section = web.Section()"
+        header = f"import web\napp = web.Portal(); {sections}"
         redirect = f"def visit(): web.redirect('/{self.package}')"
         self.code = "\n".join([header, redirect, *statements])
         Path(self.package, "__init__.py").write_text(self.code)
         return self
+
+    def repeat(self, repeater, making, first, second):
+        body = put(put(making.replace("NAME", f"{self.package}_maker"), "FIRST", first), "SECOND", second)
+        return self.write(self.wrap(body, 1, repeater), sections="")
 
     def is_served(self, flags):
         vars(web).update(flags=flags, hooks=[])
@@ -71,6 +105,10 @@ class Portal:
         for name in [self.package, *(f"{self.package}.{name}" for name in self.files)]:
             sys.modules.pop(name, None)
         return bool(app)
+
+
+def put(around, word, code):
+    return re.sub(f"( *){word}", lambda found: textwrap.indent(code, found[1]), around)
 
 
 class Router(set):
@@ -99,6 +137,18 @@ def write_portals():
         steps = [portal.wrap("app.mount(outer)", 0, one), portal.wrap("outer.mount(section)", 1, two), portal.page]
         portal.is_settled |= one in WRAPPERS and order.index(0) < order.index(2)
         yield portal.write(*(steps[at] for at in order))
+
+    inline = [one for one in WRAPPERS if "import" not in one]
+    choices = itertools.product(REPEATERS, RENEWALS, inline, inline[::2], [1, -1])
+    for (repeater, renewal, one, other, order), portal in zip(choices, fresh):
+        first, second = [portal.wrap(portal.mount, 0, one), portal.wrap(portal.page, 1, other)][::order]
+        yield portal.repeat(repeater, renewal, first, second)
+
+    choices = itertools.product([each for each in REPEATERS if "for again" in each], LEFTOVERS, inline, [1, -1])
+    for (repeater, leftover, one, order), portal in zip(choices, fresh):
+        first, second = [portal.wrap(portal.mount, 0, one), portal.page][::order]
+        portal.is_settled = False
+        yield portal.repeat(repeater, leftover, first, second)
 
 
 def main():
