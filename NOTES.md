@@ -59,6 +59,8 @@
 - A page that may not be registered only wins over pages that can't be registered without it.
 - Where mounts aren't live, a mount leaves out a page, with a warning, if it's seen that it can't run
   after the page is added. That holds even if it may be skipped. A later mount still serves the page.
+- A mount that runs again doesn't pick up that page if each call, or each turn of a loop, is seen to
+  make a new section. That isn't seen of one that's kept in a `global` or in an attribute.
 - A loader or a global decorator isn't passed on by an import, or by an alias or a parameter whose
   calls are all seen to be its own. One that's put in a container, an attribute or a choice of values
   is, even if nothing is seen to call it.

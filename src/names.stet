@@ -136,7 +136,7 @@ fn Names.assignments(edit self, expr: Expr, site: Site) -> List<(Expr, Site)> {
   steps = @source.scopes[scope].steps
   var found = @assignments_from_inside(name, scope)
   for bound in reverse (@positions(scope, name) + @positions(scope, "*")).sorted() {
-    if scope == site.scope and bound >= max(site.position, steps[site.position].loop_end) {
+    if scope == site.scope and bound >= max(site.position, steps[site.position].loop_end()) {
       continue
     }
 
@@ -310,7 +310,7 @@ fn Names.bindings_before(self, name: Str, scope: ScopeId, position: Size?) -> Li
   steps = @source.scopes[scope].steps
   var found = List<Size>()
   for bound in reverse (@positions(scope, name) + @positions(scope, "*")).sorted() {
-    if position is some(used) and bound >= max(used, steps[used].loop_end) { continue }
+    if position is some(used) and bound >= max(used, steps[used].loop_end()) { continue }
     found.push(bound)
     if @surely_binds(scope, bound, position) { break }
   }
@@ -319,7 +319,7 @@ fn Names.bindings_before(self, name: Str, scope: ScopeId, position: Size?) -> Li
 }
 
 // Earlier bindings don't matter if this one can't be skipped. `__all__` may limit a star.
-fn Names.surely_binds(self, scope: ScopeId, bound: Size, position: Size?) -> Bool {
+pub fn Names.surely_binds(self, scope: ScopeId, bound: Size, position: Size?) -> Bool {
   steps = @source.scopes[scope].steps
   position is some(used)
     and bound < used < (steps[bound].block_end else steps.size)
@@ -373,14 +373,20 @@ fn Names.starred_value(edit self, name: Str, module: Str, site: Site) -> Value? 
 // Whether the function only runs from calls that are seen to name it.
 pub fn Names.has_known_callers(self, function: ScopeId) -> Bool { @callers.has(function) }
 
-// This is none unless they're known.
-pub fn Names.calls_of(self, function: ScopeId) -> read List<Site>? { @callers.get(function) }
+// This is none unless they're all in the source, and are known.
+pub fn Names.calls_of(self, function: ScopeId) -> read List<Site>? {
+  if @factories.has(@source.scopes[function].name) { return none }
+  @callers.get(function)
+}
+
+pub fn Names.returns(self, function: ScopeId) -> List<Site> {
+  @positions(function, "return").map(position => Site { scope: function, position })
+}
 
 // This is none if the call leaves the argument out.
 pub fn Names.argument(edit self, site: Site, position: Size?, keyword: Str?) -> Value? {
   call = @source.call(site)
-  if keyword is some(word) and call.keywords.get(word) is some(expr) { return @value(expr, site) }
-  if position is some(at) and call.arguments.get(at) is some(expr) { return @value(expr, site) }
+  if call.argument(position, keyword) is some(expr) { return @value(expr, site) }
   if call.has_more() { Value.unknown } else { none }
 }
 
@@ -391,8 +397,7 @@ fn Names.parameter(
   keyword: Str,
   fallback: Expr,
 ) -> Value {
-  if @factories.has(@source.scopes[function].name) { return :unknown }
-  sites = @callers.get(function) else return :unknown
+  sites = copy (@calls_of(function) else return :unknown)
   agreed(sites.map(site => @argument(site, position, keyword) else @value(fallback, site)))
     else :unknown
 }

@@ -5,12 +5,13 @@ import ./handovers { Owner }
 import ./names { Callee, Names, Value, is_from_outside }
 import ./page { Method }
 import ./source { Site, Source, Warning }
+import ./syntax { Expr }
 
 // The global app is the one that's used by decorators with no object of their own.
 pub type RouterId = made_at(Site) | global
 
 pub data Route { path: Text, methods: List<Method>, handler: Text? }
-pub data Mount { section: RouterId, prefix: Text }
+pub data Mount { section: RouterId, written: Expr, prefix: Text }
 pub type Entry = route(Route) | mount(Mount)
 
 pub data Routers {
@@ -196,10 +197,12 @@ fn read_mount(edit names: Names, conventions: Conventions, site: Site, rule: Mou
   mounted = argument(edit names, site, rule.section)
   made = router_of(edit names, conventions, mounted) else fail Unreadable.section
   section = RouterId.made_at(made)
+  written = names.source.call(site).argument(rule.section.position, rule.section.keyword)
+    else panic("it has a value")
   outer = read_prefix(edit names, site, rule.prefix)
-  if rule.replaces_prefix and outer is some(prefix) { return Mount { section, prefix } }
+  if rule.replaces_prefix and outer is some(prefix) { return Mount { section, written, prefix } }
 
-  Mount { section, prefix: join(outer else "", own_prefix(edit names, conventions, made)) }
+  Mount { section, written, prefix: join(outer else "", own_prefix(edit names, conventions, made)) }
 }
 
 fn own_prefix(edit names: Names, conventions: Conventions, made: Site) -> Text {

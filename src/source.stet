@@ -68,6 +68,17 @@ pub fn Source.top_level(self, scope: ScopeId) -> ScopeId {
   @top_level(@scopes[scope].parent else return scope)
 }
 
+// The step that defines a class or a function.
+pub fn Source.definition(self, scope: ScopeId) -> Site? {
+  for outer in reverse (try @scopes[scope].parent)..scope {
+    if @scopes[outer].steps.find_where(step => step.action == :define(scope)) is some(position) {
+      return Site { scope: outer, position }
+    }
+  }
+
+  none
+}
+
 pub fn Source.sites(self) -> List<Site> {
   var sites = List<Site>()
   for id, scope in @scopes {

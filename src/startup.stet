@@ -39,7 +39,7 @@ pub fn Timeline.reaches(self, site: Site) -> Bool {
 pub fn Timeline.is_over_before(self, source: Source, first: Site, second: Site) -> Bool {
   var pending: List<Site> = [first], seen = Set<ScopeId>()
   while pending.pop() is some(site) {
-    loop_end = source.step(site).loop_end
+    loop_end = source.step(site).loop_end()
     if site.scope == second.scope and not @may_repeat(source, site.scope) {
       if max(site.position + 1, loop_end) <= second.position { continue }
       return false
@@ -74,7 +74,7 @@ fn Timeline.may_repeat(self, source: Source, scope: ScopeId) -> Bool {
   starters = @starters.get(scope) else return false
   [some(only)] = starters else return true
   @ticks.has(Site { scope, position: 0 })
-    or source.step(only).loop_end > 0
+    or source.step(only).loop_end() > 0
     or @may_repeat(source, only.scope)
 }
 

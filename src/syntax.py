@@ -83,7 +83,7 @@ class Reader(ast.NodeVisitor):
 
     def add(self, node, action):
         is_conditional = self.depth > 0 or self.may_have_returned
-        self.steps.append(Step(node.lineno, action, is_conditional, None, 0))
+        self.steps.append(Step(node.lineno, action, is_conditional, None, []))
         return len(self.steps) - 1
 
     def bind(self, node, name, value=Expr.unknown):
@@ -104,7 +104,7 @@ class Reader(ast.NodeVisitor):
         self.depth -= 1
         end = len(self.steps)
         self.steps[start:] = [
-            step._replace(block_end=step.block_end or end, loop_end=end if is_loop else step.loop_end)
+            step._replace(block_end=step.block_end or end, loop_ends=[end] * is_loop + step.loop_ends)
             for step in self.steps[start:]
         ]
 

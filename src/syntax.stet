@@ -40,6 +40,11 @@ pub data Call {
 pub fn Call.has_more(self) -> Bool { @has_more_arguments or @has_more_keywords }
 pub fn Call.has_arguments(self) -> Bool { @arguments.size > 0 or @keywords.size > 0 or @has_more() }
 
+pub fn Call.argument(self, position: Size?, keyword: Str?) -> read Expr? {
+  if keyword is some(word) and @keywords.get(word) is some(expr) { return expr }
+  @arguments.get(try position)
+}
+
 pub type Action =
   | bind(name: Text, value: Expr)     // A return or a yield binds the name "return".
   | store(target: Expr, value: Expr)  // In an attribute, or as an item of a container.
@@ -52,10 +57,13 @@ pub type Action =
 pub data Step {
   line: Int,
   action: Action,
-  is_conditional: Bool,  // Its scope can finish without it.
-  block_end: Size?,      // The position after its innermost branch or loop.
-  loop_end: Size,        // The position after its outermost loop, or 0.
+  is_conditional: Bool,   // Its scope can finish without it.
+  block_end: Size?,       // The position after its innermost branch or loop.
+  loop_ends: List<Size>,  // The position after each of its loops, from the outermost.
 }
+
+// The position after its outermost loop, or 0.
+pub fn Step.loop_end(self) -> Size { @loop_ends.first() else 0 }
 
 // A callback is a body that can run without a plain call of its name: a method, a lambda, a
 // comprehension, or a function that's decorated, async or a generator.

@@ -3,6 +3,7 @@ import ./conventions { Conventions }
 import ./names { Names }
 import ./order { Chain }
 import ./page { Page, Place }
+import ./renewal
 import ./routers { Route, RouterId, Routers }
 import ./source { Site, Source, Warning }
 import ./startup { Timeline }
@@ -23,11 +24,18 @@ pub fn rebuild(edit names: Names, conventions: Conventions) -> Rebuilt {
 
   timeline = startup.follow(edit names, conventions)
   found = routers.find(edit names, conventions)
+  missed: Set<(Site, Site)> = if conventions.mounts_are_live {
+    Set()
+  } else {
+    find_missed(edit names, found)
+  }
+
   var builder = Builder {
     source: names.source,
     conventions,
     timeline,
     routers: found,
+    missed,
     warnings: found.warnings,
   }
 
@@ -48,6 +56,21 @@ pub fn rebuild(edit names: Names, conventions: Conventions) -> Rebuilt {
   Rebuilt { tables, warnings: builder.warnings }
 }
 
+// Each mount of a section that's made anew, with each step that adds to that section too late.
+fn find_missed(edit names: Names, found: Routers) -> Set<(Site, Site)> {
+  var missed = Set<(Site, Site)>()
+  for (site, entry) in found.entries.values().flat_map(entries => entries) {
+    :mount(mount) = entry else continue
+    for (added, _) in found.entries.get(mount.section) else continue {
+      if renewal.is_mounted_before(edit names, mount.written, site, added) {
+        missed.add((site, added))
+      }
+    }
+  }
+
+  missed
+}
+
 fn is_mounted(found: Routers, router: RouterId) -> Bool {
   found.entries.any(
     (_, entries) => entries.any(((_, entry)) => entry is :mount(mount) and mount.section == router)
@@ -62,6 +85,7 @@ type Builder {
   conventions: read Conventions,
   timeline: read Timeline,
   routers: read Routers,
+  missed: Set<(Site, Site)>,
   reached: Set<RouterId> = Set(),
   warnings: List<Warning>,
 }
@@ -116,14 +140,10 @@ fn Builder.unfold(edit self, router: RouterId, trail: Trail) -> List<Page> {
 
 // A mount that isn't live only carries what's below it by the last time that it runs.
 fn Builder.is_left_out(self, site: Site, trail: Trail) -> Bool {
-  not @conventions.mounts_are_live
-    and trail.mounts.any(
-      mount => @timeline.is_over_before(
-        @source,
-        Site { scope: mount.scope, position: mount.position },
-        site,
-      )
-    )
+  not @conventions.mounts_are_live and trail.mounts.any(event => {
+    mount = Site { scope: event.scope, position: event.position }
+    @missed.has((mount, site)) or @timeline.is_over_before(@source, mount, site)
+  })
 }
 
 fn Builder.page_of(edit self, route: Route, site: Site, prefix: Str, chain: Chain) -> Page? {

@@ -57,6 +57,25 @@ test "unless each pass of its loop makes a new section" {
     == ["", "4: this is added after its section was mounted, so that mount leaves it out"]
 }
 
+test "or each call, even if the page waits in a hook" {
+  adding =
+    each("s.page('/x')", "later(lambda: s.page('/x'))", "t = Section(); t.page('/x'); s.mount(t)")
+  found = described("def f():\n s = Section(); app.mount(s)\n {adding}\nf(); f()")
+  expect found[..2]
+    == ["", "4: this is added after its section was mounted, so that mount leaves it out"]
+}
+
+test "a new section's page stays if that very section may be mounted after it" {
+  code = each(
+    "def f():\n s = Section(); later(lambda: app.mount(s)); s.page('/x')\nf(); f()",
+    "def f():\n s = Section()\n def g(): app.mount(s); s.page('/x'); x and g()\n g()\nf(); f()",
+    "for _ in x:\n s = Section()\n for _ in y: app.mount(s); s.page('/x')",
+    "for _ in x:\n s = Section(); y(); app.mount(s); later(lambda: s.page('/x'))",
+    "def f():\n global s\n s = Section()\n if x: f()\n app.mount(s); s.page('/x')\nf()",
+  )
+  expect described(code) == ["/x"]
+}
+
 test "a later mount serves the page that a conditional one leaves out" {
   code = "if x: app.mount(a)\na.page('/x')\napp.mount(a, '/2')"
   expect described(code, mounts_are_live: true) == ["/a/x /2/a/x"]
