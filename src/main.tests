@@ -1098,3 +1098,30 @@ test "a section that's made outside the factory may be mounted again" with scena
     """
   expect_from_factory("{app}\napp = create_app()", 0, stdout)
 }
+
+test "a call is a redirect if the name that's written is listed" with scenarios {
+  imports = each(
+    "from web import Portal, RedirectResponse as redirect",
+    "from web import Portal; from go import redirect",
+  )
+  app = """
+    {imports}
+    app = Portal()
+    @app.page("/")
+    def home(): return redirect("/gone")
+    @app.page("/old")
+    def old(): return redirect("/")
+    """
+  expected = """
+    Pages of the app at app.py:2
+      GET  /     home  app.py:3
+      GET  /old  old   app.py:5
+
+    Redirects that lead nowhere
+      app.py:4: no page matches /gone
+
+    2 pages, 0 collisions (0 harmless), 2 redirects (1 dead, 0 computed), 0 warnings
+    """
+  go = "def see_other(to): ...\nredirect = see_other"
+  expect_report([("app.py", app), ("go.py", go)], 1, expected)
+}
