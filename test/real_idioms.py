@@ -190,6 +190,8 @@ def loader_cases():
         ways = FUNCTION_CARRIERS if start == starts[0] else ["NEW = OLD", "NEW = functools.partial(OLD)"]
         for case in carried(start, end, False, (["NEW = OLD"], ways)):
             yield case._replace(files=case.files | RIVALS)
+    for start, name, files in renamings("autodiscover"):
+        yield Case(f"{start}\n{name}(__name__ + '.b')\nfrom . import a, b", files | RIVALS, may_warn=False)
 
 
 # Each of these keeps MADE, a partial of WRAPPED, under a name, and ends with that name. REMADE wraps `next` instead.
@@ -238,6 +240,40 @@ def redirect_cases():
             yield Case(code, files, may_warn=False, target_count=keeper.count("MADE") if "partial" in target else 1)
 
 
+def renamings(name):
+    """Each of these makes `name` an alias of web.unlisted_`name`, and ends with a way to call it."""
+    real = f"unlisted_{name}"
+    givers = [
+        f"from web import {real} as {name}",
+        f"{name} = web.{real}",
+        f"def own(*given, **named): return web.{real}(*given, **named)\n{name} = own",
+        f"class Tools: own = web.{real}\n{name} = Tools.own",
+    ]
+    for giver in givers:
+        yield giver, name, {}
+        yield f"{giver}\nlast = {name}", "last", {}
+        for taker, written in [
+            (f"from .other import {name}", name),
+            (f"from .other import {name} as last", "last"),
+            ("from .other import *", name),
+            ("from . import other", f"other.{name}"),
+        ]:
+            yield taker, written, {"other": f"import web\n{giver}"}
+
+
+def renamed_cases():
+    """A call is read if the conventions list any name that it goes by."""
+    for start, name, files in renamings("redirect"):
+        for call in [f"{name}('/last/a')", f"functools.partial({name}, code=301)('/last/a')"]:
+            yield Case(f"{start}\ndef visit(): return {call}", files, may_warn=False)
+    for start, name, files in renamings("route"):
+        yield Case(f"{start}\n{name}('/last/g')(view)", files, may_warn=False)
+        yield Case(f"{start}\nfunctools.partial({name})('/last/g')(view)", files)
+    for start, name, files in renamings("Portal"):
+        if "def own" not in start + str(files):  # The app would be what that function returns.
+            yield Case(f"{start}\napp = {name}()\napp.page('/a')(view)", files, may_warn=False)
+
+
 def redirect(to, code=302):
     if type(to) is not str or code not in range(300, 400):
         raise TypeError
@@ -272,6 +308,7 @@ web.quietly = functools.partial(contextlib.suppress, ZeroDivisionError)
 global_app = Router()
 web.route = web.register = global_app.page
 web.autodiscover = importlib.import_module.__call__  # Unlike a function, this isn't bound by a class.
+vars(web).update({f"unlisted_{name}": value for name, value in vars(web).items()})
 
 CONVENTIONS = {
     "entry": "start",
@@ -370,7 +407,7 @@ def main():
     sys.modules["web"] = web
 
     # A loader would unsettle the order of every case after its own, so each has a run to itself.
-    together = [*route_cases(), *global_cases(), *value_cases(), *order_cases(), *redirect_cases()]
+    together = [*route_cases(), *global_cases(), *value_cases(), *order_cases(), *redirect_cases(), *renamed_cases()]
     runs = [together, *([one] for one in loader_cases())]
     found, winner_counts = zip(*map(check_together, runs, itertools.count()))
     faults = sum(found, [])
