@@ -88,6 +88,8 @@
   call's would be. A call that replaces the target by keyword is a redirect of its own.
 - A call of a partial on an object, as in `self.moved(…)`, or in a container isn't judged, and gets a
   warning.
+- If a function's name isn't listed, but several aliases on the way to it are, the one nearest to the
+  function decides. Calling that function by an unlisted name that passes through none doesn't count.
 - A call of a name with several assignments is a redirect if any of them is a redirect function or a
   partial of one, and is dead if it would be with any.
 - A redirect needs a page for GET, unless its status is 307, 308 or computed.

@@ -54,7 +54,9 @@ nothing serves the request, with 2 if it can't run, and otherwise with 3 if ther
 
 ## Conventions
 A JSON file says how your team declares pages. Start from [the example](example/conventions.json).
-Calls go by their last name, such as `page` for `@section.page(…)`. An *argument* is written
+Calls go by their last name, such as `page` for `@section.page(…)`. If that's an alias, the name that
+it stands for decides. If that isn't listed, the alias may be, as in `import Response as redirect`,
+except for a method of an app or a section. An *argument* is written
 `{"position": 0, "keyword": "prefix"}`, with either or both. The first three fields are required.
 
 | Field | Meaning |

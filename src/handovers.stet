@@ -13,7 +13,7 @@ pub type Sought = Map<Text, Owner>
 
 // Whether a call of `expr` is read as a call of one of them.
 pub fn is_read_as(edit names: Names, sought: Sought, expr: Expr, site: Site) -> Bool {
-  callee = names.function(expr, site) else return false
+  callee = names.listed_function(expr, site, name => sought.has(name)) else return false
   owner = sought.get(callee.name) else return false
   match callee.owner {
     some(:module(module)) => owner.admits(names, module)
@@ -57,7 +57,8 @@ type Search {
   sought: Sought,
   uses: Map<Handle, List<Use>> = Map(),
   stars: Map<ScopeId, List<Site>> = Map(),  // The star imports of each module.
-  decorated: Set<ScopeId> = Set(),          // By one of the sought, as a page's function is.
+  renamings: List<(Text, Site)> = [],  // These give one of the sought names to another function.
+  decorated: Set<ScopeId> = Set(),  // By one of the sought, as a page's function is.
 
   // The steps that may put one of the sought in each name or result, and where it came from.
   held: Map<Handle, Map<Site, Set<Site>>> = Map(),
@@ -69,7 +70,13 @@ fn Search.add_step(edit self, edit names: Names, site: Site) {
   match names.source.step(site).action {
     // If a choice among values gets one of the sought names, its calls still go by that name.
     :bind(name, :among(parts)) if @sought.has(name) => @add_uses(names, parts, site, :bound(site))
-    :bind(_, value) => @add_use(names, value, site, :bound(site))
+    :bind(name, value) => {
+      @add_use(names, value, site, :bound(site))
+      if @sought.get(name) is some(:anything | :any_module)
+          and is_renaming(edit names, name, value, site) {
+        @renamings.push((name, site))
+      }
+    }
     :store(_, value) => @add_use(names, value, site, :lost)
     :pass_on(values) => @add_uses(names, values, site, :lost)
     :call(call) => @add_call(edit names, call, site)
@@ -82,6 +89,13 @@ fn Search.add_step(edit self, edit names: Names, site: Site) {
       @stars.get_or_insert(scope, []).push(site)
     :load(_) | :load_from(_, _) => {}
   }
+}
+
+// A function's own variables often have such names, so only its imports count.
+fn is_renaming(edit names: Names, name: Str, value: Expr, site: Site) -> Bool {
+  if (value.last_name() else return false) == name { return false }
+  (value is :member(:module(_), _) or names.source.scopes[site.scope].kind == :top_level)
+    and names.value(value, site) is :definition(_) | :member(:module(_), _)
 }
 
 fn Search.add_call(edit self, edit names: Names, call: Call, site: Site) {
@@ -120,6 +134,7 @@ fn Search.add_use(edit self, names: Names, expr: Expr, site: Site, fate: Fate) {
 
 // Whatever is called by one of the sought names is that function, however it was made.
 fn Search.start(edit self, edit names: Names) {
+  for (name, site) in copy @renamings { @hold(names, name, site, site) }
   for name in @sought.keys() {
     @pending.add(:name(name))
     for use in copy (@uses.get(:name(name)) else continue) {

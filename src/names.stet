@@ -21,6 +21,7 @@ pub type Names {
   pub readonly source: read Source,
   bindings: List<Map<Text, List<Size>>>,  // Where each scope binds each name, or imports "*".
   importable: Set<Text>,  // Modules, and folders that only hold modules.
+  aliases: Set<Text>,  // The names that are bound to something of another name, in any scope.
   values: Map<(Site, Text), Value?> = Map(),  // The bindings that have been worked out.
   constructors: Set<Text>,  // Calls of these make an object, even if the source defines them.
   factories: Set<Text>,  // The factory's names. The server calls it with arguments of its own.
@@ -30,10 +31,14 @@ pub type Names {
 
 pub fn Names.new(source: Source, conventions: Conventions) -> Names {
   var bindings = List.filled(source.scopes.size, Map<Text, List<Size>>())
+  var aliases = Set<Text>()
   for id, scope in source.scopes {
     for position, step in scope.steps {
       if step.action is :bind(name, _) { bindings[id].get_or_insert(name, []).push(position) }
       if step.action is :load_from(_, "*") { bindings[id].get_or_insert("*", []).push(position) }
+      if step.action is :bind(name, value) and value.last_name() is some(other) and other != name {
+        aliases.add(name)
+      }
     }
   }
 
@@ -46,6 +51,7 @@ pub fn Names.new(source: Source, conventions: Conventions) -> Names {
     source,
     bindings,
     importable,
+    aliases,
     constructors: Set.of(conventions.constructors()),
     factories,
     flow: Flow.empty(),
@@ -95,6 +101,43 @@ pub fn Names.function(edit self, written: Expr, site: Site) -> Callee? {
     (_, :variable(name)) => Callee { owner: none, name }
     else => none
   }
+}
+
+// If a function's own name isn't listed, it goes by the listed alias that's nearest to it.
+pub fn Names.listed_function(
+  edit self,
+  written: Expr,
+  site: Site,
+  is_listed: fn(Str) -> Bool,
+) -> Callee? {
+  function = try @function(written, site)
+  name = written.last_name() else return function
+  if is_listed(function.name) or not (is_listed(name) or @aliases.has(name)) { return function }
+
+  // A partial may change the arguments, so it isn't just another name.
+  if @value(written, site) is :object(maker) and @deferred_call(maker) is not none {
+    return function
+  }
+
+  chain = graph.reachable([(written, site)], ((used, at)) => @aliased(used, at))
+  listed = chain
+    .filter_map(((used, _)) => used.last_name().map(alias => copy alias))
+    .filter(alias => is_listed(alias))
+  Callee { owner: none, name: listed.last() else return function }
+}
+
+// What a name is surely another name for.
+fn Names.aliased(edit self, expr: Expr, site: Site) -> List<(Expr, Site)> {
+  (scope, name) = @named_variable(expr, site) else return []
+  found = @bindings_behind(expr, site).filter_map(at => match @source.step(at).action {
+    :bind(_, assigned) => some((copy assigned, at))
+    :load_from(module, _) if @source.modules.has(module) and @bound_value(name, at) is not none =>
+      some((Expr.member(:module(module), name), at))
+    else => none
+  })
+
+  is_sole = found.size == 1 and not @is_assigned_elsewhere(name, scope)
+  if is_sole or @value(expr, site) != :unknown { found } else { [] }
 }
 
 // For `functools.partial(f, x)`, that's `f(x)`. It's none for any other call.

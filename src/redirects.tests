@@ -1,3 +1,4 @@
+import ./conventions { RedirectRule }
 import ./helpers { example_conventions, page_at, source_of }
 import ./requests { Fate }
 
@@ -49,6 +50,24 @@ test "partial is known however it's imported" {
     ("del partial; from functools import *", "partial"),
   )
   expect described("{statement}\ngo = {name}(redirect, code=307)\ngo('/a')") == ["4 /a any"]
+}
+
+test "a function's own name decides if it's listed, and else the nearest alias that is" {
+  (code, method) = each(
+    ("from web import resend as redirect\nredirect('/a')", none),
+    ("from web import redirect as resend\nresend('/a')", some("GET")),
+    ("from web import other as resend\nredirect = resend\nredirect('/a')", none),
+    ("if x: resend = a\nelse: resend = b\ngo = resend\ngo('/a')", none),
+  )
+  var conventions = example_conventions()
+  conventions.redirects["resend"] = RedirectRule { status: none, default_status: 307 }
+  portal = source_of([("main.py", code)])
+  var names = Names(portal, conventions)
+  expect find(edit names, conventions).checked.map(one => one.method == method) == [true]
+}
+
+test "a listed alias doesn't make other calls of its function redirects" {
+  expect described("def see_other(to): pass\nredirect = see_other\nsee_other('/a')").is_empty()
 }
 
 test "other partials make no redirect" {

@@ -46,7 +46,7 @@ pub fn find(edit names: Names, conventions: Conventions) -> Routers {
   }
 
   for site in names.source.call_sites() {
-    callee = names.callee(site) else continue
+    callee = listed_callee(edit names, conventions, site) else continue
     if conventions.apps.has(callee.name) {
       found.apps[:made_at(site)] = own_prefix(edit names, conventions, site) catch _ {
         found.warn(names.source, site, :app_prefix)
@@ -71,6 +71,25 @@ pub fn find(edit names: Names, conventions: Conventions) -> Routers {
   found.warn_of_handovers(edit names, conventions)
   if found.entries.has(:global) { found.apps[:global] = "" }
   found
+}
+
+// A method goes by its own name. A global decorator or a constructor may go by an alias.
+pub fn listed_callee(edit names: Names, conventions: Conventions, site: Site) -> Callee? {
+  callee = try names.callee(site)
+  if conventions.routes.has(callee.name) or conventions.mounts.has(callee.name) { return callee }
+
+  makes_object = names.value(:result(site.position), site) == :object(site)
+  listed = try names.listed_function(
+    names.source.call(site).callee,
+    site,
+    name => conventions.routes.get(name)?.is_global == true
+      or (makes_object and (conventions.apps.has(name) or conventions.sections.has(name))),
+  )
+  if listed == callee or router_of(edit names, conventions, callee.owner) is not none {
+    callee
+  } else {
+    listed
+  }
 }
 
 fn Routers.warn(edit self, source: Source, site: Site, problem: Unreadable) {
@@ -169,7 +188,7 @@ fn looks_like_route(edit names: Names, site: Site) -> Bool {
 // The call that made a value, if it's an app or a section.
 fn router_of(edit names: Names, conventions: Conventions, value: Value?) -> Site? {
   some(:object(site)) = value else return none
-  name = (try names.callee(site)).name
+  name = (try listed_callee(edit names, conventions, site)).name
   if conventions.apps.has(name) or conventions.sections.has(name) { site } else { none }
 }
 
@@ -206,7 +225,7 @@ fn read_mount(edit names: Names, conventions: Conventions, site: Site, rule: Mou
 }
 
 fn own_prefix(edit names: Names, conventions: Conventions, made: Site) -> Text {
-  constructor = names.callee(made) else panic("router_of found its name")
+  constructor = listed_callee(edit names, conventions, made) else panic("router_of found its name")
   where_given = conventions.sections.get(constructor.name)?.prefix else return ""
   if names.flow.patches(:result(made), where_given.keyword else "prefix") { fail Unreadable.prefix }
   read_prefix(edit names, made, where_given) else ""

@@ -119,7 +119,7 @@ fn Finder.senders(self, edit names: Names, expr: Expr, site: Site) -> List<Sende
 }
 
 fn Finder.by_name(self, edit names: Names, expr: Expr, site: Site) -> List<Sender> {
-  function = names.function(expr, site) else return []
+  function = names.listed_function(expr, site, name => @rules.has(name)) else return []
   [Sender(@rules.get(function.name) else return [])]
 }
 

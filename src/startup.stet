@@ -6,6 +6,7 @@ import ./conventions { Conventions }
 import ./handovers { Owner, Sought }
 import ./names { Names, lineage }
 import ./order { Event }
+import ./routers
 import ./source { Site, Source }
 import ./syntax { ScopeId }
 
@@ -122,7 +123,8 @@ fn find_handlers(edit names: Names, conventions: Conventions) -> Set<ScopeId> {
   Set.of(names.source.call_sites().filter_map(site => {
     handler = try names.source.call(site).decorates
     if names.flow.has_escaped(:definition(handler)) { return none }
-    if conventions.routes.has((try names.callee(site)).name) { handler } else { none }
+    callee = try routers.listed_callee(edit names, conventions, site)
+    if conventions.routes.has(callee.name) { handler } else { none }
   }))
 }
 
