@@ -1125,3 +1125,25 @@ test "a call is a redirect if the name that's written is listed" with scenarios 
   go = "def see_other(to): ...\nredirect = see_other"
   expect_report([("app.py", app), ("go.py", go)], 1, expected)
 }
+
+test "a package may star-import the views that import its app" with scenarios {
+  package = each(".", "app")
+  views = """
+    from web import redirect
+    from {package} import app
+    @app.page("/bills")
+    def bills(): ...
+    @app.page("/")
+    def home(): return redirect("/bills")
+    """
+  expected = """
+    Pages of the app at app/__init__.py:2
+      GET  /bills  bills  app/views.py:3
+      GET  /       home   app/views.py:5
+
+    2 pages, 0 collisions (0 harmless), 1 redirect (0 dead, 0 computed), 0 warnings
+    """
+  loading = each("from {package} import views", "from .views import *", "from app.views import *")
+  top = "from web import Portal, Section, redirect\napp = Portal()\n{loading}"
+  expect_report([("app/__init__.py", top), ("app/views.py", views)], 0, expected)
+}
