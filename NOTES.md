@@ -73,6 +73,8 @@
 - A list of methods isn't a constant if it, or a container that it's put in, may be changed in
   place, even afterward. A tuple avoids that.
 - Nor is a name that's patched, as in `urls.PAY = …`, or followed by a star import of outside code.
+- A star import of one of the source's modules is taken to bring all of its names, or any of them,
+  whatever `__all__` says. So a name has no value if that module may give it another.
 - A section's prefix is patched by assigning the attribute that has its keyword's name, or `prefix`
   if it has no keyword.
 - A `with` may skip part of its body, unless its manager's name ends in the word `open`, `lock`,

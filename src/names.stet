@@ -1,5 +1,7 @@
 // Works out what the source's names stand for. A name only has a value here if every assignment
 // that could reach it agrees.
+part exports
+
 import graph
 import ./conventions { Conventions }
 import ./flow { Flow }
@@ -23,6 +25,7 @@ pub type Names {
   importable: Set<Text>,  // Modules, and folders that only hold modules.
   aliases: Set<Text>,  // The names that are bound to something of another name, in any scope.
   values: Map<(Site, Text), Value?> = Map(),  // The bindings that have been worked out.
+  exports: Map<Export, Value?> = Map(),  // And the modules' variables.
   constructors: Set<Text>,  // Calls of these make an object, even if the source defines them.
   factories: Set<Text>,  // The factory's names. The server calls it with arguments of its own.
   callers: Map<ScopeId, List<Site>> = Map(),  // Only for functions whose every use is a plain call.
@@ -288,20 +291,26 @@ fn Names.joined(edit self, parts: [Expr], site: Site) -> Value {
 fn Names.member(edit self, owner: Value, name: Str) -> Value {
   match owner {
     :module(module) => {
-      if @source.modules.get(module) is some(scope) and @local(name, scope, none) is some(value) {
+      if @source.modules.get(module) is some(scope)
+          and @exported(Export { scope, name }) is some(value) {
         return value
       }
 
-      if @importable.has("{module}.{name}") {
-        :module("{module}.{name}")
-      } else {
-        :member(owner, name)
-      }
+      @default_member(owner, name)
     }
     :definition(scope) if @source.scopes[scope].kind == :class_body =>
       @local(name, scope, none) else :unknown
     :object(_) | :member(_, _) => :member(owner, name)
     else => :unknown
+  }
+}
+
+// What a module's attribute is if the module isn't seen to assign it.
+fn Names.default_member(self, owner: Value, name: Str) -> Value {
+  if owner is :module(module) and @importable.has("{module}.{name}") {
+    :module("{module}.{name}")
+  } else {
+    :member(owner, name)
   }
 }
 
@@ -390,9 +399,8 @@ fn Names.bound_value(edit self, name: Str, site: Site) -> Value? {
   if @values.get(key) is some(known) { return known }
 
   // The first entry stands in while the value is worked out, in case it depends on itself.
-  action = @source.step(site).action
-  @values[key] = if action is :bind(_, _) { Value.unknown } else { none }
-  value: Value? = match action {
+  @values[key] = Value.unknown
+  value: Value? = match @source.step(site).action {
     :bind(_, expr) => @value(expr, site)
     :load_from(module, _) => @starred_value(name, module, site)
     else => panic("no other step binds a name")
@@ -404,7 +412,7 @@ fn Names.bound_value(edit self, name: Str, site: Site) -> Value? {
 
 // An outside star that comes after a constant may be there to replace it, as local settings are.
 fn Names.starred_value(edit self, name: Str, module: Str, site: Site) -> Value? {
-  if @source.modules.get(module) is some(scope) { return @local(name, scope, none) }
+  if @source.modules.get(module) is some(scope) { return @exported(Export { scope, name }) }
   follows_a_constant = @positions(site.scope, name).any(
     position => position < site.position
       and @source.step(Site { ..site, position }).action is :bind(_, expr)
@@ -455,7 +463,7 @@ fn Names.returned(edit self, site: Site) -> Value {
 
 fn Names.find_callers(edit self) {
   @callers.clear()
-  @values.clear()
+  @forget_values()
 
   var calls = Map<ScopeId, List<Site>>(), untraced = copy @source.mentions
   for site in @source.call_sites() {
@@ -475,7 +483,12 @@ fn Names.find_callers(edit self) {
     }
   }
 
-  @values.clear()  // These were worked out before any parameter was known.
+  @forget_values()  // They were worked out before any parameter was known.
+}
+
+fn Names.forget_values(edit self) {
+  @values.clear()
+  @exports.clear()
 }
 
 pub fn is_from_outside(value: Value) -> Bool {

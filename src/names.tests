@@ -145,6 +145,24 @@ test "circular imports end" {
     == :unknown
 }
 
+test "a circle of imports only passes around what it's given" {
+  (other, expected) = each(
+    (each("from main import a", "from main import *", "import main\na = main.a"), Value.number(1)),
+    ("from main import a\n{each("a = 2", "a = a + b", "if c: a = 2", "del a")}", Value.unknown),
+  )
+  expect probed("a = 1\nfrom b import *\nprobe(a)", [("b.py", other)]) == expected
+}
+
+test "an import in a circle may get a submodule before the package has that name" {
+  (submodule, expected) = each(("", Value.unknown), ("a = 1", Value.number(1)))
+  expect probed("from p.views import a\nprobe(a)", [
+    ("p/__init__.py", "from .a import *\nfrom .views import *\nfrom .late import *"),
+    ("p/a.py", submodule),
+    ("p/views.py", "from . import a"),
+    ("p/late.py", "a = 1"),
+  ]) == expected
+}
+
 test "a callee is seen through aliases" {
   portal = source_of([("main.py", "from web import Section as S\nroute = S().route\nroute()")])
   [made, routed] = portal.call_sites() else panic("there are two calls")

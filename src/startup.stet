@@ -208,7 +208,7 @@ fn Walk.named_starts(self, edit names: Names, site: Site) -> List<Start> {
   match names.source.step(site).action {
     :bind(_, _) | :store(_, _) | :pass_on(_) => []
     :load(module) => imports(names.source, module)
-    :load_from(module, name) => imports(names.source, module) + submodules(names, module, name)
+    :load_from(module, name) => imports(names.source, module) + submodules(edit names, module, name)
     :define(scope) if names.source.scopes[scope].kind == :class_body => [:surely(scope)]
     :define(scope) if names.has_known_callers(scope) or @handlers.has(scope) => []
     :define(scope) => [:perhaps(scope)]
@@ -237,10 +237,12 @@ fn import_of(source: Source, module: Str) -> Start? {
 }
 
 // `from package import name` imports a submodule only if the package has no such name yet.
-fn submodules(names: Names, package: Str, name: Str) -> List<Start> {
-  top_level = names.source.modules.get(package)
+fn submodules(edit names: Names, package: Str, name: Str) -> List<Start> {
   if name == "*" {
-    if not (top_level is some(scope) and names.binds(scope, "__all__")) { return [] }
+    if not (names.source.modules.get(package) is some(scope) and names.binds(scope, "__all__")) {
+      return []
+    }
+
     return names.source.modules.filter_map((module, scope) => if module.starts_with("{package}.") {
       Start.perhaps(scope)
     } else {
@@ -249,6 +251,5 @@ fn submodules(names: Names, package: Str, name: Str) -> List<Start> {
   }
 
   start = import_of(names.source, "{package}.{name}") else return []
-  may_have_name = top_level is some(scope) and (names.binds(scope, name) or names.binds(scope, "*"))
-  [if may_have_name { start.weakened() } else { start }]
+  [if names.may_hide_submodule(package, name) { start.weakened() } else { start }]
 }

@@ -151,6 +151,21 @@ test "a package's own names may stand in for its submodules" {
   ]) == "?"
 }
 
+test "so may those that it star-imports, if the source gives it any" {
+  (starred, expected) = each(
+    (each("q = 1", "from other import *", "from . import q"), "?"),
+    (each("", "from .. import *", "def f(): from .. import q"), "a"),
+  )
+  expect first_call(
+    "from p import q\nimport b",
+    [
+      ("p/__init__.py", "from .views import *"),
+      ("p/views/__init__.py", starred),
+      ("p/q.py", "import a"),
+    ] + if starred == "from . import q" { [("p/views/q.py", "")] } else { [] },
+  ) == expected
+}
+
 test "a function runs when it's called" {
   expect first_call("def f(): import a\nimport b\nf()") == "b"
   expect first_call("def f(): import a, b", entry: "main:f") == "a"
