@@ -1147,3 +1147,43 @@ test "a package may star-import the views that import its app" with scenarios {
   top = "from web import Portal, Section, redirect\napp = Portal()\n{loading}"
   expect_report([("app/__init__.py", top), ("app/views.py", views)], 0, expected)
 }
+
+test "tabs and line breaks are dropped from an address, but not spaces or escapes" with scenarios {
+  app = """
+    from web import Portal, Section, redirect
+    app = Portal()
+    @app.page("/search")
+    def search(): return redirect("/bills/\\t7")
+    @app.page("/bills/<int:n>")
+    def bill(n): ...
+    """
+  html = """
+    <a href="/bills/
+    7">a</a>
+    <a href="/sea\trch\r
+    ?q=1">b</a>
+    <a href="/bills/%0A7">c</a>
+    <a href="/bills/ 7">d</a>
+    """
+  stdout = """
+    Pages of the app at app.py:2
+      GET  /search         search  app.py:3
+      GET  /bills/<int:n>  bill    app.py:5
+
+    Links that lead nowhere
+      t.html:5: no page matches /bills/%0A7
+      t.html:6: no page matches /bills/ 7
+
+    2 pages, 0 collisions (0 harmless), 1 redirect (0 dead, 0 computed), 4 links (2 dead, 0 computed), 0 warnings
+
+    """
+  expect_billing(`"templates": [".html"]`, [("app.py", app), ("t.html", html)], CommandResult {
+    exit_code: 1,
+    stdout,
+  })
+}
+
+test "they're dropped from a request too, which is still printed with them" with scenarios {
+  stdout = "GET /bills/\u{fffd}7 in the app at app.py:2\n  wins  /bills/<int:n>  bill  app.py:8\n"
+  expect_answer(billing, "/bills/\n7", 0, stdout)
+}
