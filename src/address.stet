@@ -42,6 +42,11 @@ pub proof fn printed_link_reads_back(address: Address) {
   claim read_link(text(address)) == :on_site(address)
 }
 
+pub proof fn breaks_change_no_link(before: [u8], gap: u8, after: [u8]) {
+  require gap is '\t' | '\n' | '\r'
+  claim read_link(before + [gap] + after) == read_link(before + after)
+}
+
 pub type Link = on_site(Address) | relative | same_page | external
 
 // Reads a link as a browser and then a server would.

@@ -76,6 +76,11 @@ fn add(edit found: Requests, page: Template, attribute: Attribute, method: Text?
 
 type Reading = checked(Target) | computed | relative | ignored
 
+pub proof fn breaks_change_no_reading(before: [u8], gap: u8, after: [u8]) {
+  require gap is '\t' | '\n' | '\r'
+  claim read_value(before + [gap] + after) == read_value(before + after)
+}
+
 fn read_value(value: [u8]) -> Reading {
   // With no markup, it's read just as a redirect is.
   claim if not value.any(is_markup) {

@@ -19,6 +19,12 @@ test "an address may have a space" {
   expect routed(each("/my /bills", "GET /my /bills")) == "GET /my%20/bills"
 }
 
+test "a tab or a line break anywhere in the address changes nothing" {
+  link = each("/a/%37?b", "/a/../b c", "//a", "a", "")
+  (at, gap, method) = (each(0..=link.size), each("\t", "\n", "\r"), each("", "post "))
+  expect routed("{method}{link[..at]}{gap}{link[at..]}") == routed(method + link)
+}
+
 test "a method has to be the name of one method" {
   expect routed("{each("", "GET,POST", "*", "gét", "GET\t")} /bills") is none
 }

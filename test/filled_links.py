@@ -83,7 +83,10 @@ def written(rng, link, method):
             return rng.choice(["{{x}}", """{{ x["/?#>'"] }}"""])
         return rng.choice([letter, f"&#{ord(letter)};", letter if letter == "/" else f"%{ord(letter):x}"])
 
-    address = "".join(map(spell, link)) + rng.choice(["", "?a=/{% b %}", "#{{ c }}"])
+    def gap():
+        return rng.choice(["&#9;", "&#10;", "&#13;"]) if rng.random() < 0.05 else ""
+
+    address = "".join(gap() + spell(letter) for letter in link) + rng.choice(["", "?a=/{% b %}", "#{{ c }}"])
     value = rng.choice(["%s", '"%s"', "' %s '"]) % address
     return f"<a href={value}>" if method == "GET" else f"<form action={value} method='{method}'>"
 
