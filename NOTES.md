@@ -33,6 +33,7 @@
 18. `--request` changes no report or exit code of a run that doesn't give it.
 19. No winner is named that a loader's import could overturn.
 20. A page of a global decorator is either in the table or accounted for by a warning.
+21. Tabs and line breaks inside an address never change its verdict.
 
 ## Other rules
 - The framework serves the first pattern that matches.
@@ -79,6 +80,7 @@
   if it has no keyword.
 - A `with` may skip part of its body, unless its manager's name ends in the word `open`, `lock`,
   `app_context` or `request_context`.
+- A line break that's written as a character reference, such as `&#10;`, is dropped from a link too.
 - In a redirect, `%2E` counts as a dot, `%2F` as a slash, and a stray `%` as itself.
 - Computed redirects are only counted, relative ones get a warning, and those to another host or to
   the same page are ignored.
@@ -114,6 +116,7 @@
 - Files and folders whose names begin with a dot are skipped. A link to a folder, or one that leaves
   the source folder, gets a warning and isn't followed.
 - A folder that can't be listed stops the check, with 2.
-- A `--request` that begins with `/` is all address, even if it has a space.
+- A `--request` that begins with `/`, after any tabs and line breaks, is all address, even if it has
+  a space.
 - With `--request`, templates aren't looked for, so it doesn't matter if none is found.
 - A `--request` that's served elsewhere exits with 0 or 3, even if the portal has no pages.

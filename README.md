@@ -99,6 +99,9 @@ These aren't checked:
 | It's inside `<!-- -->`, `{# #}`, markup, `script`, `style`, `textarea` or `title` | It's ignored |
 | It's in another attribute or tag, such as `src`, `formaction` or `link`, or one that a hole writes | It's ignored |
 
+As in a browser, each tab, line feed and carriage return is dropped from an address before it's read.
+That goes for redirects and `--request` too. A space inside it stays, and so does `%0A`.
+
 Queries and fragments aren't checked either, and `<base>` isn't read. Templates are never run, so
 `{% raw %}` and `{% comment %}` hide nothing.
 

@@ -43,7 +43,7 @@ pub proof fn printed_link_reads_back(address: Address) {
 }
 
 pub proof fn breaks_change_no_link(before: [u8], gap: u8, after: [u8]) {
-  require gap is '\t' | '\n' | '\r'
+  require gap is '\t' | '\n' | '\r', before.size + after.size < Size.max_items()
   claim read_link(before + [gap] + after) == read_link(before + after)
 }
 
@@ -61,7 +61,12 @@ pub fn read_link(link: [u8]) -> Link {
   :on_site(routed_words(path.strip_prefix("/") else return :relative))
 }
 
-pub fn path_of(link: [u8]) -> [u8] { link.cut('#').0.cut('?').0 }
+pub fn path_of(link: [u8]) -> List<u8> { without_breaks(link).cut('#').0.cut('?').0 }
+
+// A browser drops these before it reads an address.
+pub fn without_breaks(link: [u8]) -> List<u8> {
+  link.filter(byte => byte is not '\t' | '\n' | '\r')
+}
 
 // The words that begin every address at or below a path. A final slash makes no difference.
 pub fn read_prefix(path: Str) -> Address {

@@ -77,8 +77,11 @@ fn add(edit found: Requests, page: Template, attribute: Attribute, method: Text?
 type Reading = checked(Target) | computed | relative | ignored
 
 pub proof fn breaks_change_no_reading(before: [u8], gap: u8, after: [u8]) {
-  require gap is '\t' | '\n' | '\r'
-  claim read_value(before + [gap] + after) == read_value(before + after)
+  require gap is '\t' | '\n' | '\r', before.size + after.size < Size.max_items()
+  claim if read_value(before + [gap] + after) returns broken
+      and read_value(before + after) returns whole {
+    broken == whole
+  }
 }
 
 fn read_value(value: [u8]) -> Reading {

@@ -17,7 +17,7 @@ pub Question is FromText {
   misfit = "must be a path such as /bills, or one method, a space and a path"
 
   fn read(text: Str) -> Question? {
-    if text.starts_with("/") { return ask("GET", text) }
+    if address.without_breaks(text).starts_with("/") { return ask("GET", text) }
     (method, link) = text.cut(' ')
     ask(try Method.of(method.upper_ascii()), try link)
   }
