@@ -94,6 +94,8 @@
   warning.
 - If a function's name isn't listed, but several aliases on the way to it are, the one nearest to the
   function decides. Calling that function by an unlisted name that passes through none doesn't count.
+- A function's own variable that has a global decorator's name, as in `get = cache.lookup`, is only
+  taken for it if the call is applied as a decorator, or its path has a slash.
 - A call of a name with several assignments is a redirect if any of them is a redirect function or a
   partial of one, and is dead if it would be with any.
 - A redirect needs a page for GET, unless its status is 307, 308 or computed.

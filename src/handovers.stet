@@ -132,7 +132,8 @@ fn Search.add_use(edit self, names: Names, expr: Expr, site: Site, fate: Fate) {
   @uses.get_or_insert(handle, []).push(Use { expr, site, fate })
 }
 
-// Whatever is called by one of the sought names is that function, however it was made.
+// Whatever is called by one of the sought names is that function, however it was made, unless
+// it's a method.
 fn Search.start(edit self, edit names: Names) {
   for (name, site) in copy @renamings { @hold(names, name, site, site) }
   for name in @sought.keys() {
@@ -144,7 +145,10 @@ fn Search.start(edit self, edit names: Names) {
 
       if names.source.call(use.site).decorates is some(scope) { @decorated.add(scope) }
       for binding in names.bindings_behind(use.expr, use.site) {
-        if names.source.step(binding).action is :bind(_, _) { @hold(names, name, binding, binding) }
+        is_method = names.source.scopes[binding.scope].kind == :class_body
+        if names.source.step(binding).action is :bind(_, _) and not is_method {
+          @hold(names, name, binding, binding)
+        }
       }
     }
   }
@@ -163,7 +167,7 @@ fn Search.origins(self, edit names: Names, use: Use) -> List<Site> {
       found.append((holders.get(binding) else continue).keys())
     }
 
-    is_told = @sought.has(name)
+    is_told = @sought.has(name) and use.expr is :variable(_)
   }
 
   if found.is_empty() { return [] }

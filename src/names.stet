@@ -123,9 +123,11 @@ pub fn Names.listed_function(
   }
 
   chain = graph.reachable([(written, site)], ((used, at)) => @aliased(used, at))
-  listed = chain
-    .filter_map(((used, _)) => used.last_name().map(alias => copy alias))
-    .filter(alias => is_listed(alias))
+  listed = chain.filter_map(((used, at)) => {
+    (_, alias) = try @named_variable(used, at)
+    if is_listed(alias) { some(alias) } else { none }
+  })
+
   Callee { owner: none, name: listed.last() else return function }
 }
 

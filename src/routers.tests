@@ -134,6 +134,9 @@ test "one that's followed gets no warning, and nor does something else of its na
     "for route in app.routes: print(route)",
     "def f(request):\n route = request.path\n print(route)",
     "class View:\n def route(self): pass\n def f(self): later(self.route)",
+    "class View:\n def route(self): pass\nView.route('/a')(view)\ndef f(bus): bus.route()",
+    "def f(bus):\n send = bus.route\n send('a')",
+    "import buses\ndef f(stop):\n route = buses.plan\n route(stop)",
   )
   expect lines_warned_of(code).is_empty()
 }
