@@ -1,9 +1,7 @@
 # Notes
 
 ## Open questions
-- **Which page "wins" a `--request` if the source doesn't settle the order?** None, by rule 3. The
-  pages that may get it are listed as `either` and `or`, as in a collision. Any page that's sure to
-  be behind another follows them, and `loses`. The request is served, so this doesn't exit with 1.
+None.
 
 ## Rules that must always hold
 1. Every example address, as it's printed, matches both of the patterns, as they're written, that
@@ -34,6 +32,7 @@
 19. No winner is named that a loader's import could overturn.
 20. A page of a global decorator is either in the table or accounted for by a warning.
 21. Tabs and line breaks inside an address never change its verdict.
+22. A `--request` whose order isn't settled has `either` and `or`, and no winner.
 
 ## Other rules
 - The framework serves the first pattern that matches.
@@ -74,8 +73,8 @@
 - A list of methods isn't a constant if it, or a container that it's put in, may be changed in
   place, even afterward. A tuple avoids that.
 - Nor is a name that's patched, as in `urls.PAY = …`, or followed by a star import of outside code.
-- A star import of one of the source's modules is taken to bring all of its names, or any of them,
-  whatever `__all__` says. So a name has no value if that module may give it another.
+- A star import of one of the source's modules may bring any of its names, whatever `__all__` says.
+  So a name is unknown if that module may give it another value, but not if it only imports it back.
 - A section's prefix is patched by assigning the attribute that has its keyword's name, or `prefix`
   if it has no keyword.
 - A `with` may skip part of its body, unless its manager's name ends in the word `open`, `lock`,
@@ -93,7 +92,7 @@
 - A call of a partial on an object, as in `self.moved(…)`, or in a container isn't judged, and gets a
   warning.
 - If a function's name isn't listed, but several aliases on the way to it are, the one nearest to the
-  function decides. Calling that function by an unlisted name that passes through none doesn't count.
+  function decides. A listed alias doesn't make a call count that doesn't go through it.
 - A function's own variable that has a global decorator's name, as in `get = cache.lookup`, is only
   taken for it if the call is applied as a decorator, or its path has a slash.
 - A call of a name with several assignments is a redirect if any of them is a redirect function or a
@@ -120,5 +119,7 @@
 - A folder that can't be listed stops the check, with 2.
 - A `--request` that begins with `/`, after any tabs and line breaks, is all address, even if it has
   a space.
+- If a `--request` has no winner, any page that's sure to be behind another follows the `either` and
+  `or` lines, and `loses`. The request is served, so this doesn't exit with 1.
 - With `--request`, templates aren't looked for, so it doesn't matter if none is found.
 - A `--request` that's served elsewhere exits with 0 or 3, even if the portal has no pages.

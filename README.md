@@ -54,10 +54,10 @@ nothing serves the request, with 2 if it can't run, and otherwise with 3 if ther
 
 ## Conventions
 A JSON file says how your team declares pages. Start from [the example](example/conventions.json).
-Calls go by their last name, such as `page` for `@section.page(…)`. If that's an alias, the name that
-it stands for decides. If that isn't listed, the alias may be, as in `import Response as redirect`,
-except for a method of an app or a section. An *argument* is written
-`{"position": 0, "keyword": "prefix"}`, with either or both. The first three fields are required.
+Calls go by their last name, such as `page` for `@section.page(…)`. After
+`from web import Response as redirect`, a call counts if either name is listed, and `Response` decides
+if both are. Only a method of an app or a section has to be listed by its own name. An *argument* is
+written `{"position": 0, "keyword": "prefix"}`, with either or both. The first three fields are required.
 
 | Field | Meaning |
 |-|-|
@@ -131,6 +131,9 @@ These are proved:
 - **Redirects.** A checked redirect is called dead exactly when its address isn't served.
 - **Links.** A checked link is called dead exactly when no filling of its holes is served. One with
   no markup is judged by the same rule as a redirect.
+- **Line breaks.** A tab, a line feed or a carriage return anywhere in an address never changes what
+  it's read as, whether or not it has holes. Taking the address from its tag, its call or the command
+  line is only tested.
 - **A report's exit code.** It's the one given above for the findings, and 2 if the run fails. No
   page, redirect, link or warning that was read is left out of the findings. So after 0 or 3:
   - Every checked redirect is served, and so is some filling of every checked link.
@@ -144,8 +147,8 @@ These are proved:
 
 These are only tested:
 - Reading the source: finding routes and redirects, following names and partials, nesting prefixes,
-  deciding which apps get a table of their own, working out the timings, and warning of what can't be
-  read.
+  deciding which apps get a table of their own, finding where a loader or a global decorator is passed
+  on, working out the timings, and warning of what can't be read.
 - Reading templates: finding the files, tags and holes, which method a form needs, and which links
   are computed.
 - That templates leave the table and the collisions alone. The code for those is never given them.
@@ -161,13 +164,14 @@ These are only tested:
 One test makes up 150 portals, with redirects and with prefixes that nest or replace each other. It
 starts each in Python under eight settings, and compares the real pages, methods and order with the
 report, and follows the examples, the redirects and a request. A real page may only be missing with a
-warning at its own line or at one of its mounts. Another starts over 17,000 tiny portals. They pass
-an app, a decorator, a list of methods, a page's function or a partial around in different ways,
-register pages from each place in Python's syntax, or share a redirect's arguments out among
-partials. A third starts over 5,000 that mount a section before or after it gets a page, under
-conditions, loops, calls and imports. A fourth makes up 18,000 links, and compares each verdict with
-a search through its fillings and, if it's a plain link, with a redirect's. The program hasn't been
-tried on a real portal.
+warning at its own line or at one of its mounts. Another starts over 19,000 tiny portals. They pass an
+app, a decorator, a loader, a list of methods, a page's function or a partial around in different
+ways, call them by aliases, register pages from each place in Python's syntax, or share a redirect's
+arguments out among partials. A third starts over 9,000 that mount a section before or after it gets a
+page, under conditions, loops, calls and imports, and that may make it anew each time. A fourth starts
+2,000 packages whose star imports go in a circle. A fifth makes up 18,000 links, and compares each
+verdict with a search through its fillings and, if it's a plain link, with a redirect's. The program
+hasn't been tried on a real portal.
 
 Indexes and `require` lines that the compiler can't prove are checked as the program runs, and stop
 it with 101 if they fail. It isn't proved that this never happens.
@@ -182,9 +186,13 @@ The reading assumes that:
   containers and the calls that name a function. It's lost in a copy, such as `list(sections)`, in a
   call's `*args`, and in an attribute or a method that's used from another file on an object of
   unknown class. While it's followed, a route, a mount or a change that can't be read gets a warning.
+- A loader or a global decorator is first named in a way that can be seen: by an import, by its bare
+  name, or as an attribute of a module that's imported. One that's only fetched by a computed name, or
+  from a module that can't be told, isn't followed.
 - A mount may still run after a later line if it's in a hook, a method, a module that a loader may
   import, or one that's imported by code that repeats around that line. That line's page then "may
-  not be registered".
+  not be registered". So may one whose section is made anew each time, but kept in a `global` or an
+  attribute.
 - A call on anything else is only a route if it looks like one. That's a decorator of the
   conventions that's applied on the spot, or a plain call whose path isn't a bare word, as in
   `settings.get("key")`. Those get a warning, and others are passed over.
@@ -195,3 +203,4 @@ The reading assumes that:
 A portal of 5,000 pages takes under two seconds. The time grows with the square of that count. With
 20,000 links, half of them with holes, it takes two to six seconds on four cores, the most when all
 are dead. That part grows with pages times links. A `--request` takes under a second.
+Star imports in both directions are slower: 500 such modules take about 12 seconds.

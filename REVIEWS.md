@@ -1,4 +1,6 @@
 # Reviews
+Each review is as it was written. Since then, bugs 5, 6, 7 and 9 have been fixed, and so have the line
+break in bug 4 and the layout with `from .views import *`. Bug 11 now takes about 12 s.
 
 ## 2027-01-08, at 40645a9
 I read the code and ran the built program. I tried about 40 odd values of `--request`, about 60
