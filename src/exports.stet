@@ -29,8 +29,7 @@ fn Names.exported(edit self, wanted: Export) -> Value? {
 }
 
 fn Names.binding_sites(self, export: Export) -> List<Site> {
-  @bindings_before(export.name, export.scope, none)
-    .map(position => Site { scope: export.scope, position })
+  @bindings.visible(export.scope, export.name, :any_time)
 }
 
 // The variable of one of the source's modules that a step copies into `name`.
@@ -56,7 +55,7 @@ fn Names.shared_value(edit self, circle: Set<Export>) -> Value? {
         values.push(@bound_value(export.name, site) else continue)
       } else if @source.step(site).action is :bind(_, :member(owner, name)) {
         is_bound = true
-        if origin is some(from) and not @binds(from.scope, name) {
+        if origin is some(from) and not @bindings.binds(from.scope, name) {
           module = @value(owner, site)
           defaults.push(@default_member(module, name))
         }
@@ -73,14 +72,14 @@ fn Names.shared_value(edit self, circle: Set<Export>) -> Value? {
 fn Names.is_rival_submodule(self, value: Value) -> Bool {
   :module(module) = value else return false
   scope = @source.modules.get(module) else return true
-  not @binds(scope, module.cut_last('.').1 else module)
+  not @bindings.binds(scope, module.cut_last('.').1 else module)
 }
 
 // Whether `from package import name` may find that name there, and so not import the submodule.
 pub fn Names.may_hide_submodule(edit self, package: Str, name: Str) -> Bool {
   scope = @source.modules.get(package) else return false
-  if @binds(scope, name) { return true }
-  if not @binds(scope, "*") { return false }
+  if @bindings.binds(scope, name) { return true }
+  if not @bindings.binds(scope, "*") { return false }
   if @member(:module(package), name) != :module("{package}.{name}") { return true }
 
   starred = graph.reachable([copy package], module => @starred_by(module))
@@ -92,9 +91,8 @@ pub fn Names.may_hide_submodule(edit self, package: Str, name: Str) -> Bool {
 
 fn Names.starred_by(self, module: Str) -> List<Text> {
   scope = @source.modules.get(module) else return []
-  @positions(scope, "*").map(position => {
-    :load_from(starred, _) =
-      @source.step(Site { scope, position }).action else panic("it's a star import")
+  @bindings.sites(scope, "*").map(site => {
+    :load_from(starred, _) = @source.step(site).action else panic("it's a star import")
     copy starred
   })
 }

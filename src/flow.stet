@@ -112,13 +112,17 @@ fn Tracer.link(edit self, from: [Slot], to: [Slot]) {
 
 fn Tracer.add_step(edit self, edit names: Names, site: Site) {
   match names.source.step(site).action {
-    :bind(name, value) =>
-      @link(@slots(edit names, value, site), [:variable(names.home(name, site.scope), name)])
+    :bind(name, value) => @link(@slots(edit names, value, site), [
+      :variable(names.bindings.home(name, site.scope), name),
+    ])
     :store(target, value) => @add_store(edit names, target, value, site)
     :call(call) => @add_call(edit names, call, site)
     :define(scope) => @add_definition(edit names, scope, site)
     :load_from(module, "*") if names.source.modules.get(module) is some(scope) => {
-      for name in names.bound_in(scope) { @link([:variable(scope, name)], [:starred(name)]) }
+      for name in names.bindings.names_in(scope) {
+        @link([:variable(scope, name)], [:starred(name)])
+      }
+
       @link([:definition(scope)], [:definition(site.scope)])  // One now holds the other's names.
     }
     :pass_on(_) | :load(_) | :load_from(_, _) => {}
@@ -198,7 +202,7 @@ fn Tracer.add_definition(edit self, edit names: Names, id: ScopeId, site: Site) 
   scope = names.source.scopes[id]
   file = names.source.top_level(id)
   if scope.kind == :class_body {
-    for name in names.bound_in(id) {
+    for name in names.bindings.names_in(id) {
       @link([:variable(id, name)], [:attribute(Label { file, name })])
     }
 
@@ -266,7 +270,7 @@ fn Tracer.attributes(edit self, names: Names, owner: Owner, name: Str) -> List<S
       scope = names.source.modules.get(module) else return submodule
       submodule + variables(names, name, scope)
     }
-    :definition(scope) if names.binds(scope, name) => [:variable(scope, name)]
+    :definition(scope) if names.bindings.binds(scope, name) => [:variable(scope, name)]
     else => {
       label = Label { file: owner.file, name }
       @vague_owners.extend(owner.slots)
@@ -281,7 +285,9 @@ fn Tracer.look_inside_vague_owners(edit self, names: Names) {
   var exposed = Map<Text, List<Slot>>()
   for slot in @flow.origins(@vague_owners) {
     if slot is :definition(id) and names.source.scopes[id].kind == :top_level {
-      for name in names.bound_in(id) { exposed.get_or_insert(name, []).push(:variable(id, name)) }
+      for name in names.bindings.names_in(id) {
+        exposed.get_or_insert(name, []).push(:variable(id, name))
+      }
     }
   }
 
@@ -296,10 +302,10 @@ fn module_slots(names: Names, module: Str) -> List<Slot> {
 
 // The variables that a name may be read from. A class may read the outer one before it has its own.
 fn variables(names: Names, name: Str, from: ScopeId) -> List<Slot> {
-  id = names.home(name, from)
+  id = names.bindings.home(name, from)
   scope = names.source.scopes[id]
   var found: List<Slot> = [:variable(id, name)]
-  if names.binds(id, "*") { found.push(:starred(name)) }
+  if names.bindings.binds(id, "*") { found.push(:starred(name)) }
   if scope.kind == :class_body and scope.parent is some(parent) {
     found.append(variables(names, name, parent))
   }

@@ -274,7 +274,7 @@ fn Search.hold(edit self, names: Names, name: Str, binding: Site, origin: Site) 
   var holders: List<Site> = [binding]
   while holders.pop() is some(site) {
     if @note(:name(name), site, origin) {
-      holders.extend(@stars.get(names.home(name, site.scope)) else continue)
+      holders.extend(@stars.get(names.bindings.home(name, site.scope)) else continue)
     }
   }
 }

@@ -3,6 +3,7 @@
 part exports
 
 import graph
+import ./bindings { Bindings, ReadTime }
 import ./conventions { Conventions }
 import ./flow { Flow }
 import ./source { Site, Source }
@@ -21,7 +22,7 @@ pub type Value =
 
 pub type Names {
   pub readonly source: read Source,
-  bindings: List<Map<Text, List<Size>>>,  // Where each scope binds each name, or imports "*".
+  pub readonly bindings: Bindings,
   importable: Set<Text>,  // Modules, and folders that only hold modules.
   aliases: Set<Text>,  // The names that are bound to something of another name, in any scope.
   values: Map<(Site, Text), Value?> = Map(),  // The bindings that have been worked out.
@@ -33,12 +34,9 @@ pub type Names {
 }
 
 pub fn Names.new(source: Source, conventions: Conventions) -> Names {
-  var bindings = List.filled(source.scopes.size, Map<Text, List<Size>>())
   var aliases = Set<Text>()
-  for id, scope in source.scopes {
-    for position, step in scope.steps {
-      if step.action is :bind(name, _) { bindings[id].get_or_insert(name, []).push(position) }
-      if step.action is :load_from(_, "*") { bindings[id].get_or_insert("*", []).push(position) }
+  for scope in source.scopes {
+    for step in scope.steps {
       if step.action is :bind(name, value) and value.last_name() is some(other) and other != name {
         aliases.add(name)
       }
@@ -52,7 +50,7 @@ pub fn Names.new(source: Source, conventions: Conventions) -> Names {
   importable = Set.of(source.modules.keys().flat_map(name => lineage(name)))
   var names = Names {
     source,
-    bindings,
+    bindings: Bindings(source),
     importable,
     aliases,
     constructors: Set.of(conventions.constructors()),
@@ -81,7 +79,7 @@ pub fn Names.value(edit self, expr: Expr, site: Site) -> Value {
     :items(_) if @flow.changes_lists_at(site) => :unknown
     :items(items) | :frozen_items(items) => :items(items.map(item => @value(item, site)))
     :joined(parts) => @joined(parts, site)
-    :variable(name) => @variable(name, site.scope, site.position) else :unknown
+    :variable(name) => @variable(name, site.scope, :at_step(site.position)) else :unknown
     :member(owner, name) => @member(@value(owner, site), name)
     :module(name) => :module(name)
     :result(position) => @returned(Site { ..site, position })
@@ -181,33 +179,14 @@ fn Names.assignments(edit self, expr: Expr, site: Site) -> List<(Expr, Site)> {
   (scope, name) = @named_variable(expr, site) else return []
   if @flow.patches(:definition(scope), name) { return [] }
 
-  steps = @source.scopes[scope].steps
-  var found = @assignments_from_inside(name, scope)
-  for bound in reverse (@positions(scope, name) + @positions(scope, "*")).sorted() {
-    if scope == site.scope and bound >= max(site.position, steps[site.position].loop_end()) {
-      continue
-    }
-
-    at = Site { scope, position: bound }
-    match steps[bound].action {
-      :load_from(module, _) => if @bound_value(name, at) is not none {
-        found.push((:member(:module(module), name), at))
-      }
-      :bind(_, assigned) => {
-        found.push((assigned, at))
-        is_sure = if scope == site.scope {
-          bound < site.position < (steps[bound].block_end else steps.size)
-        } else {
-          not steps[bound].is_conditional
-        }
-
-        if is_sure { break }
-      }
-      else => panic("no other step binds a name")
-    }
-  }
-
-  found
+  time: ReadTime = if scope == site.scope { :at_step(site.position) } else { :after_its_end }
+  found = @bindings.from_inside(scope, name) + @bindings.visible(scope, name, time)
+  found.filter_map(at => match @source.step(at).action {
+    :bind(_, assigned) => some((copy assigned, at))
+    :load_from(module, _) if @bound_value(name, at) is not none =>
+      some((Expr.member(:module(module), name), at))
+    else => none
+  })
 }
 
 // The steps that may have bound a variable, or brought it by a star import, whenever it's read.
@@ -215,14 +194,10 @@ pub fn Names.bindings_behind(edit self, expr: Expr, site: Site) -> List<Site> {
   (scope, name) = @named_variable(expr, site) else return []
   home = @source.scopes[scope]
   is_read_here = scope == site.scope and expr is :variable(_)
-  var found = @assignments_from_inside(name, scope).map(((_, at)) => at)
-  for bound in @bindings_before(name, scope, if is_read_here { site.position } else { none }) {
-    found.push(Site { scope, position: bound })
-  }
-
+  time: ReadTime = if is_read_here { :at_step(site.position) } else { :any_time }
+  var found = @bindings.from_inside(scope, name) + @bindings.visible(scope, name, time)
   if is_read_here and home.kind == :class_body and home.parent is some(parent) {
-    outer = @home(name, parent)
-    found.append(@bindings_before(name, outer, none).map(at => Site { scope: outer, position: at }))
+    found.append(@bindings.visible(@bindings.home(name, parent), name, :any_time))
   }
 
   found
@@ -230,30 +205,13 @@ pub fn Names.bindings_behind(edit self, expr: Expr, site: Site) -> List<Site> {
 
 // Whether a name is built in, or comes from a star import of outside code.
 pub fn Names.is_unbound(edit self, name: Str, site: Site) -> Bool {
-  @variable(name, site.scope, site.position) is none
-}
-
-// Those that are made after `global` or `nonlocal`.
-fn Names.assignments_from_inside(self, name: Str, home: ScopeId) -> List<(Expr, Site)> {
-  if not @source.scopes[home].unsettled.has(name) { return [] }
-
-  var found = List<(Expr, Site)>()
-  for id, scope in @source.scopes {
-    if not scope.borrowed.has(name) or @home(name, id) != home { continue }
-    for position in @positions(id, name) {
-      if scope.steps[position].action is :bind(_, assigned) {
-        found.push((assigned, Site { scope: id, position }))
-      }
-    }
-  }
-
-  found
+  @variable(name, site.scope, :at_step(site.position)) is none
 }
 
 // The scope and the name of the variable that `name`, `module.name` or `Class.name` reads.
 fn Names.named_variable(edit self, expr: Expr, site: Site) -> (ScopeId, Text)? {
   match expr {
-    :variable(name) => (@home(name, site.scope), name)
+    :variable(name) => (@bindings.home(name, site.scope), name)
     :member(owner, name) => match @value(owner, site) {
       :module(module) => (try @source.modules.get(module), name)
       :definition(scope) if @source.scopes[scope].kind == :class_body => (scope, name)
@@ -263,22 +221,7 @@ fn Names.named_variable(edit self, expr: Expr, site: Site) -> (ScopeId, Text)? {
   }
 }
 
-pub fn Names.binds(self, scope: ScopeId, name: Str) -> Bool {
-  not @positions(scope, name).is_empty()
-}
-
-pub fn Names.bound_in(self, scope: ScopeId) -> List<Text> {
-  @bindings[scope].keys() + @source.scopes[scope].unsettled
-}
-
 pub fn Names.is_importable(self, module: Str) -> Bool { @importable.has(module) }
-
-// The scope that a name in this one belongs to.
-pub fn Names.home(self, name: Str, id: ScopeId) -> ScopeId {
-  scope = @source.scopes[id]
-  is_own = @binds(id, name) and not scope.borrowed.has(name)
-  if not is_own and scope.parent is some(parent) { @home(name, parent) } else { id }
-}
 
 fn Names.joined(edit self, parts: [Expr], site: Site) -> Value {
   var whole = ""
@@ -301,7 +244,7 @@ fn Names.member(edit self, owner: Value, name: Str) -> Value {
       @default_member(owner, name)
     }
     :definition(scope) if @source.scopes[scope].kind == :class_body =>
-      @local(name, scope, none) else :unknown
+      @local(name, scope, :any_time) else :unknown
     :object(_) | :member(_, _) => :member(owner, name)
     else => :unknown
   }
@@ -316,83 +259,49 @@ fn Names.default_member(self, owner: Value, name: Str) -> Value {
   }
 }
 
-// With no position, the name may be read at any time, as it is from another scope.
-fn Names.variable(edit self, name: Str, scope: ScopeId, position: Size?) -> Value? {
-  if @local(name, scope, position) is some(value) { return value }
-  parent = @source.scopes[scope].parent else return @own_submodule(name, scope)
-  @variable(name, parent, none)
+fn Names.variable(edit self, name: Str, scope: ScopeId, time: ReadTime) -> Value? {
+  if @local(name, scope, time) is some(value) { return value }
+  if @source.scopes[scope].parent is some(parent) { return @variable(name, parent, :any_time) }
+
+  // A package gets a submodule from its own `from . import name`.
+  @bound_value(name, try @bindings.own_import(scope, name))
 }
 
-// What a package gets from its own `from . import name`, if nothing else there binds the name.
-fn Names.own_submodule(edit self, name: Str, scope: ScopeId) -> Value? {
-  if @binds(scope, name) { return none }
-  @bound_value(name, Site { scope, position: try (try @bindings[scope].get(name)).first() })
-}
-
-fn Names.local(edit self, name: Str, scope: ScopeId, position: Size?) -> Value? {
+fn Names.local(edit self, name: Str, scope: ScopeId, time: ReadTime) -> Value? {
   if @is_assigned_elsewhere(name, scope) { return Value.unknown }
-  agreed(@candidates(name, scope, position))
+  agreed(@candidates(name, scope, time))
 }
 
 fn Names.is_assigned_elsewhere(self, name: Str, scope: ScopeId) -> Bool {
   is_borrowed = @source.scopes[scope].borrowed.has(name)
-  id = if is_borrowed { @home(name, scope) } else { scope }
+  id = if is_borrowed { @bindings.home(name, scope) } else { scope }
   home = @source.scopes[id]
-  own_count = if is_borrowed { @positions(scope, name).size } else { 0 }
+  own_count = if is_borrowed { @bindings.sites(scope, name).size } else { 0 }
   home.unsettled.count(other => other == name) > own_count
     or (home.kind is :top_level | :class_body and @flow.patches(:definition(id), name))
 }
 
-fn Names.candidates(edit self, name: Str, scope: ScopeId, position: Size?) -> List<Value> {
-  bindings = @bindings_before(name, scope, position)
-  var candidates = bindings.filter_map(bound => @bound_value(name, Site { scope, position: bound }))
-  if bindings.last() is some(bound) and @surely_binds(scope, bound, position) { return candidates }
+fn Names.candidates(edit self, name: Str, scope: ScopeId, time: ReadTime) -> List<Value> {
+  visible = @bindings.visible(scope, name, time)
+  var candidates = visible.filter_map(binding => @bound_value(name, binding))
+  if visible.last() is some(earliest) and @bindings.surely_binds(earliest, time) {
+    return candidates
+  }
 
   // If those bindings are skipped, a class reads the name from outside, and so does a `global`.
-  is_in_class = position is not none and @source.scopes[scope].kind == :class_body
+  is_in_class = time is :at_step(_) and @source.scopes[scope].kind == :class_body
   if (is_in_class or @source.scopes[scope].borrowed.has(name))
       and @source.scopes[scope].parent is some(parent)
-      and @variable(name, parent, none) is some(outer) {
+      and @variable(name, parent, :any_time) is some(outer) {
     candidates.push(outer)
   }
 
   candidates
 }
 
-// The bindings and star imports that a read at that position may see, from the last to the first.
-fn Names.bindings_before(self, name: Str, scope: ScopeId, position: Size?) -> List<Size> {
-  steps = @source.scopes[scope].steps
-  var found = List<Size>()
-  for bound in reverse (@positions(scope, name) + @positions(scope, "*")).sorted() {
-    if position is some(used) and bound >= max(used, steps[used].loop_end()) { continue }
-    found.push(bound)
-    if @surely_binds(scope, bound, position) { break }
-  }
-
-  found
-}
-
-// Earlier bindings don't matter if this one can't be skipped. `__all__` may limit a star.
-pub fn Names.surely_binds(self, scope: ScopeId, bound: Size, position: Size?) -> Bool {
-  steps = @source.scopes[scope].steps
-  position is some(used)
-    and bound < used < (steps[bound].block_end else steps.size)
-    and steps[bound].action is :bind(_, _)
-}
-
 fn agreed(candidates: [Value]) -> Value? {
   first = try candidates.first()
   if candidates.all(candidate => candidate == first) { first } else { Value.unknown }
-}
-
-// This leaves out a package's own `from . import name`, which adds nothing to the package.
-fn Names.positions(self, scope: ScopeId, name: Str) -> List<Size> {
-  positions = @bindings[scope].get(name) else return []
-  positions.filter(position => {
-    :bind(_, :member(:module(module), imported)) =
-      @source.step(Site { scope, position }).action else return true
-    imported != name or @source.modules.get(module) != scope
-  })
 }
 
 // This is none for a star import that doesn't bring the name.
@@ -415,9 +324,9 @@ fn Names.bound_value(edit self, name: Str, site: Site) -> Value? {
 // An outside star that comes after a constant may be there to replace it, as local settings are.
 fn Names.starred_value(edit self, name: Str, module: Str, site: Site) -> Value? {
   if @source.modules.get(module) is some(scope) { return @exported(Export { scope, name }) }
-  follows_a_constant = @positions(site.scope, name).any(
-    position => position < site.position
-      and @source.step(Site { ..site, position }).action is :bind(_, expr)
+  follows_a_constant = @bindings.sites(site.scope, name).any(
+    binding => binding.position < site.position
+      and @source.step(binding).action is :bind(_, expr)
       and expr is :text(_) | :joined(_) | :number(_) | :nothing | :items(_) | :frozen_items(_)
   )
   if follows_a_constant { Value.unknown } else { none }
@@ -430,10 +339,6 @@ pub fn Names.has_known_callers(self, function: ScopeId) -> Bool { @callers.has(f
 pub fn Names.calls_of(self, function: ScopeId) -> read List<Site>? {
   if @factories.has(@source.scopes[function].name) { return none }
   @callers.get(function)
-}
-
-pub fn Names.returns(self, function: ScopeId) -> List<Site> {
-  @positions(function, "return").map(position => Site { scope: function, position })
 }
 
 // This is none if the call leaves the argument out.
@@ -460,7 +365,7 @@ fn Names.returned(edit self, site: Site) -> Value {
   :definition(function) = @value(@source.call(site).callee, site) else return :object(site)
   is_sole_call = @callers.get(function) is some([_])
   if not is_sole_call or @constructors.has(@source.scopes[function].name) { return :object(site) }
-  @local("return", function, none) else :nothing
+  @local("return", function, :any_time) else :nothing
 }
 
 fn Names.find_callers(edit self) {

@@ -56,7 +56,7 @@ fn sources(edit names: Names, expr: Expr, site: Site) -> List<(Expr, Site)> {
       call = Site { ..site, position }
       callee = names.source.call(call).callee
       :definition(function) = names.value(callee, call) else return [(callee, call)]
-      assigned(names, names.returns(function))
+      assigned(names, names.bindings.sites(function, "return"))
     }
     else => []
   }
@@ -84,7 +84,9 @@ fn find_pass(edit names: Names, scope: ScopeId, trail: Set<(Expr, Site)>, added:
       }
       :variable(name) => {
         bindings = names.bindings_behind(expr, site)
-        if bindings.any(binding => names.home(name, binding.scope) != binding.scope) { return none }
+        if bindings.any(binding => names.bindings.home(name, binding.scope) != binding.scope) {
+          return none
+        }
 
         own = bindings.filter(binding => binding.scope == scope)
         if not own.is_empty() {
@@ -102,7 +104,7 @@ fn find_pass(edit names: Names, scope: ScopeId, trail: Set<(Expr, Site)>, added:
 // How many of the loops around a read are sure to assign its variable first, on each turn.
 fn renewing_depth(names: Names, bindings: [Site], read_at: Site) -> Int {
   bindings
-      .filter(binding => names.surely_binds(binding.scope, binding.position, read_at.position))
+      .filter(binding => names.bindings.surely_binds(binding, :at_step(read_at.position)))
       .map(binding => names.source.step(binding).loop_ends.size)
       .max()
     else 0

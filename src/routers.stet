@@ -92,7 +92,7 @@ pub fn listed_callee(edit names: Names, conventions: Conventions, site: Site) ->
   // A function's own shorthand, as in `get = cache.lookup`, is only a route if it looks like one.
   rule = conventions.routes.get(listed.name) else return listed
   is_shorthand = names.source.call(site).callee is :variable(name)
-    and names.source.scopes[names.home(name, site.scope)].kind != :top_level
+    and names.source.scopes[names.bindings.home(name, site.scope)].kind != :top_level
     and applied_at(names.source, site) is none
     and not (argument(edit names, site, rule.path) is some(:text(path)) and path.has('/'))
   if is_shorthand { callee } else { listed }

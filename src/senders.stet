@@ -170,8 +170,8 @@ fn is_known_function(edit names: Names, expr: Expr, site: Site) -> Bool {
   match names.value(expr, site) {
     :definition(_) => true
     :object(maker) => names.deferred_call(maker) is not none
-    :unknown =>
-      expr is :variable(name) and not names.bound_in(names.home(name, site.scope)).has(name)
+    :unknown => expr is :variable(name)
+      and not names.bindings.names_in(names.bindings.home(name, site.scope)).has(name)
     other => is_from_outside(other)
   }
 }

@@ -239,7 +239,8 @@ fn import_of(source: Source, module: Str) -> Start? {
 // `from package import name` imports a submodule only if the package has no such name yet.
 fn submodules(edit names: Names, package: Str, name: Str) -> List<Start> {
   if name == "*" {
-    if not (names.source.modules.get(package) is some(scope) and names.binds(scope, "__all__")) {
+    if not (names.source.modules.get(package) is some(scope)
+        and names.bindings.binds(scope, "__all__")) {
       return []
     }
 
