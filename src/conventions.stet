@@ -58,6 +58,10 @@ pub fn parse(text: [u8]) -> Conventions { json.decode_strict<Conventions>(text) 
 pub fn Conventions.constructors(self) -> List<Text> { @apps + @sections.keys() }
 pub fn Conventions.methods(self) -> List<Text> { @routes.keys() + @mounts.keys() }
 
+pub fn Conventions.is_constructor(self, name: Str) -> Bool {
+  @apps.has(name) or @sections.has(name)
+}
+
 pub fn Conventions.is_template(self, file: Str) -> Bool {
   @templates.any(ending => file.ends_with(ending))
 }

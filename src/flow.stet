@@ -138,7 +138,7 @@ fn Tracer.add_store(edit self, edit names: Names, target: Expr, value: Expr, sit
 }
 
 fn Tracer.add_call(edit self, edit names: Names, call: Call, site: Site) {
-  name: Text = names.callee(site)?.name else ""
+  name: Text = names.callee(call.callee, site)?.name else ""
   called = names.value(call.callee, site)
   is_followed = called is :definition(_) or (called is :member(_, _) and @methods.has(name))
   var owners = List<Slot>(), file = names.source.top_level(site.scope)

@@ -13,8 +13,8 @@ pub type Sought = Map<Text, Owner>
 
 // Whether a call of `expr` is read as a call of one of them.
 pub fn is_read_as(edit names: Names, sought: Sought, expr: Expr, site: Site) -> Bool {
-  callee = names.listed_function(expr, site, name => sought.has(name)) else return false
-  owner = sought.get(callee.name) else return false
+  callee = names.listed_callee(expr, site, name => sought.has(name)) else return false
+  owner = sought[callee.name]
   match callee.owner {
     some(:module(module)) => owner.admits(names, module)
     none => owner is not :module(_) or (expr is :variable(name) and names.is_unbound(name, site))

@@ -1,6 +1,6 @@
 // Works out what the source's names stand for. A name only has a value here if every assignment
 // that could reach it agrees.
-part exports
+part assignments, callees, exports
 
 import graph
 import ./bindings { Bindings, ReadTime }
@@ -24,7 +24,7 @@ pub type Names {
   pub readonly source: read Source,
   pub readonly bindings: Bindings,
   importable: Set<Text>,  // Modules, and folders that only hold modules.
-  aliases: Set<Text>,  // The names that are bound to something of another name, in any scope.
+  aliases: Set<Text>,  // Only these names can lead to another, so no others are followed.
   values: Map<(Site, Text), Value?> = Map(),  // The bindings that have been worked out.
   exports: Map<Export, Value?> = Map(),  // And the modules' variables.
   constructors: Set<Text>,  // Calls of these make an object, even if the source defines them.
@@ -34,15 +34,6 @@ pub type Names {
 }
 
 pub fn Names.new(source: Source, conventions: Conventions) -> Names {
-  var aliases = Set<Text>()
-  for scope in source.scopes {
-    for step in scope.steps {
-      if step.action is :bind(name, value) and value.last_name() is some(other) and other != name {
-        aliases.add(name)
-      }
-    }
-  }
-
   var factories = Set<Text>()
   if conventions.factory() is some(name) { factories.add(name) }
   add_original_names(source, edit factories)
@@ -52,7 +43,7 @@ pub fn Names.new(source: Source, conventions: Conventions) -> Names {
     source,
     bindings: Bindings(source),
     importable,
-    aliases,
+    aliases: find_aliases(source),
     constructors: Set.of(conventions.constructors()),
     factories,
     flow: Flow.empty(),
@@ -89,67 +80,13 @@ pub fn Names.value(edit self, expr: Expr, site: Site) -> Value {
   }
 }
 
-// What a call calls, seen through aliases. `owner` is what's before the last dot.
-pub data Callee { owner: Value?, name: Text }
-
-pub fn Names.callee(edit self, site: Site) -> Callee? { @function(@source.call(site).callee, site) }
-
-pub fn Names.function(edit self, written: Expr, site: Site) -> Callee? {
-  match (@value(written, site), written) {
-    (:member(owner, name), _) => Callee { owner, name }
-    (:definition(scope), _) => Callee { owner: none, name: @source.scopes[scope].name }
-    (_, :member(_, name)) => Callee { owner: Value.unknown, name }
-    (_, :variable(name)) => Callee { owner: none, name }
-    else => none
-  }
-}
-
-// If a function's own name isn't listed, it goes by the listed alias that's nearest to it.
-pub fn Names.listed_function(
-  edit self,
-  written: Expr,
-  site: Site,
-  is_listed: fn(Str) -> Bool,
-) -> Callee? {
-  function = try @function(written, site)
-  name = written.last_name() else return function
-  if is_listed(function.name) or not (is_listed(name) or @aliases.has(name)) { return function }
-
-  // A partial may change the arguments, so it isn't just another name.
-  if @value(written, site) is :object(maker) and @deferred_call(maker) is not none {
-    return function
-  }
-
-  chain = graph.reachable([(written, site)], ((used, at)) => @aliased(used, at))
-  listed = chain.filter_map(((used, at)) => {
-    (_, alias) = try @named_variable(used, at)
-    if is_listed(alias) { some(alias) } else { none }
-  })
-
-  Callee { owner: none, name: listed.last() else return function }
-}
-
-// What a name is surely another name for.
-fn Names.aliased(edit self, expr: Expr, site: Site) -> List<(Expr, Site)> {
-  (scope, name) = @named_variable(expr, site) else return []
-  found = @bindings_behind(expr, site).filter_map(at => match @source.step(at).action {
-    :bind(_, assigned) => some((copy assigned, at))
-    :load_from(module, _) if @source.modules.has(module) and @bound_value(name, at) is not none =>
-      some((Expr.member(:module(module), name), at))
-    else => none
-  })
-
-  is_sole = found.size == 1 and not @is_assigned_elsewhere(name, scope)
-  if is_sole or @value(expr, site) != :unknown { found } else { [] }
-}
-
 // For `functools.partial(f, x)`, that's `f(x)`. It's none for any other call.
 pub fn Names.deferred_call(edit self, site: Site) -> Call? {
   call = @source.call(site)
   wrapped = try call.arguments.first()
   is_partial = match @value(call.callee, site) {
     :member(:module("functools"), "partial") => true
-    :unknown => @callee(site)?.name == "partial"  // A star import may have brought it.
+    :unknown => @callee(call.callee, site)?.name == "partial"  // A star import may have brought it.
     else => false
   }
 
@@ -160,65 +97,9 @@ pub fn Names.deferred_call(edit self, site: Site) -> Call? {
   }
 }
 
-// What may have been assigned to a name that has no one value, through aliases and imports. Any
-// other expression is its own origin.
-pub fn Names.origins(edit self, expr: Expr, site: Site) -> List<(Expr, Site)> {
-  var found = List<(Expr, Site)>()
-  _ = graph.reachable([(expr, site)], ((used, at)) => {
-    assigned = @assignments(used, at)
-    if assigned.is_empty() { found.push((used, at)) }
-    assigned
-  })
-
-  found
-}
-
-// This is for code that serves requests, by when other scopes have run to their ends.
-fn Names.assignments(edit self, expr: Expr, site: Site) -> List<(Expr, Site)> {
-  if @value(expr, site) != :unknown { return [] }
-  (scope, name) = @named_variable(expr, site) else return []
-  if @flow.patches(:definition(scope), name) { return [] }
-
-  time: ReadTime = if scope == site.scope { :at_step(site.position) } else { :after_its_end }
-  found = @bindings.from_inside(scope, name) + @bindings.visible(scope, name, time)
-  found.filter_map(at => match @source.step(at).action {
-    :bind(_, assigned) => some((copy assigned, at))
-    :load_from(module, _) if @bound_value(name, at) is not none =>
-      some((Expr.member(:module(module), name), at))
-    else => none
-  })
-}
-
-// The steps that may have bound a variable, or brought it by a star import, whenever it's read.
-pub fn Names.bindings_behind(edit self, expr: Expr, site: Site) -> List<Site> {
-  (scope, name) = @named_variable(expr, site) else return []
-  home = @source.scopes[scope]
-  is_read_here = scope == site.scope and expr is :variable(_)
-  time: ReadTime = if is_read_here { :at_step(site.position) } else { :any_time }
-  var found = @bindings.from_inside(scope, name) + @bindings.visible(scope, name, time)
-  if is_read_here and home.kind == :class_body and home.parent is some(parent) {
-    found.append(@bindings.visible(@bindings.home(name, parent), name, :any_time))
-  }
-
-  found
-}
-
 // Whether a name is built in, or comes from a star import of outside code.
 pub fn Names.is_unbound(edit self, name: Str, site: Site) -> Bool {
   @variable(name, site.scope, :at_step(site.position)) is none
-}
-
-// The scope and the name of the variable that `name`, `module.name` or `Class.name` reads.
-fn Names.named_variable(edit self, expr: Expr, site: Site) -> (ScopeId, Text)? {
-  match expr {
-    :variable(name) => (@bindings.home(name, site.scope), name)
-    :member(owner, name) => match @value(owner, site) {
-      :module(module) => (try @source.modules.get(module), name)
-      :definition(scope) if @source.scopes[scope].kind == :class_body => (scope, name)
-      else => none
-    }
-    else => none
-  }
 }
 
 pub fn Names.is_importable(self, module: Str) -> Bool { @importable.has(module) }
@@ -374,10 +255,11 @@ fn Names.find_callers(edit self) {
 
   var calls = Map<ScopeId, List<Site>>(), untraced = copy @source.mentions
   for site in @source.call_sites() {
-    called = @value(@source.call(site).callee, site)
+    written = @source.call(site).callee
+    called = @value(written, site)
     if called is :definition(function) {
       calls.get_or_insert(function, []).push(site)
-    } else if not is_from_outside(called) and @callee(site) is some(callee) {
+    } else if not is_from_outside(called) and @callee(written, site) is some(callee) {
       untraced.add(callee.name)
     }
   }

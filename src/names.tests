@@ -167,8 +167,10 @@ test "a callee is seen through aliases" {
   portal = source_of([("main.py", "from web import Section as S\nroute = S().route\nroute()")])
   [made, routed] = portal.call_sites() else panic("there are two calls")
   var names = Names(portal, example_conventions())
-  expect names.callee(made) == Callee { owner: Value.module("web"), name: "Section" }
-  expect names.callee(routed) == Callee { owner: Value.object(made), name: "route" }
+  expect names.callee(portal.call(made).callee, made)
+    == Callee { owner: Value.module("web"), name: "Section" }
+  expect names.callee(portal.call(routed).callee, routed)
+    == Callee { owner: Value.object(made), name: "route" }
 }
 
 test "a parameter is known if every call passes the same" {

@@ -44,9 +44,10 @@ fn is_result_of(call: Site, expr: Expr, site: Site) -> Bool {
 fn sources(edit names: Names, expr: Expr, site: Site) -> List<(Expr, Site)> {
   match expr {
     :member(owner, _) => [(owner, site)]
-    :variable(_) => {
+    :variable(name) => {
       bindings = names.bindings_behind(expr, site)
-      assigned(names, bindings)
+      without_stars = bindings.filter(at => names.source.step(at).action is :bind(_, _))
+      names.given_by(without_stars, name)
     }
     :parameter(position, keyword, _) => (names.calls_of(site.scope)
       else return [(:unknown, site)]).map(
@@ -56,17 +57,10 @@ fn sources(edit names: Names, expr: Expr, site: Site) -> List<(Expr, Site)> {
       call = Site { ..site, position }
       callee = names.source.call(call).callee
       :definition(function) = names.value(callee, call) else return [(callee, call)]
-      assigned(names, names.bindings.sites(function, "return"))
+      names.given_by(names.bindings.sites(function, "return"), "return")
     }
     else => []
   }
-}
-
-fn assigned(names: Names, bindings: [Site]) -> List<(Expr, Site)> {
-  bindings.filter_map(site => {
-    :bind(_, value) = names.source.step(site).action else return none
-    some((copy value, site))
-  })
 }
 
 // One run of a scope, or one turn of the first `depth` of the loops that are nested in it.

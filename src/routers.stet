@@ -75,19 +75,20 @@ pub fn find(edit names: Names, conventions: Conventions) -> Routers {
 
 // A method goes by its own name. A global decorator or a constructor may go by an alias.
 pub fn listed_callee(edit names: Names, conventions: Conventions, site: Site) -> Callee? {
-  callee = try names.callee(site)
+  written = names.source.call(site).callee
+  callee = try names.callee(written, site)
   if conventions.routes.has(callee.name) or conventions.mounts.has(callee.name) { return callee }
 
   makes_object = names.value(:result(site.position), site) == :object(site)
-  listed = try names.listed_function(
-    names.source.call(site).callee,
+  if makes_object and conventions.is_constructor(callee.name) { return callee }
+  alias = names.listed_alias(
+    written,
     site,
     name => conventions.routes.get(name)?.is_global == true
-      or (makes_object and (conventions.apps.has(name) or conventions.sections.has(name))),
-  )
-  if listed == callee or router_of(edit names, conventions, callee.owner) is not none {
-    return callee
-  }
+      or (makes_object and conventions.is_constructor(name)),
+  ) else return callee
+  if router_of(edit names, conventions, callee.owner) is not none { return callee }
+  listed = Callee { owner: none, name: alias }
 
   // A function's own shorthand, as in `get = cache.lookup`, is only a route if it looks like one.
   rule = conventions.routes.get(listed.name) else return listed
@@ -195,7 +196,7 @@ fn looks_like_route(edit names: Names, site: Site) -> Bool {
 fn router_of(edit names: Names, conventions: Conventions, value: Value?) -> Site? {
   some(:object(site)) = value else return none
   name = (try listed_callee(edit names, conventions, site)).name
-  if conventions.apps.has(name) or conventions.sections.has(name) { site } else { none }
+  if conventions.is_constructor(name) { site } else { none }
 }
 
 fn read_route(edit names: Names, site: Site, rule: RouteRule) -> Route {

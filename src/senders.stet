@@ -119,8 +119,8 @@ fn Finder.senders(self, edit names: Names, expr: Expr, site: Site) -> List<Sende
 }
 
 fn Finder.by_name(self, edit names: Names, expr: Expr, site: Site) -> List<Sender> {
-  function = names.listed_function(expr, site, name => @rules.has(name)) else return []
-  [Sender(@rules.get(function.name) else return [])]
+  callee = names.listed_callee(expr, site, name => @rules.has(name)) else return []
+  [Sender(@rules[callee.name])]
 }
 
 fn Finder.find_sent(self, edit names: Names) -> List<Sent> {
