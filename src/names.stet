@@ -1,6 +1,12 @@
 // Works out what the source's names stand for. A name only has a value here if every assignment
-// that could reach it agrees.
-part assignments, callees, exports
+// that could reach it agrees. bindings.stet finds those, and each part answers a related question:
+//
+//   assignments  What may a name have been given, if it has no one value?
+//   callees      Which names does a function go by?
+//   callers      Where is a function called?
+//   exports      What do other modules get for a module's variable?
+//   partials     Which call does a `functools.partial` stand for?
+part assignments, callees, callers, exports, partials
 
 import graph
 import ./bindings { Bindings, ReadTime }
@@ -34,10 +40,6 @@ pub type Names {
 }
 
 pub fn Names.new(source: Source, conventions: Conventions) -> Names {
-  var factories = Set<Text>()
-  if conventions.factory() is some(name) { factories.add(name) }
-  add_original_names(source, edit factories)
-
   importable = Set.of(source.modules.keys().flat_map(name => lineage(name)))
   var names = Names {
     source,
@@ -45,7 +47,7 @@ pub fn Names.new(source: Source, conventions: Conventions) -> Names {
     importable,
     aliases: find_aliases(source),
     constructors: Set.of(conventions.constructors()),
-    factories,
+    factories: factory_names(source, conventions),
     flow: Flow.empty(),
   }
 
@@ -77,23 +79,6 @@ pub fn Names.value(edit self, expr: Expr, site: Site) -> Value {
     :definition(scope) => :definition(scope)
     :parameter(position, keyword, fallback) => @parameter(site.scope, position, keyword, fallback)
     :among(_) | :unknown => :unknown
-  }
-}
-
-// For `functools.partial(f, x)`, that's `f(x)`. It's none for any other call.
-pub fn Names.deferred_call(edit self, site: Site) -> Call? {
-  call = @source.call(site)
-  wrapped = try call.arguments.first()
-  is_partial = match @value(call.callee, site) {
-    :member(:module("functools"), "partial") => true
-    :unknown => @callee(call.callee, site)?.name == "partial"  // A star import may have brought it.
-    else => false
-  }
-
-  if is_partial {
-    Call { ..call, callee: wrapped, arguments: call.arguments[1..] }
-  } else {
-    none
   }
 }
 
@@ -213,15 +198,6 @@ fn Names.starred_value(edit self, name: Str, module: Str, site: Site) -> Value? 
   if follows_a_constant { Value.unknown } else { none }
 }
 
-// Whether the function only runs from calls that are seen to name it.
-pub fn Names.has_known_callers(self, function: ScopeId) -> Bool { @callers.has(function) }
-
-// This is none unless they're all in the source, and are known.
-pub fn Names.calls_of(self, function: ScopeId) -> read List<Site>? {
-  if @factories.has(@source.scopes[function].name) { return none }
-  @callers.get(function)
-}
-
 // This is none if the call leaves the argument out.
 pub fn Names.argument(edit self, site: Site, position: Size?, keyword: Str?) -> Value? {
   call = @source.call(site)
@@ -249,32 +225,6 @@ fn Names.returned(edit self, site: Site) -> Value {
   @local("return", function, :any_time) else :nothing
 }
 
-fn Names.find_callers(edit self) {
-  @callers.clear()
-  @forget_values()
-
-  var calls = Map<ScopeId, List<Site>>(), untraced = copy @source.mentions
-  for site in @source.call_sites() {
-    written = @source.call(site).callee
-    called = @value(written, site)
-    if called is :definition(function) {
-      calls.get_or_insert(function, []).push(site)
-    } else if not is_from_outside(called) and @callee(written, site) is some(callee) {
-      untraced.add(callee.name)
-    }
-  }
-
-  add_original_names(@source, edit untraced)
-
-  for id, scope in @source.scopes {
-    if scope.kind == :function and not untraced.has(scope.name) {
-      @callers[id] = calls.get(id) else []
-    }
-  }
-
-  @forget_values()  // They were worked out before any parameter was known.
-}
-
 fn Names.forget_values(edit self) {
   @values.clear()
   @exports.clear()
@@ -282,18 +232,4 @@ fn Names.forget_values(edit self) {
 
 pub fn is_from_outside(value: Value) -> Bool {
   value is :member(owner, _) and (owner is :module(_) or is_from_outside(owner))
-}
-
-// After `from m import f as g`, a use of g is a use of f.
-fn add_original_names(source: Source, edit used: Set<Text>) {
-  count_before = used.size
-  for scope in source.scopes {
-    for step in scope.steps {
-      if step.action is :bind(alias, :member(_, original)) and used.has(alias) {
-        used.add(original)
-      }
-    }
-  }
-
-  if used.size > count_before { add_original_names(source, edit used) }
 }
