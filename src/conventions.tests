@@ -1,27 +1,41 @@
-import ./helpers { example_conventions, example_json }
+// A file with one route. It has only the required fields, unless `more` gives another.
+fn file_with(form: Str = "<kind:name>", route: Str = "", more: Str = "") -> Text {
+  """
+    \{ "entry": "app", {more}
+      "blanks": \{ "form": "{form}", "kinds": \{} },
+      "routes": \{ "page": \{ {route} } } }
+    """
+}
 
-fn complaint(old_text: Str, new_text: Str) -> Text {
-  _ = parse(example_json.replace(old_text, new_text)) catch e { return "{e}" }
+fn complaint(file: Str) -> Text {
+  _ = parse(file) catch e { return "{e}" }
   "none"
 }
 
 test "what's left out has a default" {
-  rule = example_conventions().routes.get("page") else panic("the example has it")
+  rule = parse(file_with()).routes["page"]
   expect rule.path == Argument { position: 0 } and rule.default_methods == ["GET"]
 }
 
+test "a list that's left out is the same as an empty one" {
+  field = each("loaders", "exclude", "templates", "served_elsewhere")
+  expect parse(file_with(more: "\"{field}\": [],")) == parse(file_with())
+}
+
 test "a mistake is refused, with its place" {
-  expect complaint(`"exclude"`, `"exclued"`).starts_with("line 21: exclued isn't allowed here")
-  expect complaint(`"keyword": "methods"`, "")
-    == `"routes.*.methods, line 15": needs a position or a keyword`
-  expect complaint(`["POST"]`, "[]")
-    == `"routes.*.default_methods, line 16": needs at least one method`
-  expect complaint(`"POST"`, `"*"`).ends_with("isn't the name of one method")
-  expect complaint("<kind:name>", ":name").starts_with(`"blanks.form": must be "<kind:name>"`)
+  expect complaint(file_with(more: "\n\"exclued\": [],"))
+    .starts_with("line 2: exclued isn't allowed here")
+  expect complaint(file_with(route: `"methods": {}`))
+    == `"routes.*.methods, line 3": needs a position or a keyword`
+  expect complaint(file_with(route: `"default_methods": []`))
+    == `"routes.*.default_methods, line 3": needs at least one method`
+  expect complaint(file_with(route: `"default_methods": ["*"]`))
+    .ends_with("isn't the name of one method")
+  expect complaint(file_with(form: ":name")).starts_with(`"blanks.form": must be "<kind:name>"`)
 }
 
 test "an address that's served elsewhere begins with a slash" {
   entry = each("static", "", "https://cdn.example/")
-  expect complaint(`"exclude"`, "\"served_elsewhere\": [\"{entry}\"], \"exclude\"")
+  expect complaint(file_with(more: "\"served_elsewhere\": [\"{entry}\"],"))
     .ends_with("must begin with /")
 }

@@ -30,7 +30,7 @@ pub fn source_of(files: [(Str, Str)]) -> Source {
 
 const example_file: [u8] = embed "../example/conventions.json"
 
-// Most tests have no templates, so this leaves out the fields from there on.
-pub const example_json: List<u8> = concat([example_file.cut_bytes(",\n  \"templates\"").0, "\n}\n"])
-
-pub fn example_conventions() -> Conventions { conventions.parse(example_json) }
+// Most tests have no templates, and no other server.
+pub fn example_conventions() -> Conventions {
+  Conventions { ..conventions.parse(example_file), templates: [], served_elsewhere: [] }
+}

@@ -1,72 +1,85 @@
-import server/scenarios { CommandResult, read_file, run_command, write_file }
-import ./helpers { example_json }
+import server/scenarios { CommandResult, run_command, write_file }
+import ./conventions { Argument, RouteRule }
+import ./helpers { example_conventions }
 
-// Starts a machine whose portal is one file, src/site.py.
-fn with_portal(code: Str, scene: fn()) {
+// A test that needs other conventions says what differs, as in `Conventions { ..usual, entry: … }`.
+const usual = Conventions { ..example_conventions(), entry: "app" }
+
+// Each file's path and text.
+type Files = List<(Text, Text)>
+
+// Plays a scene on a machine that has the conventions in team.json, and the files below src/.
+fn with_portal(team: Conventions, files: Files, scene: fn()) {
   scenarios.run(main, autostart: false, () => {
-    write_file("team.json", example_json.replace("portal.app:create_app", "site"))
-    write_file("src/site.py", "app = Portal()\n{code}")
+    write_file("team.json", json.encode(team))
+    for (name, text) in files { write_file("src/{name}", text) }
     scene()
   })
 }
+
+fn run_check() -> CommandResult { run_command("team.json src") }
+fn ask(request: Str) -> CommandResult { run_command("team.json src --request '{request}'") }
 
 const general = "@app.page('/<name>')\ndef plan(name): pass\n"
 const specific = "@app.page('/new')\ndef new(): pass\n"
 
 test "a hidden page fails the check" with scenarios {
   stdout = """
-    Pages of the app at site.py:1
-      GET  /<name>  plan  site.py:2
-      GET  /new     new   site.py:4
+    Pages of the app at app.py:1
+      GET  /<name>  plan  app.py:2
+      GET  /new     new   app.py:4
 
     Collisions
       hidden: GET /new
-        wins   /<name>  plan  site.py:2
-        loses  /new     new   site.py:4
+        wins   /<name>  plan  app.py:2
+        loses  /new     new   app.py:4
 
     2 pages, 1 collision (0 harmless), 0 redirects (0 dead, 0 computed), 0 warnings
 
     """
-  with_portal(general + specific, () => {
-    expect run_command("team.json src") == CommandResult { exit_code: 1, stdout }
+  app = "app = Portal()\n{general}{specific}"
+  with_portal(usual, [("app.py", app)], () => {
+    expect run_check() == CommandResult { exit_code: 1, stdout }
   })
 }
 
 test "a special case passes" with scenarios {
-  with_portal(specific + general, () => {
-    write_file("src/tests/broken.py", ")")
-    ran = run_command("team.json src")
+  files: Files = [("app.py", "app = Portal()\n{specific}{general}"), ("tests/broken.py", ")")]
+  with_portal(usual, files, () => {
+    ran = run_check()
     expect ran.exit_code == 0 and ran.stdout.contains("harmless special case: GET /new\n")
   })
 }
 
 test "special cases that together hide a page fail the check" with scenarios {
+  var team = usual
+  team.blanks.kinds["rest"] = :catch_all_or_empty
   code = ["/<x>", "/<x>/<rest:r>", "/<path:p>"].map(path => "app.page('{path}')(view)\n").join("")
-  with_portal(code, () => {
-    team = read_file("team.json") else panic("with_portal wrote it")
-    write_file("team.json", team.replace(`"string": "text"`, `"rest": "catch_all_or_empty"`))
-    ran = run_command("team.json src")
+  with_portal(team, [("app.py", "app = Portal()\n{code}")], () => {
+    ran = run_check()
     finding =
-      "Pages that their special cases hide\n  site.py:4: no GET request is left for /<path:p>\n\n"
+      "Pages that their special cases hide\n  app.py:4: no GET request is left for /<path:p>\n\n"
     expect ran.exit_code == 1 and ran.stdout.contains(finding)
   })
 }
 
 test "a partly hidden page fails the check" with scenarios {
-  with_portal("app.page('/a/<x>')(view)\napp.page('/<x>/b')(view)", () => {
-    ran = run_command("team.json src")
+  app = "app = Portal()\napp.page('/a/<x>')(view)\napp.page('/<x>/b')(view)"
+  with_portal(usual, [("app.py", app)], () => {
+    ran = run_check()
     finding = """
         partly hidden: GET /a/b
-          wins   /a/<x>  -  site.py:2
-          loses  /<x>/b  -  site.py:3
+          wins   /a/<x>  -  app.py:2
+          loses  /<x>/b  -  app.py:3
       """
     expect ran.exit_code == 1 and ran.stdout.contains(finding)
   })
 }
 
 test "a fault in a second app outweighs a harmless case and a warning" with scenarios {
-  with_portal("{specific}{general}redirect('next')\napp = Portal()\n{general}{specific}", () => {
-    ran = run_command("team.json src")
+  app = "app = Portal()\n{specific}{general}redirect('next')\napp = Portal()\n{general}{specific}"
+  with_portal(usual, [("app.py", app)], () => {
+    ran = run_check()
     summary = "4 pages, 2 collisions (1 harmless), 0 redirects (0 dead, 0 computed), 1 warning\n"
     expect ran.exit_code == 1 and ran.stdout.ends_with(summary)
   })
@@ -78,89 +91,94 @@ test "a page is registered when its decorator is applied" with scenarios {
     "app.page('/<name>')(app.page('/new')(view))",
     "def with_new(): app.page('/new')(view); return keep\n@with_new()\n{general}",
   )
-  with_portal(code, () => {
-    ran = run_command("team.json src")
+  with_portal(usual, [("app.py", "app = Portal()\n{code}")], () => {
+    ran = run_check()
     expect ran.exit_code == 0 and ran.stdout.contains("harmless special case: GET /new\n")
   })
 }
 
 test "no winner is named among plugins" with scenarios {
-  with_portal("for name in plugins: import_module(name)", () => {
-    write_file("src/a.py", "from site import app\n{general}")
-    write_file("src/b.py", "from site import app\n{specific}")
-    ran = run_command("team.json src")
+  files: Files = [
+    ("app.py", "app = Portal()\nfor name in plugins: import_module(name)"),
+    ("a.py", "from app import app\n{general}"),
+    ("b.py", "from app import app\n{specific}"),
+  ]
+  with_portal(usual, files, () => {
+    ran = run_check()
     expect ran.exit_code == 1 and ran.stdout.contains("order unknown: GET /new\n")
     expect ran.stdout.count("(may not be registered)") == 2 and not ran.stdout.contains("wins")
   })
 }
 
 test "a redirect that leads nowhere fails the check" with scenarios {
-  with_portal("{specific}redirect('/new')\nredirect('/old')", () => {
-    ran = run_command("team.json src")
+  app = "app = Portal()\n{specific}redirect('/new')\nredirect('/old')"
+  with_portal(usual, [("app.py", app)], () => {
+    ran = run_check()
     expect ran.exit_code == 1
-    expect ran.stdout.contains("Redirects that lead nowhere\n  site.py:5: no page matches /old\n\n")
+    expect ran.stdout.contains("Redirects that lead nowhere\n  app.py:5: no page matches /old\n\n")
   })
 }
 
 test "a redirect may lead to a page of any app, if that accepts GET" with scenarios {
   code = "Portal().page('/a')(view)\napp.form('/b')(view)\nredirect('/a')\nredirect('/b')"
-  with_portal(code, () => {
-    ran = run_command("team.json src")
+  with_portal(usual, [("app.py", "app = Portal()\n{code}")], () => {
+    ran = run_check()
     expect ran.exit_code == 1
-    expect ran.stdout.contains("nowhere\n  site.py:5: no page at /b accepts GET\n\n")
+    expect ran.stdout.contains("nowhere\n  app.py:5: no page at /b accepts GET\n\n")
   })
 }
 
 test "an incomplete check doesn't pass" with scenarios {
-  with_portal(specific, () => {
-    file = each("site.py", "other.py")
-    write_file("src/{file}", ")")
-    ran = run_command("team.json src")
-    expect ran.exit_code == 3 and ran.stdout.contains("  {file}:1: can't be read: unmatched ')'\n")
+  with_portal(usual, [("app.py", "app = Portal()\n{specific}")], () => {
+    broken = each("app.py", "other.py")
+    write_file("src/{broken}", ")")
+    ran = run_check()
+    expect ran.exit_code == 3
+      and ran.stdout.contains("  {broken}:1: can't be read: unmatched ')'\n")
   })
 }
 
 test "a folder that can't be listed in full stops the check" with scenarios {
-  with_portal(specific, () => {
-    write_file("src/other.py", "")
+  with_portal(usual, [("app.py", "app = Portal()\n{specific}"), ("other.py", "")], () => {
     scenarios.main_host().edit_disk(disk => { disk.denied = ["src/other.py"] })
     stderr = "portal-routes: \"src\": access is denied\n"
-    expect run_command("team.json src") == CommandResult { exit_code: 2, stderr }
+    expect run_check() == CommandResult { exit_code: 2, stderr }
   })
 }
 
 test "nor does a check that found no pages" with scenarios {
-  with_portal("", () => { expect run_command("team.json src").exit_code == 3 })
+  with_portal(usual, [("app.py", "app = Portal()")], () => { expect run_check().exit_code == 3 })
 }
 
 test "the source folder may be the entry's package" with scenarios {
-  with_portal("", () => {
-    write_file("package/__init__.py", "app = Portal()\nimport site.pages")
-    write_file("package/pages.py", "from . import app\n{specific}")
-    expect run_command("team.json package").exit_code == 0
+  files: Files = [
+    ("__init__.py", "app = Portal()\nimport site.pages"),
+    ("pages.py", "from . import app\n{specific}"),
+  ]
+  with_portal(Conventions { ..usual, entry: "site" }, files, () => {
+    expect run_check().exit_code == 0
   })
 }
 
 test "the folder that imports start from may have an __init__.py" with scenarios {
-  with_portal("", () => {
-    write_file("team.json", example_json.replace("portal.app:create_app", "shop.app"))
-    write_file("top/__init__.py", "")
-    write_file("top/shop/app.py", "app = Portal()\n{specific}")
-    expect run_command("team.json top").exit_code == 0
+  files: Files = [("__init__.py", ""), ("shop/app.py", "app = Portal()\n{specific}")]
+  with_portal(Conventions { ..usual, entry: "shop.app" }, files, () => {
+    expect run_check().exit_code == 0
   })
 }
 
 test "a file that Python wouldn't import changes nothing" with scenarios {
-  with_portal("", () => {
-    write_file("team.json", example_json.replace("portal.app:create_app", "shop.app"))
-    write_file("top/shop/{each("app", "app/__init__")}.py", "app = Portal()\n{specific}")
-    write_file("top/shop/__init__.py", "")
-    command = "team.json {each("top", "top/shop")}"
+  files: Files = [
+    ("shop/{each("app", "app/__init__")}.py", "app = Portal()\n{specific}"),
+    ("shop/__init__.py", ""),
+  ]
+  with_portal(Conventions { ..usual, entry: "shop.app" }, files, () => {
+    command = "team.json {each("src", "src/shop")}"
     expected = run_command(command)
     expect expected.exit_code == 0
 
     stray = each("__init__", "app", "shop.app", "shop.app/__init__", "shop/shop", "shop/app.old")
-    write_file("top/{stray}.py", "")
+    write_file("src/{stray}.py", "")
     expect run_command(command) == expected
   })
 }
@@ -168,11 +186,10 @@ test "a file that Python wouldn't import changes nothing" with scenarios {
 test "wrong input exits with 2" with scenarios {
   (arguments, message) = each(
     ("team.json nowhere", `"nowhere": no such file or folder`),
-    ("team.json other", "the conventions' entry isn't in the source"),
-    ("other/empty.json src", "in the conventions: "),
+    ("team.json src/other", "the conventions' entry isn't in the source"),
+    ("src/other/empty.json src", "in the conventions: "),
   )
-  with_portal("", () => {
-    write_file("other/empty.json", `{}`)
+  with_portal(usual, [("app.py", "app = Portal()"), ("other/empty.json", `{}`)], () => {
     ran = run_command(arguments)
     expect ran.exit_code == 2
       and ran.stdout == ""
@@ -181,32 +198,28 @@ test "wrong input exits with 2" with scenarios {
 }
 
 test "so does a wrong command line" with scenarios {
-  with_portal(specific, () => { expect run_command("team.json").exit_code == 2 })
+  with_portal(usual, [("app.py", "app = Portal()\n{specific}")], () => {
+    expect run_command("team.json").exit_code == 2
+  })
 }
 
 test "another team's conventions" with scenarios {
-  with_portal("", () => {
-    write_file(
-      "team.json",
-      [
-        `{"entry": "site", "blanks": {"form": "{name:kind}", "kinds": {"path": "catch_all_or_empty"}},`,
-        `"apps": ["FastAPI"], "sections": {"APIRouter": {"prefix": {"keyword": "prefix"}}},`,
-        `"mounts": {"include_router": {}}, "routes": {"get": {}}}`,
-      ].join(""),
-    )
-    write_file(
-      "src/site.py",
-      [
-        `app = fastapi.FastAPI()`,
-        `files = fastapi.APIRouter(prefix="/files")`,
-        `@files.get("/{name:path}")`,
-        `async def download(name): return cache.get("/files")`,
-        `@files.get("/")`,
-        `async def listing(): pass`,
-        `app.include_router(files)`,
-      ].join("\n"),
-    )
-    ran = run_command("team.json src")
+  team = conventions.parse(concat([
+    `{"entry": "app", "blanks": {"form": "{name:kind}", "kinds": {"path": "catch_all_or_empty"}},`,
+    `"apps": ["FastAPI"], "sections": {"APIRouter": {"prefix": {"keyword": "prefix"}}},`,
+    `"mounts": {"include_router": {}}, "routes": {"get": {}}}`,
+  ]))
+  app = """
+    app = fastapi.FastAPI()
+    files = fastapi.APIRouter(prefix="/files")
+    @files.get("/\{name:path}")
+    async def download(name): return cache.get("/files")
+    @files.get("/")
+    async def listing(): pass
+    app.include_router(files)
+    """
+  with_portal(team, [("app.py", app)], () => {
+    ran = run_check()
     expect ran.stdout.contains("  hidden: GET /files/\n") and ran.stdout.ends_with(" 0 warnings\n")
   })
 }
@@ -214,31 +227,19 @@ test "another team's conventions" with scenarios {
 test "a team with global decorators, whose redirects keep the method" with scenarios {
   stdout = """
     Pages
-      POST  /pay  pay  site.py:2
+      POST  /pay  pay  app.py:2
 
     1 page, 0 collisions (0 harmless), 1 redirect (0 dead, 0 computed), 0 warnings
 
     """
-  with_portal("@post('/pay')\ndef pay(): return Redirect('/pay')", () => {
-    write_file(
-      "team.json",
-      [
-        `{"entry": "site", "blanks": {"form": "<name:kind>", "kinds": {}},`,
-        `"routes": {"post": {"is_global": true, "default_methods": ["POST"]}},`,
-        `"redirects": {"Redirect": {"default_status": 307}}}`,
-      ].join(""),
-    )
-    expect run_command("team.json src") == CommandResult { exit_code: 0, stdout }
-  })
-}
-
-// Checks a portal whose entry is src/app.py.
-fn expect_report(files: [(Str, Str)], exit_code: u8, expected: Str) {
-  with_portal("", () => {
-    write_file("team.json", example_json.replace("portal.app:create_app", "app"))
-    write_file("src/site.py", "")
-    for (name, code) in files { write_file("src/{name}", code) }
-    expect run_command("team.json src") == CommandResult { exit_code, stdout: "{expected}\n" }
+  team = conventions.parse(concat([
+    `{"entry": "app", "blanks": {"form": "<name:kind>", "kinds": {}},`,
+    `"routes": {"post": {"is_global": true, "default_methods": ["POST"]}},`,
+    `"redirects": {"Redirect": {"default_status": 307}}}`,
+  ]))
+  app = "app = Portal()\n@post('/pay')\ndef pay(): return Redirect('/pay')"
+  with_portal(team, [("app.py", app)], () => {
+    expect run_check() == CommandResult { exit_code: 0, stdout }
   })
 }
 
@@ -257,7 +258,7 @@ test "a call of a partial is a redirect, with the partial's status unless it giv
         if again: return resend("/pay")
         return resend("/pay", code=302)
     """
-  expected = """
+  stdout = """
     Pages of the app at app.py:5
       POST  /pay  pay  app.py:6
       POST  /old  old  app.py:8
@@ -267,8 +268,11 @@ test "a call of a partial is a redirect, with the partial's status unless it giv
       app.py:11: no page at /pay accepts GET
 
     2 pages, 0 collisions (0 harmless), 3 redirects (2 dead, 0 computed), 0 warnings
+
     """
-  expect_report([("app.py", app)], 1, expected)
+  with_portal(usual, [("app.py", app)], () => {
+    expect run_check() == CommandResult { exit_code: 1, stdout }
+  })
 }
 
 test "a partial that's given its target is one redirect, at its own line" with scenarios {
@@ -287,7 +291,7 @@ test "a partial that's given its target is one redirect, at its own line" with s
     moved = functools.partial(redirect, code=301)
     to_login = functools.partial(redirect, "/login")
     """
-  expected = """
+  stdout = """
     Pages of the app at app.py:3
       GET  /     home  app.py:4
       GET  /old  old   app.py:6
@@ -296,8 +300,11 @@ test "a partial that's given its target is one redirect, at its own line" with s
       go.py:4: no page matches /login
 
     2 pages, 0 collisions (0 harmless), 2 redirects (1 dead, 0 computed), 0 warnings
+
     """
-  expect_report([("app.py", app), ("go.py", go)], 1, expected)
+  with_portal(usual, [("app.py", app), ("go.py", go)], () => {
+    expect run_check() == CommandResult { exit_code: 1, stdout }
+  })
 }
 
 test "a mount that may be skipped still leaves out a page that comes after it" with scenarios {
@@ -313,7 +320,7 @@ test "a mount that may be skipped still leaves out a page that comes after it" w
     @app.page("/")
     def home(): return redirect("/esim/order")
     """
-  expected = """
+  stdout = """
     Pages of the app at app.py:3
       GET  /  home  app.py:9
 
@@ -324,8 +331,11 @@ test "a mount that may be skipped still leaves out a page that comes after it" w
       app.py:7: this is added after its section was mounted, so that mount leaves it out
 
     1 page, 0 collisions (0 harmless), 1 redirect (1 dead, 0 computed), 1 warning
+
     """
-  expect_report([("app.py", app)], 1, expected)
+  with_portal(usual, [("app.py", app)], () => {
+    expect run_check() == CommandResult { exit_code: 1, stdout }
+  })
 }
 
 test "a redirect passes if its only page may or may not be registered" with scenarios {
@@ -341,14 +351,17 @@ test "a redirect passes if its only page may or may not be registered" with scen
     @app.page("/")
     def home(): return redirect("/esim/order")
     """
-  expected = """
+  stdout = """
     Pages of the app at app.py:3
       GET  /esim/order  order  app.py:5  (may not be registered)
       GET  /            home   app.py:9
 
     2 pages, 0 collisions (0 harmless), 1 redirect (0 dead, 0 computed), 0 warnings
+
     """
-  expect_report([("app.py", app)], 0, expected)
+  with_portal(usual, [("app.py", app)], () => {
+    expect run_check() == CommandResult { exit_code: 0, stdout }
+  })
 }
 
 test "an overlap that has its own page is harmless" with scenarios {
@@ -362,7 +375,7 @@ test "an overlap that has its own page is harmless" with scenarios {
     @app.page("/<topic>/help")
     def hint(topic): ...
     """
-  expected = """
+  stdout = """
     Pages of the app at app.py:2
       GET  /plans/help    both  app.py:3
       GET  /plans/<name>  plan  app.py:5
@@ -381,8 +394,11 @@ test "an overlap that has its own page is harmless" with scenarios {
         loses  /<topic>/help  hint  app.py:7
 
     3 pages, 3 collisions (3 harmless), 0 redirects (0 dead, 0 computed), 0 warnings
+
     """
-  expect_report([("app.py", app)], 0, expected)
+  with_portal(usual, [("app.py", app)], () => {
+    expect run_check() == CommandResult { exit_code: 0, stdout }
+  })
 }
 
 test "it's harmless even if the order of the two is unknown" with scenarios {
@@ -398,7 +414,7 @@ test "it's harmless even if the order of the two is unknown" with scenarios {
         @app.page("/<topic>/help")
         def hint(topic): ...
     """
-  expected = """
+  stdout = """
     Pages of the app at app.py:2
       GET  /plans/help    both  app.py:3
       GET  /plans/<name>  plan  app.py:6  (may not be registered)
@@ -417,8 +433,11 @@ test "it's harmless even if the order of the two is unknown" with scenarios {
         loses  /<topic>/help  hint  app.py:9
 
     3 pages, 3 collisions (3 harmless), 0 redirects (0 dead, 0 computed), 0 warnings
+
     """
-  expect_report([("app.py", app)], 0, expected)
+  with_portal(usual, [("app.py", app)], () => {
+    expect run_check() == CommandResult { exit_code: 0, stdout }
+  })
 }
 
 test "it isn't if that page lacks a method that the two share" with scenarios {
@@ -432,7 +451,7 @@ test "it isn't if that page lacks a method that the two share" with scenarios {
     @app.page("/<topic>/help", methods=["GET", "POST"])
     def hint(topic): ...
     """
-  expected = """
+  stdout = """
     Pages of the app at app.py:2
       GET       /plans/help    both  app.py:3
       GET,POST  /plans/<name>  plan  app.py:5
@@ -450,8 +469,11 @@ test "it isn't if that page lacks a method that the two share" with scenarios {
         loses  /<topic>/help  hint  app.py:7
 
     3 pages, 3 collisions (2 harmless), 0 redirects (0 dead, 0 computed), 0 warnings
+
     """
-  expect_report([("app.py", app)], 1, expected)
+  with_portal(usual, [("app.py", app)], () => {
+    expect run_check() == CommandResult { exit_code: 1, stdout }
+  })
 }
 
 test "nor if it lacks an address that they share" with scenarios {
@@ -465,7 +487,7 @@ test "nor if it lacks an address that they share" with scenarios {
     @app.page("/<topic>/help/<tab>")
     def hint(topic, tab): ...
     """
-  expected = """
+  stdout = """
     Pages of the app at app.py:2
       GET  /plans/help/<int:n>  both  app.py:3
       GET  /plans/<name>/<tab>  plan  app.py:5
@@ -483,8 +505,11 @@ test "nor if it lacks an address that they share" with scenarios {
         loses  /<topic>/help/<tab>  hint  app.py:7
 
     3 pages, 3 collisions (2 harmless), 0 redirects (0 dead, 0 computed), 0 warnings
+
     """
-  expect_report([("app.py", app)], 1, expected)
+  with_portal(usual, [("app.py", app)], () => {
+    expect run_check() == CommandResult { exit_code: 1, stdout }
+  })
 }
 
 test "a redirect may lead to an address that's served elsewhere, or below one" with scenarios {
@@ -496,16 +521,14 @@ test "a redirect may lead to an address that's served elsewhere, or below one" w
     ("/<name>", "/a", 1),
     ("/new", "/new", 0),
   )
-  with_portal("{specific}redirect('{link}')", () => {
-    team = read_file("team.json") else panic("with_portal wrote it")
-    write_file(
-      "team.json",
-      team.replace(`"exclude"`, "\"served_elsewhere\": [\"{entry}\"], \"exclude\""),
-    )
-    ran = run_command("team.json src")
+  app = "app = Portal()\n{specific}redirect('{link}')"
+  with_portal(Conventions { ..usual, served_elsewhere: [entry] }, [("app.py", app)], () => {
+    ran = run_check()
     expect ran.exit_code == exit_code and ran.stdout.contains("\n1 page, 0 collisions")
   })
 }
+
+const with_templates = Conventions { ..usual, templates: [".html"] }
 
 const billing = """
   from web import Portal, Section
@@ -521,23 +544,6 @@ const billing = """
   def pay(n): ...
   app.mount(bills)
   """
-
-// Starts a machine whose conventions have `fields` in place of their exclusions.
-fn with_billing(fields: Str, scene: fn()) {
-  scenarios.run(main, autostart: false, () => {
-    team = example_json.replace("portal.app:create_app", "app")
-    write_file("team.json", team.replace(`"exclude": ["tests"]`, fields))
-    write_file("src/app.py", billing)
-    scene()
-  })
-}
-
-fn expect_billing(fields: Str, files: [(Str, Str)], expected: CommandResult) {
-  with_billing(fields, () => {
-    for (name, text) in files { write_file("src/{name}", text) }
-    expect run_command("team.json src") == expected
-  })
-}
 
 test "a link or a form that leads nowhere fails the check" with scenarios {
   menu = """
@@ -567,15 +573,15 @@ test "a link or a form that leads nowhere fails the check" with scenarios {
     4 pages, 0 collisions (0 harmless), 0 redirects (0 dead, 0 computed), 8 links (4 dead, 0 computed), 0 warnings
 
     """
-  files = [
+  files: Files = [
+    ("app.py", billing),
     ("templates/menu.html", menu),
     ("templates/bill.html", bill),
     ("old/menu.html", `<a href="/gone">Gone</a>`),
     ("notes.txt", `<a href="/gone">Gone</a>`),
   ]
-  expect_billing(`"templates": [".html"], "exclude": ["old"]`, files, CommandResult {
-    exit_code: 1,
-    stdout,
+  with_portal(Conventions { ..with_templates, exclude: ["old"] }, files, () => {
+    expect run_check() == CommandResult { exit_code: 1, stdout }
   })
 }
 
@@ -590,34 +596,32 @@ test "templates aren't read unless their endings are listed" with scenarios {
     4 pages, 0 collisions (0 harmless), 0 redirects (0 dead, 0 computed), 0 warnings
 
     """
-  fields = each(`"exclude": []`, `"templates": []`)
-  expect_billing(fields, [("t.html", `<a href="/gone">Gone</a>`)], CommandResult {
-    exit_code: 0,
-    stdout,
+  files: Files = [("app.py", billing), ("t.html", `<a href="/gone">Gone</a>`)]
+  with_portal(Conventions { ..usual, templates: [] }, files, () => {
+    expect run_check() == CommandResult { exit_code: 0, stdout }
   })
 }
 
 test "the check stops if no file has one of them" with scenarios {
   name = each("t.html", "old/t.htm", ".t.htm", "t.htm/t.txt")
   stderr = "portal-routes: no file in the source has a template's ending\n"
-  fields = `"templates": [".htm"], "exclude": ["old"]`
-  expect_billing(fields, [(name, `<a href="/gone">Gone</a>`)], CommandResult {
-    exit_code: 2,
-    stderr,
+  files: Files = [("app.py", billing), (name, `<a href="/gone">Gone</a>`)]
+  with_portal(Conventions { ..usual, templates: [".htm"], exclude: ["old"] }, files, () => {
+    expect run_check() == CommandResult { exit_code: 2, stderr }
   })
 }
 
 test "a template that isn't UTF-8 gets a warning" with scenarios {
-  with_billing(`"templates": [".html"]`, () => {
+  with_portal(with_templates, [("app.py", billing)], () => {
     write_file("src/t.html", concat([`<a href="/gone">`, [0xe9]]))
-    ran = run_command("team.json src")
+    ran = run_check()
     expect ran.exit_code == 3 and ran.stdout.contains("Warnings\n  t.html:1: can't be read: ")
     expect ran.stdout.ends_with(", 0 links (0 dead, 0 computed), 1 warning\n")
   })
 }
 
 test "a link passes if some filling of its holes is served" with scenarios {
-  page = """
+  html = """
     <a href="/bills/\{\{ bill.id }}">Bill</a>
     <a href="/bils/\{\{ bill.id }}">Bill</a>
     <a href="/bills/no-\{\{ bill.id }}">Bill</a>
@@ -644,12 +648,13 @@ test "a link passes if some filling of its holes is served" with scenarios {
     4 pages, 0 collisions (0 harmless), 0 redirects (0 dead, 0 computed), 9 links (4 dead, 0 computed), 0 warnings
 
     """
-  files = [("t.html", page)]
-  expect_billing(`"templates": [".html"]`, files, CommandResult { exit_code: 1, stdout })
+  with_portal(with_templates, [("app.py", billing), ("t.html", html)], () => {
+    expect run_check() == CommandResult { exit_code: 1, stdout }
+  })
 }
 
 test "tags are read as a browser reads them" with scenarios {
-  page = """
+  html = """
     <!-- <a href="/old">Old</a> --> \{# <a href="/older">Older</a> #}
     <script>show('<a href="/scripted">');</script>
     <A title="1 > 0" data-href="/data"
@@ -673,12 +678,13 @@ test "tags are read as a browser reads them" with scenarios {
     4 pages, 0 collisions (0 harmless), 0 redirects (0 dead, 0 computed), 5 links (3 dead, 0 computed), 0 warnings
 
     """
-  files = [("t.html", page)]
-  expect_billing(`"templates": [".html"]`, files, CommandResult { exit_code: 1, stdout })
+  with_portal(with_templates, [("app.py", billing), ("t.html", html)], () => {
+    expect run_check() == CommandResult { exit_code: 1, stdout }
+  })
 }
 
 test "some links are only counted, warned of or ignored" with scenarios {
-  page = """
+  html = """
     <a href="\{\{ url_for("home") }}">Home</a>
     <a href="/gone\{% if all %}/all\{% endif %}">All</a>
     <a href="/gone/\{\{ n }}/../x">Up</a>
@@ -700,8 +706,9 @@ test "some links are only counted, warned of or ignored" with scenarios {
     4 pages, 0 collisions (0 harmless), 0 redirects (0 dead, 0 computed), 4 links (0 dead, 3 computed), 1 warning
 
     """
-  files = [("t.html", page)]
-  expect_billing(`"templates": [".html"]`, files, CommandResult { exit_code: 3, stdout })
+  with_portal(with_templates, [("app.py", billing), ("t.html", html)], () => {
+    expect run_check() == CommandResult { exit_code: 3, stdout }
+  })
 }
 
 test "a link may lead to an address that's served elsewhere" with scenarios {
@@ -713,7 +720,7 @@ test "a link may lead to an address that's served elsewhere" with scenarios {
     @app.page("/shop/prices")
     def prices(): return redirect("/statics/prices.pdf")
     """
-  page = """
+  html = """
     <a href="/static/\{\{ name }}.pdf">Leaflet</a>
     <form action="/shop" method="post"></form>
     <a href="/\{\{ folder }}/guide.pdf">Guide</a>
@@ -733,12 +740,10 @@ test "a link may lead to an address that's served elsewhere" with scenarios {
     2 pages, 0 collisions (0 harmless), 2 redirects (1 dead, 0 computed), 4 links (1 dead, 0 computed), 0 warnings
 
     """
-  files = [("app.py", app), ("t.html", page)]
-  expect_billing(
-    `"templates": [".html"], "served_elsewhere": ["/static", "/shop/"]`,
-    files,
-    CommandResult { exit_code: 1, stdout },
-  )
+  team = Conventions { ..with_templates, served_elsewhere: ["/static", "/shop/"] }
+  with_portal(team, [("app.py", app), ("t.html", html)], () => {
+    expect run_check() == CommandResult { exit_code: 1, stdout }
+  })
 }
 
 test "a link passes if its only page may or may not be registered" with scenarios {
@@ -757,12 +762,16 @@ test "a link passes if its only page may or may not be registered" with scenario
     1 page, 0 collisions (0 harmless), 0 redirects (0 dead, 0 computed), 1 link (0 dead, 0 computed), 0 warnings
 
     """
-  files = [
+  files: Files = [
     ("app.py", app),
     ("mail/welcome.html.j2", `<a href="/{{ area }}/esim/{{ step }}">Help</a>`),
   ]
-  expect_billing(`"templates": [".html", ".j2"]`, files, CommandResult { exit_code: 0, stdout })
+  with_portal(Conventions { ..usual, templates: [".html", ".j2"] }, files, () => {
+    expect run_check() == CommandResult { exit_code: 0, stdout }
+  })
 }
+
+const with_static = Conventions { ..usual, served_elsewhere: ["/static"] }
 
 const plans = """
   from web import Portal, Section, redirect
@@ -805,16 +814,6 @@ const three_apps = """
   def sim(u): ...
   """
 
-fn ask(request: Str) -> CommandResult { run_command("team.json src --request '{request}'") }
-
-// Asks about a portal whose entry is `app`, and for which /static is served elsewhere.
-fn expect_answer(app: Str, request: Str, exit_code: u8, stdout: Str) {
-  with_billing(`"served_elsewhere": ["/static"]`, () => {
-    write_file("src/app.py", app)
-    expect ask(request) == CommandResult { exit_code, stdout }
-  })
-}
-
 test "a request goes to the first page that takes it" with scenarios {
   stdout = """
     GET /plans/compare in the app at app.py:2
@@ -823,7 +822,9 @@ test "a request goes to the first page that takes it" with scenarios {
       loses  /<path:rest>    fallback  app.py:9
 
     """
-  expect_answer(plans, "/plans/compare", 0, stdout)
+  with_portal(with_static, [("app.py", plans)], () => {
+    expect ask("/plans/compare") == CommandResult { exit_code: 0, stdout }
+  })
 }
 
 test "redirects and templates play no part in a request's answer" with scenarios {
@@ -834,8 +835,7 @@ test "redirects and templates play no part in a request's answer" with scenarios
     """
   request = "post /help/../bills/%37/pay?from=mail#top"
   expected = CommandResult { exit_code: 0, stdout }
-  with_billing(`"templates": [".html"]`, () => {
-    write_file("src/app.py", bill_tabs)
+  with_portal(Conventions { ..usual, templates: [".html"] }, [("app.py", bill_tabs)], () => {
     expect ask(request) == expected
     write_file("src/t.html", `<a href="/gone">x</a> <a href="near">y</a>`)
     expect ask(request) == expected
@@ -845,8 +845,15 @@ test "redirects and templates play no part in a request's answer" with scenarios
 }
 
 test "a request that nothing serves gets a dead link's message" with scenarios {
-  expect_answer(bill_tabs, "DELETE /bills/7/pay", 1, "no page at /bills/7/pay accepts DELETE\n")
-  expect_answer(each(bill_tabs, ""), "/statics", 1, "no page matches /statics\n")
+  with_portal(with_static, [("app.py", bill_tabs)], () => {
+    stdout = "no page at /bills/7/pay accepts DELETE\n"
+    expect ask("DELETE /bills/7/pay") == CommandResult { exit_code: 1, stdout }
+  })
+
+  with_portal(with_static, [("app.py", each(bill_tabs, ""))], () => {
+    stdout = "no page matches /statics\n"
+    expect ask("/statics") == CommandResult { exit_code: 1, stdout }
+  })
 }
 
 test "a request that's served elsewhere goes to no page" with scenarios {
@@ -857,7 +864,9 @@ test "a request that's served elsewhere goes to no page" with scenarios {
     def fallback(rest): ...
     """
   stdout = "/static/terms.pdf is served elsewhere\n"
-  expect_answer(each(app, ""), "PUT /static/terms.pdf", 0, stdout)
+  with_portal(with_static, [("app.py", each(app, ""))], () => {
+    expect ask("PUT /static/terms.pdf") == CommandResult { exit_code: 0, stdout }
+  })
 }
 
 test "each app that takes a request has a section, and warnings follow" with scenarios {
@@ -872,7 +881,9 @@ test "each app that takes a request has a section, and warnings follow" with sce
       app.py:13: /sims/<uuid:u> has a kind of blank that the conventions don't list, so it isn't in the table
 
     """
-  expect_answer(three_apps, "GET /status", 3, stdout)
+  with_portal(with_static, [("app.py", three_apps)], () => {
+    expect ask("GET /status") == CommandResult { exit_code: 3, stdout }
+  })
 }
 
 test "warnings follow any other answer too" with scenarios {
@@ -881,14 +892,22 @@ test "warnings follow any other answer too" with scenarios {
       app.py:13: /sims/<uuid:u> has a kind of blank that the conventions don't list, so it isn't in the table
 
     """
-  expect_answer(three_apps, "/sims/4?tab=pin", 1, "no page matches /sims/4?tab=pin\n\n{warnings}")
-  expect_answer(three_apps, "/static", 3, "/static is served elsewhere\n\n{warnings}")
+  with_portal(with_static, [("app.py", three_apps)], () => {
+    stdout = "no page matches /sims/4?tab=pin\n\n{warnings}"
+    expect ask("/sims/4?tab=pin") == CommandResult { exit_code: 1, stdout }
+  })
+
+  with_portal(with_static, [("app.py", three_apps)], () => {
+    stdout = "/static is served elsewhere\n\n{warnings}"
+    expect ask("/static") == CommandResult { exit_code: 3, stdout }
+  })
 }
 
 test "an answer's warnings are the report's, in its order" with scenarios {
-  with_portal("{specific}app.page(path())(view)", () => {
+  app = "app = Portal()\n{specific}app.page(path())(view)"
+  with_portal(usual, [("app.py", app)], () => {
     for name in ["a", "z"] { write_file("src/{name}.py", ")") }
-    warnings = run_command("team.json src").stdout.split_text("\n\n").list()[1]
+    warnings = run_check().stdout.split_text("\n\n").list()[1]
     ran = ask("/new")
     expect warnings.lines().size == 4
     expect ran.exit_code == 3 and ran.stdout.ends_with("\n\n{warnings}\n")
@@ -909,43 +928,47 @@ test "no page wins a request if the source doesn't settle the order" with scenar
       loses   /<path:rest>  -  app.py:4
 
     """
-  expect_answer(app, "/new", 0, stdout)
+  with_portal(with_static, [("app.py", app)], () => {
+    expect ask("/new") == CommandResult { exit_code: 0, stdout }
+  })
 }
 
 test "an answer names no app for pages that have none" with scenarios {
-  team = `{"entry": "site", "blanks": {"form": "<kind:name>", "kinds": {}}, "routes": {"route": {"is_global": true}}}`
-  with_portal("@route('/new')\ndef new(): pass", () => {
-    write_file("team.json", team)
-    stdout = "GET /new\n  wins  /new  new  site.py:2\n"
+  team = conventions.parse(concat([
+    `{"entry": "app", "blanks": {"form": "<kind:name>", "kinds": {}},`,
+    `"routes": {"route": {"is_global": true}}}`,
+  ]))
+  with_portal(team, [("app.py", "app = Portal()\n@route('/new')\ndef new(): pass")], () => {
+    stdout = "GET /new\n  wins  /new  new  app.py:2\n"
     expect ask("/new") == CommandResult { exit_code: 0, stdout }
   })
 }
 
 test "a request's control characters aren't printed" with scenarios {
-  with_portal(each("", general), () => { expect ask("/a\nb").stdout.contains(" /a\u{fffd}b") })
+  app = "app = Portal()\n{each("", general)}"
+  with_portal(usual, [("app.py", app)], () => {
+    expect ask("/a\nb").stdout.contains(" /a\u{fffd}b")
+  })
 }
 
 test "a wrong request exits with 2, and names the option" with scenarios {
   request = each("GET plans/compare", "GET,POST /plans/compare", "//cdn.example/plans", "")
-  with_portal(plans, () => {
+  with_portal(usual, [("app.py", plans)], () => {
     ran = ask(request)
     expect ran.exit_code == 2 and ran.stdout == "" and ran.stderr.contains("--request")
   })
 }
 
-const two_plans: List<(Text, Text)> = [
-  ("src/core.py", "from web import Portal, Section, redirect\napp = Portal()"),
-  ("src/general.py", "from core import app\n@app.page('/plans/<name>')\ndef plan(name): ..."),
-  ("src/special.py", "from core import app\n@app.page('/plans/compare')\ndef compare(): ..."),
-]
+const with_autodiscover = Conventions { ..usual, loaders: ["autodiscover"] }
 
-// Starts a machine whose portal runs `loading`, and then imports the special plan and the general.
-fn with_two_plans(loading: Str, scene: fn()) {
-  with_billing(`"loaders": ["autodiscover"]`, () => {
-    for (name, code) in two_plans { write_file(name, code) }
-    write_file("src/app.py", "{loading}\nimport special, general")
-    scene()
-  })
+// A portal that runs `loading`, and then imports the special plan and the general.
+fn two_plans(loading: Str) -> Files {
+  [
+    ("app.py", "{loading}\nimport special, general"),
+    ("core.py", "from web import Portal, Section, redirect\napp = Portal()"),
+    ("general.py", "from core import app\n@app.page('/plans/<name>')\ndef plan(name): ..."),
+    ("special.py", "from core import app\n@app.page('/plans/compare')\ndef compare(): ..."),
+  ]
 }
 
 test "no winner is named after a loader is passed on" with scenarios {
@@ -967,8 +990,8 @@ test "no winner is named after a loader is passed on" with scenarios {
     2 pages, 1 collision (0 harmless), 0 redirects (0 dead, 0 computed), 0 warnings
 
     """
-  with_two_plans(loading, () => {
-    expect run_command("team.json src") == CommandResult { exit_code: 1, stdout }
+  with_portal(with_autodiscover, two_plans(loading), () => {
+    expect run_check() == CommandResult { exit_code: 1, stdout }
   })
 }
 
@@ -980,20 +1003,13 @@ test "nor after pkgutil may have imported a module" with scenarios {
 
     """
   call = each("resolve_name('general')", "walk_packages(['.'])")
-  with_two_plans("import pkgutil\npkgutil.{call}", () => {
+  with_portal(with_autodiscover, two_plans("import pkgutil\npkgutil.{call}"), () => {
     expect ask("/plans/compare") == CommandResult { exit_code: 0, stdout }
   })
 }
 
-// Starts a machine whose portal has the global decorator `route`.
-fn with_global_routes(app: Str, scene: fn()) {
-  with_billing(`"exclude": []`, () => {
-    team = read_file("team.json") else panic("with_billing wrote it")
-    write_file("team.json", team.replace(`"page": {`, `"route": { "is_global": true,`))
-    write_file("src/app.py", app)
-    scene()
-  })
-}
+const global_route = RouteRule { methods: Argument { keyword: "methods" }, is_global: true }
+const with_global_route = Conventions { ..usual, routes: Map.of_pairs([("route", global_route)]) }
 
 test "a global decorator that's passed on gets a warning there" with scenarios {
   passing = each(
@@ -1020,8 +1036,8 @@ test "a global decorator that's passed on gets a warning there" with scenarios {
     1 page, 0 collisions (0 harmless), 0 redirects (0 dead, 0 computed), 1 warning
 
     """
-  with_global_routes(app, () => {
-    expect run_command("team.json src") == CommandResult { exit_code: 3, stdout }
+  with_portal(with_global_route, [("app.py", app)], () => {
+    expect run_check() == CommandResult { exit_code: 3, stdout }
   })
 }
 
@@ -1038,36 +1054,29 @@ test "so does each import that may give it another name" with scenarios {
       app.py:2: can't tell what's added with this function, which isn't called here
 
     """
-  with_global_routes(app, () => {
-    ran = run_command("team.json src")
+  with_portal(with_global_route, [("app.py", app)], () => {
+    ran = run_check()
     expect ran.exit_code == 3 and ran.stdout.contains(warnings)
   })
 }
 
-const late_page = """
-  from web import Portal, Section, redirect
-  def create_app():
-      app = Portal()
-      s = Section("/bills")
-      app.mount(s)
-      @s.page("/latest")
-      def latest(): ...
-      @app.page("/")
-      def home(): return redirect("/bills/latest")
-      return app
-  """
-
-// Checks a portal whose entry is app:create_app.
-fn expect_from_factory(app: Str, exit_code: u8, stdout: Str) {
-  with_portal("", () => {
-    write_file("team.json", example_json.replace("portal.app", "app"))
-    write_file("src/site.py", "")
-    write_file("src/app.py", app)
-    expect run_command("team.json src") == CommandResult { exit_code, stdout }
-  })
-}
+const with_factory = Conventions { ..usual, entry: "app:create_app" }
 
 test "each call of a factory makes a new section, which its mount leaves empty" with scenarios {
+  calls = each("", "app = create_app()", "if DEBUG: app = create_app()\nelse: app = create_app()")
+  app = """
+    from web import Portal, Section, redirect
+    def create_app():
+        app = Portal()
+        s = Section("/bills")
+        app.mount(s)
+        @s.page("/latest")
+        def latest(): ...
+        @app.page("/")
+        def home(): return redirect("/bills/latest")
+        return app
+    {calls}
+    """
   stdout = """
     Pages of the app at app.py:3
       GET  /  home  app.py:8
@@ -1081,13 +1090,25 @@ test "each call of a factory makes a new section, which its mount leaves empty" 
     1 page, 0 collisions (0 harmless), 1 redirect (1 dead, 0 computed), 1 warning
 
     """
-  calls = each("", "app = create_app()", "if DEBUG: app = create_app()\nelse: app = create_app()")
-  expect_from_factory("{late_page}\n{calls}", 1, stdout)
+  with_portal(with_factory, [("app.py", app)], () => {
+    expect run_check() == CommandResult { exit_code: 1, stdout }
+  })
 }
 
 test "a section that's made outside the factory may be mounted again" with scenarios {
-  made = `s = Section("/bills")`
-  app = late_page.replace("    {made}\n", "").replace("def create_app", "{made}\ndef create_app")
+  app = """
+    from web import Portal, Section, redirect
+    s = Section("/bills")
+    def create_app():
+        app = Portal()
+        app.mount(s)
+        @s.page("/latest")
+        def latest(): ...
+        @app.page("/")
+        def home(): return redirect("/bills/latest")
+        return app
+    app = create_app()
+    """
   stdout = """
     Pages of the app at app.py:4
       GET  /bills/latest  latest  app.py:6  (may not be registered)
@@ -1096,7 +1117,9 @@ test "a section that's made outside the factory may be mounted again" with scena
     2 pages, 0 collisions (0 harmless), 1 redirect (0 dead, 0 computed), 0 warnings
 
     """
-  expect_from_factory("{app}\napp = create_app()", 0, stdout)
+  with_portal(with_factory, [("app.py", app)], () => {
+    expect run_check() == CommandResult { exit_code: 0, stdout }
+  })
 }
 
 test "a call is a redirect if the name that's written is listed" with scenarios {
@@ -1112,7 +1135,7 @@ test "a call is a redirect if the name that's written is listed" with scenarios 
     @app.page("/old")
     def old(): return redirect("/")
     """
-  expected = """
+  stdout = """
     Pages of the app at app.py:2
       GET  /     home  app.py:3
       GET  /old  old   app.py:5
@@ -1121,9 +1144,12 @@ test "a call is a redirect if the name that's written is listed" with scenarios 
       app.py:4: no page matches /gone
 
     2 pages, 0 collisions (0 harmless), 2 redirects (1 dead, 0 computed), 0 warnings
+
     """
   go = "def see_other(to): ...\nredirect = see_other"
-  expect_report([("app.py", app), ("go.py", go)], 1, expected)
+  with_portal(usual, [("app.py", app), ("go.py", go)], () => {
+    expect run_check() == CommandResult { exit_code: 1, stdout }
+  })
 }
 
 test "a package may star-import the views that import its app" with scenarios {
@@ -1136,16 +1162,19 @@ test "a package may star-import the views that import its app" with scenarios {
     @app.page("/")
     def home(): return redirect("/bills")
     """
-  expected = """
+  stdout = """
     Pages of the app at app/__init__.py:2
       GET  /bills  bills  app/views.py:3
       GET  /       home   app/views.py:5
 
     2 pages, 0 collisions (0 harmless), 1 redirect (0 dead, 0 computed), 0 warnings
+
     """
   loading = each("from {package} import views", "from .views import *", "from app.views import *")
   top = "from web import Portal, Section, redirect\napp = Portal()\n{loading}"
-  expect_report([("app/__init__.py", top), ("app/views.py", views)], 0, expected)
+  with_portal(usual, [("app/__init__.py", top), ("app/views.py", views)], () => {
+    expect run_check() == CommandResult { exit_code: 0, stdout }
+  })
 }
 
 test "tabs and line breaks are dropped from an address, but not spaces or escapes" with scenarios {
@@ -1177,13 +1206,14 @@ test "tabs and line breaks are dropped from an address, but not spaces or escape
     2 pages, 0 collisions (0 harmless), 1 redirect (0 dead, 0 computed), 4 links (2 dead, 0 computed), 0 warnings
 
     """
-  expect_billing(`"templates": [".html"]`, [("app.py", app), ("t.html", html)], CommandResult {
-    exit_code: 1,
-    stdout,
+  with_portal(with_templates, [("app.py", app), ("t.html", html)], () => {
+    expect run_check() == CommandResult { exit_code: 1, stdout }
   })
 }
 
 test "they're dropped from a request too, which is still printed with them" with scenarios {
   stdout = "GET /bills/\u{fffd}7 in the app at app.py:2\n  wins  /bills/<int:n>  bill  app.py:8\n"
-  expect_answer(billing, "/bills/\n7", 0, stdout)
+  with_portal(with_static, [("app.py", billing)], () => {
+    expect ask("/bills/\n7") == CommandResult { exit_code: 0, stdout }
+  })
 }
