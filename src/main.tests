@@ -1,15 +1,18 @@
+// Runs the whole program on a simulated machine. This file tests its command line, and each other
+// subject has a file in end_to_end/.
 import server/scenarios { CommandResult, run_command, write_file }
 import ./conventions { Argument, RouteRule }
+import ./end_to_end/samples { billing, general, specific }
 import ./helpers { example_conventions }
 
 // A test that needs other conventions says what differs, as in `Conventions { ..usual, entry: … }`.
-const usual = Conventions { ..example_conventions(), entry: "app" }
+pub const usual = Conventions { ..example_conventions(), entry: "app" }
 
 // Each file's path and text.
-type Files = List<(Text, Text)>
+pub type Files = List<(Text, Text)>
 
 // Plays a scene on a machine that has the conventions in team.json, and the files below src/.
-fn with_portal(team: Conventions, files: Files, scene: fn()) {
+pub fn with_portal(team: Conventions, files: Files, scene: fn()) {
   scenarios.run(main, autostart: false, () => {
     write_file("team.json", json.encode(team))
     for (name, text) in files { write_file("src/{name}", text) }
@@ -17,98 +20,8 @@ fn with_portal(team: Conventions, files: Files, scene: fn()) {
   })
 }
 
-fn run_check() -> CommandResult { run_command("team.json src") }
-fn ask(request: Str) -> CommandResult { run_command("team.json src --request '{request}'") }
-
-const general = "@app.page('/<name>')\ndef plan(name): pass\n"
-const specific = "@app.page('/new')\ndef new(): pass\n"
-
-test "a hidden page fails the check" with scenarios {
-  stdout = """
-    Pages of the app at app.py:1
-      GET  /<name>  plan  app.py:2
-      GET  /new     new   app.py:4
-
-    Collisions
-      hidden: GET /new
-        wins   /<name>  plan  app.py:2
-        loses  /new     new   app.py:4
-
-    2 pages, 1 collision (0 harmless), 0 redirects (0 dead, 0 computed), 0 warnings
-
-    """
-  app = "app = Portal()\n{general}{specific}"
-  with_portal(usual, [("app.py", app)], () => {
-    expect run_check() == CommandResult { exit_code: 1, stdout }
-  })
-}
-
-test "a special case passes" with scenarios {
-  files: Files = [("app.py", "app = Portal()\n{specific}{general}"), ("tests/broken.py", ")")]
-  with_portal(usual, files, () => {
-    ran = run_check()
-    expect ran.exit_code == 0 and ran.stdout.contains("harmless special case: GET /new\n")
-  })
-}
-
-test "special cases that together hide a page fail the check" with scenarios {
-  var team = usual
-  team.blanks.kinds["rest"] = :catch_all_or_empty
-  code = ["/<x>", "/<x>/<rest:r>", "/<path:p>"].map(path => "app.page('{path}')(view)\n").join("")
-  with_portal(team, [("app.py", "app = Portal()\n{code}")], () => {
-    ran = run_check()
-    finding =
-      "Pages that their special cases hide\n  app.py:4: no GET request is left for /<path:p>\n\n"
-    expect ran.exit_code == 1 and ran.stdout.contains(finding)
-  })
-}
-
-test "a partly hidden page fails the check" with scenarios {
-  app = "app = Portal()\napp.page('/a/<x>')(view)\napp.page('/<x>/b')(view)"
-  with_portal(usual, [("app.py", app)], () => {
-    ran = run_check()
-    finding = """
-        partly hidden: GET /a/b
-          wins   /a/<x>  -  app.py:2
-          loses  /<x>/b  -  app.py:3
-      """
-    expect ran.exit_code == 1 and ran.stdout.contains(finding)
-  })
-}
-
-test "a fault in a second app outweighs a harmless case and a warning" with scenarios {
-  app = "app = Portal()\n{specific}{general}redirect('next')\napp = Portal()\n{general}{specific}"
-  with_portal(usual, [("app.py", app)], () => {
-    ran = run_check()
-    summary = "4 pages, 2 collisions (1 harmless), 0 redirects (0 dead, 0 computed), 1 warning\n"
-    expect ran.exit_code == 1 and ran.stdout.ends_with(summary)
-  })
-}
-
-test "a page is registered when its decorator is applied" with scenarios {
-  code = each(
-    "@app.page('/<name>')\n{specific}",
-    "app.page('/<name>')(app.page('/new')(view))",
-    "def with_new(): app.page('/new')(view); return keep\n@with_new()\n{general}",
-  )
-  with_portal(usual, [("app.py", "app = Portal()\n{code}")], () => {
-    ran = run_check()
-    expect ran.exit_code == 0 and ran.stdout.contains("harmless special case: GET /new\n")
-  })
-}
-
-test "no winner is named among plugins" with scenarios {
-  files: Files = [
-    ("app.py", "app = Portal()\nfor name in plugins: import_module(name)"),
-    ("a.py", "from app import app\n{general}"),
-    ("b.py", "from app import app\n{specific}"),
-  ]
-  with_portal(usual, files, () => {
-    ran = run_check()
-    expect ran.exit_code == 1 and ran.stdout.contains("order unknown: GET /new\n")
-    expect ran.stdout.count("(may not be registered)") == 2 and not ran.stdout.contains("wins")
-  })
-}
+pub fn run_check() -> CommandResult { run_command("team.json src") }
+pub fn ask(request: Str) -> CommandResult { run_command("team.json src --request '{request}'") }
 
 test "a redirect that leads nowhere fails the check" with scenarios {
   app = "app = Portal()\n{specific}redirect('/new')\nredirect('/old')"
@@ -364,154 +277,6 @@ test "a redirect passes if its only page may or may not be registered" with scen
   })
 }
 
-test "an overlap that has its own page is harmless" with scenarios {
-  app = """
-    from web import Portal
-    app = Portal()
-    @app.page("/plans/help")
-    def both(): ...
-    @app.page("/plans/<name>")
-    def plan(name): ...
-    @app.page("/<topic>/help")
-    def hint(topic): ...
-    """
-  stdout = """
-    Pages of the app at app.py:2
-      GET  /plans/help    both  app.py:3
-      GET  /plans/<name>  plan  app.py:5
-      GET  /<topic>/help  hint  app.py:7
-
-    Collisions
-      harmless special case: GET /plans/help
-        wins   /plans/help    both  app.py:3
-        loses  /plans/<name>  plan  app.py:5
-      harmless special case: GET /plans/help
-        wins   /plans/help    both  app.py:3
-        loses  /<topic>/help  hint  app.py:7
-      harmless overlap: GET /plans/help
-        wins   /plans/help    both  app.py:3
-        loses  /plans/<name>  plan  app.py:5
-        loses  /<topic>/help  hint  app.py:7
-
-    3 pages, 3 collisions (3 harmless), 0 redirects (0 dead, 0 computed), 0 warnings
-
-    """
-  with_portal(usual, [("app.py", app)], () => {
-    expect run_check() == CommandResult { exit_code: 0, stdout }
-  })
-}
-
-test "it's harmless even if the order of the two is unknown" with scenarios {
-  app = """
-    from web import Portal, is_on
-    app = Portal()
-    @app.page("/plans/help")
-    def both(): ...
-    if is_on("plans"):
-        @app.page("/plans/<name>")
-        def plan(name): ...
-    if is_on("help"):
-        @app.page("/<topic>/help")
-        def hint(topic): ...
-    """
-  stdout = """
-    Pages of the app at app.py:2
-      GET  /plans/help    both  app.py:3
-      GET  /plans/<name>  plan  app.py:6  (may not be registered)
-      GET  /<topic>/help  hint  app.py:9  (may not be registered)
-
-    Collisions
-      harmless special case: GET /plans/help
-        wins   /plans/help    both  app.py:3
-        loses  /plans/<name>  plan  app.py:6
-      harmless special case: GET /plans/help
-        wins   /plans/help    both  app.py:3
-        loses  /<topic>/help  hint  app.py:9
-      harmless overlap: GET /plans/help
-        wins   /plans/help    both  app.py:3
-        loses  /plans/<name>  plan  app.py:6
-        loses  /<topic>/help  hint  app.py:9
-
-    3 pages, 3 collisions (3 harmless), 0 redirects (0 dead, 0 computed), 0 warnings
-
-    """
-  with_portal(usual, [("app.py", app)], () => {
-    expect run_check() == CommandResult { exit_code: 0, stdout }
-  })
-}
-
-test "it isn't if that page lacks a method that the two share" with scenarios {
-  app = """
-    from web import Portal
-    app = Portal()
-    @app.page("/plans/help")
-    def both(): ...
-    @app.page("/plans/<name>", methods=["GET", "POST"])
-    def plan(name): ...
-    @app.page("/<topic>/help", methods=["GET", "POST"])
-    def hint(topic): ...
-    """
-  stdout = """
-    Pages of the app at app.py:2
-      GET       /plans/help    both  app.py:3
-      GET,POST  /plans/<name>  plan  app.py:5
-      GET,POST  /<topic>/help  hint  app.py:7
-
-    Collisions
-      harmless special case: GET /plans/help
-        wins   /plans/help    both  app.py:3
-        loses  /plans/<name>  plan  app.py:5
-      harmless special case: GET /plans/help
-        wins   /plans/help    both  app.py:3
-        loses  /<topic>/help  hint  app.py:7
-      partly hidden: GET,POST /plans/help
-        wins   /plans/<name>  plan  app.py:5
-        loses  /<topic>/help  hint  app.py:7
-
-    3 pages, 3 collisions (2 harmless), 0 redirects (0 dead, 0 computed), 0 warnings
-
-    """
-  with_portal(usual, [("app.py", app)], () => {
-    expect run_check() == CommandResult { exit_code: 1, stdout }
-  })
-}
-
-test "nor if it lacks an address that they share" with scenarios {
-  app = """
-    from web import Portal
-    app = Portal()
-    @app.page("/plans/help/<int:n>")
-    def both(n): ...
-    @app.page("/plans/<name>/<tab>")
-    def plan(name, tab): ...
-    @app.page("/<topic>/help/<tab>")
-    def hint(topic, tab): ...
-    """
-  stdout = """
-    Pages of the app at app.py:2
-      GET  /plans/help/<int:n>  both  app.py:3
-      GET  /plans/<name>/<tab>  plan  app.py:5
-      GET  /<topic>/help/<tab>  hint  app.py:7
-
-    Collisions
-      harmless special case: GET /plans/help/1
-        wins   /plans/help/<int:n>  both  app.py:3
-        loses  /plans/<name>/<tab>  plan  app.py:5
-      harmless special case: GET /plans/help/1
-        wins   /plans/help/<int:n>  both  app.py:3
-        loses  /<topic>/help/<tab>  hint  app.py:7
-      partly hidden: GET /plans/help/x
-        wins   /plans/<name>/<tab>  plan  app.py:5
-        loses  /<topic>/help/<tab>  hint  app.py:7
-
-    3 pages, 3 collisions (2 harmless), 0 redirects (0 dead, 0 computed), 0 warnings
-
-    """
-  with_portal(usual, [("app.py", app)], () => {
-    expect run_check() == CommandResult { exit_code: 1, stdout }
-  })
-}
-
 test "a redirect may lead to an address that's served elsewhere, or below one" with scenarios {
   (entry, link, exit_code) = each(
     (each("/static", "/static/"), each("/static", "/static/", "/static/a/b.pdf"), 0),
@@ -529,21 +294,6 @@ test "a redirect may lead to an address that's served elsewhere, or below one" w
 }
 
 const with_templates = Conventions { ..usual, templates: [".html"] }
-
-const billing = """
-  from web import Portal, Section
-  app = Portal()
-  bills = Section("/bills")
-  @app.page("/")
-  def home(): ...
-  @app.page("/top-up", methods=["POST"])
-  def top_up(): ...
-  @bills.page("/<int:n>")
-  def bill(n): ...
-  @bills.page("/<int:n>/pay", methods=["POST"])
-  def pay(n): ...
-  app.mount(bills)
-  """
 
 test "a link or a form that leads nowhere fails the check" with scenarios {
   menu = """
@@ -956,55 +706,6 @@ test "a wrong request exits with 2, and names the option" with scenarios {
   with_portal(usual, [("app.py", plans)], () => {
     ran = ask(request)
     expect ran.exit_code == 2 and ran.stdout == "" and ran.stderr.contains("--request")
-  })
-}
-
-const with_autodiscover = Conventions { ..usual, loaders: ["autodiscover"] }
-
-// A portal that runs `loading`, and then imports the special plan and the general.
-fn two_plans(loading: Str) -> Files {
-  [
-    ("app.py", "{loading}\nimport special, general"),
-    ("core.py", "from web import Portal, Section, redirect\napp = Portal()"),
-    ("general.py", "from core import app\n@app.page('/plans/<name>')\ndef plan(name): ..."),
-    ("special.py", "from core import app\n@app.page('/plans/compare')\ndef compare(): ..."),
-  ]
-}
-
-test "no winner is named after a loader is passed on" with scenarios {
-  loading = each(
-    "from importlib import import_module\nlist(map(import_module, ['general']))",
-    "import functools, importlib\nload = functools.partial(importlib.import_module)\nload('general')",
-    "from web import autodiscover\nlist(map(autodiscover, ['general']))",
-  )
-  stdout = """
-    Pages of the app at core.py:2
-      GET  /plans/<name>   plan     general.py:2
-      GET  /plans/compare  compare  special.py:2
-
-    Collisions
-      order unknown: GET /plans/compare
-        either  /plans/<name>   plan     general.py:2
-        or      /plans/compare  compare  special.py:2
-
-    2 pages, 1 collision (0 harmless), 0 redirects (0 dead, 0 computed), 0 warnings
-
-    """
-  with_portal(with_autodiscover, two_plans(loading), () => {
-    expect run_check() == CommandResult { exit_code: 1, stdout }
-  })
-}
-
-test "nor after pkgutil may have imported a module" with scenarios {
-  stdout = """
-    GET /plans/compare in the app at core.py:2
-      either  /plans/<name>   plan     general.py:2
-      or      /plans/compare  compare  special.py:2
-
-    """
-  call = each("resolve_name('general')", "walk_packages(['.'])")
-  with_portal(with_autodiscover, two_plans("import pkgutil\npkgutil.{call}"), () => {
-    expect ask("/plans/compare") == CommandResult { exit_code: 0, stdout }
   })
 }
 
