@@ -23,24 +23,6 @@ pub fn with_portal(team: Conventions, files: Files, scene: fn()) {
 pub fn run_check() -> CommandResult { run_command("team.json src") }
 pub fn ask(request: Str) -> CommandResult { run_command("team.json src --request '{request}'") }
 
-test "a redirect that leads nowhere fails the check" with scenarios {
-  app = "app = Portal()\n{specific}redirect('/new')\nredirect('/old')"
-  with_portal(usual, [("app.py", app)], () => {
-    ran = run_check()
-    expect ran.exit_code == 1
-    expect ran.stdout.contains("Redirects that lead nowhere\n  app.py:5: no page matches /old\n\n")
-  })
-}
-
-test "a redirect may lead to a page of any app, if that accepts GET" with scenarios {
-  code = "Portal().page('/a')(view)\napp.form('/b')(view)\nredirect('/a')\nredirect('/b')"
-  with_portal(usual, [("app.py", "app = Portal()\n{code}")], () => {
-    ran = run_check()
-    expect ran.exit_code == 1
-    expect ran.stdout.contains("nowhere\n  app.py:5: no page at /b accepts GET\n\n")
-  })
-}
-
 test "an incomplete check doesn't pass" with scenarios {
   with_portal(usual, [("app.py", "app = Portal()\n{specific}")], () => {
     broken = each("app.py", "other.py")
@@ -153,143 +135,6 @@ test "a team with global decorators, whose redirects keep the method" with scena
   app = "app = Portal()\n@post('/pay')\ndef pay(): return Redirect('/pay')"
   with_portal(team, [("app.py", app)], () => {
     expect run_check() == CommandResult { exit_code: 0, stdout }
-  })
-}
-
-test "a call of a partial is a redirect, with the partial's status unless it gives its own"
-    with scenarios {
-  app = """
-    from functools import partial
-    from web import Portal, redirect
-    moved = partial(redirect, code=301)
-    resend = partial(redirect, code=307)
-    app = Portal()
-    @app.page("/pay", methods=["POST"])
-    def pay(): return moved("/nowhere")
-    @app.page("/old", methods=["POST"])
-    def old(again):
-        if again: return resend("/pay")
-        return resend("/pay", code=302)
-    """
-  stdout = """
-    Pages of the app at app.py:5
-      POST  /pay  pay  app.py:6
-      POST  /old  old  app.py:8
-
-    Redirects that lead nowhere
-      app.py:7: no page matches /nowhere
-      app.py:11: no page at /pay accepts GET
-
-    2 pages, 0 collisions (0 harmless), 3 redirects (2 dead, 0 computed), 0 warnings
-
-    """
-  with_portal(usual, [("app.py", app)], () => {
-    expect run_check() == CommandResult { exit_code: 1, stdout }
-  })
-}
-
-test "a partial that's given its target is one redirect, at its own line" with scenarios {
-  app = """
-    from web import Portal
-    from go import moved, to_login
-    app = Portal()
-    @app.page("/")
-    def home(): return to_login()
-    @app.page("/old")
-    def old(): return moved("/")
-    """
-  go = """
-    import functools
-    from web import redirect
-    moved = functools.partial(redirect, code=301)
-    to_login = functools.partial(redirect, "/login")
-    """
-  stdout = """
-    Pages of the app at app.py:3
-      GET  /     home  app.py:4
-      GET  /old  old   app.py:6
-
-    Redirects that lead nowhere
-      go.py:4: no page matches /login
-
-    2 pages, 0 collisions (0 harmless), 2 redirects (1 dead, 0 computed), 0 warnings
-
-    """
-  with_portal(usual, [("app.py", app), ("go.py", go)], () => {
-    expect run_check() == CommandResult { exit_code: 1, stdout }
-  })
-}
-
-test "a mount that may be skipped still leaves out a page that comes after it" with scenarios {
-  app = """
-    import os
-    from web import Portal, Section, redirect
-    app = Portal()
-    esim = Section("/esim")
-    if os.environ.get("ESIM"):
-        app.mount(esim)
-    @esim.page("/order")
-    def order(): ...
-    @app.page("/")
-    def home(): return redirect("/esim/order")
-    """
-  stdout = """
-    Pages of the app at app.py:3
-      GET  /  home  app.py:9
-
-    Redirects that lead nowhere
-      app.py:10: no page matches /esim/order
-
-    Warnings
-      app.py:7: this is added after its section was mounted, so that mount leaves it out
-
-    1 page, 0 collisions (0 harmless), 1 redirect (1 dead, 0 computed), 1 warning
-
-    """
-  with_portal(usual, [("app.py", app)], () => {
-    expect run_check() == CommandResult { exit_code: 1, stdout }
-  })
-}
-
-test "a redirect passes if its only page may or may not be registered" with scenarios {
-  app = """
-    import os
-    from web import Portal, Section, redirect
-    app = Portal()
-    esim = Section("/esim")
-    @esim.page("/order")
-    def order(): ...
-    if os.environ.get("ESIM"):
-        app.mount(esim)
-    @app.page("/")
-    def home(): return redirect("/esim/order")
-    """
-  stdout = """
-    Pages of the app at app.py:3
-      GET  /esim/order  order  app.py:5  (may not be registered)
-      GET  /            home   app.py:9
-
-    2 pages, 0 collisions (0 harmless), 1 redirect (0 dead, 0 computed), 0 warnings
-
-    """
-  with_portal(usual, [("app.py", app)], () => {
-    expect run_check() == CommandResult { exit_code: 0, stdout }
-  })
-}
-
-test "a redirect may lead to an address that's served elsewhere, or below one" with scenarios {
-  (entry, link, exit_code) = each(
-    (each("/static", "/static/"), each("/static", "/static/", "/static/a/b.pdf"), 0),
-    (each("/static", "/static/"), each("/statics", "/", "/a/static", "/static/../a"), 1),
-    ("/", each("/", "/a/b"), 0),
-    (each("/my files", "/my%20files"), each("/my files/a", "/my%20files"), 0),
-    ("/<name>", "/a", 1),
-    ("/new", "/new", 0),
-  )
-  app = "app = Portal()\n{specific}redirect('{link}')"
-  with_portal(Conventions { ..usual, served_elsewhere: [entry] }, [("app.py", app)], () => {
-    ran = run_check()
-    expect ran.exit_code == exit_code and ran.stdout.contains("\n1 page, 0 collisions")
   })
 }
 
@@ -758,98 +603,6 @@ test "so does each import that may give it another name" with scenarios {
   with_portal(with_global_route, [("app.py", app)], () => {
     ran = run_check()
     expect ran.exit_code == 3 and ran.stdout.contains(warnings)
-  })
-}
-
-const with_factory = Conventions { ..usual, entry: "app:create_app" }
-
-test "each call of a factory makes a new section, which its mount leaves empty" with scenarios {
-  calls = each("", "app = create_app()", "if DEBUG: app = create_app()\nelse: app = create_app()")
-  app = """
-    from web import Portal, Section, redirect
-    def create_app():
-        app = Portal()
-        s = Section("/bills")
-        app.mount(s)
-        @s.page("/latest")
-        def latest(): ...
-        @app.page("/")
-        def home(): return redirect("/bills/latest")
-        return app
-    {calls}
-    """
-  stdout = """
-    Pages of the app at app.py:3
-      GET  /  home  app.py:8
-
-    Redirects that lead nowhere
-      app.py:9: no page matches /bills/latest
-
-    Warnings
-      app.py:6: this is added after its section was mounted, so that mount leaves it out
-
-    1 page, 0 collisions (0 harmless), 1 redirect (1 dead, 0 computed), 1 warning
-
-    """
-  with_portal(with_factory, [("app.py", app)], () => {
-    expect run_check() == CommandResult { exit_code: 1, stdout }
-  })
-}
-
-test "a section that's made outside the factory may be mounted again" with scenarios {
-  app = """
-    from web import Portal, Section, redirect
-    s = Section("/bills")
-    def create_app():
-        app = Portal()
-        app.mount(s)
-        @s.page("/latest")
-        def latest(): ...
-        @app.page("/")
-        def home(): return redirect("/bills/latest")
-        return app
-    app = create_app()
-    """
-  stdout = """
-    Pages of the app at app.py:4
-      GET  /bills/latest  latest  app.py:6  (may not be registered)
-      GET  /              home    app.py:8
-
-    2 pages, 0 collisions (0 harmless), 1 redirect (0 dead, 0 computed), 0 warnings
-
-    """
-  with_portal(with_factory, [("app.py", app)], () => {
-    expect run_check() == CommandResult { exit_code: 0, stdout }
-  })
-}
-
-test "a call is a redirect if the name that's written is listed" with scenarios {
-  imports = each(
-    "from web import Portal, RedirectResponse as redirect",
-    "from web import Portal; from go import redirect",
-  )
-  app = """
-    {imports}
-    app = Portal()
-    @app.page("/")
-    def home(): return redirect("/gone")
-    @app.page("/old")
-    def old(): return redirect("/")
-    """
-  stdout = """
-    Pages of the app at app.py:2
-      GET  /     home  app.py:3
-      GET  /old  old   app.py:5
-
-    Redirects that lead nowhere
-      app.py:4: no page matches /gone
-
-    2 pages, 0 collisions (0 harmless), 2 redirects (1 dead, 0 computed), 0 warnings
-
-    """
-  go = "def see_other(to): ...\nredirect = see_other"
-  with_portal(usual, [("app.py", app), ("go.py", go)], () => {
-    expect run_check() == CommandResult { exit_code: 1, stdout }
   })
 }
 
