@@ -1,8 +1,7 @@
 // Runs the whole program on a simulated machine. This file tests its command line, and each other
 // subject has a file in end_to_end/.
 import server/scenarios { CommandResult, run_command, write_file }
-import ./conventions { Argument, RouteRule }
-import ./end_to_end/samples { billing, general, specific }
+import ./end_to_end/samples { specific }
 import ./helpers { example_conventions }
 
 // A test that needs other conventions says what differs, as in `Conventions { ..usual, entry: … }`.

@@ -43,6 +43,44 @@ test "special cases that together hide a page fail the check" with scenarios {
   })
 }
 
+test "they only hide it for the methods that they accept" with scenarios {
+  var team = usual
+  team.blanks.kinds["rest"] = :catch_all_or_empty
+  app = """
+    from web import Portal
+    app = Portal()
+    @app.page("/f/<a>")
+    def one(a): ...
+    @app.page("/f/<a>/<rest:b>")
+    def two(a, b): ...
+    @app.page("/f/<path:p>", methods=["GET", "PUT"])
+    def file(p): ...
+    """
+  stdout = """
+    Pages of the app at app.py:2
+      GET      /f/<a>           one   app.py:3
+      GET      /f/<a>/<rest:b>  two   app.py:5
+      GET,PUT  /f/<path:p>      file  app.py:7
+
+    Collisions
+      harmless special case: GET /f/x
+        wins   /f/<a>       one   app.py:3
+        loses  /f/<path:p>  file  app.py:7
+      harmless special case: GET /f/x/
+        wins   /f/<a>/<rest:b>  two   app.py:5
+        loses  /f/<path:p>      file  app.py:7
+
+    Pages that their special cases hide
+      app.py:7: no GET request is left for /f/<path:p>
+
+    3 pages, 2 collisions (2 harmless), 0 redirects (0 dead, 0 computed), 0 warnings
+
+    """
+  with_portal(team, [("app.py", app)], () => {
+    expect run_check() == CommandResult { exit_code: 1, stdout }
+  })
+}
+
 test "a partly hidden page fails the check" with scenarios {
   app = "app = Portal()\napp.page('/a/<x>')(view)\napp.page('/<x>/b')(view)"
   with_portal(usual, [("app.py", app)], () => {

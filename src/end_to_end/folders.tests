@@ -76,10 +76,54 @@ test "nor does a check that found no pages" with scenarios {
   with_portal(usual, [("app.py", "app = Portal()")], () => { expect run_check().exit_code == 3 })
 }
 
+test "each page or file that can't be read gets a warning of its own" with scenarios {
+  app = """
+    from web import Portal, setting
+    app = Portal()
+    @app.page("/")
+    def home(): ...
+    @app.page(setting("HELP"))
+    def hint(): ...
+    @app.page("/pay", methods=setting("METHODS"))
+    def pay(): ...
+    @app.socket("/chat")
+    def chat(): ...
+    """
+  stdout = """
+    Pages of the app at app.py:2
+      GET  /  home  app.py:3
+
+    Warnings
+      app.py:5: this page's address isn't a constant
+      app.py:7: this page's methods aren't a constant list of names
+      app.py:9: this looks like a route, but the conventions don't describe it
+      old.py:2: can't be read: unmatched ')'
+
+    1 page, 0 collisions (0 harmless), 0 redirects (0 dead, 0 computed), 4 warnings
+
+    """
+  with_portal(usual, [("app.py", app), ("old.py", "x = 1\n)")], () => {
+    expect run_check() == CommandResult { exit_code: 3, stdout }
+  })
+}
+
 test "a folder that can't be listed in full stops the check" with scenarios {
   with_portal(usual, [("app.py", "app = Portal()\n{specific}"), ("other.py", "")], () => {
     scenarios.main_host().edit_disk(disk => { disk.denied = ["src/other.py"] })
     stderr = "portal-routes: \"src\": access is denied\n"
+    expect run_check() == CommandResult { exit_code: 2, stderr }
+  })
+}
+
+test "the check stops if the entry's factory isn't there" with scenarios {
+  app = """
+    from web import Portal
+    app = Portal()
+    @app.page("/")
+    def home(): ...
+    """
+  stderr = "portal-routes: the conventions' entry isn't in the source\n"
+  with_portal(Conventions { ..usual, entry: "app:create_app" }, [("app.py", app)], () => {
     expect run_check() == CommandResult { exit_code: 2, stderr }
   })
 }

@@ -157,3 +157,35 @@ test "a partial that's given its target is one redirect, at its own line" with s
     expect run_check() == CommandResult { exit_code: 1, stdout }
   })
 }
+
+test "a redirect uses a name's last sure partial, but not its last constant" with scenarios {
+  app = """
+    from functools import partial
+    from web import Portal, redirect, BETA
+    app = Portal()
+    resend = partial(redirect, code=301)
+    resend = partial(redirect, code=307)
+    go = partial(redirect, code=301)
+    if BETA: go = partial(redirect, code=307)
+    HOME = "/"
+    HOME = "/gone"
+    @app.page("/pay", methods=["POST"])
+    def pay(step):
+        if step == 1: return resend("/pay")
+        if step == 2: return go("/pay")
+        return redirect(HOME)
+    """
+  stdout = """
+    Pages of the app at app.py:3
+      POST  /pay  pay  app.py:10
+
+    Redirects that lead nowhere
+      app.py:13: no page at /pay accepts GET
+
+    1 page, 0 collisions (0 harmless), 3 redirects (1 dead, 1 computed), 0 warnings
+
+    """
+  with_portal(usual, [("app.py", app)], () => {
+    expect run_check() == CommandResult { exit_code: 1, stdout }
+  })
+}

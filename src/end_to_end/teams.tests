@@ -24,6 +24,41 @@ test "another team's conventions" with scenarios {
   })
 }
 
+test "a team with braces around its blanks, and a decorator for each method" with scenarios {
+  team = conventions.parse(concat([
+    `{"entry": "app", "apps": ["Portal"], "redirects": {"Redirect": {"default_status": 307}},`,
+    `"blanks": {"form": "{name:kind}", "kinds": {"int": "number", "path": "catch_all_or_empty"}},`,
+    `"routes": {"get": {}, "post": {"default_methods": ["POST"]}}}`,
+  ]))
+  app = """
+    from web import Portal, Redirect
+    app = Portal()
+    @app.get("/files/\{name:path}")
+    async def download(name): ...
+    @app.get("/files/")
+    async def listing(): ...
+    @app.post("/pay/\{n:int}")
+    async def pay(n): return Redirect("/pay/7")
+    """
+  stdout = """
+    Pages of the app at app.py:2
+      GET   /files/\{name:path}  download  app.py:3
+      GET   /files/             listing   app.py:5
+      POST  /pay/\{n:int}        pay       app.py:7
+
+    Collisions
+      hidden: GET /files/
+        wins   /files/\{name:path}  download  app.py:3
+        loses  /files/             listing   app.py:5
+
+    3 pages, 1 collision (0 harmless), 1 redirect (0 dead, 0 computed), 0 warnings
+
+    """
+  with_portal(team, [("app.py", app)], () => {
+    expect run_check() == CommandResult { exit_code: 1, stdout }
+  })
+}
+
 test "a team with global decorators, whose redirects keep the method" with scenarios {
   stdout = """
     Pages
@@ -93,5 +128,37 @@ test "so does each import that may give it another name" with scenarios {
   with_portal(with_global_route, [("app.py", app)], () => {
     ran = run_check()
     expect ran.exit_code == 3 and ran.stdout.contains(warnings)
+  })
+}
+
+test "a function's shorthand is only a global decorator if it looks like one" with scenarios {
+  var team = usual
+  team.routes["get"] = global_route
+  app = """
+    import cache, web
+    def add_pages():
+        get = web.on_get
+        @get("/usage")
+        def usage(): return lookup()
+    def lookup():
+        get = cache.lookup
+        return get("usage")
+    def later():
+        get = web.on_get
+        return get("/bills")
+    add_pages()
+    """
+  stdout = """
+    Pages
+      GET  /usage  usage  app.py:4
+
+    Warnings
+      app.py:11: can't tell when this decorator is applied
+
+    1 page, 0 collisions (0 harmless), 0 redirects (0 dead, 0 computed), 1 warning
+
+    """
+  with_portal(team, [("app.py", app)], () => {
+    expect run_check() == CommandResult { exit_code: 3, stdout }
   })
 }
