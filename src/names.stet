@@ -10,7 +10,7 @@ part assignments, callees, callers, exports, partials
 
 import graph
 import ./bindings { Bindings, ReadTime }
-import ./conventions { Conventions }
+import ./conventions { Argument, Conventions }
 import ./flow { Flow }
 import ./source { Site, Source }
 import ./syntax { Call, Expr, ScopeId }
@@ -203,6 +203,13 @@ pub fn Names.argument(edit self, site: Site, position: Size?, keyword: Str?) -> 
   call = @source.call(site)
   if call.argument(position, keyword) is some(expr) { return @value(expr, site) }
   if call.has_more() { Value.unknown } else { none }
+}
+
+// For the conventions' calls, passing None is the same as leaving an argument out.
+pub fn Names.given_argument(edit self, site: Site, where_given: Argument?) -> Value? {
+  given = try where_given
+  value = try @argument(site, given.position, given.keyword)
+  if value is :nothing { none } else { value }
 }
 
 fn Names.parameter(

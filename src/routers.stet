@@ -2,7 +2,8 @@
 import ./conventions { Argument, Conventions, MountRule, RouteRule }
 import ./flow { Slot }
 import ./handovers { Owner }
-import ./names { Callee, Names, Value, is_from_outside }
+import ./lookalikes { looks_like_route, may_be_router }
+import ./names { Callee, Names, Value }
 import ./page { Method }
 import ./source { Site, Source, Warning }
 import ./syntax { Expr }
@@ -46,7 +47,7 @@ pub fn find(edit names: Names, conventions: Conventions) -> Routers {
   }
 
   for site in names.source.call_sites() {
-    callee = listed_callee(edit names, conventions, site) else continue
+    callee = read_callee(edit names, conventions, site) else continue
     if conventions.apps.has(callee.name) {
       found.apps[:made_at(site)] = own_prefix(edit names, conventions, site) catch _ {
         found.warn(names.source, site, :app_prefix)
@@ -64,7 +65,7 @@ pub fn find(edit names: Names, conventions: Conventions) -> Routers {
       continue
     }
 
-    added_at = if entry is :route(_) { applied_at(names.source, site) else site } else { site }
+    added_at = if entry is :route(_) { names.source.applied_at(site) else site } else { site }
     found.entries.get_or_insert(owner, []).push((added_at, entry))
   }
 
@@ -73,30 +74,35 @@ pub fn find(edit names: Names, conventions: Conventions) -> Routers {
   found
 }
 
-// A method goes by its own name. A global decorator or a constructor may go by an alias.
-pub fn listed_callee(edit names: Names, conventions: Conventions, site: Site) -> Callee? {
-  written = names.source.call(site).callee
-  callee = try names.callee(written, site)
-  if conventions.routes.has(callee.name) or conventions.mounts.has(callee.name) { return callee }
+// The name that a call is looked up by in the conventions, and what it's called on.
+pub fn read_callee(edit names: Names, conventions: Conventions, site: Site) -> Callee? {
+  own = try names.callee(names.source.call(site).callee, site)
+  alias = alias_that_counts(edit names, conventions, site, own) else return own
+  Callee { owner: none, name: alias }
+}
 
+// Only a global decorator or a constructor may go by an alias, and only if its own name isn't
+// listed. A method of an app or a section never does.
+fn alias_that_counts(
+  edit names: Names,
+  conventions: Conventions,
+  site: Site,
+  own: Callee,
+) -> Text? {
+  if conventions.routes.has(own.name) or conventions.mounts.has(own.name) { return none }
   makes_object = names.value(:result(site.position), site) == :object(site)
-  if makes_object and conventions.is_constructor(callee.name) { return callee }
-  alias = names.listed_alias(
-    written,
+  if makes_object and conventions.is_constructor(own.name) { return none }
+
+  alias = try names.listed_alias(
+    names.source.call(site).callee,
     site,
     name => conventions.routes.get(name)?.is_global == true
       or (makes_object and conventions.is_constructor(name)),
-  ) else return callee
-  if router_of(edit names, conventions, callee.owner) is not none { return callee }
-  listed = Callee { owner: none, name: alias }
+  )
+  if router_of(edit names, conventions, own.owner) is not none { return none }
 
-  // A function's own shorthand, as in `get = cache.lookup`, is only a route if it looks like one.
-  rule = conventions.routes.get(listed.name) else return listed
-  is_shorthand = names.source.call(site).callee is :variable(name)
-    and names.source.scopes[names.bindings.home(name, site.scope)].kind != :top_level
-    and applied_at(names.source, site) is none
-    and not (argument(edit names, site, rule.path) is some(:text(path)) and path.has('/'))
-  if is_shorthand { callee } else { listed }
+  rule = conventions.routes.get(alias) else return alias
+  if looks_like_route(edit names, site, :only_an_alias(rule)) { alias } else { none }
 }
 
 fn Routers.warn(edit self, source: Source, site: Site, problem: Unreadable) {
@@ -132,7 +138,7 @@ fn read_entry(
       )
     }
 
-    mounted = argument(edit names, site, rule.section)
+    mounted = names.given_argument(site, rule.section)
     if router_of(edit names, conventions, mounted) is not none { fail Unreadable.owner }
     if mounted == :unknown and may_be_router(edit names, callee.owner else :nothing) {
       fail Unreadable.owner
@@ -140,16 +146,22 @@ fn read_entry(
   }
 
   rule = conventions.routes.get(callee.name) else {
-    if owner is not none and looks_like_route(edit names, site) { fail Unreadable.decorator }
+    if owner is not none and looks_like_route(edit names, site, :unlisted_name) {
+      fail Unreadable.decorator
+    }
+
     return none
   }
 
   if owner is none and not (rule.is_global and callee.owner is none | some(:module(_))) {
-    if may_be_route(edit names, site, rule, callee.owner) { fail Unreadable.owner }
+    if looks_like_route(edit names, site, :other_owner(rule, callee.owner)) {
+      fail Unreadable.owner
+    }
+
     return none
   }
 
-  if not rule.is_plain_call and applied_at(names.source, site) is none { fail Unreadable.unapplied }
+  if not rule.is_plain_call and names.source.applied_at(site) is none { fail Unreadable.unapplied }
 
   (
     owner.map(made => RouterId.made_at(made)) else RouterId.global,
@@ -157,51 +169,16 @@ fn read_entry(
   )
 }
 
-// Other things have a route's name too, like `settings.get("key")` and `@mock.patch("a.b")`.
-fn may_be_route(edit names: Names, site: Site, rule: RouteRule, owner: Value?) -> Bool {
-  takes_a_word =
-    argument(edit names, site, rule.path) is some(:text(path)) and path != "" and not path.has('/')
-  if applied_at(names.source, site) is not none {
-    not takes_a_word or may_be_router(edit names, owner else :nothing)
-  } else {
-    rule.is_plain_call and not takes_a_word
-  }
-}
-
-// Whether a value could be an app or a section that wasn't followed this far.
-fn may_be_router(edit names: Names, value: Value) -> Bool {
-  match value {
-    :unknown => true
-    :member(owner, _) => may_be_router(edit names, owner)
-    :object(site) => not is_from_outside(names.value(names.source.call(site).callee, site))
-    else => false
-  }
-}
-
-// A decorator registers nothing until it's applied, by `@` or as in `app.page("/")(view)`.
-fn applied_at(source: Source, site: Site) -> Site? {
-  distance = try source.scopes[site.scope].steps[site.position..].find_where(
-    step => step.action is :call(call) and call.callee == :result(site.position)
-  )
-  Site { ..site, position: site.position + distance }
-}
-
-fn looks_like_route(edit names: Names, site: Site) -> Bool {
-  names.source.call(site).decorates is not none
-    and names.argument(site, 0, none) is some(:text(path))
-    and path.starts_with("/")
-}
-
 // The call that made a value, if it's an app or a section.
 fn router_of(edit names: Names, conventions: Conventions, value: Value?) -> Site? {
   some(:object(site)) = value else return none
-  name = (try listed_callee(edit names, conventions, site)).name
+  name = (try read_callee(edit names, conventions, site)).name
   if conventions.is_constructor(name) { site } else { none }
 }
 
 fn read_route(edit names: Names, site: Site, rule: RouteRule) -> Route {
-  some(:text(path)) = argument(edit names, site, rule.path) else fail Unreadable.path
-  methods: List<Method> = match argument(edit names, site, rule.methods) {
+  some(:text(path)) = names.given_argument(site, rule.path) else fail Unreadable.path
+  methods: List<Method> = match names.given_argument(site, rule.methods) {
     none => rule.default_methods.map(name => read_method(:text(name)))
     some(:items(items)) if not items.is_empty() => items.map(item => read_method(item))
     some(single) => [read_method(single)]
@@ -220,7 +197,7 @@ fn read_method(value: Value) -> Method {
 }
 
 fn read_mount(edit names: Names, conventions: Conventions, site: Site, rule: MountRule) -> Mount {
-  mounted = argument(edit names, site, rule.section)
+  mounted = names.given_argument(site, rule.section)
   made = router_of(edit names, conventions, mounted) else fail Unreadable.section
   section = RouterId.made_at(made)
   written = names.source.call(site).argument(rule.section.position, rule.section.keyword)
@@ -232,20 +209,13 @@ fn read_mount(edit names: Names, conventions: Conventions, site: Site, rule: Mou
 }
 
 fn own_prefix(edit names: Names, conventions: Conventions, made: Site) -> Text {
-  constructor = listed_callee(edit names, conventions, made) else panic("router_of found its name")
+  constructor = read_callee(edit names, conventions, made) else panic("router_of found its name")
   where_given = conventions.sections.get(constructor.name)?.prefix else return ""
   if names.flow.patches(:result(made), where_given.keyword else "prefix") { fail Unreadable.prefix }
   read_prefix(edit names, made, where_given) else ""
 }
 
 fn read_prefix(edit names: Names, site: Site, where_given: Argument?) -> Text? {
-  :text(prefix) = try argument(edit names, site, where_given) else fail Unreadable.prefix
+  :text(prefix) = try names.given_argument(site, where_given) else fail Unreadable.prefix
   prefix
-}
-
-// Passing None is the same as leaving an argument out.
-pub fn argument(edit names: Names, site: Site, where_given: Argument?) -> Value? {
-  given = try where_given
-  value = try names.argument(site, given.position, given.keyword)
-  if value is :nothing { none } else { value }
 }

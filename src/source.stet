@@ -79,6 +79,14 @@ pub fn Source.definition(self, scope: ScopeId) -> Site? {
   none
 }
 
+// A decorator registers nothing until it's applied, by `@` or as in `app.page("/")(view)`.
+pub fn Source.applied_at(self, site: Site) -> Site? {
+  distance = try @scopes[site.scope].steps[site.position..].find_where(
+    step => step.action is :call(call) and call.callee == :result(site.position)
+  )
+  Site { ..site, position: site.position + distance }
+}
+
 pub fn Source.sites(self) -> List<Site> {
   var sites = List<Site>()
   for id, scope in @scopes {

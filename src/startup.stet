@@ -123,7 +123,7 @@ fn find_handlers(edit names: Names, conventions: Conventions) -> Set<ScopeId> {
   Set.of(names.source.call_sites().filter_map(site => {
     handler = try names.source.call(site).decorates
     if names.flow.has_escaped(:definition(handler)) { return none }
-    callee = try routers.listed_callee(edit names, conventions, site)
+    callee = try routers.read_callee(edit names, conventions, site)
     if conventions.routes.has(callee.name) { handler } else { none }
   }))
 }
