@@ -12,7 +12,16 @@ import ./syntax { Expr }
 pub type RouterId = made_at(Site) | global
 
 pub data Route { path: Text, methods: List<Method>, handler: Text? }
-pub data Mount { section: RouterId, written: Expr, prefix: Text }
+
+pub data Mount {
+  section: RouterId,
+
+  // The argument that passes the section. One line may make many sections, which share an id, so
+  // renewal.stet follows this to learn which of them is mounted.
+  section_argument: Expr,
+  prefix: Text,
+}
+
 pub type Entry = route(Route) | mount(Mount)
 
 pub data Routers {
@@ -200,12 +209,18 @@ fn read_mount(edit names: Names, conventions: Conventions, site: Site, rule: Mou
   mounted = names.given_argument(site, rule.section)
   made = router_of(edit names, conventions, mounted) else fail Unreadable.section
   section = RouterId.made_at(made)
-  written = names.source.call(site).argument(rule.section.position, rule.section.keyword)
+  section_argument = names.source.call(site).argument(rule.section.position, rule.section.keyword)
     else panic("it has a value")
   outer = read_prefix(edit names, site, rule.prefix)
-  if rule.replaces_prefix and outer is some(prefix) { return Mount { section, written, prefix } }
+  if rule.replaces_prefix and outer is some(prefix) {
+    return Mount { section, section_argument, prefix }
+  }
 
-  Mount { section, written, prefix: join(outer else "", own_prefix(edit names, conventions, made)) }
+  Mount {
+    section,
+    section_argument,
+    prefix: join(outer else "", own_prefix(edit names, conventions, made)),
+  }
 }
 
 fn own_prefix(edit names: Names, conventions: Conventions, made: Site) -> Text {
