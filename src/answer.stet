@@ -30,7 +30,7 @@ pub fn Answer.new(question: Question, source: Source, conventions: Conventions) 
   }
 }
 
-fn look_up(request: collisions.Request, portal: [Table], conventions: Conventions) -> Finding {
+fn look_up(request: Request, portal: [Table], conventions: Conventions) -> Finding {
   claim result.is_true(request, portal, conventions)
 
   if conventions.elsewhere().any(other => pattern.matches(other, request.address)) {
@@ -51,12 +51,7 @@ fn look_up(request: collisions.Request, portal: [Table], conventions: Convention
   if has_page { :wrong_method } else { :no_page }
 }
 
-spec fn Finding.is_true(
-  self,
-  request: collisions.Request,
-  portal: [Table],
-  conventions: Conventions,
-) -> Bool {
+spec fn Finding.is_true(self, request: Request, portal: [Table], conventions: Conventions) -> Bool {
   is_elsewhere = any other in conventions.elsewhere() { pattern.matches(other, request.address) }
   is_taken = any one in portal { takes(one, request) }
   is_matched = any one in portal {
@@ -73,13 +68,13 @@ spec fn Finding.is_true(
   }
 }
 
-spec fn takes(one: Table, request: collisions.Request) -> Bool {
-  any row in one.pages { collisions.accepts(row, request) }
+spec fn takes(one: Table, request: Request) -> Bool {
+  any row in one.pages { requests.accepts(row, request) }
 }
 
 spec fn are_ranked(
   apps: [RankedApp],
-  request: collisions.Request,
+  request: Request,
   portal: [Table],
   are_mounts_live: Bool,
 ) -> Bool {
@@ -119,7 +114,7 @@ pub proof fn answer_agrees_with_report(
   answer: Answer,
   exit_code: u8,
   findings: Report,
-  redirect: Request,
+  redirect: Referral,
   portal: [Table],
   conventions: Conventions,
 ) {
@@ -131,7 +126,7 @@ pub proof fn answer_agrees_with_report(
   require findings.redirects.found.checked.has(redirect)
   require redirect.target == :exact(asked.address), redirect.method == asked.method
 
-  claim (exit_code == 1) == any dead in findings.redirects.dead { dead.request == redirect }
+  claim (exit_code == 1) == any dead in findings.redirects.dead { dead.referral == redirect }
 }
 
 pub fn Answer.text(self) -> Text {

@@ -4,6 +4,7 @@ part overlaps
 import ./order { Run }
 import ./page { Page }
 import ./pattern { Address }
+import ./requests { Request, accepts, gets, is_registered }
 
 // The first three cases say that a collision's first page wins.
 pub type Verdict =

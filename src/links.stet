@@ -1,13 +1,13 @@
 // Finds the links and forms in templates.
 import ./address
-import ./requests { Request, Requests, Target }
+import ./referrals { Referral, Referrals, Target }
 import ./source { Warning }
 import ./stencil
 import ./tags { Attribute, Tag }
 import ./template { Template, is_markup }
 
-pub fn find(templates: [Template]) -> Requests {
-  var found = Requests {}
+pub fn find(templates: [Template]) -> Referrals {
+  var found = Referrals {}
   for page in templates {
     for (attribute, method) in tags.find(page)
         .flat_map(tag => links_of(page, tag))
@@ -59,12 +59,12 @@ fn method_in(page: Template, attribute: Attribute) -> Text? {
 // A browser drops these from both ends of an address.
 const padding = ascii_set_where(c => c <= ' ')
 
-fn add(edit found: Requests, page: Template, attribute: Attribute, method: Text?) {
+fn add(edit found: Referrals, page: Template, attribute: Attribute, method: Text?) {
   place = page.place(attribute.start)
   link = page.text[attribute.value_start..attribute.value_end].trim_chars(padding)
   value = page.decoded(attribute.value_start, attribute.value_end)
   match read_value(value.trim_chars(padding)) {
-    :checked(target) => found.checked.push(Request { place, link, target, method })
+    :checked(target) => found.checked.push(Referral { place, link, target, method })
     :computed => found.computed += 1
     :relative => found.warnings.push(Warning {
       place,

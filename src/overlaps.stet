@@ -216,23 +216,3 @@ proof fn exception_takes_request(
     order.winner_is_first_in_every_run(narrow.chain, wide.chain, are_mounts_live, run)
   }
 }
-
-pub data Request { method: Text, address: Address }
-
-pub spec fn accepts(row: Page, request: Request) -> Bool {
-  row.methods.has(request.method) and pattern.matches(row.pattern, request.address)
-}
-
-pub spec fn is_registered(row: Page, run: Run) -> Bool {
-  every event in row.chain { run.has(event) }
-}
-
-// The framework serves the first match.
-pub spec fn gets(row: Page, request: Request, pages: [Page], run: Run) -> Bool {
-  is_registered(row, run) and accepts(row, request) and not any other in pages {
-    is_registered(other, run) and accepts(other, request) and any at: Size {
-      order.is_fork(other.chain, row.chain, at)
-        and order.ran_before(run, other.chain[at], row.chain[at])
-    }
-  }
-}

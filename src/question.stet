@@ -1,7 +1,7 @@
 // The value of --request: an address, or a method, one space and an address.
 import ./address
-import ./collisions { Request }
 import ./page { Method }
+import ./requests { Request }
 
 pub type Question {
   pub readonly link: Text,  // The address as it's given.

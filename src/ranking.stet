@@ -1,8 +1,8 @@
 // Decides which of one app's pages gets a request.
-import ./collisions { Request, accepts, gets, is_registered }
 import ./order { Run }
 import ./page { Page }
 import ./pattern
+import ./requests { Request, accepts, gets }
 
 pub type Standing =
   | wins     // No other page can get the request.

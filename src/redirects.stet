@@ -2,13 +2,13 @@
 import ./address
 import ./conventions { Conventions }
 import ./names { Names }
-import ./requests { Request, Requests }
+import ./referrals { Referral, Referrals }
 import ./senders
 import ./source { Warning }
 
-pub fn find(edit names: Names, conventions: Conventions) -> Requests {
+pub fn find(edit names: Names, conventions: Conventions) -> Referrals {
   calls = senders.find(edit names, conventions)
-  var found = Requests {}
+  var found = Referrals {}
   for site in calls.unreadable {
     found.warnings.push(Warning {
       place: names.source.place(site),
@@ -26,7 +26,7 @@ pub fn find(edit names: Names, conventions: Conventions) -> Requests {
     method: Text? = if sent.keeps_method { none } else { "GET" }
     match address.read_link(link) {
       :on_site(target) =>
-        found.checked.push(Request { place, link, target: :exact(target), method })
+        found.checked.push(Referral { place, link, target: :exact(target), method })
       :relative => found.warnings.push(Warning {
         place,
         message: "the redirect to {link} is relative, so it isn't checked",

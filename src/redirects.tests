@@ -1,8 +1,8 @@
 import ./conventions { RedirectRule }
 import ./helpers { example_conventions, page_at, source_of }
-import ./requests { Fate }
+import ./referrals { Fate }
 
-fn redirects_in(code: Str) -> Requests {
+fn redirects_in(code: Str) -> Referrals {
   portal = source_of([("main.py", "PAY = '/pay'\ndef view(id): {code}")])
   var names = Names(portal, example_conventions())
   find(edit names, example_conventions())
@@ -14,7 +14,8 @@ fn fate_of(arguments: Str) -> Fate {
     page_at(2, "/bills/7", ["PUT"]),
     page_at(3, "/bills/<int:id>"),
   ]
-  redirects_in("return web.redirect({arguments})").checked[0].fate(requests.destinations(pages, []))
+  redirects_in("return web.redirect({arguments})").checked[0]
+    .fate(referrals.destinations(pages, []))
 }
 
 test "a redirect needs a page that matches" {

@@ -14,7 +14,8 @@ import ./pattern { Pattern }
 import ./question { Question }
 import ./ranking { Standing }
 import ./redirects
-import ./requests { Destination, Request, Requests }
+import ./referrals { Destination, Referral, Referrals }
+import ./requests { Request }
 import ./source { Source, Warning }
 import ./tables { Table }
 import ./template { Template }
@@ -30,8 +31,8 @@ pub type Report {
   warnings: List<Warning>,
 }
 
-type Judged { found: Requests, dead: List<DeadEnd> }
-type DeadEnd { request: Request, message: Text }
+type Judged { found: Referrals, dead: List<DeadEnd> }
+type DeadEnd { referral: Referral, message: Text }
 
 pub fn Report.new(source: Source, templates: [Template], conventions: Conventions) -> Report {
   claim if succeeds { result.is_true(conventions) }
@@ -63,7 +64,7 @@ pub fn Report.new(source: Source, templates: [Template], conventions: Convention
   linked = links.find(templates)
   all_pages = rebuilt.tables.flat_map(one => copy one.pages)
   elsewhere = conventions.elsewhere()
-  known = requests.destinations(all_pages, elsewhere)
+  known = referrals.destinations(all_pages, elsewhere)
   made = Report {
     tables: rebuilt.tables.map(
       one => (copy one, collisions.find(one.pages, conventions.mounts_are_live))
@@ -80,8 +81,8 @@ pub fn Report.new(source: Source, templates: [Template], conventions: Convention
     ),
   }
 
-  prove every request: Request {
-    made.is_served(request) == request.is_served_by(all_pages, made.elsewhere)
+  prove every referral: Referral {
+    made.is_served(referral) == referral.is_served_by(all_pages, made.elsewhere)
   }
 
   made
@@ -92,22 +93,22 @@ fn in_reading_order(warnings: [Warning]) -> List<Warning> {
   Set.of(warnings).keys().sorted_by(warning => (warning.place.file[..], warning.place.line))
 }
 
-fn Judged.new(found: Requests, known: [Destination]) -> Judged {
-  claim result.found == found and result.is_exact(request => request.arrives_at(known))
+fn Judged.new(found: Referrals, known: [Destination]) -> Judged {
+  claim result.found == found and result.is_exact(referral => referral.arrives_at(known))
 
-  verdicts = parallel.map(found.checked, request => as_dead_end(request, known))
+  verdicts = parallel.map(found.checked, referral => as_dead_end(referral, known))
   Judged { found, dead: verdicts.filter_map(verdict => verdict) }
 }
 
-fn as_dead_end(request: Request, known: [Destination]) -> DeadEnd? {
-  message = match request.fate(known) {
+fn as_dead_end(referral: Referral, known: [Destination]) -> DeadEnd? {
+  message = match referral.fate(known) {
     :arrives => return none
-    :no_page => no_page_message(request.link)
+    :no_page => no_page_message(referral.link)
     :wrong_method =>
-      wrong_method_message(request.link, request.method else panic("any method would have done"))
+      wrong_method_message(referral.link, referral.method else panic("any method would have done"))
   }
 
-  DeadEnd { request, message }
+  DeadEnd { referral, message }
 }
 
 fn no_page_message(link: Str) -> Text { "no page matches {link}" }
@@ -127,28 +128,28 @@ pub spec fn Report.is_true(self, conventions: Conventions) -> Bool {
 }
 
 spec fn Report.is_judged_truly(self, judged: Judged) -> Bool {
-  judged.is_exact(link => @is_served(link))
+  judged.is_exact(referral => @is_served(referral))
 }
 
-spec fn Judged.is_exact(self, is_served: fn(Request) -> Bool) -> Bool {
+spec fn Judged.is_exact(self, is_served: fn(Referral) -> Bool) -> Bool {
   has_only_dead_ends = every dead in @dead {
-    @found.checked.has(dead.request) and not is_served(dead.request)
+    @found.checked.has(dead.referral) and not is_served(dead.referral)
   }
 
-  has_every_dead_end = every link in @found.checked {
-    is_served(link) or any dead in @dead { dead.request == link }
+  has_every_dead_end = every referral in @found.checked {
+    is_served(referral) or any dead in @dead { dead.referral == referral }
   }
 
   has_only_dead_ends and has_every_dead_end
 }
 
-spec fn Report.is_served(self, link: Request) -> Bool {
+spec fn Report.is_served(self, referral: Referral) -> Bool {
   opaque
   has_page = any (one, _) in @tables {
-    any row in one.pages { link.is_taken_by(row.pattern, row.methods) }
+    any row in one.pages { referral.is_taken_by(row.pattern, row.methods) }
   }
 
-  has_page or any other in @elsewhere { link.leads_to(other) }
+  has_page or any other in @elsewhere { referral.leads_to(other) }
 }
 
 spec fn Report.has_tables(self, wanted: [Table]) -> Bool {
@@ -206,8 +207,8 @@ pub proof fn harm_fails_the_check(findings: Report, conventions: Conventions, ex
       and collisions.are_reachable(one.pages, conventions.mounts_are_live)
   }
 
-  claim every link in findings.redirects.found.checked { findings.is_served(link) }
-  claim every link in findings.links.found.checked { findings.is_served(link) }
+  claim every referral in findings.redirects.found.checked { findings.is_served(referral) }
+  claim every referral in findings.links.found.checked { findings.is_served(referral) }
 }
 
 // What a reader sees: each example, as it's printed, matches all of its patterns as they're
@@ -257,7 +258,7 @@ fn Report.summary(self) -> Text {
 }
 
 fn Judged.remarks(self) -> Text {
-  @dead.map(one => remark(one.request.place, one.message)).join("")
+  @dead.map(one => remark(one.referral.place, one.message)).join("")
 }
 
 fn Judged.summary(self, singular: Str, plural: Str) -> Text {
@@ -299,7 +300,7 @@ table wording(verdict: Verdict) -> (Str, Str, Str) {
 
 fn collision_text(collision: Collision, pages: [Page]) -> Text {
   (heading, first, second) = wording(collision.verdict)
-  request = "{collision.methods.join(",")} {address.text(collision.example)}"
+  referral = "{collision.methods.join(",")} {address.text(collision.example)}"
   var rows: List<List<Text>> = [
     ["    {first}"] + page_cells(pages[collision.first]),
     ["    {second}"] + page_cells(pages[collision.second]),
@@ -308,7 +309,7 @@ fn collision_text(collision: Collision, pages: [Page]) -> Text {
     rows.insert(0, ["    wins"] + page_cells(pages[winner]))
   }
 
-  "  {heading}: {replace_control_chars(request)}\n{unicode.format_table(rows, [])}"
+  "  {heading}: {replace_control_chars(referral)}\n{unicode.format_table(rows, [])}"
 }
 
 fn remark(place: Place, message: Str) -> Text {

@@ -1,86 +1,24 @@
-// The requests that the portal sends its own visitors on to make, and whether they're served.
-import ./page { Page, Place }
-import ./pattern { Address, Pattern }
-import ./shape { Shape }
-import ./source { Warning }
-import ./stencil { Stencil }
+// A request as the server gets it, and which page it goes to.
+import ./order { Run }
+import ./page { Page }
+import ./pattern { Address }
 
-pub type Target = exact(Address) | with_holes(Stencil)
+pub data Request { method: Text, address: Address }
 
-pub data Request {
-  place: Place,
-  link: Text,  // The address as it's written.
-  target: Target,
-  method: Text?,  // If it's none, any method will do.
+pub spec fn accepts(row: Page, request: Request) -> Bool {
+  row.methods.has(request.method) and pattern.matches(row.pattern, request.address)
 }
 
-pub data Requests { checked: List<Request> = [], computed: Int = 0, warnings: List<Warning> = [] }
-
-// A page, or the addresses that another server answers for any method.
-pub type Destination {
-  pub readonly pattern: Pattern,
-  pub readonly methods: List<Text>?,
-  shapes: List<Shape>,
-}
-  claim shape.are_shapes_of(@shapes, @pattern)
-
-fn Destination.new(served: Pattern, methods: List<Text>?) -> Destination {
-  Destination { pattern: served, methods, shapes: shape.linkable_shapes(served) }
+pub spec fn is_registered(row: Page, run: Run) -> Bool {
+  every event in row.chain { run.has(event) }
 }
 
-pub fn destinations(pages: [Page], elsewhere: [Pattern]) -> List<Destination> {
-  claim every request: Request {
-    request.arrives_at(result) == request.is_served_by(pages, elsewhere)
+// The framework serves the first match.
+pub spec fn gets(row: Page, request: Request, pages: [Page], run: Run) -> Bool {
+  is_registered(row, run) and accepts(row, request) and not any other in pages {
+    is_registered(other, run) and accepts(other, request) and any at: Size {
+      order.is_fork(other.chain, row.chain, at)
+        and order.ran_before(run, other.chain[at], row.chain[at])
+    }
   }
-
-  pages.map(row => Destination(row.pattern, row.methods))
-    + elsewhere.map(other => Destination(other, none))
-}
-
-fn Destination.matches(self, target: Target) -> Bool {
-  match target {
-    :exact(address) => pattern.matches(@pattern, address)
-    :with_holes(holes) => holes.fits_any(@shapes)
-  }
-}
-
-pub type Fate = arrives | wrong_method | no_page
-
-pub fn Request.fate(self, known: [Destination]) -> Fate {
-  claim (result == :no_page) == every one in known { not @leads_to(one.pattern) }
-  claim (result == :arrives) == @arrives_at(known)
-
-  var fate = Fate.no_page
-  for one in known {
-    if not one.matches(@target) { continue }
-    methods = one.methods else return :arrives
-    if methods.has(@method else return :arrives) { return :arrives }
-    fate = :wrong_method
-  }
-
-  fate
-}
-
-pub spec fn Request.arrives_at(self, known: [Destination]) -> Bool {
-  opaque
-  any one in known { @is_taken_by(one.pattern, one.methods) }
-}
-
-pub spec fn Request.is_served_by(self, pages: [Page], elsewhere: [Pattern]) -> Bool {
-  opaque
-  has_page = any row in pages { @is_taken_by(row.pattern, row.methods) }
-  has_page or any other in elsewhere { @leads_to(other) }
-}
-
-pub spec fn Request.leads_to(self, served: Pattern) -> Bool {
-  opaque
-  match @target {
-    :exact(address) => pattern.matches(served, address)
-    :with_holes(holes) => holes.can_reach(served)
-  }
-}
-
-pub spec fn Request.is_taken_by(self, served: Pattern, methods: List<Text>?) -> Bool {
-  @leads_to(served)
-    and if @method is some(needed) and methods is some(accepted) { accepted.has(needed) }
 }

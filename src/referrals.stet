@@ -1,0 +1,87 @@
+// A referral is a redirect, a link or a form, by which the portal sends its own visitors on. Unlike
+// a request, it has a place in the source, and may leave its method or part of its address open.
+import ./page { Page, Place }
+import ./pattern { Address, Pattern }
+import ./shape { Shape }
+import ./source { Warning }
+import ./stencil { Stencil }
+
+pub type Target = exact(Address) | with_holes(Stencil)
+
+pub data Referral {
+  place: Place,
+  link: Text,  // The address as it's written.
+  target: Target,
+  method: Text?,  // If it's none, any method will do.
+}
+
+pub data Referrals { checked: List<Referral> = [], computed: Int = 0, warnings: List<Warning> = [] }
+
+// A page, or the addresses that another server answers for any method.
+pub type Destination {
+  pub readonly pattern: Pattern,
+  pub readonly methods: List<Text>?,
+  shapes: List<Shape>,
+}
+  claim shape.are_shapes_of(@shapes, @pattern)
+
+fn Destination.new(served: Pattern, methods: List<Text>?) -> Destination {
+  Destination { pattern: served, methods, shapes: shape.linkable_shapes(served) }
+}
+
+pub fn destinations(pages: [Page], elsewhere: [Pattern]) -> List<Destination> {
+  claim every referral: Referral {
+    referral.arrives_at(result) == referral.is_served_by(pages, elsewhere)
+  }
+
+  pages.map(row => Destination(row.pattern, row.methods))
+    + elsewhere.map(other => Destination(other, none))
+}
+
+fn Destination.matches(self, target: Target) -> Bool {
+  match target {
+    :exact(address) => pattern.matches(@pattern, address)
+    :with_holes(holes) => holes.fits_any(@shapes)
+  }
+}
+
+pub type Fate = arrives | wrong_method | no_page
+
+pub fn Referral.fate(self, known: [Destination]) -> Fate {
+  claim (result == :no_page) == every one in known { not @leads_to(one.pattern) }
+  claim (result == :arrives) == @arrives_at(known)
+
+  var fate = Fate.no_page
+  for one in known {
+    if not one.matches(@target) { continue }
+    methods = one.methods else return :arrives
+    if methods.has(@method else return :arrives) { return :arrives }
+    fate = :wrong_method
+  }
+
+  fate
+}
+
+pub spec fn Referral.arrives_at(self, known: [Destination]) -> Bool {
+  opaque
+  any one in known { @is_taken_by(one.pattern, one.methods) }
+}
+
+pub spec fn Referral.is_served_by(self, pages: [Page], elsewhere: [Pattern]) -> Bool {
+  opaque
+  has_page = any row in pages { @is_taken_by(row.pattern, row.methods) }
+  has_page or any other in elsewhere { @leads_to(other) }
+}
+
+pub spec fn Referral.leads_to(self, served: Pattern) -> Bool {
+  opaque
+  match @target {
+    :exact(address) => pattern.matches(served, address)
+    :with_holes(holes) => holes.can_reach(served)
+  }
+}
+
+pub spec fn Referral.is_taken_by(self, served: Pattern, methods: List<Text>?) -> Bool {
+  @leads_to(served)
+    and if @method is some(needed) and methods is some(accepted) { accepted.has(needed) }
+}
