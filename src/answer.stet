@@ -3,7 +3,7 @@ part of report
 
 pub type Answer { pub readonly question: Question, finding: Finding, warnings: List<Warning> }
 
-type Finding = in_apps(List<RankedApp>) | served_elsewhere | wrong_method | no_page
+type Finding = in_apps(List<RankedApp>) | served_elsewhere | missed(Miss)
 type RankedApp { app: Place?, pages: List<(Page, Standing)> }
 
 pub fn Answer.new(question: Question, source: Source, conventions: Conventions) -> Answer {
@@ -48,7 +48,7 @@ fn look_up(request: Request, portal: [Table], conventions: Conventions) -> Findi
   if not apps.is_empty() { return :in_apps(apps) }
 
   has_page = portal.any(one => one.pages.any(row => pattern.matches(row.pattern, request.address)))
-  if has_page { :wrong_method } else { :no_page }
+  :missed(if has_page { :wrong_method } else { :no_page })
 }
 
 spec fn Finding.is_true(self, request: Request, portal: [Table], conventions: Conventions) -> Bool {
@@ -63,8 +63,8 @@ spec fn Finding.is_true(self, request: Request, portal: [Table], conventions: Co
     :in_apps(apps) => not is_elsewhere
       and is_taken
       and are_ranked(apps, request, portal, conventions.mounts_are_live)
-    :wrong_method => not is_elsewhere and not is_taken and is_matched
-    :no_page => not is_elsewhere and not is_matched
+    :missed(:wrong_method) => not is_elsewhere and not is_taken and is_matched
+    :missed(:no_page) => not is_elsewhere and not is_matched
   }
 }
 
@@ -93,7 +93,7 @@ pub fn Answer.outcome(self) -> Outcome {
   claim @calls_for(result.exit_code)
 
   match @finding {
-    :wrong_method | :no_page => :faulty
+    :missed(_) => :faulty
     :in_apps(_) | :served_elsewhere => if @warnings.is_empty() { :clean } else { :incomplete }
   }
 }
@@ -134,8 +134,7 @@ pub fn Answer.text(self) -> Text {
   found = match @finding {
     :in_apps(apps) => apps.map(ranked => ranked.text(@question)).join("")
     :served_elsewhere => sentence("{link} is served elsewhere")
-    :wrong_method => sentence(wrong_method_message(link, @question.request.method))
-    :no_page => sentence(no_page_message(link))
+    :missed(miss) => sentence(miss_text(miss, link, @question.request.method))
   }
 
   // There's no summary, so the last section needs no blank line after it.

@@ -1,6 +1,6 @@
 import ./conventions { RedirectRule }
 import ./helpers { example_conventions, page_at, source_of }
-import ./referrals { Fate }
+import ./requests { Miss }
 
 fn redirects_in(code: Str) -> Referrals {
   portal = source_of([("main.py", "PAY = '/pay'\ndef view(id): {code}")])
@@ -8,24 +8,24 @@ fn redirects_in(code: Str) -> Referrals {
   find(edit names, example_conventions())
 }
 
-fn fate_of(arguments: Str) -> Fate {
+fn miss_of(arguments: Str) -> Miss? {
   pages = [
     page_at(1, "/pay", ["POST"]),
     page_at(2, "/bills/7", ["PUT"]),
     page_at(3, "/bills/<int:id>"),
   ]
   redirects_in("return web.redirect({arguments})").checked[0]
-    .fate(referrals.destinations(pages, []))
+    .miss(referrals.destinations(pages, []))
 }
 
 test "a redirect needs a page that matches" {
-  expect fate_of("'/bills/7?paid=1'") == :arrives
-  expect fate_of(each("'/bills/latest'", "'/bills/7/'", "PAY + '/done'")) == :no_page
+  expect miss_of("'/bills/7?paid=1'") is none
+  expect miss_of(each("'/bills/latest'", "'/bills/7/'", "PAY + '/done'")) == :no_page
 }
 
 test "it's followed by GET, unless its status may keep the method" {
-  expect fate_of(each("PAY", "PAY, 303")) == :wrong_method
-  expect fate_of(each("PAY, 307", "PAY, code=308", "PAY, code=id")) == :arrives
+  expect miss_of(each("PAY", "PAY, 303")) == :wrong_method
+  expect miss_of(each("PAY, 307", "PAY, code=308", "PAY, code=id")) is none
 }
 
 test "other redirects aren't judged" {

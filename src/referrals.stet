@@ -2,6 +2,7 @@
 // a request, it has a place in the source, and may leave its method or part of its address open.
 import ./page { Page, Place }
 import ./pattern { Address, Pattern }
+import ./requests { Miss }
 import ./shape { Shape }
 import ./source { Warning }
 import ./stencil { Stencil }
@@ -45,21 +46,20 @@ fn Destination.matches(self, target: Target) -> Bool {
   }
 }
 
-pub type Fate = arrives | wrong_method | no_page
-
-pub fn Referral.fate(self, known: [Destination]) -> Fate {
+// This is none if the referral is served.
+pub fn Referral.miss(self, known: [Destination]) -> Miss? {
   claim (result == :no_page) == every one in known { not @leads_to(one.pattern) }
-  claim (result == :arrives) == @arrives_at(known)
+  claim (result is none) == @arrives_at(known)
 
-  var fate = Fate.no_page
+  var miss = Miss.no_page
   for one in known {
     if not one.matches(@target) { continue }
-    methods = one.methods else return :arrives
-    if methods.has(@method else return :arrives) { return :arrives }
-    fate = :wrong_method
+    methods = one.methods else return none
+    if methods.has(@method else return none) { return none }
+    miss = :wrong_method
   }
 
-  fate
+  miss
 }
 
 pub spec fn Referral.arrives_at(self, known: [Destination]) -> Bool {

@@ -15,7 +15,7 @@ import ./question { Question }
 import ./ranking { Standing }
 import ./redirects
 import ./referrals { Destination, Referral, Referrals }
-import ./requests { Request }
+import ./requests { Miss, Request }
 import ./source { Source, Warning }
 import ./tables { Table }
 import ./template { Template }
@@ -32,7 +32,7 @@ pub type Report {
 }
 
 type Judged { found: Referrals, dead: List<DeadEnd> }
-type DeadEnd { referral: Referral, message: Text }
+type DeadEnd { referral: Referral, miss: Miss }
 
 pub fn Report.new(source: Source, templates: [Template], conventions: Conventions) -> Report {
   claim if succeeds { result.is_true(conventions) }
@@ -101,18 +101,15 @@ fn Judged.new(found: Referrals, known: [Destination]) -> Judged {
 }
 
 fn as_dead_end(referral: Referral, known: [Destination]) -> DeadEnd? {
-  message = match referral.fate(known) {
-    :arrives => return none
-    :no_page => no_page_message(referral.link)
-    :wrong_method =>
-      wrong_method_message(referral.link, referral.method else panic("any method would have done"))
-  }
-
-  DeadEnd { referral, message }
+  DeadEnd { referral, miss: try referral.miss(known) }
 }
 
-fn no_page_message(link: Str) -> Text { "no page matches {link}" }
-fn wrong_method_message(link: Str, method: Str) -> Text { "no page at {link} accepts {method}" }
+fn miss_text(miss: Miss, link: Str, method: Str?) -> Text {
+  match miss {
+    :no_page => "no page matches {link}"
+    :wrong_method => "no page at {link} accepts {method else panic("any method would have done")}"
+  }
+}
 
 // The findings are just those that its tables and redirects call for.
 pub spec fn Report.is_true(self, conventions: Conventions) -> Bool {
@@ -258,7 +255,11 @@ fn Report.summary(self) -> Text {
 }
 
 fn Judged.remarks(self) -> Text {
-  @dead.map(one => remark(one.referral.place, one.message)).join("")
+  @dead
+    .map(
+      one => remark(one.referral.place, miss_text(one.miss, one.referral.link, one.referral.method))
+    )
+    .join("")
 }
 
 fn Judged.summary(self, singular: Str, plural: Str) -> Text {

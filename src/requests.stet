@@ -5,6 +5,9 @@ import ./pattern { Address }
 
 pub data Request { method: Text, address: Address }
 
+// Why a request or a referral isn't served.
+pub type Miss = no_page | wrong_method
+
 pub spec fn accepts(row: Page, request: Request) -> Bool {
   row.methods.has(request.method) and pattern.matches(row.pattern, request.address)
 }
