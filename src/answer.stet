@@ -1,10 +1,14 @@
 // Says which page gets one request, in place of the whole report.
 part of report
 
-pub type Answer { pub readonly question: Question, finding: Finding, warnings: List<Warning> }
+pub type Answer {
+  pub readonly question: Question,
+  pub readonly finding: Finding,
+  pub readonly warnings: List<Warning>,
+}
 
-type Finding = in_apps(List<RankedApp>) | served_elsewhere | missed(Miss)
-type RankedApp { app: Place?, pages: List<(Page, Standing)> }
+pub type Finding = in_apps(List<RankedApp>) | served_elsewhere | missed(Miss)
+pub data RankedApp { app: Place?, pages: List<(Page, Standing)> }
 
 pub fn Answer.new(question: Question, source: Source, conventions: Conventions) -> Answer {
   claim if succeeds {
@@ -127,36 +131,4 @@ pub proof fn answer_agrees_with_report(
   require redirect.target == :exact(asked.address), redirect.method == asked.method
 
   claim (exit_code == 1) == any dead in findings.redirects.dead { dead.referral == redirect }
-}
-
-pub fn Answer.text(self) -> Text {
-  link = @question.link
-  found = match @finding {
-    :in_apps(apps) => apps.map(ranked => ranked.text(@question)).join("")
-    :served_elsewhere => sentence("{link} is served elsewhere")
-    :missed(miss) => sentence(miss_text(miss, link, @question.request.method))
-  }
-
-  // There's no summary, so the last section needs no blank line after it.
-  (found + warnings_section(@warnings)).trim_suffix("\n")
-}
-
-// A section of one line.
-fn sentence(message: Str) -> Text { "{replace_control_chars(message)}\n\n" }
-
-fn RankedApp.text(self, question: Question) -> Text {
-  var rows = List<List<Text>>()
-  for (row, standing) in @pages {
-    rows.push(["  {label(standing, is_first: rows.is_empty())}"] + marked_page_cells(row))
-  }
-
-  app = if @app is some(place) { " in the app at {place_text(place)}" } else { "" }
-  section("{question}{app}", unicode.format_table(rows, []))
-}
-
-table label(standing: Standing, is_first: Bool) -> Str {
-  :wins    | _     => "wins"
-  :may_win | true  => "either"
-  :may_win | false => "or"
-  :loses   | _     => "loses"
 }

@@ -7,6 +7,7 @@ import ./folder { NoTemplates }
 import ./question { Question }
 import ./report { Answer, Report }
 import ./startup { NoSuchEntry }
+import ./wording
 
 // Rebuilds a portal's address table from its Python source, and finds the pages that earlier
 // patterns hide and the redirects and links that lead nowhere.
@@ -35,20 +36,22 @@ fn run(options: Options) -> u8 {
 
 fn print_report(options: Options) -> u8 {
   claim if succeeds {
-    any Report.new(_, _) returned made { io.printed() == made.text() and made.calls_for(result) }
+    any Report.new(_, _) returned made {
+      io.printed() == wording.of_report(made) and made.calls_for(result)
+    }
   }
 
   rules = conventions.parse(io.read(options.conventions.path()))
   contents = folder.read_all(options.source.path(), rules)
   findings = Report(contents.source, contents.templates, rules)
-  io.write_stdout(findings.text())
+  io.write_stdout(wording.of_report(findings))
   findings.outcome().exit_code
 }
 
 fn print_answer(asked: Question, options: Options) -> u8 {
   claim if succeeds {
     any Answer.new(_, _, _) returned made {
-      made.question == asked and io.printed() == made.text() and made.calls_for(result)
+      made.question == asked and io.printed() == wording.of_answer(made) and made.calls_for(result)
     }
   }
 
@@ -57,7 +60,7 @@ fn print_answer(asked: Question, options: Options) -> u8 {
   // Templates play no part, so none is read, warned of or missed.
   contents = folder.read_all(options.source.path(), Conventions { ..rules, templates: [] })
   answer = Answer(asked, contents.source, rules)
-  io.write_stdout(answer.text())
+  io.write_stdout(wording.of_answer(answer))
   answer.outcome().exit_code
 }
 

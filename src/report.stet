@@ -1,9 +1,7 @@
-// Checks a portal, and puts what it finds into words.
+// Judges a whole portal: its collisions, its redirects and its links. wording.stet prints that.
 part answer
 
 import parallel
-import printf { replace_control_chars }
-import unicode
 import ./address
 import ./collisions { Collision, CrowdedOut, Verdict }
 import ./conventions { Conventions }
@@ -22,17 +20,17 @@ import ./template { Template }
 import ./written
 
 pub type Report {
-  tables: List<(Table, List<Collision>)>,
-  crowded_out: List<CrowdedOut>,
-  elsewhere: List<Pattern>,
-  redirects: Judged,
-  links: Judged,
-  counts_links: Bool,
-  warnings: List<Warning>,
+  pub readonly tables: List<(Table, List<Collision>)>,
+  pub readonly crowded_out: List<CrowdedOut>,
+  pub readonly elsewhere: List<Pattern>,
+  pub readonly redirects: Judged,
+  pub readonly links: Judged,
+  pub readonly counts_links: Bool,
+  pub readonly warnings: List<Warning>,
 }
 
-type Judged { found: Referrals, dead: List<DeadEnd> }
-type DeadEnd { referral: Referral, miss: Miss }
+pub data Judged { found: Referrals, dead: List<DeadEnd> }
+pub data DeadEnd { referral: Referral, miss: Miss }
 
 pub fn Report.new(source: Source, templates: [Template], conventions: Conventions) -> Report {
   claim if succeeds { result.is_true(conventions) }
@@ -102,13 +100,6 @@ fn Judged.new(found: Referrals, known: [Destination]) -> Judged {
 
 fn as_dead_end(referral: Referral, known: [Destination]) -> DeadEnd? {
   DeadEnd { referral, miss: try referral.miss(known) }
-}
-
-fn miss_text(miss: Miss, link: Str, method: Str?) -> Text {
-  match miss {
-    :no_page => "no page matches {link}"
-    :wrong_method => "no page at {link} accepts {method else panic("any method would have done")}"
-  }
 }
 
 // The findings are just those that its tables and redirects call for.
@@ -224,97 +215,8 @@ pub proof fn printed_examples_match(findings: Report, conventions: Conventions) 
   }
 }
 
-pub fn Report.text(self) -> Text {
-  crowded_out = @crowded_out
-    .map(lost => remark(lost.page.place, "no {lost.method} request is left for {lost.page.path}"))
-    .join("")
-  @tables.map(((one, found)) => table_text(one, found)).join("")
-    + section("Pages that their special cases hide", crowded_out)
-    + section("Redirects that lead nowhere", @redirects.remarks())
-    + section("Links that lead nowhere", @links.remarks())
-    + warnings_section(@warnings)
-    + @summary()
-}
+pub fn Report.count_pages(self) -> Int { @tables.sum(((one, _)) => one.pages.size) }
 
-fn table_text(one: Table, found: [Collision]) -> Text {
-  title = if one.app is some(place) { "Pages of the app at {place_text(place)}" } else { "Pages" }
-  section(title, unicode.format_table(one.pages.map(page_row), []))
-    + section("Collisions", found.map(collision => collision_text(collision, one.pages)).join(""))
-}
-
-fn Report.summary(self) -> Text {
-  harmless = @count_collisions(verdict => verdict.is_harmless())
-  var counts: List<Text> = [
-    @count_pages().with_noun("page", "pages"),
-    "{@count_collisions(_ => true).with_noun("collision", "collisions")} ({harmless.with_commas()} harmless)",
-    @redirects.summary("redirect", "redirects"),
-  ]
-  if @counts_links { counts.push(@links.summary("link", "links")) }
-  counts.push(@warnings.size.with_noun("warning", "warnings"))
-  "{counts.join(", ")}\n"
-}
-
-fn Judged.remarks(self) -> Text {
-  @dead
-    .map(
-      one => remark(one.referral.place, miss_text(one.miss, one.referral.link, one.referral.method))
-    )
-    .join("")
-}
-
-fn Judged.summary(self, singular: Str, plural: Str) -> Text {
-  total = (@found.checked.size + @found.computed).with_noun(singular, plural)
-  "{total} ({@dead.size.with_commas()} dead, {@found.computed.with_commas()} computed)"
-}
-
-fn Report.count_pages(self) -> Int { @tables.sum(((one, _)) => one.pages.size) }
-
-fn Report.count_collisions(self, is_counted: fn(Verdict) -> Bool) -> Int {
+pub fn Report.count_collisions(self, is_counted: fn(Verdict) -> Bool) -> Int {
   @tables.sum(((_, found)) => found.count(collision => is_counted(collision.verdict)))
 }
-
-fn section(title: Str, body: Str) -> Text {
-  if body.is_empty() { "" } else { "{replace_control_chars(title)}\n{body}\n" }
-}
-
-fn warnings_section(warnings: [Warning]) -> Text {
-  section("Warnings", warnings.map(warning => remark(warning.place, warning.message)).join(""))
-}
-
-fn page_row(row: Page) -> List<Text> { ["  {row.methods.join(",")}"] + marked_page_cells(row) }
-
-fn marked_page_cells(row: Page) -> List<Text> {
-  cells = page_cells(row)
-  if not row.is_certain { cells + ["(may not be registered)"] } else { cells }
-}
-
-fn page_cells(row: Page) -> List<Text> { [row.path, row.handler else "-", place_text(row.place)] }
-
-// A verdict's heading, and the labels of its first and second pages.
-table wording(verdict: Verdict) -> (Str, Str, Str) {
-  :hidden        => ("hidden", "wins", "loses")
-  :partly_hidden => ("partly hidden", "wins", "loses")
-  :special_case  => ("harmless special case", "wins", "loses")
-  :overlap(_)    => ("harmless overlap", "loses", "loses")
-  :order_unknown => ("order unknown", "either", "or")
-}
-
-fn collision_text(collision: Collision, pages: [Page]) -> Text {
-  (heading, first, second) = wording(collision.verdict)
-  referral = "{collision.methods.join(",")} {address.text(collision.example)}"
-  var rows: List<List<Text>> = [
-    ["    {first}"] + page_cells(pages[collision.first]),
-    ["    {second}"] + page_cells(pages[collision.second]),
-  ]
-  if collision.verdict is :overlap(winner) {
-    rows.insert(0, ["    wins"] + page_cells(pages[winner]))
-  }
-
-  "  {heading}: {replace_control_chars(referral)}\n{unicode.format_table(rows, [])}"
-}
-
-fn remark(place: Place, message: Str) -> Text {
-  "  {replace_control_chars("{place_text(place)}: {message}")}\n"
-}
-
-fn place_text(place: Place) -> Text { "{place.file}:{place.line}" }
