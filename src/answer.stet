@@ -1,5 +1,16 @@
 // Says which page gets one request, in place of the whole report.
-part of report
+import ./conventions { Conventions }
+import ./names { Names }
+import ./outcome { Outcome }
+import ./page { Page, Place }
+import ./pattern
+import ./question { Question }
+import ./ranking { Standing }
+import ./referrals { Referral }
+import ./report { Report }
+import ./requests { Miss, Request }
+import ./source { Source, Warning, in_reading_order }
+import ./tables { Table }
 
 pub type Answer {
   pub readonly question: Question,

@@ -2,10 +2,11 @@
 import cli
 import io
 import json
+import ./answer { Answer }
 import ./conventions { Conventions }
 import ./folder { NoTemplates }
 import ./question { Question }
-import ./report { Answer, Report }
+import ./report { Report }
 import ./startup { NoSuchEntry }
 import ./wording
 

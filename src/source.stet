@@ -8,6 +8,11 @@ pub data Site { scope: ScopeId, position: Size }
 // Something that the table may be missing.
 pub data Warning { place: Place, message: Text }
 
+// Each warning once, by its file and line.
+pub fn in_reading_order(warnings: [Warning]) -> List<Warning> {
+  Set.of(warnings).keys().sorted_by(warning => (warning.place.file[..], warning.place.line))
+}
+
 pub data Source {
   root: Text? = none,  // The package that the source folder itself is, if it's one.
   scopes: List<Scope> = [],

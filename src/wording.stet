@@ -2,11 +2,12 @@
 import printf { replace_control_chars }
 import unicode
 import ./address
+import ./answer { Answer, RankedApp }
 import ./collisions { Collision, Verdict }
 import ./page { Page, Place }
 import ./question { Question }
 import ./ranking { Standing }
-import ./report { Answer, Judged, RankedApp, Report }
+import ./report { Judged, Report }
 import ./requests { Miss }
 import ./source { Warning }
 import ./tables { Table }
