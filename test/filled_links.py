@@ -1,13 +1,14 @@
 #!/usr/bin/env python3
 """Makes up portals and links, and compares each link's verdict with a search through its fillings."""
-import json
-import os
 import random
 import re
-import subprocess
 from collections import Counter
 from pathlib import Path
 from urllib.parse import urljoin
+
+import harness
+
+CONVENTIONS = {"routes": {"page": {"is_global": True, "methods": {"position": 1}}}, "redirects": {"redirect": {}}}
 
 WORDS = ["a", "b", "ab", "1", "a1", "a.", "", ".", ".."]
 BLANKS = ["<t>", "<int:n>", "a<int:n>", "<t>.b", ".<t>", "<int:n>1"]
@@ -91,20 +92,6 @@ def written(rng, link, method):
     return f"<a href={value}>" if method == "GET" else f"<form action={value} method='{method}'>"
 
 
-def run(**fields):
-    kinds = {"int": "number", "path": "catch_all", "rest": "catch_all_or_empty"}
-    Path("team.json").write_text(json.dumps({
-        "entry": "start",
-        "blanks": {"form": "<kind:name>", "kinds": kinds},
-        "routes": {"page": {"is_global": True, "methods": {"position": 1}}},
-        "redirects": {"redirect": {}},
-        **fields,
-    }))
-    ran = subprocess.run([os.environ["PROGRAM"], "team.json", "."], capture_output=True, text=True)
-    assert ran.stderr == "", ran
-    return ran.stdout
-
-
 def about_pages(report):
     return [section for section in report.split("\n\n") if section.startswith(("Pages", "Collisions"))]
 
@@ -119,8 +106,9 @@ def check(seed):
         "".join(f"redirect('{link}')\n" for link, _ in links)
         + "".join(f"@page('{page}', ['{method}'])\ndef view(): ...\n" for page, method in pages)
     )
-    report = run(templates=[".html"], served_elsewhere=elsewhere)
-    assert about_pages(report) == about_pages(run()), (seed, "the table changed")
+    report, _ = harness.run(".", CONVENTIONS | {"templates": [".html"], "served_elsewhere": elsewhere})
+    without_links, _ = harness.run(".", CONVENTIONS)
+    assert about_pages(report) == about_pages(without_links), (seed, "the table changed")
 
     others = [entry.rstrip("/") + below for entry in elsewhere for below in ["", "/<rest:r>"]]
     served = pages + [(path, method) for path in others for method in ["GET", "POST"]]

@@ -7,15 +7,13 @@ import contextlib
 import functools
 import importlib
 import itertools
-import json
-import os
 import re
-import subprocess
 import sys
 import types
 from collections import defaultdict
-from pathlib import Path
 from typing import NamedTuple
+
+import harness
 
 # Each of these gives the name NEW to the object that's called OLD.
 CARRIERS = [
@@ -311,8 +309,6 @@ web.autodiscover = importlib.import_module.__call__  # Unlike a function, this i
 vars(web).update({f"unlisted_{name}": value for name, value in vars(web).items()})
 
 CONVENTIONS = {
-    "entry": "start",
-    "blanks": {"form": "<kind:name>", "kinds": {}},
     "apps": ["Portal"],
     "loaders": ["autodiscover"],
     "routes": {
@@ -331,29 +327,13 @@ CONVENTIONS = {
 }
 
 
-def write(package, case):
+def modules_of(package, case):
     """Cases may share one run of the program, so each gets a package and names of its own."""
 
     def own(text):
-        return re.sub(r"\b(first|next|last)", rf"\1_{package.name}", text)
+        return re.sub(r"\b(first|next|last)", rf"\1_{package}", text)
 
-    package.mkdir()
-    for name, text in {"__init__": HEADER + case.code, **case.files}.items():
-        Path(package, f"{own(name)}.py").write_text(own(text))
-
-
-def reports_by_package(folder, cases):
-    folder.mkdir()
-    for package, case in cases.items():
-        write(folder / package, case)
-    (folder / "start.py").write_text("".join(f"import {package}\n" for package in cases))
-    ran = subprocess.run([os.environ["PROGRAM"], "team.json", folder], capture_output=True, text=True)
-    assert ran.stderr == "" and "can't be read" not in ran.stdout, ran
-    reports = defaultdict(str)
-    for line in ran.stdout.splitlines(keepends=True):
-        if package := re.search(r"(case\w+)/", line):
-            reports[package[1]] += line
-    return reports
+    return {own(name): own(text) for name, text in {"__init__": HEADER + case.code, **case.files}.items()}
 
 
 def complaints_about(link, status, pages):
@@ -389,10 +369,11 @@ def fault(case, package, report):
 
 def check_together(cases, number):
     """Returns the faults, and how many of the cases have a winner."""
-    folder = Path(f"run{number}")
+    folder = f"run{number}"
     cases = {f"case{number}_{at}": case for at, case in enumerate(cases)}
-    reports = reports_by_package(folder, cases)
-    sys.path.insert(0, str(folder))
+    harness.write_packages(folder, {package: modules_of(package, case) for package, case in cases.items()})
+    reports = harness.reports_by_package(folder, CONVENTIONS)
+    sys.path.insert(0, folder)
     faults = [
         f"{found}:\n{case.code}\n{reports[package]}"
         for package, case in cases.items()
@@ -402,8 +383,6 @@ def check_together(cases, number):
 
 
 def main():
-    Path("team.json").write_text(json.dumps(CONVENTIONS))
-    sys.dont_write_bytecode = True
     sys.modules["web"] = web
 
     # A loader would unsettle the order of every case after its own, so each has a run to itself.
@@ -411,7 +390,7 @@ def main():
     runs = [together, *([one] for one in loader_cases())]
     found, winner_counts = zip(*map(check_together, runs, itertools.count()))
     faults = sum(found, [])
-    assert not faults, "\n".join([*faults[:5], f"{len(faults)} of {sum(map(len, runs))} portals are misread"])
+    harness.expect_no_faults(faults, sum(map(len, runs)))
     assert sum(winner_counts) > 40, "too few winners were named"
 
 

@@ -5,14 +5,20 @@ A page has to be listed, and a redirect to it has to pass, just if some startup 
 """
 import importlib
 import itertools
-import json
-import os
 import re
-import subprocess
 import sys
 import textwrap
 import types
-from pathlib import Path
+
+import harness
+
+CONVENTIONS = {
+    "apps": ["Portal"],
+    "sections": {"Section": {}},
+    "mounts": {"mount": {}},
+    "routes": {"add": {"is_plain_call": True}},
+    "redirects": {"redirect": {}},
+}
 
 # Each of these runs BODY at that point, or not at all. An import runs it as a module.
 WRAPPERS = [
@@ -84,14 +90,14 @@ class Portal:
         return code
 
     def write(self, *statements, sections="outer = web.Section(); section = web.Section()"):
-        Path(self.package).mkdir()
-        for name, code in self.files.items():
-            Path(self.package, f"{name}.py").write_text(f"import web\nfrom . import app, outer, section\n{code}")
         header = f"import web\napp = web.Portal(); {sections}"
         redirect = f"def visit(): web.redirect('/{self.package}')"
         self.code = "\n".join([header, redirect, *statements])
-        Path(self.package, "__init__.py").write_text(self.code)
         return self
+
+    def modules(self):
+        header = "import web\nfrom . import app, outer, section\n"
+        return {"__init__": self.code} | {name: header + code for name, code in self.files.items()}
 
     def repeat(self, repeater, making, first, second):
         body = put(put(making.replace("NAME", f"{self.package}_maker"), "FIRST", first), "SECOND", second)
@@ -153,22 +159,12 @@ def write_portals():
 
 def main():
     portals = list(write_portals())
-    conventions = {
-        "entry": "start",
-        "blanks": {"form": "<kind:name>", "kinds": {}},
-        "apps": ["Portal"],
-        "sections": {"Section": {}},
-        "mounts": {"mount": {}},
-        "routes": {"add": {"is_plain_call": True}},
-        "redirects": {"redirect": {}},
-    }
-    Path("team.json").write_text(json.dumps(conventions))
-    Path("start.py").write_text("".join(f"import {portal.package}\n" for portal in portals))
-    ran = subprocess.run([os.environ["PROGRAM"], "team.json", "."], capture_output=True, text=True)
-    assert ran.stderr == "" and "can't" not in ran.stdout, ran
-    listed = set(re.findall(r"^  GET +/(\w+)", ran.stdout, re.M))
-    dead = set(re.findall(r"no page matches /(\w+)", ran.stdout))
-    warned_of = set(re.findall(r"(\w+)/\S+: this is added after its section was mounted", ran.stdout))
+    harness.write_packages(".", {portal.package: portal.modules() for portal in portals})
+    report, _ = harness.run(".", CONVENTIONS)
+    assert "can't" not in report, report
+    listed = set(re.findall(r"^  GET +/(\w+)", report, re.M))
+    dead = set(re.findall(r"no page matches /(\w+)", report))
+    warned_of = set(re.findall(r"(\w+)/\S+: this is added after its section was mounted", report))
 
     def fault(portal):
         is_served = any(portal.is_served(flags) for flags in itertools.product([True, False], repeat=2))
@@ -182,10 +178,9 @@ def main():
         if not is_listed and portal.package not in warned_of:
             return "a page is left out with no warning"
 
-    sys.dont_write_bytecode = True
     sys.path.insert(0, ".")
     faults = [f"{found}:\n{portal.code}\n{portal.files}" for portal in portals if (found := fault(portal))]
-    assert not faults, "\n".join([*faults[:5], f"{len(faults)} of {len(portals)} portals are misread"])
+    harness.expect_no_faults(faults, len(portals))
     assert min(len(listed), len(dead)) > 1000, "too little was compared"
 
 

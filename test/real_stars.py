@@ -6,14 +6,16 @@ page may only be listed in the app that really has it.
 """
 import importlib
 import itertools
-import json
-import os
 import re
-import subprocess
 import sys
 import types
-from collections import defaultdict
-from pathlib import Path
+
+import harness
+
+CONVENTIONS = {
+    "apps": ["Portal"],
+    "routes": {"add": {"is_plain_call": True}},
+}
 
 # Each of these gets the app of the package PKG.
 GETTERS = [
@@ -60,33 +62,20 @@ def files_of(loading, first, second, ending):
     }
 
 
-def reports_in(folder, load, cases):
-    """Each package's lines of the report."""
-    for package, files in cases.items():
-        Path(folder, package).mkdir(parents=True)
-        for name, code in files.items():
-            Path(folder, package, f"{name}.py").write_text(re.sub(r"LOAD (\w+)", load, code).replace("PKG", package))
-    Path(folder, "start.py").write_text("".join(f"import {package}\n" for package in cases))
-    ran = subprocess.run([os.environ["PROGRAM"], "team.json", folder], capture_output=True, text=True)
-    assert ran.stderr == "", ran.stderr
-    reports = defaultdict(str)
-    for line in ran.stdout.splitlines():
-        if package := re.search(r"(case\d+)/", line):
-            reports[package[1]] += " ".join(line.split()) + "\n"
-    return reports
-
-
-def calling_place():
-    frame = sys._getframe(2)
-    return re.search(r"case\d+/.*", frame.f_code.co_filename)[0] + f":{frame.f_lineno}"
+def with_loads_as(load, cases):
+    """Fills in each LOAD and PKG."""
+    return {
+        package: {name: re.sub(r"LOAD (\w+)", load, code).replace("PKG", package) for name, code in files.items()}
+        for package, files in cases.items()
+    }
 
 
 class Portal:
     def __init__(self):
-        self.place = calling_place()
+        self.place = harness.calling_place("starred")
 
     def add(self, path):
-        real_pages.add((self.place, calling_place()))
+        real_pages.add((self.place, harness.calling_place("starred")))
 
 
 real_pages = set()  # The place of each page's app, and its own.
@@ -98,7 +87,7 @@ def fault(package, report):
     importlib.import_module(package)
     listed = {
         (app, page)
-        for app, rows in re.findall(r"^Pages of the app at (\S+)\n((?:GET .*\n)*)", report, re.M)
+        for app, rows in re.findall(r"^Pages of the app at (\S+)\n((?:  GET .*\n)*)", report, re.M)
         for page in re.findall(r"case\S+", rows)
     }
     if listed - real_pages:
@@ -108,27 +97,22 @@ def fault(package, report):
 
 
 def main():
-    Path("team.json").write_text(json.dumps({
-        "entry": "start",
-        "blanks": {"form": "<kind:name>", "kinds": {}},
-        "apps": ["Portal"],
-        "routes": {"add": {"is_plain_call": True}},
-    }))
     choices = {f"case{at}": one for at, one in enumerate(itertools.product(LOADINGS, GETTERS, GETTERS, ENDINGS))}
     cases = {package: files_of(*choice) for package, choice in choices.items()}
     sound = {package: cases[package] for package, (*_, ending) in choices.items() if not ending}
-    starred = reports_in("starred", r"from .\1 import *", cases)
-    plain = reports_in("plain", r"from . import \1", sound)
-    assert all("\nwins " in plain[package] for package in sound), "too little was compared"
+    harness.write_packages("starred", with_loads_as(r"from .\1 import *", cases))
+    starred = harness.reports_by_package("starred", CONVENTIONS)
+    harness.write_packages("plain", with_loads_as(r"from . import \1", sound))
+    plain = harness.reports_by_package("plain", CONVENTIONS)
+    assert all("\n    wins " in plain[package] for package in sound), "too little was compared"
 
-    sys.dont_write_bytecode = True
     sys.path.insert(0, "starred")
     faults = []
     for package in cases:
         differs = package in sound and starred[package] != plain[package]
         if found := "the stars change the report" if differs else fault(package, starred[package]):
             faults.append(f"{found}:\n{choices[package]}\n{starred[package]}")
-    assert not faults, "\n".join([*faults[:5], f"{len(faults)} of {len(cases)} portals are misread"])
+    harness.expect_no_faults(faults, len(cases))
 
 
 main()

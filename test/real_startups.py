@@ -2,17 +2,16 @@
 """Makes up portals, really starts each under every setting, and compares that with what the program says."""
 import importlib
 import itertools
-import json
-import os
 import random
 import re
-import subprocess
 import sys
 import types
 from collections import Counter
 from pathlib import Path
 from typing import NamedTuple
 from urllib.parse import unquote, urljoin, urlsplit
+
+import harness
 
 MODULES = ["p.a", "p.b", "p.q", "p.q.c", "p.q.d"]
 ROUTERS = ["app", "outer", "inner"]
@@ -145,16 +144,12 @@ class Page(NamedTuple):
 def real_table(folder, flags, is_live, replaces):
     """Returns the pages by their rows, in order, or None if the portal can't start."""
 
-    def calling_place():
-        frame = sys._getframe(2)
-        return f"{frame.f_code.co_filename.removeprefix(f'{folder}/')}:{frame.f_lineno}"
-
     class Router:
         def __init__(self, prefix=None):
             self.prefix, self.entries = prefix, []
 
         def page(self, path, methods):
-            place = calling_place()
+            place = harness.calling_place(folder)
 
             def register(view):
                 self.entries.append(lambda: [Page(path, view, set(methods), place, {place}, set())])
@@ -163,7 +158,7 @@ def real_table(folder, flags, is_live, replaces):
             return register
 
         def mount(self, section, under=None):
-            place, copied = calling_place(), section.pages()
+            place, copied = harness.calling_place(folder), section.pages()
             own = None if replaces and under is not None else section.prefix
             notes = {"own prefix" if own else "replaced prefix"} if section.prefix else set()
             self.entries.append(
@@ -181,7 +176,7 @@ def real_table(folder, flags, is_live, replaces):
     already_loaded = set(sys.modules)
     web = sys.modules["web"] = types.ModuleType("web")
     vars(web).update(Portal=Router, Section=Router, flags=flags, hooks=Hooks(), import_module=importlib.import_module)
-    web.redirect = lambda link, code=302: (calling_place(), link, code)
+    web.redirect = lambda link, code=302: (harness.calling_place(folder), link, code)
     sys.path.insert(0, str(folder))
     try:
         importlib.import_module("start").setup()
@@ -196,10 +191,9 @@ def real_table(folder, flags, is_live, replaces):
             del sys.modules[name]
 
 
-def report_on(folder, is_live, replaces):
-    conventions = {
+def conventions_for(is_live, replaces):
+    return {
         "entry": "start:setup",
-        "blanks": {"form": "<kind:name>", "kinds": {"int": "number", "path": "catch_all"}},
         "apps": ["Portal"],
         "sections": dict.fromkeys(["Portal", "Section"], {"prefix": {"position": 0, "keyword": "prefix"}}),
         "mounts": {"mount": {"prefix": {"position": 1, "keyword": "under"}, "replaces_prefix": replaces}},
@@ -207,15 +201,6 @@ def report_on(folder, is_live, replaces):
         "redirects": {"redirect": {"status": {"position": 1, "keyword": "code"}}},
         "mounts_are_live": is_live,
     }
-    (folder / "team.json").write_text(json.dumps(conventions))
-    return run_on(folder)
-
-
-def run_on(folder, *options):
-    command = [os.environ["PROGRAM"], *options, folder / "team.json", folder]
-    ran = subprocess.run(command, capture_output=True, text=True)
-    assert ran.stderr == "" and ran.stdout, ran
-    return ran.stdout, ran.returncode
 
 
 def matches(path, link):
@@ -251,8 +236,8 @@ def check_redirects(seed, redirects, report, methods, seen):
         seen["redirects" if expected is None else "wrong method" if "GET" in expected else "no page"] += 1
 
 
-def check_request(folder, method, link, methods, startups, seen):
-    answer, exit_code = run_on(folder, "--request", f"{method} {link}")
+def check_request(folder, conventions, method, link, methods, startups, seen):
+    answer, exit_code = harness.run(folder, conventions, "--request", f"{method} {link}")
     lines = re.findall(r"^  (wins|loses|either|or) +(\S+) +(\S+) +(\S+)", answer, re.M)
     takers = {row for row in methods if method in methods[row] and matches(row[0], link)}
     assert {line[1:] for line in lines} == takers, (folder, answer)
@@ -270,7 +255,8 @@ def check_request(folder, method, link, methods, startups, seen):
 def check(seed, seen):
     folder, is_live, replaces = Path(f"portal{seed}").resolve(), seed % 2 == 0, seed % 4 < 2
     Author(seed).write(folder)
-    report, exit_code = report_on(folder, is_live, replaces)
+    conventions = conventions_for(is_live, replaces)
+    report, exit_code = harness.run(folder, conventions)
     assert exit_code == exit_code_for(report), (seed, exit_code)
     rows = re.findall(r"^  ([A-Z,]+) +(\S+) +(\S+) +(\S+)(.*)", report, re.M)
     methods = {tuple(page): set(names.split(",")) for names, *page, _ in rows}
@@ -312,11 +298,10 @@ def check(seed, seen):
 
     check_redirects(seed, redirects, report, methods, seen)
     pick = random.Random(seed).choice
-    check_request(folder, pick(["GET", "POST"]), pick(LINKS), methods, startups, seen)
+    check_request(folder, conventions, pick(["GET", "POST"]), pick(LINKS), methods, startups, seen)
 
 
 def main(portal_count=150):
-    sys.dont_write_bytecode = True
     sys.setrecursionlimit(200)
     seen = Counter()
     for seed in range(int(portal_count)):
