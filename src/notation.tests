@@ -1,21 +1,17 @@
-fn notation(form: Form = :angle_kind_name) -> Notation {
-  kinds: Map<Text, Kind> = Map.of_pairs([
-    ("int", Kind.number),
-    ("path", Kind.catch_all),
-    ("rest", Kind.catch_all_or_empty),
-  ])
-  Notation { form, kinds }
-}
+import ./helpers { usual_notation }
 
 fn accepts(path: Str, address: Str) -> Bool {
-  pattern.matches(notation().parse(path), address[1..].split('/').map(word => copy word.bytes))
+  pattern.matches(
+    usual_notation().parse(path),
+    address[1..].split('/').map(word => copy word.bytes),
+  )
 }
 
 test "each form spells the same blanks" {
-  expected = notation().parse("/a/<int:id>/<name>/<path:more>")
-  expect notation(:angle_name_kind).parse("/a/<id:int>/<name>/<more:path>") == expected
-  expect notation(:brace_kind_name).parse(`/a/{int:id}/{name}/{path:more}`) == expected
-  expect notation(:brace_name_kind).parse(`/a/{id:int}/{name}/{more:path}`) == expected
+  expected = usual_notation().parse("/a/<int:id>/<name>/<path:more>")
+  expect usual_notation(:angle_name_kind).parse("/a/<id:int>/<name>/<more:path>") == expected
+  expect usual_notation(:brace_kind_name).parse(`/a/{int:id}/{name}/{path:more}`) == expected
+  expect usual_notation(:brace_name_kind).parse(`/a/{id:int}/{name}/{more:path}`) == expected
 }
 
 test "what each kind of blank takes" {
@@ -33,14 +29,14 @@ test "what a catch-all takes" {
 }
 
 test "a pattern that can't be compared is refused" {
-  expect notation().parse(each("/<a", "/a>", "/<a>>", "/<a/b>")) fails :stray_bracket
-  expect notation().parse(each("/<uuid:a>", "/<int(min=5):a>")) fails :unknown_kind
-  expect notation().parse("/<a>-<b>") fails :crowded_segment
-  expect notation().parse("/<path:a>.pdf") fails :partial_catch_all
-  expect notation().parse("/<path:a>/x/<path:b>") fails :several_catch_alls
+  expect usual_notation().parse(each("/<a", "/a>", "/<a>>", "/<a/b>")) fails :stray_bracket
+  expect usual_notation().parse(each("/<uuid:a>", "/<int(min=5):a>")) fails :unknown_kind
+  expect usual_notation().parse("/<a>-<b>") fails :crowded_segment
+  expect usual_notation().parse("/<path:a>.pdf") fails :partial_catch_all
+  expect usual_notation().parse("/<path:a>/x/<path:b>") fails :several_catch_alls
 }
 
 test "any text is read or refused" (path: Text, form: Form) {
-  parsed = notation(form).parse(path) catch _ { return }
+  parsed = usual_notation(form).parse(path) catch _ { return }
   expect pattern.example(parsed, parsed) is not none and pattern.covers(parsed, parsed)
 }

@@ -1,8 +1,8 @@
 import ./conventions { RedirectRule }
-import ./helpers { example_conventions, page_at, source_of }
+import ./helpers { described, example_conventions, page_at, source_of }
 import ./requests { Miss }
 
-fn redirects_in(code: Str) -> Referrals {
+fn found_in_view(code: Str) -> Referrals {
   portal = source_of([("main.py", "PAY = '/pay'\ndef view(id): {code}")])
   var names = Names(portal, example_conventions())
   find(edit names, example_conventions())
@@ -14,7 +14,7 @@ fn miss_of(arguments: Str) -> Miss? {
     page_at(2, "/bills/7", ["PUT"]),
     page_at(3, "/bills/<int:id>"),
   ]
-  redirects_in("return web.redirect({arguments})").checked[0]
+  found_in_view("return web.redirect({arguments})").checked[0]
     .miss(referrals.destinations(pages, []))
 }
 
@@ -29,19 +29,16 @@ test "it's followed by GET, unless its status may keep the method" {
 }
 
 test "other redirects aren't judged" {
-  found = redirects_in(`redirect(f"/bills/{id}"); redirect("https://a.example/"); redirect("done")`)
+  found =
+    found_in_view(`redirect(f"/bills/{id}"); redirect("https://a.example/"); redirect("done")`)
   expect found.checked.is_empty() and found.computed == 1 and found.warnings.size == 1
 }
 
-// Each redirect as its line, its link and the method that follows it, and then each warning's line.
-fn described(code: Str) -> List<Text> {
+fn redirects_in(code: Str) -> List<Text> {
   portal =
     source_of([("main.py", "from functools import partial; from web import redirect\n{code}")])
   var names = Names(portal, example_conventions())
-  found = find(edit names, example_conventions())
-  found.checked.map(one => "{one.place.line} {one.link} {one.method else "any"}")
-    + List<Text>.filled(found.computed, "computed")
-    + found.warnings.map(warning => "{warning.place.line} warning")
+  described(find(edit names, example_conventions()))
 }
 
 test "partial is known however it's imported" {
@@ -50,7 +47,7 @@ test "partial is known however it's imported" {
     ("from functools import partial as bind", "bind"),
     ("del partial; from functools import *", "partial"),
   )
-  expect described("{statement}\ngo = {name}(redirect, code=307)\ngo('/a')") == ["4 /a any"]
+  expect redirects_in("{statement}\ngo = {name}(redirect, code=307)\ngo('/a')") == ["4 /a any"]
 }
 
 test "a function's own name decides if it's listed, and else the nearest alias that is" {
@@ -68,7 +65,7 @@ test "a function's own name decides if it's listed, and else the nearest alias t
 }
 
 test "a listed alias doesn't make other calls of its function redirects" {
-  expect described("def see_other(to): pass\nredirect = see_other\nsee_other('/a')").is_empty()
+  expect redirects_in("def see_other(to): pass\nredirect = see_other\nsee_other('/a')").is_empty()
 }
 
 test "other partials make no redirect" {
@@ -81,34 +78,34 @@ test "other partials make no redirect" {
     "go = partial(redirect)\ndef view(go): go('/a')",
     "go = partial()\ngo('/a')",
   )
-  expect described(code).is_empty()
+  expect redirects_in(code).is_empty()
 }
 
 test "a partial's target is one redirect, which needs GET if any of its calls does" {
   made = "go = partial(redirect, '/a', code=307)"
-  expect described(made + each("", "\ngo(); go()", "\npartial(go)()")) == ["2 /a any"]
-  expect described("{made}\ngo(); go(code=302); go()") == ["2 /a GET"]
-  expect described("go = partial(redirect, '/a')\ngo(code=307)") == ["2 /a any"]
-  expect described("go = partial(redirect, home())\ngo(); go()") == ["computed"]
+  expect redirects_in(made + each("", "\ngo(); go()", "\npartial(go)()")) == ["2 /a any"]
+  expect redirects_in("{made}\ngo(); go(code=302); go()") == ["2 /a GET"]
+  expect redirects_in("go = partial(redirect, '/a')\ngo(code=307)") == ["2 /a any"]
+  expect redirects_in("go = partial(redirect, home())\ngo(); go()") == ["computed"]
 }
 
 test "a star only unsettles what it could give" {
-  expect described("go = partial(redirect, **more)\ngo('/a')\ngo('/b', code=301)")
+  expect redirects_in("go = partial(redirect, **more)\ngo('/a')\ngo('/b', code=301)")
     == ["3 /a any", "4 /b GET"]
-  expect described("go = partial(redirect, code=301)\ngo('/a', **more)\ngo('/b', *more)")
+  expect redirects_in("go = partial(redirect, code=301)\ngo('/a', **more)\ngo('/b', *more)")
     == ["3 /a any", "4 /b GET"]
-  expect described("go = partial(redirect, '/a', 301)\ngo(*more, **more)") == ["2 /a GET"]
-  expect described("go = partial(redirect, *more)\ngo('/a')") == ["computed"]
+  expect redirects_in("go = partial(redirect, '/a', 301)\ngo(*more, **more)") == ["2 /a GET"]
+  expect redirects_in("go = partial(redirect, *more)\ngo('/a')") == ["computed"]
 }
 
 test "a call of a name that may hold either of two partials is one redirect" {
   code = "if x: go = partial(redirect, code=307)\nelse: go = partial(redirect, code=301)\ngo('/a')"
-  expect described(code) == ["4 /a GET"]
+  expect redirects_in(code) == ["4 /a GET"]
 }
 
 test "a call that may or may not add to a partial gets a warning" {
   held = "go = [partial(redirect, code=301), render][x]"
-  expect described("{held}\n{each("go('/a')", "partial(go, '/a')", "partial(go)('/a')")}")
+  expect redirects_in("{held}\n{each("go('/a')", "partial(go, '/a')", "partial(go)('/a')")}")
     == ["3 warning"]
-  expect described("go = [partial(redirect, '/a'), render][x]\ngo()") == ["2 /a GET"]
+  expect redirects_in("go = [partial(redirect, '/a'), render][x]\ngo()") == ["2 /a GET"]
 }
