@@ -62,7 +62,8 @@ fn look_up(request: Request, portal: [Table], conventions: Conventions) -> Findi
 
   if not apps.is_empty() { return :in_apps(apps) }
 
-  has_page = portal.any(one => one.pages.any(row => pattern.matches(row.pattern, request.address)))
+  has_page =
+    portal.any(one => one.pages.any(page => pattern.matches(page.pattern, request.address)))
   :missed(if has_page { :wrong_method } else { :no_page })
 }
 
@@ -70,7 +71,7 @@ spec fn Finding.is_true(self, request: Request, portal: [Table], conventions: Co
   is_elsewhere = any other in conventions.elsewhere() { pattern.matches(other, request.address) }
   is_taken = any one in portal { takes(one, request) }
   is_matched = any one in portal {
-    any row in one.pages { pattern.matches(row.pattern, request.address) }
+    any page in one.pages { pattern.matches(page.pattern, request.address) }
   }
 
   match self {
@@ -84,7 +85,7 @@ spec fn Finding.is_true(self, request: Request, portal: [Table], conventions: Co
 }
 
 spec fn takes(one: Table, request: Request) -> Bool {
-  any row in one.pages { requests.accepts(row, request) }
+  any page in one.pages { requests.accepts(page, request) }
 }
 
 spec fn are_ranked(

@@ -96,10 +96,10 @@ pub fn find_crowded_out(pages: [Page], are_mounts_live: Bool) -> List<CrowdedOut
   claim if result.is_empty() { are_reachable(pages, are_mounts_live) }
 
   var found = List<CrowdedOut>()
-  for row in pages {
-    for method in row.methods {
-      if is_crowded_out(row, method, pages, are_mounts_live) {
-        found.push(CrowdedOut { page: row, method })
+  for page in pages {
+    for method in page.methods {
+      if is_crowded_out(page, method, pages, are_mounts_live) {
+        found.push(CrowdedOut { page: page, method })
       }
     }
   }
@@ -107,13 +107,13 @@ pub fn find_crowded_out(pages: [Page], are_mounts_live: Bool) -> List<CrowdedOut
   found
 }
 
-fn is_crowded_out(row: Page, method: Text, pages: [Page], are_mounts_live: Bool) -> Bool {
-  claim result or keeps_a_request(row, method, pages, are_mounts_live)
+fn is_crowded_out(page: Page, method: Text, pages: [Page], are_mounts_live: Bool) -> Bool {
+  claim result or keeps_a_request(page, method, pages, are_mounts_live)
 
   special_cases = pages.filter(
-    other => other.methods.has(method) and is_special_case(other, row, are_mounts_live)
+    other => other.methods.has(method) and is_special_case(other, page, are_mounts_live)
   )
-  pattern.leftover(row.pattern, special_cases.map(other => copy other.pattern)) is none
+  pattern.leftover(page.pattern, special_cases.map(other => copy other.pattern)) is none
 }
 
 fn is_special_case(narrow: Page, wide: Page, are_mounts_live: Bool) -> Bool {
@@ -208,15 +208,15 @@ spec fn is_exception_to(narrow: Page, wide: Page, are_mounts_live: Bool) -> Bool
 
 // Each page is left a request for each of its methods, after all of its special cases.
 pub spec fn are_reachable(pages: [Page], are_mounts_live: Bool) -> Bool {
-  every row in pages {
-    every method in row.methods { keeps_a_request(row, method, pages, are_mounts_live) }
+  every page in pages {
+    every method in page.methods { keeps_a_request(page, method, pages, are_mounts_live) }
   }
 }
 
-spec fn keeps_a_request(row: Page, method: Text, pages: [Page], are_mounts_live: Bool) -> Bool {
+spec fn keeps_a_request(page: Page, method: Text, pages: [Page], are_mounts_live: Bool) -> Bool {
   any address: Address {
-    pattern.matches(row.pattern, address) and every other in pages {
-      if other.methods.has(method) and is_exception_to(other, row, are_mounts_live) {
+    pattern.matches(page.pattern, address) and every other in pages {
+      if other.methods.has(method) and is_exception_to(other, page, are_mounts_live) {
         not pattern.matches(other.pattern, address)
       }
     }

@@ -8,11 +8,11 @@ import ./template { Template, is_markup }
 
 pub fn find(templates: [Template]) -> Referrals {
   var found = Referrals {}
-  for page in templates {
-    for (attribute, method) in tags.find(page)
-        .flat_map(tag => links_of(page, tag))
+  for template in templates {
+    for (attribute, method) in tags.find(template)
+        .flat_map(tag => links_of(template, tag))
         .sorted_by(link => link.0.start) {
-      add(edit found, page, attribute, method)
+      add(edit found, template, attribute, method)
     }
   }
 
@@ -20,7 +20,7 @@ pub fn find(templates: [Template]) -> Referrals {
 }
 
 // Each attribute that holds an address, and the method that it needs.
-fn links_of(page: Template, tag: Tag) -> List<(Attribute, Text?)> {
+fn links_of(template: Template, tag: Tag) -> List<(Attribute, Text?)> {
   var links = List<(Attribute, Text?)>()
   if tag.may_be("a") or tag.may_be("area") {
     for href in named(tag, "href") { links.push((href, "GET")) }
@@ -31,7 +31,7 @@ fn links_of(page: Template, tag: Tag) -> List<(Attribute, Text?)> {
     common = methods.filter(method => not actions.any(action => action.branch == method.branch))
     for action in actions {
       own = methods.filter(method => method.branch == action.branch)
-      links.push((action, agreed_method(page, if own.is_empty() { common } else { own })))
+      links.push((action, agreed_method(template, if own.is_empty() { common } else { own })))
     }
   }
 
@@ -45,13 +45,13 @@ fn named(tag: Tag, name: Str) -> List<Attribute> {
   found
 }
 
-fn agreed_method(page: Template, attributes: [Attribute]) -> Text? {
-  first = method_in(page, attributes.first() else return "GET")
-  if attributes.all(other => method_in(page, other) == first) { first } else { none }
+fn agreed_method(template: Template, attributes: [Attribute]) -> Text? {
+  first = method_in(template, attributes.first() else return "GET")
+  if attributes.all(other => method_in(template, other) == first) { first } else { none }
 }
 
-fn method_in(page: Template, attribute: Attribute) -> Text? {
-  value = page.decoded(attribute.value_start, attribute.value_end)
+fn method_in(template: Template, attribute: Attribute) -> Text? {
+  value = template.decoded(attribute.value_start, attribute.value_end)
   if value.any(is_markup) { return none }
   if value.equals_no_case_ascii("post") { "POST" } else { "GET" }
 }
@@ -59,10 +59,10 @@ fn method_in(page: Template, attribute: Attribute) -> Text? {
 // A browser drops these from both ends of an address.
 const padding = ascii_set_where(c => c <= ' ')
 
-fn add(edit found: Referrals, page: Template, attribute: Attribute, method: Text?) {
-  place = page.place(attribute.start)
-  link = page.text[attribute.value_start..attribute.value_end].trim_chars(padding)
-  value = page.decoded(attribute.value_start, attribute.value_end)
+fn add(edit found: Referrals, template: Template, attribute: Attribute, method: Text?) {
+  place = template.place(attribute.start)
+  link = template.text[attribute.value_start..attribute.value_end].trim_chars(padding)
+  value = template.decoded(attribute.value_start, attribute.value_end)
   match read_value(value.trim_chars(padding)) {
     :checked(target) => found.checked.push(Referral { place, link, target, method })
     :computed => found.computed += 1

@@ -1,4 +1,4 @@
-// One row of the address table.
+// One page of the address table.
 import ./notation { Notation }
 import ./order { Chain }
 import ./pattern { Pattern }

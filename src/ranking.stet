@@ -14,12 +14,12 @@ pub fn rank(pages: [Page], request: Request, are_mounts_live: Bool) -> List<(Pag
   claim is_exact(result, pages, request, are_mounts_live)
 
   rivals = pages.filter(
-    row => row.methods.has(request.method) and pattern.matches(row.pattern, request.address)
+    page => page.methods.has(request.method) and pattern.matches(page.pattern, request.address)
   )
-  leaders = rivals.filter(row => not is_beaten(row, rivals, are_mounts_live))
-  losers = rivals.filter(row => is_beaten(row, rivals, are_mounts_live))
+  leaders = rivals.filter(page => not is_beaten(page, rivals, are_mounts_live))
+  losers = rivals.filter(page => is_beaten(page, rivals, are_mounts_live))
   lead: Standing = if leaders.size == 1 { :wins } else { :may_win }
-  ranked = leaders.map(row => (copy row, lead)) + losers.map(row => (copy row, Standing.loses))
+  ranked = leaders.map(page => (copy page, lead)) + losers.map(page => (copy page, Standing.loses))
   prove every i in 0..ranked.size {
     ranked[i].1 == if i < leaders.size { lead } else { :loses }
   }
@@ -28,8 +28,8 @@ pub fn rank(pages: [Page], request: Request, are_mounts_live: Bool) -> List<(Pag
   ranked
 }
 
-fn is_beaten(row: Page, rivals: [Page], are_mounts_live: Bool) -> Bool {
-  rivals.any(other => order.is_ahead(other.chain, row.chain, are_mounts_live))
+fn is_beaten(page: Page, rivals: [Page], are_mounts_live: Bool) -> Bool {
+  rivals.any(other => order.is_ahead(other.chain, page.chain, are_mounts_live))
 }
 
 pub spec fn is_exact(
@@ -38,16 +38,16 @@ pub spec fn is_exact(
   request: Request,
   are_mounts_live: Bool,
 ) -> Bool {
-  has_only_takers = every (row, _) in ranked { pages.has(row) and accepts(row, request) }
-  has_every_taker = every row in pages {
-    if accepts(row, request) {
-      any (listed, _) in ranked { listed == row }
+  has_only_takers = every (page, _) in ranked { pages.has(page) and accepts(page, request) }
+  has_every_taker = every page in pages {
+    if accepts(page, request) {
+      any (listed, _) in ranked { listed == page }
     }
   }
 
-  has_true_losers = every (row, standing) in ranked {
+  has_true_losers = every (page, standing) in ranked {
     (standing == :loses) == any other in pages {
-      accepts(other, request) and order.is_ahead(other.chain, row.chain, are_mounts_live)
+      accepts(other, request) and order.is_ahead(other.chain, page.chain, are_mounts_live)
     }
   }
 
@@ -73,9 +73,9 @@ pub proof fn real_taker_is_never_ruled_out(
   require is_exact(ranked, pages, request, are_mounts_live)
   require pages.has(taker), gets(taker, request, pages, run)
   require every other in pages { order.is_possible(run, other.chain + taker.chain) }
-  claim any (row, _) in ranked { row == taker }
-  claim every (row, standing) in ranked {
-    if row == taker { standing != :loses } else { standing != :wins }
+  claim any (page, _) in ranked { page == taker }
+  claim every (page, standing) in ranked {
+    if page == taker { standing != :loses } else { standing != :wins }
   }
 
   prove every other in pages {

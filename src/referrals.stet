@@ -35,7 +35,7 @@ pub fn destinations(pages: [Page], elsewhere: [Pattern]) -> List<Destination> {
     referral.arrives_at(result) == referral.is_served_by(pages, elsewhere)
   }
 
-  pages.map(row => Destination(row.pattern, row.methods))
+  pages.map(page => Destination(page.pattern, page.methods))
     + elsewhere.map(other => Destination(other, none))
 }
 
@@ -69,7 +69,7 @@ pub spec fn Referral.arrives_at(self, known: [Destination]) -> Bool {
 
 pub spec fn Referral.is_served_by(self, pages: [Page], elsewhere: [Pattern]) -> Bool {
   opaque
-  has_page = any row in pages { @is_taken_by(row.pattern, row.methods) }
+  has_page = any page in pages { @is_taken_by(page.pattern, page.methods) }
   has_page or any other in elsewhere { @leads_to(other) }
 }
 

@@ -9,14 +9,14 @@ fn can_reach(link: Str, path: Str) -> Bool {
 }
 
 test "a hole may be nothing, part of a segment or several" {
-  page = "/bills/<int:n>/pay"
+  path = "/bills/<int:n>/pay"
   expect can_reach(
     each("/*", "/bills/*/pay", "/b*y", "/*bills/7*/pay*", "/bills/20**/pay", "/*1*2*3/*"),
-    page,
+    path,
   )
   expect not can_reach(
     each("/bils/*/pay", "/bills/n*", "/*/", "/*/*/*/*", "/*pay*7*", "/bills/*x/pay"),
-    page,
+    path,
   )
 }
 

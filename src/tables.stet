@@ -12,7 +12,7 @@ import ./startup { Timeline }
 pub data Table { app: Place?, pages: List<Page> }
 
 pub spec fn Table.is_as_written(self, conventions: Conventions) -> Bool {
-  every row in @pages { row.is_as_written(conventions.blanks) }
+  every page in @pages { page.is_as_written(conventions.blanks) }
 }
 
 pub data Rebuilt { tables: List<Table>, warnings: List<Warning> }
@@ -81,7 +81,7 @@ fn Builder.table_of(edit self, edit names: Names, app: RouterId) -> Table {
 
 fn Builder.unfold(edit self, edit names: Names, router: RouterId, trail: Trail) -> List<Page> {
   from constants
-  claim every row in result { row.is_as_written(@conventions.blanks) }
+  claim every page in result { page.is_as_written(@conventions.blanks) }
 
   @reached.add(router)
   entries = @routers.entries.get(router) else return []
@@ -146,7 +146,7 @@ fn Builder.is_left_out(
 }
 
 fn Builder.page_of(edit self, route: Route, place: Place, prefix: Str, chain: Chain) -> Page? {
-  claim if result is some(row) { row.is_as_written(@conventions.blanks) }
+  claim if result is some(page) { page.is_as_written(@conventions.blanks) }
 
   path = routers.join(routers.join("/", prefix), route.path)
   parsed = @conventions.blanks.parse(path) catch problem {

@@ -20,9 +20,9 @@ pub fn Tag.may_be(self, name: Str) -> Bool {
   @name == name or @attributes.any(one => one.name == as_attribute and one.branch != @branch)
 }
 
-pub fn find(page: Template) -> List<Tag> {
-  var reader = Reader { page }
-  while reader.at < page.masked.size { reader.read_next() }
+pub fn find(template: Template) -> List<Tag> {
+  var reader = Reader { template }
+  while reader.at < template.masked.size { reader.read_next() }
   reader.tags
 }
 
@@ -31,7 +31,7 @@ pub fn find(page: Template) -> List<Tag> {
 data Stretch { start: Size, end: Size, tag: Size }
 
 type Reader {
-  page: read Template,
+  template: read Template,
   at: Size = 0,
   branch: Int = 0,
   is_in_svg: Bool = false,
@@ -47,18 +47,18 @@ fn ends_name(byte: u8) -> Bool { spaces.has(byte) or byte is '/' | '>' }
 fn is_silent(byte: u8) -> Bool { byte == template.statement or byte == template.comment }
 
 fn Reader.read_next(edit self) {
-  match scan.markup_at(@page.masked, @at) {
-    :comment => @at = scan.comment(@page.masked, @at).end
+  match scan.markup_at(@template.masked, @at) {
+    :comment => @at = scan.comment(@template.masked, @at).end
     :start_tag => {
       @at += 1
       name = @read_name(byte => ends_name(byte) or is_markup(byte))
       @read_tag(name)
     }
     :end_tag | :empty_end_tag => {
-      if scan.is_end_tag(@page.masked, @at, "svg") { @is_in_svg = false }
+      if scan.is_end_tag(@template.masked, @at, "svg") { @is_in_svg = false }
       @skip_while(byte => byte != '>')
     }
-    :text if @page.masked[@at..].starts_with(['<', template.statement]) => {
+    :text if @template.masked[@at..].starts_with(['<', template.statement]) => {
       @at += 1
       @read_tag("")
     }
@@ -68,8 +68,8 @@ fn Reader.read_next(edit self) {
 
 // In `<a {% if … %}>…{% else %}>`, the second branch begins inside the tag too.
 fn Reader.resumed_tag(self) -> Size? {
-  if @page.masked[@at] != template.statement { return none }
-  end = try @page.branch_ends.get(@at)
+  if @template.masked[@at] != template.statement { return none }
+  end = try @template.branch_ends.get(@at)
   around = try @stretches.get(@stretches.partition_point(one => one.end <= end.block_start))
   if around.start <= end.block_start and not end.is_last { around.tag } else { none }
 }
@@ -86,10 +86,10 @@ fn Reader.finish_tag(edit self, tag: Size) {
   @stretches.push(Stretch { start, end: @at, tag })
 
   name = @tags[tag].name
-  is_self_closing = @page.masked[..@at].ends_with("/>")
+  is_self_closing = @template.masked[..@at].ends_with("/>")
   if name == "svg" and not is_self_closing { @is_in_svg = true }
   if name is "script" | "style" | "textarea" | "title" and not (is_self_closing and @is_in_svg) {
-    @at = scan.raw_text_end(@page.masked, @at, name)
+    @at = scan.raw_text_end(@template.masked, @at, name)
   }
 }
 
@@ -97,7 +97,7 @@ fn Reader.finish_tag(edit self, tag: Size) {
 fn Reader.read_attributes(edit self) -> List<Attribute>? {
   var attributes = List<Attribute>()
   loop {
-    byte = try @page.masked.get(@at)
+    byte = try @template.masked.get(@at)
     if ends_name(byte) or is_silent(byte) {
       @at += 1
       if byte == '>' { return attributes }
@@ -112,7 +112,7 @@ fn Reader.read_attribute(edit self) -> Attribute {
   start = @at
 
   // A hole before a name usually holds other attributes.
-  name = if @page.masked[start] == template.hole {
+  name = if @template.masked[start] == template.hole {
     @read_name(byte => byte != template.hole)
   } else {
     @read_name(byte => ends_name(byte) or is_silent(byte) or byte == '=')
@@ -126,13 +126,13 @@ fn Reader.read_name(edit self, is_end: fn(u8) -> Bool) -> Text {
   start = @at
   @at += 1
   @skip_while(byte => not is_end(byte))
-  @page.text[start..@at].lower_ascii()
+  @template.text[start..@at].lower_ascii()
 }
 
 fn Reader.read_value(edit self) -> (Size, Size) {
   name_end = @at
   @skip_while(byte => spaces.has(byte) or is_silent(byte))
-  if @page.masked.get(@at) != '=' {
+  if @template.masked.get(@at) != '=' {
     @at = name_end
     return (name_end, name_end)
   }
@@ -140,11 +140,11 @@ fn Reader.read_value(edit self) -> (Size, Size) {
   @at += 1
   @skip_while(byte => spaces.has(byte) or byte == template.comment)
   start = @at
-  if @page.masked.get(start) is some(quote) and quote is '"' | '\'' {
+  if @template.masked.get(start) is some(quote) and quote is '"' | '\'' {
     @at += 1
     @skip_while(byte => byte != quote)
     end = @at
-    if end < @page.masked.size { @at += 1 }
+    if end < @template.masked.size { @at += 1 }
     return (start + 1, end)
   }
 
@@ -154,12 +154,12 @@ fn Reader.read_value(edit self) -> (Size, Size) {
 
 // Such a value can't go on past the end of the branch that it began in.
 fn Reader.ends_unquoted_value(self, start: Size) -> Bool {
-  byte = @page.masked.get(@at) else return true
+  byte = @template.masked.get(@at) else return true
   spaces.has(byte)
     or byte == '>'
-    or (@page.branch_ends.get(@at) is some(end) and end.block_start < start)
+    or (@template.branch_ends.get(@at) is some(end) and end.block_start < start)
 }
 
 fn Reader.skip_while(edit self, is_skipped: fn(u8) -> Bool) {
-  while @page.masked.get(@at) is some(byte) and is_skipped(byte) { @at += 1 }
+  while @template.masked.get(@at) is some(byte) and is_skipped(byte) { @at += 1 }
 }

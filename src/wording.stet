@@ -26,11 +26,11 @@ pub fn of_report(findings: Report) -> Text {
 
 fn table_text(one: Table, found: [Collision]) -> Text {
   title = if one.app is some(place) { "Pages of the app at {place_text(place)}" } else { "Pages" }
-  section(title, unicode.format_table(one.pages.map(page_row), []))
+  section(title, unicode.format_table(one.pages.map(page_line), []))
     + section("Collisions", found.map(collision => collision_text(collision, one.pages)).join(""))
 }
 
-fn page_row(row: Page) -> List<Text> { ["  {row.methods.join(",")}"] + marked_page_cells(row) }
+fn page_line(page: Page) -> List<Text> { ["  {page.methods.join(",")}"] + marked_page_cells(page) }
 
 // A verdict's heading, and the labels of its first and second pages.
 table verdict_words(verdict: Verdict) -> (Str, Str, Str) {
@@ -44,15 +44,15 @@ table verdict_words(verdict: Verdict) -> (Str, Str, Str) {
 fn collision_text(collision: Collision, pages: [Page]) -> Text {
   (heading, first, second) = verdict_words(collision.verdict)
   referral = "{collision.methods.join(",")} {address.text(collision.example)}"
-  var rows: List<List<Text>> = [
+  var lines: List<List<Text>> = [
     ["    {first}"] + page_cells(pages[collision.first]),
     ["    {second}"] + page_cells(pages[collision.second]),
   ]
   if collision.verdict is :overlap(winner) {
-    rows.insert(0, ["    wins"] + page_cells(pages[winner]))
+    lines.insert(0, ["    wins"] + page_cells(pages[winner]))
   }
 
-  "  {heading}: {replace_control_chars(referral)}\n{unicode.format_table(rows, [])}"
+  "  {heading}: {replace_control_chars(referral)}\n{unicode.format_table(lines, [])}"
 }
 
 fn dead_ends_text(judged: Judged) -> Text {
@@ -93,13 +93,13 @@ pub fn of_answer(answer: Answer) -> Text {
 }
 
 fn ranking_text(ranked: RankedApp, question: Question) -> Text {
-  var rows = List<List<Text>>()
-  for (row, standing) in ranked.pages {
-    rows.push(["  {label(standing, is_first: rows.is_empty())}"] + marked_page_cells(row))
+  var lines = List<List<Text>>()
+  for (page, standing) in ranked.pages {
+    lines.push(["  {label(standing, is_first: lines.is_empty())}"] + marked_page_cells(page))
   }
 
   app = if ranked.app is some(place) { " in the app at {place_text(place)}" } else { "" }
-  section("{question}{app}", unicode.format_table(rows, []))
+  section("{question}{app}", unicode.format_table(lines, []))
 }
 
 table label(standing: Standing, is_first: Bool) -> Str {
@@ -120,12 +120,14 @@ fn warnings_section(warnings: [Warning]) -> Text {
   section("Warnings", warnings.map(warning => remark(warning.place, warning.message)).join(""))
 }
 
-fn marked_page_cells(row: Page) -> List<Text> {
-  cells = page_cells(row)
-  if not row.is_certain { cells + ["(may not be registered)"] } else { cells }
+fn marked_page_cells(page: Page) -> List<Text> {
+  cells = page_cells(page)
+  if not page.is_certain { cells + ["(may not be registered)"] } else { cells }
 }
 
-fn page_cells(row: Page) -> List<Text> { [row.path, row.handler else "-", place_text(row.place)] }
+fn page_cells(page: Page) -> List<Text> {
+  [page.path, page.handler else "-", place_text(page.place)]
+}
 
 fn section(title: Str, body: Str) -> Text {
   if body.is_empty() { "" } else { "{replace_control_chars(title)}\n{body}\n" }

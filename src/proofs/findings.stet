@@ -33,7 +33,7 @@ spec fn Judged.is_exact(self, is_served: fn(Referral) -> Bool) -> Bool {
 spec fn Report.is_served(self, referral: Referral) -> Bool {
   opaque
   has_page = any (one, _) in @tables {
-    any row in one.pages { referral.is_taken_by(row.pattern, row.methods) }
+    any page in one.pages { referral.is_taken_by(page.pattern, page.methods) }
   }
 
   has_page or any other in @elsewhere { referral.leads_to(other) }
