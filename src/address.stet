@@ -55,13 +55,14 @@ pub fn read_link(link: [u8]) -> Link {
     if spells(link, address) and pattern.is_linkable(address) { result == :on_site(address) }
   }
 
-  path = path_of(link)
+  path = path_in_link(link)
   if path.is_empty() { return :same_page }
   if path.starts_with("//") or path.cut('/').0.has(':') { return :external }
   :on_site(routed_words(path.strip_prefix("/") else return :relative))
 }
 
-pub fn path_of(link: [u8]) -> List<u8> { without_breaks(link).cut('#').0.cut('?').0 }
+// What comes before any query or fragment.
+pub fn path_in_link(link: [u8]) -> List<u8> { without_breaks(link).cut('#').0.cut('?').0 }
 
 // A browser drops these before it reads an address.
 pub fn without_breaks(link: [u8]) -> List<u8> {

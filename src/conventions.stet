@@ -37,7 +37,9 @@ pub data RedirectRule {
 
 pub type OwnAddress = Text where it.starts_with("/"), "must begin with /"
 
-// Each rule is found by the last name of what's called, such as "route" for `app.route(…)`.
+// Each rule is found by the last name of what's called, such as "route" for `app.route(…)`. If a
+// function's own name isn't listed, an alias of it may be, unless it's a method of an app or a
+// section.
 pub data Conventions is Json {
   entry: Text,
   blanks: Notation,
@@ -56,7 +58,7 @@ pub data Conventions is Json {
 pub fn parse(text: [u8]) -> Conventions { json.decode_strict<Conventions>(text) }
 
 pub fn Conventions.constructors(self) -> List<Text> { @apps + @sections.keys() }
-pub fn Conventions.methods(self) -> List<Text> { @routes.keys() + @mounts.keys() }
+pub fn Conventions.route_and_mount_names(self) -> List<Text> { @routes.keys() + @mounts.keys() }
 
 pub fn Conventions.is_constructor(self, name: Str) -> Bool {
   @apps.has(name) or @sections.has(name)

@@ -1,6 +1,6 @@
-// Works out where the source's objects may end up. Where names.stet only answers if it's sure, this
-// errs the other way: it ignores the order of steps, and doesn't tell a container from its items.
-// So it can raise a doubt, but never settle one.
+// Works out where the source's objects may end up. It errs toward too many places: it ignores the
+// order of steps, and doesn't tell a container from its items. So it can raise a doubt about a
+// name's value, but never settle one.
 import graph
 import ./names { Names, Value, is_from_outside }
 import ./source { Site }
@@ -15,7 +15,7 @@ pub type Slot =
   | result(Site)
   | list(Site)           // Any list or set that's written in that step.
   | definition(ScopeId)  // A module, a class or a function.
-  | method(Site)         // One of the conventions' methods, which is fetched there but not called.
+  | method(Site)         // A route's or a mount's method, which is fetched there but not called.
 
   // They pass through these.
   | variable(ScopeId, Text)
@@ -25,7 +25,7 @@ pub type Slot =
   | keyword(Label, Text)
   | returned(Label)
 
-  // And they end in these, as the owners of the conventions' methods.
+  // And they end in these, as the owners of such methods.
   | called_on(Site)
   | fetched_from(Site)
 
@@ -42,9 +42,8 @@ pub type Flow {
 
 pub fn Flow.empty() -> Flow { Flow {} }
 
-// `methods` are the names of the conventions' routes and mounts.
-pub fn trace_all(edit names: Names, methods: [Text]) -> Flow {
-  var tracer = Tracer { methods: Set.of(methods) }
+pub fn trace_all(edit names: Names, route_and_mount_names: [Text]) -> Flow {
+  var tracer = Tracer { route_and_mount_names: Set.of(route_and_mount_names) }
   for site in names.source.sites() { tracer.add_step(edit names, site) }
   tracer.look_inside_vague_owners(names)
   tracer.flow.escaped = tracer.flow.origins(tracer.escapes)
@@ -89,7 +88,7 @@ const container_edits: List<Text> = [
 ]
 
 type Tracer {
-  methods: Set<Text>,
+  route_and_mount_names: Set<Text>,
   flow: Flow = Flow {},
   escapes: List<Slot> = [],
   changes: List<Slot> = [],
@@ -140,7 +139,8 @@ fn Tracer.add_store(edit self, edit names: Names, target: Expr, value: Expr, sit
 fn Tracer.add_call(edit self, edit names: Names, call: Call, site: Site) {
   name: Text = names.callee(call.callee, site)?.name else ""
   called = names.value(call.callee, site)
-  is_followed = called is :definition(_) or (called is :member(_, _) and @methods.has(name))
+  is_followed =
+    called is :definition(_) or (called is :member(_, _) and @route_and_mount_names.has(name))
   var owners = List<Slot>(), file = names.source.top_level(site.scope)
   if call.callee is :member(expr, written) {
     owner = @owner(edit names, expr, site)
@@ -167,7 +167,7 @@ fn Tracer.add_call(edit self, edit names: Names, call: Call, site: Site) {
   }
 
   // The conventions say what these do, even if their code is in the source.
-  if @methods.has(name) { return @link(owners, [:called_on(site)]) }
+  if @route_and_mount_names.has(name) { return @link(owners, [:called_on(site)]) }
 
   if called is :definition(scope) { file = names.source.top_level(scope) }
   label = Label { file, name }
@@ -237,7 +237,11 @@ fn Tracer.slots(edit self, edit names: Names, expr: Expr, site: Site) -> List<Sl
     :member(before, name) => {
       owner = @owner(edit names, before, site)
       found = @attributes(names, owner, name)
-      if @methods.has(name) { found + [@fetch_method(owner.slots, site)] } else { found }
+      if @route_and_mount_names.has(name) {
+        found + [@fetch_method(owner.slots, site)]
+      } else {
+        found
+      }
     }
     :module(name) => module_slots(names, name)
     :result(position) => [:result(Site { ..site, position })]

@@ -6,24 +6,24 @@ import ./names { Names }
 import ./source { Site }
 import ./syntax { Call, Expr, ScopeId }
 
-// What a function has to belong to, for its name to count.
-pub type Owner = anything | any_module | module(Text)
+// Where a function has to come from, for its name to count.
+pub type Supplier = anything | any_module | module(Text)
 
-pub type Sought = Map<Text, Owner>
+pub type Sought = Map<Text, Supplier>
 
 // Whether a call of `expr` is read as a call of one of them.
 pub fn is_read_as(edit names: Names, sought: Sought, expr: Expr, site: Site) -> Bool {
   callee = names.listed_callee(expr, site, name => sought.has(name)) else return false
-  owner = sought[callee.name]
+  supplier = sought[callee.name]
   match callee.owner {
-    some(:module(module)) => owner.admits(names, module)
-    none => owner is not :module(_) or (expr is :variable(name) and names.is_unbound(name, site))
-    else => owner is :anything
+    some(:module(module)) => supplier.admits(names, module)
+    none => supplier is not :module(_) or (expr is :variable(name) and names.is_unbound(name, site))
+    else => supplier is :anything
   }
 }
 
 // One of the source's modules may have the name from a star import.
-fn Owner.admits(self, names: Names, module: Str) -> Bool {
+fn Supplier.admits(self, names: Names, module: Str) -> Bool {
   :module(wanted) = self else return true
   module == wanted or names.is_importable(module)
 }
@@ -182,12 +182,12 @@ fn Search.names_one(self, edit names: Names, use: Use) -> Bool {
       and not @decorated.has(scope)
       and is_read_as(edit names, @sought, use.expr, use.site)
     :member(before, name) => {
-      owner = @sought.get(name) else return false
+      supplier = @sought.get(name) else return false
       match names.value(use.expr, use.site) {
         :member(_, _) => is_read_as(edit names, @sought, use.expr, use.site)
-        :unknown | :definition(_) if owner is :anything => true
+        :unknown | :definition(_) if supplier is :anything => true
         :unknown => names.value(before, use.site) == :unknown
-          and possible_modules(edit names, before, use.site).any(one => owner.admits(names, one))
+          and possible_modules(edit names, before, use.site).any(one => supplier.admits(names, one))
         else => false
       }
     }

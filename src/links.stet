@@ -94,7 +94,7 @@ fn read_value(value: [u8]) -> Reading {
     }
   }
 
-  path = address.path_of(value)
+  path = address.path_in_link(value)
   if path.first() is some(byte) and is_markup(byte) { return :computed }
   match address.read_link(value) {
     :on_site(_) if path.has(template.statement) => :computed

@@ -1,4 +1,4 @@
-// portal-routes CONVENTIONS SOURCE
+// portal-routes CONVENTIONS SOURCE [--request REQUEST]
 import cli
 import io
 import json

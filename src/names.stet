@@ -53,7 +53,7 @@ pub fn Names.new(source: Source, conventions: Conventions) -> Names {
 
   // The flow is traced with the values that seem sure without it, and then unsettles some of them.
   names.find_callers()
-  names.flow = flow.trace_all(edit names, conventions.methods())
+  names.flow = flow.trace_all(edit names, conventions.route_and_mount_names())
   names.find_callers()
   names
 }

@@ -7,7 +7,8 @@ pub type Pattern = Row<Segment>
 // The words that follow each slash: "/bills/" is ["bills", ""].
 pub type Address = List<List<u8>>
 
-pub spec fn path_of(address: Address) -> [u8] { address.flat_map(word => "/".bytes + word) }
+// Each word after a slash, with no escapes.
+pub spec fn joined_path(address: Address) -> [u8] { address.flat_map(word => "/".bytes + word) }
 
 pub fn matches(pattern: Pattern, address: Address) -> Bool {
   pattern.allows_size(address.size)

@@ -1,7 +1,7 @@
 // Finds the apps and sections in the source, and the routes and mounts that are added to each.
 import ./conventions { Argument, Conventions, MountRule, RouteRule }
 import ./flow { Slot }
-import ./handovers { Owner }
+import ./handovers { Supplier }
 import ./lookalikes { looks_like_route, may_be_router }
 import ./names { Callee, Names, Value }
 import ./page { Method }
@@ -30,17 +30,17 @@ pub data Routers {
   warnings: List<Warning> = [],
 }
 
-table Unreadable | message: Str {
-  owner          | "can't tell which app or section this is added to"
-  path           | "this page's address isn't a constant"
-  methods        | "this page's methods aren't a constant list of names"
-  section        | "can't tell which section is mounted here"
-  prefix         | "the prefix of what's mounted here isn't a constant"
-  app_prefix     | "this app's prefix isn't a constant"
-  decorator      | "this looks like a route, but the conventions don't describe it"
-  unapplied      | "can't tell when this decorator is applied"
-  passed_on      | "can't tell what's added with this method, which isn't called here"
-  handed_over    | "can't tell what's added with this function, which isn't called here"
+table Unreadable             | message: Str {
+  owner                      | "can't tell which app or section this is added to"
+  path                       | "this page's address isn't a constant"
+  methods                    | "this page's methods aren't a constant list of names"
+  section                    | "can't tell which section is mounted here"
+  prefix                     | "the prefix of what's mounted here isn't a constant"
+  app_prefix                 | "this app's prefix isn't a constant"
+  decorator                  | "this looks like a route, but the conventions don't describe it"
+  unapplied                  | "can't tell when this decorator is applied"
+  method_passed_on           | "can't tell what's added with this method, which isn't called here"
+  global_decorator_passed_on | "can't tell what's added with this function, which isn't called here"
 }
 
 pub fn find(edit names: Names, conventions: Conventions) -> Routers {
@@ -49,9 +49,12 @@ pub fn find(edit names: Names, conventions: Conventions) -> Routers {
   holders = names.flow.destinations(made.map(site => Slot.result(site)))
 
   var found = Routers {}
+
+  // As in `partial(app.page, …)`. A global decorator has no such owner, so handovers.stet follows
+  // it.
   for slot in holders {
     if slot is :fetched_from(site) and names.flow.has_escaped(:method(site)) {
-      found.warn(names.source, site, :passed_on)
+      found.warn(names.source, site, :method_passed_on)
     }
   }
 
@@ -122,8 +125,13 @@ fn Routers.warn(edit self, source: Source, site: Site, problem: Unreadable) {
 fn Routers.warn_of_handovers(edit self, edit names: Names, conventions: Conventions) {
   globals = conventions.routes.keys().filter(name => conventions.routes[name].is_global)
   warned = Set.of(@warnings.map(warning => copy warning.place))
-  for site in handovers.find(edit names, Map.of(globals, name => (copy name, Owner.any_module))) {
-    if not warned.has(names.source.place(site)) { @warn(names.source, site, :handed_over) }
+  for site in handovers.find(
+    edit names,
+    Map.of(globals, name => (copy name, Supplier.any_module)),
+  ) {
+    if not warned.has(names.source.place(site)) {
+      @warn(names.source, site, :global_decorator_passed_on)
+    }
   }
 }
 

@@ -2,7 +2,7 @@
 // end anywhere in a segment.
 part proofs/steps, proofs/layout, proofs/linkable
 
-import ./pattern { Address, Pattern, path_of }
+import ./pattern { Address, Pattern, joined_path }
 import ./segment { Cell, Segment }
 
 // A run takes any number of bytes that suit its cell, and `anything` takes any text at all.
@@ -61,7 +61,7 @@ pub spec fn are_shapes_of(shapes: [Shape], served: Pattern) -> Bool {
   opaque
   miss_nothing = every filled: Filled {
     if is_served(served, filled) {
-      any steps in shapes { accepts(steps, path_of(filled.address)) }
+      any steps in shapes { accepts(steps, joined_path(filled.address)) }
     }
   }
 
@@ -80,7 +80,7 @@ pub spec fn takes_only_paths_of(steps: [Step], served: Pattern) -> Bool {
 // The path is served, once any words that a browser would change are made longer.
 pub spec fn is_nearly_served(served: Pattern, path: [u8], filled: Filled) -> Bool {
   opaque
-  path_of(filled.address) == path and pattern.takes(served, padded(filled.address))
+  joined_path(filled.address) == path and pattern.takes(served, padded(filled.address))
 }
 
 pub spec fn padded(address: Address) -> Address {

@@ -3,7 +3,7 @@
 // The clock follows the imports and calls that always happen. Whatever might be started in another
 // way, such as by an import inside an `if`, may run at any time from then on.
 import ./conventions { Conventions }
-import ./handovers { Owner, Sought }
+import ./handovers { Sought, Supplier }
 import ./names { Names, lineage }
 import ./order { Event }
 import ./routers
@@ -98,7 +98,8 @@ pub fn follow(edit names: Names, conventions: Conventions) -> Timeline {
   if names.source.unread_modules.has(module) { return Timeline {} }  // It has its own warning.
   top_level = names.source.modules.get(module) else fail NoSuchEntry {}
 
-  var loaders: Sought = Map.of(module_loaders, ((owner, name)) => (copy name, Owner.module(owner)))
+  var loaders: Sought =
+    Map.of(module_loaders, ((owner, name)) => (copy name, Supplier.module(owner)))
   for name in standard_loaders + conventions.loaders { loaders[name] = :anything }
   var walk = Walk {
     loaders,

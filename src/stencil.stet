@@ -1,7 +1,7 @@
 // A path with holes, each of which may be filled with any text.
 part proofs/fits, proofs/padding
 
-import ./pattern { Address, Pattern, path_of }
+import ./pattern { Address, Pattern, joined_path }
 import ./shape { Filled, Shape, Spelled, Step, can_take }
 
 // The decoded text around the holes. There's a hole between each piece and the next.
@@ -29,7 +29,7 @@ fn is_left_alone(pieces: [List<u8>]) -> Bool {
 pub spec fn Stencil.can_reach(self, served: Pattern) -> Bool {
   opaque
   any filled: Filled {
-    can_spell(@pieces, path_of(filled.address)) and shape.is_served(served, filled)
+    can_spell(@pieces, joined_path(filled.address)) and shape.is_served(served, filled)
   }
 }
 

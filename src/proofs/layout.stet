@@ -96,25 +96,32 @@ proof fn word_is_taken(piece: Segment, word: [u8]) {
   ones_take_a_byte_each(piece.tail, word[end..])
 }
 
-pub proof fn paths_join(a: Address, b: Address) { claim path_of(a + b) == path_of(a) + path_of(b) }
+pub proof fn paths_join(a: Address, b: Address) {
+  claim joined_path(a + b) == joined_path(a) + joined_path(b)
+}
 
 proof fn row_is_accepted(pieces: [Segment], words: Address) {
   decreases pieces.size
   require words.size == pieces.size, every i in 0..words.size { segment.takes(pieces[i], words[i]) }
-  claim accepts(row_steps(pieces), path_of(words))
+  claim accepts(row_steps(pieces), joined_path(words))
 
   if pieces.size == 0 { return }
   last = pieces.size - 1
   row_is_accepted(pieces[..last], words[..last])
   text = "/".bytes + words[last]
   segment_is_laid_out(pieces[last], text)
-  steps_join(row_steps(pieces[..last]), path_of(words[..last]), segment_steps(pieces[last]), text)
+  steps_join(
+    row_steps(pieces[..last]),
+    joined_path(words[..last]),
+    segment_steps(pieces[last]),
+    text,
+  )
 }
 
 spec fn row_words(pieces: [Segment], text: [u8]) -> Address {
   decreases pieces.size
   require accepts(row_steps(pieces), text)
-  claim result.size == pieces.size and path_of(result) == text
+  claim result.size == pieces.size and joined_path(result) == text
   claim every i in 0..result.size { segment.takes(pieces[i], result[i]) }
 
   if pieces.size == 0 { return [] }
@@ -124,7 +131,7 @@ spec fn row_words(pieces: [Segment], text: [u8]) -> Address {
   proof segment_is_laid_out(pieces[last], text[at..])
   (earlier, word) = (row_words(pieces[..last], text[..at]), text[at..][1..])
   proof paths_join(earlier, [word])
-  prove path_of([word]) == text[at..]
+  prove joined_path([word]) == text[at..]
   earlier + [word]
 }
 
@@ -136,37 +143,41 @@ proof fn gap_is_laid_out(is_filled: Bool, text: [u8]) {
 }
 
 pub proof fn path_begins_with_a_slash(words: Address) {
-  claim if words.size > 0 { path_of(words).starts_with("/") } else { path_of(words).size == 0 }
+  claim if words.size > 0 {
+    joined_path(words).starts_with("/")
+  } else {
+    joined_path(words).size == 0
+  }
 }
 
 spec fn gap_words(text: [u8]) -> Address {
   decreases text.size
   require text.size == 0 or text[0] == '/'
-  claim path_of(result) == text and (result.size > 0) == (text.size > 0)
+  claim joined_path(result) == text and (result.size > 0) == (text.size > 0)
   claim every word in result { not word.has('/') }
 
   if text.size == 0 { return [] }
   end = 1 + text[1..].find_or_end('/')
   (word, later) = (text[1..end], gap_words(text[end..]))
   proof paths_join([word], later)
-  prove path_of([word]) == text[..end]
+  prove joined_path([word]) == text[..end]
   [word] + later
 }
 
 proof fn address_is_accepted(served: Pattern, address: Address) {
   require pattern.takes(served, address)
-  claim accepts(pattern_steps(served, address.size > served.min_size()), path_of(address))
+  claim accepts(pattern_steps(served, address.size > served.min_size()), joined_path(address))
 
   (start, end) = (served.head.size, address.size - served.tail.size)
   (head, middle, tail) = (address[..start], address[start..end], address[end..])
   row_is_accepted(served.head, head)
   path_begins_with_a_slash(middle)
-  gap_is_laid_out(start < end, path_of(middle))
+  gap_is_laid_out(start < end, joined_path(middle))
   steps_join(
     row_steps(served.head) + gap_steps(start < end),
-    path_of(head + middle),
+    joined_path(head + middle),
     row_steps(served.tail),
-    path_of(tail),
+    joined_path(tail),
   )
 }
 
@@ -175,7 +186,7 @@ spec fn address_in(served: Pattern, is_filled: Bool, text: [u8]) -> Address {
 
   require accepts(pattern_steps(served, is_filled), text)
   require if is_filled { served.gap is some(gap) and is_anything(gap) }
-  claim path_of(result) == text and (result.size > served.min_size()) == is_filled
+  claim joined_path(result) == text and (result.size > served.min_size()) == is_filled
   claim pattern.takes(served, result)
 
   (start, end) = borders(row_steps(served.head), gap_steps(is_filled), row_steps(served.tail), text)

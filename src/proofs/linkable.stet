@@ -48,7 +48,7 @@ proof fn shapes_are_exact(shapes: [Shape], served: Pattern) {
 
   prove every filled: Filled {
     if is_served(served, filled) {
-      any steps in shapes { accepts(steps, path_of(filled.address)) }
+      any steps in shapes { accepts(steps, joined_path(filled.address)) }
     }
   } by {
     kept_address_has_a_shape(served, filled.address)

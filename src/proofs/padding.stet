@@ -46,28 +46,29 @@ proof fn word_can_be_padded(pieces: [List<u8>], text: [u8], start: Int, end: Int
 }
 
 proof fn middle_word_can_be_padded(holes: Stencil, before: Address, word: [u8], after: Address) {
-  require can_spell(holes.pieces, path_of(before + [word] + after))
+  require can_spell(holes.pieces, joined_path(before + [word] + after))
   claim can_spell(
     holes.pieces,
-    path_of(before + [shape.padded_word(word, before.size == 0 and after.size > 0)] + after),
+    joined_path(before + [shape.padded_word(word, before.size == 0 and after.size > 0)] + after),
   )
 
   if shape.is_kept(word, before.size == 0 and after.size > 0) { return }
-  text = path_of(before + [word] + after)
-  start = path_of(before).size + 1
+  text = joined_path(before + [word] + after)
+  start = joined_path(before).size + 1
   path_around(before, word, after)
   shape.path_begins_with_a_slash(after)
   word_can_be_padded(holes.pieces, text, start, start + word.size)
 }
 
 proof fn path_around(before: Address, word: [u8], after: Address) {
-  claim path_of(before + [word] + after) == path_of(before) + "/".bytes + word + path_of(after)
+  claim joined_path(before + [word] + after)
+    == joined_path(before) + "/".bytes + word + joined_path(after)
 }
 
 proof fn words_can_be_padded(holes: Stencil, address: Address, count: Int) {
   decreases count
-  require can_spell(holes.pieces, path_of(address)), 0 <= count <= address.size
-  claim can_spell(holes.pieces, path_of(shape.padded(address)[..count] + address[count..]))
+  require can_spell(holes.pieces, joined_path(address)), 0 <= count <= address.size
+  claim can_spell(holes.pieces, joined_path(shape.padded(address)[..count] + address[count..]))
 
   padded = shape.padded(address)
   if count == 0 { return }
