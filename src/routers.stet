@@ -50,8 +50,7 @@ pub fn find(edit names: Names, conventions: Conventions) -> Routers {
 
   var found = Routers {}
 
-  // As in `partial(app.page, …)`. A global decorator has no such owner, so handovers.stet follows
-  // it.
+  // As in `partial(app.page, …)`. `warn_of_handovers` does the same for global decorators.
   for slot in holders {
     if slot is :fetched_from(site) and names.flow.has_escaped(:method(site)) {
       found.warn(names.source, site, :method_passed_on)
@@ -125,10 +124,8 @@ fn Routers.warn(edit self, source: Source, site: Site, problem: Unreadable) {
 fn Routers.warn_of_handovers(edit self, edit names: Names, conventions: Conventions) {
   globals = conventions.routes.keys().filter(name => conventions.routes[name].is_global)
   warned = Set.of(@warnings.map(warning => copy warning.place))
-  for site in handovers.find(
-    edit names,
-    Map.of(globals, name => (copy name, Supplier.any_module)),
-  ) {
+  sought = Map.of(globals, name => (copy name, Supplier.any_module))
+  for site in handovers.find(edit names, sought) {
     if not warned.has(names.source.place(site)) {
       @warn(names.source, site, :global_decorator_passed_on)
     }

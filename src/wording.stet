@@ -43,7 +43,7 @@ table verdict_words(verdict: Verdict) -> (Str, Str, Str) {
 
 fn collision_text(collision: Collision, pages: [Page]) -> Text {
   (heading, first, second) = verdict_words(collision.verdict)
-  referral = "{collision.methods.join(",")} {address.text(collision.example)}"
+  request = "{collision.methods.join(",")} {address.text(collision.example)}"
   var lines: List<List<Text>> = [
     ["    {first}"] + page_cells(pages[collision.first]),
     ["    {second}"] + page_cells(pages[collision.second]),
@@ -52,7 +52,7 @@ fn collision_text(collision: Collision, pages: [Page]) -> Text {
     lines.insert(0, ["    wins"] + page_cells(pages[winner]))
   }
 
-  "  {heading}: {replace_control_chars(referral)}\n{unicode.format_table(lines, [])}"
+  "  {heading}: {replace_control_chars(request)}\n{unicode.format_table(lines, [])}"
 }
 
 fn dead_ends_text(judged: Judged) -> Text {
