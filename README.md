@@ -1,24 +1,52 @@
 # portal-routes
 
-Rebuilds a web portal's address table from its Python source, and finds pages that earlier patterns
-hide, and redirects, links and forms that lead nowhere. The source is parsed by Python's `ast` module
-and never run.
+When many teams add pages to one web portal, a general address pattern such as `/plans/<name>` can
+swallow a specific one such as `/plans/compare`. This command rebuilds the portal's address table from
+its Python source. It reports the pages that earlier patterns hide, and the redirects, links and forms
+that lead nowhere. It parses the source with Python's `ast` module, and never runs it.
 
-It takes your framework to serve the first pattern that matches, in the order of registration. For
-one that ranks patterns itself, the winners that it names don't apply.
+## Checking a portal
+To build it, you need Stet, `cc`, and a Python (3.11 or later) that knows your portal's syntax. Run
+these from the top of this project to check [the example portal](example/portal):
 
-    stet build      # needs cc, and a Python (3.11 or later) that knows your portal's syntax
+    stet build
     tmp/main example/conventions.json example
 
-The second argument is the folder that imports start from, or else the entry's own top package. The
-program needs its `main.foreign` folder beside it. It prints [the table](example/report.txt), and
-then findings like these:
+The first argument says [how your team declares pages](#conventions). The second is the folder that
+imports start from, or else the entry's own top package. If you move the program, keep its
+`main.foreign` folder beside it.
+
+[The report](example/report.txt) lists each app's pages, and then what's wrong with them. For instance,
+portal/plans.py registers a general page before a specific one:
+
+    section = Section("/plans")
+
+    @section.page("/<name>")
+    def plan(name): ...
+
+    @section.page("/compare")
+    def compare(): ...
+
+No visitor can reach `compare`, so the report names both pages and an address that they share:
 
     hidden: GET /plans/compare
       wins   /plans/<name>   plan     portal/plans.py:6
       loses  /plans/compare  compare  portal/plans.py:10
 
+In portal/billing/invoices.py, an invoice's page takes a number, but a redirect gives it a word:
+
+    @invoices.page("/<int:number>")
+    def invoice(number): ...
+
+    @invoices.form("/<int:number>/pay")
+    def pay(number):
+        return redirect("/account/billing/invoices/latest")
+
+The report says that this redirect leads nowhere, or is *dead*:
+
     portal/billing/invoices.py:12: no page matches /account/billing/invoices/latest
+
+Two pages of an app *collide* if one request could go to either. Each collision gets a verdict:
 
 | A collision is | When, for the methods shown |
 |-|-|
@@ -28,17 +56,20 @@ then findings like these:
 | harmless overlap | one third page is a harmless special case of both, and wins every request that they share |
 | order unknown | the source isn't seen to settle which is registered first, so no winner is named |
 
-It exits with 1 for a dead redirect or link, a collision that isn't harmless, or a page whose
+The command exits with 1 for a dead redirect or link, a collision that isn't harmless, or a page whose
 special cases together take all of its requests for some method. It exits with 2 if it can't run.
 Otherwise it exits with 3 if there are warnings or no pages, and with 0 if all is well. A warning
 means that the table may be incomplete, so read those before you trust a dead redirect or link.
 
 ## Which page gets a request
-`--request` prints just that, in place of the report. It takes an address, or a method, one space and
-an address, as in `"POST /bills/7/pay"`. The method may be in any case, and is GET if it's left out.
-The address has to begin with `/` and stay on the site, and is read as a redirect's is.
+To ask about one request in place of the whole report, add `--request`. It takes an address, or a
+method, one space and an address, as in `"POST /bills/7/pay"`. The method may be in any case, and is
+GET if it's left out. The address has to begin with `/` and stay on the site, and is read as a
+redirect's is.
 
     tmp/main example/conventions.json example --request /plans/compare
+
+That prints:
 
     GET /plans/compare in the app at portal/app.py:7
       wins   /plans/<name>   plan     portal/plans.py:6
@@ -88,7 +119,7 @@ to make a `.` or `..` segment or a leading `//`. A link passes if *some* filling
 needn't be the one that your page makes. So once `/static` is served elsewhere,
 `/{{ area }}/anything` passes.
 
-These aren't checked:
+Queries and fragments aren't checked, and neither are these links:
 
 | Link | What's done |
 |-|-|
@@ -102,20 +133,18 @@ These aren't checked:
 As in a browser, each tab, line feed and carriage return is dropped from an address before it's read.
 That goes for redirects and `--request` too. A space inside it stays, and so does `%0A`.
 
-Queries and fragments aren't checked either, and `<base>` isn't read. Templates are never run, so
-`{% raw %}` and `{% comment %}` hide nothing.
-
 ## How sure it is
+The judging is proved, and the reading and printing are only tested. If your source and templates are
+read rightly, then the collisions, the winners, the dead redirects and links, and the exit code for
+those findings are right. A page or a link that's misread can still give a wrong answer, as
+[the known limits](#known-limits) show. The program hasn't been tried on a real portal.
+
+### What's proved
 The proofs start from what was read: each app's pages, the redirects, the links, and the *timings*,
-which say how early and how late each line can run during startup. They end at the findings and the
-exit code. Reading and printing are only tested, so a page or a link that's misread can still give a
-wrong answer. [REVIEWS.md](REVIEWS.md) has some known cases.
+which say how early and how late each line can run. A *startup* is any that fits the timings. An
+address is *served* if a page of any app matches it and accepts its method, or if it's served
+elsewhere. That page may be one that's marked "may not be registered".
 
-Below, an address is *served* if a page of any app matches it and accepts its method, or if it's
-served elsewhere. That page may be one that's marked "may not be registered". A *startup* is any that
-fits the timings.
-
-These are proved:
 - **Patterns.** A pattern in the table is compared as it's written. src/written.stet says what that
   means for each kind of blank.
 - **Examples.** Every example address, once its `%` escapes are decoded, matches both patterns as
@@ -145,36 +174,51 @@ These are proved:
   lose, and no other page of its app is said to win. The exit code is the one given above. For GET,
   it's 1 exactly when an ordinary redirect to that address would be called dead.
 
-These are only tested:
-- Reading the source: finding routes and redirects, following names and partials, nesting prefixes,
-  deciding which apps get a table of their own, finding where a loader or a global decorator is passed
-  on, working out the timings, and warning of what can't be read.
-- Reading templates: finding the files, tags and holes, which method a form needs, and which links
-  are computed.
-- That templates leave the table and the collisions alone. The code for those is never given them.
-- That `--request` reads the same tables as the report does, and no template, and the order of its
-  lines within an app.
-- That a supported pattern is accepted, and that a winner is named when the source does settle it.
-- That special cases are only said to hide a page if they really leave it no address.
-- Which pages are marked "may not be registered", and which a mount leaves out.
-- Reading the conventions and the command line, a redirect's status, and any address's query and dot
-  segments.
-- Printing: that every finding appears in the report or the answer, with the right words and labels.
-
-One test makes up 150 portals, with redirects and with prefixes that nest or replace each other. It
-starts each in Python under eight settings, and compares the real pages, methods and order with the
-report, and follows the examples, the redirects and a request. A real page may only be missing with a
-warning at its own line or at one of its mounts. Another starts over 19,000 tiny portals. They pass an
-app, a decorator, a loader, a list of methods, a page's function or a partial around in different
-ways, call them by aliases, register pages from each place in Python's syntax, or share a redirect's
-arguments out among partials. A third starts over 9,000 that mount a section before or after it gets a
-page, under conditions, loops, calls and imports, and that may make it anew each time. A fourth starts
-2,000 packages whose star imports go in a circle. A fifth makes up 18,000 links, and compares each
-verdict with a search through its fillings and, if it's a plain link, with a redirect's. The program
-hasn't been tried on a real portal.
+### What's only tested
+- **Reading the source** is only tested. That includes finding the routes and redirects, following
+  names, nesting prefixes, and working out the timings. It also includes which apps get a table, which
+  pages a mount leaves out or may not be registered, and what gets a warning.
+- **Reading the rest** is only tested too: the templates, the conventions, the command line, a
+  redirect's status, and an address's query and dot segments.
+- **Printing** is only tested, including that every finding appears, in the right words and order.
+- Only tests show that a supported pattern is accepted, that a winner is named when the source does
+  settle it, and that special cases are only said to hide a page if they leave it no address.
+- Only tests show that templates leave the table and the collisions alone, and that `--request` reads
+  the same tables as the report does, and no template.
 
 Indexes and `require` lines that the compiler can't prove are checked as the program runs, and stop
 it with 101 if they fail. It isn't proved that this never happens.
+
+The scripts in test/ make up thousands of portals, start them in Python, and compare what really
+happens with the report. To run all of the checks, use `stet prove --thorough` and then
+`stet test --thorough --scripts`.
+
+## Known limits
+The program takes your framework to serve the first pattern that matches, in the order of
+registration. For one that ranks patterns itself, the winners that it names don't apply.
+
+Each of these gives a wrong answer:
+- An app loses its own table if another app only may mount it, as under an `if`. Its pages are only
+  listed below that mount, so a working redirect to one can be called dead.
+- A setting keeps its old value if it's replaced by `globals().update(…)`, or indirectly by a star
+  import of outside code. That happens if the old value was itself imported, or if the new one comes
+  through a star import of one of your modules. There's no warning.
+- A form can take the opposite branch's method. So
+  `<form {% if a %}action="/pay"{% else %}method="post"{% endif %}>` is checked for POST.
+- If one branch leaves a quote or a `textarea` open, a link in the next branch is missed.
+- `{% comment %}` and `{% raw %}` aren't understood, so links inside them are checked, and a
+  `<script>` inside a `{% comment %}` hides the rest of the template.
+- The white space that `{{-` strips is kept, and a `}}` inside a hole ends it early. Either can get a
+  working link called dead.
+- `<base>` and `formmethod` aren't read, so a link or a form that relies on one can be called dead.
+- A global route goes by its name in any module. If one is named `get`, then `requests.get(…)` is
+  taken for it, and gets a warning.
+
+These mistakes pass silently:
+- A dotted name in `redirects`, such as `web.redirect`, matches no call, so nothing is checked for it.
+- A decorator that the conventions don't list gets no warning if its path is given by keyword, as in
+  `@app.get(path="/bills")`.
+- A page below `served_elsewhere` passes, though another server takes all of its requests.
 
 The reading assumes that:
 - A page's function doesn't run during startup unless the source calls it or passes it on. Its other
