@@ -177,9 +177,10 @@ elsewhere. That page may be one that's marked "may not be registered".
 ### What's only tested
 - **Reading the source** is only tested. That includes finding the routes and redirects, following
   names, nesting prefixes, and working out the timings. It also includes which apps get a table, which
-  pages a mount leaves out or may not be registered, and what gets a warning.
-- **Reading the rest** is only tested too: the templates, the conventions, the command line, a
-  redirect's status, and an address's query and dot segments.
+  pages a mount leaves out, which are marked "may not be registered", and what gets a warning.
+- **Reading templates** is only tested, including which method a form needs and which links are
+  computed. So is reading the conventions, the command line, a redirect's status, and an address's
+  query and dot segments.
 - **Printing** is only tested, including that every finding appears, in the right words and order.
 - Only tests show that a supported pattern is accepted, that a winner is named when the source does
   settle it, and that special cases are only said to hide a page if they leave it no address.
@@ -189,9 +190,9 @@ elsewhere. That page may be one that's marked "may not be registered".
 Indexes and `require` lines that the compiler can't prove are checked as the program runs, and stop
 it with 101 if they fail. It isn't proved that this never happens.
 
-The scripts in test/ make up thousands of portals, start them in Python, and compare what really
-happens with the report. To run all of the checks, use `stet prove --thorough` and then
-`stet test --thorough --scripts`.
+The tests in src/end_to_end/ run the whole program, with a file for each subject. The scripts in test/
+make up thousands of portals, start them in Python, and compare what really happens with the report.
+To run all of the checks, use `stet prove --thorough` and then `stet test --thorough --scripts`.
 
 ## Known limits
 The program takes your framework to serve the first pattern that matches, in the order of
