@@ -15,8 +15,8 @@ README.md's known limits name the inputs that are still misread in spite of thes
 4. A page is only called hidden if the winner matches every one of its addresses.
 5. A collision is only called harmless if the winner is strictly narrower than each loser. In a
    harmless overlap, neither loser gets any request that the two share, in any startup.
-6. A checked redirect or link is called dead exactly when its address isn't served with its method,
-   however any holes are filled.
+6. A checked redirect or link is called dead exactly when its address isn't served with its method.
+   For a link with holes, that means that no filling of them is served.
 7. An address gets the same verdict from an ordinary redirect, a link that needs GET and has no markup,
    and a GET `--request`. Tabs and line breaks in it change nothing, and nor does making a redirect
    through a named `partial`.
